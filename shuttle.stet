@@ -1,8 +1,10 @@
 // Plans a tanker shuttle for a property without hydrants.
 
-import ./src/property { Junction, Road }
-import ./src/routes { Leg }
+import ./src/property { Property, Tanker }
+import ./src/trips { Trip }
 
-export fn quickest_leg(roads: [Road], start: Junction, end: Junction, weight: Int) -> Leg? {
-  routes.quickest_leg(roads, start, end, weight)
+export fn round_trip(property: Property, tanker: Tanker, source: Size) -> Trip? {
+  require source < property.sources.size
+
+  trips.round_trip(property, tanker, source)
 }

@@ -1,8 +1,9 @@
 // The rules of NOTES.md, in the terms that claims use. They call none of the planner's code, so
 // that one slip can't change both.
 
-import ./property { Junction, Road }
+import ./property { Junction, Property, Road, Site, Tanker }
 import ./routes { Drive, Leg }
+import ./trips { Stop, Trip }
 
 // The drive follows a real road in a direction that's allowed, takes that road's time, and crosses
 // no bridge that's too weak.
@@ -33,4 +34,41 @@ pub spec fn is_safe_leg(
 // Where a tanker is after the first `count` drives.
 pub spec fn position(drives: [Drive], start: Junction, count: Int) -> Junction {
   if 1 <= count <= drives.size { drives[count - 1].to } else { start }
+}
+
+// The tanker drives out at its empty weight, and back with 8.35 pounds more for each gallon.
+pub spec fn has_safe_legs(property: Property, tanker: Tanker, trip: Trip) -> Bool {
+  source = property.sources.get(trip.source) else return false
+  fire = property.dump.junction
+  full_weight = tanker.empty_weight + (835 * tanker.capacity + 99) / 100
+  is_safe_leg(property.roads, trip.out, fire, source.junction, tanker.empty_weight)
+    and is_safe_leg(property.roads, trip.back, source.junction, fire, full_weight)
+}
+
+// The stop takes the site's handling time, and then the fewest whole seconds in which both the
+// tanker and the place can move the load.
+pub spec fn is_true_stop(stop: Stop, site: Site, gallons: Int, tanker_rate: Int) -> Bool {
+  rate = min(tanker_rate, site.place_rate)
+  stop.waiting >= 0
+    and stop.handling == site.handling
+    and stop.pumping >= 1
+    and (stop.pumping - 1) * rate < 60 * gallons <= stop.pumping * rate
+}
+
+pub spec fn has_true_stops(property: Property, tanker: Tanker, trip: Trip) -> Bool {
+  source = property.sources.get(trip.source) else return false
+  is_true_stop(trip.filling, source, tanker.capacity, tanker.fill_rate)
+    and is_true_stop(trip.dumping, property.dump, tanker.capacity, tanker.dump_rate)
+}
+
+pub spec fn adds_up(trip: Trip) -> Bool {
+  trip.seconds
+    == trip.out.drives.sum(drive => drive.seconds)
+      + trip.filling.waiting
+      + trip.filling.handling
+      + trip.filling.pumping
+      + trip.back.drives.sum(drive => drive.seconds)
+      + trip.dumping.waiting
+      + trip.dumping.handling
+      + trip.dumping.pumping
 }

@@ -1,0 +1,21 @@
+// Round numbers for tests to start from.
+
+import ./property { Junction, Property, Road, Site, Tanker }
+
+// It takes 120 seconds to fill and 60 to dump, and weighs 36,700 pounds when it's full.
+pub const tanker = Tanker { capacity: 2000, empty_weight: 20_000, fill_rate: 1000, dump_rate: 2000 }
+
+// A site that limits nothing, apart from 30 seconds of handling.
+pub fn roomy_site(junction: Junction) -> Site {
+  Site { junction, places: 100, place_rate: 5000, max_flow: 100_000, handling: 30 }
+}
+
+// The fire is at junction 0, and the pond at 1. A round trip takes 600 seconds, so each tanker
+// brings 200 gallons a minute.
+pub fn farm() -> Property {
+  Property {
+    dump: roomy_site(0),
+    sources: [roomy_site(1)],
+    roads: [Road { from: 0, to: 1, seconds: 180 }],
+  }
+}

@@ -1,0 +1,48 @@
+// Lays out one tanker's round trip between the fire and a source.
+
+import ./property { Gallons, Gpm, Property, Seconds, Site, Tanker }
+import ./routes { Leg, quickest_leg }
+import ./rules
+
+// The three steps at a site, in seconds. A tanker holds a place for the last two.
+pub data Stop { waiting: Int, handling: Seconds, pumping: Int }
+
+// A round trip. Its steps are those of `out`, `filling`, `back` and `dumping`, in that order.
+pub data Trip {
+  // The source's position in the property's list.
+  source: Size,
+  out: Leg,
+  filling: Stop,
+  back: Leg,
+  dumping: Stop,
+  // The sum of all the steps.
+  seconds: Int,
+}
+
+pub fn Stop.seconds_in_place(self) -> Int { @handling + @pumping }
+
+// Returns the trip of a tanker that never has to wait, or none if it can't get there empty and back
+// full.
+pub fn round_trip(property: Property, tanker: Tanker, source: Size) -> Trip? {
+  require source < property.sources.size
+  claim if result is some(trip) {
+    trip.source == source
+      and rules.has_safe_legs(property, tanker, trip)
+      and rules.has_true_stops(property, tanker, trip)
+      and rules.adds_up(trip)
+  }
+
+  site = property.sources[source]
+  fire = property.dump.junction
+  out = try quickest_leg(property.roads, fire, site.junction, tanker.empty_weight)
+  back = try quickest_leg(property.roads, site.junction, fire, tanker.full_weight())
+  filling = stop_at(site, tanker.capacity, tanker.fill_rate)
+  dumping = stop_at(property.dump, tanker.capacity, tanker.dump_rate)
+  seconds = out.seconds() + filling.seconds_in_place() + back.seconds() + dumping.seconds_in_place()
+  Trip { source, out, filling, back, dumping, seconds }
+}
+
+fn stop_at(site: Site, gallons: Gallons, tanker_rate: Gpm) -> Stop {
+  rate = min(tanker_rate, site.place_rate)
+  Stop { waiting: 0, handling: site.handling, pumping: (gallons * 60).ceil_div(rate) }
+}
