@@ -1,0 +1,115 @@
+// Decides which source each tanker uses, if any.
+
+import ./property { Property }
+import ./queues { Run, settle }
+
+// The runs that one tanker could make, with at most one for each source.
+pub type Choices = List<Run>
+
+// A run for each tanker, or none for one that stays out of the shuttle.
+pub type Assignment = List<Run?>
+
+// A plan with up to this many possible assignments tries them all. That covers seven tankers with
+// three sources, or six with five.
+const max_assignments_tried = 50_000
+
+pub fn best_assignment(property: Property, fleet: [Choices]) -> Assignment {
+  if can_try_all(fleet) { try_all(property, fleet) } else { climb(property, fleet) }
+}
+
+fn can_try_all(fleet: [Choices]) -> Bool {
+  var assignments = 1
+  for choices in fleet {
+    assignments *= choices.size + 1
+    if assignments > max_assignments_tried { return false }
+  }
+
+  true
+}
+
+// More flow is better, and then fewer tankers on the road, and then shorter trips.
+type Merit = (Int, Int, Int)
+
+fn merit(property: Property, assignment: Assignment) -> Merit {
+  runs = assignment.filter_map(run => run)
+  (settle(property, runs).flow(runs), -runs.size, -runs.sum(run => run.seconds))
+}
+
+// The best assignment so far.
+type Best { assignment: Assignment, merit: Merit }
+
+fn Best.new(property: Property, tankers: Size) -> Best {
+  assignment: Assignment = List.filled(tankers, none)
+  Best { assignment, merit: merit(property, assignment) }
+}
+
+fn Best.consider(edit self, property: Property, assignment: Assignment) {
+  its_merit = merit(property, assignment)
+  if its_merit > @merit { (@assignment, @merit) = (assignment, its_merit) }
+}
+
+fn try_all(property: Property, fleet: [Choices]) -> Assignment {
+  var best = Best(property, fleet.size)
+
+  // This counts like an odometer, whose wheel for a tanker shows 0 for no run and 1 for its first.
+  var wheels = List.filled(fleet.size, 0)
+  var trial = copy best.assignment
+  var tanker = 0
+  while tanker < fleet.size {
+    if fleet[tanker].get(wheels[tanker]) is some(run) {
+      (wheels[tanker], trial[tanker]) = (wheels[tanker] + 1, run)
+      best.consider(property, trial)
+      tanker = 0
+    } else {
+      (wheels[tanker], trial[tanker]) = (0, none)
+      tanker += 1
+    }
+  }
+
+  best.assignment
+}
+
+// Starts with no tankers, and makes the best small change until none helps.
+fn climb(property: Property, fleet: [Choices]) -> Assignment {
+  var best = Best(property, fleet.size)
+  loop {
+    start = copy best
+    for tanker, choices in fleet {
+      best.consider_moving(property, start.assignment, tanker, choices)
+    }
+
+    if best.merit == start.merit { best.consider_displacing(property, start.assignment, fleet) }
+    if best.merit == start.merit { return best.assignment }
+  }
+}
+
+// Tries one tanker at each of its sources, and out of the shuttle.
+fn Best.consider_moving(
+  edit self,
+  property: Property,
+  start: Assignment,
+  tanker: Size,
+  choices: Choices,
+) {
+  var trial = copy start
+  trial[tanker] = none
+  @consider(property, trial)
+  for run in choices {
+    trial[tanker] = run
+    @consider(property, trial)
+  }
+}
+
+// Tries each tanker at another's source, with that other one moved anywhere. This gets past a
+// source that's full of tankers that would do better elsewhere.
+fn Best.consider_displacing(edit self, property: Property, start: Assignment, fleet: [Choices]) {
+  for displaced, taken in start {
+    source = taken?.source else continue
+    for tanker, choices in fleet {
+      if start[tanker]?.source == source { continue }
+      var trial = copy start
+      trial[tanker] = choices.first_where(run => run.source == source) else continue
+      @consider_moving(property, trial, displaced, fleet[displaced])
+    }
+  }
+}

@@ -1,0 +1,98 @@
+import random
+import ./property { Site }
+import ./samples { farm, roomy_site }
+
+const near = Run { source: 0, gallons: 2000, filling: 150, dumping: 90, seconds: 600 }
+const far = Run { ..near, source: 1, seconds: 1200 }
+
+// The near source has one filling place, which four tankers keep busy.
+fn two_ponds() -> Property {
+  Property { ..farm(), sources: [Site { ..roomy_site(1), places: 1 }, roomy_site(2)] }
+}
+
+fn count_at(assignment: Assignment, source: Size) -> Int {
+  assignment.count(run => run?.source == source)
+}
+
+fn by_each_search(property: Property, fleet: [Choices]) -> Assignment {
+  if each(true, false) { try_all(property, fleet) } else { climb(property, fleet) }
+}
+
+test "tankers use the near source until it's full, and then the far one" {
+  assignment = by_each_search(two_ponds(), List<Choices>.filled(6, [near, far]))
+  expect count_at(assignment, 0) == 4 and count_at(assignment, 1) == 2
+}
+
+test "a tanker with a choice makes room for one that has none" {
+  quick = Run { ..near, seconds: 500, filling: 500 }
+  only_near = Run { ..quick, gallons: 1900 }
+  expect by_each_search(two_ponds(), [[quick, far], [only_near]]) == [some(far), some(only_near)]
+}
+
+test "a slow dumper that would hold up the rest stays out" {
+  var property = farm()
+  property.dump.places = 1
+  slow = Run { ..near, gallons: 500, dumping: 400, seconds: 910 }
+  assignment = by_each_search(property, List<Choices>.filled(6, [near]) + [[slow]])
+  expect count_at(assignment, 0) == 6 and assignment[6] is none
+}
+
+test "a tanker that adds nothing stays out" {
+  assignment = by_each_search(two_ponds(), List<Choices>.filled(5, [near]) + [[]])
+  expect count_at(assignment, 0) == 4
+}
+
+test "every assignment is tried for the fleets that README.md names" {
+  expect can_try_all(List<Choices>.filled(7, List.filled(3, near)))
+  expect can_try_all(List<Choices>.filled(6, List.filled(5, near)))
+  expect not can_try_all(List<Choices>.filled(100, [near]))
+}
+
+// A lifelike property with three sources, and a fleet in which some tankers can't reach them all.
+fn drawn_case(seed: Int, tankers: Size) -> (Property, List<Choices>) {
+  var rng = random.new(seed)
+  sites = List.filled_by(4, _ => Site {
+    ..roomy_site(0),
+    places: 1 + rng.below(2),
+    max_flow: 150 + rng.below(1000),
+  })
+
+  drives = List.filled_by(3, _ => 120 + rng.below(900))
+  var fleet = List<Choices>()
+  for _ in 0..tankers {
+    gallons = 1000 + 250 * rng.below(11)
+    dumping = 30 + gallons * 60 / (500 + rng.below(2000))
+    var choices = Choices()
+    for source, drive in drives {
+      filling = 45 + gallons * 60 / (500 + rng.below(700))
+      seconds = drive + filling + dumping
+      if rng.below(5) > 0 {
+        choices.push(Run { source, gallons, filling, dumping, seconds })
+      }
+    }
+
+    fleet.push(choices)
+  }
+
+  (Property { dump: sites[3], sources: sites[..3], roads: [] }, fleet)
+}
+
+test "trying them all is as good as any assignment" (seed: u16, picks: [u8; 4]) {
+  (property, fleet) = drawn_case(seed, 4)
+  other: Assignment = List.filled_by(4, tanker => fleet[tanker].get(picks[tanker] % 4))
+  expect merit(property, try_all(property, fleet)) >= merit(property, other)
+}
+
+test "climbing nearly always finds the best flow, and otherwise comes within 3%" {
+  set_time_limit(120s)
+  var exact = 0
+  for seed in 0..200 {
+    (property, fleet) = drawn_case(seed, 7)
+    best = merit(property, try_all(property, fleet)).0
+    climbed = merit(property, climb(property, fleet)).0
+    expect best * 97 <= climbed * 100 and climbed <= best
+    if climbed == best { exact += 1 }
+  }
+
+  expect exact >= 180
+}
