@@ -1,10 +1,16 @@
 // Plans a tanker shuttle for a property without hydrants.
 
 import ./src/property { Property, Tanker }
-import ./src/trips { Trip }
+import ./src/rules
+import ./src/schedule { Shuttle, schedule, survey }
+import ./src/search { best_assignment }
 
-export fn round_trip(property: Property, tanker: Tanker, source: Size) -> Trip? {
-  require source < property.sources.size
+pub data Plan { shuttle: Shuttle }
 
-  trips.round_trip(property, tanker, source)
+// Plans the shuttle that a company's tankers can run at a property.
+export fn plan(property: Property, tankers: [Tanker]) -> Plan {
+  claim rules.are_true_trips(property, tankers, result.shuttle.trips)
+
+  fleet = survey(property, tankers)
+  Plan { shuttle: schedule(property, tankers, fleet, best_assignment(property, fleet)) }
 }

@@ -73,6 +73,8 @@ inline fn shortest_wait(is_enough: fn(Int) -> Bool) -> Int {
 }
 
 pub fn settle(property: Property, runs: [Run]) -> Queues {
+  claim result.dump_wait >= 0
+
   var delays = List<Int>()
   for source, site in property.sources {
     delays.push(shortest_wait(wait => overload(site, source_load(runs, source, wait)) is none))

@@ -72,3 +72,18 @@ pub spec fn adds_up(trip: Trip) -> Bool {
       + trip.dumping.handling
       + trip.dumping.pumping
 }
+
+// The trip is made by one of these tankers, with a full load.
+pub spec fn is_true_trip(property: Property, tankers: [Tanker], trip: Trip) -> Bool {
+  tanker = tankers.get(trip.tanker) else return false
+  trip.gallons == tanker.capacity
+    and has_safe_legs(property, tanker, trip)
+    and has_true_stops(property, tanker, trip)
+    and adds_up(trip)
+}
+
+// Every trip is true, and no tanker makes two.
+pub spec fn are_true_trips(property: Property, tankers: [Tanker], trips: [Trip]) -> Bool {
+  (every trip in trips { is_true_trip(property, tankers, trip) })
+    and every i in 1..trips.size { trips[i - 1].tanker < trips[i].tanker }
+}

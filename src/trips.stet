@@ -9,8 +9,11 @@ pub data Stop { waiting: Int, handling: Seconds, pumping: Int }
 
 // A round trip. Its steps are those of `out`, `filling`, `back` and `dumping`, in that order.
 pub data Trip {
+  // The tanker's position in the caller's list.
+  tanker: Size,
   // The source's position in the property's list.
   source: Size,
+  gallons: Gallons,
   out: Leg,
   filling: Stop,
   back: Leg,
@@ -23,15 +26,13 @@ pub fn Stop.seconds_in_place(self) -> Int { @handling + @pumping }
 
 // Returns the trip of a tanker that never has to wait, or none if it can't get there empty and back
 // full.
-pub fn round_trip(property: Property, tanker: Tanker, source: Size) -> Trip? {
-  require source < property.sources.size
+pub fn round_trip(property: Property, tankers: [Tanker], index: Size, source: Size) -> Trip? {
+  require index < tankers.size, source < property.sources.size
   claim if result is some(trip) {
-    trip.source == source
-      and rules.has_safe_legs(property, tanker, trip)
-      and rules.has_true_stops(property, tanker, trip)
-      and rules.adds_up(trip)
+    trip.tanker == index and trip.source == source and rules.is_true_trip(property, tankers, trip)
   }
 
+  tanker = tankers[index]
   site = property.sources[source]
   fire = property.dump.junction
   out = try quickest_leg(property.roads, fire, site.junction, tanker.empty_weight)
@@ -39,7 +40,7 @@ pub fn round_trip(property: Property, tanker: Tanker, source: Size) -> Trip? {
   filling = stop_at(site, tanker.capacity, tanker.fill_rate)
   dumping = stop_at(property.dump, tanker.capacity, tanker.dump_rate)
   seconds = out.seconds() + filling.seconds_in_place() + back.seconds() + dumping.seconds_in_place()
-  Trip { source, out, filling, back, dumping, seconds }
+  Trip { tanker: index, source, gallons: tanker.capacity, out, filling, back, dumping, seconds }
 }
 
 fn stop_at(site: Site, gallons: Gallons, tanker_rate: Gpm) -> Stop {

@@ -2,7 +2,7 @@ import ./property { Road }
 import ./samples { farm, tanker }
 
 fn trip_to_pond(property: Property) -> Trip {
-  round_trip(property, tanker, 0) else panic("the pond can be reached")
+  round_trip(property, [tanker], 0, 0) else panic("the pond can be reached")
 }
 
 test "a round trip is both drives and both stops" {
@@ -32,5 +32,5 @@ test "a tanker crosses a weak bridge empty, and comes back the long way" {
 test "a tanker isn't sent where it couldn't come back from" {
   var property = farm()
   property.roads[0].bridge_limit = 36_699
-  expect round_trip(property, tanker, 0) is none
+  expect round_trip(property, [tanker], 0, 0) is none
 }

@@ -32,13 +32,13 @@ static void a_full_tanker_avoids_a_weak_bridge(void) {
     .dump = site_at(0), .sources = {.data = &pond, .size = 1}, .roads = {.data = roads, .size = 2},
   };
 
-  shuttle_TripOrNone found = shuttle_round_trip(&farm, &tanker, 0);
-  EXPECT(found.is_some);
-  const shuttle_Trip *trip = &found.value;
+  shuttle_Plan plan = shuttle_plan(&farm, (shuttle_TankerSlice){&tanker, 1});
+  EXPECT(plan.shuttle.flow == 250 && plan.shuttle.trips.size == 1);
+  const shuttle_Trip *trip = &plan.shuttle.trips.data[0];
   EXPECT(trip->out.drives.size == 1 && trip->out.drives.data[0].road == 0);
   EXPECT(trip->back.drives.size == 1 && trip->back.drives.data[0].road == 1);
   EXPECT(trip->back.weight == 36700 && trip->seconds == 480);
-  shuttle_drop_TripOrNone(&found);
+  shuttle_drop_Plan(&plan);
 }
 
 int main(void) {

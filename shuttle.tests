@@ -1,0 +1,41 @@
+import ./src/property { Road }
+import ./src/samples { farm, roomy_site, tanker }
+import ./src/schedule { Idle }
+
+test "each tanker adds its load over its round trip" {
+  shuttle = plan(farm(), [tanker; 3]).shuttle
+  expect shuttle.flow == 600 and shuttle.idle.is_empty()
+  expect shuttle.trips.map(trip => (trip.tanker, trip.seconds)) == [(0, 600), (1, 600), (2, 600)]
+}
+
+test "waits are steps of the round trip" {
+  var property = farm()
+  property.sources[0].max_flow = 300
+  shuttle = plan(property, [tanker; 2]).shuttle
+  expect shuttle.flow == 300
+  expect shuttle.trips.all(trip => trip.filling.waiting == 200 and trip.seconds == 800)
+}
+
+test "a tanker that's too heavy for the near pond's bridge uses the far pond" {
+  var property = farm()
+  property.roads[0].bridge_limit = 30_000
+  property.sources.push(roomy_site(2))
+  property.roads.push(Road { from: 0, to: 2, seconds: 480 })
+  light = Tanker { ..tanker, capacity: 1000 }
+  expect plan(property, [tanker, light]).shuttle.trips.map(trip => trip.source) == [1, 0]
+}
+
+test "a tanker that stays out is told why" {
+  var property = farm()
+  property.roads[0].bridge_limit = 40_000
+  property.sources[0].max_flow = 200
+  heavy = Tanker { ..tanker, capacity: 3000 }
+  expect plan(property, [heavy, tanker, tanker]).shuttle.idle
+    == [Idle { tanker: 0, reason: :no_route }, Idle { tanker: 2, reason: :not_needed }]
+}
+
+test "with no tankers, no sources or no roads, there's no flow" {
+  expect plan(farm(), []).shuttle == Shuttle { flow: 0, trips: [], idle: [] }
+  expect plan(Property { ..farm(), sources: [] }, [tanker]).shuttle.flow == 0
+  expect plan(Property { ..farm(), roads: [] }, [tanker]).shuttle.flow == 0
+}

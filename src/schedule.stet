@@ -1,0 +1,82 @@
+// Builds the shuttle that the caller sees, with every trip and its waits.
+
+import ./property { Property, Tanker }
+import ./queues { Queues, Run, settle }
+import ./rules
+import ./search { Assignment, Choices }
+import ./trips { Trip, round_trip }
+
+pub type IdleReason =
+  // It can't get to any source empty and back full.
+  | no_route
+  // It could, but it would add no flow.
+  | not_needed
+
+// A tanker that stays out of the shuttle, by its position in the caller's list.
+pub data Idle { tanker: Size, reason: IdleReason }
+
+pub data Shuttle {
+  // The estimated steady flow at the fire, in gallons a minute, rounded down.
+  flow: Int,
+  // One for each tanker that takes part, in the caller's order.
+  trips: List<Trip>,
+  idle: List<Idle>,
+}
+
+// Lists the runs that each tanker could make.
+pub fn survey(property: Property, tankers: [Tanker]) -> List<Choices> {
+  List.filled_by(tankers.size, tanker => {
+    var choices = Choices()
+    for source in 0..property.sources.size {
+      if round_trip(property, tankers, tanker, source) is some(trip) { choices.push(run_of(trip)) }
+    }
+
+    choices
+  })
+}
+
+// Only the assignment's sources are taken on trust. The trips and waits are worked out here, so
+// that no slip in the search can make a plan unsafe.
+pub fn schedule(
+  property: Property,
+  tankers: [Tanker],
+  fleet: [Choices],
+  assignment: Assignment,
+) -> Shuttle {
+  claim rules.are_true_trips(property, tankers, result.trips)
+
+  var trips = List<Trip>(), idle = List<Idle>()
+  for tanker in 0..tankers.size {
+    invariant rules.are_true_trips(property, tankers, trips)
+    invariant every trip in trips { trip.tanker < tanker }
+    if assignment[tanker] is some(run) {
+      trip =
+        round_trip(property, tankers, tanker, run.source) else panic("its survey found a route")
+      trips.push(trip)
+    } else {
+      reason: IdleReason = if fleet[tanker].is_empty() { :no_route } else { :not_needed }
+      idle.push(Idle { tanker, reason })
+    }
+  }
+
+  runs = trips.map(run_of)
+  queues = settle(property, runs)
+  Shuttle { flow: queues.flow(runs), trips: trips.map(trip => with_waits(trip, queues)), idle }
+}
+
+fn run_of(trip: Trip) -> Run {
+  Run {
+    source: trip.source,
+    gallons: trip.gallons,
+    filling: trip.filling.seconds_in_place(),
+    dumping: trip.dumping.seconds_in_place(),
+    seconds: trip.seconds,
+  }
+}
+
+fn with_waits(take trip: Trip, queues: Queues) -> Trip {
+  trip.filling.waiting += queues.fill_wait(trip.source)
+  trip.dumping.waiting += queues.dump_wait
+  trip.seconds += queues.fill_wait(trip.source) + queues.dump_wait
+  trip
+}
