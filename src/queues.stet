@@ -5,6 +5,7 @@
 // wait is the fewest whole seconds that ends the overload.
 
 import ./property { Gallons, Property, Site }
+import ./rules { can_handle, times_round }
 
 // Tankers go round at different paces, so loads are counted in whole round trips over this many
 // seconds. It's long enough that a part of a trip doesn't matter, and round times divide it
@@ -12,59 +13,78 @@ import ./property { Gallons, Property, Site }
 const period = 3_675_672_000
 
 // What the queues need to know of a round trip. Its times are in seconds, and leave out waiting.
-pub data Run { source: Size, gallons: Gallons, filling: Int, dumping: Int, seconds: Int }
+pub data Run { source: Size, gallons: Gallons, filling: Span, dumping: Span, seconds: Span }
+
+pub type Span = Int where it >= 1
+pub type Wait = Int where it >= 0
 
 pub type Overload = places | flow
 
 // The waits that a set of runs settles to.
 pub data Queues {
   // How much longer each source needs its tankers' trips to be, wherever they spend that time.
-  delays: List<Int>,
+  delays: List<Wait>,
   // The wait at the dump, which is the same for every tanker.
-  dump_wait: Int,
+  dump_wait: Wait,
 }
 
 // Time in line at the dump also spaces out the tankers at a source, which shortens the line there.
 pub fn Queues.fill_wait(self, source: Size) -> Int { max(@delays[source] - @dump_wait, 0) }
 
 // What a site is asked to do in one period.
-data Load { place_seconds: i128, gallons: i128 }
+data Load { gallons: i128, place_seconds: i128 }
 
 fn overload(site: Site, load: Load) -> Overload? {
   if load.gallons * 60 > i128(site.max_flow) * period { return :flow }
   if load.place_seconds > i128(site.places) * period { :places } else { none }
 }
 
-fn Run.trips(self, wait: Int) -> i128 { period / (@seconds + wait) }
+fn Run.trips(self, wait: Wait) -> i128 { period / (@seconds + wait) }
 
-fn source_load(runs: [Run], source: Size, wait: Int) -> Load {
-  var load = Load { place_seconds: 0, gallons: 0 }
-  for run in runs {
+fn source_load(runs: [Run], source: Size, wait: Wait) -> Load {
+  claim result.gallons == gallons_filled(runs, source, wait)
+  claim result.place_seconds == time_filling(runs, source, wait)
+
+  var load = Load { gallons: 0, place_seconds: 0 }
+  for at, run in runs {
+    invariant load.gallons == gallons_filled(runs[..at], source, wait)
+    invariant load.place_seconds == time_filling(runs[..at], source, wait)
+
     if run.source != source { continue }
     trips = run.trips(wait)
-    load.place_seconds += trips * run.filling
     load.gallons += trips * run.gallons
+    load.place_seconds += trips * run.filling
   }
 
   load
 }
 
-fn dump_load(runs: [Run], delays: [Int], wait: Int) -> Load {
-  var load = Load { place_seconds: 0, gallons: 0 }
-  for run in runs {
+fn dump_load(runs: [Run], delays: [Wait], wait: Wait) -> Load {
+  claim result.gallons == gallons_dumped(runs, delays, wait)
+  claim result.place_seconds == time_dumping(runs, delays, wait)
+
+  var load = Load { gallons: 0, place_seconds: 0 }
+  for at, run in runs {
+    invariant load.gallons == gallons_dumped(runs[..at], delays, wait)
+    invariant load.place_seconds == time_dumping(runs[..at], delays, wait)
+
     trips = run.trips(max(delays[run.source], wait))
-    load.place_seconds += trips * run.dumping
     load.gallons += trips * run.gallons
+    load.place_seconds += trips * run.dumping
   }
 
   load
 }
 
 // A longer wait never adds to a load, and one of a whole period leaves no load at all.
-inline fn shortest_wait(is_enough: fn(Int) -> Bool) -> Int {
-  var low = 0, high = 0
+fn shortest_wait(is_enough: pure fn(Wait) -> Bool) -> Wait {
+  claim is_enough(result)
+
+  var low: Wait = 0, high: Wait = 0
   while not is_enough(high) { (low, high) = (high + 1, 2 * high + 1) }
   while low < high {
+    invariant is_enough(high)
+
     middle = (low + high) / 2
     if is_enough(middle) { high = middle } else { low = middle + 1 }
   }
@@ -73,10 +93,18 @@ inline fn shortest_wait(is_enough: fn(Int) -> Bool) -> Int {
 }
 
 pub fn settle(property: Property, runs: [Run]) -> Queues {
-  claim result.dump_wait >= 0
+  claim result.delays.size == property.sources.size
+  claim every source, site in property.sources {
+    can_fill(site, runs, source, result.delays[source])
+  }
 
-  var delays = List<Int>()
+  claim can_dump(property.dump, runs, result.delays, result.dump_wait)
+
+  var delays = List<Wait>()
   for source, site in property.sources {
+    invariant delays.size == source
+    invariant every done in 0..source { can_fill(property.sources[done], runs, done, delays[done]) }
+
     delays.push(shortest_wait(wait => overload(site, source_load(runs, source, wait)) is none))
   }
 
@@ -86,5 +114,43 @@ pub fn settle(property: Property, runs: [Run]) -> Queues {
 
 // The gallons a minute that reach the fire, rounded down.
 pub fn Queues.flow(self, runs: [Run]) -> Int {
+  claim result == gallons_dumped(runs, @delays, @dump_wait) * 60 / period
+
   Int(dump_load(runs, @delays, @dump_wait).gallons * 60 / period)
+}
+
+pub spec fn gallons_filled(runs: [Run], source: Int, wait: Int) -> Int {
+  runs.sum(run => if run.source == source {
+    times_round(run.seconds + wait) * run.gallons
+  } else {
+    0
+  })
+}
+
+pub spec fn time_filling(runs: [Run], source: Int, wait: Int) -> Int {
+  runs.sum(run => if run.source == source {
+    times_round(run.seconds + wait) * run.filling
+  } else {
+    0
+  })
+}
+
+pub spec fn can_fill(site: Site, runs: [Run], source: Int, wait: Int) -> Bool {
+  can_handle(site, gallons_filled(runs, source, wait), time_filling(runs, source, wait))
+}
+
+pub spec fn seconds_with_waits(run: Run, delays: [Wait], wait: Int) -> Int {
+  run.seconds + max(delays.get(run.source) else 0, wait)
+}
+
+pub spec fn gallons_dumped(runs: [Run], delays: [Wait], wait: Int) -> Int {
+  runs.sum(run => times_round(seconds_with_waits(run, delays, wait)) * run.gallons)
+}
+
+pub spec fn time_dumping(runs: [Run], delays: [Wait], wait: Int) -> Int {
+  runs.sum(run => times_round(seconds_with_waits(run, delays, wait)) * run.dumping)
+}
+
+pub spec fn can_dump(site: Site, runs: [Run], delays: [Wait], wait: Int) -> Bool {
+  can_handle(site, gallons_dumped(runs, delays, wait), time_dumping(runs, delays, wait))
 }

@@ -87,3 +87,39 @@ pub spec fn are_true_trips(property: Property, tankers: [Tanker], trips: [Trip])
   (every trip in trips { is_true_trip(property, tankers, trip) })
     and every i in 1..trips.size { trips[i - 1].tanker < trips[i].tanker }
 }
+
+// Loads are compared over this many seconds, in which each tanker makes a whole number of trips.
+pub const period = 3_675_672_000
+
+pub spec fn times_round(seconds: Int) -> Int {
+  claim result >= 0
+
+  if seconds >= 1 { period / seconds } else { 0 }
+}
+
+pub spec fn gallons_hauled(trip: Trip) -> Int { times_round(trip.seconds) * trip.gallons }
+
+pub spec fn time_in_place(trip: Trip, stop: Stop) -> Int {
+  times_round(trip.seconds) * (stop.handling + stop.pumping)
+}
+
+// In one period, the site can move these gallons, and its places have this much time between them.
+pub spec fn can_handle(site: Site, gallons: Int, place_seconds: Int) -> Bool {
+  gallons * 60 <= site.max_flow * period and place_seconds <= site.places * period
+}
+
+pub spec fn source_can_handle(site: Site, source: Int, trips: [Trip]) -> Bool {
+  can_handle(
+    site,
+    trips.sum(trip => if trip.source == source { gallons_hauled(trip) } else { 0 }),
+    trips.sum(trip => if trip.source == source { time_in_place(trip, trip.filling) } else { 0 }),
+  )
+}
+
+// The flow is what the tankers haul on their listed trips, and those trips overload no site.
+pub spec fn is_sustainable(property: Property, trips: [Trip], flow: Int) -> Bool {
+  gallons = trips.sum(trip => gallons_hauled(trip))
+  flow == gallons * 60 / period
+    and can_handle(property.dump, gallons, trips.sum(trip => time_in_place(trip, trip.dumping)))
+    and every source, site in property.sources { source_can_handle(site, source, trips) }
+}

@@ -2,6 +2,7 @@
 
 import ./property { Property, Tanker }
 import ./queues { Queues, Run, settle }
+import ./lemmas { waits_end_overloads }
 import ./rules
 import ./search { Assignment, Choices }
 import ./trips { Trip, round_trip }
@@ -44,11 +45,13 @@ pub fn schedule(
   assignment: Assignment,
 ) -> Shuttle {
   claim rules.are_true_trips(property, tankers, result.trips)
+  claim rules.is_sustainable(property, result.trips, result.flow)
 
   var trips = List<Trip>(), idle = List<Idle>()
   for tanker in 0..tankers.size {
     invariant rules.are_true_trips(property, tankers, trips)
     invariant every trip in trips { trip.tanker < tanker }
+
     if assignment[tanker] is some(run) {
       trip =
         round_trip(property, tankers, tanker, run.source) else panic("its survey found a route")
@@ -61,7 +64,9 @@ pub fn schedule(
 
   runs = trips.map(run_of)
   queues = settle(property, runs)
-  Shuttle { flow: queues.flow(runs), trips: trips.map(trip => with_waits(trip, queues)), idle }
+  timed = trips.map(trip => with_waits(trip, queues))
+  proof waits_end_overloads(property, runs, queues, timed)
+  Shuttle { flow: queues.flow(runs), trips: timed, idle }
 }
 
 fn run_of(trip: Trip) -> Run {

@@ -1,0 +1,86 @@
+// The longer arguments behind the claims about flow.
+
+import ./property { Property, Site }
+import ./queues {
+  Queues, Run, can_dump, can_fill, gallons_dumped, gallons_filled, seconds_with_waits, time_dumping,
+  time_filling,
+}
+import ./rules { gallons_hauled, source_can_handle, time_in_place, times_round }
+import ./trips { Trip }
+
+// Each trip is the run in the same position, lengthened by its waits.
+spec fn are_timed(runs: [Run], queues: Queues, trips: [Trip]) -> Bool {
+  trips.size == runs.size and every i, trip in trips {
+    trip.source == runs[i].source
+      and trip.gallons == runs[i].gallons
+      and trip.filling.handling + trip.filling.pumping == runs[i].filling
+      and trip.dumping.handling + trip.dumping.pumping == runs[i].dumping
+      and trip.seconds == seconds_with_waits(runs[i], queues.delays, queues.dump_wait)
+  }
+}
+
+// What `settle` shows about runs also holds of the trips that the caller is given.
+pub proof fn waits_end_overloads(property: Property, runs: [Run], queues: Queues, trips: [Trip]) {
+  require are_timed(runs, queues, trips)
+  require queues.delays.size == property.sources.size
+  require every source, site in property.sources {
+    can_fill(site, runs, source, queues.delays[source])
+  }
+
+  require can_dump(property.dump, runs, queues.delays, queues.dump_wait)
+  claim rules.is_sustainable(
+    property,
+    trips,
+    gallons_dumped(runs, queues.delays, queues.dump_wait) * 60 / rules.period,
+  )
+
+  same_load_at_dump(runs, queues, trips)
+  prove every source, site in property.sources { source_can_handle(site, source, trips) } by {
+    no_more_load_at_source(runs, queues, trips, source)
+  }
+}
+
+proof fn same_load_at_dump(runs: [Run], queues: Queues, trips: [Trip]) {
+  require are_timed(runs, queues, trips)
+  claim trips.sum(trip => gallons_hauled(trip))
+    == gallons_dumped(runs, queues.delays, queues.dump_wait)
+  claim trips.sum(trip => time_in_place(trip, trip.dumping))
+    == time_dumping(runs, queues.delays, queues.dump_wait)
+
+  if runs.size > 0 {
+    same_load_at_dump(runs[..runs.size - 1], queues, trips[..runs.size - 1])
+  }
+}
+
+// The line at the dump may hold a source's tankers for longer than that source needs.
+proof fn no_more_load_at_source(runs: [Run], queues: Queues, trips: [Trip], source: Int) {
+  require are_timed(runs, queues, trips), 0 <= source < queues.delays.size
+  claim trips.sum(trip => if trip.source == source { gallons_hauled(trip) } else { 0 })
+    <= gallons_filled(runs, source, queues.delays[source])
+  claim trips.sum(trip => if trip.source == source { time_in_place(trip, trip.filling) } else { 0 })
+    <= time_filling(runs, source, queues.delays[source])
+
+  if runs.size > 0 {
+    last = runs.size - 1
+    no_more_load_at_source(runs[..last], queues, trips[..last], source)
+    if runs[last].source == source {
+      slower_is_less(
+        runs[last].seconds + queues.delays[source],
+        trips[last].seconds,
+        runs[last].gallons,
+      )
+      slower_is_less(
+        runs[last].seconds + queues.delays[source],
+        trips[last].seconds,
+        runs[last].filling,
+      )
+    }
+  }
+}
+
+proof fn slower_is_less(quick: Int, slow: Int, each_trip: Int) {
+  require 1 <= quick <= slow, each_trip >= 0
+  claim times_round(slow) * each_trip <= times_round(quick) * each_trip
+
+  prove times_round(slow) <= times_round(quick)
+}
