@@ -11,6 +11,7 @@ pub data Plan { shuttle: Shuttle }
 export fn plan(property: Property, tankers: [Tanker]) -> Plan {
   claim rules.are_true_trips(property, tankers, result.shuttle.trips)
   claim rules.is_sustainable(property, result.shuttle.trips, result.shuttle.flow)
+  claim rules.is_within_ratings(property, result.shuttle.trips, result.shuttle.flow)
 
   fleet = survey(property, tankers)
   Plan { shuttle: schedule(property, tankers, fleet, best_assignment(property, fleet)) }

@@ -1,4 +1,4 @@
-// The longer arguments behind the claims about flow.
+// Carries the facts that are proved of queues over to the trips that the caller sees.
 
 import ./property { Property, Site }
 import ./queues {

@@ -123,3 +123,18 @@ pub spec fn is_sustainable(property: Property, trips: [Trip], flow: Int) -> Bool
     and can_handle(property.dump, gallons, trips.sum(trip => time_in_place(trip, trip.dumping)))
     and every source, site in property.sources { source_can_handle(site, source, trips) }
 }
+
+// The most gallons a minute that could pass through a site, with every place pumping all the time.
+pub spec fn rating(site: Site) -> Int { min(site.max_flow, site.places * site.place_rate) }
+
+// A tanker's load over its round trip, in gallons a minute, rounded up.
+pub spec fn tanker_rating(trip: Trip) -> Int {
+  if trip.seconds >= 1 { (60 * trip.gallons).ceil_div(trip.seconds) } else { 0 }
+}
+
+// The check that a chief could make by hand. It owes nothing to the way that queues are modeled.
+pub spec fn is_within_ratings(property: Property, trips: [Trip], flow: Int) -> Bool {
+  flow <= property.sources.sum(site => rating(site))
+    and flow <= trips.sum(trip => tanker_rating(trip))
+    and flow <= rating(property.dump)
+}

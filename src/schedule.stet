@@ -3,6 +3,7 @@
 import ./property { Property, Tanker }
 import ./queues { Queues, Run, settle }
 import ./lemmas { waits_end_overloads }
+import ./ratings { flow_is_within_ratings }
 import ./rules
 import ./search { Assignment, Choices }
 import ./trips { Trip, round_trip }
@@ -46,6 +47,7 @@ pub fn schedule(
 ) -> Shuttle {
   claim rules.are_true_trips(property, tankers, result.trips)
   claim rules.is_sustainable(property, result.trips, result.flow)
+  claim rules.is_within_ratings(property, result.trips, result.flow)
 
   var trips = List<Trip>(), idle = List<Idle>()
   for tanker in 0..tankers.size {
@@ -66,7 +68,9 @@ pub fn schedule(
   queues = settle(property, runs)
   timed = trips.map(trip => with_waits(trip, queues))
   proof waits_end_overloads(property, runs, queues, timed)
-  Shuttle { flow: queues.flow(runs), trips: timed, idle }
+  flow = queues.flow(runs)
+  proof flow_is_within_ratings(property, tankers, timed, flow)
+  Shuttle { flow, trips: timed, idle }
 }
 
 fn run_of(trip: Trip) -> Run {
