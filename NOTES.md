@@ -15,3 +15,17 @@
 4. A tanker's directions can be driven: they join up, from the fire to its source and back, and never
    go the wrong way on a one-way road.
 5. A neighbor is only recommended if its tanker raises the flow, and no other would raise it more.
+
+## Other rules
+- The bottleneck is the first of these that applies:
+  1. A bridge, if weight limits cost at least the flow that an average working tanker brings. The one
+     that's named would cost the most if it were the only limit.
+  2. No source, if no tanker can get to one and back.
+  3. The dump if it's full, or else the full source whose line costs the most flow. A site is full if
+     trips that were a second quicker would make a line there.
+  4. The site that would be full if the tankers that stay out went to their quickest sources.
+  5. The tankers.
+- Of assignments with the same flow, the one with fewer tankers wins, and then the one with shorter
+  trips.
+- A tanker always carries a full load, and takes the quickest roads that are open to its weight.
+- A bridge carries exactly its posted weight, one tanker at a time. Waits for a bridge aren't counted.

@@ -1,11 +1,12 @@
 // Plans a tanker shuttle for a property without hydrants.
 
+import ./src/bottleneck { Bottleneck, bottleneck }
 import ./src/property { Property, Tanker }
 import ./src/rules
 import ./src/schedule { Shuttle, schedule, survey }
 import ./src/search { best_assignment }
 
-pub data Plan { shuttle: Shuttle }
+pub data Plan { shuttle: Shuttle, bottleneck: Bottleneck }
 
 // Plans the shuttle that a company's tankers can run at a property.
 export fn plan(property: Property, tankers: [Tanker]) -> Plan {
@@ -14,5 +15,7 @@ export fn plan(property: Property, tankers: [Tanker]) -> Plan {
   claim rules.is_within_ratings(property, result.shuttle.trips, result.shuttle.flow)
 
   fleet = survey(property, tankers)
-  Plan { shuttle: schedule(property, tankers, fleet, best_assignment(property, fleet)) }
+  assignment = best_assignment(property, fleet)
+  shuttle = schedule(property, tankers, fleet, assignment)
+  Plan { shuttle, bottleneck: bottleneck(property, tankers, fleet, assignment, shuttle) }
 }

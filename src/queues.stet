@@ -119,6 +119,23 @@ pub fn Queues.flow(self, runs: [Run]) -> Int {
   Int(dump_load(runs, @delays, @dump_wait).gallons * 60 / period)
 }
 
+// What would be overloaded if the line at the dump were any shorter, or none if there's no line.
+pub fn Queues.cause_at_dump(self, property: Property, runs: [Run]) -> Overload? {
+  if @dump_wait == 0 { return none }
+  overload(property.dump, dump_load(runs, @delays, @dump_wait - 1))
+}
+
+// The same for a source's delay.
+pub fn Queues.cause_at_source(self, property: Property, runs: [Run], source: Size) -> Overload? {
+  if @delays[source] == 0 { return none }
+  overload(property.sources[source], source_load(runs, source, @delays[source] - 1))
+}
+
+// How much more a source's tankers would haul in a period without its delay.
+pub fn Queues.gallons_lost(self, runs: [Run], source: Size) -> i128 {
+  source_load(runs, source, 0).gallons - source_load(runs, source, @delays[source]).gallons
+}
+
 pub spec fn gallons_filled(runs: [Run], source: Int, wait: Int) -> Int {
   runs.sum(run => if run.source == source {
     times_round(run.seconds + wait) * run.gallons

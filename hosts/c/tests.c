@@ -38,6 +38,7 @@ static void a_full_tanker_avoids_a_weak_bridge(void) {
   EXPECT(trip->out.drives.size == 1 && trip->out.drives.data[0].road == 0);
   EXPECT(trip->back.drives.size == 1 && trip->back.drives.data[0].road == 1);
   EXPECT(trip->back.weight == 36700 && trip->seconds == 480);
+  EXPECT(plan.bottleneck.kind == shuttle_Bottleneck_tankers);
   shuttle_drop_Plan(&plan);
 }
 

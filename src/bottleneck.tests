@@ -1,0 +1,80 @@
+import ./property { Road, Site }
+import ./samples { farm, roomy_site, tanker }
+
+fn limit_of(property: Property, tankers: [Tanker]) -> Bottleneck {
+  fleet = survey(property, tankers)
+  assignment = best_assignment(property, fleet)
+  bottleneck(property, tankers, fleet, assignment, schedule(property, tankers, fleet, assignment))
+}
+
+test "with room at every site, the tankers are the limit" {
+  expect limit_of(farm(), [tanker; 3]) == :tankers
+  expect limit_of(farm(), []) == :tankers
+}
+
+test "a source that no road reaches is no source" {
+  expect limit_of(Property { ..farm(), sources: [] }, [tanker]) == :no_source
+  expect limit_of(Property { ..farm(), sources: [roomy_site(9)] }, [tanker]) == :no_source
+}
+
+test "a filling place is the limit from when it's just full" {
+  var property = farm()
+  property.sources = [roomy_site(9), Site { ..roomy_site(1), places: 1 }]
+  expect limit_of(property, [tanker; 3]) == :tankers
+  expect limit_of(property, List.filled(each(4, 5), tanker)) == :filling_places(1)
+}
+
+test "a weak creek is the limit" {
+  var property = farm()
+  property.sources[0].max_flow = 300
+  expect limit_of(property, [tanker; 2]) == :source_flow(0)
+}
+
+test "the dump is the limit, by its places or by its flow" {
+  var property = farm()
+  property.dump.places = 1
+  expect limit_of(property, [tanker; 7]) == :dumping_places
+  property.dump.max_flow = 500
+  expect limit_of(property, [tanker; 7]) == :dump_flow
+}
+
+test "the dump is the limit if it's why a slow dumper stays out" {
+  var property = farm()
+  property.dump.places = 1
+  slow = Tanker { ..tanker, capacity: 500, dump_rate: 75 }
+  expect limit_of(property, List.filled(6, tanker)) == :tankers
+  expect limit_of(property, List.filled(6, tanker) + [slow]) == :dumping_places
+}
+
+test "of two full sources, the limit is the one whose line costs more flow" {
+  var property = farm()
+  property.sources = [
+    Site { ..roomy_site(1), max_flow: 390 },
+    Site { ..roomy_site(1), max_flow: 100 },
+  ]
+  expect limit_of(property, [tanker; 3]) == :source_flow(1)
+}
+
+test "a bridge that keeps every tanker from the water is the limit" {
+  var property = farm()
+  property.roads[0].bridge_limit = 30_000
+  expect limit_of(property, [tanker]) == :bridge(0)
+}
+
+test "a bridge is the limit only if its detour costs as much as a tanker brings" {
+  var property = farm()
+  property.roads[0].bridge_limit = 30_000
+  property.roads.push(Road { from: 1, to: 0, seconds: 380 })
+  expect limit_of(property, [tanker; 2]) == :tankers
+  expect limit_of(property, [tanker; 3]) == :bridge(0)
+}
+
+test "the bridge that's named is the costly one, and not the weakest" {
+  roads = [
+    Road { from: 0, to: 2, seconds: 50, bridge_limit: 10_000 },
+    Road { from: 0, to: 2, seconds: 60 },
+    Road { from: 2, to: 1, seconds: 100, bridge_limit: 30_000 },
+  ]
+
+  expect limit_of(Property { ..farm(), roads }, [tanker]) == :bridge(2)
+}
