@@ -29,3 +29,5 @@
   trips.
 - A tanker always carries a full load, and takes the quickest roads that are open to its weight.
 - A bridge carries exactly its posted weight, one tanker at a time. Waits for a bridge aren't counted.
+- A neighbor has to add more than rounding could, which is 1 gpm plus the flow over the shortest
+  round trip's seconds (2 gpm for 700 gpm and 600 seconds). Of equally useful ones, the first is named.

@@ -1,21 +1,35 @@
 // Plans a tanker shuttle for a property without hydrants.
 
 import ./src/bottleneck { Bottleneck, bottleneck }
+import ./src/neighbors { Help, most_useful }
 import ./src/property { Property, Tanker }
 import ./src/rules
 import ./src/schedule { Shuttle, schedule, survey }
 import ./src/search { best_assignment }
 
-pub data Plan { shuttle: Shuttle, bottleneck: Bottleneck }
+pub data Plan {
+  // What the company can do with its own tankers.
+  shuttle: Shuttle,
+  // What limits that shuttle's flow.
+  bottleneck: Bottleneck,
+  // The most useful neighboring tanker, or none if no neighbor would help.
+  help: Help?,
+}
 
-// Plans the shuttle that a company's tankers can run at a property.
-export fn plan(property: Property, tankers: [Tanker]) -> Plan {
-  claim rules.are_true_trips(property, tankers, result.shuttle.trips)
-  claim rules.is_sustainable(property, result.shuttle.trips, result.shuttle.flow)
-  claim rules.is_within_ratings(property, result.shuttle.trips, result.shuttle.flow)
+// Plans the shuttle that a company's tankers can run at a property, and picks the one neighboring
+// tanker that's most worth calling. Any of the lists may be empty.
+export fn plan(property: Property, tankers: [Tanker], neighbors: [Tanker]) -> Plan {
+  claim rules.is_sound(property, tankers, result.shuttle)
+  claim if result.help is some(help) {
+    rules.is_true_help(property, tankers, neighbors, result.shuttle.flow, help)
+  }
 
   fleet = survey(property, tankers)
   assignment = best_assignment(property, fleet)
   shuttle = schedule(property, tankers, fleet, assignment)
-  Plan { shuttle, bottleneck: bottleneck(property, tankers, fleet, assignment, shuttle) }
+  Plan {
+    shuttle,
+    bottleneck: bottleneck(property, tankers, fleet, assignment, shuttle),
+    help: most_useful(property, tankers, neighbors, fleet, assignment, shuttle),
+  }
 }

@@ -3,7 +3,7 @@ import ./src/samples { farm, roomy_site, tanker }
 import ./src/schedule { Idle }
 
 test "each tanker adds its load over its round trip" {
-  shuttle = plan(farm(), [tanker; 3]).shuttle
+  shuttle = plan(farm(), [tanker; 3], []).shuttle
   expect shuttle.flow == 600 and shuttle.idle.is_empty()
   expect shuttle.trips.map(trip => (trip.tanker, trip.seconds)) == [(0, 600), (1, 600), (2, 600)]
 }
@@ -11,7 +11,7 @@ test "each tanker adds its load over its round trip" {
 test "waits are steps of the round trip" {
   var property = farm()
   property.sources[0].max_flow = 300
-  shuttle = plan(property, [tanker; 2]).shuttle
+  shuttle = plan(property, [tanker; 2], []).shuttle
   expect shuttle.flow == 300
   expect shuttle.trips.all(trip => trip.filling.waiting == 200 and trip.seconds == 800)
 }
@@ -22,7 +22,7 @@ test "a tanker that's too heavy for the near pond's bridge uses the far pond" {
   property.sources.push(roomy_site(2))
   property.roads.push(Road { from: 0, to: 2, seconds: 480 })
   light = Tanker { ..tanker, capacity: 1000 }
-  expect plan(property, [tanker, light]).shuttle.trips.map(trip => trip.source) == [1, 0]
+  expect plan(property, [tanker, light], []).shuttle.trips.map(trip => trip.source) == [1, 0]
 }
 
 test "a tanker that stays out is told why" {
@@ -30,12 +30,33 @@ test "a tanker that stays out is told why" {
   property.roads[0].bridge_limit = 40_000
   property.sources[0].max_flow = 200
   heavy = Tanker { ..tanker, capacity: 3000 }
-  expect plan(property, [heavy, tanker, tanker]).shuttle.idle
+  expect plan(property, [heavy, tanker, tanker], []).shuttle.idle
     == [Idle { tanker: 0, reason: :no_route }, Idle { tanker: 2, reason: :not_needed }]
 }
 
 test "with no tankers, no sources or no roads, there's no flow" {
-  expect plan(farm(), []).shuttle == Shuttle { flow: 0, trips: [], idle: [] }
-  expect plan(Property { ..farm(), sources: [] }, [tanker]).shuttle.flow == 0
-  expect plan(Property { ..farm(), roads: [] }, [tanker]).shuttle.flow == 0
+  expect plan(farm(), [], []).shuttle == Shuttle { flow: 0, trips: [], idle: [] }
+  expect plan(Property { ..farm(), sources: [] }, [tanker], []).shuttle.flow == 0
+  expect plan(Property { ..farm(), roads: [] }, [tanker], []).shuttle.flow == 0
+}
+
+test "the most useful neighbor is the biggest that the bridge can carry" {
+  var property = farm()
+  property.roads[0].bridge_limit = 40_000
+  neighbors = [1000, 3000, 2000, 2000].map(capacity => Tanker { ..tanker, capacity })
+  help = plan(property, [tanker], neighbors).help else panic("a neighbor helps")
+  expect help.neighbor == 2 and help.gain == 200 and help.shuttle.flow == 400
+  expect help.shuttle.trips.map(trip => trip.tanker) == [0, 1]
+}
+
+test "a neighbor helps a company with no tankers, or with too many to try every assignment" {
+  tankers = List.filled(each(0, 20), tanker)
+  expect plan(farm(), tankers, [tanker]).help?.gain == 200
+}
+
+test "no neighbor is recommended at a creek that's full, however the rounding falls" {
+  var property = farm()
+  property.sources[0].max_flow = each(150..200)
+  neighbors = List.filled_by(10, i => Tanker { ..tanker, capacity: 1000 + 217 * i })
+  expect plan(property, [tanker], neighbors).help is none
 }

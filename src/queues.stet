@@ -6,6 +6,7 @@
 
 import ./property { Gallons, Property, Site }
 import ./rules { can_handle, times_round }
+import ./trips { Span }
 
 // Tankers go round at different paces, so loads are counted in whole round trips over this many
 // seconds. It's long enough that a part of a trip doesn't matter, and round times divide it
@@ -15,7 +16,6 @@ const period = 3_675_672_000
 // What the queues need to know of a round trip. Its times are in seconds, and leave out waiting.
 pub data Run { source: Size, gallons: Gallons, filling: Span, dumping: Span, seconds: Span }
 
-pub type Span = Int where it >= 1
 pub type Wait = Int where it >= 0
 
 pub type Overload = places | flow

@@ -1,8 +1,10 @@
 // The rules of NOTES.md, in the terms that claims use. They call none of the planner's code, so
 // that one slip can't change both.
 
+import ./neighbors { Help }
 import ./property { Junction, Property, Road, Site, Tanker }
 import ./routes { Drive, Leg }
+import ./schedule { Shuttle }
 import ./trips { Stop, Trip }
 
 // The drive follows a real road in a direction that's allowed, takes that road's time, and crosses
@@ -137,4 +139,26 @@ pub spec fn is_within_ratings(property: Property, trips: [Trip], flow: Int) -> B
   flow <= property.sources.sum(site => rating(site))
     and flow <= trips.sum(trip => tanker_rating(trip))
     and flow <= rating(property.dump)
+}
+
+// All that's promised of a shuttle.
+pub spec fn is_sound(property: Property, tankers: [Tanker], shuttle: Shuttle) -> Bool {
+  are_true_trips(property, tankers, shuttle.trips)
+    and is_sustainable(property, shuttle.trips, shuttle.flow)
+    and is_within_ratings(property, shuttle.trips, shuttle.flow)
+}
+
+// With this neighbor's tanker there's a sound shuttle whose flow is higher, by the gain that's
+// stated.
+pub spec fn is_true_help(
+  property: Property,
+  tankers: [Tanker],
+  neighbors: [Tanker],
+  flow_alone: Int,
+  help: Help,
+) -> Bool {
+  neighbor = neighbors.get(help.neighbor) else return false
+  is_sound(property, tankers + [neighbor], help.shuttle)
+    and help.gain > 0
+    and help.shuttle.flow == flow_alone + help.gain
 }

@@ -17,9 +17,11 @@ pub type IdleReason =
 // A tanker that stays out of the shuttle, by its position in the caller's list.
 pub data Idle { tanker: Size, reason: IdleReason }
 
+pub type Flow = Int where it >= 0
+
 pub data Shuttle {
   // The estimated steady flow at the fire, in gallons a minute, rounded down.
-  flow: Int,
+  flow: Flow,
   // One for each tanker that takes part, in the caller's order.
   trips: List<Trip>,
   idle: List<Idle>,
@@ -45,9 +47,7 @@ pub fn schedule(
   fleet: [Choices],
   assignment: Assignment,
 ) -> Shuttle {
-  claim rules.are_true_trips(property, tankers, result.trips)
-  claim rules.is_sustainable(property, result.trips, result.flow)
-  claim rules.is_within_ratings(property, result.trips, result.flow)
+  claim rules.is_sound(property, tankers, result)
 
   var trips = List<Trip>(), idle = List<Idle>()
   for tanker in 0..tankers.size {

@@ -14,8 +14,17 @@ pub type Assignment = List<Run?>
 const max_assignments_tried = 50_000
 
 pub fn best_assignment(property: Property, fleet: [Choices]) -> Assignment {
-  if can_try_all(fleet) { try_all(property, fleet) } else { climb(property, fleet) }
+  if can_try_all(fleet) { return try_all(property, fleet) }
+  climb(property, fleet, nobody(fleet))
 }
+
+// The fleet's last tanker is new, and `known` is the best assignment of the others.
+pub fn best_with_newcomer(property: Property, fleet: [Choices], known: Assignment) -> Assignment {
+  if can_try_all(fleet) { return try_all(property, fleet) }
+  climb(property, fleet, known + [none])
+}
+
+fn nobody(fleet: [Choices]) -> Assignment { List.filled(fleet.size, none) }
 
 fn can_try_all(fleet: [Choices]) -> Bool {
   var assignments = 1
@@ -38,8 +47,7 @@ fn merit(property: Property, assignment: Assignment) -> Merit {
 // The best assignment so far.
 type Best { assignment: Assignment, merit: Merit }
 
-fn Best.new(property: Property, tankers: Size) -> Best {
-  assignment: Assignment = List.filled(tankers, none)
+fn Best.new(property: Property, assignment: Assignment) -> Best {
   Best { assignment, merit: merit(property, assignment) }
 }
 
@@ -49,7 +57,7 @@ fn Best.consider(edit self, property: Property, assignment: Assignment) {
 }
 
 fn try_all(property: Property, fleet: [Choices]) -> Assignment {
-  var best = Best(property, fleet.size)
+  var best = Best(property, nobody(fleet))
 
   // This counts like an odometer, whose wheel for a tanker shows 0 for no run and 1 for its first.
   var wheels = List.filled(fleet.size, 0)
@@ -69,9 +77,9 @@ fn try_all(property: Property, fleet: [Choices]) -> Assignment {
   best.assignment
 }
 
-// Starts with no tankers, and makes the best small change until none helps.
-fn climb(property: Property, fleet: [Choices]) -> Assignment {
-  var best = Best(property, fleet.size)
+// Makes the best small change until none helps.
+fn climb(property: Property, fleet: [Choices], first: Assignment) -> Assignment {
+  var best = Best(property, first)
   loop {
     start = copy best
     for tanker, choices in fleet {

@@ -15,7 +15,7 @@ fn count_at(assignment: Assignment, source: Size) -> Int {
 }
 
 fn by_each_search(property: Property, fleet: [Choices]) -> Assignment {
-  if each(true, false) { try_all(property, fleet) } else { climb(property, fleet) }
+  if each(true, false) { try_all(property, fleet) } else { climb(property, fleet, nobody(fleet)) }
 }
 
 test "tankers use the near source until it's full, and then the far one" {
@@ -89,7 +89,7 @@ test "climbing nearly always finds the best flow, and otherwise comes within 3%"
   for seed in 0..200 {
     (property, fleet) = drawn_case(seed, 7)
     best = merit(property, try_all(property, fleet)).0
-    climbed = merit(property, climb(property, fleet)).0
+    climbed = merit(property, climb(property, fleet, nobody(fleet))).0
     expect best * 97 <= climbed * 100 and climbed <= best
     if climbed == best { exact += 1 }
   }

@@ -4,6 +4,9 @@ import ./property { Gallons, Gpm, Property, Seconds, Site, Tanker }
 import ./routes { Leg, quickest_leg }
 import ./rules
 
+// The seconds that a round trip or a turn at a place takes. Moving water always takes at least one.
+pub type Span = Int where it >= 1
+
 // The three steps at a site, in seconds. A tanker holds a place for the last two.
 pub data Stop { waiting: Int, handling: Seconds, pumping: Int }
 
@@ -19,7 +22,7 @@ pub data Trip {
   back: Leg,
   dumping: Stop,
   // The sum of all the steps.
-  seconds: Int,
+  seconds: Span,
 }
 
 pub fn Stop.seconds_in_place(self) -> Int { @handling + @pumping }
