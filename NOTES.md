@@ -3,8 +3,8 @@
 ## Open questions
 - **Does the bridge rule cover the drive from the station?** The spec gives no stations, so only the
   shuttle's own legs are planned. A tanker that arrives full needs its way in checked by hand.
-- **Should the flow allow for spillage, or for tankers that bunch up?** The spec names no allowance,
-  so none is taken. Every load arrives whole, and tankers wait only where a site is overloaded.
+- **Should the flow have a safety margin?** The spec names none, so none is taken. Every load arrives
+  whole, and every drive takes just the time that's given. Real shuttles spill, and run late.
 - **Can a source run dry?** The spec asks for a steady flow, so a source has a flow that it can keep
   up and no volume. For a cistern, pass its usable gallons over the minutes that it has to last.
 
@@ -23,8 +23,11 @@
   2. No source, if no tanker can get to one and back.
   3. The dump if it's full, or else the full source whose line costs the most flow. A site is full if
      trips that were a second quicker would make a line there.
-  4. The site that would be full if the tankers that stay out went to their quickest sources.
+  4. If tankers stay out that have a route, the site that would be full if they went to their quickest
+     sources, or else the places where the waiting would then be longest.
   5. The tankers.
+- A listed wait is that tanker's average, rounded up, when all leave the fire together and are served
+  first come first served. It's lengthened if a site would otherwise be overloaded.
 - Of assignments with the same flow, the one with fewer tankers wins, and then the one with shorter
   trips.
 - A tanker always carries a full load, and takes the quickest roads that are open to its weight.

@@ -1,9 +1,10 @@
 // Names what limits a shuttle's flow.
 
+import ./drill { average_waits }
 import ./property { Property, Tanker }
 import ./queues { Run, settle }
 import ./schedule { Shuttle, schedule, survey }
-import ./search { Assignment, Choices, best_assignment }
+import ./search { Assignment, Choices, best_assignment, quickest }
 
 pub type Bottleneck =
   // Every site has room for more, or there are no tankers.
@@ -33,11 +34,23 @@ pub fn bottleneck(
   if full_site(property, assignment.filter_map(run => run)) is some(site) { return site }
 
   // The search may have avoided a line by leaving tankers out, so see where they'd make one.
+  if not shuttle.idle.any(idle => idle.reason is :not_needed) { return :tankers }
   everyone = List.filled_by(fleet.size, tanker => assignment[tanker] else quickest(fleet[tanker]))
-  full_site(property, everyone.filter_map(run => run)) else :tankers
+  runs = everyone.filter_map(run => run)
+  full_site(property, runs) else longest_line(property, runs) else :tankers
 }
 
-fn quickest(choices: Choices) -> Run? { choices.min_by(run => run.seconds) }
+// The places where tankers wait the longest between them, or none if nobody waits.
+fn longest_line(property: Property, runs: [Run]) -> Bottleneck? {
+  var seconds = Map<Bottleneck, Int>()
+  for i, waits in average_waits(property, runs) {
+    seconds.get_or_insert(:dumping_places, 0) += waits.dumping
+    seconds.get_or_insert(:filling_places(runs[i].source), 0) += waits.filling
+  }
+
+  longest = try seconds.entry_list().max_by(entry => entry.value)
+  if longest.value > 0 { longest.key } else { none }
+}
 
 // A site is full if trips that were a second quicker would make a line there. A full dump comes
 // first, since no source can then add anything.

@@ -78,3 +78,11 @@ test "the bridge that's named is the costly one, and not the weakest" {
 
   expect limit_of(Property { ..farm(), roads }, [tanker]) == :bridge(2)
 }
+
+test "a place that's never full is the limit if a slow filler would hold the rest up there" {
+  var property = farm()
+  property.roads[0].seconds = 30
+  property.sources[0].places = 1
+  slow = Tanker { ..tanker, capacity: 100, fill_rate: 40, dump_rate: 10 }
+  expect limit_of(property, [tanker, slow]) == :filling_places(0)
+}

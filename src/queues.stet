@@ -1,4 +1,4 @@
-// Works out how long tankers wait for shared places, and the flow that results.
+// Lengthens the tankers' waits until no site is overloaded, and works out the flow that results.
 //
 // A site is overloaded if tankers would need more time at its places than there is, or more water
 // moved than it can keep up. A line then forms, and grows until it has slowed them enough. So each
@@ -13,8 +13,18 @@ import ./trips { Span }
 // exactly.
 const period = 3_675_672_000
 
-// What the queues need to know of a round trip. Its times are in seconds, and leave out waiting.
-pub data Run { source: Size, gallons: Gallons, filling: Span, dumping: Span, seconds: Span }
+// A round trip without its roads, which is cheap to copy. Its times are in seconds.
+pub data Run {
+  source: Size,
+  gallons: Gallons,
+  // The drive to the source.
+  out: Int,
+  // The time in a place at each end.
+  filling: Span,
+  dumping: Span,
+  // The whole trip.
+  seconds: Span,
+}
 
 pub type Wait = Int where it >= 0
 

@@ -1,7 +1,7 @@
 import ./samples { farm, roomy_site }
 
 // The sample tanker's run to the farm's pond.
-const run = Run { source: 0, gallons: 2000, filling: 150, dumping: 90, seconds: 600 }
+const run = Run { source: 0, gallons: 2000, out: 180, filling: 150, dumping: 90, seconds: 600 }
 
 fn flow_of(property: Property, runs: [Run]) -> Int { settle(property, runs).flow(runs) }
 

@@ -1,7 +1,8 @@
 // Builds the shuttle that the caller sees, with every trip and its waits.
 
+import ./drill { average_waits }
 import ./property { Property, Tanker }
-import ./queues { Queues, Run, settle }
+import ./queues { Run, Wait, settle }
 import ./lemmas { waits_end_overloads }
 import ./ratings { flow_is_within_ratings }
 import ./rules
@@ -64,9 +65,12 @@ pub fn schedule(
     }
   }
 
-  runs = trips.map(run_of)
+  // The drill's waits are an estimate, so `settle` adds whatever more it takes to overload no site.
+  waits = average_waits(property, trips.map(run_of))
+  slowed = List.filled_by(trips.size, i => with_waits(trips[i], waits[i].filling, waits[i].dumping))
+  runs = slowed.map(run_of)
   queues = settle(property, runs)
-  timed = trips.map(trip => with_waits(trip, queues))
+  timed = slowed.map(trip => with_waits(trip, queues.fill_wait(trip.source), queues.dump_wait))
   proof waits_end_overloads(property, runs, queues, timed)
   flow = queues.flow(runs)
   proof flow_is_within_ratings(property, tankers, timed, flow)
@@ -77,15 +81,16 @@ fn run_of(trip: Trip) -> Run {
   Run {
     source: trip.source,
     gallons: trip.gallons,
+    out: trip.out.seconds(),
     filling: trip.filling.seconds_in_place(),
     dumping: trip.dumping.seconds_in_place(),
     seconds: trip.seconds,
   }
 }
 
-fn with_waits(take trip: Trip, queues: Queues) -> Trip {
-  trip.filling.waiting += queues.fill_wait(trip.source)
-  trip.dumping.waiting += queues.dump_wait
-  trip.seconds += queues.fill_wait(trip.source) + queues.dump_wait
+fn with_waits(take trip: Trip, to_fill: Wait, to_dump: Wait) -> Trip {
+  trip.filling.waiting += to_fill
+  trip.dumping.waiting += to_dump
+  trip.seconds += to_fill + to_dump
   trip
 }

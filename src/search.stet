@@ -1,5 +1,6 @@
 // Decides which source each tanker uses, if any.
 
+import ./drill { average_waits }
 import ./property { Property }
 import ./queues { Run, settle }
 
@@ -9,13 +10,12 @@ pub type Choices = List<Run>
 // A run for each tanker, or none for one that stays out of the shuttle.
 pub type Assignment = List<Run?>
 
-// A plan with up to this many possible assignments tries them all. That covers seven tankers with
-// three sources, or six with five.
-const max_assignments_tried = 50_000
+// A plan with up to this many possible assignments tries them all. That covers six tankers with
+// three sources, or five with four.
+const max_assignments_tried = 5000
 
 pub fn best_assignment(property: Property, fleet: [Choices]) -> Assignment {
-  if can_try_all(fleet) { return try_all(property, fleet) }
-  climb(property, fleet, nobody(fleet))
+  if can_try_all(fleet) { try_all(property, fleet) } else { climb_from_both_ends(property, fleet) }
 }
 
 // The fleet's last tanker is new, and `known` is the best assignment of the others.
@@ -23,6 +23,8 @@ pub fn best_with_newcomer(property: Property, fleet: [Choices], known: Assignmen
   if can_try_all(fleet) { return try_all(property, fleet) }
   climb(property, fleet, known + [none])
 }
+
+pub fn quickest(choices: Choices) -> Run? { choices.min_by(run => run.seconds) }
 
 fn nobody(fleet: [Choices]) -> Assignment { List.filled(fleet.size, none) }
 
@@ -41,7 +43,13 @@ type Merit = (Int, Int, Int)
 
 fn merit(property: Property, assignment: Assignment) -> Merit {
   runs = assignment.filter_map(run => run)
-  (settle(property, runs).flow(runs), -runs.size, -runs.sum(run => run.seconds))
+  waits = average_waits(property, runs)
+  slowed = List.filled_by(runs.size, i => Run {
+    ..runs[i],
+    seconds: runs[i].seconds + waits[i].filling + waits[i].dumping,
+  })
+
+  (settle(property, slowed).flow(slowed), -runs.size, -runs.sum(run => run.seconds))
 }
 
 // The best assignment so far.
@@ -74,6 +82,13 @@ fn try_all(property: Property, fleet: [Choices]) -> Assignment {
     }
   }
 
+  best.assignment
+}
+
+// A climb can stop short of the best, and two from opposite ends seldom both do.
+fn climb_from_both_ends(property: Property, fleet: [Choices]) -> Assignment {
+  var best = Best(property, climb(property, fleet, nobody(fleet)))
+  best.consider(property, climb(property, fleet, fleet.map(quickest)))
   best.assignment
 }
 
