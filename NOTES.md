@@ -21,10 +21,11 @@
   1. A bridge, if weight limits cost at least the flow that an average working tanker brings. The one
      that's named would cost the most if it were the only limit.
   2. No source, if no tanker can get to one and back.
-  3. The dump if it's full, or else the full source whose line costs the most flow. A site is full if
-     trips that were a second quicker would make a line there.
-  4. If tankers stay out that have a route, the site that would be full if they went to their quickest
-     sources, or else the places where the waiting would then be longest.
+  3. The places or the `max_flow` of one site, whichever would add the most flow if it had no limit.
+     This applies if that adds more than rounding could, and either a site is full, a tanker isn't
+     needed, or it adds as much as an average working tanker brings.
+  4. A site that's full, and the dump before a source. A site is full if it would be overloaded by
+     trips that were two seconds quicker.
   5. The tankers.
 - A listed wait is that tanker's average, rounded up, when all leave the fire together and are served
   first come first served. It's lengthened if a site would otherwise be overloaded.

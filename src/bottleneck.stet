@@ -1,10 +1,10 @@
 // Names what limits a shuttle's flow.
 
-import ./drill { average_waits }
-import ./property { Property, Tanker }
+import ./drill { slowed_by_waits }
+import ./property { Property, Tanker, max_quantity }
 import ./queues { Run, settle }
 import ./schedule { Shuttle, schedule, survey }
-import ./search { Assignment, Choices, best_assignment, quickest }
+import ./search { Assignment, Choices, best_assignment, best_from, flow_of }
 
 pub type Bottleneck =
   // Every site has room for more, or there are no tankers.
@@ -31,45 +31,71 @@ pub fn bottleneck(
 ) -> Bottleneck {
   if costliest_bridge(property, tankers, shuttle) is some(road) { return :bridge(road) }
   if not fleet.is_empty() and fleet.all(choices => choices.is_empty()) { return :no_source }
-  if full_site(property, assignment.filter_map(run => run)) is some(site) { return site }
 
-  // The search may have avoided a line by leaving tankers out, so see where they'd make one.
-  if not shuttle.idle.any(idle => idle.reason is :not_needed) { return :tankers }
-  everyone = List.filled_by(fleet.size, tanker => assignment[tanker] else quickest(fleet[tanker]))
-  runs = everyone.filter_map(run => run)
-  full_site(property, runs) else longest_line(property, runs) else :tankers
+  full = full_site(property, assignment.filter_map(run => run))
+  (site, eased_flow) = best_easing(property, fleet, assignment)
+  gain = eased_flow - shuttle.flow
+  is_crowded = full is not none
+    or shuttle.idle.any(idle => idle.reason is :not_needed)
+    or is_worth_a_tanker(gain, shuttle)
+  if is_crowded and gain > shuttle.rounding_margin() { return site }
+
+  // Easing a full site gains nothing if it's only just full, or if another is full too.
+  full else :tankers
 }
 
-// The places where tankers wait the longest between them, or none if nobody waits.
-fn longest_line(property: Property, runs: [Run]) -> Bottleneck? {
-  var seconds = Map<Bottleneck, Int>()
-  for i, waits in average_waits(property, runs) {
-    seconds.get_or_insert(:dumping_places, 0) += waits.dumping
-    seconds.get_or_insert(:filling_places(runs[i].source), 0) += waits.filling
+// Whether a gain is at least what the average working tanker brings.
+fn is_worth_a_tanker(gain: Int, shuttle: Shuttle) -> Bool {
+  gain > 0 and gain * shuttle.trips.size >= shuttle.flow
+}
+
+// Lifts each limit of each site in turn. Returns the one that gives the most flow, and that flow.
+fn best_easing(property: Property, fleet: [Choices], assignment: Assignment) -> (Bottleneck, Int) {
+  var limits: List<Bottleneck> = [:dump_flow, :dumping_places]
+  for source in 0..property.sources.size {
+    limits.extend([:source_flow(source), :filling_places(source)])
   }
 
-  longest = try seconds.entry_list().max_by(entry => entry.value)
-  if longest.value > 0 { longest.key } else { none }
+  eased_flows = limits.map(limit => {
+    eased = without_limit(copy property, limit)
+    (limit, flow_of(eased, best_from(eased, fleet, assignment)))
+  })
+
+  eased_flows.max_by(((_, flow)) => flow) else panic("the dump has limits")
 }
 
-// A site is full if trips that were a second quicker would make a line there. A full dump comes
-// first, since no source can then add anything.
+fn without_limit(take property: Property, limit: Bottleneck) -> Property {
+  match limit {
+    :source_flow(source) => property.sources[source].max_flow = max_quantity
+    :filling_places(source) => property.sources[source].places = max_quantity
+    :dump_flow => property.dump.max_flow = max_quantity
+    :dumping_places => property.dump.places = max_quantity
+    :tankers | :no_source | :bridge(_) => panic("that isn't a site's limit")
+  }
+
+  property
+}
+
+// A site is full if it would be overloaded without the rounding up of each trip's two waits.
 fn full_site(property: Property, runs: [Run]) -> Bottleneck? {
-  hurried = runs.map(run => Run { ..run, seconds: run.seconds - 1 })
+  hurried =
+    slowed_by_waits(property, runs).map(run => Run { ..run, seconds: max(run.seconds - 2, 1) })
   queues = settle(property, hurried)
-  if queues.cause_at_dump(property, hurried) is some(cause) {
-    return match cause {
-      :flow => :dump_flow
-      :places => :dumping_places
+  match queues.cause_at_dump(property, hurried) {
+    some(:flow) => return :dump_flow
+    some(:places) => return :dumping_places
+    none => {}
+  }
+
+  for source in 0..property.sources.size {
+    match queues.cause_at_source(property, hurried, source) {
+      some(:flow) => return :source_flow(source)
+      some(:places) => return :filling_places(source)
+      none => {}
     }
   }
 
-  losses = List.filled_by(property.sources.size, source => queues.gallons_lost(hurried, source))
-  source = try losses.find_max_by(loss => loss)
-  match try queues.cause_at_source(property, hurried, source) {
-    :flow => :source_flow(source)
-    :places => :filling_places(source)
-  }
+  none
 }
 
 // Weight limits are the bottleneck if they cost as much flow as an average tanker brings. This then
@@ -78,8 +104,7 @@ fn costliest_bridge(property: Property, tankers: [Tanker], shuttle: Shuttle) -> 
   if property.roads.all(road => road.bridge_limit is none) { return none }
 
   unlimited = shuttle_with_one_limit(property, tankers, none)
-  cost = unlimited.flow - shuttle.flow
-  if cost <= 0 or cost * shuttle.trips.size < shuttle.flow { return none }
+  if not is_worth_a_tanker(unlimited.flow - shuttle.flow, shuttle) { return none }
 
   suspects = overloaded_roads(property, unlimited)
   suspects.min_by(road => shuttle_with_one_limit(property, tankers, road).flow)

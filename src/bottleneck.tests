@@ -46,11 +46,12 @@ test "the dump is the limit if it's why a slow dumper stays out" {
   expect limit_of(property, List.filled(6, tanker) + [slow]) == :dumping_places
 }
 
-test "of two full sources, the limit is the one whose line costs more flow" {
+test "of two full sources, the limit is the one that could add more" {
   var property = farm()
+  property.roads.push(Road { from: 0, to: 2, seconds: 480 })
   property.sources = [
-    Site { ..roomy_site(1), max_flow: 390 },
-    Site { ..roomy_site(1), max_flow: 100 },
+    Site { ..roomy_site(2), max_flow: 50 },
+    Site { ..roomy_site(1), max_flow: 300 },
   ]
   expect limit_of(property, [tanker; 3]) == :source_flow(1)
 }
@@ -84,5 +85,13 @@ test "a place that's never full is the limit if a slow filler would hold the res
   property.roads[0].seconds = 30
   property.sources[0].places = 1
   slow = Tanker { ..tanker, capacity: 100, fill_rate: 40, dump_rate: 10 }
+  expect limit_of(property, [tanker, slow]) == :filling_places(0)
+}
+
+test "a creek isn't the limit if the line for its place keeps the flow below its yield" {
+  var property = farm()
+  property.roads[0].seconds = 30
+  property.sources[0] = Site { ..roomy_site(1), places: 1, max_flow: 430 }
+  slow = Tanker { ..tanker, capacity: 1000, fill_rate: 200 }
   expect limit_of(property, [tanker, slow]) == :filling_places(0)
 }

@@ -74,3 +74,11 @@ pub fn average_waits(property: Property, runs: [Run]) -> List<Waits> {
     dumping: tanker.dumping.average(),
   })
 }
+
+pub fn slowed_by_waits(property: Property, runs: [Run]) -> List<Run> {
+  waits = average_waits(property, runs)
+  List.filled_by(runs.size, i => Run {
+    ..runs[i],
+    seconds: runs[i].seconds + waits[i].filling + waits[i].dumping,
+  })
+}

@@ -3,7 +3,7 @@
 import ./property { Property, Tanker }
 import ./rules
 import ./schedule { Shuttle, schedule, survey }
-import ./search { Assignment, Choices, best_with_newcomer }
+import ./search { Assignment, Choices, best_from }
 
 pub data Help {
   // The tanker's position in the caller's list of neighbors.
@@ -35,22 +35,13 @@ pub fn most_useful(
     }
 
     larger_fleet = fleet + [choices]
-    joined = best_with_newcomer(property, larger_fleet, assignment)
+    joined = best_from(property, larger_fleet, (copy assignment) + [none])
     if joined[tankers.size] is none { continue }
 
     shuttle = schedule(property, tankers + [neighbors[neighbor]], larger_fleet, joined)
     gain = shuttle.flow - alone.flow
-    if gain > (best?.gain else rounding_margin(alone)) { best = Help { neighbor, gain, shuttle } }
+    if gain > (best?.gain else alone.rounding_margin()) { best = Help { neighbor, gain, shuttle } }
   }
 
   best
-}
-
-// Waits are rounded up to a second, and the flow down to a gallon. So at a full site another tanker
-// may seem to add this much, just because the rounding falls differently.
-fn rounding_margin(shuttle: Shuttle) -> Int {
-  claim result >= 0
-
-  shortest = shuttle.trips.map(trip => trip.seconds).min() else return 0
-  1 + shuttle.flow / shortest
 }

@@ -1,7 +1,7 @@
 // What the caller knows about one property, and about the tankers that could serve it.
 
 // Every quantity fits in a C int, which keeps the arithmetic on them exact.
-const max_quantity = 2_147_483_647
+export const max_quantity = 2_147_483_647
 
 // US gallons.
 pub type Gallons = Int where 1 <= it <= max_quantity

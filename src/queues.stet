@@ -141,11 +141,6 @@ pub fn Queues.cause_at_source(self, property: Property, runs: [Run], source: Siz
   overload(property.sources[source], source_load(runs, source, @delays[source] - 1))
 }
 
-// How much more a source's tankers would haul in a period without its delay.
-pub fn Queues.gallons_lost(self, runs: [Run], source: Size) -> i128 {
-  source_load(runs, source, 0).gallons - source_load(runs, source, @delays[source]).gallons
-}
-
 pub spec fn gallons_filled(runs: [Run], source: Int, wait: Int) -> Int {
   runs.sum(run => if run.source == source {
     times_round(run.seconds + wait) * run.gallons

@@ -28,6 +28,15 @@ pub data Shuttle {
   idle: List<Idle>,
 }
 
+// Waits are rounded up to a second, and the flow down to a gallon. So at a full site a change
+// may seem to add this much, just because the rounding falls differently.
+pub fn Shuttle.rounding_margin(self) -> Int {
+  claim result >= 0
+
+  shortest = @trips.map(trip => trip.seconds).min() else return 0
+  1 + @flow / shortest
+}
+
 // Lists the runs that each tanker could make.
 pub fn survey(property: Property, tankers: [Tanker]) -> List<Choices> {
   List.filled_by(tankers.size, tanker => {

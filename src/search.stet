@@ -1,6 +1,6 @@
 // Decides which source each tanker uses, if any.
 
-import ./drill { average_waits }
+import ./drill { slowed_by_waits }
 import ./property { Property }
 import ./queues { Run, settle }
 
@@ -18,13 +18,14 @@ pub fn best_assignment(property: Property, fleet: [Choices]) -> Assignment {
   if can_try_all(fleet) { try_all(property, fleet) } else { climb_from_both_ends(property, fleet) }
 }
 
-// The fleet's last tanker is new, and `known` is the best assignment of the others.
-pub fn best_with_newcomer(property: Property, fleet: [Choices], known: Assignment) -> Assignment {
-  if can_try_all(fleet) { return try_all(property, fleet) }
-  climb(property, fleet, known + [none])
+// The same after a small change to the property or the fleet, when `known` is likely to be close.
+pub fn best_from(property: Property, fleet: [Choices], known: Assignment) -> Assignment {
+  if can_try_all(fleet) { try_all(property, fleet) } else { climb(property, fleet, known) }
 }
 
-pub fn quickest(choices: Choices) -> Run? { choices.min_by(run => run.seconds) }
+pub fn flow_of(property: Property, assignment: Assignment) -> Int { merit(property, assignment).0 }
+
+fn quickest(choices: Choices) -> Run? { choices.min_by(run => run.seconds) }
 
 fn nobody(fleet: [Choices]) -> Assignment { List.filled(fleet.size, none) }
 
@@ -43,12 +44,7 @@ type Merit = (Int, Int, Int)
 
 fn merit(property: Property, assignment: Assignment) -> Merit {
   runs = assignment.filter_map(run => run)
-  waits = average_waits(property, runs)
-  slowed = List.filled_by(runs.size, i => Run {
-    ..runs[i],
-    seconds: runs[i].seconds + waits[i].filling + waits[i].dumping,
-  })
-
+  slowed = slowed_by_waits(property, runs)
   (settle(property, slowed).flow(slowed), -runs.size, -runs.sum(run => run.seconds))
 }
 

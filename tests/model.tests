@@ -1,0 +1,169 @@
+// Compares whole plans with a slow model, which uses floats and lengthens waits a second at a time.
+// It gives every tanker a place of its own, and leaves lines for places to long_drill.tests.
+
+import ./drawn { drawn_case }
+import /shuttle { plan }
+import /src/property { Property, Road, Site, Tanker }
+import /src/schedule { Shuttle }
+
+data Lap { source: Size, gallons: F64, seconds: F64 }
+
+// A drawn case's roads all run straight from the fire to a source.
+fn drive_seconds(property: Property, source: Site, weight: F64) -> F64? {
+  open = property.roads.filter(road => {
+    road.to == source.junction and F64(road.bridge_limit else 1_000_000) >= weight
+  })
+
+  open.map(road => F64(road.seconds)).min()
+}
+
+fn seconds_at(site: Site, gallons: F64, rate: Int) -> F64 {
+  F64(site.handling) + (60.0 * gallons / F64(min(rate, site.place_rate))).ceil()
+}
+
+fn lap(property: Property, tanker: Tanker, source: Size) -> Lap? {
+  site = try property.sources.get(source)
+  gallons = F64(tanker.capacity)
+  out = try drive_seconds(property, site, F64(tanker.empty_weight))
+  back = try drive_seconds(property, site, F64(tanker.empty_weight) + gallons * 835.0 / 100.0)
+  filling = seconds_at(site, gallons, tanker.fill_rate)
+  dumping = seconds_at(property.dump, gallons, tanker.dump_rate)
+  Lap { source, gallons, seconds: out + filling + back + dumping }
+}
+
+fn flow_of(laps: [Lap]) -> F64 { laps.sum(lap => 60.0 * lap.gallons / lap.seconds) }
+
+fn is_overloaded(site: Site, laps: [Lap]) -> Bool { flow_of(laps) > F64(site.max_flow) + 1e-9 }
+
+// Tries each wait at the dump in turn, with the shortest line at each source that will do.
+fn steady_flow(property: Property, laps: [Lap]) -> F64 {
+  var waited = copy laps, lines = List.filled(property.sources.size, 0)
+  for source, site in property.sources {
+    while is_overloaded(site, waited.filter(lap => lap.source == source)) {
+      lines[source] += 1
+      for edit lap in waited {
+        if lap.source == source { lap.seconds += 1.0 }
+      }
+    }
+  }
+
+  while is_overloaded(property.dump, waited) {
+    for edit lap in waited {
+      if lines[lap.source] <= 0 { lap.seconds += 1.0 }
+    }
+
+    for edit line in lines { line -= 1 }
+  }
+
+  flow_of(waited)
+}
+
+fn best_flow(property: Property, tankers: [Tanker]) -> F64 {
+  options = property.sources.size + 1
+  var best = 0.0
+  for code in 0..options.pow(tankers.size) {
+    laps =
+      List.filled_by(tankers.size, i => lap(property, tankers[i], code / options.pow(i) % options))
+    best = max(best, steady_flow(property, laps.filter_map(lap => lap)))
+  }
+
+  best
+}
+
+// The plan counts only whole trips in its period, so it may fall just short of a whole gallon.
+fn is_rounded_down(stated: Int, exact: F64) -> Bool { exact - 1.01 < F64(stated) <= exact + 1e-9 }
+
+// The gain that NOTES.md puts down to rounding.
+fn margin(shuttle: Shuttle) -> Int {
+  shuttle.trips.map(trip => 1 + shuttle.flow / trip.seconds).max() else 0
+}
+
+test "the flow is the model's best, with and without the neighbor that's named" {
+  set_time_limit(120s)
+  for seed in 0..60 {
+    var case = drawn_case(seed, 3, 2)
+    case.property.dump.places = 4
+    for edit site in case.property.sources { site.places = 4 }
+
+    result = plan(case.property, case.tankers, case.neighbors)
+    alone = result.shuttle.flow
+    expect is_rounded_down(alone, best_flow(case.property, case.tankers))
+
+    flows = case.neighbors.map(neighbor => best_flow(case.property, case.tankers + [neighbor]))
+    most = flows.max() else panic("there are three neighbors")
+    if result.help is some(help) {
+      expect is_rounded_down(help.shuttle.flow, flows[help.neighbor])
+      expect is_rounded_down(help.shuttle.flow, most)
+      expect help.shuttle.trips.any(trip => trip.tanker == 3)
+    } else {
+      expect most < F64(alone + margin(result.shuttle)) + 1.01
+    }
+  }
+}
+
+test "with shared places too, no other neighbor would add more" {
+  for seed in 0..60 {
+    case = drawn_case(seed, 3, 2)
+    result = plan(case.property, case.tankers, case.neighbors)
+    flows = case.neighbors.map(
+      neighbor => plan(case.property, case.tankers + [neighbor], []).shuttle.flow
+    )
+    if result.help is some(help) {
+      expect flows.find_max_by(flow => flow) == help.neighbor
+        and flows[help.neighbor] == help.shuttle.flow
+    } else {
+      expect flows.all(flow => flow <= result.shuttle.flow + margin(result.shuttle))
+    }
+  }
+}
+
+test "easing the bottleneck raises the flow" {
+  set_time_limit(120s)
+  for seed in 0..300 {
+    var case = drawn_case(seed, 2 + seed % 4, 1 + seed % 3)
+    before = plan(case.property, case.tankers, [])
+    match before.bottleneck {
+      :tankers => case.tankers += case.tankers
+      :no_source => continue
+      :bridge(_) => for edit road in case.property.roads { road.bridge_limit = none }
+      :source_flow(source) => case.property.sources[source].max_flow *= 10
+      :filling_places(source) => case.property.sources[source].places *= 10
+      :dump_flow => case.property.dump.max_flow *= 10
+      :dumping_places => case.property.dump.places *= 10
+    }
+
+    expect plan(case.property, case.tankers, []).shuttle.flow > before.shuttle.flow
+  }
+}
+
+test "any input in range gets a plan that accounts for each tanker once" (
+  sites: [Site; 3],
+  roads: List<Road>,
+  tankers: [Tanker; 3],
+) {
+  property = Property { dump: sites[0], sources: sites[1..], roads }
+  shuttle = plan(property, tankers, tankers[..1]).shuttle
+  listed = shuttle.trips.map(trip => trip.tanker) + shuttle.idle.map(idle => idle.tanker)
+  expect listed.sorted() == [0, 1, 2]
+}
+
+test "every mix of the smallest and largest quantities gets a plan" {
+  most = 2_147_483_647
+  site = Site {
+    junction: 0,
+    places: each(1, most),
+    place_rate: each(1, most),
+    max_flow: each(1, most),
+    handling: each(0, most),
+  }
+
+  tanker = Tanker {
+    capacity: each(1, most),
+    empty_weight: most,
+    fill_rate: each(1, most),
+    dump_rate: most,
+  }
+
+  result = plan(Property { dump: site, sources: [site, site], roads: [] }, [tanker; 3], [tanker])
+  expect result.shuttle.flow <= site.max_flow
+}
