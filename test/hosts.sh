@@ -11,3 +11,7 @@ compile() {
 
 compile tests
 dist/tests
+
+compile preplan
+dist/preplan > dist/preplan.txt
+diff hosts/c/preplan.txt dist/preplan.txt
