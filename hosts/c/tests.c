@@ -45,7 +45,117 @@ static void a_full_tanker_avoids_a_weak_bridge(void) {
   shuttle_drop_Plan(&plan);
 }
 
+static bool is_refused(shuttle_Road road, shuttle_Site pond, shuttle_Tanker truck) {
+  shuttle_Property farm = {
+    .dump = site_at(0), .sources = {.data = &pond, .size = 1}, .roads = {.data = &road, .size = 1},
+  };
+  shuttle_TankerSlice tankers = {&truck, 1};
+  shuttle_Heap heap = {0};
+  shuttle_TryStatus status = shuttle_TRY(&heap, shuttle_plan(&farm, tankers, one_tanker));
+  shuttle_free_heap(&heap);
+  return status != shuttle_RETURNED;
+}
+
+static void a_quantity_out_of_range_is_refused(void) {
+  shuttle_Road road = {.to = 1, .seconds = 60};
+  EXPECT(!is_refused(road, site_at(1), tanker));
+  EXPECT(is_refused((shuttle_Road){.to = 1, .seconds = -1}, site_at(1), tanker));
+  EXPECT(is_refused((shuttle_Road){.to = 1, .bridge_limit = {true, 0}}, site_at(1), tanker));
+  EXPECT(is_refused(road, (shuttle_Site){.junction = 1}, tanker));
+
+  // A weight that was left out mustn't pass for a light tanker.
+  shuttle_Tanker changed = tanker;
+  changed.empty_weight = 0;
+  EXPECT(is_refused(road, site_at(1), changed));
+  changed.empty_weight = shuttle_max_quantity;
+  EXPECT(!is_refused(road, site_at(1), changed));
+  changed.empty_weight++;
+  EXPECT(is_refused(road, site_at(1), changed));
+}
+
+static void empty_lists_give_no_flow(void) {
+  shuttle_Property nowhere = {.dump = site_at(0)};
+  shuttle_Plan plan = shuttle_plan(&nowhere, one_tanker, (shuttle_TankerSlice){0});
+  EXPECT(plan.shuttle.flow == 0 && plan.shuttle.idle.size == 1 && !plan.help.is_some);
+  EXPECT(plan.bottleneck.kind == shuttle_Bottleneck_no_source);
+  shuttle_drop_Plan(&plan);
+}
+
+// The same numbers on every machine.
+static int64_t draw(int64_t low, int64_t high) {
+  static uint64_t state = 1;
+  state = state * 6364136223846793005u + 1442695040888963407u;
+  return low + (int64_t)(state >> 33) % (high - low + 1);
+}
+
+// Returns the leg's seconds, after checking it against the caller's own roads.
+static int64_t checked_leg(const shuttle_Leg *leg, const shuttle_Road *roads, double weight) {
+  int64_t seconds = 0;
+  for (size_t i = 0; i < leg->drives.size; i++) {
+    const shuttle_Road *road = &roads[leg->drives.data[i].road];
+    EXPECT(!road->bridge_limit.is_some || weight <= road->bridge_limit.value);
+    seconds += road->seconds;
+  }
+  return seconds;
+}
+
+static int64_t stop_seconds(shuttle_Stop stop) { return stop.waiting + stop.handling + stop.pumping; }
+
+// A grid of roads with a bridge on every fifth, and more tankers than a volunteer company has.
+static void a_whole_county_is_planned(void) {
+  enum { SIDE = 30, SOURCES = 8, TANKERS = 20, NEIGHBORS = 20 };
+  static shuttle_Road roads[2 * SIDE * SIDE];
+  size_t count = 0;
+  for (int at = 0; at < SIDE * SIDE; at++) {
+    if (at % SIDE > 0) roads[count++] = (shuttle_Road){.from = at, .to = at - 1};
+    if (at >= SIDE) roads[count++] = (shuttle_Road){.from = at, .to = at - SIDE};
+  }
+  for (size_t i = 0; i < count; i++) {
+    roads[i].seconds = draw(10, 60);
+    roads[i].bridge_limit = (shuttle_IntOrNone){i % 5 == 0, draw(15000, 60000)};
+  }
+
+  shuttle_Site sources[SOURCES];
+  for (int i = 0; i < SOURCES; i++) {
+    sources[i] = site_at(draw(0, SIDE * SIDE - 1));
+    sources[i].max_flow = draw(150, 1000);
+  }
+
+  shuttle_Tanker fleet[TANKERS + NEIGHBORS];
+  for (int i = 0; i < TANKERS + NEIGHBORS; i++) {
+    fleet[i].capacity = draw(1000, 3500);
+    fleet[i].empty_weight = draw(15000, 30000);
+    fleet[i].fill_rate = draw(500, 1200);
+    fleet[i].dump_rate = draw(500, 2500);
+  }
+
+  shuttle_Property county = {
+    .dump = site_at(SIDE * SIDE / 2 + SIDE / 2),
+    .sources = {.data = sources, .size = SOURCES},
+    .roads = {.data = roads, .size = count},
+  };
+  county.dump.places = 3;
+  shuttle_TankerSlice own = {fleet, TANKERS}, neighbors = {fleet + TANKERS, NEIGHBORS};
+  shuttle_Plan plan = shuttle_plan(&county, own, neighbors);
+  EXPECT(plan.shuttle.trips.size + plan.shuttle.idle.size == TANKERS);
+
+  double hauled = 0;
+  for (size_t i = 0; i < plan.shuttle.trips.size; i++) {
+    const shuttle_Trip *trip = &plan.shuttle.trips.data[i];
+    const shuttle_Tanker *truck = &fleet[trip->tanker];
+    int64_t out = checked_leg(&trip->out, roads, truck->empty_weight);
+    int64_t back = checked_leg(&trip->back, roads, truck->empty_weight + 8.346 * truck->capacity);
+    EXPECT(trip->seconds == out + stop_seconds(trip->filling) + back + stop_seconds(trip->dumping));
+    hauled += 60.0 * truck->capacity / trip->seconds;
+  }
+  EXPECT(plan.shuttle.flow > 0 && plan.shuttle.flow <= hauled && hauled < plan.shuttle.flow + 1.01);
+  shuttle_drop_Plan(&plan);
+}
+
 int main(void) {
   a_full_tanker_avoids_a_weak_bridge();
+  a_quantity_out_of_range_is_refused();
+  empty_lists_give_no_flow();
+  a_whole_county_is_planned();
   puts("The C tests passed.");
 }
