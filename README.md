@@ -1,4 +1,86 @@
 # Rural water shuttle plan
 
-A library for C programs. It works out the water flow that a fire company's tankers can sustain at a
-property without hydrants, and what limits it.
+A library for C programs. Given one property's roads, bridges and water sources, it assigns a fire
+company's tankers to sources and lists each round trip step by step. It returns the estimated steady
+flow, the bottleneck and the neighboring tanker that would add the most.
+
+## Using it
+
+Units are US gallons, gallons a minute, pounds and seconds. Save this as first.c:
+
+```c
+#include <stdio.h>
+#include "shuttle.h"
+
+int main(void) {
+  // The fire is at junction 0. A pond at junction 1 is three minutes away, over a 20-ton bridge.
+  shuttle_Road road = {.from = 0, .to = 1, .seconds = 180, .bridge_limit = {true, 40000}};
+  shuttle_Site pond = {.junction = 1, .places = 1, .place_rate = 1000, .max_flow = 1000, .handling = 30};
+  shuttle_Property farm = {
+    .dump = {.junction = 0, .places = 1, .place_rate = 2000, .max_flow = 1500, .handling = 30},
+    .sources = {.data = &pond, .size = 1},
+    .roads = {.data = &road, .size = 1},
+  };
+  shuttle_Tanker tanker = {.capacity = 2000, .empty_weight = 20000, .fill_rate = 1000, .dump_rate = 2000};
+  shuttle_TankerSlice tankers = {&tanker, 1}, neighbors = {0};
+
+  shuttle_Heap heap = {0};
+  shuttle_Plan plan;
+  if (shuttle_TRY(&heap, plan = shuttle_plan(&farm, tankers, neighbors)) != shuttle_RETURNED) {
+    fprintf(stderr, "Can't plan: %s\n", shuttle_stopped());
+    return 1;
+  }
+
+  printf("%d gpm\n", (int)plan.shuttle.flow);  // 200 gpm
+  shuttle_free_heap(&heap);                    // This frees the plan too.
+}
+```
+
+```sh
+stet release shuttle.stet --lib c -o out
+cc -O2 -iquote out first.c out/shuttle_rt.c out/libshuttle.a -pthread -o out/first
+out/first
+```
+
+out/shuttle.h explains every field. [hosts/c/preplan.c](hosts/c/preplan.c) is a fuller caller, which
+builds the same way and prints [this advance plan](hosts/c/preplan.txt).
+
+Quantities run from 1 to 2,147,483,647, and times from 0. Anything else is refused before planning
+starts, which aborts the program unless the call is inside `shuttle_TRY`.
+
+The flow has no margin for spills or delays, and routes cover the shuttle but not the drive from the
+station. [NOTES.md](NOTES.md) has those questions, and says how the bottleneck is chosen.
+
+Every assignment is tried if there are at most 5,000, as with six tankers and three sources. Larger
+plans get a search that may miss the best one. Ten tankers, ten neighbors, five sources and 1,740
+roads take about 2 seconds, and twenty of each with eight sources take about 30.
+
+## What's proved
+
+These hold for every plan that's returned, both with and without the neighbor. Their exact terms are
+in [src/rules.stet](src/rules.stet).
+
+- No tanker crosses a bridge whose limit is below its weight on that leg, which is empty on the way
+  out, and 8.35 pounds a gallon more on the way back.
+- Each tanker's drives join up, from the fire to its source and back, and obey one-way roads.
+- Each round trip is the sum of its listed steps. The driving, handling and pumping times are those
+  that the input gives, with pumping rounded up to a second. No tanker has two trips.
+- The flow is what the tankers haul on those trips, rounded down. Hauling it takes no more water or
+  time in place than any one source has, or than the dump has.
+- So the flow is at most what the sources are rated for together, what the dump is rated for, and the
+  sum of the tankers' loads over their round trips, each rounded up.
+- If a neighbor is named, the plan with it has a higher flow, by just the gain that's stated.
+
+## What's only tested
+
+A plan that sent nobody would pass those proofs, so how good a plan is rests on tests.
+
+- Routes are the quickest that are open, and small plans have the best flow, by slow models. In 200
+  drawn cases, the search for larger plans was never more than 4% short of the best.
+- The waits are realistic. In 200 drawn cases the flow was within 2% of what a two-day simulated
+  drill delivered. When the tankers started in another order, it delivered at least 90%.
+- The bottleneck is the right one, no other neighbor would add more, and each tanker that stays out
+  is listed with the right reason.
+- A call returns at all. Overflow and indexes are checked as it runs, and are tested with the
+  smallest and largest quantities.
+- The C caller prints the plan correctly.
