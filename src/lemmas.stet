@@ -34,21 +34,8 @@ pub proof fn waits_end_overloads(property: Property, runs: [Run], queues: Queues
     gallons_dumped(runs, queues.delays, queues.dump_wait) * 60 / rules.period,
   )
 
-  same_load_at_dump(runs, queues, trips)
   prove every source, site in property.sources { source_can_handle(site, source, trips) } by {
     no_more_load_at_source(runs, queues, trips, source)
-  }
-}
-
-proof fn same_load_at_dump(runs: [Run], queues: Queues, trips: [Trip]) {
-  require are_timed(runs, queues, trips)
-  claim trips.sum(trip => gallons_hauled(trip))
-    == gallons_dumped(runs, queues.delays, queues.dump_wait)
-  claim trips.sum(trip => time_in_place(trip, trip.dumping))
-    == time_dumping(runs, queues.delays, queues.dump_wait)
-
-  if runs.size > 0 {
-    same_load_at_dump(runs[..runs.size - 1], queues, trips[..runs.size - 1])
   }
 }
 
@@ -64,6 +51,7 @@ proof fn no_more_load_at_source(runs: [Run], queues: Queues, trips: [Trip], sour
     last = runs.size - 1
     no_more_load_at_source(runs[..last], queues, trips[..last], source)
     if runs[last].source == source {
+      // A longer trip means both fewer gallons and less time in place.
       slower_is_less(
         runs[last].seconds + queues.delays[source],
         trips[last].seconds,
@@ -81,6 +69,4 @@ proof fn no_more_load_at_source(runs: [Run], queues: Queues, trips: [Trip], sour
 proof fn slower_is_less(quick: Int, slow: Int, each_trip: Int) {
   require 1 <= quick <= slow, each_trip >= 0
   claim times_round(slow) * each_trip <= times_round(quick) * each_trip
-
-  prove times_round(slow) <= times_round(quick)
 }

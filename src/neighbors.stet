@@ -30,10 +30,6 @@ pub fn most_useful(
 
   var best: Help? = none
   for neighbor, choices in survey(property, neighbors) {
-    invariant if best is some(help) {
-      rules.is_true_help(property, tankers, neighbors, alone.flow, help)
-    }
-
     larger_fleet = fleet + [choices]
     joined = best_from(property, larger_fleet, (copy assignment) + [none])
     if joined[tankers.size] is none { continue }

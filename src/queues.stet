@@ -56,10 +56,7 @@ fn source_load(runs: [Run], source: Size, wait: Wait) -> Load {
   claim result.place_seconds == time_filling(runs, source, wait)
 
   var load = Load { gallons: 0, place_seconds: 0 }
-  for at, run in runs {
-    invariant load.gallons == gallons_filled(runs[..at], source, wait)
-    invariant load.place_seconds == time_filling(runs[..at], source, wait)
-
+  for run in runs {
     if run.source != source { continue }
     trips = run.trips(wait)
     load.gallons += trips * run.gallons
@@ -112,9 +109,6 @@ pub fn settle(property: Property, runs: [Run]) -> Queues {
 
   var delays = List<Wait>()
   for source, site in property.sources {
-    invariant delays.size == source
-    invariant every done in 0..source { can_fill(property.sources[done], runs, done, delays[done]) }
-
     delays.push(shortest_wait(wait => overload(site, source_load(runs, source, wait)) is none))
   }
 

@@ -15,7 +15,6 @@ pub proof fn flow_is_within_ratings(
   claim rules.is_within_ratings(property, trips, flow)
 
   gallons = trips.sum(trip => gallons_hauled(trip))
-  prove flow * period <= 60 * gallons
 
   within_tankers(trips)
 
@@ -26,15 +25,7 @@ pub proof fn flow_is_within_ratings(
   dumping_takes_time(property.dump, trips)
   within_rating(property.dump, gallons, trips.sum(trip => time_in_place(trip, trip.dumping)))
 
-  prove every trip in trips {
-    trip.source < property.sources.size
-      and is_slow_enough(property.sources[trip.source], trip, trip.filling)
-  } by {
-    stops_are_slow_enough(property, tankers, trip)
-  }
-
   within_sources(property.sources, trips, property.sources.size)
-  prove gallons == hauled_below(trips, property.sources.size)
 }
 
 // No more water moves during the stop than one place can pass.
@@ -60,8 +51,6 @@ proof fn stops_are_slow_enough(property: Property, tankers: [Tanker], trip: Trip
 proof fn stop_is_slow_enough(site: Site, trip: Trip, stop: Stop, tanker_rate: Int) {
   require rules.is_true_stop(stop, site, trip.gallons, tanker_rate)
   claim is_slow_enough(site, trip, stop)
-
-  prove 60 * trip.gallons <= site.place_rate * (stop.handling + stop.pumping)
 }
 
 proof fn within_tankers(trips: [Trip]) {
@@ -139,6 +128,8 @@ proof fn within_sources(sources: [Site], trips: [Trip], count: Int) {
     within_sources(sources, trips, last)
     one_more_source(trips, last)
     filling_takes_time(sources[last], trips, last)
+
+    // The source that's added is bounded in the same way as the dump.
     within_rating(sources[last], hauled_from(trips, last), filling_at(trips, last))
   }
 }

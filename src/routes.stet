@@ -19,8 +19,6 @@ pub fn quickest_leg(roads: [Road], start: Junction, end: Junction, weight: Int) 
   next_drive = try search_back(open, start, end)
   var drives = List<Drive>(), at = start
   while at != end {
-    invariant every drive in drives { is_safe_drive(roads, drive, weight) }
-    invariant every i, drive in drives { drive.from == rules.position(drives, start, i) }
     invariant at == rules.position(drives, start, drives.size)
 
     drive = open[next_drive.get(at) else panic("the search reached each junction from the end")]
@@ -62,8 +60,6 @@ fn search_back(open: [Drive], start: Junction, end: Junction) -> Map<Junction, S
   var next_drive = Map<Junction, Size>(), leads = Heap<Lead>()
   var at = end, seconds = 0
   while at != start {
-    invariant leaves_each_junction(open, next_drive)
-
     if arriving.get(at) is some(drives) {
       for drive in drives {
         leads.push(Lead { drive, seconds: seconds + open[drive].seconds }, is_quicker)
