@@ -14,7 +14,8 @@
 3. Every round trip equals the sum of its listed steps, in whole seconds.
 4. A tanker's directions can be driven: they join up, from the fire to its source and back, and never
    go the wrong way on a one-way road.
-5. A neighbor is only recommended if its tanker raises the flow, and no other would raise it more.
+5. A neighbor is only recommended if its tanker raises the flow, and no plan that's found with another
+   raises it more.
 
 ## Other rules
 - The bottleneck is the first of these that applies:
@@ -29,6 +30,8 @@
   5. The tankers.
 - A listed wait is that tanker's average, rounded up, when all leave the fire together and are served
   first come first served. It's lengthened if a site would otherwise be overloaded.
+- The flow counts only whole round trips over a very long time, so one that's exactly a whole number
+  may be stated 1 gpm low.
 - Of assignments with the same flow, the one with fewer tankers wins, and then the one with shorter
   trips.
 - A tanker always carries a full load, and takes the quickest roads that are open to its weight.

@@ -42,7 +42,7 @@ cc -O2 -iquote out first.c out/shuttle_rt.c out/libshuttle.a -pthread -o out/fir
 out/first
 ```
 
-out/shuttle.h explains every field. [hosts/c/preplan.c](hosts/c/preplan.c) is a fuller caller, which
+out/shuttle.h describes the types. [hosts/c/preplan.c](hosts/c/preplan.c) is a fuller caller, which
 builds the same way and prints [this advance plan](hosts/c/preplan.txt).
 
 Quantities run from 1 to 2,147,483,647, and times from 0. Anything else is refused before planning
@@ -75,12 +75,12 @@ in [src/rules.stet](src/rules.stet).
 
 A plan that sent nobody would pass those proofs, so how good a plan is rests on tests.
 
-- Routes are the quickest that are open, and small plans have the best flow, by slow models. In 200
-  drawn cases, the search for larger plans was never more than 4% short of the best.
+- Routes are the quickest that are open, and small plans have the best flow, by slow models. On 200
+  drawn fleets of six, the search for larger plans was never more than 4% short of the best.
 - The waits are realistic. In 200 drawn cases the flow was within 2% of what a two-day simulated
   drill delivered. When the tankers started in another order, it delivered at least 90%.
-- The bottleneck is the right one, no other neighbor would add more, and each tanker that stays out
-  is listed with the right reason.
+- The bottleneck is the right one, no other neighbor would add more to a small plan, and each tanker
+  that stays out is listed with the right reason.
 - A call returns at all. Overflow and indexes are checked as it runs, and are tested with the
   smallest and largest quantities.
 - The C caller prints the plan correctly.
