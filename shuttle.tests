@@ -1,4 +1,4 @@
-import ./src/property { Road }
+import ./src/property { Road, Site }
 import ./src/samples { farm, roomy_site, tanker }
 import ./src/schedule { Idle }
 
@@ -23,6 +23,22 @@ test "a tanker that's too heavy for the near pond's bridge uses the far pond" {
   property.roads.push(Road { from: 0, to: 2, seconds: 480 })
   light = Tanker { ..tanker, capacity: 1000 }
   expect plan(property, [tanker, light], []).shuttle.trips.map(trip => trip.source) == [1, 0]
+}
+
+test "each tanker goes as far along a shared road as its bridges allow, and home by the loop" {
+  var property = farm()
+  property.sources = [Site { ..roomy_site(1), max_flow: 100 }, roomy_site(2)]
+  property.roads = [
+    Road { from: 0, to: 1, seconds: 100, bridge_limit: 60_000 },
+    Road { from: 2, to: 1, seconds: 100, bridge_limit: 30_000 },
+    Road { from: 2, to: 0, seconds: 160, is_one_way: true },
+  ]
+
+  heavy = Tanker { ..tanker, empty_weight: 30_001 }
+  shuttle = plan(property, [heavy, tanker], []).shuttle
+  roads = shuttle.trips.map(trip => (trip.out.drives + trip.back.drives).map(drive => drive.road))
+  expect roads[0] == [0, 0] and roads[1] == [0, 1, 2]
+  expect shuttle.flow == 100 + 200
 }
 
 test "a tanker that stays out is told why" {

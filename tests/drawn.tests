@@ -29,6 +29,47 @@ pub fn drawn_case(seed: Int, tankers: Size, sources: Size) -> Case {
   }
 }
 
+// The same sites and tankers, on roads that branch out from the fire by way of three crossroads.
+// So ways to the water share roads and have bridges in a row, and a one-way loop cuts across them.
+pub fn drawn_network(seed: Int, tankers: Size, sources: Size) -> Case {
+  var rng = random.new(-1 - seed)
+  var junctions = List.filled_by(sources + 4, i => i)
+  rng.shuffle(edit junctions[1..])
+
+  var roads = List<Road>()
+  for i in 1..junctions.size {
+    var ends = [junctions[max(i - 1 - rng.below(3), 0)], junctions[i]]
+    rng.shuffle(edit ends)
+    roads.push(drawn_road(edit rng, ends[0], ends[1]))
+  }
+
+  rng.shuffle(edit junctions)
+  corners = 3 + rng.below(3)
+  for i in 0..corners {
+    road = drawn_road(edit rng, junctions[i], junctions[(i + 1) % corners])
+    roads.push(Road { ..road, is_one_way: true })
+  }
+
+  rng.shuffle(edit roads)
+  var case = drawn_case(seed, tankers, sources)
+  case.property.roads = roads
+  case
+}
+
+// A test that calls this runs once with straight roads, and once with networks.
+pub fn drawn_cases(count: Size, tankers: fn(Int) -> Size, sources: fn(Int) -> Size) -> List<Case> {
+  if each(true, false) {
+    List.filled_by(count, seed => drawn_case(seed, tankers(seed), sources(seed)))
+  } else {
+    List.filled_by(count, seed => drawn_network(seed, tankers(seed), sources(seed)))
+  }
+}
+
+fn drawn_road(edit rng: random.Rng, from: Int, to: Int) -> Road {
+  road = Road { from, to, seconds: 20 + rng.below(200) }
+  if rng.below(2) == 0 { road } else { Road { ..road, bridge_limit: 20_000 + rng.below(45_000) } }
+}
+
 fn drawn_site(edit rng: random.Rng, junction: Int) -> Site {
   Site {
     junction,

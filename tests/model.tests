@@ -1,20 +1,27 @@
 // Compares whole plans with a slow model, which uses floats and lengthens waits a second at a time.
 // It gives every tanker a place of its own, and leaves lines for places to long_drill.tests.
 
-import ./drawn { drawn_case }
+import ./drawn { drawn_case, drawn_cases, drawn_network }
 import /shuttle { plan }
 import /src/property { Property, Road, Site, Tanker }
 import /src/schedule { Shuttle }
 
 data Lap { source: Size, gallons: F64, seconds: F64 }
 
-// A drawn case's roads all run straight from the fire to a source.
-fn drive_seconds(property: Property, source: Site, weight: F64) -> F64? {
-  open = property.roads.filter(road => {
-    road.to == source.junction and F64(road.bridge_limit else 1_000_000) >= weight
+// Tries every way from the last junction of `path` that doesn't come back to an earlier one.
+fn drive_seconds(roads: [Road], path: [Int], end: Int, weight: F64) -> F64? {
+  at = path[path.size - 1]
+  if at == end { return 0.0 }
+
+  ways = roads.filter_map(road => {
+    can_enter = road.from == at or (road.to == at and not road.is_one_way)
+    is_too_heavy = road.bridge_limit is some(limit) and F64(limit) < weight
+    next = if road.from == at { road.to } else { road.from }
+    if not can_enter or is_too_heavy or path.has(next) { return none }
+    drive_seconds(roads, path + [next], end, weight).map(rest => F64(road.seconds) + rest)
   })
 
-  open.map(road => F64(road.seconds)).min()
+  ways.min()
 }
 
 fn seconds_at(site: Site, gallons: F64, rate: Int) -> F64 {
@@ -24,8 +31,9 @@ fn seconds_at(site: Site, gallons: F64, rate: Int) -> F64 {
 fn lap(property: Property, tanker: Tanker, source: Size) -> Lap? {
   site = try property.sources.get(source)
   gallons = F64(tanker.capacity)
-  out = try drive_seconds(property, site, F64(tanker.empty_weight))
-  back = try drive_seconds(property, site, F64(tanker.empty_weight) + gallons * 835.0 / 100.0)
+  (fire, empty) = (property.dump.junction, F64(tanker.empty_weight))
+  out = try drive_seconds(property.roads, [fire], site.junction, empty)
+  back = try drive_seconds(property.roads, [site.junction], fire, empty + gallons * 835.0 / 100.0)
   filling = seconds_at(site, gallons, tanker.fill_rate)
   dumping = seconds_at(property.dump, gallons, tanker.dump_rate)
   Lap { source, gallons, seconds: out + filling + back + dumping }
@@ -78,10 +86,51 @@ fn margin(shuttle: Shuttle) -> Int {
   shuttle.trips.map(trip => 1 + shuttle.flow / trip.seconds).max() else 0
 }
 
+test "plans on the drawn networks cross bridges in a row, share roads and go round loops" {
+  var in_a_row = 0, sharing = 0, looping = 0
+  for seed in 0..60 {
+    case = drawn_network(seed, 3, 2)
+    roads = case.property.roads
+    trips = plan(case.property, case.tankers, []).shuttle.trips
+    for trip in trips {
+      back = trip.back.drives.map(drive => drive.road)
+      others = trips.filter(other => other.source != trip.source)
+      if back.count(road => roads[road].bridge_limit is not none) >= 2 { in_a_row += 1 }
+      if others.any(other => other.back.drives.any(drive => back.has(drive.road))) { sharing += 1 }
+      if back.any(road => roads[road].is_one_way) { looping += 1 }
+    }
+  }
+
+  expect in_a_row >= 10 and sharing >= 10 and looping >= 10
+}
+
+fn expect_model_routes(property: Property, tankers: [Tanker], shuttle: Shuttle) {
+  for trip in shuttle.trips {
+    unhindered = trip.seconds - trip.filling.waiting - trip.dumping.waiting
+    expect lap(property, tankers[trip.tanker], trip.source)?.seconds == F64(unhindered)
+  }
+
+  for idle in shuttle.idle {
+    laps = List.filled_by(property.sources.size, at => lap(property, tankers[idle.tanker], at))
+    expect idle.reason == if laps.all(lap => lap is none) { :no_route } else { :not_needed }
+  }
+}
+
+test "trips take the model's time, and a tanker has no route just when the model finds none" {
+  set_time_limit(120s)
+  for case in drawn_cases(150, seed => 1 + seed % 4, seed => 1 + seed % 3) {
+    result = plan(case.property, case.tankers, case.neighbors[..1])
+    expect_model_routes(case.property, case.tankers, result.shuttle)
+    if result.help is some(help) {
+      expect_model_routes(case.property, case.tankers + case.neighbors[..1], help.shuttle)
+    }
+  }
+}
+
 test "the flow is the model's best, with and without the neighbor that's named" {
   set_time_limit(120s)
-  for seed in 0..60 {
-    var case = drawn_case(seed, 3, 2)
+  var cases = drawn_cases(60, _ => 3, _ => 2)
+  for edit case in cases {
     case.property.dump.places = 4
     for edit site in case.property.sources { site.places = 4 }
 
@@ -102,8 +151,8 @@ test "the flow is the model's best, with and without the neighbor that's named" 
 }
 
 test "with shared places too, no other neighbor would add more" {
-  for seed in 0..60 {
-    case = drawn_case(seed, 3, 2)
+  set_time_limit(120s)
+  for case in drawn_cases(60, _ => 3, _ => 2) {
     result = plan(case.property, case.tankers, case.neighbors)
     flows = case.neighbors.map(
       neighbor => plan(case.property, case.tankers + [neighbor], []).shuttle.flow
