@@ -1,6 +1,9 @@
 # Notes
 
 ## Open questions
+- **Can every site store a couple of loads?** `max_flow` limits a site's average, so a tanker may pump
+  faster than that, as if from a pool that refills between visits. With no pool, a creek that's planned
+  at 200 gpm can deliver just 111. For such a site, keep `places` times `place_rate` within `max_flow`.
 - **Does the bridge rule cover the drive from the station?** The spec gives no stations, so only the
   shuttle's own legs are planned. A tanker that arrives full needs its way in checked by hand.
 - **Should the flow have a safety margin?** The spec names none, so none is taken. Every load arrives

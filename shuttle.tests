@@ -16,6 +16,18 @@ test "waits are steps of the round trip" {
   expect shuttle.trips.all(trip => trip.filling.waiting == 200 and trip.seconds == 800)
 }
 
+test "the wait behind a slow filler counts toward the wait that a creek needs" {
+  var property = farm()
+  property.sources[0].places = 1
+
+  // Both go round in the slow one's 680 seconds, until the creek stretches that to 800.
+  tankers = [tanker, Tanker { ..tanker, fill_rate: 600 }]
+  (max_flow, flow, waits) = each((360, 352, [80, 0]), (300, 300, [200, 120]))
+  property.sources[0].max_flow = max_flow
+  shuttle = plan(property, tankers, []).shuttle
+  expect shuttle.flow == flow and shuttle.trips.map(trip => trip.filling.waiting) == waits
+}
+
 test "a tanker that's too heavy for the near pond's bridge uses the far pond" {
   var property = farm()
   property.roads[0].bridge_limit = 30_000
