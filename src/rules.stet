@@ -4,7 +4,7 @@
 import ./neighbors { Help }
 import ./property { Junction, Property, Road, Site, Tanker }
 import ./routes { Drive, Leg }
-import ./schedule { Shuttle }
+import ./schedule { Idle, Shuttle }
 import ./trips { Stop, Trip }
 
 // The drive follows a real road in a direction that's allowed, takes that road's time, and crosses
@@ -90,6 +90,14 @@ pub spec fn are_true_trips(property: Property, tankers: [Tanker], trips: [Trip])
     and every i in 1..trips.size { trips[i - 1].tanker < trips[i].tanker }
 }
 
+// Each of this many tankers either has a trip or stays out, just once, and no other is listed.
+pub spec fn lists_each_once(tankers: Int, trips: [Trip], idle: [Idle]) -> Bool {
+  every tanker: Size {
+    trips.count(trip => trip.tanker == tanker) + idle.count(entry => entry.tanker == tanker)
+      == if tanker < tankers { 1 } else { 0 }
+  }
+}
+
 // Loads are compared over this many seconds, in which each tanker makes a whole number of trips.
 pub const period = 3_675_672_000
 
@@ -144,6 +152,7 @@ pub spec fn is_within_ratings(property: Property, trips: [Trip], flow: Int) -> B
 // All that's promised of a shuttle.
 pub spec fn is_sound(property: Property, tankers: [Tanker], shuttle: Shuttle) -> Bool {
   are_true_trips(property, tankers, shuttle.trips)
+    and lists_each_once(tankers.size, shuttle.trips, shuttle.idle)
     and is_sustainable(property, shuttle.trips, shuttle.flow)
     and is_within_ratings(property, shuttle.trips, shuttle.flow)
 }

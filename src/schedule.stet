@@ -63,6 +63,7 @@ pub fn schedule(
   for tanker in 0..tankers.size {
     invariant rules.are_true_trips(property, tankers, trips)
     invariant every trip in trips { trip.tanker < tanker }
+    invariant rules.lists_each_once(tanker, trips, idle)
 
     if assignment[tanker] is some(run) {
       trip =
