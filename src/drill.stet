@@ -3,6 +3,7 @@
 // Averages alone would promise too much. Tankers wait whenever they arrive together, even at a
 // site that's often empty, and a quick one can't get past a slow one where there's a single place.
 
+import ./bracket { Bracket }
 import ./property { Property, Site }
 import ./queues { Run, Wait }
 
@@ -20,12 +21,7 @@ fn Tally.average(self) -> Wait {
   if @stops == 0 { 0 } else { @seconds.ceil_div(@stops) }
 }
 
-data Progress {
-  arrives_at: Int,
-  is_full: Bool = false,
-  filling: Tally = Tally {},
-  dumping: Tally = Tally {},
-}
+data Progress { is_full: Bool = false, filling: Tally = Tally {}, dumping: Tally = Tally {} }
 
 // When each of a site's places is next free.
 type Places { free_at: List<Int> }
@@ -46,15 +42,16 @@ fn Places.serve(edit self, arrival: Int, seconds: Int) -> Int {
 pub fn average_waits(property: Property, runs: [Run]) -> List<Waits> {
   var dump = Places(property.dump, runs.size)
   var sources = property.sources.map(site => Places(site, runs.size))
-  var tankers = runs.map(run => Progress { arrives_at: run.out })
+  var tankers = List.filled(runs.size, Progress {})
+  var arrivals = Bracket(runs.map(run => run.out))
   for stop in 0..(warm_up_stops + counted_stops) * runs.size {
-    next = tankers.find_min_by(tanker => tanker.arrives_at) else panic("each stop has a tanker")
-    run = runs[next]
-    edit tanker = tankers[next]
+    next = arrivals.earliest()
+    run = runs[next.index]
+    edit tanker = tankers[next.index]
     wait = if tanker.is_full {
-      dump.serve(tanker.arrives_at, run.dumping)
+      dump.serve(next.at, run.dumping)
     } else {
-      sources[run.source].serve(tanker.arrives_at, run.filling)
+      sources[run.source].serve(next.at, run.filling)
     }
 
     if stop >= warm_up_stops * runs.size {
@@ -64,8 +61,8 @@ pub fn average_waits(property: Property, runs: [Run]) -> List<Waits> {
     }
 
     dump_and_drive_out = run.dumping + run.out
-    tanker.arrives_at += wait
-      + if tanker.is_full { dump_and_drive_out } else { run.seconds - dump_and_drive_out }
+    seconds = if tanker.is_full { dump_and_drive_out } else { run.seconds - dump_and_drive_out }
+    arrivals.set(next.index, next.at + wait + seconds)
     tanker.is_full = not tanker.is_full
   }
 

@@ -48,6 +48,19 @@ fn merit(property: Property, assignment: Assignment) -> Merit {
   (settle(property, slowed).flow(slowed), -runs.size, -runs.sum(run => run.seconds))
 }
 
+// No waits could give more flow than this.
+fn flow_ceiling(property: Property, assignment: Assignment) -> Int {
+  var hauled = List.filled(property.sources.size, 0)
+  for choice in assignment {
+    if choice is some(run) {
+      hauled[run.source] += (60 * run.gallons).ceil_div(run.seconds)
+    }
+  }
+
+  for source, edit flow in hauled { flow = min(flow, property.sources[source].max_flow) }
+  min(hauled.sum(), property.dump.max_flow)
+}
+
 // The best assignment so far.
 type Best { assignment: Assignment, merit: Merit }
 
@@ -56,6 +69,9 @@ fn Best.new(property: Property, assignment: Assignment) -> Best {
 }
 
 fn Best.consider(edit self, property: Property, assignment: Assignment) {
+  // The drill is nearly all of a plan's work, so it's skipped for an assignment that can't win.
+  if flow_ceiling(property, assignment) < @merit.0 { return }
+
   its_merit = merit(property, assignment)
   if its_merit > @merit { (@assignment, @merit) = (assignment, its_merit) }
 }
@@ -102,7 +118,7 @@ fn climb(property: Property, fleet: [Choices], first: Assignment) -> Assignment 
   }
 }
 
-// Tries one tanker at each of its sources, and out of the shuttle.
+// Tries one tanker at each of its other sources, and out of the shuttle.
 fn Best.consider_moving(
   edit self,
   property: Property,
@@ -114,6 +130,7 @@ fn Best.consider_moving(
   trial[tanker] = none
   @consider(property, trial)
   for run in choices {
+    if start[tanker]?.source == run.source { continue }
     trial[tanker] = run
     @consider(property, trial)
   }

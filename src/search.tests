@@ -83,6 +83,19 @@ test "trying them all is as good as any assignment" (seed: u16, picks: [u8; 4]) 
   expect merit(property, try_all(property, fleet)) >= merit(property, other)
 }
 
+test "no assignment's flow is above its ceiling" (seed: u16, picks: [u8; 4]) {
+  (property, fleet) = drawn_case(seed, 4)
+  assignment: Assignment = List.filled_by(4, tanker => fleet[tanker].get(picks[tanker] % 4))
+  expect flow_of(property, assignment) <= flow_ceiling(property, assignment)
+}
+
+test "of assignments that both reach the ceiling, fewer tankers win, and then shorter trips" {
+  var property = two_ponds()
+  property.dump.max_flow = 100
+  half = Run { ..far, gallons: 1000 }
+  expect by_each_search(property, [[half], [half], [far, near]]) == [none, none, some(near)]
+}
+
 test "climbing nearly always finds the best flow, and otherwise comes within 4%" {
   set_time_limit(120s)
   var exact = 0
