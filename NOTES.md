@@ -41,3 +41,5 @@
 - A bridge carries exactly its posted weight, one tanker at a time. Waits for a bridge aren't counted.
 - A neighbor has to add more than rounding could, which is 1 gpm plus the flow over the shortest
   round trip's seconds (2 gpm for 700 gpm and 600 seconds). Of equally useful ones, the first is named.
+- Each neighbor is planned as if it were the company's own tanker, and also starting from the company's
+  plan. The better is kept, so in a large fleet its flow may be above that of planning it directly.

@@ -30,6 +30,6 @@ export fn plan(property: Property, tankers: [Tanker], neighbors: [Tanker]) -> Pl
   Plan {
     shuttle,
     bottleneck: bottleneck(property, tankers, fleet, assignment, shuttle),
-    help: most_useful(property, tankers, neighbors, fleet, assignment, shuttle),
+    help: most_useful(property, tankers, neighbors, assignment, shuttle),
   }
 }

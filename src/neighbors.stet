@@ -3,7 +3,7 @@
 import ./property { Property, Tanker }
 import ./rules
 import ./schedule { Shuttle, schedule, survey }
-import ./search { Assignment, Choices, best_from }
+import ./search { Assignment, best_by_both }
 
 pub data Help {
   // The tanker's position in the caller's list of neighbors.
@@ -20,7 +20,6 @@ pub fn most_useful(
   property: Property,
   tankers: [Tanker],
   neighbors: [Tanker],
-  fleet: [Choices],
   assignment: Assignment,
   alone: Shuttle,
 ) -> Help? {
@@ -29,15 +28,24 @@ pub fn most_useful(
   }
 
   var best: Help? = none
-  for neighbor, choices in survey(property, neighbors) {
-    larger_fleet = fleet + [choices]
-    joined = best_from(property, larger_fleet, (copy assignment) + [none])
-    if joined[tankers.size] is none { continue }
+  for neighbor, tanker in neighbors {
+    for shuttle in shuttles_with(property, tankers + [tanker], assignment) {
+      // If the neighbor stays out, any gain is the search's luck.
+      if not shuttle.trips.any(trip => trip.tanker == tankers.size) { continue }
 
-    shuttle = schedule(property, tankers + [neighbors[neighbor]], larger_fleet, joined)
-    gain = shuttle.flow - alone.flow
-    if gain > (best?.gain else alone.rounding_margin()) { best = Help { neighbor, gain, shuttle } }
+      gain = shuttle.flow - alone.flow
+      if gain > (best?.gain else alone.rounding_margin()) {
+        best = Help { neighbor, gain, shuttle }
+      }
+    }
   }
 
   best
+}
+
+// The shuttles that are found for a fleet that ends with a neighbor. `assignment` is for the rest.
+fn shuttles_with(property: Property, tankers: [Tanker], assignment: Assignment) -> List<Shuttle> {
+  fleet = survey(property, tankers)
+  found = best_by_both(property, fleet, (copy assignment) + [none])
+  found.map(joined => schedule(property, tankers, fleet, joined))
 }

@@ -23,6 +23,19 @@ pub fn best_from(property: Property, fleet: [Choices], known: Assignment) -> Ass
   if can_try_all(fleet) { try_all(property, fleet) } else { climb(property, fleet, known) }
 }
 
+// What both of those searches find, with the better first. Either may miss what the other finds.
+pub fn best_by_both(property: Property, fleet: [Choices], known: Assignment) -> List<Assignment> {
+  fresh = best_assignment(property, fleet)
+  if can_try_all(fleet) { return [fresh] }
+
+  climbed = climb(property, fleet, known)
+  if merit(property, climbed) > merit(property, fresh) {
+    [climbed, fresh]
+  } else {
+    [fresh, climbed]
+  }
+}
+
 pub fn flow_of(property: Property, assignment: Assignment) -> Int { merit(property, assignment).0 }
 
 fn quickest(choices: Choices) -> Run? { choices.min_by(run => run.seconds) }

@@ -1,7 +1,7 @@
 // Compares whole plans with a slow model, which uses floats and lengthens waits a second at a time.
 // It gives every tanker a place of its own, and leaves lines for places to long_drill.tests.
 
-import ./drawn { drawn_case, drawn_cases, drawn_network }
+import ./drawn { Case, drawn_case, drawn_cases, drawn_network }
 import /shuttle { plan }
 import /src/property { Property, Road, Site, Tanker }
 import /src/schedule { Shuttle }
@@ -164,6 +164,35 @@ test "with shared places too, no other neighbor would add more" {
       expect flows.all(flow => flow <= result.shuttle.flow + margin(result.shuttle))
     }
   }
+}
+
+fn expect_no_better_direct_plan(case: Case) {
+  result = plan(case.property, case.tankers, case.neighbors)
+  most = result.help?.shuttle.flow else (result.shuttle.flow + margin(result.shuttle))
+  for neighbor in case.neighbors {
+    expect plan(case.property, case.tankers + [neighbor], []).shuttle.flow <= most
+  }
+}
+
+test "in a fleet too large to try every assignment, no neighbor does better if planned directly" {
+  set_time_limit(120s)
+  for case in drawn_cases(10, seed => 6 + seed % 2, _ => 3) { expect_no_better_direct_plan(case) }
+}
+
+test "a neighbor that only helps once the others change sources isn't missed" {
+  set_time_limit(120s)
+
+  // Climbing from the company's own plan understates the first, names the wrong neighbor in the
+  // next two, and names nobody in the last.
+  (seed, tankers, sources) = each((46, 6, 3), (92, 6, 3), (47, 7, 3), (27, 10, 5))
+  expect_no_better_direct_plan(drawn_case(seed, tankers, sources))
+}
+
+test "a neighbor's plan that beats the direct one is kept" {
+  case = drawn_case(12, 6, 3)
+  neighbors = case.neighbors[..1]
+  help = plan(case.property, case.tankers, neighbors).help else panic("the neighbor helps")
+  expect help.shuttle.flow > plan(case.property, case.tankers + neighbors, []).shuttle.flow
 }
 
 test "easing the bottleneck raises the flow" {
