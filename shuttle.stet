@@ -1,10 +1,10 @@
 // Plans a tanker shuttle for a property without hydrants.
 
 import ./src/bottleneck { Bottleneck, bottleneck }
-import ./src/neighbors { Help, most_useful }
+import ./src/neighbors { Help, most_useful, planned_directly }
 import ./src/property { Property, Tanker }
 import ./src/rules
-import ./src/schedule { Shuttle, schedule, survey }
+import ./src/schedule { Shuttle, best_shuttle, schedule, survey }
 import ./src/search { best_assignment }
 
 pub data Plan {
@@ -21,7 +21,16 @@ pub data Plan {
 export fn plan(property: Property, tankers: [Tanker], neighbors: [Tanker]) -> Plan {
   claim rules.is_sound(property, tankers, result.shuttle)
   claim if result.help is some(help) {
-    rules.is_true_help(property, tankers, neighbors, result.shuttle.flow, help)
+    rules.is_true_help(property, tankers, neighbors, result.shuttle, help)
+  }
+
+  // No neighbor would do better if it were planned as one of the company's own tankers.
+  claim result.shuttle == best_shuttle(property, tankers)
+  claim every neighbor, tanker in neighbors {
+    direct = planned_directly(property, tankers, tanker)
+    if rules.is_working(direct, tankers.size) {
+      rules.is_no_better(neighbor, direct.flow, result.shuttle, result.help)
+    }
   }
 
   fleet = survey(property, tankers)

@@ -3,8 +3,8 @@
 import ./drill { slowed_by_waits }
 import ./property { Property, Tanker, max_quantity }
 import ./queues { Run, settle }
-import ./schedule { Shuttle, schedule, survey }
-import ./search { Assignment, Choices, best_assignment, best_from, flow_of }
+import ./schedule { Shuttle, best_shuttle }
+import ./search { Assignment, Choices, best_from, flow_of }
 
 pub type Bottleneck =
   // Every site has room for more, or there are no tankers.
@@ -117,8 +117,7 @@ fn shuttle_with_one_limit(property: Property, tankers: [Tanker], kept: Size?) ->
     if kept != index { road.bridge_limit = none }
   }
 
-  fleet = survey(imagined, tankers)
-  schedule(imagined, tankers, fleet, best_assignment(imagined, fleet))
+  best_shuttle(imagined, tankers)
 }
 
 fn overloaded_roads(property: Property, shuttle: Shuttle) -> List<Size> {

@@ -1,5 +1,7 @@
 import ./property { Road, Site }
 import ./samples { farm, roomy_site, tanker }
+import ./schedule { schedule, survey }
+import ./search { best_assignment }
 
 fn limit_of(property: Property, tankers: [Tanker]) -> Bottleneck {
   fleet = survey(property, tankers)

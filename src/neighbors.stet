@@ -2,7 +2,7 @@
 
 import ./property { Property, Tanker }
 import ./rules
-import ./schedule { Shuttle, schedule, survey }
+import ./schedule { Shuttle, best_shuttle, schedule, survey }
 import ./search { Assignment, best_by_both }
 
 pub data Help {
@@ -24,12 +24,43 @@ pub fn most_useful(
   alone: Shuttle,
 ) -> Help? {
   claim if result is some(help) {
-    rules.is_true_help(property, tankers, neighbors, alone.flow, help)
+    rules.is_true_help(property, tankers, neighbors, alone, help)
+  }
+
+  claim every neighbor, tanker in neighbors {
+    found = shuttles_with(property, tankers, tanker, assignment)
+    are_no_better(found, tankers.size, neighbor, alone, result)
+  }
+
+  claim every tanker in neighbors {
+    shuttles_with(property, tankers, tanker, assignment) returns _
   }
 
   var best: Help? = none
   for neighbor, tanker in neighbors {
-    for shuttle in shuttles_with(property, tankers + [tanker], assignment) {
+    invariant if best is some(help) {
+      help.neighbor < neighbor and rules.is_true_help(property, tankers, neighbors, alone, help)
+    }
+
+    invariant every earlier in 0..neighbor {
+      shuttles_with(property, tankers, neighbors[earlier], assignment) returns _
+    }
+
+    invariant every earlier in 0..neighbor {
+      found = shuttles_with(property, tankers, neighbors[earlier], assignment)
+      are_no_better(found, tankers.size, earlier, alone, best)
+    }
+
+    spec before = best
+    shuttles = shuttles_with(property, tankers, tanker, assignment)
+    for at, shuttle in shuttles {
+      invariant if best is some(help) {
+        help.neighbor <= neighbor and rules.is_true_help(property, tankers, neighbors, alone, help)
+      }
+
+      invariant best == before or (best is some(help) and help.gain > (before?.gain else 0))
+      invariant are_no_better(shuttles[..at], tankers.size, neighbor, alone, best)
+
       // If the neighbor stays out, any gain is the search's luck.
       if not shuttle.trips.any(trip => trip.tanker == tankers.size) { continue }
 
@@ -43,9 +74,36 @@ pub fn most_useful(
   best
 }
 
-// The shuttles that are found for a fleet that ends with a neighbor. `assignment` is for the rest.
-fn shuttles_with(property: Property, tankers: [Tanker], assignment: Assignment) -> List<Shuttle> {
-  fleet = survey(property, tankers)
-  found = best_by_both(property, fleet, (copy assignment) + [none])
-  found.map(joined => schedule(property, tankers, fleet, joined))
+// Every shuttle that's found with this neighbor. `assignment` is the company's plan without it.
+fn shuttles_with(
+  property: Property,
+  tankers: [Tanker],
+  neighbor: Tanker,
+  assignment: Assignment,
+) -> List<Shuttle> {
+  claim result.has(planned_directly(property, tankers, neighbor))
+  claim every shuttle in result { rules.is_sound(property, tankers + [neighbor], shuttle) }
+
+  joined = tankers + [neighbor]
+  fleet = survey(property, joined)
+  assignments = best_by_both(property, fleet, (copy assignment) + [none])
+  assignments.map(found => schedule(property, joined, fleet, found))
+}
+
+// What a caller gets by listing the neighbor as the company's last tanker. Only claims call this.
+pub fn planned_directly(property: Property, tankers: [Tanker], neighbor: Tanker) -> Shuttle {
+  best_shuttle(property, tankers + [neighbor])
+}
+
+// No shuttle in which the neighbor works, under this tanker number, is better than `help`.
+spec fn are_no_better(
+  shuttles: [Shuttle],
+  tanker: Int,
+  neighbor: Int,
+  alone: Shuttle,
+  help: Help?,
+) -> Bool {
+  every shuttle in shuttles {
+    if rules.is_working(shuttle, tanker) { rules.is_no_better(neighbor, shuttle.flow, alone, help) }
+  }
 }

@@ -151,23 +151,40 @@ pub spec fn is_within_ratings(property: Property, trips: [Trip], flow: Int) -> B
 
 // All that's promised of a shuttle.
 pub spec fn is_sound(property: Property, tankers: [Tanker], shuttle: Shuttle) -> Bool {
+  opaque
   are_true_trips(property, tankers, shuttle.trips)
     and lists_each_once(tankers.size, shuttle.trips, shuttle.idle)
     and is_sustainable(property, shuttle.trips, shuttle.flow)
     and is_within_ratings(property, shuttle.trips, shuttle.flow)
 }
 
-// With this neighbor's tanker there's a sound shuttle whose flow is higher, by the gain that's
-// stated.
+// Rounding could add a gallon a minute, and the flow's share of one second of the shortest trip.
+pub spec fn beats_rounding(alone: Shuttle, gain: Int) -> Bool {
+  gain > 0 and every trip in alone.trips { gain > 1 + alone.flow / trip.seconds }
+}
+
+pub spec fn is_working(shuttle: Shuttle, tanker: Int) -> Bool {
+  any trip in shuttle.trips { trip.tanker == tanker }
+}
+
+// This neighbor's tanker works in a sound shuttle whose flow is higher, by the gain that's stated.
 pub spec fn is_true_help(
   property: Property,
   tankers: [Tanker],
   neighbors: [Tanker],
-  flow_alone: Int,
+  alone: Shuttle,
   help: Help,
 ) -> Bool {
   neighbor = neighbors.get(help.neighbor) else return false
   is_sound(property, tankers + [neighbor], help.shuttle)
-    and help.gain > 0
-    and help.shuttle.flow == flow_alone + help.gain
+    and is_working(help.shuttle, tankers.size)
+    and beats_rounding(alone, help.gain)
+    and help.shuttle.flow == alone.flow + help.gain
+}
+
+// A neighbor that could bring the flow to this wasn't wrongly passed over. If it ties with the one
+// that's named, it's no earlier in the list. If nobody is named, it adds no more than rounding.
+pub spec fn is_no_better(neighbor: Int, flow: Int, alone: Shuttle, help: Help?) -> Bool {
+  named = help else return not beats_rounding(alone, flow - alone.flow)
+  flow < named.shuttle.flow or (flow == named.shuttle.flow and named.neighbor <= neighbor)
 }

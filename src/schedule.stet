@@ -6,7 +6,7 @@ import ./queues { Run, Wait, settle }
 import ./lemmas { waits_end_overloads }
 import ./ratings { flow_is_within_ratings }
 import ./rules
-import ./search { Assignment, Choices }
+import ./search { Assignment, Choices, best_assignment }
 import ./trips { Trip, round_trip }
 
 pub type IdleReason =
@@ -31,7 +31,7 @@ pub data Shuttle {
 // Waits are rounded up to a second, and the flow down to a gallon. So at a full site a change
 // may seem to add this much, just because the rounding falls differently.
 pub fn Shuttle.rounding_margin(self) -> Int {
-  claim result >= 0
+  claim every gain: Int { rules.beats_rounding(self, gain) == (gain > result) }
 
   shortest = @trips.map(trip => trip.seconds).min() else return 0
   1 + @flow / shortest
@@ -47,6 +47,12 @@ pub fn survey(property: Property, tankers: [Tanker]) -> List<Choices> {
 
     choices
   })
+}
+
+// The shuttle that's planned for these tankers, when they're all the company's own.
+pub fn best_shuttle(property: Property, tankers: [Tanker]) -> Shuttle {
+  fleet = survey(property, tankers)
+  schedule(property, tankers, fleet, best_assignment(property, fleet))
 }
 
 // Only the assignment's sources are taken on trust. The trips and waits are worked out here, so

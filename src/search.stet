@@ -25,6 +25,8 @@ pub fn best_from(property: Property, fleet: [Choices], known: Assignment) -> Ass
 
 // What both of those searches find, with the better first. Either may miss what the other finds.
 pub fn best_by_both(property: Property, fleet: [Choices], known: Assignment) -> List<Assignment> {
+  claim result.has(best_assignment(property, fleet))
+
   fresh = best_assignment(property, fleet)
   if can_try_all(fleet) { return [fresh] }
 
