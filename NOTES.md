@@ -22,8 +22,10 @@
 
 ## Other rules
 - The bottleneck is the first of these that applies:
-  1. A bridge, if weight limits cost at least the flow that an average working tanker brings. The one
-     that's named would cost the most if it were the only limit.
+  1. A bridge, if weight limits cost at least the flow that an average working tanker brings. It's one
+     that a plan with no limits would overload, and if lifting one of those alone would add that much,
+     it's such a one. Among them, it would cost the most if it were the only limit. So with weak
+     bridges in a row, mending just the one that's named may add nothing.
   2. No source, if no tanker can get to one and back.
   3. The places or the `max_flow` of one site, whichever would add the most flow if it had no limit.
      This applies if that adds more than rounding could, and either a site is full, a tanker isn't

@@ -70,7 +70,8 @@ fn without_limit(take property: Property, limit: Bottleneck) -> Property {
     :filling_places(source) => property.sources[source].places = max_quantity
     :dump_flow => property.dump.max_flow = max_quantity
     :dumping_places => property.dump.places = max_quantity
-    :tankers | :no_source | :bridge(_) => panic("that isn't a site's limit")
+    :bridge(road) => property.roads[road].bridge_limit = none
+    :tankers | :no_source => panic("that isn't one of the property's limits")
   }
 
   property
@@ -99,15 +100,27 @@ fn full_site(property: Property, runs: [Run]) -> Bottleneck? {
 }
 
 // Weight limits are the bottleneck if they cost as much flow as an average tanker brings. This then
-// returns the road whose limit would cost the most if it were the only one.
+// returns the road whose limit would cost the most if it were the only one, preferring those that
+// would give back that much if they alone were mended.
 fn costliest_bridge(property: Property, tankers: [Tanker], shuttle: Shuttle) -> Size? {
   if property.roads.all(road => road.bridge_limit is none) { return none }
 
   unlimited = shuttle_with_one_limit(property, tankers, none)
   if not is_worth_a_tanker(unlimited.flow - shuttle.flow, shuttle) { return none }
 
-  suspects = overloaded_roads(property, unlimited)
-  suspects.min_by(road => shuttle_with_one_limit(property, tankers, road).flow)
+  alone = overloaded_roads(property, unlimited)
+    .map(road => { (shuttle_with_one_limit(property, tankers, road).flow, road) })
+
+  suspects = alone.sorted().map(((_, road)) => road)
+
+  // Of two weak bridges side by side, neither costs much as the only limit, but mending one is
+  // enough.
+  enough = suspects.first_where(road => {
+    mended = best_shuttle(without_limit(copy property, :bridge(road)), tankers)
+    is_worth_a_tanker(mended.flow - shuttle.flow, shuttle)
+  })
+
+  enough else suspects.first()
 }
 
 // Plans as if only this road had a weight limit. The result isn't safe to give to the caller.

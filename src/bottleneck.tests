@@ -82,6 +82,28 @@ test "the bridge that's named is the costly one, and not the weakest" {
   expect limit_of(Property { ..farm(), roads }, [tanker]) == :bridge(2)
 }
 
+test "of weak bridges in a row, the one that stops more tankers is named" {
+  roads = [
+    Road { from: 0, to: 2, seconds: 90, bridge_limit: 30_000 },
+    Road { from: 2, to: 3, seconds: 45, bridge_limit: 25_000 },
+    Road { from: 3, to: 1, seconds: 45, bridge_limit: 25_000 },
+  ]
+
+  light = Tanker { ..tanker, capacity: 1000 }
+  expect limit_of(Property { ..farm(), roads }, [tanker, light]) == :bridge(1)
+}
+
+test "a culvert with an easy detour isn't blamed when two bridges each close the way" {
+  roads = [
+    Road { from: 0, to: 2, seconds: 50, bridge_limit: 10_000 },
+    Road { from: 0, to: 2, seconds: 60 },
+    Road { from: 2, to: 1, seconds: 100, bridge_limit: 30_000 },
+    Road { from: 2, to: 1, seconds: 105, bridge_limit: 30_000 },
+  ]
+
+  expect limit_of(Property { ..farm(), roads }, [tanker]) == :bridge(2)
+}
+
 test "a place that's never full is the limit if a slow filler would hold the rest up there" {
   var property = farm()
   property.roads[0].seconds = 30

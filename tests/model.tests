@@ -82,7 +82,7 @@ fn best_flow(property: Property, tankers: [Tanker]) -> F64 {
 fn is_rounded_down(stated: Int, exact: F64) -> Bool { exact - 1.01 < F64(stated) <= exact + 1e-9 }
 
 // The gain that NOTES.md puts down to rounding.
-fn margin(shuttle: Shuttle) -> Int {
+pub fn margin(shuttle: Shuttle) -> Int {
   shuttle.trips.map(trip => 1 + shuttle.flow / trip.seconds).max() else 0
 }
 
@@ -193,25 +193,6 @@ test "a neighbor's plan that beats the direct one is kept" {
   neighbors = case.neighbors[..1]
   help = plan(case.property, case.tankers, neighbors).help else panic("the neighbor helps")
   expect help.shuttle.flow > plan(case.property, case.tankers + neighbors, []).shuttle.flow
-}
-
-test "easing the bottleneck raises the flow" {
-  set_time_limit(120s)
-  for seed in 0..300 {
-    var case = drawn_case(seed, 2 + seed % 4, 1 + seed % 3)
-    before = plan(case.property, case.tankers, [])
-    match before.bottleneck {
-      :tankers => case.tankers += case.tankers
-      :no_source => continue
-      :bridge(_) => for edit road in case.property.roads { road.bridge_limit = none }
-      :source_flow(source) => case.property.sources[source].max_flow *= 10
-      :filling_places(source) => case.property.sources[source].places *= 10
-      :dump_flow => case.property.dump.max_flow *= 10
-      :dumping_places => case.property.dump.places *= 10
-    }
-
-    expect plan(case.property, case.tankers, []).shuttle.flow > before.shuttle.flow
-  }
 }
 
 test "any input in range gets a plan that accounts for each tanker once" (

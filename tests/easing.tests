@@ -1,0 +1,97 @@
+// Checks the bottleneck by changing the limits, and planning again.
+
+import ./drawn { Case, drawn_case, drawn_cases }
+import ./model { margin }
+import /shuttle { Plan, plan }
+import /src/bottleneck { Bottleneck }
+import /src/schedule { Shuttle, best_shuttle }
+
+fn flow_if_eased(take case: Case, limit: Bottleneck) -> Int {
+  match limit {
+    :tankers => case.tankers += case.tankers
+    :no_source => panic("there's nothing to ease")
+    :bridge(road) => case.property.roads[road].bridge_limit = none
+    :source_flow(source) => case.property.sources[source].max_flow *= 10
+    :filling_places(source) => case.property.sources[source].places *= 10
+    :dump_flow => case.property.dump.max_flow *= 10
+    :dumping_places => case.property.dump.places *= 10
+  }
+
+  best_shuttle(case.property, case.tankers).flow
+}
+
+fn with_one_bridge(take case: Case, kept: Size?) -> Shuttle {
+  for index, edit road in case.property.roads {
+    if kept != index { road.bridge_limit = none }
+  }
+
+  best_shuttle(case.property, case.tankers)
+}
+
+fn adds_a_tankers_share(flow: Int, before: Shuttle) -> Bool {
+  working = before.trips.size
+  flow > before.flow and flow * working >= before.flow * (working + 1)
+}
+
+// These cases have no bridges in a row, so lifting just the one that's named has to help.
+test "easing the bottleneck raises the flow" {
+  set_time_limit(120s)
+  for seed in 0..300 {
+    case = drawn_case(seed, 2 + seed % 4, 1 + seed % 3)
+    before = plan(case.property, case.tankers, [])
+    if before.bottleneck is :no_source { continue }
+    expect flow_if_eased(case, before.bottleneck) > before.shuttle.flow
+  }
+}
+
+fn expect_right_bridge(case: Case, before: Shuttle, named: Size) {
+  legs = with_one_bridge(case, none).trips.flat_map(trip => [trip.out, trip.back])
+  wanted = List<Size>.filled_by(case.property.roads.size, road => road).filter(road => {
+    limit = case.property.roads[road].bridge_limit else return false
+    legs.any(leg => leg.weight > limit and leg.drives.any(drive => drive.road == road))
+  })
+
+  enough = wanted.filter(road => adds_a_tankers_share(flow_if_eased(case, :bridge(road)), before))
+  rivals = if enough.is_empty() { wanted } else { enough }
+  as_only_limit = with_one_bridge(case, named).flow
+  expect rivals.has(named) and rivals.all(road => as_only_limit <= with_one_bridge(case, road).flow)
+
+  // Whatever the rule, mending it has to help, either now or once the others are mended.
+  expect flow_if_eased(case, :bridge(named)) > before.flow
+    or with_one_bridge(case, none).flow > as_only_limit
+}
+
+// The most flow that easing any one limit of a site would give.
+fn best_eased_flow(case: Case) -> Int {
+  var best = max(flow_if_eased(case, :dump_flow), flow_if_eased(case, :dumping_places))
+  for source in 0..case.property.sources.size {
+    best = max(best, flow_if_eased(case, :source_flow(source)))
+    best = max(best, flow_if_eased(case, :filling_places(source)))
+  }
+
+  best
+}
+
+test "no other bridge or site has a better case to be the bottleneck" {
+  set_time_limit(120s)
+  var bridges = 0
+  for case in drawn_cases(200, seed => 2 + seed % 4, seed => 1 + seed % 3) {
+    Plan { shuttle, bottleneck, .. } = plan(case.property, case.tankers, [])
+    unlimited = with_one_bridge(case, none).flow
+    expect (bottleneck is :bridge(_)) == adds_a_tankers_share(unlimited, shuttle)
+    match bottleneck {
+      :bridge(road) => {
+        expect_right_bridge(case, shuttle, road)
+        bridges += 1
+      }
+      :no_source => expect unlimited == 0
+      :tankers => expect not adds_a_tankers_share(best_eased_flow(case), shuttle)
+      :source_flow(_) | :filling_places(_) | :dump_flow | :dumping_places => {
+        best = best_eased_flow(case)
+        expect flow_if_eased(case, bottleneck) == best or best <= shuttle.flow + margin(shuttle)
+      }
+    }
+  }
+
+  expect bridges >= 10
+}
