@@ -3,6 +3,7 @@
 import ./drill { slowed_by_waits }
 import ./property { Property, Tanker, max_quantity }
 import ./queues { Run, settle }
+import ./rules
 import ./schedule { Shuttle, best_shuttle }
 import ./search { Assignment, Choices, best_from, flow_of }
 
@@ -29,6 +30,8 @@ pub fn bottleneck(
   assignment: Assignment,
   shuttle: Shuttle,
 ) -> Bottleneck {
+  claim rules.is_on_property(property, result)
+
   if costliest_bridge(property, tankers, shuttle) is some(road) { return :bridge(road) }
   if not fleet.is_empty() and fleet.all(choices => choices.is_empty()) { return :no_source }
 
@@ -51,6 +54,8 @@ fn is_worth_a_tanker(gain: Int, shuttle: Shuttle) -> Bool {
 
 // Lifts each limit of each site in turn. Returns the one that gives the most flow, and that flow.
 fn best_easing(property: Property, fleet: [Choices], assignment: Assignment) -> (Bottleneck, Int) {
+  claim rules.is_on_property(property, result.0)
+
   var limits: List<Bottleneck> = [:dump_flow, :dumping_places]
   for source in 0..property.sources.size {
     limits.extend([:source_flow(source), :filling_places(source)])
@@ -103,6 +108,8 @@ fn full_site(property: Property, runs: [Run]) -> Bottleneck? {
 // returns the road whose limit would cost the most if it were the only one, preferring those that
 // would give back that much if they alone were mended.
 fn costliest_bridge(property: Property, tankers: [Tanker], shuttle: Shuttle) -> Size? {
+  claim if result is some(road) { rules.is_on_property(property, :bridge(road)) }
+
   if property.roads.all(road => road.bridge_limit is none) { return none }
 
   unlimited = shuttle_with_one_limit(property, tankers, none)
@@ -134,6 +141,8 @@ fn shuttle_with_one_limit(property: Property, tankers: [Tanker], kept: Size?) ->
 }
 
 fn overloaded_roads(property: Property, shuttle: Shuttle) -> List<Size> {
+  claim every road in result { rules.is_on_property(property, :bridge(road)) }
+
   var roads = Set<Size>()
   for trip in shuttle.trips {
     for leg in [trip.out, trip.back] {

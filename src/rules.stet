@@ -1,6 +1,7 @@
 // The rules of NOTES.md, in the terms that claims use. They call none of the planner's code, so
 // that one slip can't change both.
 
+import ./bottleneck { Bottleneck }
 import ./neighbors { Help }
 import ./property { Junction, Property, Road, Site, Tanker }
 import ./routes { Drive, Leg }
@@ -156,6 +157,15 @@ pub spec fn is_sound(property: Property, tankers: [Tanker], shuttle: Shuttle) ->
     and lists_each_once(tankers.size, shuttle.trips, shuttle.idle)
     and is_sustainable(property, shuttle.trips, shuttle.flow)
     and is_within_ratings(property, shuttle.trips, shuttle.flow)
+}
+
+// A caller can look up the road or source that's named, and such a road has a bridge.
+pub spec fn is_on_property(property: Property, limit: Bottleneck) -> Bool {
+  match limit {
+    :bridge(road) => road < property.roads.size and property.roads[road].bridge_limit is not none
+    :source_flow(source) | :filling_places(source) => source < property.sources.size
+    :tankers | :no_source | :dump_flow | :dumping_places => true
+  }
 }
 
 // Rounding could add a gallon a minute, and the flow's share of one second of the shortest trip.

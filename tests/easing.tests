@@ -84,7 +84,7 @@ test "no other bridge or site has a better case to be the bottleneck" {
         expect_right_bridge(case, shuttle, road)
         bridges += 1
       }
-      :no_source => expect unlimited == 0
+      :no_source => panic("roads lead to every drawn source")
       :tankers => expect not adds_a_tankers_share(best_eased_flow(case), shuttle)
       :source_flow(_) | :filling_places(_) | :dump_flow | :dumping_places => {
         best = best_eased_flow(case)
