@@ -20,7 +20,12 @@ pub data Plan {
 // tanker that's most worth calling. Any of the lists may be empty.
 export fn plan(property: Property, tankers: [Tanker], neighbors: [Tanker]) -> Plan {
   claim rules.is_sound(property, tankers, result.shuttle)
+  claim rules.are_true_reasons(property, tankers, result.shuttle.idle)
   claim rules.is_on_property(property, result.bottleneck)
+  claim if result.bottleneck is :no_source {
+    every tanker in tankers { not rules.has_route(property, tanker) }
+  }
+
   claim if result.help is some(help) {
     rules.is_true_help(property, tankers, neighbors, result.shuttle, help)
   }

@@ -31,6 +31,9 @@ pub fn bottleneck(
   shuttle: Shuttle,
 ) -> Bottleneck {
   claim rules.is_on_property(property, result)
+  claim if result is :no_source {
+    every choices in fleet { choices.size == 0 }
+  }
 
   if costliest_bridge(property, tankers, shuttle) is some(road) { return :bridge(road) }
   if not fleet.is_empty() and fleet.all(choices => choices.is_empty()) { return :no_source }
@@ -54,7 +57,7 @@ fn is_worth_a_tanker(gain: Int, shuttle: Shuttle) -> Bool {
 
 // Lifts each limit of each site in turn. Returns the one that gives the most flow, and that flow.
 fn best_easing(property: Property, fleet: [Choices], assignment: Assignment) -> (Bottleneck, Int) {
-  claim rules.is_on_property(property, result.0)
+  claim rules.is_on_property(property, result.0) and result.0 is not :no_source
 
   var limits: List<Bottleneck> = [:dump_flow, :dumping_places]
   for source in 0..property.sources.size {

@@ -29,40 +29,41 @@ pub fn most_useful(
 
   claim every neighbor, tanker in neighbors {
     found = shuttles_with(property, tankers, tanker, assignment)
-    are_no_better(found, tankers.size, neighbor, alone, result)
+    are_no_better(found, neighbor, alone, result)
   }
 
   claim every tanker in neighbors {
     shuttles_with(property, tankers, tanker, assignment) returns _
   }
 
+  shuttles = neighbors.map(tanker => shuttles_with(property, tankers, tanker, assignment))
+  best = best_help(shuttles, alone)
+  prove if best is some(help) {
+    shuttles_with(property, tankers, neighbors[help.neighbor], assignment).has(help.shuttle)
+  }
+
+  prove if best is some(help) { rules.is_working(help.shuttle, tankers.size) }
+  prove if best is some(help) {
+    rules.is_sound(property, tankers + [neighbors[help.neighbor]], help.shuttle)
+  }
+
+  best
+}
+
+// Chooses among the shuttles that were found with each neighbor.
+fn best_help(found: [List<Shuttle>], alone: Shuttle) -> Help? {
+  claim if result is some(help) { is_among(found, alone, help) }
+  claim every neighbor, shuttles in found { are_no_better(shuttles, neighbor, alone, result) }
+
   var best: Help? = none
-  for neighbor, tanker in neighbors {
-    invariant if best is some(help) {
-      help.neighbor < neighbor and rules.is_true_help(property, tankers, neighbors, alone, help)
-    }
+  for neighbor, shuttles in found {
+    invariant if best is some(help) { help.neighbor < neighbor and is_among(found, alone, help) }
+    invariant every earlier in 0..neighbor { are_no_better(found[earlier], earlier, alone, best) }
 
-    invariant every earlier in 0..neighbor {
-      shuttles_with(property, tankers, neighbors[earlier], assignment) returns _
-    }
-
-    invariant every earlier in 0..neighbor {
-      found = shuttles_with(property, tankers, neighbors[earlier], assignment)
-      are_no_better(found, tankers.size, earlier, alone, best)
-    }
-
-    spec before = best
-    shuttles = shuttles_with(property, tankers, tanker, assignment)
     for at, shuttle in shuttles {
-      invariant if best is some(help) {
-        help.neighbor <= neighbor and rules.is_true_help(property, tankers, neighbors, alone, help)
-      }
-
-      invariant best == before or (best is some(help) and help.gain > (before?.gain else 0))
-      invariant are_no_better(shuttles[..at], tankers.size, neighbor, alone, best)
-
-      // If the neighbor stays out, any gain is the search's luck.
-      if not shuttle.trips.any(trip => trip.tanker == tankers.size) { continue }
+      invariant if best is some(help) { help.neighbor <= neighbor and is_among(found, alone, help) }
+      invariant every earlier in 0..neighbor { are_no_better(found[earlier], earlier, alone, best) }
+      invariant are_no_better(shuttles[..at], neighbor, alone, best)
 
       gain = shuttle.flow - alone.flow
       if gain > (best?.gain else alone.rounding_margin()) {
@@ -74,20 +75,29 @@ pub fn most_useful(
   best
 }
 
-// Every shuttle that's found with this neighbor. `assignment` is the company's plan without it.
+// Every shuttle that's found in which this neighbor works. If it stays out, any gain is just the
+// search's luck. `assignment` is the company's plan without it.
 fn shuttles_with(
   property: Property,
   tankers: [Tanker],
   neighbor: Tanker,
   assignment: Assignment,
 ) -> List<Shuttle> {
-  claim result.has(planned_directly(property, tankers, neighbor))
-  claim every shuttle in result { rules.is_sound(property, tankers + [neighbor], shuttle) }
+  claim if planned_directly(property, tankers, neighbor) returns direct {
+    if rules.is_working(direct, tankers.size) { result.has(direct) }
+  }
+
+  claim every shuttle in result {
+    rules.is_sound(property, tankers + [neighbor], shuttle)
+      and rules.are_true_reasons(property, tankers + [neighbor], shuttle.idle)
+      and rules.is_working(shuttle, tankers.size)
+  }
 
   joined = tankers + [neighbor]
   fleet = survey(property, joined)
   assignments = best_by_both(property, fleet, (copy assignment) + [none])
-  assignments.map(found => schedule(property, joined, fleet, found))
+  shuttles = assignments.map(found => schedule(property, joined, fleet, found))
+  shuttles.filter(shuttle => shuttle.trips.any(trip => trip.tanker == tankers.size))
 }
 
 // What a caller gets by listing the neighbor as the company's last tanker. Only claims call this.
@@ -95,15 +105,13 @@ pub fn planned_directly(property: Property, tankers: [Tanker], neighbor: Tanker)
   best_shuttle(property, tankers + [neighbor])
 }
 
-// No shuttle in which the neighbor works, under this tanker number, is better than `help`.
-spec fn are_no_better(
-  shuttles: [Shuttle],
-  tanker: Int,
-  neighbor: Int,
-  alone: Shuttle,
-  help: Help?,
-) -> Bool {
-  every shuttle in shuttles {
-    if rules.is_working(shuttle, tanker) { rules.is_no_better(neighbor, shuttle.flow, alone, help) }
-  }
+spec fn are_no_better(shuttles: [Shuttle], neighbor: Int, alone: Shuttle, help: Help?) -> Bool {
+  every shuttle in shuttles { rules.is_no_better(neighbor, shuttle.flow, alone, help) }
+}
+
+spec fn is_among(found: [List<Shuttle>], alone: Shuttle, help: Help) -> Bool {
+  shuttles = found.get(help.neighbor) else return false
+  shuttles.has(help.shuttle)
+    and help.shuttle.flow == alone.flow + help.gain
+    and rules.beats_rounding(alone, help.gain)
 }

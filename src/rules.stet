@@ -39,13 +39,31 @@ pub spec fn position(drives: [Drive], start: Junction, count: Int) -> Junction {
   if 1 <= count <= drives.size { drives[count - 1].to } else { start }
 }
 
+spec fn full_weight(tanker: Tanker) -> Int {
+  tanker.empty_weight + (835 * tanker.capacity + 99) / 100
+}
+
 // The tanker drives out at its empty weight, and back with 8.35 pounds more for each gallon.
 pub spec fn has_safe_legs(property: Property, tanker: Tanker, trip: Trip) -> Bool {
   source = property.sources.get(trip.source) else return false
   fire = property.dump.junction
-  full_weight = tanker.empty_weight + (835 * tanker.capacity + 99) / 100
   is_safe_leg(property.roads, trip.out, fire, source.junction, tanker.empty_weight)
-    and is_safe_leg(property.roads, trip.back, source.junction, fire, full_weight)
+    and is_safe_leg(property.roads, trip.back, source.junction, fire, full_weight(tanker))
+}
+
+pub spec fn has_way(roads: [Road], start: Junction, end: Junction, weight: Int) -> Bool {
+  any leg: Leg { is_safe_leg(roads, leg, start, end, weight) }
+}
+
+// Some safe way leads to the source, and some safe way leads back with a full load.
+pub spec fn can_use(property: Property, tanker: Tanker, source: Site) -> Bool {
+  fire = property.dump.junction
+  has_way(property.roads, fire, source.junction, tanker.empty_weight)
+    and has_way(property.roads, source.junction, fire, full_weight(tanker))
+}
+
+pub spec fn has_route(property: Property, tanker: Tanker) -> Bool {
+  any source in property.sources { can_use(property, tanker, source) }
 }
 
 // The stop takes the site's handling time, and then the fewest whole seconds in which both the
@@ -96,6 +114,14 @@ pub spec fn lists_each_once(tankers: Int, trips: [Trip], idle: [Idle]) -> Bool {
   every tanker: Size {
     trips.count(trip => trip.tanker == tanker) + idle.count(entry => entry.tanker == tanker)
       == if tanker < tankers { 1 } else { 0 }
+  }
+}
+
+// A tanker that stays out is said to have no route just when it has none.
+pub spec fn are_true_reasons(property: Property, tankers: [Tanker], idle: [Idle]) -> Bool {
+  every entry in idle {
+    tankers.get(entry.tanker) is some(tanker)
+      and (entry.reason is :no_route) == not has_route(property, tanker)
   }
 }
 
@@ -187,6 +213,7 @@ pub spec fn is_true_help(
 ) -> Bool {
   neighbor = neighbors.get(help.neighbor) else return false
   is_sound(property, tankers + [neighbor], help.shuttle)
+    and are_true_reasons(property, tankers + [neighbor], help.shuttle.idle)
     and is_working(help.shuttle, tankers.size)
     and beats_rounding(alone, help.gain)
     and help.shuttle.flow == alone.flow + help.gain

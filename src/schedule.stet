@@ -39,14 +39,26 @@ pub fn Shuttle.rounding_margin(self) -> Int {
 
 // Lists the runs that each tanker could make.
 pub fn survey(property: Property, tankers: [Tanker]) -> List<Choices> {
-  List.filled_by(tankers.size, tanker => {
-    var choices = Choices()
-    for source in 0..property.sources.size {
-      if round_trip(property, tankers, tanker, source) is some(trip) { choices.push(run_of(trip)) }
-    }
+  claim is_surveyed(property, tankers, result)
 
-    choices
-  })
+  List.filled_by(tankers.size, tanker => choices_of(property, tankers, tanker))
+}
+
+fn choices_of(property: Property, tankers: [Tanker], tanker: Size) -> Choices {
+  require tanker < tankers.size
+  claim result.is_empty() == not rules.has_route(property, tankers[tanker])
+
+  var choices = Choices()
+  for source in 0..property.sources.size {
+    if round_trip(property, tankers, tanker, source) is some(trip) { choices.push(run_of(trip)) }
+  }
+
+  choices
+}
+
+pub spec fn is_surveyed(property: Property, tankers: [Tanker], fleet: [Choices]) -> Bool {
+  fleet.size == tankers.size
+    and every i, tanker in tankers { (fleet[i].size > 0) == rules.has_route(property, tanker) }
 }
 
 // The shuttle that's planned for these tankers, when they're all the company's own.
@@ -64,6 +76,9 @@ pub fn schedule(
   assignment: Assignment,
 ) -> Shuttle {
   claim rules.is_sound(property, tankers, result)
+  claim if is_surveyed(property, tankers, fleet) {
+    rules.are_true_reasons(property, tankers, result.idle)
+  }
 
   var trips = List<Trip>(), idle = List<Idle>()
   for tanker in 0..tankers.size {

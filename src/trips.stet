@@ -31,6 +31,7 @@ pub fn Stop.seconds_in_place(self) -> Int { @handling + @pumping }
 // full.
 pub fn round_trip(property: Property, tankers: [Tanker], index: Size, source: Size) -> Trip? {
   require index < tankers.size, source < property.sources.size
+  claim (result is not none) == rules.can_use(property, tankers[index], property.sources[source])
   claim if result is some(trip) {
     trip.tanker == index and trip.source == source and rules.is_true_trip(property, tankers, trip)
   }
