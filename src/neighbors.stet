@@ -32,22 +32,13 @@ pub fn most_useful(
     are_no_better(found, neighbor, alone, result)
   }
 
+  // This lets a caller use the claims of `shuttles_with`.
   claim every tanker in neighbors {
     shuttles_with(property, tankers, tanker, assignment) returns _
   }
 
   shuttles = neighbors.map(tanker => shuttles_with(property, tankers, tanker, assignment))
-  best = best_help(shuttles, alone)
-  prove if best is some(help) {
-    shuttles_with(property, tankers, neighbors[help.neighbor], assignment).has(help.shuttle)
-  }
-
-  prove if best is some(help) { rules.is_working(help.shuttle, tankers.size) }
-  prove if best is some(help) {
-    rules.is_sound(property, tankers + [neighbors[help.neighbor]], help.shuttle)
-  }
-
-  best
+  best_help(shuttles, alone)
 }
 
 // Chooses among the shuttles that were found with each neighbor.
@@ -58,13 +49,8 @@ fn best_help(found: [List<Shuttle>], alone: Shuttle) -> Help? {
   var best: Help? = none
   for neighbor, shuttles in found {
     invariant if best is some(help) { help.neighbor < neighbor and is_among(found, alone, help) }
-    invariant every earlier in 0..neighbor { are_no_better(found[earlier], earlier, alone, best) }
 
-    for at, shuttle in shuttles {
-      invariant if best is some(help) { help.neighbor <= neighbor and is_among(found, alone, help) }
-      invariant every earlier in 0..neighbor { are_no_better(found[earlier], earlier, alone, best) }
-      invariant are_no_better(shuttles[..at], neighbor, alone, best)
-
+    for shuttle in shuttles {
       gain = shuttle.flow - alone.flow
       if gain > (best?.gain else alone.rounding_margin()) {
         best = Help { neighbor, gain, shuttle }

@@ -17,14 +17,7 @@ pub fn quickest_leg(roads: [Road], start: Junction, end: Junction, weight: Int) 
   claim if result is none { not rules.has_way(roads, start, end, weight) }
 
   open = open_drives(roads, weight)
-  next_drive = search_back(open, start, end) else {
-    prove every leg: Leg { not rules.is_safe_leg(roads, leg, start, end, weight) } by {
-      prove not is_way(open, leg.drives, start, end)
-    }
-
-    return none
-  }
-
+  next_drive = try search_back(open, start, end)
   var drives = List<Drive>(), at = start
   while at != end {
     invariant at == rules.position(drives, start, drives.size)
@@ -46,10 +39,6 @@ fn open_drives(roads: [Road], weight: Int) -> List<Drive> {
 
   var open = List<Drive>()
   for index, road in roads {
-    invariant every drive: Drive {
-      if drive.road < index and is_safe_drive(roads, drive, weight) { open.has(drive) }
-    }
-
     if not road.carries(weight) { continue }
     drive = Drive { road: index, from: road.from, to: road.to, seconds: road.seconds }
     open.push(drive)

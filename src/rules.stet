@@ -176,7 +176,7 @@ pub spec fn is_within_ratings(property: Property, trips: [Trip], flow: Int) -> B
     and flow <= rating(property.dump)
 }
 
-// All that's promised of a shuttle.
+// The shuttle is safe, accounts for every tanker, and can keep up its flow.
 pub spec fn is_sound(property: Property, tankers: [Tanker], shuttle: Shuttle) -> Bool {
   opaque
   are_true_trips(property, tankers, shuttle.trips)
