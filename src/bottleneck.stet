@@ -1,10 +1,9 @@
 // Names what limits a shuttle's flow.
 
-import ./drill { slowed_by_waits }
 import ./property { Property, Tanker, max_quantity }
-import ./queues { Run, settle }
+import ./queues { Run, dump_overload, source_overload }
 import ./rules
-import ./schedule { Shuttle, best_shuttle }
+import ./schedule { Shuttle, best_shuttle, run_of }
 import ./search { Assignment, Choices, best_from, flow_of }
 
 pub type Bottleneck =
@@ -38,7 +37,7 @@ pub fn bottleneck(
   if costliest_bridge(property, tankers, shuttle) is some(road) { return :bridge(road) }
   if not fleet.is_empty() and fleet.all(choices => choices.is_empty()) { return :no_source }
 
-  full = full_site(property, assignment.filter_map(run => run))
+  full = full_site(property, shuttle.trips.map(run_of))
   (site, eased_flow) = best_easing(property, fleet, assignment)
   gain = eased_flow - shuttle.flow
   is_crowded = full is not none
@@ -87,17 +86,15 @@ fn without_limit(take property: Property, limit: Bottleneck) -> Property {
 
 // A site is full if it would be overloaded without the rounding up of each trip's two waits.
 fn full_site(property: Property, runs: [Run]) -> Bottleneck? {
-  hurried =
-    slowed_by_waits(property, runs).map(run => Run { ..run, seconds: max(run.seconds - 2, 1) })
-  queues = settle(property, hurried)
-  match queues.cause_at_dump(property, hurried) {
+  hurried = runs.map(run => Run { ..run, seconds: max(run.seconds - 2, 1) })
+  match dump_overload(property, hurried) {
     some(:flow) => return :dump_flow
     some(:places) => return :dumping_places
     none => {}
   }
 
   for source in 0..property.sources.size {
-    match queues.cause_at_source(property, hurried, source) {
+    match source_overload(property, hurried, source) {
       some(:flow) => return :source_flow(source)
       some(:places) => return :filling_places(source)
       none => {}

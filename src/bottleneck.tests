@@ -26,6 +26,25 @@ test "a filling place is the limit from when it's just full" {
   expect limit_of(property, List.filled(each(4, 5), tanker)) == :filling_places(1)
 }
 
+test "a site is full if trips two seconds quicker would overload it, and the dump comes first" {
+  // Three tankers bring 600 gallons a minute, or just over 602 on trips of 598 seconds.
+  var property = farm()
+  (property.sources[0].max_flow, property.dump.max_flow) = (603, 603)
+  expect limit_of(property, [tanker; 3]) == :tankers
+  property.sources[0].max_flow = 602
+  expect limit_of(property, [tanker; 3]) == :source_flow(0)
+  property.dump.max_flow = 602
+  expect limit_of(property, [tanker; 3]) == :dump_flow
+}
+
+test "a dumping place is the limit from when it's just full" {
+  var property = farm()
+  property.dump = Site { ..property.dump, places: 1, handling: 60 }
+  property.roads[0].seconds = 165
+  expect limit_of(property, [tanker; 4]) == :tankers
+  expect limit_of(property, [tanker; 5]) == :dumping_places
+}
+
 test "a weak creek is the limit" {
   var property = farm()
   property.sources[0].max_flow = 300

@@ -123,16 +123,15 @@ pub fn Queues.flow(self, runs: [Run]) -> Int {
   Int(dump_load(runs, @delays, @dump_wait).gallons * 60 / period)
 }
 
-// What would be overloaded if the line at the dump were any shorter, or none if there's no line.
-pub fn Queues.cause_at_dump(self, property: Property, runs: [Run]) -> Overload? {
-  if @dump_wait == 0 { return none }
-  overload(property.dump, dump_load(runs, @delays, @dump_wait - 1))
+// What these runs would overload at the dump, if no waits were added to them.
+pub fn dump_overload(property: Property, runs: [Run]) -> Overload? {
+  no_delays = List<Wait>.filled(property.sources.size, 0)
+  overload(property.dump, dump_load(runs, no_delays, 0))
 }
 
-// The same for a source's delay.
-pub fn Queues.cause_at_source(self, property: Property, runs: [Run], source: Size) -> Overload? {
-  if @delays[source] == 0 { return none }
-  overload(property.sources[source], source_load(runs, source, @delays[source] - 1))
+// The same for a source.
+pub fn source_overload(property: Property, runs: [Run], source: Size) -> Overload? {
+  overload(property.sources[source], source_load(runs, source, 0))
 }
 
 pub spec fn gallons_filled(runs: [Run], source: Int, wait: Int) -> Int {

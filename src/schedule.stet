@@ -108,7 +108,7 @@ pub fn schedule(
   Shuttle { flow, trips: timed, idle }
 }
 
-fn run_of(trip: Trip) -> Run {
+pub fn run_of(trip: Trip) -> Run {
   Run {
     source: trip.source,
     gallons: trip.gallons,

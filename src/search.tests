@@ -96,6 +96,18 @@ test "of assignments that both reach the ceiling, fewer tankers win, and then sh
   expect by_each_search(property, [[half], [half], [far, near]]) == [none, none, some(near)]
 }
 
+test "of a fresh search and a climb from a known plan, the better comes first" {
+  var differing = 0
+  for seed in 0..30 {
+    (property, fleet) = drawn_case(seed, 8)
+    merits = best_by_both(property, fleet, nobody(fleet)).map(found => merit(property, found))
+    expect merits.max() == merits[0]
+    if merits.min() != merits[0] { differing += 1 }
+  }
+
+  expect differing > 0
+}
+
 test "climbing nearly always finds the best flow, and otherwise comes within 4%" {
   set_time_limit(120s)
   var exact = 0
