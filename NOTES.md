@@ -18,7 +18,9 @@
 4. A tanker's directions can be driven: they join up, from the fire to its source and back, and never
    go the wrong way on a one-way road.
 5. A neighbor is only recommended if its tanker raises the flow, and no plan that's found with another
-   raises it more.
+   raises it more, even by planning it directly. One is recommended if any adds more than rounding.
+6. Each tanker is listed once, as working or as staying out, and is only told that it has no route if
+   it has none.
 
 ## Other rules
 - The bottleneck is the first of these that applies:

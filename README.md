@@ -48,12 +48,13 @@ builds the same way and prints [this advance plan](hosts/c/preplan.txt).
 Quantities run from 1 to 2,147,483,647, and times from 0. Anything else is refused before planning
 starts, which aborts the program unless the call is inside `shuttle_TRY`.
 
-The flow has no margin for spills or delays, and routes cover the shuttle but not the drive from the
-station. [NOTES.md](NOTES.md) has those questions, and says how the bottleneck is chosen.
+The flow has no margin for spills or delays, and takes it that each site can store about two loads.
+Routes cover the shuttle but not the drive from the station. [NOTES.md](NOTES.md) has those
+questions, and says how the bottleneck is chosen.
 
 Every assignment is tried if there are at most 5,000, as with six tankers and three sources. Larger
 plans get a search that may miss the best one. Ten tankers, ten neighbors, five sources and 1,740
-roads take about 2 seconds, and twenty of each with eight sources take about 30.
+roads take about 1 second, and twenty of each with eight sources take about 35.
 
 ## What's proved
 
@@ -64,23 +65,41 @@ in [src/rules.stet](src/rules.stet).
   out, and 8.35 pounds a gallon more on the way back.
 - Each tanker's drives join up, from the fire to its source and back, and obey one-way roads.
 - Each round trip is the sum of its listed steps. The driving, handling and pumping times are those
-  that the input gives, with pumping rounded up to a second. No tanker has two trips.
+  that the input gives, with pumping rounded up to a second.
+- Each tanker is listed just once, as working or as staying out. One that stays out is said to have
+  no route exactly when no source has a safe way there and back.
 - The flow is what the tankers haul on those trips, rounded down. Hauling it takes no more water or
   time in place than any one source has, or than the dump has.
 - So the flow is at most what the sources are rated for together, what the dump is rated for, and the
   sum of the tankers' loads over their round trips, each rounded up.
-- If a neighbor is named, the plan with it has a higher flow, by just the gain that's stated.
+
+And of the neighbor and the bottleneck, by the claims in [shuttle.stet](shuttle.stet) and
+[src/neighbors.stet](src/neighbors.stet):
+
+- A named neighbor's tanker works in its plan, and the flow is higher by just the gain that's stated,
+  which is more than rounding could add.
+- No plan that was found with a working neighbor has more flow, and a tie goes to the first. That
+  includes the plan that you'd get by listing any one neighbor as your own last tanker. If nobody is
+  named, none of those plans adds more than rounding could. This compares what the search finds, and
+  doesn't show that it finds the best.
+- A source that's named as the bottleneck exists, and a road that's named exists and has a bridge.
+  "No source" is only given if no tanker has a route.
 
 ## What's only tested
 
-A plan that sent nobody would pass those proofs, so how good a plan is rests on tests.
+A search that never sent anyone would pass those proofs, so how good a plan is rests on
+tests. The drawn properties have either straight roads to each source, or networks with bridges in a
+row, shared roads and one-way loops.
 
-- Routes are the quickest that are open, and small plans have the best flow, by slow models. On 200
-  drawn fleets of six, the search for larger plans was never more than 4% short of the best.
-- The waits are realistic. In 200 drawn cases the flow was within 2% of what a two-day simulated
-  drill delivered. When the tankers started in another order, it delivered at least 90%.
-- The bottleneck is the right one, no other neighbor would add more to a small plan, and each tanker
-  that stays out is listed with the right reason.
+- Routes are the quickest that are open, and small plans with a place for every tanker have the best
+  flow, by slow models. On 200 drawn fleets of six, the search for larger plans was never more than
+  4% short of trying every assignment.
+- The waits are realistic. In 400 drawn cases, a two-day simulated drill with both lines for places
+  and each site's `max_flow` delivered 97% to 102% of the stated flow, if each site could store two
+  loads. With room for one it delivered at least 92%, and when the tankers started in another order,
+  at least 90%. A site that stores nothing can deliver far less, such as 111 gpm of 200.
+- The bottleneck is the right one, by lifting limits one at a time and planning again. The drawn
+  cases have up to five tankers.
 - A call returns at all. Overflow and indexes are checked as it runs, and are tested with the
-  smallest and largest quantities.
+  smallest and largest quantities. The range of the input is checked on every call.
 - The C caller prints the plan correctly.
