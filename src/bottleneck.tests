@@ -138,3 +138,16 @@ test "a creek isn't the limit if the line for its place keeps the flow below its
   slow = Tanker { ..tanker, capacity: 1000, fill_rate: 200 }
   expect limit_of(property, [tanker, slow]) == :filling_places(0)
 }
+
+test "a creek that's all but full is the limit, since another tanker would add nothing" {
+  var property = farm()
+  property.sources[0].max_flow = 201
+  expect limit_of(property, [tanker]) == :source_flow(0)
+}
+
+test "a creek that's just full isn't the limit if another tanker could use the pond" {
+  var property = farm()
+  property.sources = [Site { ..roomy_site(1), max_flow: 200 }, roomy_site(2)]
+  property.roads.push(Road { from: 0, to: 2, seconds: 200 })
+  expect limit_of(property, [tanker]) == :tankers
+}
