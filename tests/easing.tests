@@ -95,3 +95,41 @@ test "no other bridge or site has a better case to be the bottleneck" {
 
   expect bridges >= 10
 }
+
+fn flow_with_another_tanker(case: Case) -> Int {
+  flows = case.tankers.map(twin => best_shuttle(case.property, case.tankers + [twin]).flow)
+  flows.max() else panic("a drawn case has tankers")
+}
+
+// Gives the dump or a source just a little more `max_flow` than the plan uses there.
+fn nearly_full(take case: Case, is_dump: Bool, spare_gpm: Int) -> Case {
+  trips = best_shuttle(case.property, case.tankers).trips
+  source = trips.first()?.source else return case
+  visits = trips.filter(trip => is_dump or trip.source == source)
+  edit site = if is_dump { case.property.dump } else { case.property.sources[source] }
+  site.max_flow = visits.sum(trip => 60 * trip.gallons / trip.seconds) + spare_gpm
+  case
+}
+
+test "a chief isn't sent after tankers that add less than a better site, or the reverse" {
+  set_time_limit(120s)
+  for seed, drawn in drawn_cases(200, seed => 1 + seed % 4, seed => 1 + seed % 3) {
+    for case in [drawn, nearly_full(drawn, seed % 7 < 2, seed % 5)] {
+      Plan { shuttle, bottleneck, .. } = plan(case.property, case.tankers, [])
+      if bottleneck is :bridge(_) { continue }
+
+      unchanged = shuttle.flow + margin(shuttle)
+      with_tanker = flow_with_another_tanker(case)
+      if bottleneck is :tankers {
+        expect with_tanker > max(unchanged, best_eased_flow(case))
+        continue
+      }
+
+      eased = flow_if_eased(case, bottleneck)
+      has_spare_tanker = shuttle.idle.any(idle => idle.reason is :not_needed)
+      expect with_tanker <= max(unchanged, eased)
+        or adds_a_tankers_share(eased, shuttle)
+        or (has_spare_tanker and eased > unchanged)
+    }
+  }
+}
