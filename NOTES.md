@@ -29,12 +29,13 @@
      it's such a one. Among them, it would cost the most if it were the only limit. So with weak
      bridges in a row, mending just the one that's named may add nothing.
   2. No source, if no tanker can get to one and back.
-  3. The places or the `max_flow` of one site, whichever would add the most flow if it had no limit.
-     This applies if that adds more than rounding could, and either a site is full, a tanker isn't
-     needed, or it adds as much as an average working tanker brings.
-  4. A site that's full, and the dump before a source. A site is full if it would be overloaded by
-     trips that were two seconds quicker.
-  5. The tankers.
+  3. The site's limit that would add the most flow if it were lifted, which is its places or its
+     `max_flow`. This applies if that adds more than rounding could, and either a tanker isn't needed,
+     it adds as much as an average working tanker brings, or as much as one more tanker would.
+  4. The tankers, if one more would add more than rounding could. "One more" is always the best twin of
+     one of the company's own, and not a neighbor.
+  5. The fullest site, in whole percent rounded up, and the dump before a source. If none is more than
+     half full, it's the tankers.
 - A listed wait is that tanker's average, rounded up, when all leave the fire together and are served
   first come first served. It's lengthened if a site would otherwise be overloaded.
 - The flow counts only whole round trips over a very long time, so one that's exactly a whole number

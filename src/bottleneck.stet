@@ -1,13 +1,13 @@
 // Names what limits a shuttle's flow.
 
 import ./property { Property, Tanker, max_quantity }
-import ./queues { Run, dump_overload, source_overload }
+import ./queues { Run, dump_percent_used, source_percent_used }
 import ./rules
 import ./schedule { Shuttle, best_shuttle, run_of }
 import ./search { Assignment, Choices, best_from, flow_of }
 
 pub type Bottleneck =
-  // Every site has room for more, or there are no tankers.
+  // The sites have room for one more tanker to add flow, or there are no tankers.
   | tankers
   // No tanker can get to a source and back, and stronger bridges wouldn't help.
   | no_source
@@ -37,16 +37,29 @@ pub fn bottleneck(
   if costliest_bridge(property, tankers, shuttle) is some(road) { return :bridge(road) }
   if not fleet.is_empty() and fleet.all(choices => choices.is_empty()) { return :no_source }
 
-  full = full_site(property, shuttle.trips.map(run_of))
   (site, eased_flow) = best_easing(property, fleet, assignment)
-  gain = eased_flow - shuttle.flow
-  is_crowded = full is not none
-    or shuttle.idle.any(idle => idle.reason is :not_needed)
-    or is_worth_a_tanker(gain, shuttle)
-  if is_crowded and gain > shuttle.rounding_margin() { return site }
+  unchanged_flow = shuttle.flow + shuttle.rounding_margin()
+  is_crowded = shuttle.idle.any(idle => idle.reason is :not_needed)
+    or is_worth_a_tanker(eased_flow - shuttle.flow, shuttle)
+  if is_crowded and eased_flow > unchanged_flow { return site }
+
+  to_beat = max(eased_flow, unchanged_flow)
+  if another_tanker_beats(property, fleet, assignment, to_beat) { return :tankers }
+  if eased_flow > unchanged_flow { return site }
 
   // Easing a full site gains nothing if it's only just full, or if another is full too.
-  full else :tankers
+  fullest_site(property, shuttle.trips.map(run_of)) else :tankers
+}
+
+// Whether a twin of one of the company's tankers would bring the flow above this.
+fn another_tanker_beats(
+  property: Property,
+  fleet: [Choices],
+  assignment: Assignment,
+  flow: Int,
+) -> Bool {
+  known = (copy assignment) + [none]
+  fleet.any(twin => flow_of(property, best_from(property, fleet + [twin], known)) > flow)
 }
 
 // Whether a gain is at least what the average working tanker brings.
@@ -84,24 +97,23 @@ fn without_limit(take property: Property, limit: Bottleneck) -> Property {
   property
 }
 
-// A site is full if it would be overloaded without the rounding up of each trip's two waits.
-fn full_site(property: Property, runs: [Run]) -> Bottleneck? {
-  hurried = runs.map(run => Run { ..run, seconds: max(run.seconds - 2, 1) })
-  match dump_overload(property, hurried) {
-    some(:flow) => return :dump_flow
-    some(:places) => return :dumping_places
-    none => {}
+// Of equally full ones, this is the dump, or else the first. It's none if every site is at most
+// half full, and so has room for the whole fleet again.
+fn fullest_site(property: Property, runs: [Run]) -> Bottleneck? {
+  claim if result is some(site) {
+    rules.is_on_property(property, site) and site is not :no_source
   }
 
+  dump = dump_percent_used(property, runs)
+  var used: List<(Bottleneck, Int)> = [(:dump_flow, dump.flow), (:dumping_places, dump.places)]
   for source in 0..property.sources.size {
-    match source_overload(property, hurried, source) {
-      some(:flow) => return :source_flow(source)
-      some(:places) => return :filling_places(source)
-      none => {}
-    }
+    site = source_percent_used(property, runs, source)
+    used.push((:source_flow(source), site.flow))
+    used.push((:filling_places(source), site.places))
   }
 
-  none
+  (fullest, most) = used.max_by(((_, percent)) => percent) else panic("the dump has limits")
+  if most > 50 { fullest } else { none }
 }
 
 // Weight limits are the bottleneck if they cost as much flow as an average tanker brings. This then

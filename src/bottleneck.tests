@@ -26,10 +26,10 @@ test "a filling place is the limit from when it's just full" {
   expect limit_of(property, List.filled(each(4, 5), tanker)) == :filling_places(1)
 }
 
-test "a site is full if trips two seconds quicker would overload it, and the dump comes first" {
-  // Three tankers bring 600 gallons a minute, or just over 602 on trips of 598 seconds.
+test "a site is full if another tanker would only add rounding, and the dump comes first" {
+  // Three tankers bring 600 gallons a minute, and rounding could add 2.
   var property = farm()
-  (property.sources[0].max_flow, property.dump.max_flow) = (603, 603)
+  (property.sources[0].max_flow, property.dump.max_flow) = (604, 610)
   expect limit_of(property, [tanker; 3]) == :tankers
   property.sources[0].max_flow = 602
   expect limit_of(property, [tanker; 3]) == :source_flow(0)
@@ -150,4 +150,8 @@ test "a creek that's just full isn't the limit if another tanker could use the p
   property.sources = [Site { ..roomy_site(1), max_flow: 200 }, roomy_site(2)]
   property.roads.push(Road { from: 0, to: 2, seconds: 200 })
   expect limit_of(property, [tanker]) == :tankers
+}
+
+test "an empty site isn't blamed for a tanker that's too small to add more than rounding" {
+  expect limit_of(farm(), [Tanker { ..tanker, capacity: each(1, 10) }]) == :tankers
 }

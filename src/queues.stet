@@ -28,7 +28,8 @@ pub data Run {
 
 pub type Wait = Int where it >= 0
 
-pub type Overload = places | flow
+// How much of a site's `max_flow` and of its places' time is used, rounded up.
+pub data PercentUsed { flow: Int, places: Int }
 
 // The waits that a set of runs settles to.
 pub data Queues {
@@ -44,10 +45,18 @@ pub fn Queues.fill_wait(self, source: Size) -> Int { max(@delays[source] - @dump
 // What a site is asked to do in one period.
 data Load { gallons: i128, place_seconds: i128 }
 
-fn overload(site: Site, load: Load) -> Overload? {
-  if load.gallons * 60 > i128(site.max_flow) * period { return :flow }
-  if load.place_seconds > i128(site.places) * period { :places } else { none }
+fn Load.fits(self, site: Site) -> Bool {
+  @gallons * 60 <= i128(site.max_flow) * period and @place_seconds <= i128(site.places) * period
 }
+
+fn Load.percent_of(self, site: Site) -> PercentUsed {
+  PercentUsed {
+    flow: percent(@gallons * 60, i128(site.max_flow) * period),
+    places: percent(@place_seconds, i128(site.places) * period),
+  }
+}
+
+fn percent(part: i128, whole: i128) -> Int { Int((100 * part + whole - 1) / whole) }
 
 fn Run.trips(self, wait: Wait) -> i128 { period / (@seconds + wait) }
 
@@ -109,10 +118,10 @@ pub fn settle(property: Property, runs: [Run]) -> Queues {
 
   var delays = List<Wait>()
   for source, site in property.sources {
-    delays.push(shortest_wait(wait => overload(site, source_load(runs, source, wait)) is none))
+    delays.push(shortest_wait(wait => source_load(runs, source, wait).fits(site)))
   }
 
-  dump_wait = shortest_wait(wait => overload(property.dump, dump_load(runs, delays, wait)) is none)
+  dump_wait = shortest_wait(wait => dump_load(runs, delays, wait).fits(property.dump))
   Queues { delays, dump_wait }
 }
 
@@ -123,15 +132,15 @@ pub fn Queues.flow(self, runs: [Run]) -> Int {
   Int(dump_load(runs, @delays, @dump_wait).gallons * 60 / period)
 }
 
-// What these runs would overload at the dump, if no waits were added to them.
-pub fn dump_overload(property: Property, runs: [Run]) -> Overload? {
+// What these runs would use of the dump, if no waits were added to them.
+pub fn dump_percent_used(property: Property, runs: [Run]) -> PercentUsed {
   no_delays = List<Wait>.filled(property.sources.size, 0)
-  overload(property.dump, dump_load(runs, no_delays, 0))
+  dump_load(runs, no_delays, 0).percent_of(property.dump)
 }
 
 // The same for a source.
-pub fn source_overload(property: Property, runs: [Run], source: Size) -> Overload? {
-  overload(property.sources[source], source_load(runs, source, 0))
+pub fn source_percent_used(property: Property, runs: [Run], source: Size) -> PercentUsed {
+  source_load(runs, source, 0).percent_of(property.sources[source])
 }
 
 pub spec fn gallons_filled(runs: [Run], source: Int, wait: Int) -> Int {
