@@ -155,3 +155,12 @@ test "a creek that's just full isn't the limit if another tanker could use the p
 test "an empty site isn't blamed for a tanker that's too small to add more than rounding" {
   expect limit_of(farm(), [Tanker { ..tanker, capacity: each(1, 10) }]) == :tankers
 }
+
+test "slow places are the limit, even if there's one for each tanker" {
+  var property = farm()
+  property.roads[0].seconds = 30
+  property.sources[0] = Site { ..roomy_site(1), places: 2, place_rate: 250 }
+  expect limit_of(property, [tanker; 2]) == :filling_places(0)
+  property.dump = Site { ..roomy_site(0), places: 2, place_rate: 100 }
+  expect limit_of(property, [tanker; 2]) == :dumping_places
+}
