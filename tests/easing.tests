@@ -4,7 +4,14 @@ import ./drawn { Case, drawn_case, drawn_cases }
 import ./model { margin }
 import /shuttle { Plan, plan }
 import /src/bottleneck { Bottleneck }
+import /src/property { Site }
 import /src/schedule { Shuttle, best_shuttle }
+
+// Afterward they're neither too few nor too slow for any drawn fleet.
+fn ease_places(edit site: Site) {
+  site.places *= 10
+  site.place_rate *= 10
+}
 
 fn flow_if_eased(take case: Case, limit: Bottleneck) -> Int {
   match limit {
@@ -12,9 +19,9 @@ fn flow_if_eased(take case: Case, limit: Bottleneck) -> Int {
     :no_source => panic("there's nothing to ease")
     :bridge(road) => case.property.roads[road].bridge_limit = none
     :source_flow(source) => case.property.sources[source].max_flow *= 10
-    :filling_places(source) => case.property.sources[source].places *= 10
+    :filling_places(source) => ease_places(edit case.property.sources[source])
     :dump_flow => case.property.dump.max_flow *= 10
-    :dumping_places => case.property.dump.places *= 10
+    :dumping_places => ease_places(edit case.property.dump)
   }
 
   best_shuttle(case.property, case.tankers).flow
