@@ -29,9 +29,9 @@
      it's such a one. Among them, it would cost the most if it were the only limit. So with weak
      bridges in a row, mending just the one that's named may add nothing.
   2. No source, if no tanker can get to one and back.
-  3. The site's limit that would add the most flow if it were lifted, which is its places or its
-     `max_flow`. This applies if that adds more than rounding could, and either a tanker isn't needed,
-     it adds as much as an average working tanker brings, or as much as one more tanker would.
+  3. The site's limit that would add the most flow if it were lifted, which is its `max_flow`, or the
+     number and speed of its places. This applies if that adds more than rounding could, and either a
+     tanker isn't needed, or it adds as much as an average working tanker brings or one more would add.
   4. The tankers, if one more would add more than rounding could. "One more" is always the best twin of
      one of the company's own, and not a neighbor.
   5. The fullest site, in whole percent rounded up, and the dump before a source. If none is more than

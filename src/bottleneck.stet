@@ -1,9 +1,9 @@
 // Names what limits a shuttle's flow.
 
-import ./property { Property, Tanker, max_quantity }
+import ./property { Property, Site, Tanker, max_quantity }
 import ./queues { Run, dump_percent_used, source_percent_used }
 import ./rules
-import ./schedule { Shuttle, best_shuttle, run_of }
+import ./schedule { Shuttle, best_shuttle, retimed, run_of }
 import ./search { Assignment, Choices, best_from, flow_of }
 
 pub type Bottleneck =
@@ -37,7 +37,7 @@ pub fn bottleneck(
   if costliest_bridge(property, tankers, shuttle) is some(road) { return :bridge(road) }
   if not fleet.is_empty() and fleet.all(choices => choices.is_empty()) { return :no_source }
 
-  (site, eased_flow) = best_easing(property, fleet, assignment)
+  (site, eased_flow) = best_easing(property, tankers, fleet, assignment)
   unchanged_flow = shuttle.flow + shuttle.rounding_margin()
   is_crowded = shuttle.idle.any(idle => idle.reason is :not_needed)
     or is_worth_a_tanker(eased_flow - shuttle.flow, shuttle)
@@ -68,7 +68,12 @@ fn is_worth_a_tanker(gain: Int, shuttle: Shuttle) -> Bool {
 }
 
 // Lifts each limit of each site in turn. Returns the one that gives the most flow, and that flow.
-fn best_easing(property: Property, fleet: [Choices], assignment: Assignment) -> (Bottleneck, Int) {
+fn best_easing(
+  property: Property,
+  tankers: [Tanker],
+  fleet: [Choices],
+  assignment: Assignment,
+) -> (Bottleneck, Int) {
   claim rules.is_on_property(property, result.0) and result.0 is not :no_source
 
   var limits: List<Bottleneck> = [:dump_flow, :dumping_places]
@@ -78,7 +83,10 @@ fn best_easing(property: Property, fleet: [Choices], assignment: Assignment) -> 
 
   eased_flows = limits.map(limit => {
     eased = without_limit(copy property, limit)
-    (limit, flow_of(eased, best_from(eased, fleet, assignment)))
+    choices = List.filled_by(fleet.size, i => fleet[i].map(run => retimed(eased, tankers[i], run)))
+    known =
+      List.filled_by(fleet.size, i => assignment[i].map(run => retimed(eased, tankers[i], run)))
+    (limit, flow_of(eased, best_from(eased, choices, known)))
   })
 
   eased_flows.max_by(((_, flow)) => flow) else panic("the dump has limits")
@@ -87,14 +95,19 @@ fn best_easing(property: Property, fleet: [Choices], assignment: Assignment) -> 
 fn without_limit(take property: Property, limit: Bottleneck) -> Property {
   match limit {
     :source_flow(source) => property.sources[source].max_flow = max_quantity
-    :filling_places(source) => property.sources[source].places = max_quantity
+    :filling_places(source) => lift_places(edit property.sources[source])
     :dump_flow => property.dump.max_flow = max_quantity
-    :dumping_places => property.dump.places = max_quantity
+    :dumping_places => lift_places(edit property.dump)
     :bridge(road) => property.roads[road].bridge_limit = none
     :tankers | :no_source => panic("that isn't one of the property's limits")
   }
 
   property
+}
+
+fn lift_places(edit site: Site) {
+  site.places = max_quantity
+  site.place_rate = max_quantity
 }
 
 // Of equally full ones, this is the dump, or else the first. It's none if every site is at most

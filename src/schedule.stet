@@ -7,7 +7,7 @@ import ./lemmas { waits_end_overloads }
 import ./ratings { flow_is_within_ratings }
 import ./rules
 import ./search { Assignment, Choices, best_assignment }
-import ./trips { Trip, round_trip }
+import ./trips { Trip, round_trip, stop_at }
 
 pub type IdleReason =
   // It can't get to any source empty and back full.
@@ -117,6 +117,14 @@ pub fn run_of(trip: Trip) -> Run {
     dumping: trip.dumping.seconds_in_place(),
     seconds: trip.seconds,
   }
+}
+
+// A tanker's run after the property's sites have changed. This saves searching the roads again.
+pub fn retimed(property: Property, tanker: Tanker, run: Run) -> Run {
+  filling = stop_at(property.sources[run.source], run.gallons, tanker.fill_rate).seconds_in_place()
+  dumping = stop_at(property.dump, run.gallons, tanker.dump_rate).seconds_in_place()
+  driving = run.seconds - run.filling - run.dumping
+  Run { ..run, filling, dumping, seconds: driving + filling + dumping }
 }
 
 fn with_waits(take trip: Trip, to_fill: Wait, to_dump: Wait) -> Trip {

@@ -47,7 +47,7 @@ pub fn round_trip(property: Property, tankers: [Tanker], index: Size, source: Si
   Trip { tanker: index, source, gallons: tanker.capacity, out, filling, back, dumping, seconds }
 }
 
-fn stop_at(site: Site, gallons: Gallons, tanker_rate: Gpm) -> Stop {
+pub fn stop_at(site: Site, gallons: Gallons, tanker_rate: Gpm) -> Stop {
   rate = min(tanker_rate, site.place_rate)
   Stop { waiting: 0, handling: site.handling, pumping: (gallons * 60).ceil_div(rate) }
 }
