@@ -123,6 +123,19 @@ test "a culvert with an easy detour isn't blamed when two bridges each close the
   expect limit_of(Property { ..farm(), roads }, [tanker]) == :bridge(2)
 }
 
+test "nor is it blamed when each way has two weak bridges in a row" {
+  roads = [
+    Road { from: 0, to: 2, seconds: 50, bridge_limit: 10_000 },
+    Road { from: 0, to: 2, seconds: 60 },
+    Road { from: 2, to: 3, seconds: 50, bridge_limit: 30_000 },
+    Road { from: 3, to: 1, seconds: 50, bridge_limit: 30_000 },
+    Road { from: 2, to: 4, seconds: 50, bridge_limit: 30_000 },
+    Road { from: 4, to: 1, seconds: 55, bridge_limit: 30_000 },
+  ]
+
+  expect limit_of(Property { ..farm(), roads }, [tanker]) == :bridge(2)
+}
+
 test "a place that's never full is the limit if a slow filler would hold the rest up there" {
   var property = farm()
   property.roads[0].seconds = 30
