@@ -56,6 +56,22 @@ pub fn drawn_network(seed: Int, tankers: Size, sources: Size) -> Case {
   case
 }
 
+// One source, three stretches from the fire. Each stretch has two roads, and most have a bridge.
+pub fn drawn_crossings(seed: Int, tankers: Size) -> Case {
+  var rng = random.new(-1 - seed)
+  var case = drawn_case(seed, tankers, 1)
+  case.property.roads.clear()
+  for (from, to) in [(0, 2), (2, 3), (3, 1)] {
+    for _ in 0..2 {
+      var road = Road { from, to, seconds: 20 + rng.below(200) }
+      if rng.below(5) > 0 { road.bridge_limit = 20_000 + rng.below(25_000) }
+      case.property.roads.push(road)
+    }
+  }
+
+  case
+}
+
 // A test that calls this runs once with straight roads, and once with networks.
 pub fn drawn_cases(count: Size, tankers: fn(Int) -> Size, sources: fn(Int) -> Size) -> List<Case> {
   if each(true, false) {

@@ -1,6 +1,6 @@
 // Checks the bottleneck by changing the limits, and planning again.
 
-import ./drawn { Case, drawn_case, drawn_cases }
+import ./drawn { Case, drawn_case, drawn_cases, drawn_crossings }
 import ./model { margin }
 import /shuttle { Plan, plan }
 import /src/bottleneck { Bottleneck }
@@ -139,4 +139,29 @@ test "a chief isn't sent after tankers that add less than a better site, or the 
         or (has_spare_tanker and eased > unchanged)
     }
   }
+}
+
+// Mends each road whose bit is set.
+fn flow_if_mended(take case: Case, roads: Int) -> Int {
+  for index, edit road in case.property.roads {
+    if ((roads >> index) & 1) == 1 { road.bridge_limit = none }
+  }
+
+  best_shuttle(case.property, case.tankers).flow
+}
+
+test "some repairs that add a tanker's share would fall short without the bridge that's named" {
+  set_time_limit(120s)
+  var needing_others = 0
+  for seed in 0..300 {
+    case = drawn_crossings(seed, 1 + seed % 3)
+    Plan { shuttle, bottleneck, .. } = plan(case.property, case.tankers, [])
+    :bridge(named) = bottleneck else continue
+    repairs = List.filled_by(1 << case.property.roads.size, roads => roads)
+    is_enough = repairs.map(roads => adds_a_tankers_share(flow_if_mended(case, roads), shuttle))
+    expect repairs.any(others => is_enough[others | (1 << named)] and not is_enough[others])
+    if not is_enough[1 << named] { needing_others += 1 }
+  }
+
+  expect needing_others >= 10
 }
