@@ -26,8 +26,9 @@
 - The bottleneck is the first of these that applies:
   1. A bridge, if weight limits cost at least the flow that an average working tanker brings. It's one
      that a plan with no limits would overload, and if lifting one of those alone would add that much,
-     it's such a one. Among them, it would cost the most if it were the only limit. So with weak
-     bridges in a row, mending just the one that's named may add nothing.
+     it's such a one. Otherwise it's in a set that would add that much, and has no bridge to spare.
+     Among them, it would cost the most if it were the only limit. So with weak bridges in a row,
+     mending just the one that's named may add nothing.
   2. No source, if no tanker can get to one and back.
   3. The site's limit that would add the most flow if it were lifted, which is its `max_flow`, or the
      number and speed of its places. This applies if that adds more than rounding could, and either a

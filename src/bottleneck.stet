@@ -98,8 +98,7 @@ fn without_limit(take property: Property, limit: Bottleneck) -> Property {
     :filling_places(source) => lift_places(edit property.sources[source])
     :dump_flow => property.dump.max_flow = max_quantity
     :dumping_places => lift_places(edit property.dump)
-    :bridge(road) => property.roads[road].bridge_limit = none
-    :tankers | :no_source => panic("that isn't one of the property's limits")
+    :tankers | :no_source | :bridge(_) => panic("that isn't a site's limit")
   }
 
   property
@@ -130,8 +129,9 @@ fn fullest_site(property: Property, runs: [Run]) -> Bottleneck? {
 }
 
 // Weight limits are the bottleneck if they cost as much flow as an average tanker brings. This then
-// returns the road whose limit would cost the most if it were the only one, preferring those that
-// would give back that much if they alone were mended.
+// returns the road whose limit would cost the most if it were the only one, of those that would
+// give back that much if they alone were mended, or else of several that have to be mended
+// together.
 fn costliest_bridge(property: Property, tankers: [Tanker], shuttle: Shuttle) -> Size? {
   claim if result is some(road) { rules.is_on_property(property, :bridge(road)) }
 
@@ -147,12 +147,31 @@ fn costliest_bridge(property: Property, tankers: [Tanker], shuttle: Shuttle) -> 
 
   // Of two weak bridges side by side, neither costs much as the only limit, but mending one is
   // enough.
-  enough = suspects.first_where(road => {
-    mended = best_shuttle(without_limit(copy property, :bridge(road)), tankers)
-    is_worth_a_tanker(mended.flow - shuttle.flow, shuttle)
-  })
+  enough = suspects.first_where(road => is_enough_to_mend(property, tankers, shuttle, [road]))
+  if enough is some(road) { return road }
 
-  enough else suspects.first()
+  // Leave out each one that the others can do without, starting with the least costly.
+  var needed = copy suspects
+  for road in suspects.reversed() {
+    invariant every kept in needed { rules.is_on_property(property, :bridge(kept)) }
+
+    others = needed.filter(other => other != road)
+    if is_enough_to_mend(property, tankers, shuttle, others) { needed = others }
+  }
+
+  needed.first()
+}
+
+// Whether mending these roads' bridges would add as much as an average tanker brings.
+fn is_enough_to_mend(
+  property: Property,
+  tankers: [Tanker],
+  shuttle: Shuttle,
+  roads: [Size],
+) -> Bool {
+  var mended = copy property
+  for road in roads { mended.roads[road].bridge_limit = none }
+  is_worth_a_tanker(best_shuttle(mended, tankers).flow - shuttle.flow, shuttle)
 }
 
 // Plans as if only this road had a weight limit. The result isn't safe to give to the caller.
