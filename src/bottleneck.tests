@@ -177,3 +177,13 @@ test "slow places are the limit, even if there's one for each tanker" {
   property.dump = Site { ..roomy_site(0), places: 2, place_rate: 100 }
   expect limit_of(property, [tanker; 2]) == :dumping_places
 }
+
+test "a quiet dump isn't blamed because a faster one would get the last of a creek's flow" {
+  var property = farm()
+  property.dump.place_rate = 1000
+
+  // The tanker brings 181 gallons a minute, or 200 with a faster dump.
+  property.sources[0].max_flow = each(182..=200)
+  has_room = best_shuttle(property, [tanker; 2]).flow > 182
+  expect limit_of(property, [tanker]) == if has_room { :tankers } else { :source_flow(0) }
+}
