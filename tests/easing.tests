@@ -128,13 +128,14 @@ test "a chief isn't sent after tankers that add less than a better site, or the 
       unchanged = shuttle.flow + margin(shuttle)
       with_tanker = flow_with_another_tanker(case)
       if bottleneck is :tankers {
-        expect with_tanker > max(unchanged, best_eased_flow(case))
+        expect with_tanker > unchanged and best_eased_flow(case) <= with_tanker + margin(shuttle)
         continue
       }
 
       eased = flow_if_eased(case, bottleneck)
       has_spare_tanker = shuttle.idle.any(idle => idle.reason is :not_needed)
-      expect with_tanker <= max(unchanged, eased)
+      expect with_tanker <= unchanged
+        or eased > with_tanker + margin(shuttle)
         or adds_a_tankers_share(eased, shuttle)
         or (has_spare_tanker and eased > unchanged)
     }
