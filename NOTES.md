@@ -32,9 +32,9 @@
   2. No source, if no tanker can get to one and back.
   3. The site's limit that would add the most flow if it were lifted, which is its `max_flow`, or the
      number and speed of its places. This applies if that adds more than rounding could, and either a
-     tanker isn't needed, or it adds as much as an average working tanker brings or one more would add.
-  4. The tankers, if one more would add more than rounding could. "One more" is always the best twin of
-     one of the company's own, and not a neighbor.
+     tanker isn't needed, it adds as much as an average working tanker brings, or it beats one more
+     tanker by more than rounding. "One more" is the best twin of one of the company's own.
+  4. The tankers, if one more would add more than rounding could.
   5. The fullest site, in whole percent rounded up, and the dump before a source. If none is more than
      half full, it's the tankers.
 - A listed wait is that tanker's average, rounded up, when all leave the fire together and are served

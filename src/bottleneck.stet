@@ -38,28 +38,25 @@ pub fn bottleneck(
   if not fleet.is_empty() and fleet.all(choices => choices.is_empty()) { return :no_source }
 
   (site, eased_flow) = best_easing(property, tankers, fleet, assignment)
-  unchanged_flow = shuttle.flow + shuttle.rounding_margin()
-  is_crowded = shuttle.idle.any(idle => idle.reason is :not_needed)
-    or is_worth_a_tanker(eased_flow - shuttle.flow, shuttle)
-  if is_crowded and eased_flow > unchanged_flow { return site }
+  gain = eased_flow - shuttle.flow
+  margin = shuttle.rounding_margin()
+  is_crowded =
+    shuttle.idle.any(idle => idle.reason is :not_needed) or is_worth_a_tanker(gain, shuttle)
+  if is_crowded and gain > margin { return site }
 
-  to_beat = max(eased_flow, unchanged_flow)
-  if another_tanker_beats(property, fleet, assignment, to_beat) { return :tankers }
-  if eased_flow > unchanged_flow { return site }
+  // If these two tie, both are likely just taking the last of some other site's room.
+  with_twin = flow_with_twin(property, fleet, assignment) else return :tankers
+  if eased_flow > with_twin + margin { return site }
+  if with_twin > shuttle.flow + margin { return :tankers }
 
   // Easing a full site gains nothing if it's only just full, or if another is full too.
   fullest_site(property, shuttle.trips.map(run_of)) else :tankers
 }
 
-// Whether a twin of one of the company's tankers would bring the flow above this.
-fn another_tanker_beats(
-  property: Property,
-  fleet: [Choices],
-  assignment: Assignment,
-  flow: Int,
-) -> Bool {
+// The most flow with one more tanker, just like one of the company's. It's none if they have none.
+fn flow_with_twin(property: Property, fleet: [Choices], assignment: Assignment) -> Int? {
   known = (copy assignment) + [none]
-  fleet.any(twin => flow_of(property, best_from(property, fleet + [twin], known)) > flow)
+  fleet.map(twin => flow_of(property, best_from(property, fleet + [twin], known))).max()
 }
 
 // Whether a gain is at least what the average working tanker brings.
