@@ -15,3 +15,10 @@ dist/tests
 compile preplan
 dist/preplan > dist/preplan.txt
 diff hosts/c/preplan.txt dist/preplan.txt
+
+# A plan that can't be written mustn't pass for one that was.
+if dist/preplan >&- 2> dist/preplan.err; then
+  echo "preplan succeeded with nowhere to print" >&2
+  exit 1
+fi
+grep -q "Can't print the plan" dist/preplan.err
