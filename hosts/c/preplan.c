@@ -142,5 +142,10 @@ int main(void) {
 
   print_plan(&plan);
   shuttle_free_heap(&heap);  // This frees the plan too.
+  if (fflush(stdout) != 0 || ferror(stdout)) {
+    perror("Can't print the plan");
+    return 1;
+  }
+
   return 0;
 }
