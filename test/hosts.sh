@@ -5,7 +5,7 @@ set -eu
 stet build --lib c shuttle.stet -o dist/c
 
 compile() {
-  cc -O2 -Wall -Wextra -Werror -iquote dist/c "hosts/c/$1.c" dist/c/shuttle_rt.c \
+  cc -O2 -Wall -Wextra -Werror ${CFLAGS-} -iquote dist/c "hosts/c/$1.c" dist/c/shuttle_rt.c \
     dist/c/libshuttle.a -pthread -o "dist/$1"
 }
 

@@ -101,9 +101,15 @@ static int64_t checked_leg(const shuttle_Leg *leg, const shuttle_Road *roads, do
 
 static int64_t stop_seconds(shuttle_Stop stop) { return stop.waiting + stop.handling + stop.pumping; }
 
+// slow/county.sh asks for more of both.
+#ifndef TANKERS
+#define TANKERS 10
+#define SOURCES 5
+#endif
+
 // A grid of roads with a bridge on every fifth, and more tankers than a volunteer company has.
 static void a_whole_county_is_planned(void) {
-  enum { SIDE = 30, SOURCES = 8, TANKERS = 20, NEIGHBORS = 20 };
+  enum { SIDE = 30, NEIGHBORS = TANKERS };
   static shuttle_Road roads[2 * SIDE * SIDE];
   size_t count = 0;
   for (int at = 0; at < SIDE * SIDE; at++) {
