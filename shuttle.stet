@@ -26,6 +26,11 @@ export fn plan(property: Property, tankers: [Tanker], neighbors: [Tanker]) -> Pl
     every tanker in tankers { not rules.has_route(property, tanker) }
   }
 
+  // If no tanker can get to water, neither a site nor the number of tankers is blamed.
+  claim if tankers.size > 0 and result.bottleneck is not (:no_source | :bridge(_)) {
+    any tanker in tankers { rules.has_route(property, tanker) }
+  }
+
   claim if result.help is some(help) {
     rules.is_true_help(property, tankers, neighbors, result.shuttle, help)
   }

@@ -34,6 +34,10 @@ pub fn bottleneck(
     every choices in fleet { choices.size == 0 }
   }
 
+  claim if fleet.size > 0 and result is not (:no_source | :bridge(_)) {
+    any choices in fleet { choices.size > 0 }
+  }
+
   if costliest_bridge(property, tankers, shuttle) is some(road) { return :bridge(road) }
   if not fleet.is_empty() and fleet.all(choices => choices.is_empty()) { return :no_source }
 
