@@ -4,7 +4,8 @@
 import ./drawn { Case, drawn_case, drawn_cases, drawn_network }
 import /shuttle { plan }
 import /src/property { Property, Road, Site, Tanker }
-import /src/schedule { Shuttle }
+import /src/schedule { Shuttle, schedule, survey }
+import /src/search { best_assignment }
 
 data Lap { source: Size, gallons: F64, seconds: F64 }
 
@@ -193,6 +194,26 @@ test "a neighbor's plan that beats the direct one is kept" {
   neighbors = case.neighbors[..1]
   help = plan(case.property, case.tankers, neighbors).help else panic("the neighbor helps")
   expect help.shuttle.flow > plan(case.property, case.tankers + neighbors, []).shuttle.flow
+}
+
+test "a tanker that isn't needed would add no flow at any source, even in a large fleet" {
+  set_time_limit(120s)
+  var tried = 0
+  for Case { property, tankers, .. } in drawn_cases(30, seed => 4 + seed % 6, _ => 3) {
+    fleet = survey(property, tankers)
+    assignment = best_assignment(property, fleet)
+    shuttle = schedule(property, tankers, fleet, assignment)
+    for idle in shuttle.idle {
+      for run in fleet[idle.tanker] {
+        var joined = copy assignment
+        joined[idle.tanker] = run
+        expect schedule(property, tankers, fleet, joined).flow <= shuttle.flow
+        tried += 1
+      }
+    }
+  }
+
+  expect tried >= 30
 }
 
 test "any input in range gets a plan that accounts for each tanker once" (
