@@ -8,6 +8,16 @@
   shuttle's own legs are planned. A tanker that arrives full needs its way in checked by hand.
 - **Should the flow have a safety margin?** The spec names none, so none is taken. Every load arrives
   whole, and every drive takes just the time that's given. Real shuttles spill, and run late.
+- **Should the flow be that of the worst rhythm?** The waits come from one short drill, which knows
+  nothing of `max_flow` and breaks ties by the tankers' order in the list. So a plan for 509 gpm
+  delivers 441 in a long drill, and reversing another company's list turns 363 gpm into 417. Taking the
+  worst of several drills would state less, and take several times as long.
+- **How small a gain is worth naming?** Anything above rounding counts. So at 497 gpm, with a dump
+  that's rated for 500, the tankers can be the bottleneck for the sake of 3 gpm. A floor of a few
+  percent would name the dump, and call no neighbor.
+- **Should the bottleneck list every bridge that has to be mended?** It names one, on the ways that
+  would be best with no limits. Mending just that one may add nothing, even where mending one bridge on
+  a slower way would be enough.
 - **Can a source run dry?** The spec asks for a steady flow, so a source has a flow that it can keep
   up and no volume. For a cistern, pass its usable gallons over the minutes that it has to last.
 
@@ -27,8 +37,7 @@
   1. A bridge, if weight limits cost at least the flow that an average working tanker brings. It's one
      that a plan with no limits would overload, and if lifting one of those alone would add that much,
      it's such a one. Otherwise it's in a set that would add that much, and has no bridge to spare.
-     Among them, it would cost the most if it were the only limit. So with weak bridges in a row,
-     mending just the one that's named may add nothing.
+     Among them, it would cost the most if it were the only limit.
   2. No source, if no tanker can get to one and back.
   3. The site's limit that would add the most flow if it were lifted, which is its `max_flow`, or the
      number and speed of its places. This applies if that adds more than rounding could, and either a

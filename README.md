@@ -54,7 +54,7 @@ questions, and says how the bottleneck is chosen.
 
 Every assignment is tried if there are at most 5,000, as with six tankers and three sources. Larger
 plans get a search that may miss the best one. Ten tankers, ten neighbors, five sources and 1,740
-roads take about 1 second, and twenty of each with eight sources take about 35.
+roads take a second or two, and twenty of each with eight sources about a minute (slow/county.sh).
 
 ## What's proved
 
@@ -68,8 +68,9 @@ in [src/rules.stet](src/rules.stet).
   that the input gives, with pumping rounded up to a second.
 - Each tanker is listed just once, as working or as staying out. One that stays out is said to have
   no route exactly when no source has a safe way there and back.
-- The flow is what the tankers haul on those trips, rounded down. Hauling it takes no more water or
-  time in place than any one source has, or than the dump has.
+- The flow is what the tankers haul in whole trips over a very long time, rounded down. On average,
+  that takes no more water or time in place than any one source has, or than the dump has. That the
+  tankers can really take turns with just the listed waits is only tested.
 - So the flow is at most what the sources are rated for together, what the dump is rated for, and the
   sum of the tankers' loads over their round trips, each rounded up.
 
@@ -83,7 +84,8 @@ And of the neighbor and the bottleneck, by the claims in [shuttle.stet](shuttle.
   named, none of those plans adds more than rounding could. This compares what the search finds, and
   doesn't show that it finds the best.
 - A source that's named as the bottleneck exists, and a road that's named exists and has a bridge.
-  "No source" is only given if no tanker has a route.
+  "No source" is only given if no tanker has a route. If there are tankers and none has a route, the
+  bottleneck is that or a bridge.
 
 ## What's only tested
 
@@ -94,12 +96,14 @@ row, shared roads and one-way loops.
 - Routes are the quickest that are open, and small plans with a place for every tanker have the best
   flow, by slow models. On 200 drawn fleets of six, the search for larger plans was never more than
   4% short of trying every assignment.
-- The waits are realistic. In 400 drawn cases, a two-day simulated drill with both lines for places
+- The waits are usually close. In 400 drawn cases, a two-day simulated drill with both lines for places
   and each site's `max_flow` delivered 97% to 102% of the stated flow, if each site could store two
   loads. With room for one it delivered at least 92%, and when the tankers started in another order,
-  at least 90%. A site that stores nothing can deliver far less, such as 111 gpm of 200.
-- The bottleneck is the right one, by lifting limits one at a time and planning again. The drawn
+  at least 90%. A site that stores nothing can deliver far less, such as 111 gpm of 200. These
+  figures aren't bounds. In a trial of 12,000 more cases, 86 fell below 97%, and the worst to 86%.
+- The bottleneck is the right one, by lifting limits or adding a tanker, and planning again. The drawn
   cases have up to five tankers.
+- A tanker that's told it isn't needed would add no flow by joining the others at any source.
 - A call returns at all. Overflow and indexes are checked as it runs, and are tested with the
   smallest and largest quantities. The range of the input is checked on every call.
 - The C caller prints the plan correctly.

@@ -3,7 +3,7 @@
 
 import ./drawn { drawn_case, drawn_cases }
 import /shuttle { plan }
-import /src/property { Property, Site }
+import /src/property { Property, Road, Site, Tanker }
 import /src/samples { farm, tanker }
 import /src/trips { Stop, Trip }
 
@@ -130,4 +130,27 @@ test "a creek that's slower than the tanker's pump needs a pool to deliver the s
   expect shuttle.flow == 200
   expect flow_in_drill(property, shuttle.trips, :at_the_fire, pool: tanker.capacity) == 199
   expect flow_in_drill(property, shuttle.trips, :at_the_fire, pool: 0) == 111
+}
+
+// NOTES.md has this as an open question too.
+test "a creek that puts its tanker out of step at a busy dump costs flow that isn't counted" {
+  property = Property {
+    dump: Site { junction: 0, places: 1, place_rate: 750, max_flow: 1000, handling: 60 },
+    sources: [
+      Site { junction: 1, places: 1, place_rate: 1000, max_flow: 500, handling: 30 },
+      Site { junction: 2, places: 2, place_rate: 500, max_flow: 150, handling: 45 },
+    ],
+    roads: [Road { from: 0, to: 1, seconds: 260 }, Road { from: 0, to: 2, seconds: 80 }],
+  }
+
+  tankers = [
+    Tanker { ..tanker, capacity: 2000, dump_rate: 750 },
+    Tanker { ..tanker, capacity: 2500, dump_rate: 750 },
+    Tanker { ..tanker, capacity: 3000, fill_rate: 500 },
+    Tanker { ..tanker, capacity: 1250, fill_rate: 750 },
+  ]
+
+  shuttle = plan(property, tankers, []).shuttle
+  expect shuttle.flow == 509
+  expect flow_in_drill(property, shuttle.trips, :at_the_fire) == 441
 }
