@@ -19,3 +19,12 @@ pub fn farm() -> Property {
     roads: [Road { from: 0, to: 1, seconds: 180 }],
   }
 }
+
+// The same round trip, but with one place at each site and lifelike ratings.
+pub fn small_farm() -> Property {
+  Property {
+    ..farm(),
+    dump: Site { ..roomy_site(0), places: 1, place_rate: 2000, max_flow: 1500 },
+    sources: [Site { ..roomy_site(1), places: 1, place_rate: 1000, max_flow: 1000 }],
+  }
+}
