@@ -32,10 +32,12 @@ pub data Site {
   // How fast water can move at one place.
   place_rate: Gpm,
   // The flow that the whole site can keep up, such as a creek's yield or its pumper's rating.
-  // It's an average. If the site can't store water, keep `places * place_rate` within it too.
   max_flow: Gpm,
   // How long a tanker holds a place with no water moving, to pull in, connect and pull out.
   handling: Seconds,
+  // Whether it has a pool or portable tanks. If so, `max_flow` only limits its average. If not, the
+  // tankers that are pumping never have more than `max_flow` between them.
+  stores_water: Bool = false,
 }
 
 pub data Property { dump: Site, sources: List<Site>, roads: List<Road> }

@@ -66,20 +66,28 @@ pub spec fn has_route(property: Property, tanker: Tanker) -> Bool {
   any source in property.sources { can_use(property, tanker, source) }
 }
 
-// The stop takes the site's handling time, and then the fewest whole seconds in which both the
-// tanker and the place can move the load.
+// The stop takes the site's handling time, and then the fewest whole seconds in which the tanker,
+// the place and any site that stores no water can all move the load.
 pub spec fn is_true_stop(stop: Stop, site: Site, gallons: Int, tanker_rate: Int) -> Bool {
-  rate = min(tanker_rate, site.place_rate)
+  at_place = min(tanker_rate, site.place_rate)
+  rate = if site.stores_water { at_place } else { min(at_place, site.max_flow) }
   stop.waiting >= 0
     and stop.handling == site.handling
     and stop.pumping >= 1
     and (stop.pumping - 1) * rate < 60 * gallons <= stop.pumping * rate
 }
 
+// The stop moves no water that isn't there: the site either stores some, or supplies it in time.
+spec fn has_water_for(stop: Stop, site: Site, gallons: Int) -> Bool {
+  site.stores_water or 60 * gallons <= stop.pumping * site.max_flow
+}
+
 pub spec fn has_true_stops(property: Property, tanker: Tanker, trip: Trip) -> Bool {
   source = property.sources.get(trip.source) else return false
   is_true_stop(trip.filling, source, tanker.capacity, tanker.fill_rate)
     and is_true_stop(trip.dumping, property.dump, tanker.capacity, tanker.dump_rate)
+    and has_water_for(trip.filling, source, tanker.capacity)
+    and has_water_for(trip.dumping, property.dump, tanker.capacity)
 }
 
 pub spec fn adds_up(trip: Trip) -> Bool {

@@ -7,7 +7,14 @@ pub const tanker = Tanker { capacity: 2000, empty_weight: 20_000, fill_rate: 100
 
 // A site that limits nothing, apart from 30 seconds of handling.
 pub fn roomy_site(junction: Junction) -> Site {
-  Site { junction, places: 100, place_rate: 5000, max_flow: 100_000, handling: 30 }
+  Site {
+    junction,
+    places: 100,
+    place_rate: 5000,
+    max_flow: 100_000,
+    handling: 30,
+    stores_water: true,
+  }
 }
 
 // The fire is at junction 0, and the pond at 1. A round trip takes 600 seconds, so each tanker

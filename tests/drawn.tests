@@ -72,8 +72,29 @@ pub fn drawn_crossings(seed: Int, tankers: Size) -> Case {
   case
 }
 
-// A test that calls this runs once with straight roads, and once with networks.
+// A test that calls this runs with water stored at every site, and again with it stored at few.
 pub fn drawn_cases(count: Size, tankers: fn(Int) -> Size, sources: fn(Int) -> Size) -> List<Case> {
+  cases = storing_cases(count, tankers, sources)
+  if each(true, false) { cases } else { with_little_storage(cases) }
+}
+
+// Leaves about one site in four storing water.
+pub fn with_little_storage(take cases: List<Case>) -> List<Case> {
+  var rng = random.new(0)
+  for edit case in cases {
+    case.property.dump.stores_water = rng.below(4) == 0
+    for edit site in case.property.sources { site.stores_water = rng.below(4) == 0 }
+  }
+
+  cases
+}
+
+// A test that calls this runs once with straight roads, and once with networks.
+pub fn storing_cases(
+  count: Size,
+  tankers: fn(Int) -> Size,
+  sources: fn(Int) -> Size,
+) -> List<Case> {
   if each(true, false) {
     List.filled_by(count, seed => drawn_case(seed, tankers(seed), sources(seed)))
   } else {
@@ -93,6 +114,7 @@ fn drawn_site(edit rng: random.Rng, junction: Int) -> Site {
     place_rate: 500 + rng.below(2000),
     max_flow: 150 + rng.below(1500),
     handling: 20 + rng.below(60),
+    stores_water: true,
   }
 }
 

@@ -1,10 +1,10 @@
 // Drives each plan's tankers round for two days, first come first served, and counts the water that
 // really arrives.
 
-import ./drawn { drawn_case, drawn_cases }
+import ./drawn { drawn_case, storing_cases, with_little_storage }
 import /shuttle { plan }
 import /src/property { Property, Road, Site, Tanker }
-import /src/samples { farm, tanker }
+import /src/samples { farm, roomy_site, tanker }
 import /src/trips { Stop, Trip }
 
 const drill_seconds = 200_000
@@ -16,19 +16,23 @@ type Start = at_the_fire | at_the_sources
 
 data Arrival { at: Int, trip: Size, is_full: Bool }
 
-// A site in use. Its `max_flow` refills a pool, from which a tanker can pump faster than that. At
-// the dump, the pool is the room that's left in its tanks.
+// A site in use. If it stores water, its `max_flow` refills a pool, from which a tanker can pump
+// faster than that. At the dump, the pool is the room that's left in its tanks.
 type Station {
+  stores_water: Bool,
   // When each place is next free.
   free_at: List<Int>,
   seconds_per_gallon: F64,
   pool: Int,
   // When the pool would be full again, if nobody else came.
   refilled_at: F64 = 0.0,
+  // With no pool, the gallons of each second's flow that nobody has taken.
+  untaken: List<F64> = [],
 }
 
 fn Station.new(site: Site, pool: Int) -> Station {
   Station {
+    stores_water: site.stores_water,
     free_at: List.filled(site.places, 0),
     seconds_per_gallon: 60.0 / F64(site.max_flow),
     pool,
@@ -39,10 +43,30 @@ fn Station.new(site: Site, pool: Int) -> Station {
 fn Station.take_turn(edit self, arrival: Int, stop: Stop, gallons: Int) -> Int {
   place = @free_at.find_min_by(at => at) else panic("a site has a place")
   starts_at = max(@free_at[place], arrival) + stop.handling
+  if not @stores_water {
+    @free_at[place] = @pump_by_the_second(starts_at, stop, gallons)
+    return @free_at[place]
+  }
+
   @refilled_at = max(@refilled_at, F64(starts_at)) + F64(gallons) * @seconds_per_gallon
   has_water_at = (@refilled_at - F64(@pool) * @seconds_per_gallon).ceil()
   @free_at[place] = max(starts_at + stop.pumping, has_water_at.to_int() else panic("it's a time"))
   @free_at[place]
+}
+
+// Takes what earlier tankers left of each second's flow. Returns when the load has been moved.
+fn Station.pump_by_the_second(edit self, starts_at: Int, stop: Stop, gallons: Int) -> Int {
+  pace = F64(gallons) / F64(stop.pumping)
+  var second = starts_at, left = F64(gallons)
+  while left > 1e-6 {
+    if second >= @untaken.size { @untaken.grow_by(drill_seconds, 1.0 / @seconds_per_gallon) }
+    moved = min(min(pace, left), @untaken[second])
+    @untaken[second] -= moved
+    left -= moved
+    second += 1
+  }
+
+  second
 }
 
 fn flow_in_drill(property: Property, trips: [Trip], start: Start, pool: Int = 2 * one_load) -> Int {
@@ -101,7 +125,7 @@ test "the stated flow is close to what a long drill delivers" {
 test "it's as close where lines for places and a site's max_flow both slow the tankers" {
   set_time_limit(120s)
   var slowed_by_both = 0
-  for case in drawn_cases(200, seed => 2 + seed % 5, seed => 1 + seed % 3) {
+  for case in storing_cases(200, seed => 2 + seed % 5, seed => 1 + seed % 3) {
     shuttle = plan(case.property, case.tankers, []).shuttle
     delivered = flow_in_drill(case.property, shuttle.trips, :at_the_fire)
     expect shuttle.flow * 97 <= delivered * 100 <= shuttle.flow * 102
@@ -122,23 +146,46 @@ test "it's as close where lines for places and a site's max_flow both slow the t
   expect slowed_by_both >= 30
 }
 
-// NOTES.md has this as an open question.
-test "a creek that's slower than the tanker's pump needs a pool to deliver the stated flow" {
+test "it's close where sites store no water, even if tankers have to share one" {
+  set_time_limit(120s)
+  var sharing = 0
+  for case in with_little_storage(storing_cases(100, seed => 2 + seed % 5, seed => 1 + seed % 3)) {
+    shuttle = plan(case.property, case.tankers, []).shuttle
+    delivered = flow_in_drill(case.property, shuttle.trips, :at_the_fire)
+    expect shuttle.flow * 97 <= delivered * 100 <= shuttle.flow * 103
+    expect shuttle.flow * 90 <= flow_in_drill(case.property, shuttle.trips, :at_the_sources) * 100
+
+    // These trips' listed pumping is already slow enough, so pools only help if they share.
+    var pooled = copy case.property
+    pooled.dump.stores_water = true
+    for edit site in pooled.sources { site.stores_water = true }
+    if delivered * 100 < flow_in_drill(pooled, shuttle.trips, :at_the_fire) * 98 { sharing += 1 }
+  }
+
+  expect sharing >= 10
+}
+
+test "a creek that's slower than the tanker's pump delivers the stated flow, with a pool or none" {
   var property = farm()
   property.sources[0].max_flow = 200
   shuttle = plan(property, [tanker], []).shuttle
   expect shuttle.flow == 200
   expect flow_in_drill(property, shuttle.trips, :at_the_fire, pool: tanker.capacity) == 199
   expect flow_in_drill(property, shuttle.trips, :at_the_fire, pool: 0) == 111
+
+  property.sources[0].stores_water = false
+  without_pool = plan(property, [tanker], []).shuttle
+  expect without_pool.flow == 111
+  expect flow_in_drill(property, without_pool.trips, :at_the_fire) == 111
 }
 
-// NOTES.md has this as an open question too.
+// README.md gives this as how far off the flow has been.
 test "a creek that puts its tanker out of step at a busy dump costs flow that isn't counted" {
   property = Property {
-    dump: Site { junction: 0, places: 1, place_rate: 750, max_flow: 1000, handling: 60 },
+    dump: Site { ..roomy_site(0), places: 1, place_rate: 750, max_flow: 1000, handling: 60 },
     sources: [
-      Site { junction: 1, places: 1, place_rate: 1000, max_flow: 500, handling: 30 },
-      Site { junction: 2, places: 2, place_rate: 500, max_flow: 150, handling: 45 },
+      Site { ..roomy_site(1), places: 1, place_rate: 1000, max_flow: 500, handling: 30 },
+      Site { ..roomy_site(2), places: 2, place_rate: 500, max_flow: 150, handling: 45 },
     ],
     roads: [Road { from: 0, to: 1, seconds: 260 }, Road { from: 0, to: 2, seconds: 80 }],
   }

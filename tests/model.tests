@@ -1,7 +1,8 @@
 // Compares whole plans with a slow model, which uses floats and lengthens waits a second at a time.
-// It gives every tanker a place of its own, and leaves lines for places to long_drill.tests.
+// It gives every tanker a place of its own, and leaves lines for places and the sharing of a site
+// that stores no water to long_drill.tests.
 
-import ./drawn { Case, drawn_case, drawn_cases, drawn_network }
+import ./drawn { Case, drawn_case, drawn_cases, drawn_network, storing_cases }
 import /shuttle { plan }
 import /src/property { Property, Road, Site, Tanker }
 import /src/schedule { Shuttle, schedule, survey }
@@ -26,7 +27,9 @@ fn drive_seconds(roads: [Road], path: [Int], end: Int, weight: F64) -> F64? {
 }
 
 fn seconds_at(site: Site, gallons: F64, rate: Int) -> F64 {
-  F64(site.handling) + (60.0 * gallons / F64(min(rate, site.place_rate))).ceil()
+  for_place = 60.0 * gallons / F64(min(rate, site.place_rate))
+  for_water = if site.stores_water { 0.0 } else { 60.0 * gallons / F64(site.max_flow) }
+  F64(site.handling) + max(for_place, for_water).ceil()
 }
 
 fn lap(property: Property, tanker: Tanker, source: Size) -> Lap? {
@@ -130,7 +133,7 @@ test "trips take the model's time, and a tanker has no route just when the model
 
 test "the flow is the model's best, with and without the neighbor that's named" {
   set_time_limit(120s)
-  var cases = drawn_cases(60, _ => 3, _ => 2)
+  var cases = storing_cases(60, _ => 3, _ => 2)
   for edit case in cases {
     case.property.dump.places = 4
     for edit site in case.property.sources { site.places = 4 }
@@ -235,6 +238,7 @@ test "every mix of the smallest and largest quantities gets a plan" {
     place_rate: each(1, most),
     max_flow: each(1, most),
     handling: each(0, most),
+    stores_water: each(true, false),
   }
 
   tanker = Tanker {

@@ -16,6 +16,14 @@ test "a tanker fills no faster than the source's pump" {
   expect shuttle.flow == 125
 }
 
+test "a pool lets it fill faster than that" {
+  var property = with_pump(places: 1, place_rate: 1000, max_flow: 250)
+  property.sources[0].stores_water = true
+  shuttle = plan(property, [tanker], []).shuttle
+  expect shuttle.trips.map(trip => (trip.filling.pumping, trip.seconds)) == [(120, 600)]
+  expect shuttle.flow == 200
+}
+
 test "a tanker dumps no faster than the dump takes water" {
   dump = Site { junction: 0, places: 1, place_rate: 2000, max_flow: 500, handling: 30 }
   shuttle = plan(Property { ..small_farm(), dump }, [tanker], []).shuttle
