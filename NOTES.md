@@ -1,9 +1,6 @@
 # Notes
 
 ## Open questions
-- **Can every site store a couple of loads?** `max_flow` limits a site's average, so a tanker may pump
-  faster than that, as if from a pool that refills between visits. With no pool, a creek that's planned
-  at 200 gpm can deliver just 111. For such a site, keep `places` times `place_rate` within `max_flow`.
 - **Does the bridge rule cover the drive from the station?** The spec gives no stations, so only the
   shuttle's own legs are planned. A tanker that arrives full needs its way in checked by hand.
 - **Should the flow have a safety margin?** The spec names none, so none is taken. Every load arrives
@@ -31,6 +28,7 @@
    raises it more, even by planning it directly. One is recommended if any adds more than rounding.
 6. Each tanker is listed once, as working or as staying out, and is only told that it has no route if
    it has none.
+7. At a site that stores no water, no listed fill or dump is quicker than its `max_flow` allows.
 
 ## Other rules
 - The bottleneck is the first of these that applies:

@@ -48,7 +48,16 @@ builds the same way and prints [this advance plan](hosts/c/preplan.txt).
 Quantities run from 1 to 2,147,483,647, and times from 0. Anything else is refused before planning
 starts, which aborts the program unless the call is inside `shuttle_TRY`.
 
-The flow has no margin for spills or delays, and takes it that each site can store about two loads.
+A site stores no water unless you set its `stores_water`.
+
+- **If it does,** as with a pool at a source or portable tanks at the dump, it's taken to hold about
+  two loads. Its `max_flow` then limits only its average, and a tanker may pump faster than that.
+- **If it doesn't,** no tanker pumps faster than `max_flow`, and those that pump at the same time share
+  it, first come first served. The first pumps as if it were alone, and each later one has what those
+  before it leave, and keeps its place until it's done. The listed pumping is that of a tanker alone,
+  and the time lost to sharing is listed as waiting.
+
+The flow has no margin for spills or delays.
 Routes cover the shuttle but not the drive from the station. [NOTES.md](NOTES.md) has those
 questions, and says how the bottleneck is chosen.
 
@@ -66,6 +75,8 @@ in [src/rules.stet](src/rules.stet).
 - Each tanker's drives join up, from the fire to its source and back, and obey one-way roads.
 - Each round trip is the sum of its listed steps. The driving, handling and pumping times are those
   that the input gives, with pumping rounded up to a second.
+- At a site that stores no water, no listed fill or dump is quicker than its `max_flow` allows. The
+  time that tankers lose by sharing it is only tested.
 - Each tanker is listed just once, as working or as staying out. One that stays out is said to have
   no route exactly when no source has a safe way there and back.
 - The flow is what the tankers haul in whole trips over a very long time, rounded down. On average,

@@ -1,10 +1,11 @@
-// Estimates the waits for places by driving the tankers round, first come first served.
+// Estimates the waits for places and for water by driving the tankers round, first come first
+// served.
 //
 // Averages alone would promise too much. Tankers wait whenever they arrive together, even at a
 // site that's often empty, and a quick one can't get past a slow one where there's a single place.
 
 import ./bracket { Bracket }
-import ./property { Property, Site }
+import ./property { Gallons, Property, Site }
 import ./queues { Run, Wait }
 
 // The drill's length, in stops for each tanker. The first ones aren't counted, since the tankers
@@ -12,7 +13,7 @@ import ./queues { Run, Wait }
 const warm_up_stops = 20
 const counted_stops = 80
 
-// A tanker's average seconds in line on one round trip, rounded up.
+// A tanker's average seconds lost to other tankers on one round trip, rounded up.
 pub data Waits { filling: Wait, dumping: Wait }
 
 data Tally { stops: Int = 0, seconds: Int = 0 }
@@ -23,19 +24,52 @@ fn Tally.average(self) -> Wait {
 
 data Progress { is_full: Bool = false, filling: Tally = Tally {}, dumping: Tally = Tally {} }
 
-// When each of a site's places is next free.
-type Places { free_at: List<Int> }
+// When a place is next free. At a site that stores no water, `gpm` is what its tanker would pump
+// until then if it were alone.
+data Place { free_at: Int = 0, gpm: Int = 0 }
+
+type Places { site: Site, places: List<Place> }
 
 fn Places.new(site: Site, tankers: Size) -> Places {
-  Places { free_at: List.filled(min(site.places, tankers), 0) }
+  Places { site, places: List.filled(min(site.places, tankers), Place {}) }
 }
 
-// Returns how long the tanker waits.
-fn Places.serve(edit self, arrival: Int, seconds: Int) -> Int {
-  edit free_at = @free_at.min_by(at => at) else panic("a site has a place")
-  start = max(free_at, arrival)
-  free_at = start + seconds
-  start - arrival
+// Returns how long the tanker waits. Alone, it would hold its place for `seconds`.
+fn Places.serve(edit self, arrival: Int, seconds: Int, gallons: Gallons) -> Int {
+  first = @places.find_min_by(place => place.free_at) else panic("a site has a place")
+  start = max(@places[first].free_at, arrival)
+  @places[first] = if @site.stores_water {
+    Place { free_at: start + seconds }
+  } else {
+    gpm = (60 * gallons).ceil_div(seconds - @site.handling)
+    Place { free_at: @finish_sharing(start + @site.handling, gallons, gpm), gpm }
+  }
+
+  @places[first].free_at - seconds - arrival
+}
+
+// When a tanker that starts to pump has moved its load, with what those before it leave of
+// `max_flow`. They've all started by then, so there's only more to spare as each one leaves.
+fn Places.finish_sharing(self, start: Int, gallons: Gallons, gpm: Int) -> Int {
+  // What's left is in sixtieths of a gallon, which is what 1 gpm moves in a second.
+  var now = start, left = 60 * gallons
+  loop {
+    var spare: Int = @site.max_flow, next_leaves_at = Int.max_value()
+    for place in @places {
+      if place.free_at <= now { continue }
+      spare -= place.gpm
+      next_leaves_at = min(next_leaves_at, place.free_at)
+    }
+
+    if spare > 0 {
+      rate = min(gpm, spare)
+      done_at = now + left.ceil_div(rate)
+      if done_at <= next_leaves_at { return done_at }
+      left -= rate * (next_leaves_at - now)
+    }
+
+    now = next_leaves_at
+  }
 }
 
 // Returns the waits of each run.
@@ -49,9 +83,9 @@ pub fn average_waits(property: Property, runs: [Run]) -> List<Waits> {
     run = runs[next.index]
     edit tanker = tankers[next.index]
     wait = if tanker.is_full {
-      dump.serve(next.at, run.dumping)
+      dump.serve(next.at, run.dumping, run.gallons)
     } else {
-      sources[run.source].serve(next.at, run.filling)
+      sources[run.source].serve(next.at, run.filling, run.gallons)
     }
 
     if stop >= warm_up_stops * runs.size {

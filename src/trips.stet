@@ -7,7 +7,8 @@ import ./rules
 // The seconds that a round trip or a turn at a place takes. Moving water always takes at least one.
 pub type Span = Int where it >= 1
 
-// The three steps at a site, in seconds. A tanker holds a place for the last two.
+// The three steps at a site, in seconds. A tanker holds a place for the last two. The pumping is
+// that of a tanker alone, and any time that it loses by sharing the water counts as waiting.
 pub data Stop { waiting: Int, handling: Seconds, pumping: Int }
 
 // A round trip. Its steps are those of `out`, `filling`, `back` and `dumping`, in that order.
@@ -47,7 +48,9 @@ pub fn round_trip(property: Property, tankers: [Tanker], index: Size, source: Si
   Trip { tanker: index, source, gallons: tanker.capacity, out, filling, back, dumping, seconds }
 }
 
+// The stop of a tanker that has the site to itself.
 pub fn stop_at(site: Site, gallons: Gallons, tanker_rate: Gpm) -> Stop {
-  rate = min(tanker_rate, site.place_rate)
+  site_rate = if site.stores_water { site.place_rate } else { min(site.place_rate, site.max_flow) }
+  rate = min(tanker_rate, site_rate)
   Stop { waiting: 0, handling: site.handling, pumping: (gallons * 60).ceil_div(rate) }
 }

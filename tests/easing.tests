@@ -13,14 +13,17 @@ fn ease_places(edit site: Site) {
   site.place_rate *= 10
 }
 
+// More than any drawn fleet could use, even all at once at a site that stores no water.
+const ample_flow = 100_000
+
 fn flow_if_eased(take case: Case, limit: Bottleneck) -> Int {
   match limit {
     :tankers => case.tankers += case.tankers
     :no_source => panic("there's nothing to ease")
     :bridge(road) => case.property.roads[road].bridge_limit = none
-    :source_flow(source) => case.property.sources[source].max_flow *= 10
+    :source_flow(source) => case.property.sources[source].max_flow = ample_flow
     :filling_places(source) => ease_places(edit case.property.sources[source])
-    :dump_flow => case.property.dump.max_flow *= 10
+    :dump_flow => case.property.dump.max_flow = ample_flow
     :dumping_places => ease_places(edit case.property.dump)
   }
 
