@@ -17,7 +17,8 @@ int main(void) {
   shuttle_Road road = {.from = 0, .to = 1, .seconds = 180, .bridge_limit = {true, 40000}};
   shuttle_Site pond = {.junction = 1, .places = 1, .place_rate = 1000, .max_flow = 1000, .handling = 30};
   shuttle_Property farm = {
-    .dump = {.junction = 0, .places = 1, .place_rate = 2000, .max_flow = 1500, .handling = 30},
+    .dump = {.junction = 0, .places = 1, .place_rate = 2000, .max_flow = 1500, .handling = 30,
+             .stores_water = true},  // It has portable tanks.
     .sources = {.data = &pond, .size = 1},
     .roads = {.data = &road, .size = 1},
   };

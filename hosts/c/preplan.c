@@ -20,11 +20,13 @@ static shuttle_Road roads[] = {
 
 static shuttle_Site sources[] = {
   {.junction = POND, .places = 1, .place_rate = 1000, .max_flow = 1000, .handling = 60},
-  {.junction = CREEK, .places = 1, .place_rate = 500, .max_flow = 250, .handling = 45},
+  {.junction = CREEK, .places = 1, .place_rate = 500, .max_flow = 250, .handling = 45,
+   .stores_water = true},
 };
 
 static const shuttle_Property farm = {
-  .dump = {.junction = FARM, .places = 2, .place_rate = 2000, .max_flow = 1500, .handling = 40},
+  .dump = {.junction = FARM, .places = 2, .place_rate = 2000, .max_flow = 1500, .handling = 40,
+           .stores_water = true},
   .sources = {.data = sources, .size = COUNT(sources)},
   .roads = {.data = roads, .size = COUNT(roads)},
 };
@@ -113,9 +115,18 @@ static void print_bottleneck(shuttle_Bottleneck limit) {
   }
 }
 
+// The flow only holds if these sites really have their pools or tanks, so the crew has to know.
+static void print_storage(const shuttle_Site *site, const char *use) {
+  printf("  %s (%s): %s\n", junction_names[site->junction], use,
+         site->stores_water ? "stores water" : "stores none");
+}
+
 static void print_plan(const shuttle_Plan *plan) {
   printf("WATER SHUTTLE PLAN: %s\n", junction_names[farm.dump.junction]);
   printf("Estimated steady flow: %" PRId64 " gpm\n", plan->shuttle.flow);
+  puts("This takes it that:");
+  print_storage(&farm.dump, "dump");
+  for (size_t i = 0; i < COUNT(sources); i++) print_storage(&sources[i], "source");
   print_bottleneck(plan->bottleneck);
   if (!plan->help.is_some) {
     puts("Call first: nobody, as no neighbor's tanker would add flow");

@@ -1,5 +1,9 @@
 WATER SHUTTLE PLAN: Hale Farm
 Estimated steady flow: 462 gpm
+This takes it that:
+  Hale Farm (dump): stores water
+  Mill Pond (source): stores none
+  Otter Creek (source): stores water
 Limited by: the number of tankers
 Call first: Elk Run Tanker 9, for 187 gpm more
 

@@ -45,6 +45,25 @@ static void a_full_tanker_avoids_a_weak_bridge(void) {
   shuttle_drop_Plan(&plan);
 }
 
+static int64_t flow_from(shuttle_Site pump) {
+  shuttle_Road road = {.from = 0, .to = 1, .seconds = 180};
+  shuttle_Property farm = {
+    .dump = site_at(0), .sources = {.data = &pump, .size = 1}, .roads = {.data = &road, .size = 1},
+  };
+
+  shuttle_Plan plan = shuttle_plan(&farm, one_tanker, (shuttle_TankerSlice){0});
+  int64_t flow = plan.shuttle.flow;
+  shuttle_drop_Plan(&plan);
+  return flow;
+}
+
+static void a_site_stores_no_water_unless_the_caller_says_so(void) {
+  shuttle_Site pump = {.junction = 1, .places = 1, .place_rate = 1000, .max_flow = 250, .handling = 30};
+  EXPECT(flow_from(pump) == 125);
+  pump.stores_water = true;
+  EXPECT(flow_from(pump) == 200);
+}
+
 static bool is_refused(shuttle_Road road, shuttle_Site pond, shuttle_Tanker truck) {
   shuttle_Property farm = {
     .dump = site_at(0), .sources = {.data = &pond, .size = 1}, .roads = {.data = &road, .size = 1},
@@ -108,7 +127,7 @@ static int64_t stop_seconds(shuttle_Stop stop) { return stop.waiting + stop.hand
 #endif
 
 // A grid of roads with a bridge on every fifth, and more tankers than a volunteer company has.
-static void a_whole_county_is_planned(void) {
+static void a_whole_county_is_planned(bool stores_water) {
   enum { SIDE = 30, NEIGHBORS = TANKERS };
   static shuttle_Road roads[2 * SIDE * SIDE];
   size_t count = 0;
@@ -125,6 +144,7 @@ static void a_whole_county_is_planned(void) {
   for (int i = 0; i < SOURCES; i++) {
     sources[i] = site_at(draw(0, SIDE * SIDE - 1));
     sources[i].max_flow = draw(150, 1000);
+    sources[i].stores_water = stores_water;
   }
 
   shuttle_Tanker fleet[TANKERS + NEIGHBORS];
@@ -141,6 +161,7 @@ static void a_whole_county_is_planned(void) {
     .roads = {.data = roads, .size = count},
   };
   county.dump.places = 3;
+  county.dump.stores_water = stores_water;
   shuttle_TankerSlice own = {fleet, TANKERS}, neighbors = {fleet + TANKERS, NEIGHBORS};
   shuttle_Plan plan = shuttle_plan(&county, own, neighbors);
   EXPECT(plan.shuttle.trips.size + plan.shuttle.idle.size == TANKERS);
@@ -160,8 +181,10 @@ static void a_whole_county_is_planned(void) {
 
 int main(void) {
   a_full_tanker_avoids_a_weak_bridge();
+  a_site_stores_no_water_unless_the_caller_says_so();
   a_quantity_out_of_range_is_refused();
   empty_lists_give_no_flow();
-  a_whole_county_is_planned();
+  a_whole_county_is_planned(true);
+  a_whole_county_is_planned(false);
   puts("The C tests passed.");
 }
