@@ -53,3 +53,17 @@ export fn plan(property: Property, tankers: [Tanker], neighbors: [Tanker]) -> Pl
     help: most_useful(property, tankers, neighbors, assignment, shuttle),
   }
 }
+
+// The same tankers in any order get the same flow and the same bottleneck.
+pub proof fn order_is_ignored(
+  property: Property,
+  tankers: [Tanker],
+  reordered: [Tanker],
+  neighbors: [Tanker],
+) {
+  require is_permutation(reordered, tankers)
+  claim plan(property, reordered, neighbors).shuttle.flow
+    == plan(property, tankers, neighbors).shuttle.flow
+  claim plan(property, reordered, neighbors).bottleneck
+    == plan(property, tankers, neighbors).bottleneck
+}

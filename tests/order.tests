@@ -1,6 +1,9 @@
 // Lists the same tankers in different orders.
 
-import /shuttle { plan }
+import random
+import ./drawn { Case, drawn_cases }
+import /shuttle { Plan, plan }
+import /src/bottleneck { Bottleneck }
 import /src/property { Tanker }
 import /src/samples { small_farm, tanker }
 
@@ -16,4 +19,36 @@ test "a large tanker gives the same flow whether it's listed first, second or la
   })
 
   expect plans == [plans[0]; 3]
+}
+
+// The flow and the bottleneck, and which neighbor is named for what gain.
+fn answers(case: Case) -> (Int, Bottleneck, Size?, Int?) {
+  Plan { shuttle, bottleneck, help } = plan(case.property, case.tankers, case.neighbors[..1])
+  (shuttle.flow, bottleneck, help?.neighbor, help?.gain)
+}
+
+// Afterward the tankers come in two sizes, and some differ in just one other way, or in none.
+fn make_alike(edit tankers: [Tanker], edit rng: random.Rng) {
+  for edit truck in tankers {
+    truck = Tanker {
+      capacity: 1000 + 1500 * rng.below(2),
+      empty_weight: 15_000 + 10_000 * rng.below(2),
+      fill_rate: 600 + 400 * rng.below(2),
+      dump_rate: 1000 + 1000 * rng.below(2),
+    }
+  }
+}
+
+test "no order of the tankers changes the answers, even in a fleet too large to try it all" {
+  set_time_limit(120s)
+  var rng = random.new(0)
+  var cases = drawn_cases(24, seed => 2 + seed % 7, seed => 1 + seed % 3)
+  for seed, edit case in cases {
+    if seed % 2 == 0 { make_alike(edit case.tankers, edit rng) }
+    first = answers(case)
+    case.tankers.reverse()
+    expect answers(case) == first
+    rng.shuffle(edit case.tankers)
+    expect answers(case) == first
+  }
 }
