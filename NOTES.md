@@ -29,6 +29,7 @@
 6. Each tanker is listed once, as working or as staying out, and is only told that it has no route if
    it has none.
 7. At a site that stores no water, no listed fill or dump is quicker than its `max_flow` allows.
+8. Reordering the company's tankers never changes the flow or the bottleneck.
 
 ## Other rules
 - The bottleneck is the first of these that applies:
@@ -46,6 +47,8 @@
      half full, it's the tankers.
 - A listed wait is that tanker's average, rounded up, when all leave the fire together and are served
   first come first served. It's lengthened if a site would otherwise be overloaded.
+- Of tankers that arrive together, the largest is served first, and then the faster filler, the faster
+  dumper and the lighter. The caller's order only settles ties between tankers that are just alike.
 - The flow counts only whole round trips over a very long time, so one that's exactly a whole number
   may be stated 1 gpm low.
 - Of assignments with the same flow, the one with fewer tankers wins, and then the one with shorter

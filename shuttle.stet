@@ -1,6 +1,7 @@
 // Plans a tanker shuttle for a property without hydrants.
 
 import ./src/bottleneck { Bottleneck, bottleneck }
+import ./src/lineup { Lineup }
 import ./src/neighbors { Help, most_useful, planned_directly }
 import ./src/property { Property, Tanker }
 import ./src/rules
@@ -44,12 +45,14 @@ export fn plan(property: Property, tankers: [Tanker], neighbors: [Tanker]) -> Pl
     }
   }
 
-  fleet = survey(property, tankers)
+  lineup = Lineup(tankers)
+  fleet = survey(property, lineup.tankers)
   assignment = best_assignment(property, fleet)
-  shuttle = schedule(property, tankers, fleet, assignment)
+  lined_up = schedule(property, lineup.tankers, fleet, assignment)
+  shuttle = lineup.as_listed(lined_up)
   Plan {
     shuttle,
-    bottleneck: bottleneck(property, tankers, fleet, assignment, shuttle),
+    bottleneck: bottleneck(property, lineup.tankers, fleet, assignment, lined_up),
     help: most_useful(property, tankers, neighbors, assignment, shuttle),
   }
 }

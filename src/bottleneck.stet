@@ -22,6 +22,7 @@ pub type Bottleneck =
   // The dump's places, which are too few or too slow.
   | dumping_places
 
+// The tankers are those of a lineup, and the other arguments number them in the same way.
 pub fn bottleneck(
   property: Property,
   tankers: [Tanker],
@@ -59,8 +60,15 @@ pub fn bottleneck(
 
 // The most flow with one more tanker, just like one of the company's. It's none if they have none.
 fn flow_with_twin(property: Property, fleet: [Choices], assignment: Assignment) -> Int? {
-  known = (copy assignment) + [none]
-  fleet.map(twin => flow_of(property, best_from(property, fleet + [twin], known))).max()
+  flows = List.filled_by(fleet.size, i => {
+    // It goes next to its twin, as it would in a lineup.
+    var joined = copy fleet, known = copy assignment
+    joined.insert(i + 1, fleet[i])
+    known.insert(i + 1, none)
+    flow_of(property, best_from(property, joined, known))
+  })
+
+  flows.max()
 }
 
 // Whether a gain is at least what the average working tanker brings.

@@ -1,5 +1,6 @@
 // Finds the neighboring company's tanker that would add the most flow.
 
+import ./lineup { Lineup }
 import ./property { Property, Tanker }
 import ./rules
 import ./schedule { Shuttle, best_shuttle, schedule, survey }
@@ -62,7 +63,7 @@ fn best_help(found: [List<Shuttle>], alone: Shuttle) -> Help? {
 }
 
 // Every shuttle that's found in which this neighbor works. If it stays out, any gain is just the
-// search's luck. `assignment` is the company's plan without it.
+// search's luck. `assignment` is the plan for the company's lineup without it.
 fn shuttles_with(
   property: Property,
   tankers: [Tanker],
@@ -79,10 +80,13 @@ fn shuttles_with(
       and rules.is_working(shuttle, tankers.size)
   }
 
-  joined = tankers + [neighbor]
-  fleet = survey(property, joined)
-  assignments = best_by_both(property, fleet, (copy assignment) + [none])
-  shuttles = assignments.map(found => schedule(property, joined, fleet, found))
+  joined = Lineup(tankers + [neighbor])
+  fleet = survey(property, joined.tankers)
+  var known = copy assignment
+  known.insert(joined.positions.find(tankers.size) else panic("the neighbor is lined up"), none)
+  assignments = best_by_both(property, fleet, known)
+  shuttles =
+    assignments.map(found => joined.as_listed(schedule(property, joined.tankers, fleet, found)))
   shuttles.filter(shuttle => shuttle.trips.any(trip => trip.tanker == tankers.size))
 }
 

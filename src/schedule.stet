@@ -1,6 +1,7 @@
 // Builds the shuttle that the caller sees, with every trip and its waits.
 
 import ./drill { average_waits }
+import ./lineup { Lineup }
 import ./property { Property, Tanker }
 import ./queues { Run, Wait, settle }
 import ./lemmas { waits_end_overloads }
@@ -63,8 +64,9 @@ pub spec fn is_surveyed(property: Property, tankers: [Tanker], fleet: [Choices])
 
 // The shuttle that's planned for these tankers, when they're all the company's own.
 pub fn best_shuttle(property: Property, tankers: [Tanker]) -> Shuttle {
-  fleet = survey(property, tankers)
-  schedule(property, tankers, fleet, best_assignment(property, fleet))
+  lineup = Lineup(tankers)
+  fleet = survey(property, lineup.tankers)
+  lineup.as_listed(schedule(property, lineup.tankers, fleet, best_assignment(property, fleet)))
 }
 
 // Only the assignment's sources are taken on trust. The trips and waits are worked out here, so

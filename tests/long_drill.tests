@@ -3,6 +3,7 @@
 
 import ./drawn { drawn_case, storing_cases, with_little_storage }
 import /shuttle { plan }
+import /src/lineup { Lineup }
 import /src/property { Property, Road, Site, Tanker }
 import /src/samples { farm, roomy_site, tanker }
 import /src/trips { Stop, Trip }
@@ -151,15 +152,21 @@ test "it's close where sites store no water, even if tankers have to share one" 
   var sharing = 0
   for case in with_little_storage(storing_cases(100, seed => 2 + seed % 5, seed => 1 + seed % 3)) {
     shuttle = plan(case.property, case.tankers, []).shuttle
-    delivered = flow_in_drill(case.property, shuttle.trips, :at_the_fire)
+    lined_up =
+      Lineup(case.tankers).positions.flat_map(at => shuttle.trips.filter(trip => trip.tanker == at))
+    delivered = flow_in_drill(case.property, lined_up, :at_the_fire)
     expect shuttle.flow * 97 <= delivered * 100 <= shuttle.flow * 103
+
+    // If tankers that arrive together aren't served largest first, they can fall into a worse
+    // rhythm.
+    expect shuttle.flow * 90 <= flow_in_drill(case.property, shuttle.trips, :at_the_fire) * 100
     expect shuttle.flow * 90 <= flow_in_drill(case.property, shuttle.trips, :at_the_sources) * 100
 
     // These trips' listed pumping is already slow enough, so pools only help if they share.
     var pooled = copy case.property
     pooled.dump.stores_water = true
     for edit site in pooled.sources { site.stores_water = true }
-    if delivered * 100 < flow_in_drill(pooled, shuttle.trips, :at_the_fire) * 98 { sharing += 1 }
+    if delivered * 100 < flow_in_drill(pooled, lined_up, :at_the_fire) * 98 { sharing += 1 }
   }
 
   expect sharing >= 10

@@ -21,6 +21,21 @@ test "a large tanker gives the same flow whether it's listed first, second or la
   expect plans == [plans[0]; 3]
 }
 
+test "tankers and a neighbor keep the caller's numbers, and of two alike the first one works" {
+  var property = small_farm()
+  property.roads[0].bridge_limit = 42_000
+  small = Tanker { ..tanker, capacity: 1000 }
+  heavy = Tanker { ..tanker, capacity: 3000 }
+  tankers = [small, Tanker { ..tanker, empty_weight: 30_000 }, tanker, heavy]
+  help = plan(property, tankers, [Tanker { ..tanker, capacity: 2500 }]).help else panic("it helps")
+  expect help.shuttle.trips.map(trip => (trip.tanker, trip.gallons))
+    == [(0, 1000), (2, 2000), (4, 2500)]
+  expect help.shuttle.idle.map(idle => idle.tanker) == [1, 3]
+
+  property.sources[0].max_flow = 200
+  expect plan(property, [heavy, tanker, tanker], []).shuttle.trips.map(trip => trip.tanker) == [1]
+}
+
 // The flow and the bottleneck, and which neighbor is named for what gain.
 fn answers(case: Case) -> (Int, Bottleneck, Size?, Int?) {
   Plan { shuttle, bottleneck, help } = plan(case.property, case.tankers, case.neighbors[..1])

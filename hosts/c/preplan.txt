@@ -57,15 +57,15 @@ Tanker 1: 3000 gallons from Mill Pond
 Tanker 2: 1800 gallons from Mill Pond
     1:00  Farm Lane to Four Corners
     1:50  Mill Road to Mill Pond (19000 lb on a bridge for 36000)
-    2:50  wait in line
+    2:53  wait in line
     1:00  pull in and out
     1:48  fill
     1:50  Mill Road to Four Corners (34030 lb on a bridge for 36000)
     1:00  Farm Lane to Hale Farm
-    0:10  wait in line
+    0:08  wait in line
     0:40  pull in and out
     1:12  dump
-   13:20  ROUND TRIP
+   13:21  ROUND TRIP
 
 Engine 3: 1000 gallons from Otter Creek
     2:30  Creek Road to Otter Creek (20000 lb on a bridge for 30000)

@@ -1,0 +1,36 @@
+// Puts the tankers in an order of the planner's own, and a finished shuttle back in the caller's.
+//
+// The drill and the search both break ties by position, and that can change the flow. So they're
+// only ever given a lineup, which is the same however the caller lists the tankers.
+
+import ./property { Tanker }
+import ./schedule { Idle, Shuttle }
+import ./trips { Trip }
+
+pub data Lineup {
+  tankers: List<Tanker>,
+  // Where each of them is in the caller's list.
+  positions: List<Size>,
+}
+
+// The largest go first. This has every field, so that only tankers that are just alike can tie.
+fn rank(tanker: Tanker) -> (Int, Int, Int, Int) {
+  (-tanker.capacity, -tanker.fill_rate, -tanker.dump_rate, tanker.empty_weight)
+}
+
+// Tankers that are just alike keep their order.
+pub fn Lineup.new(listed: [Tanker]) -> Lineup {
+  positions = List<Size>.filled_by(listed.size, i => i).sorted_by(i => rank(listed[i]))
+  Lineup { tankers: positions.map(i => listed[i]), positions }
+}
+
+// Numbers and orders a shuttle of this lineup's tankers as the caller listed them.
+pub fn Lineup.as_listed(self, shuttle: Shuttle) -> Shuttle {
+  trips = shuttle.trips.map(trip => Trip { ..trip, tanker: @positions[trip.tanker] })
+  idle = shuttle.idle.map(entry => Idle { ..entry, tanker: @positions[entry.tanker] })
+  Shuttle {
+    flow: shuttle.flow,
+    trips: trips.sorted_by(trip => trip.tanker),
+    idle: idle.sorted_by(entry => entry.tanker),
+  }
+}
