@@ -1,5 +1,5 @@
 import ./property { Road, Site }
-import ./samples { farm, roomy_site, tanker }
+import ./samples { farm, roomy_site, small_farm, tanker }
 import ./schedule { schedule, survey }
 import ./search { best_assignment }
 
@@ -186,4 +186,19 @@ test "a quiet dump isn't blamed because a faster one would get the last of a cre
   property.sources[0].max_flow = each(182..=200)
   has_room = best_shuttle(property, [tanker; 2]).flow > 182
   expect limit_of(property, [tanker]) == if has_room { :tankers } else { :source_flow(0) }
+}
+
+test "one bridge on a slower way is named before either of two on the quickest" {
+  var property = small_farm()
+  property.sources[0].junction = 2
+  property.roads = [
+    Road { from: 0, to: 1, seconds: 60, bridge_limit: 30_000 },
+    Road { from: 1, to: 2, seconds: 60, bridge_limit: 30_000 },
+    Road { from: 0, to: 2, seconds: 180, bridge_limit: 30_000 },
+  ]
+
+  expect best_shuttle(property, [tanker]).flow == 0
+  expect limit_of(property, [tanker]) == :bridge(2)
+  property.roads[2].bridge_limit = none
+  expect best_shuttle(property, [tanker]).flow == 222
 }
