@@ -72,6 +72,25 @@ pub fn drawn_crossings(seed: Int, tankers: Size) -> Case {
   case
 }
 
+// A grid of nine junctions with the fire at one corner, and sources at the opposite one and beside
+// it. So there are many ways to the water, and most roads have a bridge.
+pub fn drawn_grid(seed: Int, tankers: Size, sources: Size) -> Case {
+  var rng = random.new(-1 - seed)
+  var case = drawn_case(seed, tankers, sources)
+  for i, edit site in case.property.sources { site.junction = 8 - i }
+  case.property.roads.clear()
+  for at in 0..9 {
+    if at % 3 > 0 { case.property.roads.push(drawn_road(edit rng, at - 1, at)) }
+    if at >= 3 { case.property.roads.push(drawn_road(edit rng, at - 3, at)) }
+  }
+
+  for edit road in case.property.roads {
+    if rng.below(2) == 0 { road.bridge_limit = 20_000 + rng.below(20_000) }
+  }
+
+  case
+}
+
 // A test that calls this runs with water stored at every site, and again with it stored at few.
 pub fn drawn_cases(count: Size, tankers: fn(Int) -> Size, sources: fn(Int) -> Size) -> List<Case> {
   cases = storing_cases(count, tankers, sources)

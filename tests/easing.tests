@@ -1,6 +1,6 @@
 // Checks the bottleneck by changing the limits, and planning again.
 
-import ./drawn { Case, drawn_case, drawn_cases, drawn_crossings }
+import ./drawn { Case, drawn_case, drawn_cases, drawn_crossings, drawn_grid, with_little_storage }
 import ./model { margin }
 import /shuttle { Plan, plan }
 import /src/bottleneck { Bottleneck }
@@ -54,6 +54,12 @@ test "easing the bottleneck raises the flow" {
   }
 }
 
+// Mends each road in turn, wherever it is, and lists those that add a tanker's share.
+fn bridges_enough_alone(case: Case, before: Shuttle) -> List<Size> {
+  roads = List<Size>.filled_by(case.property.roads.size, road => road)
+  roads.filter(road => adds_a_tankers_share(flow_if_eased(case, :bridge(road)), before))
+}
+
 fn expect_right_bridge(case: Case, before: Shuttle, named: Size) {
   legs = with_one_bridge(case, none).trips.flat_map(trip => [trip.out, trip.back])
   wanted = List<Size>.filled_by(case.property.roads.size, road => road).filter(road => {
@@ -61,7 +67,13 @@ fn expect_right_bridge(case: Case, before: Shuttle, named: Size) {
     legs.any(leg => leg.weight > limit and leg.drives.any(drive => drive.road == road))
   })
 
-  enough = wanted.filter(road => adds_a_tankers_share(flow_if_eased(case, :bridge(road)), before))
+  sufficient = bridges_enough_alone(case, before)
+  enough = wanted.filter(road => sufficient.has(road))
+  if enough.is_empty() and not sufficient.is_empty() {
+    expect sufficient.max_by(road => flow_if_eased(case, :bridge(road))) == named
+    return
+  }
+
   rivals = if enough.is_empty() { wanted } else { enough }
   as_only_limit = with_one_bridge(case, named).flow
   expect rivals.has(named) and rivals.all(road => as_only_limit <= with_one_bridge(case, road).flow)
@@ -168,4 +180,22 @@ test "some repairs that add a tanker's share would fall short without the bridge
   }
 
   expect needing_others >= 10
+}
+
+test "if mending any one bridge would be enough, mending the one that's named is" {
+  set_time_limit(120s)
+  var off_the_best_ways = 0
+  cases = List.filled_by(300, seed => drawn_grid(seed, 1 + seed % 3, 1 + seed % 2))
+  for case in with_little_storage(cases) {
+    Plan { shuttle, bottleneck, .. } = plan(case.property, case.tankers, [])
+    :bridge(named) = bottleneck else continue
+    enough = bridges_enough_alone(case, shuttle)
+    expect enough.is_empty() or enough.has(named)
+
+    expect_right_bridge(case, shuttle, named)
+    legs = with_one_bridge(case, none).trips.flat_map(trip => [trip.out, trip.back])
+    if not legs.any(leg => leg.drives.any(drive => drive.road == named)) { off_the_best_ways += 1 }
+  }
+
+  expect off_the_best_ways >= 10
 }
