@@ -12,9 +12,6 @@
 - **How small a gain is worth naming?** Anything above rounding counts. So at 497 gpm, with a dump
   that's rated for 500, the tankers can be the bottleneck for the sake of 3 gpm. A floor of a few
   percent would name the dump, and call no neighbor.
-- **Should the bottleneck list every bridge that has to be mended?** It names one, on the ways that
-  would be best with no limits. Mending just that one may add nothing, even where mending one bridge on
-  a slower way would be enough.
 - **Can a source run dry?** The spec asks for a steady flow, so a source has a flow that it can keep
   up and no volume. For a cistern, pass its usable gallons over the minutes that it has to last.
 
@@ -30,13 +27,17 @@
    it has none.
 7. At a site that stores no water, no listed fill or dump is quicker than its `max_flow` allows.
 8. Reordering the company's tankers never changes the flow or the bottleneck.
+9. If a bridge is named and mending any one bridge would be enough, mending the named one is.
 
 ## Other rules
 - The bottleneck is the first of these that applies:
-  1. A bridge, if weight limits cost at least the flow that an average working tanker brings. It's one
-     that a plan with no limits would overload, and if lifting one of those alone would add that much,
-     it's such a one. Otherwise it's in a set that would add that much, and has no bridge to spare.
-     Among them, it would cost the most if it were the only limit.
+  1. A bridge, if weight limits cost at least the flow that an average working tanker brings, or any
+     flow if none works. Repairs are enough if they'd add that much. Just one bridge is named:
+     - Of those that a plan with no limits would overload and that are enough alone, the one that
+       would cost the most if it were the only limit.
+     - Failing that, of any others that are enough alone, the first of those that would add the most.
+     - Failing that, one of a set of the overloaded ones that's enough and has no bridge to spare.
+       Among them, it would cost the most if it were the only limit.
   2. No source, if no tanker can get to one and back.
   3. The site's limit that would add the most flow if it were lifted, which is its `max_flow`, or the
      number and speed of its places. This applies if that adds more than rounding could, and either a

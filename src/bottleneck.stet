@@ -3,7 +3,7 @@
 import ./property { Property, Site, Tanker, max_quantity }
 import ./queues { Run, dump_percent_used, source_percent_used }
 import ./rules
-import ./schedule { Shuttle, best_shuttle, retimed, run_of }
+import ./schedule { Shuttle, best_shuttle, retimed, run_of, survey }
 import ./search { Assignment, Choices, best_from, flow_of }
 
 pub type Bottleneck =
@@ -39,7 +39,7 @@ pub fn bottleneck(
     any choices in fleet { choices.size > 0 }
   }
 
-  if costliest_bridge(property, tankers, shuttle) is some(road) { return :bridge(road) }
+  if costliest_bridge(property, tankers, fleet, shuttle) is some(road) { return :bridge(road) }
   if not fleet.is_empty() and fleet.all(choices => choices.is_empty()) { return :no_source }
 
   (site, eased_flow) = best_easing(property, tankers, fleet, assignment)
@@ -138,10 +138,15 @@ fn fullest_site(property: Property, runs: [Run]) -> Bottleneck? {
 }
 
 // Weight limits are the bottleneck if they cost as much flow as an average tanker brings. This then
-// returns the road whose limit would cost the most if it were the only one, of those that would
-// give back that much if they alone were mended, or else of several that have to be mended
-// together.
-fn costliest_bridge(property: Property, tankers: [Tanker], shuttle: Shuttle) -> Size? {
+// returns a road that would give back that much if it alone were mended, or else one of several
+// that have to be mended together. It prefers a road on the ways that would be best with no limits,
+// and of those the one whose limit would cost the most if it were the only one.
+fn costliest_bridge(
+  property: Property,
+  tankers: [Tanker],
+  fleet: [Choices],
+  shuttle: Shuttle,
+) -> Size? {
   claim if result is some(road) { rules.is_on_property(property, :bridge(road)) }
 
   if property.roads.all(road => road.bridge_limit is none) { return none }
@@ -159,13 +164,21 @@ fn costliest_bridge(property: Property, tankers: [Tanker], shuttle: Shuttle) -> 
   enough = suspects.first_where(road => is_enough_to_mend(property, tankers, shuttle, [road]))
   if enough is some(road) { return road }
 
+  // One bridge on a slower way may do what none of those can alone.
+  others = bridged_roads(property).filter(road => not suspects.has(road))
+  gains = useful_repairs(property, tankers, fleet, others)
+    .map(road => (road, gain_by_mending(property, tankers, shuttle, [road])))
+  if gains.max_by(((_, gain)) => gain) is some((road, gain)) and is_worth_a_tanker(gain, shuttle) {
+    return road
+  }
+
   // Leave out each one that the others can do without, starting with the least costly.
   var needed = copy suspects
   for road in suspects.reversed() {
     invariant every kept in needed { rules.is_on_property(property, :bridge(kept)) }
 
-    others = needed.filter(other => other != road)
-    if is_enough_to_mend(property, tankers, shuttle, others) { needed = others }
+    rest = needed.filter(other => other != road)
+    if is_enough_to_mend(property, tankers, shuttle, rest) { needed = rest }
   }
 
   needed.first()
@@ -178,9 +191,41 @@ fn is_enough_to_mend(
   shuttle: Shuttle,
   roads: [Size],
 ) -> Bool {
-  var mended = copy property
-  for road in roads { mended.roads[road].bridge_limit = none }
-  is_worth_a_tanker(best_shuttle(mended, tankers).flow - shuttle.flow, shuttle)
+  is_worth_a_tanker(gain_by_mending(property, tankers, shuttle, roads), shuttle)
+}
+
+fn gain_by_mending(property: Property, tankers: [Tanker], shuttle: Shuttle, roads: [Size]) -> Int {
+  best_shuttle(mended(copy property, roads), tankers).flow - shuttle.flow
+}
+
+fn mended(take property: Property, roads: [Size]) -> Property {
+  for road in roads { property.roads[road].bridge_limit = none }
+  property
+}
+
+fn bridged_roads(property: Property) -> List<Size> {
+  roads = List<Size>.filled_by(property.roads.size, road => road)
+  roads.filter(road => property.roads[road].bridge_limit is not none)
+}
+
+// Keeps the roads whose mending alone would give some tanker a new run or a quicker one. No other
+// could change the plan, and a county has too many bridges to plan for each.
+fn useful_repairs(
+  property: Property,
+  tankers: [Tanker],
+  fleet: [Choices],
+  roads: [Size],
+) -> List<Size> {
+  claim every road in result { roads.has(road) }
+  decreases roads.size
+
+  // Mending never slows a run, so if all of them together change nothing, none does alone.
+  if roads.is_empty() or survey(mended(copy property, roads), tankers) == fleet { return [] }
+  if roads.size == 1 { return roads }
+
+  half = roads.size / 2
+  useful_repairs(property, tankers, fleet, roads[..half])
+    + useful_repairs(property, tankers, fleet, roads[half..])
 }
 
 // Plans as if only this road had a weight limit. The result isn't safe to give to the caller.

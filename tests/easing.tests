@@ -190,8 +190,9 @@ test "if mending any one bridge would be enough, mending the one that's named is
     Plan { shuttle, bottleneck, .. } = plan(case.property, case.tankers, [])
     :bridge(named) = bottleneck else continue
     enough = bridges_enough_alone(case, shuttle)
-    expect enough.is_empty() or enough.has(named)
+    if enough.is_empty() { continue }
 
+    expect enough.has(named)
     expect_right_bridge(case, shuttle, named)
     legs = with_one_bridge(case, none).trips.flat_map(trip => [trip.out, trip.back])
     if not legs.any(leg => leg.drives.any(drive => drive.road == named)) { off_the_best_ways += 1 }
