@@ -1,5 +1,5 @@
 import ./src/property { Road, Site }
-import ./src/samples { farm, roomy_site, tanker }
+import ./src/samples { farm, roomy_site, small_farm, tanker }
 import ./src/schedule { Idle }
 
 test "each tanker adds its load over its round trip" {
@@ -87,4 +87,12 @@ test "no neighbor is recommended at a creek that's full, however the rounding fa
   property.sources[0].max_flow = each(150..200)
   neighbors = List.filled_by(10, i => Tanker { ..tanker, capacity: 1000 + 217 * i })
   expect plan(property, [tanker], neighbors).help is none
+}
+
+test "a neighbor is named for a gain that's too small to blame the tankers" {
+  var property = small_farm()
+  property.dump.max_flow = 404
+  result = plan(property, [tanker; 2], [tanker])
+  expect result.shuttle.flow == 400 and result.help?.gain == 3
+  expect result.bottleneck == :dump_flow
 }

@@ -202,3 +202,20 @@ test "one bridge on a slower way is named before either of two on the quickest" 
   property.roads[2].bridge_limit = none
   expect best_shuttle(property, [tanker]).flow == 222
 }
+
+test "a nearly full dump is the limit, unless a tanker would add a quarter of what one brings" {
+  // Two tankers bring 400 gallons a minute, so a third has to add 50.
+  var property = small_farm()
+  (max_flow, gain, limit) = each(
+    (404, 3, Bottleneck.dump_flow),
+    (440, 39, Bottleneck.dump_flow),
+    (449, 48, Bottleneck.dump_flow),
+    (450, 50, Bottleneck.tankers),
+    (460, 59, Bottleneck.tankers),
+  )
+
+  property.dump.max_flow = max_flow
+  expect best_shuttle(property, [tanker; 2]).flow == 400
+  expect best_shuttle(property, [tanker; 3]).flow == 400 + gain
+  expect limit_of(property, [tanker; 2]) == limit
+}
