@@ -133,23 +133,34 @@ fn nearly_full(take case: Case, is_dump: Bool, spare_gpm: Int) -> Case {
   case
 }
 
+// Whether a flow is higher by more than rounding, and by a quarter of an average tanker's share.
+fn is_worth_buying(flow: Int, before: Shuttle) -> Bool {
+  quarters = 4 * before.trips.size
+  flow > before.flow + margin(before) and flow * quarters >= before.flow * (quarters + 1)
+}
+
 test "a chief isn't sent after tankers that add less than a better site, or the reverse" {
   set_time_limit(120s)
   for seed, drawn in drawn_cases(200, seed => 1 + seed % 4, seed => 1 + seed % 3) {
-    for case in [drawn, nearly_full(drawn, seed % 7 < 2, seed % 5)] {
+    for case in [
+      drawn,
+      nearly_full(drawn, seed % 7 < 2, seed % 5),
+      nearly_full(drawn, seed % 7 < 3, 5 + seed % 60),
+    ] {
       Plan { shuttle, bottleneck, .. } = plan(case.property, case.tankers, [])
       if bottleneck is :bridge(_) { continue }
 
       unchanged = shuttle.flow + margin(shuttle)
       with_tanker = flow_with_another_tanker(case)
       if bottleneck is :tankers {
-        expect with_tanker > unchanged and best_eased_flow(case) <= with_tanker + margin(shuttle)
+        expect is_worth_buying(with_tanker, shuttle)
+          and best_eased_flow(case) <= with_tanker + margin(shuttle)
         continue
       }
 
       eased = flow_if_eased(case, bottleneck)
       has_spare_tanker = shuttle.idle.any(idle => idle.reason is :not_needed)
-      expect with_tanker <= unchanged
+      expect not is_worth_buying(with_tanker, shuttle)
         or eased > with_tanker + margin(shuttle)
         or adds_a_tankers_share(eased, shuttle)
         or (has_spare_tanker and eased > unchanged)
