@@ -9,9 +9,6 @@
   nothing of `max_flow` and breaks ties by the tankers' order in the list. So a plan for 509 gpm
   delivers 441 in a long drill, and reversing another company's list turns 363 gpm into 417. Taking the
   worst of several drills would state less, and take several times as long.
-- **How small a gain is worth naming?** Anything above rounding counts. So at 497 gpm, with a dump
-  that's rated for 500, the tankers can be the bottleneck for the sake of 3 gpm. A floor of a few
-  percent would name the dump, and call no neighbor.
 - **Can a source run dry?** The spec asks for a steady flow, so a source has a flow that it can keep
   up and no volume. For a cistern, pass its usable gallons over the minutes that it has to last.
 
@@ -43,7 +40,8 @@
      number and speed of its places. This applies if that adds more than rounding could, and either a
      tanker isn't needed, it adds as much as an average working tanker brings, or it beats one more
      tanker by more than rounding. "One more" is the best twin of one of the company's own.
-  4. The tankers, if one more would add more than rounding could.
+  4. The tankers, if one more would add more than rounding could, and at least a quarter of what an
+     average working tanker brings.
   5. The fullest site, in whole percent rounded up, and the dump before a source. If none is more than
      half full, it's the tankers.
 - A listed wait is that tanker's average, rounded up, when all leave the fire together and are served

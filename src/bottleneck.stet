@@ -7,7 +7,7 @@ import ./schedule { Shuttle, best_shuttle, retimed, run_of, survey }
 import ./search { Assignment, Choices, best_from, flow_of }
 
 pub type Bottleneck =
-  // The sites have room for one more tanker to add flow, or there are no tankers.
+  // The sites have room for one more tanker to add a useful flow, or there are no tankers.
   | tankers
   // No tanker can get to a source and back, and stronger bridges wouldn't help.
   | no_source
@@ -52,9 +52,12 @@ pub fn bottleneck(
   // If these two tie, both are likely just taking the last of some other site's room.
   with_twin = flow_with_twin(property, fleet, assignment) else return :tankers
   if eased_flow > with_twin + margin { return site }
-  if with_twin > shuttle.flow + margin { return :tankers }
 
-  // Easing a full site gains nothing if it's only just full, or if another is full too.
+  // A truck is only worth buying if it adds a quarter of what the average one brings.
+  twin_gain = with_twin - shuttle.flow
+  if twin_gain > margin and is_worth_a_tanker(4 * twin_gain, shuttle) { return :tankers }
+
+  // Easing a full site gains nothing if it's only nearly full, or if another is full too.
   fullest_site(property, shuttle.trips.map(run_of)) else :tankers
 }
 

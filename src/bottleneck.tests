@@ -26,11 +26,13 @@ test "a filling place is the limit from when it's just full" {
   expect limit_of(property, List.filled(each(4, 5), tanker)) == :filling_places(1)
 }
 
-test "a site is full if another tanker would only add rounding, and the dump comes first" {
-  // Three tankers bring 600 gallons a minute, and rounding could add 2.
+test "a site is full if another tanker would add little, and the dump comes first" {
+  // Three tankers bring 600 gallons a minute, so a fourth has to add 50. Rounding could add 2.
   var property = farm()
-  (property.sources[0].max_flow, property.dump.max_flow) = (604, 610)
+  (property.sources[0].max_flow, property.dump.max_flow) = (654, 660)
   expect limit_of(property, [tanker; 3]) == :tankers
+  (property.sources[0].max_flow, property.dump.max_flow) = (604, 610)
+  expect limit_of(property, [tanker; 3]) == :source_flow(0)
   property.sources[0].max_flow = 602
   expect limit_of(property, [tanker; 3]) == :source_flow(0)
   property.dump.max_flow = 602
@@ -183,8 +185,8 @@ test "a quiet dump isn't blamed because a faster one would get the last of a cre
   property.dump.place_rate = 1000
 
   // The tanker brings 181 gallons a minute, or 200 with a faster dump.
-  property.sources[0].max_flow = each(182..=200)
-  has_room = best_shuttle(property, [tanker; 2]).flow > 182
+  property.sources[0].max_flow = each(182..=240)
+  has_room = best_shuttle(property, [tanker; 2]).flow >= 181 + 46  // That's a quarter more.
   expect limit_of(property, [tanker]) == if has_room { :tankers } else { :source_flow(0) }
 }
 

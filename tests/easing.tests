@@ -43,14 +43,22 @@ fn adds_a_tankers_share(flow: Int, before: Shuttle) -> Bool {
   flow > before.flow and flow * working >= before.flow * (working + 1)
 }
 
+// One more tanker would add too little, and more would do better if this limit were eased.
+fn holds_back_more_tankers(case: Case, before: Shuttle, limit: Bottleneck) -> Bool {
+  doubled = Case { ..case, tankers: case.tankers + case.tankers }
+  not is_worth_buying(flow_with_another_tanker(case), before)
+    and flow_if_eased(doubled, limit) > flow_if_eased(case, :tankers) + margin(before)
+}
+
 // These cases have no bridges in a row, so lifting just the one that's named has to help.
-test "easing the bottleneck raises the flow" {
+test "easing the bottleneck raises the flow, or else makes room for more tankers" {
   set_time_limit(120s)
   for seed in 0..300 {
     case = drawn_case(seed, 2 + seed % 4, 1 + seed % 3)
     before = plan(case.property, case.tankers, [])
     if before.bottleneck is :no_source { continue }
     expect flow_if_eased(case, before.bottleneck) > before.shuttle.flow
+      or holds_back_more_tankers(case, before.shuttle, before.bottleneck)
   }
 }
 
@@ -110,7 +118,10 @@ test "no other bridge or site has a better case to be the bottleneck" {
       :tankers => expect not adds_a_tankers_share(best_eased_flow(case), shuttle)
       :source_flow(_) | :filling_places(_) | :dump_flow | :dumping_places => {
         best = best_eased_flow(case)
-        expect flow_if_eased(case, bottleneck) == best or best <= shuttle.flow + margin(shuttle)
+        if best <= shuttle.flow + margin(shuttle) { continue }
+        expect flow_if_eased(case, bottleneck) == best
+          or (best <= flow_with_another_tanker(case) + margin(shuttle)
+            and holds_back_more_tankers(case, shuttle, bottleneck))
       }
     }
   }
