@@ -89,6 +89,7 @@ in [src/rules.stet](src/rules.stet).
 And of the neighbor and the bottleneck, by the claims in [shuttle.stet](shuttle.stet) and
 [src/neighbors.stet](src/neighbors.stet):
 
+- The same tankers, listed in any order, get the same flow and the same bottleneck.
 - A named neighbor's tanker works in its plan, and the flow is higher by just the gain that's stated,
   which is more than rounding could add.
 - No plan that was found with a working neighbor has more flow, and a tie goes to the first. That

@@ -1,7 +1,7 @@
 // Plans a tanker shuttle for a property without hydrants.
 
 import ./src/bottleneck { Bottleneck, bottleneck }
-import ./src/lineup { Lineup }
+import ./src/lineup { Lineup, lineups_agree }
 import ./src/neighbors { Help, most_useful, planned_directly }
 import ./src/property { Property, Tanker }
 import ./src/rules
@@ -65,8 +65,11 @@ pub proof fn order_is_ignored(
   neighbors: [Tanker],
 ) {
   require is_permutation(reordered, tankers)
-  claim plan(property, reordered, neighbors).shuttle.flow
-    == plan(property, tankers, neighbors).shuttle.flow
-  claim plan(property, reordered, neighbors).bottleneck
-    == plan(property, tankers, neighbors).bottleneck
+  claim if plan(property, tankers, neighbors) returns first {
+    if plan(property, reordered, neighbors) returns second {
+      first.shuttle.flow == second.shuttle.flow and first.bottleneck == second.bottleneck
+    }
+  }
+
+  lineups_agree(reordered, tankers)
 }

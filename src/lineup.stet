@@ -3,7 +3,9 @@
 // The drill and the search both break ties by position, and that can change the flow. So they're
 // only ever given a lineup, which is the same however the caller lists the tankers.
 
-import ./property { Tanker }
+import ./property { Property, Tanker }
+import ./renumbering { is_lineup_of, is_renumbered, renumbering_is_sound }
+import ./rules
 import ./schedule { Idle, Shuttle }
 import ./trips { Trip }
 
@@ -20,12 +22,32 @@ fn rank(tanker: Tanker) -> (Int, Int, Int, Int) {
 
 // Tankers that are just alike keep their order.
 pub fn Lineup.new(listed: [Tanker]) -> Lineup {
+  claim is_lineup_of(result, listed)
+  claim is_permutation(result.tankers, listed)
+  claim result.tankers.sorted((a, b) => rank(a) < rank(b))
+
   positions = List<Size>.filled_by(listed.size, i => i).sorted_by(i => rank(listed[i]))
   Lineup { tankers: positions.map(i => listed[i]), positions }
 }
 
 // Numbers and orders a shuttle of this lineup's tankers as the caller listed them.
 pub fn Lineup.as_listed(self, shuttle: Shuttle) -> Shuttle {
+  claim is_renumbered(self, shuttle, result)
+  claim every property: Property, listed: List<Tanker> {
+    if is_lineup_of(self, listed)
+        and rules.is_sound(property, @tankers, shuttle)
+        and rules.are_true_reasons(property, @tankers, shuttle.idle) {
+      rules.is_sound(property, listed, result)
+        and rules.are_true_reasons(property, listed, result.idle)
+    }
+  } by {
+    if is_lineup_of(self, listed)
+        and rules.is_sound(property, @tankers, shuttle)
+        and rules.are_true_reasons(property, @tankers, shuttle.idle) {
+      renumbering_is_sound(property, listed, self, shuttle, result)
+    }
+  }
+
   trips = shuttle.trips.map(trip => Trip { ..trip, tanker: @positions[trip.tanker] })
   idle = shuttle.idle.map(entry => Idle { ..entry, tanker: @positions[entry.tanker] })
   Shuttle {
@@ -33,4 +55,14 @@ pub fn Lineup.as_listed(self, shuttle: Shuttle) -> Shuttle {
     trips: trips.sorted_by(trip => trip.tanker),
     idle: idle.sorted_by(entry => entry.tanker),
   }
+}
+
+// The same tankers in any order make the same lineup.
+pub proof fn lineups_agree(a: [Tanker], b: [Tanker]) {
+  require is_permutation(a, b)
+  claim Lineup(a).tankers == Lineup(b).tankers
+
+  permutation_transitive(Lineup(a).tankers, a, b)
+  permutation_transitive(Lineup(a).tankers, b, Lineup(b).tankers)
+  permutation_sorted(Lineup(a).tankers, Lineup(b).tankers, (x, y) => rank(x) < rank(y))
 }

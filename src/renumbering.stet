@@ -1,0 +1,182 @@
+// Shows that a sound shuttle is still sound once it's numbered as the caller listed its tankers.
+
+import ./lineup { Lineup }
+import ./property { Property, Tanker }
+import ./rules { gallons_hauled, tanker_rating, time_in_place }
+import ./schedule { Idle, Shuttle }
+import ./trips { Trip }
+
+// Each listed tanker is in the lineup just once, along with its position.
+pub spec fn is_lineup_of(lineup: Lineup, listed: [Tanker]) -> Bool {
+  lineup.tankers.size == listed.size
+    and lineup.positions.size == listed.size
+    and (every i, at in lineup.positions { at < listed.size and lineup.tankers[i] == listed[at] })
+    and (every i in 0..listed.size {
+      every j in 0..i { lineup.positions[i] != lineup.positions[j] }
+    })
+    and every at in 0..listed.size {
+      any position in lineup.positions { position == at }
+    }
+}
+
+spec fn position(lineup: Lineup, tanker: Int) -> Size { lineup.positions.get(tanker) else 0 }
+
+spec fn moved_trips(lineup: Lineup, trips: [Trip]) -> [Trip] {
+  trips.map(trip => Trip { ..trip, tanker: position(lineup, trip.tanker) })
+}
+
+spec fn moved_idle(lineup: Lineup, idle: [Idle]) -> [Idle] {
+  idle.map(entry => Idle { ..entry, tanker: position(lineup, entry.tanker) })
+}
+
+// Only the tankers' numbers have changed, and the order in which they're given.
+pub spec fn is_renumbered(lineup: Lineup, before: Shuttle, after: Shuttle) -> Bool {
+  after.flow == before.flow
+    and is_permutation(after.trips, moved_trips(lineup, before.trips))
+    and is_permutation(after.idle, moved_idle(lineup, before.idle))
+    and every i in 1..after.trips.size { after.trips[i - 1].tanker <= after.trips[i].tanker }
+}
+
+pub proof fn renumbering_is_sound(
+  property: Property,
+  listed: [Tanker],
+  lineup: Lineup,
+  before: Shuttle,
+  after: Shuttle,
+) {
+  require is_lineup_of(lineup, listed), is_renumbered(lineup, before, after)
+  require rules.is_sound(property, lineup.tankers, before)
+  require rules.are_true_reasons(property, lineup.tankers, before.idle)
+  claim rules.is_sound(property, listed, after)
+  claim rules.are_true_reasons(property, listed, after.idle)
+
+  trips_stay_true(property, listed, lineup, before.trips, after.trips)
+  reasons_stay_true(property, listed, lineup, before.idle, after.idle)
+  prove rules.lists_each_once(listed.size, before.trips, before.idle)
+  each_stays_listed_once(listed, lineup, before, after)
+  none_is_repeated(listed.size, after.trips, after.idle)
+  prove rules.are_true_trips(property, listed, after.trips)
+  loads_stay_the_same(property, lineup, before.trips, after.trips, before.flow)
+}
+
+proof fn trips_stay_true(
+  property: Property,
+  listed: [Tanker],
+  lineup: Lineup,
+  before: [Trip],
+  after: [Trip],
+) {
+  require is_lineup_of(lineup, listed), is_permutation(after, moved_trips(lineup, before))
+  require every trip in before { rules.is_true_trip(property, lineup.tankers, trip) }
+  claim every trip in after { rules.is_true_trip(property, listed, trip) }
+
+  prove every trip in moved_trips(lineup, before) { rules.is_true_trip(property, listed, trip) }
+
+  permutation_all(
+    after,
+    moved_trips(lineup, before),
+    trip => rules.is_true_trip(property, listed, trip),
+  )
+}
+
+proof fn reasons_stay_true(
+  property: Property,
+  listed: [Tanker],
+  lineup: Lineup,
+  before: [Idle],
+  after: [Idle],
+) {
+  require is_lineup_of(lineup, listed), is_permutation(after, moved_idle(lineup, before))
+  require rules.are_true_reasons(property, lineup.tankers, before)
+  claim rules.are_true_reasons(property, listed, after)
+
+  prove rules.are_true_reasons(property, listed, moved_idle(lineup, before))
+
+  permutation_has_same_items(after, moved_idle(lineup, before))
+}
+
+proof fn each_stays_listed_once(listed: [Tanker], lineup: Lineup, before: Shuttle, after: Shuttle) {
+  require is_lineup_of(lineup, listed), is_renumbered(lineup, before, after)
+  require rules.lists_each_once(listed.size, before.trips, before.idle)
+  claim rules.lists_each_once(listed.size, after.trips, after.idle)
+
+  prove every trip in before.trips { trip.tanker < listed.size } by {
+    count_range(before.trips, other => other.tanker == trip.tanker)
+  }
+
+  prove every entry in before.idle { entry.tanker < listed.size } by {
+    count_range(before.idle, other => other.tanker == entry.tanker)
+  }
+
+  prove every at: Size {
+    after.trips.count(trip => trip.tanker == at) + after.idle.count(entry => entry.tanker == at)
+      == if at < listed.size { 1 } else { 0 }
+  } by {
+    prove after.trips.count(trip => trip.tanker == at)
+      == before.trips.count(trip => position(lineup, trip.tanker) == at)
+    prove after.idle.count(entry => entry.tanker == at)
+      == before.idle.count(entry => position(lineup, entry.tanker) == at)
+    if lineup.positions.find(at) is some(i) {
+      count_same(
+        before.trips,
+        trip => position(lineup, trip.tanker) == at,
+        trip => trip.tanker == i,
+      )
+      count_same(
+        before.idle,
+        entry => position(lineup, entry.tanker) == at,
+        entry => entry.tanker == i,
+      )
+    }
+  }
+}
+
+proof fn none_is_repeated(tankers: Int, trips: [Trip], idle: [Idle]) {
+  require rules.lists_each_once(tankers, trips, idle)
+  claim every i in 1..trips.size { trips[i - 1].tanker != trips[i].tanker } by {
+    count_join(trips[..i], trips[i..], trip => trip.tanker == trips[i].tanker)
+    count_range(trips[..i], trip => trip.tanker == trips[i].tanker)
+    count_range(trips[i..], trip => trip.tanker == trips[i].tanker)
+  }
+}
+
+proof fn loads_stay_the_same(
+  property: Property,
+  lineup: Lineup,
+  before: [Trip],
+  after: [Trip],
+  flow: Int,
+) {
+  require is_permutation(after, moved_trips(lineup, before))
+  require rules.is_sustainable(property, before, flow),
+    rules.is_within_ratings(property, before, flow)
+  claim rules.is_sustainable(property, after, flow), rules.is_within_ratings(property, after, flow)
+
+  sum_stays(lineup, before, after, trip => gallons_hauled(trip))
+  sum_stays(lineup, before, after, trip => time_in_place(trip, trip.dumping))
+  sum_stays(lineup, before, after, trip => tanker_rating(trip))
+  prove every source, site in property.sources { rules.source_can_handle(site, source, after) } by {
+    sum_stays(lineup, before, after, trip => if trip.source == source {
+      gallons_hauled(trip)
+    } else {
+      0
+    })
+
+    sum_stays(lineup, before, after, trip => if trip.source == source {
+      time_in_place(trip, trip.filling)
+    } else {
+      0
+    })
+  }
+}
+
+proof fn sum_stays(lineup: Lineup, before: [Trip], after: [Trip], amount: fn(Trip) -> Int) {
+  require is_permutation(after, moved_trips(lineup, before))
+  require every trip in before {
+    amount(Trip { ..trip, tanker: position(lineup, trip.tanker) }) == amount(trip)
+  }
+
+  claim after.sum(amount) == before.sum(amount)
+
+  permutation_sum(after, moved_trips(lineup, before), amount)
+}
