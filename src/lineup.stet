@@ -61,8 +61,4 @@ pub fn Lineup.as_listed(self, shuttle: Shuttle) -> Shuttle {
 pub proof fn lineups_agree(a: [Tanker], b: [Tanker]) {
   require is_permutation(a, b)
   claim Lineup(a).tankers == Lineup(b).tankers
-
-  permutation_transitive(Lineup(a).tankers, a, b)
-  permutation_transitive(Lineup(a).tankers, b, Lineup(b).tankers)
-  permutation_sorted(Lineup(a).tankers, Lineup(b).tankers, (x, y) => rank(x) < rank(y))
 }

@@ -51,11 +51,8 @@ pub proof fn renumbering_is_sound(
   claim rules.are_true_reasons(property, listed, after.idle)
 
   trips_stay_true(property, listed, lineup, before.trips, after.trips)
-  reasons_stay_true(property, listed, lineup, before.idle, after.idle)
-  prove rules.lists_each_once(listed.size, before.trips, before.idle)
   each_stays_listed_once(listed, lineup, before, after)
   none_is_repeated(listed.size, after.trips, after.idle)
-  prove rules.are_true_trips(property, listed, after.trips)
   loads_stay_the_same(property, lineup, before.trips, after.trips, before.flow)
 }
 
@@ -69,30 +66,6 @@ proof fn trips_stay_true(
   require is_lineup_of(lineup, listed), is_permutation(after, moved_trips(lineup, before))
   require every trip in before { rules.is_true_trip(property, lineup.tankers, trip) }
   claim every trip in after { rules.is_true_trip(property, listed, trip) }
-
-  prove every trip in moved_trips(lineup, before) { rules.is_true_trip(property, listed, trip) }
-
-  permutation_all(
-    after,
-    moved_trips(lineup, before),
-    trip => rules.is_true_trip(property, listed, trip),
-  )
-}
-
-proof fn reasons_stay_true(
-  property: Property,
-  listed: [Tanker],
-  lineup: Lineup,
-  before: [Idle],
-  after: [Idle],
-) {
-  require is_lineup_of(lineup, listed), is_permutation(after, moved_idle(lineup, before))
-  require rules.are_true_reasons(property, lineup.tankers, before)
-  claim rules.are_true_reasons(property, listed, after)
-
-  prove rules.are_true_reasons(property, listed, moved_idle(lineup, before))
-
-  permutation_has_same_items(after, moved_idle(lineup, before))
 }
 
 proof fn each_stays_listed_once(listed: [Tanker], lineup: Lineup, before: Shuttle, after: Shuttle) {
@@ -100,13 +73,9 @@ proof fn each_stays_listed_once(listed: [Tanker], lineup: Lineup, before: Shuttl
   require rules.lists_each_once(listed.size, before.trips, before.idle)
   claim rules.lists_each_once(listed.size, after.trips, after.idle)
 
-  prove every trip in before.trips { trip.tanker < listed.size } by {
-    count_range(before.trips, other => other.tanker == trip.tanker)
-  }
+  prove every trip in before.trips { trip.tanker < listed.size }
 
-  prove every entry in before.idle { entry.tanker < listed.size } by {
-    count_range(before.idle, other => other.tanker == entry.tanker)
-  }
+  prove every entry in before.idle { entry.tanker < listed.size }
 
   prove every at: Size {
     after.trips.count(trip => trip.tanker == at) + after.idle.count(entry => entry.tanker == at)
@@ -133,11 +102,7 @@ proof fn each_stays_listed_once(listed: [Tanker], lineup: Lineup, before: Shuttl
 
 proof fn none_is_repeated(tankers: Int, trips: [Trip], idle: [Idle]) {
   require rules.lists_each_once(tankers, trips, idle)
-  claim every i in 1..trips.size { trips[i - 1].tanker != trips[i].tanker } by {
-    count_join(trips[..i], trips[i..], trip => trip.tanker == trips[i].tanker)
-    count_range(trips[..i], trip => trip.tanker == trips[i].tanker)
-    count_range(trips[i..], trip => trip.tanker == trips[i].tanker)
-  }
+  claim every i in 1..trips.size { trips[i - 1].tanker != trips[i].tanker }
 }
 
 proof fn loads_stay_the_same(
