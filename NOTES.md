@@ -1,16 +1,7 @@
 # Notes
 
 ## Open questions
-- **Does the bridge rule cover the drive from the station?** The spec gives no stations, so only the
-  shuttle's own legs are planned. A tanker that arrives full needs its way in checked by hand.
-- **Should the flow have a safety margin?** The spec names none, so none is taken. Every load arrives
-  whole, and every drive takes just the time that's given. Real shuttles spill, and run late.
-- **Should the flow be that of the worst rhythm?** The waits come from one short drill, which knows
-  nothing of `max_flow` and breaks ties by the tankers' order in the list. So a plan for 509 gpm
-  delivers 441 in a long drill, and reversing another company's list turns 363 gpm into 417. Taking the
-  worst of several drills would state less, and take several times as long.
-- **Can a source run dry?** The spec asks for a steady flow, so a source has a flow that it can keep
-  up and no volume. For a cistern, pass its usable gallons over the minutes that it has to last.
+None.
 
 ## Rules that must always hold
 1. No tanker is sent over a bridge that can't carry what it weighs on that leg, empty or full.

@@ -58,13 +58,16 @@ A site stores no water unless you set its `stores_water`.
   before it leave, and keeps its place until it's done. The listed pumping is that of a tanker alone,
   and the time lost to sharing is listed as waiting.
 
-The flow has no margin for spills or delays.
-Routes cover the shuttle but not the drive from the station. [NOTES.md](NOTES.md) has those
-questions, and says how the bottleneck is chosen.
+The flow is an estimate from one short drill, and needn't be that of the worst rhythm that the tankers
+could fall into. How far off it has been is [below](#whats-only-tested). It has no safety margin for
+spills or delays, so take off your own. The drive from the station, with its bridges, and a source
+that runs dry are outside the plan for now. [NOTES.md](NOTES.md) says how the bottleneck is chosen.
 
 Every assignment is tried if there are at most 5,000, as with six tankers and three sources. Larger
 plans get a search that may miss the best one. Ten tankers, ten neighbors, five sources and 1,740
 roads take a second or two, and twenty of each with eight sources about a minute (slow/county.sh).
+Finding the bridge to mend takes longer where hundreds are weak. With 870 bridges on those roads, it
+has taken 9 seconds for ten tankers, and two and a half minutes for twenty.
 
 ## What's proved
 
@@ -106,16 +109,25 @@ A search that never sent anyone would pass those proofs, so how good a plan is r
 tests. The drawn properties have either straight roads to each source, or networks with bridges in a
 row, shared roads and one-way loops.
 
-- Routes are the quickest that are open, and small plans with a place for every tanker have the best
-  flow, by slow models. On 200 drawn fleets of six, the search for larger plans was never more than
-  4% short of trying every assignment.
-- The waits are usually close. In 400 drawn cases, a two-day simulated drill with both lines for places
-  and each site's `max_flow` delivered 97% to 102% of the stated flow, if each site could store two
-  loads. With room for one it delivered at least 92%, and when the tankers started in another order,
-  at least 90%. A site that stores nothing can deliver far less, such as 111 gpm of 200. These
-  figures aren't bounds. In a trial of 12,000 more cases, 86 fell below 97%, and the worst to 86%.
-- The bottleneck is the right one, by lifting limits or adding a tanker, and planning again. The drawn
-  cases have up to five tankers.
+- Routes are the quickest that are open, and small plans with stored water and a place for every
+  tanker have the best flow, by slow models. On 200 drawn fleets of six, the search for larger plans
+  was never more than 4% short of trying every assignment.
+- The waits are usually close, by a two-day simulated drill with both lines for places and each
+  site's `max_flow`. These figures aren't bounds.
+  - **Where every site stores water,** it delivered 97% to 102% of the stated flow in 400 drawn cases,
+    with room for two loads at each. With room for one it delivered at least 92%, and when the tankers
+    started in another order, at least 90%. In a trial of 12,000 more cases, 86 fell below 97%, and one
+    to 441 gpm of 509. The worst in another 6,000 was 85%. A site that's wrongly said to store water
+    can deliver far less, such as 111 gpm of 200.
+  - **Where most store none,** it delivered 97% to 103% in 200 drawn cases, and at least 90% when the
+    tankers started in another order. In a trial of 6,000, it ranged from 93% to 115%, with 3 below
+    97%. In another order, the worst was 88%.
+  - **That depends on sharing first come first served.** Tankers that split a pump evenly tend to leave
+    together, and it then stands idle. In a trial of 3,000 cases with no storage, that took one in ten
+    below 90%, and the worst to 55%.
+- The bottleneck is the right one, by lifting limits or adding a tanker, and planning again. If a
+  bridge is named and mending any one bridge would be enough, mending the named one is, by mending
+  each road in turn. The drawn cases have up to five tankers.
 - A tanker that's told it isn't needed would add no flow by joining the others at any source.
 - A call returns at all. Overflow and indexes are checked as it runs, and are tested with the
   smallest and largest quantities. The range of the input is checked on every call.
