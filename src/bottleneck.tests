@@ -1,9 +1,11 @@
+import ./lineup { Lineup }
 import ./property { Road, Site }
 import ./samples { farm, roomy_site, small_farm, tanker }
 import ./schedule { schedule, survey }
 import ./search { best_assignment }
 
-fn limit_of(property: Property, tankers: [Tanker]) -> Bottleneck {
+fn limit_of(property: Property, listed: [Tanker]) -> Bottleneck {
+  tankers = Lineup(listed).tankers
   fleet = survey(property, tankers)
   assignment = best_assignment(property, fleet)
   bottleneck(property, tankers, fleet, assignment, schedule(property, tankers, fleet, assignment))
