@@ -1,7 +1,8 @@
 # Notes
 
 ## Open questions
-None.
+- Should a tanker that arrives after the duration has run out count? The ticket gives a stage to every
+  arrival, so it does: it can be called, and the need can be "met" after the fire's time is up.
 
 ## Rules that must always hold
 1. No tanker is sent over a bridge that can't carry what it weighs on that leg, empty or full.
@@ -17,6 +18,16 @@ None.
 8. Reordering the company's tankers never changes the flow or the bottleneck.
 9. If a bridge is named and mending any one bridge would be enough, mending the named one is.
 
+In a response, rules 1 to 4 and 6 to 9 hold for each stage and the tankers that are there, and also:
+
+10. No tanker comes in over a bridge that can't carry it full, and its arrival is the sum of its
+    listed steps.
+11. No stage, kept up for the duration, averages more from a source than its gallons allow.
+12. Nobody is called for nothing: without any one called neighbor, the goal would be reached later or
+    never.
+13. No stage has less flow than the one before.
+14. The need is met whenever calling everyone would meet it.
+
 ## Other rules
 - The bottleneck is the first of these that applies:
   1. A bridge, if weight limits cost at least the flow that an average working tanker brings, or any
@@ -27,14 +38,16 @@ None.
      - Failing that, one of a set of the overloaded ones that's enough and has no bridge to spare.
        Among them, it would cost the most if it were the only limit.
   2. No source, if no tanker can get to one and back.
-  3. The site's limit that would add the most flow if it were lifted, which is its `max_flow`, or the
-     number and speed of its places. This applies if that adds more than rounding could, and either a
-     tanker isn't needed, it adds as much as an average working tanker brings, or it beats one more
-     tanker by more than rounding. "One more" is the best twin of one of the company's own.
+  3. The site's limit that would add the most flow if it were lifted, which is its `max_flow`, the
+     number and speed of its places, or in a response its gallons. This applies if that adds more than
+     rounding could, and either a tanker isn't needed, it adds as much as an average working tanker
+     brings, or it beats one more tanker by more than rounding. "One more" is the best twin of one of
+     the company's own, or in a response of any that's there.
   4. The tankers, if one more would add more than rounding could, and at least a quarter of what an
      average working tanker brings.
   5. The fullest site, in whole percent rounded up, and the dump before a source. If none is more than
-     half full, it's the tankers.
+     half full, it's the tankers. A source's gallons are named in place of its `max_flow` if they come
+     to fewer gpm.
 - A listed wait is that tanker's average, rounded up, when all leave the fire together and are served
   first come first served. It's lengthened if a site would otherwise be overloaded.
 - Of tankers that arrive together, the largest is served first, and then the faster filler, the faster
@@ -49,3 +62,8 @@ None.
   round trip's seconds (2 gpm for 700 gpm and 600 seconds). Of equally useful ones, the first is named.
 - Each neighbor is planned as if it were the company's own tanker, and also starting from the company's
   plan. The better is kept, so in a large fleet its flow may be above that of planning it directly.
+- Each stage is planned afresh, so a tanker may change sources or drop out when another arrives. If
+  that plan has less flow than the stage before, the earlier trips go on and the newcomers stay out.
+- If no group brings any flow, the goal is 0 and nobody is called, even if none of ours can get there.
+- A response's bottleneck is about the tankers that are there. A bridge isn't named for delaying a
+  tanker on its way in, or for keeping it away.
