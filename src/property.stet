@@ -10,6 +10,7 @@ pub type Gallons = Int where 1 <= it <= max_quantity
 pub type Gpm = Int where 1 <= it <= max_quantity
 pub type Pounds = Int where 1 <= it <= max_quantity
 pub type Seconds = Int where 0 <= it <= max_quantity
+pub type PositiveSeconds = Int where 1 <= it <= max_quantity
 pub type Places = Int where 1 <= it <= max_quantity
 
 // A point where roads meet or end. The caller numbers these in any way that it likes.

@@ -1,10 +1,11 @@
 // Lengthens the tankers' waits until no site is overloaded, and works out the flow that results.
 //
 // A site is overloaded if tankers would need more time at its places than there is, or more water
-// moved than it can keep up. A line then forms, and grows until it has slowed them enough. So each
-// wait is the fewest whole seconds that ends the overload.
+// moved than it can keep up or its gallons allow. A line then forms, and grows until it has slowed
+// them enough. So each wait is the fewest whole seconds that ends the overload.
 
 import ./property { Gallons, Property, Site }
+import ./reserves { Reserves, never_dry }
 import ./rules { can_handle, times_round }
 import ./trips { Span }
 
@@ -75,6 +76,22 @@ fn source_load(runs: [Run], source: Size, wait: Wait) -> Load {
   load
 }
 
+// The gallons that leave a source in one period. Unlike a load, this counts part of a trip, since
+// leaving that out would let a source run dry a little early.
+fn drawn_from(runs: [Run], source: Size, wait: Wait) -> i128 {
+  var gallons: i128 = 0
+  for run in runs {
+    if run.source == source { gallons += period * run.gallons / (run.seconds + wait) }
+  }
+
+  gallons
+}
+
+fn lasts(reserves: Reserves, runs: [Run], source: Size, wait: Wait) -> Bool {
+  ration = reserves.ration(source) else return true
+  drawn_from(runs, source, wait) * 60 <= i128(ration) * period
+}
+
 fn dump_load(runs: [Run], delays: [Wait], wait: Wait) -> Load {
   claim result.gallons == gallons_dumped(runs, delays, wait)
   claim result.place_seconds == time_dumping(runs, delays, wait)
@@ -108,7 +125,7 @@ fn shortest_wait(is_enough: pure fn(Wait) -> Bool) -> Wait {
   high
 }
 
-pub fn settle(property: Property, runs: [Run]) -> Queues {
+pub fn settle(property: Property, runs: [Run], reserves: Reserves = never_dry) -> Queues {
   claim result.delays.size == property.sources.size
   claim every source, site in property.sources {
     can_fill(site, runs, source, result.delays[source])
@@ -118,7 +135,9 @@ pub fn settle(property: Property, runs: [Run]) -> Queues {
 
   var delays = List<Wait>()
   for source, site in property.sources {
-    delays.push(shortest_wait(wait => source_load(runs, source, wait).fits(site)))
+    delays.push(shortest_wait(wait => {
+      source_load(runs, source, wait).fits(site) and lasts(reserves, runs, source, wait)
+    }))
   }
 
   dump_wait = shortest_wait(wait => dump_load(runs, delays, wait).fits(property.dump))

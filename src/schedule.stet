@@ -6,6 +6,7 @@ import ./property { Property, Tanker }
 import ./queues { Run, Wait, settle }
 import ./lemmas { waits_end_overloads }
 import ./ratings { flow_is_within_ratings }
+import ./reserves { Reserves, never_dry }
 import ./rules
 import ./search { Assignment, Choices, best_assignment }
 import ./trips { Trip, round_trip, stop_at }
@@ -63,10 +64,15 @@ pub spec fn is_surveyed(property: Property, tankers: [Tanker], fleet: [Choices])
 }
 
 // The shuttle that's planned for these tankers, when they're all the company's own.
-pub fn best_shuttle(property: Property, tankers: [Tanker]) -> Shuttle {
+pub fn best_shuttle(
+  property: Property,
+  tankers: [Tanker],
+  reserves: Reserves = never_dry,
+) -> Shuttle {
   lineup = Lineup(tankers)
   fleet = survey(property, lineup.tankers)
-  lineup.as_listed(schedule(property, lineup.tankers, fleet, best_assignment(property, fleet)))
+  assignment = best_assignment(property, fleet, reserves)
+  lineup.as_listed(schedule(property, lineup.tankers, fleet, assignment, reserves))
 }
 
 // Only the assignment's sources are taken on trust. The trips and waits are worked out here, so
@@ -76,6 +82,7 @@ pub fn schedule(
   tankers: [Tanker],
   fleet: [Choices],
   assignment: Assignment,
+  reserves: Reserves = never_dry,
 ) -> Shuttle {
   claim rules.is_sound(property, tankers, result)
   claim if is_surveyed(property, tankers, fleet) {
@@ -91,6 +98,10 @@ pub fn schedule(
     if assignment[tanker] is some(run) {
       trip =
         round_trip(property, tankers, tanker, run.source) else panic("its survey found a route")
+      if not reserves.can_supply(trip.source, trip.gallons) {
+        panic("the search skips this source")
+      }
+
       trips.push(trip)
     } else {
       reason: IdleReason = if fleet[tanker].is_empty() { :no_route } else { :not_needed }
@@ -102,7 +113,7 @@ pub fn schedule(
   waits = average_waits(property, trips.map(run_of))
   slowed = List.filled_by(trips.size, i => with_waits(trips[i], waits[i].filling, waits[i].dumping))
   runs = slowed.map(run_of)
-  queues = settle(property, runs)
+  queues = settle(property, runs, reserves)
   timed = slowed.map(trip => with_waits(trip, queues.fill_wait(trip.source), queues.dump_wait))
   proof waits_end_overloads(property, runs, queues, timed)
   flow = queues.flow(runs)

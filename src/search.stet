@@ -3,6 +3,7 @@
 import ./drill { slowed_by_waits }
 import ./property { Property }
 import ./queues { Run, settle }
+import ./reserves { Reserves, never_dry }
 
 // The runs that one tanker could make, with at most one for each source.
 pub type Choices = List<Run>
@@ -14,13 +15,32 @@ pub type Assignment = List<Run?>
 // three sources, or five with four.
 const max_assignments_tried = 5000
 
-pub fn best_assignment(property: Property, fleet: [Choices]) -> Assignment {
-  if can_try_all(fleet) { try_all(property, fleet) } else { climb_from_both_ends(property, fleet) }
+pub fn best_assignment(
+  property: Property,
+  fleet: [Choices],
+  reserves: Reserves = never_dry,
+) -> Assignment {
+  usable = with_water(fleet, reserves)
+  if can_try_all(usable) {
+    try_all(property, usable, reserves)
+  } else {
+    climb_from_both_ends(property, usable, reserves)
+  }
 }
 
 // The same after a small change to the property or the fleet, when `known` is likely to be close.
-pub fn best_from(property: Property, fleet: [Choices], known: Assignment) -> Assignment {
-  if can_try_all(fleet) { try_all(property, fleet) } else { climb(property, fleet, known) }
+pub fn best_from(
+  property: Property,
+  fleet: [Choices],
+  known: Assignment,
+  reserves: Reserves = never_dry,
+) -> Assignment {
+  usable = with_water(fleet, reserves)
+  if can_try_all(usable) {
+    try_all(property, usable, reserves)
+  } else {
+    climb(property, usable, known, reserves)
+  }
 }
 
 // What both of those searches find, with the better first. Either may miss what the other finds.
@@ -30,7 +50,7 @@ pub fn best_by_both(property: Property, fleet: [Choices], known: Assignment) -> 
   fresh = best_assignment(property, fleet)
   if can_try_all(fleet) { return [fresh] }
 
-  climbed = climb(property, fleet, known)
+  climbed = climb(property, fleet, known, never_dry)
   if merit(property, climbed) > merit(property, fresh) {
     [climbed, fresh]
   } else {
@@ -38,7 +58,14 @@ pub fn best_by_both(property: Property, fleet: [Choices], known: Assignment) -> 
   }
 }
 
-pub fn flow_of(property: Property, assignment: Assignment) -> Int { merit(property, assignment).0 }
+pub fn flow_of(property: Property, assignment: Assignment, reserves: Reserves = never_dry) -> Int {
+  merit(property, assignment, reserves).0
+}
+
+// Leaves out the runs to sources that have too little water for them.
+fn with_water(fleet: [Choices], reserves: Reserves) -> List<Choices> {
+  fleet.map(choices => choices.filter(run => reserves.can_supply(run.source, run.gallons)))
+}
 
 fn quickest(choices: Choices) -> Run? { choices.min_by(run => run.seconds) }
 
@@ -57,14 +84,14 @@ fn can_try_all(fleet: [Choices]) -> Bool {
 // More flow is better, and then fewer tankers on the road, and then shorter trips.
 type Merit = (Int, Int, Int)
 
-fn merit(property: Property, assignment: Assignment) -> Merit {
+fn merit(property: Property, assignment: Assignment, reserves: Reserves = never_dry) -> Merit {
   runs = assignment.filter_map(run => run)
   slowed = slowed_by_waits(property, runs)
-  (settle(property, slowed).flow(slowed), -runs.size, -runs.sum(run => run.seconds))
+  (settle(property, slowed, reserves).flow(slowed), -runs.size, -runs.sum(run => run.seconds))
 }
 
 // No waits could give more flow than this.
-fn flow_ceiling(property: Property, assignment: Assignment) -> Int {
+fn flow_ceiling(property: Property, assignment: Assignment, reserves: Reserves = never_dry) -> Int {
   var hauled = List.filled(property.sources.size, 0)
   for choice in assignment {
     if choice is some(run) {
@@ -72,27 +99,31 @@ fn flow_ceiling(property: Property, assignment: Assignment) -> Int {
     }
   }
 
-  for source, edit flow in hauled { flow = min(flow, property.sources[source].max_flow) }
+  for source, edit flow in hauled {
+    flow = min(flow, property.sources[source].max_flow)
+    if reserves.ration(source) is some(ration) { flow = min(flow, ration) }
+  }
+
   min(hauled.sum(), property.dump.max_flow)
 }
 
 // The best assignment so far.
 type Best { assignment: Assignment, merit: Merit }
 
-fn Best.new(property: Property, assignment: Assignment) -> Best {
-  Best { assignment, merit: merit(property, assignment) }
+fn Best.new(property: Property, assignment: Assignment, reserves: Reserves) -> Best {
+  Best { assignment, merit: merit(property, assignment, reserves) }
 }
 
-fn Best.consider(edit self, property: Property, assignment: Assignment) {
+fn Best.consider(edit self, property: Property, assignment: Assignment, reserves: Reserves) {
   // The drill is nearly all of a plan's work, so it's skipped for an assignment that can't win.
-  if flow_ceiling(property, assignment) < @merit.0 { return }
+  if flow_ceiling(property, assignment, reserves) < @merit.0 { return }
 
-  its_merit = merit(property, assignment)
+  its_merit = merit(property, assignment, reserves)
   if its_merit > @merit { (@assignment, @merit) = (assignment, its_merit) }
 }
 
-fn try_all(property: Property, fleet: [Choices]) -> Assignment {
-  var best = Best(property, nobody(fleet))
+fn try_all(property: Property, fleet: [Choices], reserves: Reserves = never_dry) -> Assignment {
+  var best = Best(property, nobody(fleet), reserves)
 
   // This counts like an odometer, whose wheel for a tanker shows 0 for no run and 1 for its first.
   var wheels = List.filled(fleet.size, 0)
@@ -101,7 +132,7 @@ fn try_all(property: Property, fleet: [Choices]) -> Assignment {
   while tanker < fleet.size {
     if fleet[tanker].get(wheels[tanker]) is some(run) {
       (wheels[tanker], trial[tanker]) = (wheels[tanker] + 1, run)
-      best.consider(property, trial)
+      best.consider(property, trial, reserves)
       tanker = 0
     } else {
       (wheels[tanker], trial[tanker]) = (0, none)
@@ -113,22 +144,34 @@ fn try_all(property: Property, fleet: [Choices]) -> Assignment {
 }
 
 // A climb can stop short of the best, and two from opposite ends seldom both do.
-fn climb_from_both_ends(property: Property, fleet: [Choices]) -> Assignment {
-  var best = Best(property, climb(property, fleet, nobody(fleet)))
-  best.consider(property, climb(property, fleet, fleet.map(quickest)))
+fn climb_from_both_ends(
+  property: Property,
+  fleet: [Choices],
+  reserves: Reserves = never_dry,
+) -> Assignment {
+  var best = Best(property, climb(property, fleet, nobody(fleet), reserves), reserves)
+  best.consider(property, climb(property, fleet, fleet.map(quickest), reserves), reserves)
   best.assignment
 }
 
 // Makes the best small change until none helps.
-fn climb(property: Property, fleet: [Choices], first: Assignment) -> Assignment {
-  var best = Best(property, first)
+fn climb(
+  property: Property,
+  fleet: [Choices],
+  first: Assignment,
+  reserves: Reserves,
+) -> Assignment {
+  var best = Best(property, first, reserves)
   loop {
     start = copy best
     for tanker, choices in fleet {
-      best.consider_moving(property, start.assignment, tanker, choices)
+      best.consider_moving(property, start.assignment, tanker, choices, reserves)
     }
 
-    if best.merit == start.merit { best.consider_displacing(property, start.assignment, fleet) }
+    if best.merit == start.merit {
+      best.consider_displacing(property, start.assignment, fleet, reserves)
+    }
+
     if best.merit == start.merit { return best.assignment }
   }
 }
@@ -140,27 +183,34 @@ fn Best.consider_moving(
   start: Assignment,
   tanker: Size,
   choices: Choices,
+  reserves: Reserves,
 ) {
   var trial = copy start
   trial[tanker] = none
-  @consider(property, trial)
+  @consider(property, trial, reserves)
   for run in choices {
     if start[tanker]?.source == run.source { continue }
     trial[tanker] = run
-    @consider(property, trial)
+    @consider(property, trial, reserves)
   }
 }
 
 // Tries each tanker at another's source, with that other one moved anywhere. This gets past a
 // source that's full of tankers that would do better elsewhere.
-fn Best.consider_displacing(edit self, property: Property, start: Assignment, fleet: [Choices]) {
+fn Best.consider_displacing(
+  edit self,
+  property: Property,
+  start: Assignment,
+  fleet: [Choices],
+  reserves: Reserves,
+) {
   for displaced, taken in start {
     source = taken?.source else continue
     for tanker, choices in fleet {
       if start[tanker]?.source == source { continue }
       var trial = copy start
       trial[tanker] = choices.first_where(run => run.source == source) else continue
-      @consider_moving(property, trial, displaced, fleet[displaced])
+      @consider_moving(property, trial, displaced, fleet[displaced], reserves)
     }
   }
 }

@@ -86,7 +86,8 @@ test "trying them all is as good as any assignment" (seed: u16, picks: [u8; 4]) 
 test "no assignment's flow is above its ceiling" (seed: u16, picks: [u8; 4]) {
   (property, fleet) = drawn_case(seed, 4)
   assignment: Assignment = List.filled_by(4, tanker => fleet[tanker].get(picks[tanker] % 4))
-  expect flow_of(property, assignment) <= flow_ceiling(property, assignment)
+  reserves = each(never_dry, Reserves { gallons: [5000 + Int(seed), none, 20_000], seconds: 7200 })
+  expect flow_of(property, assignment, reserves) <= flow_ceiling(property, assignment, reserves)
 }
 
 test "of assignments that both reach the ceiling, fewer tankers win, and then shorter trips" {
