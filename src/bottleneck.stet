@@ -1,7 +1,8 @@
 // Names what limits a shuttle's flow.
 
 import ./property { Property, Site, Tanker, max_quantity }
-import ./queues { Run, dump_percent_used, source_percent_used }
+import ./queues { Run, dump_percent_used, ration_percent_used, source_percent_used }
+import ./reserves { Reserves, never_dry }
 import ./rules
 import ./schedule { Shuttle, best_shuttle, retimed, run_of, survey }
 import ./search { Assignment, Choices, best_from, flow_of }
@@ -21,6 +22,8 @@ pub type Bottleneck =
   | dump_flow
   // The dump's places, which are too few or too slow.
   | dumping_places
+  // The gallons of the source at this position. Only a response names these.
+  | source_gallons(Size)
 
 // The tankers are those of a lineup, and the other arguments number them in the same way.
 pub fn bottleneck(
@@ -29,6 +32,7 @@ pub fn bottleneck(
   fleet: [Choices],
   assignment: Assignment,
   shuttle: Shuttle,
+  reserves: Reserves = never_dry,
 ) -> Bottleneck {
   claim rules.is_on_property(property, result)
   claim if result is :no_source {
@@ -39,10 +43,13 @@ pub fn bottleneck(
     any choices in fleet { choices.size > 0 }
   }
 
-  if costliest_bridge(property, tankers, fleet, shuttle) is some(road) { return :bridge(road) }
+  if costliest_bridge(property, tankers, fleet, shuttle, reserves) is some(road) {
+    return :bridge(road)
+  }
+
   if not fleet.is_empty() and fleet.all(choices => choices.is_empty()) { return :no_source }
 
-  (site, eased_flow) = best_easing(property, tankers, fleet, assignment)
+  (site, eased_flow) = best_easing(property, tankers, fleet, assignment, reserves)
   gain = eased_flow - shuttle.flow
   margin = shuttle.rounding_margin()
   is_crowded =
@@ -50,7 +57,7 @@ pub fn bottleneck(
   if is_crowded and gain > margin { return site }
 
   // If these two tie, both are likely just taking the last of some other site's room.
-  with_twin = flow_with_twin(property, fleet, assignment) else return :tankers
+  with_twin = flow_with_twin(property, fleet, assignment, reserves) else return :tankers
   if eased_flow > with_twin + margin { return site }
 
   // A truck is only worth buying if it adds a quarter of what the average one brings.
@@ -58,17 +65,22 @@ pub fn bottleneck(
   if twin_gain > margin and is_worth_a_tanker(4 * twin_gain, shuttle) { return :tankers }
 
   // Easing a full site gains nothing if it's only nearly full, or if another is full too.
-  fullest_site(property, shuttle.trips.map(run_of)) else :tankers
+  fullest_site(property, shuttle.trips.map(run_of), reserves) else :tankers
 }
 
 // The most flow with one more tanker, just like one of the company's. It's none if they have none.
-fn flow_with_twin(property: Property, fleet: [Choices], assignment: Assignment) -> Int? {
+fn flow_with_twin(
+  property: Property,
+  fleet: [Choices],
+  assignment: Assignment,
+  reserves: Reserves,
+) -> Int? {
   flows = List.filled_by(fleet.size, i => {
     // It goes next to its twin, as it would in a lineup.
     var joined = copy fleet, known = copy assignment
     joined.insert(i + 1, fleet[i])
     known.insert(i + 1, none)
-    flow_of(property, best_from(property, joined, known))
+    flow_of(property, best_from(property, joined, known, reserves), reserves)
   })
 
   flows.max()
@@ -85,35 +97,42 @@ fn best_easing(
   tankers: [Tanker],
   fleet: [Choices],
   assignment: Assignment,
+  reserves: Reserves,
 ) -> (Bottleneck, Int) {
   claim rules.is_on_property(property, result.0) and result.0 is not :no_source
 
   var limits: List<Bottleneck> = [:dump_flow, :dumping_places]
   for source in 0..property.sources.size {
     limits.extend([:source_flow(source), :filling_places(source)])
+    if reserves.held_by(source) is not none { limits.push(:source_gallons(source)) }
   }
 
   eased_flows = limits.map(limit => {
-    eased = without_limit(copy property, limit)
+    (eased, water) = without_limit(copy property, copy reserves, limit)
     choices = List.filled_by(fleet.size, i => fleet[i].map(run => retimed(eased, tankers[i], run)))
     known =
       List.filled_by(fleet.size, i => assignment[i].map(run => retimed(eased, tankers[i], run)))
-    (limit, flow_of(eased, best_from(eased, choices, known)))
+    (limit, flow_of(eased, best_from(eased, choices, known, water), water))
   })
 
   eased_flows.max_by(((_, flow)) => flow) else panic("the dump has limits")
 }
 
-fn without_limit(take property: Property, limit: Bottleneck) -> Property {
+fn without_limit(
+  take property: Property,
+  take reserves: Reserves,
+  limit: Bottleneck,
+) -> (Property, Reserves) {
   match limit {
     :source_flow(source) => property.sources[source].max_flow = max_quantity
     :filling_places(source) => lift_places(edit property.sources[source])
+    :source_gallons(source) => reserves.gallons[source] = none
     :dump_flow => property.dump.max_flow = max_quantity
     :dumping_places => lift_places(edit property.dump)
     :tankers | :no_source | :bridge(_) => panic("that isn't a site's limit")
   }
 
-  property
+  (property, reserves)
 }
 
 fn lift_places(edit site: Site) {
@@ -123,7 +142,7 @@ fn lift_places(edit site: Site) {
 
 // Of equally full ones, this is the dump, or else the first. It's none if every site is at most
 // half full, and so has room for the whole fleet again.
-fn fullest_site(property: Property, runs: [Run]) -> Bottleneck? {
+fn fullest_site(property: Property, runs: [Run], reserves: Reserves) -> Bottleneck? {
   claim if result is some(site) {
     rules.is_on_property(property, site) and site is not :no_source
   }
@@ -131,6 +150,11 @@ fn fullest_site(property: Property, runs: [Run]) -> Bottleneck? {
   dump = dump_percent_used(property, runs)
   var used: List<(Bottleneck, Int)> = [(:dump_flow, dump.flow), (:dumping_places, dump.places)]
   for source in 0..property.sources.size {
+    // If gallons are the tighter limit they go first, since `max_flow` may round to as full.
+    if reserves.ration(source) is some(ration) and 0 < ration < property.sources[source].max_flow {
+      used.push((:source_gallons(source), ration_percent_used(runs, source, ration)))
+    }
+
     site = source_percent_used(property, runs, source)
     used.push((:source_flow(source), site.flow))
     used.push((:filling_places(source), site.places))
@@ -149,28 +173,31 @@ fn costliest_bridge(
   tankers: [Tanker],
   fleet: [Choices],
   shuttle: Shuttle,
+  reserves: Reserves,
 ) -> Size? {
   claim if result is some(road) { rules.is_on_property(property, :bridge(road)) }
 
   if property.roads.all(road => road.bridge_limit is none) { return none }
 
-  unlimited = shuttle_with_one_limit(property, tankers, none)
+  unlimited = shuttle_with_one_limit(property, tankers, none, reserves)
   if not is_worth_a_tanker(unlimited.flow - shuttle.flow, shuttle) { return none }
 
-  alone = overloaded_roads(property, unlimited)
-    .map(road => { (shuttle_with_one_limit(property, tankers, road).flow, road) })
+  alone = overloaded_roads(property, unlimited).map(road => {
+    (shuttle_with_one_limit(property, tankers, road, reserves).flow, road)
+  })
 
   suspects = alone.sorted().map(((_, road)) => road)
 
   // Of two weak bridges side by side, neither costs much as the only limit, but mending one is
   // enough.
-  enough = suspects.first_where(road => is_enough_to_mend(property, tankers, shuttle, [road]))
+  enough =
+    suspects.first_where(road => is_enough_to_mend(property, tankers, shuttle, [road], reserves))
   if enough is some(road) { return road }
 
   // One bridge on a slower way may do what none of those can alone.
   others = bridged_roads(property).filter(road => not suspects.has(road))
   gains = useful_repairs(property, tankers, fleet, others)
-    .map(road => (road, gain_by_mending(property, tankers, shuttle, [road])))
+    .map(road => (road, gain_by_mending(property, tankers, shuttle, [road], reserves)))
   if gains.max_by(((_, gain)) => gain) is some((road, gain)) and is_worth_a_tanker(gain, shuttle) {
     return road
   }
@@ -181,7 +208,7 @@ fn costliest_bridge(
     invariant every kept in needed { rules.is_on_property(property, :bridge(kept)) }
 
     rest = needed.filter(other => other != road)
-    if is_enough_to_mend(property, tankers, shuttle, rest) { needed = rest }
+    if is_enough_to_mend(property, tankers, shuttle, rest, reserves) { needed = rest }
   }
 
   needed.first()
@@ -193,12 +220,19 @@ fn is_enough_to_mend(
   tankers: [Tanker],
   shuttle: Shuttle,
   roads: [Size],
+  reserves: Reserves,
 ) -> Bool {
-  is_worth_a_tanker(gain_by_mending(property, tankers, shuttle, roads), shuttle)
+  is_worth_a_tanker(gain_by_mending(property, tankers, shuttle, roads, reserves), shuttle)
 }
 
-fn gain_by_mending(property: Property, tankers: [Tanker], shuttle: Shuttle, roads: [Size]) -> Int {
-  best_shuttle(mended(copy property, roads), tankers).flow - shuttle.flow
+fn gain_by_mending(
+  property: Property,
+  tankers: [Tanker],
+  shuttle: Shuttle,
+  roads: [Size],
+  reserves: Reserves,
+) -> Int {
+  best_shuttle(mended(copy property, roads), tankers, reserves).flow - shuttle.flow
 }
 
 fn mended(take property: Property, roads: [Size]) -> Property {
@@ -232,13 +266,18 @@ fn useful_repairs(
 }
 
 // Plans as if only this road had a weight limit. The result isn't safe to give to the caller.
-fn shuttle_with_one_limit(property: Property, tankers: [Tanker], kept: Size?) -> Shuttle {
+fn shuttle_with_one_limit(
+  property: Property,
+  tankers: [Tanker],
+  kept: Size?,
+  reserves: Reserves,
+) -> Shuttle {
   var imagined = copy property
   for index, edit road in imagined.roads {
     if kept != index { road.bridge_limit = none }
   }
 
-  best_shuttle(imagined, tankers)
+  best_shuttle(imagined, tankers, reserves)
 }
 
 fn overloaded_roads(property: Property, shuttle: Shuttle) -> List<Size> {

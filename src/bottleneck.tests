@@ -1,14 +1,17 @@
 import ./lineup { Lineup }
-import ./property { Road, Site }
+import ./property { Gallons, Road, Site }
 import ./samples { farm, roomy_site, small_farm, tanker }
 import ./schedule { schedule, survey }
 import ./search { best_assignment }
 
-fn limit_of(property: Property, listed: [Tanker]) -> Bottleneck {
+// Any gallons have to last for two hours.
+fn limit_of(property: Property, listed: [Tanker], gallons: [Gallons?] = []) -> Bottleneck {
+  reserves = Reserves { gallons, seconds: 7200 }
   tankers = Lineup(listed).tankers
   fleet = survey(property, tankers)
-  assignment = best_assignment(property, fleet)
-  bottleneck(property, tankers, fleet, assignment, schedule(property, tankers, fleet, assignment))
+  assignment = best_assignment(property, fleet, reserves)
+  shuttle = schedule(property, tankers, fleet, assignment, reserves)
+  bottleneck(property, tankers, fleet, assignment, shuttle, reserves)
 }
 
 test "with room at every site, the tankers are the limit" {
@@ -222,4 +225,25 @@ test "a nearly full dump is the limit, unless a tanker would add a quarter of wh
   expect best_shuttle(property, [tanker; 2]).flow == 400
   expect best_shuttle(property, [tanker; 3]).flow == 400 + gain
   expect limit_of(property, [tanker; 2]) == limit
+}
+
+test "a source's gallons are the limit if they slow a tanker, keep it out, or leave no more room" {
+  expect limit_of(small_farm(), [tanker], [each(100, 1999, 12_000, 24_000)]) == :source_gallons(0)
+  expect limit_of(small_farm(), [tanker], [48_000]) == :tankers
+}
+
+test "of a source's gallons and its max_flow, the tighter is named, and max_flow if they tie" {
+  var property = small_farm()
+  property.sources[0].max_flow = 150
+  expect limit_of(property, [tanker], [149 * 120]) == :source_gallons(0)
+  expect limit_of(property, [tanker], [each(150, 151) * 120]) == :source_flow(0)
+}
+
+test "a bridge isn't blamed for keeping tankers from a cistern that has little to give" {
+  var property = farm()
+  property.roads[0].bridge_limit = 30_000
+  property.sources.push(roomy_site(2))
+  property.roads.push(Road { from: 0, to: 2, seconds: 480 })
+  expect limit_of(property, [tanker; 2]) == :bridge(0)
+  expect limit_of(property, [tanker; 2], [12_000]) == :tankers
 }

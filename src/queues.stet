@@ -4,7 +4,7 @@
 // moved than it can keep up or its gallons allow. A line then forms, and grows until it has slowed
 // them enough. So each wait is the fewest whole seconds that ends the overload.
 
-import ./property { Gallons, Property, Site }
+import ./property { Gallons, Gpm, Property, Site }
 import ./reserves { Reserves, never_dry }
 import ./rules { can_handle, times_round }
 import ./trips { Span }
@@ -160,6 +160,11 @@ pub fn dump_percent_used(property: Property, runs: [Run]) -> PercentUsed {
 // The same for a source.
 pub fn source_percent_used(property: Property, runs: [Run], source: Size) -> PercentUsed {
   source_load(runs, source, 0).percent_of(property.sources[source])
+}
+
+// The same for the flow that a source's gallons allow.
+pub fn ration_percent_used(runs: [Run], source: Size, ration: Gpm) -> Int {
+  percent(source_load(runs, source, 0).gallons * 60, i128(ration) * period)
 }
 
 pub spec fn gallons_filled(runs: [Run], source: Int, wait: Int) -> Int {

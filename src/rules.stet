@@ -197,7 +197,8 @@ pub spec fn is_sound(property: Property, tankers: [Tanker], shuttle: Shuttle) ->
 pub spec fn is_on_property(property: Property, limit: Bottleneck) -> Bool {
   match limit {
     :bridge(road) => road < property.roads.size and property.roads[road].bridge_limit is not none
-    :source_flow(source) | :filling_places(source) => source < property.sources.size
+    :source_flow(source) | :filling_places(source) | :source_gallons(source) =>
+      source < property.sources.size
     :tankers | :no_source | :dump_flow | :dumping_places => true
   }
 }

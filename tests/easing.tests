@@ -20,6 +20,7 @@ fn flow_if_eased(take case: Case, limit: Bottleneck) -> Int {
   match limit {
     :tankers => case.tankers += case.tankers
     :no_source => panic("there's nothing to ease")
+    :source_gallons(_) => panic("no source runs dry in an advance plan")
     :bridge(road) => case.property.roads[road].bridge_limit = none
     :source_flow(source) => case.property.sources[source].max_flow = ample_flow
     :filling_places(source) => ease_places(edit case.property.sources[source])
@@ -115,6 +116,7 @@ test "no other bridge or site has a better case to be the bottleneck" {
         bridges += 1
       }
       :no_source => panic("roads lead to every drawn source")
+      :source_gallons(_) => panic("no source runs dry in an advance plan")
       :tankers => expect not adds_a_tankers_share(best_eased_flow(case), shuttle)
       :source_flow(_) | :filling_places(_) | :dump_flow | :dumping_places => {
         best = best_eased_flow(case)
