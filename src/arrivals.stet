@@ -1,0 +1,28 @@
+// Brings a tanker from its station to the fire.
+
+import ./property { Junction, Property, Seconds, Tanker }
+import ./routes { Leg, quickest_leg }
+
+// A tanker that waits, full, at its station.
+pub data Responder {
+  tanker: Tanker,
+  station: Junction,
+  // The time from the call until it leaves.
+  turnout: Seconds,
+}
+
+// A tanker's way in. Its steps are `turnout`, and then the drives of `leg`.
+pub data Arrival {
+  turnout: Seconds,
+  leg: Leg,
+  // The second at which it reaches the dump, which is the sum of the steps.
+  at: Int,
+}
+
+// Returns none if no way to the dump is open to the full tanker.
+pub fn arrival_of(property: Property, responder: Responder) -> Arrival? {
+  Responder { tanker, station, turnout } = responder
+  leg = try quickest_leg(property.roads, station, property.dump.junction, tanker.full_weight())
+  at = turnout + leg.seconds()
+  Arrival { turnout, leg, at }
+}
