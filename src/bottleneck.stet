@@ -25,7 +25,9 @@ pub type Bottleneck =
   // The gallons of the source at this position. Only a response names these.
   | source_gallons(Size)
 
-// The tankers are those of a lineup, and the other arguments number them in the same way.
+// The tankers are those of a lineup, and `fleet` and `assignment` are in the same order. Each
+// search for more flow starts from that assignment, and has to beat the shuttle, however that's
+// numbered.
 pub fn bottleneck(
   property: Property,
   tankers: [Tanker],

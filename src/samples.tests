@@ -1,9 +1,15 @@
 // Round numbers for tests to start from.
 
-import ./property { Junction, Property, Road, Site, Tanker }
+import ./arrivals { Responder }
+import ./property { Gallons, Junction, Property, Road, Seconds, Site, Tanker }
 
 // It takes 120 seconds to fill and 60 to dump, and weighs 36,700 pounds when it's full.
 pub const tanker = Tanker { capacity: 2000, empty_weight: 20_000, fill_rate: 1000, dump_rate: 2000 }
+
+// That tanker, or one of another size, which gets to the dump at this second.
+pub fn arriving(at: Seconds, capacity: Gallons = tanker.capacity) -> Responder {
+  Responder { tanker: Tanker { ..tanker, capacity }, station: 0, turnout: at }
+}
 
 // A site that limits nothing, apart from 30 seconds of handling.
 pub fn roomy_site(junction: Junction) -> Site {

@@ -104,8 +104,7 @@ pub fn schedule(
 
       trips.push(trip)
     } else {
-      reason: IdleReason = if fleet[tanker].is_empty() { :no_route } else { :not_needed }
-      idle.push(Idle { tanker, reason })
+      idle.push(staying_out(tanker, fleet[tanker]))
     }
   }
 
@@ -119,6 +118,10 @@ pub fn schedule(
   flow = queues.flow(runs)
   proof flow_is_within_ratings(property, tankers, timed, flow)
   Shuttle { flow, trips: timed, idle }
+}
+
+pub fn staying_out(tanker: Size, choices: Choices) -> Idle {
+  Idle { tanker, reason: if choices.is_empty() { :no_route } else { :not_needed } }
 }
 
 pub fn run_of(trip: Trip) -> Run {
