@@ -1,12 +1,16 @@
-// Plans a tanker shuttle for a property without hydrants.
+// Plans a tanker shuttle for a property without hydrants, and says whom to call to a fire there.
 
+import ./src/arrivals { Responder }
 import ./src/bottleneck { Bottleneck, bottleneck }
 import ./src/lineup { Lineup, lineups_agree }
 import ./src/neighbors { Help, most_useful, planned_directly }
-import ./src/property { Property, Tanker }
+import ./src/property { Gallons, Property, Tanker }
+import ./src/reserves { Reserves }
+import ./src/response { Need, Response, response_of }
 import ./src/rules
 import ./src/schedule { Shuttle, best_shuttle, schedule, survey }
 import ./src/search { best_assignment }
+import ./src/stages { Muster }
 
 pub data Plan {
   // What the company can do with its own tankers.
@@ -55,6 +59,22 @@ export fn plan(property: Property, tankers: [Tanker], neighbors: [Tanker]) -> Pl
     bottleneck: bottleneck(property, lineup.tankers, fleet, assignment, lined_up),
     help: most_useful(property, tankers, neighbors, assignment, shuttle),
   }
+}
+
+// Says which neighbors to call for the flow that a fire needs, and how the flow grows as tankers
+// arrive. `gallons` has what each source holds, in the property's order. A source that has none, or
+// is past the end of that list, never runs dry. Any of the lists may be empty.
+export fn respond(
+  property: Property,
+  need: Need,
+  tankers: [Responder],
+  neighbors: [Responder],
+  gallons: [Gallons?],
+) -> Response {
+  require gallons.size <= property.sources.size
+
+  reserves = Reserves { gallons, seconds: need.seconds }
+  response_of(Muster(property, reserves, tankers, neighbors), need.flow)
 }
 
 // The same tankers in any order get the same flow and the same bottleneck.

@@ -75,6 +75,15 @@ pub fn Muster.there_by(self, group: Group, at: Int) -> List<Size> {
 // Those that have no way to the fire.
 pub fn Muster.unable(self) -> List<Size> { @everyone().filter(tanker => @arrivals[tanker] is none) }
 
+pub fn Muster.able_neighbors(self) -> Group {
+  neighbors = Group.filled_by(@tankers.size - @ours, neighbor => neighbor)
+  neighbors.filter(neighbor => @arrivals[@ours + neighbor] is not none)
+}
+
+pub fn Muster.neighbor_arrives_at(self, neighbor: Size) -> Int {
+  @arrivals[@ours + neighbor]?.at else panic("only able neighbors are in a group")
+}
+
 fn Muster.coming(self, group: Group) -> List<Size> {
   @everyone().filter(tanker => tanker < @ours or group.has(tanker - @ours))
 }

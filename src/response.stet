@@ -1,0 +1,53 @@
+// Puts together the answer for one fire.
+
+import ./arrivals { Arrival }
+import ./bottleneck { Bottleneck }
+import ./calls { Call, whom_to_call }
+import ./property { Gpm, PositiveSeconds }
+import ./stages { Muster, Stage }
+
+// The flow that a fire needs, and for how long from the first tanker's arrival.
+pub data Need { flow: Gpm, seconds: PositiveSeconds }
+
+pub type Verdict =
+  // The second at which the need is first met.
+  | met_at(Int)
+  // The gallons a minute by which the last stage falls short.
+  | short_by(Int)
+
+// Times are in seconds from the call. Except in `called`, a tanker's number is its position in the
+// company's list, or for a neighbor, the size of that list plus its position in its own.
+pub data Response {
+  verdict: Verdict,
+  // What limits the stage that first meets the need, or else the last one.
+  bottleneck: Bottleneck,
+  // The flow that neighbors are chosen for. It's the need, or else 98% of the most that was found.
+  goal: Int,
+  // The neighbors to call, by their positions in the list of neighbors, in order of arrival.
+  called: List<Size>,
+  // The tankers that have no way to the fire.
+  unable: List<Size>,
+  // Every tanker's way in, called or not, by its number. It's none for one that's unable.
+  arrivals: List<Arrival?>,
+  // The earliest comes first.
+  stages: List<Stage>,
+}
+
+pub fn response_of(muster: Muster, need: Gpm) -> Response {
+  Call { goal, group } = whom_to_call(muster, need)
+  stages = muster.stages(group)
+  deciding = stages.first_where(stage => stage.shuttle.flow >= need) else stages.last()
+  Response {
+    verdict: if deciding is some(stage) { verdict_at(stage, need) } else { :short_by(need) },
+    bottleneck: if deciding is some(stage) { muster.bottleneck_of(group, stage) } else { :tankers },
+    goal,
+    called: group.sorted_by(neighbor => muster.neighbor_arrives_at(neighbor)),
+    unable: muster.unable(),
+    arrivals: muster.arrivals,
+    stages,
+  }
+}
+
+fn verdict_at(stage: Stage, need: Gpm) -> Verdict {
+  if stage.shuttle.flow >= need { :met_at(stage.at) } else { :short_by(need - stage.shuttle.flow) }
+}

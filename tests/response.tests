@@ -1,0 +1,146 @@
+// Asks whom to call, in cases that can be worked out by hand.
+
+import /shuttle { plan, respond }
+import /src/arrivals { Responder }
+import /src/property { Gallons, Gpm, Property, Road, Site }
+import /src/response { Need, Response }
+import /src/samples { arriving, small_farm, tanker }
+import /src/schedule { Idle }
+
+data Fire {
+  property: Property = small_farm(),
+  need: Gpm,
+  seconds: Int = 7200,
+  ours: List<Responder> = [arriving(60)],
+  neighbors: List<Responder> = [],
+  gallons: List<Gallons?> = [],
+}
+
+fn Fire.response(self) -> Response {
+  respond(@property, Need { flow: @need, seconds: @seconds }, @ours, @neighbors, @gallons)
+}
+
+// The second and the flow of each stage.
+fn flows(response: Response) -> List<(Int, Int)> {
+  response.stages.map(stage => (stage.at, stage.shuttle.flow))
+}
+
+fn arriving_at(times: [Int]) -> List<Responder> { times.map(at => arriving(at)) }
+
+// Our second tanker is a pound too heavy for its short way in.
+fn with_second_station() -> Fire {
+  var fire = Fire { need: 400, neighbors: [arriving(30)] }
+  fire.ours.push(Responder { tanker, station: 2, turnout: 120 })
+  fire.property.roads.push(Road { from: 2, to: 0, seconds: 100, bridge_limit: 36_699 })
+  fire.property.roads.push(Road { from: 0, to: 2, seconds: 250 })
+  fire
+}
+
+test "nobody is called if ours are enough, even if a neighbor would be there sooner" {
+  var fire = with_second_station()
+  (bridge_limit, road, at) = each((36_699, 2, 370), (36_700, 1, 220))
+  fire.property.roads[1].bridge_limit = bridge_limit
+  response = fire.response()
+  expect response.arrivals.map(arrival => arrival?.at) == [60, at, 30]
+  expect response.arrivals[1]?.leg.drives.map(drive => drive.road) == some([road])
+  expect response.called.is_empty() and response.unable.is_empty()
+  expect flows(response) == [(60, 200), (at, 400)] and response.verdict == :met_at(at)
+}
+
+test "a neighbor stands in for a tanker of ours that can't get there" {
+  var fire = with_second_station()
+  fire.property.roads[2].is_one_way = true
+  response = fire.response()
+  expect response.unable == [1] and response.arrivals[1] is none and response.called == [0]
+  expect flows(response) == [(30, 200), (60, 400)] and response.verdict == :met_at(60)
+}
+
+test "the soonest are called and listed by arrival, and a tie goes to the first in the list" {
+  response = Fire { need: 600, neighbors: arriving_at([900, 600, 300, 600]) }.response()
+  expect response.called == [2, 1] and flows(response) == [(60, 200), (300, 400), (600, 600)]
+  expect response.verdict == :met_at(600) and response.bottleneck == :tankers
+  expect response.stages[2].shuttle.trips.map(trip => trip.tanker) == [0, 2, 3]
+}
+
+test "two small tankers are called if they're sooner than a large one, but not if they tie" {
+  small = [300, 400].map(at => arriving(at, capacity: 1000))
+  response = Fire { need: 380, neighbors: small + [arriving(500)] }.response()
+  expect response.called == [0, 1] and flows(response) == [(60, 200), (300, 300), (400, 400)]
+  expect Fire { need: 380, neighbors: small + [arriving(400)] }.response().called == [2]
+}
+
+test "of groups that are as soon and as few, the one with the most flow is called" {
+  neighbors = [arriving(300, capacity: 1000), arriving(300)]
+  expect Fire { need: 250, neighbors }.response().called == [1]
+}
+
+test "if no group meets the need, only those that add to the flow are called" {
+  response = Fire { need: 1000, neighbors: arriving_at([100, 200, 300, 400, 500]) }.response()
+  expect response.called == [0, 1, 2] and flows(response).last() == (300, 800)
+  expect response.verdict == :short_by(200) and response.bottleneck == :filling_places(0)
+}
+
+test "a neighbor is only called for the last 2% if that meets the need" {
+  var fire = Fire { need: 500, ours: arriving_at([60, 60]), neighbors: [arriving(300)] }
+  fire.property.dump.max_flow = 404
+  short = fire.response()
+  expect short.goal == 395 and short.called.is_empty() and flows(short) == [(60, 400)]
+  expect short.verdict == :short_by(100) and short.bottleneck == :dump_flow
+
+  met = Fire { ..fire, need: 403 }.response()
+  expect met.called == [0] and met.verdict == :met_at(300)
+}
+
+test "a cistern is made to last by waiting, and nobody is called to share it" {
+  var fire = Fire { need: 200, neighbors: [arriving(300)], gallons: [12_000] }
+  fire.property.sources[0].stores_water = each(true, false)
+  response = fire.response()
+  expect flows(response) == [(60, 100)] and response.called.is_empty()
+  expect response.stages[0].shuttle.trips.map(trip => (trip.filling.pumping, trip.seconds))
+    == [(120, 1200)]
+  expect response.verdict == :short_by(100) and response.bottleneck == :source_gallons(0)
+  expect Fire { ..fire, seconds: 3600 }.response().verdict == :met_at(60)
+
+  dry = Fire { ..fire, gallons: [1999] }.response()
+  expect flows(dry) == [(60, 0)] and dry.called.is_empty()
+  expect dry.stages[0].shuttle.idle == [Idle { tanker: 0, reason: :not_needed }]
+  expect dry.verdict == :short_by(200) and dry.bottleneck == :source_gallons(0)
+  expect plan(fire.property, [tanker], [tanker]).shuttle.flow == 200
+}
+
+test "a neighbor is called to haul from the far pond, since the near one wouldn't last" {
+  var fire = Fire { need: 400, ours: arriving_at([60, 60]), neighbors: arriving_at([300, 600]) }
+  fire.property.sources.push(Site { ..fire.property.sources[0], junction: 2 })
+  fire.property.roads.push(Road { from: 0, to: 2, seconds: 480 })
+  expect fire.response().called.is_empty() and fire.response().verdict == :met_at(60)
+
+  response = Fire { ..fire, gallons: [24_000, none] }.response()
+  expect response.called == [0] and flows(response) == [(60, 300), (300, 400)]
+  sources = response.stages.map(stage => stage.shuttle.trips.map(trip => trip.source).sorted())
+  expect sources[0] == [0, 1] and sources[1] == [0, 1, 1]
+}
+
+test "the bottleneck is that of the stage that meets the need, and not of a later one" {
+  fire = Fire { need: 200, ours: arriving_at([60, 900, 900, 900]) }
+  expect fire.response().bottleneck == :tankers
+  expect Fire { ..fire, need: 201 }.response().bottleneck == :filling_places(0)
+}
+
+test "if nobody arrives, the whole need is short for want of tankers" {
+  cut_off = Responder { tanker, station: 9, turnout: 0 }
+  fire = each(
+    Fire { need: 750, ours: [] },
+    Fire { need: 750, ours: [cut_off], neighbors: [cut_off] },
+    // This neighbor could come, but would bring no flow.
+    Fire { need: 750, ours: [], neighbors: [arriving(60)], gallons: [1999] },
+  )
+
+  response = fire.response()
+  expect response.stages.is_empty() and response.called.is_empty()
+  expect response.verdict == :short_by(750) and response.bottleneck == :tankers
+}
+
+test "a tanker that arrives after the duration still counts" {
+  response = Fire { need: 400, seconds: 100, neighbors: [arriving(300)] }.response()
+  expect response.called == [0] and response.verdict == :met_at(300)
+}
