@@ -1,7 +1,9 @@
 // Lifelike properties and fleets, drawn from a seed.
 
 import random
-import /src/property { Property, Road, Site, Tanker }
+import /src/arrivals { Responder }
+import /src/property { Gallons, Property, Road, Site, Tanker }
+import /src/reserves { Reserves }
 
 pub data Case { property: Property, tankers: List<Tanker>, neighbors: List<Tanker> }
 
@@ -118,6 +120,43 @@ pub fn storing_cases(
     List.filled_by(count, seed => drawn_case(seed, tankers(seed), sources(seed)))
   } else {
     List.filled_by(count, seed => drawn_network(seed, tankers(seed), sources(seed)))
+  }
+}
+
+pub data Alarm {
+  property: Property,
+  reserves: Reserves,
+  ours: List<Responder>,
+  neighbors: List<Responder>,
+}
+
+// A fire at the case's property. About half of the sources can run dry. Some tankers arrive
+// together, and some are stationed where no road goes.
+pub fn drawn_alarm(seed: Int, case: Case, neighbors: Size) -> Alarm {
+  var rng = random.new(1_000_000 + seed)
+  roads = case.property.roads
+  tankers = case.tankers + List.filled_by(neighbors, _ => drawn_tanker(edit rng))
+  everyone = tankers.map(tanker => {
+    station = match rng.below(20) {
+      0 => -1
+      1..=9 => 0
+      else => roads[rng.below(roads.size)].to
+    }
+
+    Responder { tanker, station, turnout: 120 * rng.below(8) }
+  })
+
+  gallons = List<Gallons?>.filled_by(case.property.sources.size, _ => match rng.below(8) {
+    0 => 1 + rng.below(4000)
+    1..=3 => 5000 + rng.below(60_000)
+    else => none
+  })
+
+  Alarm {
+    property: case.property,
+    reserves: Reserves { gallons, seconds: 1800 + rng.below(9000) },
+    ours: everyone[..case.tankers.size],
+    neighbors: everyone[case.tankers.size..],
   }
 }
 

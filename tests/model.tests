@@ -11,7 +11,7 @@ import /src/search { best_assignment }
 data Lap { source: Size, gallons: F64, seconds: F64 }
 
 // Tries every way from the last junction of `path` that doesn't come back to an earlier one.
-fn drive_seconds(roads: [Road], path: [Int], end: Int, weight: F64) -> F64? {
+pub fn drive_seconds(roads: [Road], path: [Int], end: Int, weight: F64) -> F64? {
   at = path[path.size - 1]
   if at == end { return 0.0 }
 

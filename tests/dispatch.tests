@@ -1,0 +1,203 @@
+// Compares whole responses with a slow model, which plans every stage of every group separately.
+
+import random
+import ./drawn { Alarm, drawn_alarm, drawn_cases, storing_cases }
+import ./model { drive_seconds }
+import /shuttle { plan, respond }
+import /src/arrivals { Responder }
+import /src/property { Gallons, Gpm, Property, Road, Site, Tanker, max_quantity }
+import /src/response { Need, Response }
+import /src/schedule { best_shuttle }
+import /src/trips { Trip }
+
+fn response_to(alarm: Alarm, flow: Gpm) -> Response {
+  need = Need { flow, seconds: alarm.reserves.seconds }
+  respond(alarm.property, need, alarm.ours, alarm.neighbors, alarm.reserves.gallons)
+}
+
+fn drawn_need(seed: Int) -> Gpm { 150 + 137 * seed % 900 }
+
+fn arrives_at(alarm: Alarm, responder: Responder) -> Int? {
+  weight = F64(responder.tanker.empty_weight) + F64(responder.tanker.capacity) * 835.0 / 100.0
+  driving = try drive_seconds(alarm.property.roads, [responder.station], 0, weight)
+  responder.turnout + (driving.to_int() else panic("it's a time"))
+}
+
+fn numbers_there(alarm: Alarm, called: [Size], at: Int) -> List<Size> {
+  everyone = alarm.ours + alarm.neighbors
+  var numbers = List<Size>.filled_by(alarm.ours.size, i => i)
+  for neighbor in called.sorted() { numbers.push(alarm.ours.size + neighbor) }
+  numbers.filter(i => arrives_at(alarm, everyone[i]) is some(second) and second <= at)
+}
+
+fn tankers_there(alarm: Alarm, called: [Size], at: Int) -> List<Tanker> {
+  everyone = alarm.ours + alarm.neighbors
+  numbers_there(alarm, called, at).map(i => everyone[i].tanker)
+}
+
+// The second and the flow of each stage.
+fn model_stages(alarm: Alarm, called: [Size]) -> List<(Int, Int)> {
+  coming = alarm.ours + called.map(neighbor => alarm.neighbors[neighbor])
+  var stages = List<(Int, Int)>(), flow = 0
+  for at in Set.of(coming.filter_map(responder => arrives_at(alarm, responder))).keys().sorted() {
+    there = tankers_there(alarm, called, at)
+    flow = max(flow, best_shuttle(alarm.property, there, alarm.reserves).flow)
+    stages.push((at, flow))
+  }
+
+  stages
+}
+
+fn last_flow(stages: [(Int, Int)]) -> Int { stages.last().map(((_, flow)) => flow) else 0 }
+
+fn reached_at(stages: [(Int, Int)], goal: Int) -> Int {
+  stages.first_where(((_, flow)) => flow >= goal).map(((at, _)) => at) else Int.max_value()
+}
+
+// The goal and the group. A higher code has the earliest neighbor that a lower one lacks.
+fn model_call(alarm: Alarm, need: Gpm) -> (Int, List<Size>) {
+  count = alarm.neighbors.size
+  groups = List.filled_by(1 << count, code => {
+    List<Size>.filled_by(count, i => i).filter(i => ((code >> (count - 1 - i)) & 1) == 1)
+  })
+
+  stages = groups.map(group => model_stages(alarm, group))
+  most = stages.map(last_flow).max() else panic("calling nobody is a group")
+  goal = if most >= need { need } else { most - 2 * most / 100 }
+  if last_flow(stages[0]) >= goal { return (goal, []) }
+
+  best = List.filled_by(groups.size, code => code).min_by(code => {
+    (reached_at(stages[code], goal), groups[code].size, -last_flow(stages[code]), -code)
+  })
+
+  (goal, groups[best else panic("there are groups")])
+}
+
+// Checks everything but the choice of neighbors and the bottleneck.
+fn expect_true_response(alarm: Alarm, need: Gpm, response: Response) {
+  arrivals = (alarm.ours + alarm.neighbors).map(responder => arrives_at(alarm, responder))
+  expect response.arrivals.map(arrival => arrival?.at) == arrivals
+  expect response.called
+    .map(i => (arrivals[alarm.ours.size + i] else panic("it can come"), i))
+    .is_sorted()
+
+  stages = model_stages(alarm, response.called)
+  expect response.stages.map(stage => (stage.at, Int(stage.shuttle.flow))) == stages
+  short = need - last_flow(stages)
+  expect response.verdict
+    == if short > 0 { :short_by(short) } else { :met_at(reached_at(stages, need)) }
+
+  for neighbor in response.called {
+    without = model_stages(alarm, response.called.filter(other => other != neighbor))
+    expect reached_at(without, response.goal) > reached_at(stages, response.goal)
+  }
+
+  for stage in response.stages { expect_water_to_last(alarm, stage.shuttle.trips) }
+}
+
+fn expect_water_to_last(alarm: Alarm, trips: [Trip]) {
+  for source, gallons in alarm.reserves.gallons {
+    held = gallons else continue
+    visits = trips.filter(trip => trip.source == source)
+    drawn = visits.sum(trip => F64(trip.gallons) * F64(alarm.reserves.seconds) / F64(trip.seconds))
+    expect drawn <= F64(held) + 1e-4 and visits.all(trip => trip.gallons <= held)
+  }
+}
+
+test "with up to six neighbors, the response is the model's" {
+  set_time_limit(120s)
+  var met = 0, short = 0, unable = 0
+  for seed, case in drawn_cases(70, seed => seed % 4, seed => 1 + seed % 3 / 2) {
+    alarm = drawn_alarm(seed, case, seed % 7)
+    response = response_to(alarm, drawn_need(seed))
+    expect (response.goal, response.called.sorted()) == model_call(alarm, drawn_need(seed))
+    expect_true_response(alarm, drawn_need(seed), response)
+    unable += response.unable.size
+    if response.called.size < 2 { continue }
+    if response.verdict is :met_at(_) { met += 1 } else { short += 1 }
+  }
+
+  expect met >= 2 and short >= 5 and unable >= 10
+}
+
+test "with no gallons given, the bottleneck is that of an advance plan for the same tankers" {
+  set_time_limit(120s)
+  for seed, case in drawn_cases(40, seed => seed % 3, seed => 1 + seed % 2) {
+    var alarm = drawn_alarm(seed, case, 3)
+    alarm.reserves.gallons.clear()
+    response = response_to(alarm, drawn_need(seed))
+    at = if response.verdict is :met_at(second) { second } else { Int.max_value() }
+    there = tankers_there(alarm, response.called, at)
+    expect response.bottleneck == plan(alarm.property, there, []).bottleneck
+  }
+}
+
+test "at a source that stores water, gallons limit the flow just as a lower max_flow would" {
+  set_time_limit(120s)
+  var limited = 0
+  for seed, case in storing_cases(100, seed => 1 + seed % 4, seed => 1 + seed % 3) {
+    var reserves = drawn_alarm(seed, case, 0).reserves, lowered = copy case.property
+    for source, edit gallons in reserves.gallons {
+      held = 3500 + (gallons else continue)  // That's a load for any drawn tanker.
+      gallons = held
+      edit site = lowered.sources[source]
+      site.max_flow = min(site.max_flow, held * 60 / reserves.seconds)
+    }
+
+    flow = best_shuttle(case.property, case.tankers, reserves).flow
+    expect flow == best_shuttle(lowered, case.tankers).flow
+    if flow < best_shuttle(case.property, case.tankers).flow { limited += 1 }
+  }
+
+  expect limited >= 10
+}
+
+test "no order of our tankers changes a flow, the bottleneck or whom to call" {
+  set_time_limit(120s)
+  var rng = random.new(0)
+  for seed, case in drawn_cases(14, seed => 2 + seed % 7, seed => 1 + seed % 3) {
+    var alarm = drawn_alarm(seed, case, 2)
+    alarm.ours[1].tanker = alarm.ours[0].tanker
+    first = response_to(alarm, drawn_need(seed))
+    rng.shuffle(edit alarm.ours)
+    second = response_to(alarm, drawn_need(seed))
+    expect first.bottleneck == second.bottleneck and first.called == second.called
+    expect first.stages.map(stage => (stage.at, stage.shuttle.flow))
+      == second.stages.map(stage => (stage.at, stage.shuttle.flow))
+  }
+}
+
+test "any input in range gets a response" (
+  sites: [Site; 3],
+  roads: List<Road>,
+  need: Need,
+  everyone: [Responder; 3],
+  gallons: [Gallons?; 2],
+) {
+  property = Property { dump: sites[0], sources: sites[1..], roads }
+  expect respond(property, need, everyone[..1], everyone[1..], gallons).arrivals.size == 3
+}
+
+test "every mix of the smallest and largest quantities gets a response" {
+  set_time_limit(120s)
+  most = max_quantity
+  rate = each(1, most)
+  site = Site {
+    junction: 0,
+    places: 1,
+    place_rate: rate,
+    max_flow: each(1, most),
+    handling: each(0, most),
+    stores_water: each(true, false),
+  }
+
+  tanker = Tanker { capacity: each(1, most), empty_weight: most, fill_rate: rate, dump_rate: most }
+  roads = [Road { from: 1, to: 0, seconds: most }]
+  property = Property { dump: site, sources: [site, site], roads }
+  near = Responder { tanker, station: 0, turnout: 0 }
+  far = Responder { tanker, station: 1, turnout: most }
+  need = Need { flow: each(1, most), seconds: each(1, most) }
+  response = respond(property, need, [near], [far, near], [each(1, most), most])
+  expect response.arrivals[1]?.at == 2 * most
+  expect response.stages.all(stage => stage.shuttle.flow <= site.max_flow)
+}
