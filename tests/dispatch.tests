@@ -120,6 +120,20 @@ test "with up to six neighbors, the response is the model's" {
   expect met >= 2 and short >= 5 and unable >= 10
 }
 
+test "with more, nobody is called for nothing, and the need is met if calling everyone meets it" {
+  set_time_limit(120s)
+  for seed, case in drawn_cases(12, seed => seed % 3, seed => 1 + seed % 2) {
+    alarm = drawn_alarm(seed, case, 8 + seed % 4)
+    everyone = List<Size>.filled_by(alarm.neighbors.size, neighbor => neighbor)
+    with_everyone = last_flow(model_stages(alarm, everyone))
+    for need in [drawn_need(seed), max(with_everyone, 1), with_everyone + 1] {
+      response = response_to(alarm, need)
+      expect_true_response(alarm, need, response)
+      expect response.verdict is :met_at(_) or need > with_everyone
+    }
+  }
+}
+
 test "with no gallons given, the bottleneck is that of an advance plan for the same tankers" {
   set_time_limit(120s)
   for seed, case in drawn_cases(40, seed => seed % 3, seed => 1 + seed % 2) {

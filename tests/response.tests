@@ -74,6 +74,12 @@ test "of groups that are as soon and as few, the one with the most flow is calle
   expect Fire { need: 250, neighbors }.response().called == [1]
 }
 
+test "of twelve neighbors, the fewest that are there soonest are called" {
+  neighbors = List.filled(8, arriving(300, capacity: 1000)) + arriving_at([301, 300, 300, 300])
+  response = Fire { need: 600, neighbors }.response()
+  expect response.called == [9, 10] and response.verdict == :met_at(300)
+}
+
 test "if no group meets the need, only those that add to the flow are called" {
   response = Fire { need: 1000, neighbors: arriving_at([100, 200, 300, 400, 500]) }.response()
   expect response.called == [0, 1, 2] and flows(response).last() == (300, 800)
