@@ -1,5 +1,5 @@
-// Prints the advance plan for one sample property. The library works with positions in lists, so
-// the names are kept here, in lists of the same order.
+// Prints the advance plan for one sample property, and then the response to a fire there. The library
+// works with positions in lists, so the names are kept here, in lists of the same order.
 #include <inttypes.h>
 #include <stdio.h>
 #include "shuttle.h"
@@ -7,15 +7,26 @@
 #define COUNT(array) (sizeof(array) / sizeof(array)[0])
 #define BRIDGE(pounds) {.is_some = true, .value = (pounds)}
 
-enum { FARM, CORNERS, POND, CREEK };
-static const char *junction_names[] = {"Hale Farm", "Four Corners", "Mill Pond", "Otter Creek"};
+enum { FARM, CORNERS, POND, CREEK, STATION, WESTON, ELK_RUN, ASHBY, NORTH_HILL };
+static const char *junction_names[] = {
+  "Hale Farm", "Four Corners", "Mill Pond", "Otter Creek",
+  "our station", "Weston", "Elk Run", "Ashby", "North Hill",
+};
 
-static const char *road_names[] = {"Farm Lane", "Mill Road", "Ridge Road", "Creek Road"};
+static const char *road_names[] = {
+  "Farm Lane", "Mill Road", "Ridge Road", "Creek Road",
+  "Main Street", "Weston Road", "Elk Run Road", "Ashby Pike", "Gorge Road",
+};
 static shuttle_Road roads[] = {
   {.from = FARM, .to = CORNERS, .seconds = 60},
   {.from = CORNERS, .to = POND, .seconds = 110, .bridge_limit = BRIDGE(36000)},
   {.from = CORNERS, .to = POND, .seconds = 200},
   {.from = FARM, .to = CREEK, .seconds = 150, .bridge_limit = BRIDGE(30000)},
+  {.from = STATION, .to = CORNERS, .seconds = 240},
+  {.from = WESTON, .to = CREEK, .seconds = 420},
+  {.from = ELK_RUN, .to = POND, .seconds = 480},
+  {.from = ASHBY, .to = CORNERS, .seconds = 960},
+  {.from = NORTH_HILL, .to = CORNERS, .seconds = 300, .bridge_limit = BRIDGE(24000)},
 };
 
 static shuttle_Site sources[] = {
@@ -38,10 +49,25 @@ static const shuttle_Tanker tankers[] = {
   {.capacity = 1000, .empty_weight = 20000, .fill_rate = 600, .dump_rate = 750},
 };
 
-static const char *neighbor_names[] = {"Weston Tanker 5", "Elk Run Tanker 9"};
+static const char *neighbor_names[] = {
+  "Weston Tanker 5", "Elk Run Tanker 9", "Ashby Tanker 4", "North Hill Tanker 7",
+};
 static const shuttle_Tanker neighbors[] = {
   {.capacity = 1250, .empty_weight = 17000, .fill_rate = 750, .dump_rate = 1200},
   {.capacity = 2500, .empty_weight = 26000, .fill_rate = 1000, .dump_rate = 2000},
+  {.capacity = 2000, .empty_weight = 22000, .fill_rate = 1000, .dump_rate = 1500},
+  {.capacity = 2000, .empty_weight = 21000, .fill_rate = 750, .dump_rate = 1500},
+};
+
+typedef struct { int64_t junction, turnout; } Station;
+static const Station tanker_stations[COUNT(tankers)] = {{STATION, 240}, {STATION, 240}, {STATION, 120}};
+static const Station neighbor_stations[COUNT(neighbors)] = {
+  {WESTON, 300}, {ELK_RUN, 300}, {ASHBY, 240}, {NORTH_HILL, 180},
+};
+
+static const shuttle_Need need = {.flow = 750, .seconds = 2 * 60 * 60};
+static const shuttle_IntOrNone source_gallons[COUNT(sources)] = {
+  {.is_some = true, .value = 90000}, {.is_some = false},
 };
 
 static const char *source_name(int64_t source) { return junction_names[sources[source].junction]; }
@@ -73,15 +99,15 @@ static void print_stop(const shuttle_Stop *stop, const char *pumping) {
   print_step(stop->pumping, pumping);
 }
 
-// A neighbor that joins a shuttle is numbered after the company's own tankers.
-static const char *tanker_name(int64_t tanker, const char *neighbor) {
-  return (size_t)tanker < COUNT(tankers) ? tanker_names[tanker] : neighbor;
+// Neighbors are numbered after the company's own tankers. `others` has their names, in that order.
+static const char *tanker_name(int64_t tanker, const char **others) {
+  return (size_t)tanker < COUNT(tankers) ? tanker_names[tanker] : others[tanker - COUNT(tankers)];
 }
 
-static void print_shuttle(const shuttle_Shuttle *shuttle, const char *neighbor) {
+static void print_shuttle(const shuttle_Shuttle *shuttle, const char **others) {
   for (size_t i = 0; i < shuttle->trips.size; i++) {
     const shuttle_Trip *trip = &shuttle->trips.data[i];
-    printf("\n%s: %" PRId64 " gallons from %s\n", tanker_name(trip->tanker, neighbor), trip->gallons,
+    printf("\n%s: %" PRId64 " gallons from %s\n", tanker_name(trip->tanker, others), trip->gallons,
            source_name(trip->source));
     print_leg(&trip->out);
     print_stop(&trip->filling, "fill");
@@ -93,7 +119,7 @@ static void print_shuttle(const shuttle_Shuttle *shuttle, const char *neighbor) 
   for (size_t i = 0; i < shuttle->idle.size; i++) {
     const shuttle_Idle *idle = &shuttle->idle.data[i];
     bool has_route = idle->reason != shuttle_IdleReason_no_route;
-    printf("\n%s: stays out, as it %s\n", tanker_name(idle->tanker, neighbor),
+    printf("\n%s: stays out, as it %s\n", tanker_name(idle->tanker, others),
            has_route ? "would add no flow" : "has no safe route to water");
   }
 }
@@ -112,6 +138,9 @@ static void print_bottleneck(shuttle_Bottleneck limit) {
       break;
     case shuttle_Bottleneck_dump_flow: puts("the flow that the dump can take"); break;
     case shuttle_Bottleneck_dumping_places: puts("the dumping places"); break;
+    case shuttle_Bottleneck_source_gallons:
+      printf("the gallons in %s\n", source_name(limit.source_gallons));
+      break;
   }
 }
 
@@ -139,7 +168,96 @@ static void print_plan(const shuttle_Plan *plan) {
   printf("Call first: %s, for %" PRId64 " gpm more\n", neighbor, help->gain);
   print_shuttle(&plan->shuttle, NULL);
   printf("\nONCE %s ARRIVES: %" PRId64 " gpm\n", neighbor, help->shuttle.flow);
-  print_shuttle(&help->shuttle, neighbor);
+  print_shuttle(&help->shuttle, &neighbor);
+}
+
+static void print_verdict(const shuttle_Response *response) {
+  shuttle_Verdict verdict = response->verdict;
+  if (verdict.kind == shuttle_Verdict_met_at) {
+    printf("The need is met %" PRId64 ":%02" PRId64 " after the call.\n", verdict.met_at / 60,
+           verdict.met_at % 60);
+  } else {
+    printf("The need is NOT met: %" PRId64 " gpm short.\n", verdict.short_by);
+  }
+
+  print_bottleneck(response->bottleneck);
+}
+
+static void print_calls(const shuttle_Response *response) {
+  puts(response->called.size == 0 ? "\nCALL: nobody" : "\nCALL NOW, to arrive at:");
+  for (size_t i = 0; i < response->called.size; i++) {
+    int64_t neighbor = response->called.data[i];
+    print_time(response->arrivals.data[COUNT(tankers) + neighbor].value.at);
+    puts(neighbor_names[neighbor]);
+  }
+
+  puts(response->unable.size == 0 ? "\nCAN'T GET THERE: nobody" : "\nCAN'T GET THERE:");
+  for (size_t i = 0; i < response->unable.size; i++) {
+    printf("  %s\n", tanker_name(response->unable.data[i], neighbor_names));
+  }
+}
+
+static void print_stages(const shuttle_StageList *stages) {
+  puts("\nSTAGES, as steady estimates that don't count the first loads:");
+  if (stages->size == 0) puts("  none, as nobody arrives");
+  for (size_t i = 0; i < stages->size; i++) {
+    const shuttle_Shuttle *shuttle = &stages->data[i].shuttle;
+    print_time(stages->data[i].at);
+    printf("%" PRId64 " gpm, with %zu there and %zu hauling\n", shuttle->flow,
+           shuttle->trips.size + shuttle->idle.size, shuttle->trips.size);
+  }
+}
+
+static bool is_called(const shuttle_Response *response, size_t neighbor) {
+  for (size_t i = 0; i < response->called.size; i++) {
+    if ((size_t)response->called.data[i] == neighbor) return true;
+  }
+
+  return false;
+}
+
+static void print_directions_in(const shuttle_Response *response) {
+  puts("\nDIRECTIONS IN");
+  for (size_t i = 0; i < response->arrivals.size; i++) {
+    if (!response->arrivals.data[i].is_some) continue;
+    const shuttle_Arrival *arrival = &response->arrivals.data[i].value;
+    bool is_ours = i < COUNT(tankers);
+    Station station = is_ours ? tanker_stations[i] : neighbor_stations[i - COUNT(tankers)];
+    printf("\n%s: from %s%s\n", tanker_name(i, neighbor_names), junction_names[station.junction],
+           is_ours || is_called(response, i - COUNT(tankers)) ? "" : " (not called)");
+    print_step(arrival->turnout, "turn out");
+    print_leg(&arrival->leg);
+    print_time(arrival->at);
+    puts("ARRIVAL");
+  }
+}
+
+static void print_response(const shuttle_Response *response) {
+  printf("\nRESPONSE: %s, %" PRId64 " gpm for %g minutes\n", junction_names[farm.dump.junction],
+         need.flow, need.seconds / 60.0);
+  print_verdict(response);
+  puts("Times are in minutes and seconds.");
+  print_calls(response);
+  print_stages(&response->stages);
+  print_directions_in(response);
+  if (response->stages.size == 0) return;
+
+  const shuttle_Shuttle *last = &response->stages.data[response->stages.size - 1].shuttle;
+  printf("\nTRIPS OF THE LAST STAGE: %" PRId64 " gpm\n", last->flow);
+  print_shuttle(last, neighbor_names);
+}
+
+static shuttle_Responder stationed(shuttle_Tanker tanker, Station station) {
+  return (shuttle_Responder){.tanker = tanker, .station = station.junction, .turnout = station.turnout};
+}
+
+static shuttle_Response ask_whom_to_call(void) {
+  shuttle_Responder own[COUNT(tankers)], others[COUNT(neighbors)];
+  for (size_t i = 0; i < COUNT(own); i++) own[i] = stationed(tankers[i], tanker_stations[i]);
+  for (size_t i = 0; i < COUNT(others); i++) others[i] = stationed(neighbors[i], neighbor_stations[i]);
+  return shuttle_respond(&farm, &need, (shuttle_ResponderSlice){own, COUNT(own)},
+                         (shuttle_ResponderSlice){others, COUNT(others)},
+                         (shuttle_IntOrNoneSlice){source_gallons, COUNT(source_gallons)});
 }
 
 int main(void) {
@@ -151,8 +269,15 @@ int main(void) {
     return 1;
   }
 
+  shuttle_Response response;
+  if (shuttle_TRY(&heap, response = ask_whom_to_call()) != shuttle_RETURNED) {
+    fprintf(stderr, "Can't work out the response: %s\n", shuttle_stopped());
+    return 1;
+  }
+
   print_plan(&plan);
-  shuttle_free_heap(&heap);  // This frees the plan too.
+  print_response(&response);
+  shuttle_free_heap(&heap);  // This frees both answers too.
   if (fflush(stdout) != 0 || ferror(stdout)) {
     perror("Can't print the plan");
     return 1;
