@@ -1,6 +1,7 @@
 // Checks what a C program sees when it calls the library.
 #include <stdio.h>
 #include <stdlib.h>
+#include <time.h>
 #include "shuttle.h"
 
 #define EXPECT(condition) \
@@ -100,6 +101,78 @@ static void empty_lists_give_no_flow(void) {
   shuttle_drop_Plan(&plan);
 }
 
+// A fire with one source, to which one tanker of ours and one neighbor's could come.
+typedef struct {
+  shuttle_Need need;
+  shuttle_Responder own, neighbor;
+  shuttle_IntOrNone gallons[2];
+  size_t gallons_given;
+} Fire;
+
+static Fire barn_fire(void) {
+  return (Fire){
+    .need = {.flow = 400, .seconds = 7200},
+    .own = {.tanker = tanker, .station = 0, .turnout = 60},
+    .neighbor = {.tanker = tanker, .station = 1, .turnout = 120},
+    .gallons_given = 1,
+  };
+}
+
+static shuttle_Response response_to(const Fire *fire) {
+  shuttle_Site pond = site_at(1);
+  shuttle_Road road = {.from = 0, .to = 1, .seconds = 180};
+  shuttle_Property farm = {
+    .dump = site_at(0), .sources = {.data = &pond, .size = 1}, .roads = {.data = &road, .size = 1},
+  };
+  shuttle_ResponderSlice own = {&fire->own, 1}, neighbors = {&fire->neighbor, 1};
+  shuttle_IntOrNoneSlice gallons = {fire->gallons, fire->gallons_given};
+  return shuttle_respond(&farm, &fire->need, own, neighbors, gallons);
+}
+
+static void a_neighbor_is_called_unless_the_source_would_run_dry(void) {
+  Fire fire = barn_fire();
+  shuttle_Response response = response_to(&fire);
+  EXPECT(response.verdict.kind == shuttle_Verdict_met_at && response.verdict.met_at == 300);
+  EXPECT(response.called.size == 1 && response.called.data[0] == 0 && response.stages.size == 2);
+  shuttle_drop_Response(&response);
+
+  fire.gallons[0] = (shuttle_IntOrNone){true, 12000};
+  response = response_to(&fire);
+  EXPECT(response.verdict.kind == shuttle_Verdict_short_by && response.verdict.short_by == 300);
+  EXPECT(response.bottleneck.kind == shuttle_Bottleneck_source_gallons && response.called.size == 0);
+  shuttle_drop_Response(&response);
+}
+
+static bool is_fire_refused(const Fire *fire) {
+  shuttle_Heap heap = {0};
+  shuttle_TryStatus status = shuttle_TRY(&heap, response_to(fire));
+  shuttle_free_heap(&heap);
+  return status != shuttle_RETURNED;
+}
+
+static void a_fire_out_of_range_is_refused(void) {
+  Fire fire = barn_fire();
+  fire.gallons[0] = (shuttle_IntOrNone){true, 12000};
+  struct { int64_t *value, least; } fields[] = {
+    {&fire.need.flow, 1}, {&fire.need.seconds, 1}, {&fire.gallons[0].value, 1},
+    {&fire.own.turnout, 0}, {&fire.neighbor.turnout, 0}, {&fire.neighbor.tanker.empty_weight, 1},
+  };
+
+  for (size_t i = 0; i < sizeof fields / sizeof fields[0]; i++) {
+    int64_t least = fields[i].least, most = shuttle_max_quantity;
+    int64_t values[] = {least - 1, most + 1, least, most};
+    for (int k = 0; k < 4; k++) {
+      *fields[i].value = values[k];
+      EXPECT(is_fire_refused(&fire) == (k < 2));
+    }
+  }
+
+  // There's no second source for these gallons to be in.
+  fire.gallons[1] = fire.gallons[0];
+  fire.gallons_given = 2;
+  EXPECT(is_fire_refused(&fire));
+}
+
 // The same numbers on every machine.
 static int64_t draw(int64_t low, int64_t high) {
   static uint64_t state = 1;
@@ -126,9 +199,10 @@ static int64_t stop_seconds(shuttle_Stop stop) { return stop.waiting + stop.hand
 #define SOURCES 5
 #endif
 
-// A grid of roads with a bridge on every fifth, and more tankers than a volunteer company has.
-static void a_whole_county_is_planned(bool stores_water) {
-  enum { SIDE = 30, NEIGHBORS = TANKERS };
+enum { SIDE = 30 };
+
+// A grid of roads with a bridge on every fifth. It's only good until the next one is drawn.
+static shuttle_Property drawn_county(bool stores_water) {
   static shuttle_Road roads[2 * SIDE * SIDE];
   size_t count = 0;
   for (int at = 0; at < SIDE * SIDE; at++) {
@@ -140,19 +214,11 @@ static void a_whole_county_is_planned(bool stores_water) {
     roads[i].bridge_limit = (shuttle_IntOrNone){i % 5 == 0, draw(15000, 60000)};
   }
 
-  shuttle_Site sources[SOURCES];
+  static shuttle_Site sources[SOURCES];
   for (int i = 0; i < SOURCES; i++) {
     sources[i] = site_at(draw(0, SIDE * SIDE - 1));
     sources[i].max_flow = draw(150, 1000);
     sources[i].stores_water = stores_water;
-  }
-
-  shuttle_Tanker fleet[TANKERS + NEIGHBORS];
-  for (int i = 0; i < TANKERS + NEIGHBORS; i++) {
-    fleet[i].capacity = draw(1000, 3500);
-    fleet[i].empty_weight = draw(15000, 30000);
-    fleet[i].fill_rate = draw(500, 1200);
-    fleet[i].dump_rate = draw(500, 2500);
   }
 
   shuttle_Property county = {
@@ -162,10 +228,29 @@ static void a_whole_county_is_planned(bool stores_water) {
   };
   county.dump.places = 3;
   county.dump.stores_water = stores_water;
+  return county;
+}
+
+static shuttle_Tanker drawn_tanker(void) {
+  shuttle_Tanker truck;
+  truck.capacity = draw(1000, 3500);
+  truck.empty_weight = draw(15000, 30000);
+  truck.fill_rate = draw(500, 1200);
+  truck.dump_rate = draw(500, 2500);
+  return truck;
+}
+
+// This has more tankers than a volunteer company does.
+static void a_whole_county_is_planned(bool stores_water) {
+  enum { NEIGHBORS = TANKERS };
+  shuttle_Property county = drawn_county(stores_water);
+  shuttle_Tanker fleet[TANKERS + NEIGHBORS];
+  for (int i = 0; i < TANKERS + NEIGHBORS; i++) fleet[i] = drawn_tanker();
   shuttle_TankerSlice own = {fleet, TANKERS}, neighbors = {fleet + TANKERS, NEIGHBORS};
   shuttle_Plan plan = shuttle_plan(&county, own, neighbors);
   EXPECT(plan.shuttle.trips.size + plan.shuttle.idle.size == TANKERS);
 
+  const shuttle_Road *roads = county.roads.data;
   double hauled = 0;
   for (size_t i = 0; i < plan.shuttle.trips.size; i++) {
     const shuttle_Trip *trip = &plan.shuttle.trips.data[i];
@@ -179,12 +264,43 @@ static void a_whole_county_is_planned(bool stores_water) {
   shuttle_drop_Plan(&plan);
 }
 
+// Four tankers, twelve neighbors and four sources. No group meets this need, so many are called.
+static void a_whole_county_responds(void) {
+  shuttle_Property county = drawn_county(false);
+  county.sources.size = 4;
+  shuttle_Responder fleet[16];
+  for (int i = 0; i < 16; i++) {
+    fleet[i].tanker = drawn_tanker();
+    fleet[i].station = draw(0, SIDE * SIDE - 1);
+    fleet[i].turnout = draw(60, 600);
+  }
+
+  shuttle_Need need = {.flow = 5000, .seconds = 7200};
+  shuttle_IntOrNone cistern = {true, 30000};
+  shuttle_ResponderSlice own = {fleet, 4}, neighbors = {fleet + 4, 12};
+  clock_t start = clock();
+  shuttle_Response response =
+    shuttle_respond(&county, &need, own, neighbors, (shuttle_IntOrNoneSlice){&cistern, 1});
+  EXPECT(clock() - start < 60 * CLOCKS_PER_SEC);
+  EXPECT(response.called.size > 6 && response.arrivals.size == 16);
+  for (int i = 0; i < 16; i++) {
+    if (!response.arrivals.data[i].is_some) continue;
+    const shuttle_Arrival *arrival = &response.arrivals.data[i].value;
+    double weight = fleet[i].tanker.empty_weight + 8.346 * fleet[i].tanker.capacity;
+    EXPECT(arrival->at == fleet[i].turnout + checked_leg(&arrival->leg, county.roads.data, weight));
+  }
+  shuttle_drop_Response(&response);
+}
+
 int main(void) {
   a_full_tanker_avoids_a_weak_bridge();
   a_site_stores_no_water_unless_the_caller_says_so();
   a_quantity_out_of_range_is_refused();
   empty_lists_give_no_flow();
+  a_neighbor_is_called_unless_the_source_would_run_dry();
+  a_fire_out_of_range_is_refused();
   a_whole_county_is_planned(true);
   a_whole_county_is_planned(false);
+  a_whole_county_responds();
   puts("The C tests passed.");
 }
