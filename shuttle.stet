@@ -27,6 +27,7 @@ export fn plan(property: Property, tankers: [Tanker], neighbors: [Tanker]) -> Pl
   claim rules.is_sound(property, tankers, result.shuttle)
   claim rules.are_true_reasons(property, tankers, result.shuttle.idle)
   claim rules.is_on_property(property, result.bottleneck)
+  claim result.bottleneck is not :source_gallons(_)
   claim if result.bottleneck is :no_source {
     every tanker in tankers { not rules.has_route(property, tanker) }
   }

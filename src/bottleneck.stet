@@ -36,7 +36,7 @@ pub fn bottleneck(
   shuttle: Shuttle,
   reserves: Reserves = never_dry,
 ) -> Bottleneck {
-  claim rules.is_on_property(property, result)
+  claim rules.is_on_property(property, result), rules.is_in_reserves(reserves, result)
   claim if result is :no_source {
     every choices in fleet { choices.size == 0 }
   }
@@ -101,10 +101,12 @@ fn best_easing(
   assignment: Assignment,
   reserves: Reserves,
 ) -> (Bottleneck, Int) {
-  claim rules.is_on_property(property, result.0) and result.0 is not :no_source
+  claim is_site_limit(property, reserves, result.0)
 
   var limits: List<Bottleneck> = [:dump_flow, :dumping_places]
   for source in 0..property.sources.size {
+    invariant every limit in limits { is_site_limit(property, reserves, limit) }
+
     limits.extend([:source_flow(source), :filling_places(source)])
     if reserves.held_by(source) is not none { limits.push(:source_gallons(source)) }
   }
@@ -137,6 +139,12 @@ fn without_limit(
   (property, reserves)
 }
 
+spec fn is_site_limit(property: Property, reserves: Reserves, limit: Bottleneck) -> Bool {
+  rules.is_on_property(property, limit)
+    and rules.is_in_reserves(reserves, limit)
+    and limit is not :no_source
+}
+
 fn lift_places(edit site: Site) {
   site.places = max_quantity
   site.place_rate = max_quantity
@@ -145,13 +153,13 @@ fn lift_places(edit site: Site) {
 // Of equally full ones, this is the dump, or else the first. It's none if every site is at most
 // half full, and so has room for the whole fleet again.
 fn fullest_site(property: Property, runs: [Run], reserves: Reserves) -> Bottleneck? {
-  claim if result is some(site) {
-    rules.is_on_property(property, site) and site is not :no_source
-  }
+  claim if result is some(site) { is_site_limit(property, reserves, site) }
 
   dump = dump_percent_used(property, runs)
   var used: List<(Bottleneck, Int)> = [(:dump_flow, dump.flow), (:dumping_places, dump.places)]
   for source in 0..property.sources.size {
+    invariant every entry in used { is_site_limit(property, reserves, entry.0) }
+
     // If gallons are the tighter limit they go first, since `max_flow` may round to as full.
     if reserves.ration(source) is some(ration) and 0 < ration < property.sources[source].max_flow {
       used.push((:source_gallons(source), ration_percent_used(runs, source, ration)))

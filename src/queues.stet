@@ -6,7 +6,7 @@
 
 import ./property { Gallons, Gpm, Property, Site }
 import ./reserves { Reserves, never_dry }
-import ./rules { can_handle, times_round }
+import ./rules { can_give, can_handle, gallons_drawn, times_round }
 import ./trips { Span }
 
 // Tankers go round at different paces, so loads are counted in whole round trips over this many
@@ -79,6 +79,8 @@ fn source_load(runs: [Run], source: Size, wait: Wait) -> Load {
 // The gallons that leave a source in one period. Unlike a load, this counts part of a trip, since
 // leaving that out would let a source run dry a little early.
 fn drawn_from(runs: [Run], source: Size, wait: Wait) -> i128 {
+  claim result == gallons_drawn_by(runs, source, wait)
+
   var gallons: i128 = 0
   for run in runs {
     if run.source == source { gallons += period * run.gallons / (run.seconds + wait) }
@@ -88,6 +90,8 @@ fn drawn_from(runs: [Run], source: Size, wait: Wait) -> i128 {
 }
 
 fn lasts(reserves: Reserves, runs: [Run], source: Size, wait: Wait) -> Bool {
+  claim result == can_give(reserves, source, gallons_drawn_by(runs, source, wait))
+
   ration = reserves.ration(source) else return true
   drawn_from(runs, source, wait) * 60 <= i128(ration) * period
 }
@@ -129,12 +133,19 @@ pub fn settle(property: Property, runs: [Run], reserves: Reserves = never_dry) -
   claim result.delays.size == property.sources.size
   claim every source, site in property.sources {
     can_fill(site, runs, source, result.delays[source])
+      and can_give(reserves, source, gallons_drawn_by(runs, source, result.delays[source]))
   }
 
   claim can_dump(property.dump, runs, result.delays, result.dump_wait)
 
   var delays = List<Wait>()
   for source, site in property.sources {
+    invariant delays.size == source
+    invariant every done, delay in delays { can_fill(property.sources[done], runs, done, delay) }
+    invariant every done, delay in delays {
+      can_give(reserves, done, gallons_drawn_by(runs, done, delay))
+    }
+
     delays.push(shortest_wait(wait => {
       source_load(runs, source, wait).fits(site) and lasts(reserves, runs, source, wait)
     }))
@@ -170,6 +181,14 @@ pub fn ration_percent_used(runs: [Run], source: Size, ration: Gpm) -> Int {
 pub spec fn gallons_filled(runs: [Run], source: Int, wait: Int) -> Int {
   runs.sum(run => if run.source == source {
     times_round(run.seconds + wait) * run.gallons
+  } else {
+    0
+  })
+}
+
+pub spec fn gallons_drawn_by(runs: [Run], source: Int, wait: Int) -> Int {
+  runs.sum(run => if run.source == source {
+    gallons_drawn(run.gallons, run.seconds + wait)
   } else {
     0
   })

@@ -4,6 +4,7 @@
 import ./bottleneck { Bottleneck }
 import ./neighbors { Help }
 import ./property { Junction, Property, Road, Site, Tanker }
+import ./reserves { Reserves }
 import ./routes { Drive, Leg }
 import ./schedule { Idle, Shuttle }
 import ./trips { Stop, Trip }
@@ -191,6 +192,45 @@ pub spec fn is_sound(property: Property, tankers: [Tanker], shuttle: Shuttle) ->
     and lists_each_once(tankers.size, shuttle.trips, shuttle.idle)
     and is_sustainable(property, shuttle.trips, shuttle.flow)
     and is_within_ratings(property, shuttle.trips, shuttle.flow)
+}
+
+// What a tanker takes from its source in one period, counting part of a trip.
+pub spec fn gallons_drawn(load: Int, seconds: Int) -> Int {
+  if seconds >= 1 { period * load / seconds } else { 0 }
+}
+
+pub spec fn drawn_at(trip: Trip, source: Int) -> Int {
+  if trip.source == source { gallons_drawn(trip.gallons, trip.seconds) } else { 0 }
+}
+
+// Taking this much in one period averages no more than the whole gpm that a source's gallons allow.
+pub spec fn can_give(reserves: Reserves, source: Int, drawn: Int) -> Bool {
+  some(some(gallons)) = reserves.gallons.get(source) else return true
+  60 * drawn <= (60 * gallons / reserves.seconds) * period
+}
+
+// The trip's source holds its load, and comes to at least 1 gpm.
+pub spec fn has_gallons_for(reserves: Reserves, trip: Trip) -> Bool {
+  some(some(gallons)) = reserves.gallons.get(trip.source) else return true
+  trip.gallons <= gallons and 60 * gallons >= reserves.seconds
+}
+
+// These trips could go on for the whole duration, and no source would run dry.
+pub spec fn water_lasts(property: Property, reserves: Reserves, trips: [Trip]) -> Bool {
+  opaque
+  (every trip in trips { has_gallons_for(reserves, trip) })
+    and every source in 0..property.sources.size {
+      can_give(reserves, source, trips.sum(trip => drawn_at(trip, source)))
+    }
+}
+
+// A source's gallons are only blamed if some were given.
+pub spec fn is_in_reserves(reserves: Reserves, limit: Bottleneck) -> Bool {
+  if limit is :source_gallons(source) {
+    reserves.gallons.get(source) is some(some(_))
+  } else {
+    true
+  }
 }
 
 // A caller can look up the road or source that's named, and such a road has a bridge.

@@ -4,7 +4,7 @@ import ./drill { average_waits }
 import ./lineup { Lineup }
 import ./property { Property, Tanker }
 import ./queues { Run, Wait, settle }
-import ./lemmas { waits_end_overloads }
+import ./lemmas { waits_end_overloads, waits_make_water_last }
 import ./ratings { flow_is_within_ratings }
 import ./reserves { Reserves, never_dry }
 import ./rules
@@ -85,6 +85,7 @@ pub fn schedule(
   reserves: Reserves = never_dry,
 ) -> Shuttle {
   claim rules.is_sound(property, tankers, result)
+  claim rules.water_lasts(property, reserves, result.trips)
   claim if is_surveyed(property, tankers, fleet) {
     rules.are_true_reasons(property, tankers, result.idle)
   }
@@ -93,6 +94,7 @@ pub fn schedule(
   for tanker in 0..tankers.size {
     invariant rules.are_true_trips(property, tankers, trips)
     invariant every trip in trips { trip.tanker < tanker }
+    invariant every trip in trips { rules.has_gallons_for(reserves, trip) }
     invariant rules.lists_each_once(tanker, trips, idle)
 
     if assignment[tanker] is some(run) {
@@ -115,6 +117,7 @@ pub fn schedule(
   queues = settle(property, runs, reserves)
   timed = slowed.map(trip => with_waits(trip, queues.fill_wait(trip.source), queues.dump_wait))
   proof waits_end_overloads(property, runs, queues, timed)
+  proof waits_make_water_last(property, reserves, runs, queues, timed)
   flow = queues.flow(runs)
   proof flow_is_within_ratings(property, tankers, timed, flow)
   Shuttle { flow, trips: timed, idle }
