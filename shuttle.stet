@@ -73,6 +73,30 @@ export fn respond(
   gallons: [Gallons?],
 ) -> Response {
   require gallons.size <= property.sources.size
+  spec everyone = tankers + neighbors
+  spec trucks = everyone.map(responder => responder.tanker)
+  spec water = Reserves { gallons, seconds: need.seconds }
+
+  claim result.arrivals.size == everyone.size
+  claim every i, arrival in result.arrivals {
+    rules.is_true_arrival(property, everyone[i], arrival)
+  }
+
+  claim every i: Size {
+    result.unable.has(i) == (result.arrivals.get(i) is some(none))
+  }
+
+  claim every stage in result.stages {
+    rules.can_keep_up(property, water, trucks, stage.shuttle.trips, stage.shuttle.flow)
+      and rules.are_true_reasons(property, trucks, stage.shuttle.idle)
+      and rules.lists_those_there(tankers.size, result.called, result.arrivals, stage)
+  }
+
+  claim rules.has_each_stage(tankers.size, result.called, result.arrivals, result.stages)
+  claim rules.never_loses_flow(result.stages)
+  claim rules.is_true_verdict(need.flow, result.stages, result.verdict)
+  claim rules.is_on_property(property, result.bottleneck)
+  claim rules.is_in_reserves(water, result.bottleneck)
 
   reserves = Reserves { gallons, seconds: need.seconds }
   response_of(Muster(property, reserves, tankers, neighbors), need.flow)

@@ -2,6 +2,7 @@
 
 import ./property { Junction, Property, Seconds, Tanker }
 import ./routes { Leg, quickest_leg }
+import ./rules
 
 // A tanker that waits, full, at its station.
 pub data Responder {
@@ -21,6 +22,8 @@ pub data Arrival {
 
 // Returns none if no way to the dump is open to the full tanker.
 pub fn arrival_of(property: Property, responder: Responder) -> Arrival? {
+  claim rules.is_true_arrival(property, responder, result)
+
   Responder { tanker, station, turnout } = responder
   leg = try quickest_leg(property.roads, station, property.dump.junction, tanker.full_weight())
   at = turnout + leg.seconds()

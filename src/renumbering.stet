@@ -2,7 +2,8 @@
 
 import ./lineup { Lineup }
 import ./property { Property, Tanker }
-import ./rules { gallons_hauled, tanker_rating, time_in_place }
+import ./reserves { Reserves }
+import ./rules { can_give, drawn_at, gallons_hauled, tanker_rating, time_in_place }
 import ./schedule { Idle, Shuttle }
 import ./trips { Trip }
 
@@ -144,4 +145,62 @@ proof fn sum_stays(lineup: Lineup, before: [Trip], after: [Trip], amount: fn(Tri
   claim after.sum(amount) == before.sum(amount)
 
   permutation_sum(after, moved_trips(lineup, before), amount)
+}
+
+pub proof fn water_still_lasts(
+  property: Property,
+  reserves: Reserves,
+  lineup: Lineup,
+  before: [Trip],
+  after: [Trip],
+) {
+  require is_permutation(after, moved_trips(lineup, before))
+  require rules.water_lasts(property, reserves, before)
+  claim rules.water_lasts(property, reserves, after)
+
+  prove every source in 0..property.sources.size {
+    can_give(reserves, source, after.sum(trip => drawn_at(trip, source)))
+  } by {
+    sum_stays(lineup, before, after, trip => drawn_at(trip, source))
+  }
+}
+
+// Trips can also be numbered by a longer list, from which their tankers were picked in order.
+pub proof fn picking_is_sound(
+  property: Property,
+  reserves: Reserves,
+  listed: [Tanker],
+  picked: Lineup,
+  before: Shuttle,
+  after: [Trip],
+) {
+  require picked.tankers.size == picked.positions.size
+  require every i, at in picked.positions { at < listed.size and picked.tankers[i] == listed[at] }
+  require is_rising(picked.positions)
+  require after == moved_trips(picked, before.trips)
+  require rules.is_sound(property, picked.tankers, before)
+  require rules.water_lasts(property, reserves, before.trips)
+  claim rules.can_keep_up(property, reserves, listed, after, before.flow)
+  claim every trip in after { picked.positions.has(trip.tanker) }
+
+  prove every trip in before.trips { trip.tanker < picked.positions.size }
+  prove every trip in after { rules.is_true_trip(property, listed, trip) }
+  prove every i in 1..after.size { after[i - 1].tanker < after[i].tanker }
+
+  loads_stay_the_same(property, picked, before.trips, after, before.flow)
+  water_still_lasts(property, reserves, picked, before.trips, after)
+}
+
+pub spec fn is_rising(positions: [Size]) -> Bool {
+  every i, at in positions {
+    every j in 0..i { positions[j] < at }
+  }
+}
+
+pub proof fn none_is_listed_twice<T: Exact>(items: [T], number: fn(T) -> Size) {
+  require every i in 1..items.size { number(items[i - 1]) < number(items[i]) }
+  claim every tanker: Size { items.count(item => number(item) == tanker) <= 1 }
+  claim every item in items { number(item) <= number(items[items.size - 1]) }
+
+  if items.size > 0 { none_is_listed_twice(items[..items.size - 1], number) }
 }

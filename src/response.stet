@@ -4,6 +4,7 @@ import ./arrivals { Arrival }
 import ./bottleneck { Bottleneck }
 import ./calls { Call, whom_to_call }
 import ./property { Gpm, PositiveSeconds }
+import ./rules
 import ./stages { Muster, Stage }
 
 // The flow that a fire needs, and for how long from the first tanker's arrival.
@@ -34,6 +35,18 @@ pub data Response {
 }
 
 pub fn response_of(muster: Muster, need: Gpm) -> Response {
+  claim result.arrivals == muster.arrivals
+  claim every tanker: Size {
+    result.unable.has(tanker) == (result.arrivals.get(tanker) is some(none))
+  }
+
+  claim every stage in result.stages { muster.is_true_stage(result.called, stage) }
+  claim rules.has_each_stage(muster.ours, result.called, muster.arrivals, result.stages)
+  claim rules.never_loses_flow(result.stages)
+  claim rules.is_true_verdict(need, result.stages, result.verdict)
+  claim rules.is_on_property(muster.property, result.bottleneck),
+    rules.is_in_reserves(muster.reserves, result.bottleneck)
+
   Call { goal, group } = whom_to_call(muster, need)
   stages = muster.stages(group)
   deciding = stages.first_where(stage => stage.shuttle.flow >= need) else stages.last()

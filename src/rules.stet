@@ -1,12 +1,15 @@
 // The rules of NOTES.md, in the terms that claims use. They call none of the planner's code, so
 // that one slip can't change both.
 
+import ./arrivals { Arrival, Responder }
 import ./bottleneck { Bottleneck }
 import ./neighbors { Help }
 import ./property { Junction, Property, Road, Site, Tanker }
 import ./reserves { Reserves }
+import ./response { Response, Verdict }
 import ./routes { Drive, Leg }
 import ./schedule { Idle, Shuttle }
+import ./stages { Stage }
 import ./trips { Stop, Trip }
 
 // The drive follows a real road in a direction that's allowed, takes that road's time, and crosses
@@ -273,4 +276,97 @@ pub spec fn is_true_help(
 pub spec fn is_no_better(neighbor: Int, flow: Int, alone: Shuttle, help: Help?) -> Bool {
   named = help else return not beats_rounding(alone, flow - alone.flow)
   flow < named.shuttle.flow or (flow == named.shuttle.flow and named.neighbor <= neighbor)
+}
+
+// The tanker turns out and drives to the dump, safely at its full weight, or else has no such way.
+pub spec fn is_true_arrival(property: Property, responder: Responder, arrival: Arrival?) -> Bool {
+  (fire, weight) = (property.dump.junction, full_weight(responder.tanker))
+  way = arrival else return not has_way(property.roads, responder.station, fire, weight)
+  is_safe_leg(property.roads, way.leg, responder.station, fire, weight)
+    and way.turnout == responder.turnout
+    and way.at == way.turnout + way.leg.drives.sum(drive => drive.seconds)
+}
+
+// The trips are safe, and can keep up this flow for the whole duration.
+pub spec fn can_keep_up(
+  property: Property,
+  reserves: Reserves,
+  tankers: [Tanker],
+  trips: [Trip],
+  flow: Int,
+) -> Bool {
+  opaque
+  are_true_trips(property, tankers, trips)
+    and is_sustainable(property, trips, flow)
+    and is_within_ratings(property, trips, flow)
+    and water_lasts(property, reserves, trips)
+}
+
+// The tanker is one of ours or is called, and has arrived by this second.
+pub spec fn is_there(
+  ours: Int,
+  called: [Size],
+  arrivals: [Arrival?],
+  tanker: Int,
+  at: Int,
+) -> Bool {
+  some(some(arrival)) = arrivals.get(tanker) else return false
+  arrival.at <= at and (tanker < ours or any neighbor in called { ours + neighbor == tanker })
+}
+
+// Each tanker that's there either has a trip or stays out, just once, and no other is listed.
+pub spec fn lists_those_there(
+  ours: Int,
+  called: [Size],
+  arrivals: [Arrival?],
+  stage: Stage,
+) -> Bool {
+  every tanker: Size {
+    times_listed(stage.shuttle, tanker)
+      == if is_there(ours, called, arrivals, tanker, stage.at) { 1 } else { 0 }
+  }
+}
+
+pub spec fn times_listed(shuttle: Shuttle, tanker: Int) -> Int {
+  shuttle.trips.count(trip => trip.tanker == tanker)
+    + shuttle.idle.count(entry => entry.tanker == tanker)
+}
+
+pub spec fn is_arrival_time(ours: Int, called: [Size], arrivals: [Arrival?], at: Int) -> Bool {
+  any tanker, arrival in arrivals {
+    arrival is some(way) and way.at == at and is_there(ours, called, arrivals, tanker, at)
+  }
+}
+
+// There's one stage for each second at which any arrive, and they're in order.
+pub spec fn has_each_stage(
+  ours: Int,
+  called: [Size],
+  arrivals: [Arrival?],
+  stages: [Stage],
+) -> Bool {
+  (every i, stage in stages {
+    every j in 0..i { stages[j].at < stage.at }
+  })
+    and every at: Int {
+      (any stage in stages { stage.at == at }) == is_arrival_time(ours, called, arrivals, at)
+    }
+}
+
+pub spec fn never_loses_flow(stages: [Stage]) -> Bool {
+  every i, stage in stages {
+    every j in 0..i { stages[j].shuttle.flow <= stage.shuttle.flow }
+  }
+}
+
+// Some stage has this flow, by this second.
+pub spec fn reaches_by(stages: [Stage], flow: Int, at: Int) -> Bool {
+  any stage in stages { stage.at <= at and stage.shuttle.flow >= flow }
+}
+
+pub spec fn is_true_verdict(need: Int, stages: [Stage], verdict: Verdict) -> Bool {
+  match verdict {
+    :met_at(at) => reaches_by(stages, need, at) and not reaches_by(stages, need, at - 1)
+    :short_by(gpm) => gpm > 0 and gpm == need - (stages.last()?.shuttle.flow else 0)
+  }
 }

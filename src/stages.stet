@@ -4,8 +4,10 @@ import ./arrivals { Arrival, Responder, arrival_of }
 import ./bottleneck { Bottleneck, bottleneck }
 import ./lineup { Lineup }
 import ./property { Property, Tanker }
+import ./renumbering { is_rising, none_is_listed_twice, picking_is_sound, water_still_lasts }
 import ./reserves { Reserves }
-import ./schedule { Flow, Shuttle, schedule, staying_out, survey }
+import ./rules
+import ./schedule { Flow, Shuttle, is_surveyed, schedule, staying_out, survey }
 import ./search { Choices, best_assignment }
 import ./trips { Trip }
 
@@ -21,15 +23,16 @@ pub data Stage {
 pub type Group = List<Size>
 
 // Everyone who could come to one fire. Each list has the company's tankers and then the neighbors.
-pub data Muster {
-  property: Property,
-  reserves: Reserves,
+pub type Muster {
+  pub readonly property: Property,
+  pub readonly reserves: Reserves,
   // How many are the company's own.
-  ours: Size,
-  tankers: List<Tanker>,
+  pub readonly ours: Size,
+  pub readonly tankers: List<Tanker>,
   fleet: List<Choices>,
-  arrivals: List<Arrival?>,
+  pub readonly arrivals: List<Arrival?>,
 }
+  claim is_surveyed(@property, @tankers, @fleet), @arrivals.size == @tankers.size
 
 pub fn Muster.new(
   property: Property,
@@ -46,8 +49,23 @@ pub fn Muster.new(
 
 // The stages if this group is called.
 pub fn Muster.stages(self, group: Group) -> List<Stage> {
+  claim every stage in result { @is_true_stage(group, stage) }
+  claim rules.never_loses_flow(result)
+  claim result.map(stage => stage.at) == @stage_times(group)
+  claim rules.has_each_stage(@ours, group, @arrivals, result)
+
   var stages = List<Stage>()
-  for at in @stage_times(group) {
+  times = @stage_times(group)
+  for done, at in times {
+    invariant stages.size == done and every i, stage in stages { stage.at == times[i] }
+    invariant every stage in stages { @is_true_stage(group, stage) }
+    invariant rules.never_loses_flow(stages)
+    invariant every stage in stages {
+      every trip in stage.shuttle.trips {
+        rules.is_there(@ours, group, @arrivals, trip.tanker, stage.at)
+      }
+    }
+
     there = @there_by(group, at)
     var shuttle = @shuttle_of(there)
 
@@ -63,12 +81,25 @@ pub fn Muster.stages(self, group: Group) -> List<Stage> {
 }
 
 pub fn Muster.stage_times(self, group: Group) -> List<Int> {
+  claim every i, at in result {
+    every j in 0..i { result[j] < at }
+  }
+
+  claim every at: Int {
+    result.has(at) == rules.is_arrival_time(@ours, group, @arrivals, at)
+  }
+
   var times = @coming(group).filter_map(tanker => @arrivals[tanker]?.at).sorted()
   times.dedup()
   times
 }
 
 pub fn Muster.there_by(self, group: Group, at: Int) -> List<Size> {
+  claim is_rising(result)
+  claim every tanker: Size {
+    result.has(tanker) == rules.is_there(@ours, group, @arrivals, tanker, at)
+  }
+
   @coming(group).filter(tanker => @arrivals[tanker] is some(arrival) and arrival.at <= at)
 }
 
@@ -92,10 +123,22 @@ fn Muster.everyone(self) -> List<Size> { List<Size>.filled_by(@tankers.size, tan
 
 // Plans these tankers as `best_shuttle` does, but without surveying the roads again.
 pub fn Muster.shuttle_of(self, there: [Size]) -> Shuttle {
+  claim if is_rising(there) { @is_true_shuttle(there, result) }
+  claim every trip in result.trips { there.has(trip.tanker) }
+
   (lineup, fleet) = @line_up(there)
   assignment = best_assignment(@property, fleet, @reserves)
-  shuttle = lineup.as_listed(schedule(@property, lineup.tankers, fleet, assignment, @reserves))
+  lined_up = schedule(@property, lineup.tankers, fleet, assignment, @reserves)
+  shuttle = lineup.as_listed(lined_up)
   trips = shuttle.trips.map(trip => Trip { ..trip, tanker: there[trip.tanker] })
+  spec picked = Lineup { tankers: there.map(tanker => @tankers[tanker]), positions: there }
+  proof water_still_lasts(@property, @reserves, lineup, lined_up.trips, shuttle.trips)
+  prove if is_rising(there) {
+    rules.can_keep_up(@property, @reserves, @tankers, trips, shuttle.flow)
+  } by {
+    picking_is_sound(@property, @reserves, @tankers, picked, shuttle, trips)
+  }
+
   @with_rest_idle(there, shuttle.flow, trips)
 }
 
@@ -106,12 +149,57 @@ pub fn Muster.bottleneck_of(self, group: Group, stage: Stage) -> Bottleneck {
 }
 
 fn Muster.line_up(self, there: [Size]) -> (Lineup, List<Choices>) {
+  claim is_surveyed(@property, result.0.tankers, result.1)
+
   lineup = Lineup(there.map(tanker => @tankers[tanker]))
   fleet = lineup.positions.map(position => @fleet[there[position]])
   (lineup, fleet)
 }
 
 fn Muster.with_rest_idle(self, there: [Size], flow: Flow, take trips: List<Trip>) -> Shuttle {
+  claim result.flow == flow and result.trips == old trips
+  claim if is_rising(there)
+      and (every trip in result.trips { there.has(trip.tanker) })
+      and rules.can_keep_up(@property, @reserves, @tankers, result.trips, flow) {
+    @is_true_shuttle(there, result)
+  }
+
   rest = there.filter(tanker => not trips.any(trip => trip.tanker == tanker))
-  Shuttle { flow, trips, idle: rest.map(tanker => staying_out(tanker, @fleet[tanker])) }
+  idle = rest.map(tanker => staying_out(tanker, @fleet[tanker]))
+  prove if is_rising(there) and rules.can_keep_up(@property, @reserves, @tankers, trips, flow) {
+    every tanker: Size {
+      trips.count(trip => trip.tanker == tanker) <= 1
+        and idle.count(entry => entry.tanker == tanker) <= 1
+    }
+  } by {
+    prove is_rising(rest)
+    prove every i in 1..trips.size { trips[i - 1].tanker < trips[i].tanker }
+    prove every i in 1..idle.size { idle[i - 1].tanker < idle[i].tanker }
+    none_is_listed_twice(trips, trip => trip.tanker)
+    none_is_listed_twice(idle, entry => entry.tanker)
+  }
+
+  prove every tanker: Size {
+    (idle.count(entry => entry.tanker == tanker) > 0) == rest.has(tanker)
+  }
+
+  prove every tanker: Size {
+    rest.has(tanker) == (there.has(tanker) and trips.count(trip => trip.tanker == tanker) == 0)
+  }
+
+  Shuttle { flow, trips, idle }
+}
+
+spec fn Muster.is_true_shuttle(self, there: [Size], shuttle: Shuttle) -> Bool {
+  rules.can_keep_up(@property, @reserves, @tankers, shuttle.trips, shuttle.flow)
+    and rules.are_true_reasons(@property, @tankers, shuttle.idle)
+    and every tanker: Size {
+      rules.times_listed(shuttle, tanker) == if there.has(tanker) { 1 } else { 0 }
+    }
+}
+
+pub spec fn Muster.is_true_stage(self, group: Group, stage: Stage) -> Bool {
+  rules.can_keep_up(@property, @reserves, @tankers, stage.shuttle.trips, stage.shuttle.flow)
+    and rules.are_true_reasons(@property, @tankers, stage.shuttle.idle)
+    and rules.lists_those_there(@ours, group, @arrivals, stage)
 }
