@@ -7,17 +7,45 @@ pub data Call { goal: Int, group: Group }
 
 // Tries every group if at most `max_exact` neighbors can get there, and otherwise searches.
 pub fn whom_to_call(muster: Muster, need: Gpm, max_exact: Size = 6) -> Call {
+  claim result.goal <= need
+  claim result.group.is_empty() or reaches(muster, result.group, result.goal)
+  claim if reaches(muster, [], result.goal) { result.group.is_empty() }
+
+  // Without any one that's called, the goal would be reached later or never.
+  claim every neighbor in result.group {
+    every at: Int {
+      if muster.reaches_by(without(result.group, neighbor), result.goal, at) {
+        muster.reaches_by(result.group, result.goal, at - 1)
+      }
+    }
+  }
+
+  // The need is met if calling everyone would meet it.
+  claim if reaches(muster, muster.able_neighbors(), need) { reaches(muster, result.group, need) }
+
   var trials = Trials { muster }
   trials.add([])
+  proof steps_match_stages(muster, trials.tried[0], need)
   if trials.most() >= need { return Call { goal: need, group: [] } }
 
   able = muster.able_neighbors()
   first_groups: List<Group> = if able.size <= max_exact { groups_of(able) } else { [able] }
-  for group in first_groups { trials.add(group) }
+  for done, group in first_groups {
+    invariant identical(trials.muster, muster)
+    invariant trials.tried.size == done + 1 and trials.tried[0].group == []
+    invariant every i in 0..done { trials.tried[i + 1].group == first_groups[i] }
+
+    trials.add(group)
+  }
 
   // Any trial may raise the goal or find a better group. The search only ends once the best has
   // been tried without each of its neighbors, so that nobody is called for nothing.
   loop {
+    invariant identical(trials.muster, muster)
+    invariant trials.tried.size > 0
+      and trials.tried[0].group == []
+      and trials.has(muster.able_neighbors())
+
     call = trials.best(need)
     if call.group.is_empty() { return call }
 
@@ -33,13 +61,26 @@ fn goal_for(need: Gpm, most: Int) -> Int {
 }
 
 fn groups_of(neighbors: Group) -> List<Group> {
+  claim result.has(neighbors)
+
   var groups: List<Group> = [[]]
-  for neighbor in neighbors { groups += groups.map(group => group + [neighbor]) }
+  for done, neighbor in neighbors {
+    invariant groups.size > 0 and groups[groups.size - 1] == neighbors[..done]
+
+    groups += groups.map(group => group + [neighbor])
+  }
+
   groups
 }
 
-fn one_fewer(group: Group) -> List<Group> {
-  group.map(dropped => group.filter(neighbor => neighbor != dropped))
+fn one_fewer(group: Group) -> List<Group> { group.map(neighbor => without(group, neighbor)) }
+
+fn without(group: Group, dropped: Size) -> Group {
+  claim every neighbor: Size {
+    result.has(neighbor) == (group.has(neighbor) and neighbor != dropped)
+  }
+
+  group.filter(neighbor => neighbor != dropped)
 }
 
 // The flow of a fresh plan for those that are there by some second.
@@ -59,20 +100,38 @@ type Trials {
   // The flow of each set of tankers that has been planned. Many groups share their early stages.
   flows: Map<List<Size>, Int> = Map(),
 }
+  claim every there, flow in @flows { flow == @muster.fresh_flow(there) }
+  claim every trial in @tried { is_true_trial(@muster, trial) }
 
 fn Trials.has(self, group: Group) -> Bool { @tried.any(trial => trial.group == group) }
 
 fn Trials.add(edit self, group: Group) {
+  claim identical(@muster, old @muster)
+  claim @tried.size == (old @tried).size + 1 and (old @tried).is_prefix_of(@tried)
+  claim @tried[@tried.size - 1].group == group
+
   var steps = List<Step>()
-  for at in @muster.stage_times(group) { steps.push(Step { at, flow: @flow_at(group, at) }) }
+  times = @muster.stage_times(group)
+  for done, at in times {
+    invariant identical(@muster, old @muster) and @tried == old @tried
+    invariant steps.size == done and every i, step in steps { step.at == times[i] }
+    invariant every step in steps {
+      step.flow == @muster.fresh_flow(@muster.there_by(group, step.at))
+    }
+
+    steps.push(Step { at, flow: @flow_at(group, at) })
+  }
+
   @tried.push(Trial { group, steps })
 }
 
 fn Trials.flow_at(edit self, group: Group, at: Int) -> Int {
+  claim result == @muster.fresh_flow(@muster.there_by(group, at))
+
   there = @muster.there_by(group, at)
   if @flows.get(there) is some(known) { return known }
 
-  flow = @muster.shuttle_of(there).flow
+  flow = @muster.fresh_flow(there)
   @flows[there] = flow
   flow
 }
@@ -81,14 +140,52 @@ fn Trials.most(self) -> Int { @tried.map(trial => trial.most()).max() else 0 }
 
 // The first trial has to be that of calling nobody.
 fn Trials.best(self, need: Gpm) -> Call {
+  claim result.goal <= need
+  claim result.group.is_empty() or reaches(@muster, result.group, result.goal)
+  claim if reaches(@muster, @tried[0].group, result.goal) { result.group.is_empty() }
+  claim every trial in @tried {
+    if @tried[0].group == [] and reaches(@muster, trial.group, need) {
+      reaches(@muster, result.group, need)
+    }
+  }
+
+  claim every trial in @tried {
+    every at: Int {
+      if trial.group.size < result.group.size and @muster.reaches_by(trial.group, result.goal, at) {
+        @muster.reaches_by(result.group, result.goal, at - 1)
+      }
+    }
+  }
+
   goal = goal_for(need, @most())
+  prove every trial in @tried {
+    tells_when(@muster, trial, goal) and tells_when(@muster, trial, need)
+  } by {
+    steps_match_stages(@muster, trial, goal)
+    steps_match_stages(@muster, trial, need)
+  }
+
+  prove every trial in @tried {
+    if trial.most() >= need { goal == need }
+  }
+
   if @tried[0].most() >= goal { return Call { goal, group: [] } }
 
   ranks = @tried.filter_map(trial => {
     (try trial.reaches_at(goal), trial.group.size, -trial.most(), trial.group)
   })
 
-  (_, _, _, group) = ranks.min() else panic("the group with the most flow reaches the goal")
+  (_first, _, _, group) = ranks.min() else panic("the group with the most flow reaches the goal")
+  prove any trial in @tried { trial.group == group and trial.reaches_at(goal) == _first }
+  prove every at: Int { @muster.reaches_by(group, goal, at) == (_first <= at) }
+  prove every rank in ranks {
+    _first < rank.0 or (_first == rank.0 and group.size <= rank.1)
+  }
+
+  prove every trial in @tried {
+    if trial.reaches_at(goal) is some(at) { _first < at or group.size <= trial.group.size }
+  }
+
   Call { goal, group }
 }
 
@@ -122,4 +219,30 @@ fn Trials.after_swaps(edit self, take group: Group, at: Int) -> Group {
 // The group with the most flow at this second. A tie goes to the one with the earlier neighbors.
 fn Trials.strongest(edit self, groups: [Group], at: Int) -> Group? {
   groups.sorted().max_by(group => @flow_at(group, at))
+}
+
+spec fn reaches(muster: Muster, group: Group, flow: Int) -> Bool {
+  muster.reaches_by(group, flow, Int.max_value())
+}
+
+spec fn is_true_trial(muster: Muster, trial: Trial) -> Bool {
+  trial.steps.map(step => step.at) == muster.stage_times(trial.group)
+    and every step in trial.steps {
+      step.flow == muster.fresh_flow(muster.there_by(trial.group, step.at))
+    }
+}
+
+// The trial's methods say whether its group's stages reach this flow, and when.
+spec fn tells_when(muster: Muster, trial: Trial, flow: Int) -> Bool {
+  if trial.reaches_at(flow) is some(first) {
+    trial.most() >= flow
+      and every at: Int { muster.reaches_by(trial.group, flow, at) == (first <= at) }
+  } else {
+    (flow <= 0 or trial.most() < flow) and not reaches(muster, trial.group, flow)
+  }
+}
+
+proof fn steps_match_stages(muster: Muster, trial: Trial, flow: Int) {
+  require is_true_trial(muster, trial), Int.min_value() <= flow <= Int.max_value()
+  claim tells_when(muster, trial, flow)
 }

@@ -35,6 +35,13 @@ pub data Response {
 }
 
 pub fn response_of(muster: Muster, need: Gpm) -> Response {
+  // This carries the claims of `whom_to_call` over to the response.
+  claim if whom_to_call(muster, need) returns call {
+    result.goal == call.goal
+      and is_permutation(result.called, call.group)
+      and result.stages == muster.stages(call.group)
+  }
+
   claim result.arrivals == muster.arrivals
   claim every tanker: Size {
     result.unable.has(tanker) == (result.arrivals.get(tanker) is some(none))

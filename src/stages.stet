@@ -51,8 +51,10 @@ pub fn Muster.new(
 pub fn Muster.stages(self, group: Group) -> List<Stage> {
   claim every stage in result { @is_true_stage(group, stage) }
   claim rules.never_loses_flow(result)
-  claim result.map(stage => stage.at) == @stage_times(group)
   claim rules.has_each_stage(@ours, group, @arrivals, result)
+  claim every flow: Int, at: Int {
+    rules.reaches_by(result, flow, at) == @reaches_by(group, flow, at)
+  }
 
   var stages = List<Stage>()
   times = @stage_times(group)
@@ -60,6 +62,11 @@ pub fn Muster.stages(self, group: Group) -> List<Stage> {
     invariant stages.size == done and every i, stage in stages { stage.at == times[i] }
     invariant every stage in stages { @is_true_stage(group, stage) }
     invariant rules.never_loses_flow(stages)
+    invariant every stage in stages {
+      stage.shuttle.flow >= @fresh_flow(@there_by(group, stage.at))
+    }
+
+    invariant every stage in stages { @reaches_by(group, stage.shuttle.flow, stage.at) }
     invariant every stage in stages {
       every trip in stage.shuttle.trips {
         rules.is_there(@ours, group, @arrivals, trip.tanker, stage.at)
@@ -121,8 +128,11 @@ fn Muster.coming(self, group: Group) -> List<Size> {
 
 fn Muster.everyone(self) -> List<Size> { List<Size>.filled_by(@tankers.size, tanker => tanker) }
 
+// The flow of a plan for these tankers that owes nothing to an earlier stage.
+pub fn Muster.fresh_flow(self, there: [Size]) -> Int { @shuttle_of(there).flow }
+
 // Plans these tankers as `best_shuttle` does, but without surveying the roads again.
-pub fn Muster.shuttle_of(self, there: [Size]) -> Shuttle {
+fn Muster.shuttle_of(self, there: [Size]) -> Shuttle {
   claim if is_rising(there) { @is_true_shuttle(there, result) }
   claim every trip in result.trips { there.has(trip.tanker) }
 
@@ -202,4 +212,11 @@ pub spec fn Muster.is_true_stage(self, group: Group, stage: Stage) -> Bool {
   rules.can_keep_up(@property, @reserves, @tankers, stage.shuttle.trips, stage.shuttle.flow)
     and rules.are_true_reasons(@property, @tankers, stage.shuttle.idle)
     and rules.lists_those_there(@ours, group, @arrivals, stage)
+}
+
+// If this group is called, some stage has this flow by this second. `stages` claims as much.
+pub spec fn Muster.reaches_by(self, group: Group, flow: Int, at: Int) -> Bool {
+  any second in @stage_times(group) {
+    second <= at and @fresh_flow(@there_by(group, second)) >= flow
+  }
 }
