@@ -31,7 +31,6 @@ pub fn whom_to_call(muster: Muster, need: Gpm, max_exact: Size = 6) -> Call {
   able = muster.able_neighbors()
   first_groups: List<Group> = if able.size <= max_exact { groups_of(able) } else { [able] }
   for done, group in first_groups {
-    invariant identical(trials.muster, muster)
     invariant trials.tried.size == done + 1 and trials.tried[0].group == []
     invariant every i in 0..done { trials.tried[i + 1].group == first_groups[i] }
 
@@ -41,7 +40,6 @@ pub fn whom_to_call(muster: Muster, need: Gpm, max_exact: Size = 6) -> Call {
   // Any trial may raise the goal or find a better group. The search only ends once the best has
   // been tried without each of its neighbors, so that nobody is called for nothing.
   loop {
-    invariant identical(trials.muster, muster)
     invariant trials.tried.size > 0
       and trials.tried[0].group == []
       and trials.has(muster.able_neighbors())
@@ -64,11 +62,7 @@ fn groups_of(neighbors: Group) -> List<Group> {
   claim result.has(neighbors)
 
   var groups: List<Group> = [[]]
-  for done, neighbor in neighbors {
-    invariant groups.size > 0 and groups[groups.size - 1] == neighbors[..done]
-
-    groups += groups.map(group => group + [neighbor])
-  }
+  for neighbor in neighbors { groups += groups.map(group => group + [neighbor]) }
 
   groups
 }
@@ -113,11 +107,7 @@ fn Trials.add(edit self, group: Group) {
   var steps = List<Step>()
   times = @muster.stage_times(group)
   for done, at in times {
-    invariant identical(@muster, old @muster) and @tried == old @tried
     invariant steps.size == done and every i, step in steps { step.at == times[i] }
-    invariant every step in steps {
-      step.flow == @muster.fresh_flow(@muster.there_by(group, step.at))
-    }
 
     steps.push(Step { at, flow: @flow_at(group, at) })
   }
@@ -175,15 +165,15 @@ fn Trials.best(self, need: Gpm) -> Call {
     (try trial.reaches_at(goal), trial.group.size, -trial.most(), trial.group)
   })
 
-  (_first, _, _, group) = ranks.min() else panic("the group with the most flow reaches the goal")
-  prove any trial in @tried { trial.group == group and trial.reaches_at(goal) == _first }
-  prove every at: Int { @muster.reaches_by(group, goal, at) == (_first <= at) }
+  (_soonest, _, _, group) = ranks.min() else panic("the group with the most flow reaches the goal")
+  prove any trial in @tried { trial.group == group and trial.reaches_at(goal) == _soonest }
+  prove every at: Int { @muster.reaches_by(group, goal, at) == (_soonest <= at) }
   prove every rank in ranks {
-    _first < rank.0 or (_first == rank.0 and group.size <= rank.1)
+    _soonest < rank.0 or (_soonest == rank.0 and group.size <= rank.1)
   }
 
   prove every trial in @tried {
-    if trial.reaches_at(goal) is some(at) { _first < at or group.size <= trial.group.size }
+    if trial.reaches_at(goal) is some(at) { _soonest < at or group.size <= trial.group.size }
   }
 
   Call { goal, group }

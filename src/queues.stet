@@ -140,6 +140,7 @@ pub fn settle(property: Property, runs: [Run], reserves: Reserves = never_dry) -
 
   var delays = List<Wait>()
   for source, site in property.sources {
+    // The proof needs a long search without these.
     invariant delays.size == source
     invariant every done, delay in delays { can_fill(property.sources[done], runs, done, delay) }
     invariant every done, delay in delays {

@@ -23,6 +23,8 @@ pub proof fn flow_is_within_ratings(
   }
 
   dumping_takes_time(property.dump, trips)
+
+  // The time that those gallons take at the dump's places bounds them by its rating.
   within_rating(property.dump, gallons, trips.sum(trip => time_in_place(trip, trip.dumping)))
 
   within_sources(property.sources, trips, property.sources.size)

@@ -61,7 +61,6 @@ pub fn Muster.stages(self, group: Group) -> List<Stage> {
   for done, at in times {
     invariant stages.size == done and every i, stage in stages { stage.at == times[i] }
     invariant every stage in stages { @is_true_stage(group, stage) }
-    invariant rules.never_loses_flow(stages)
     invariant every stage in stages {
       stage.shuttle.flow >= @fresh_flow(@there_by(group, stage.at))
     }
@@ -182,9 +181,6 @@ fn Muster.with_rest_idle(self, there: [Size], flow: Flow, take trips: List<Trip>
         and idle.count(entry => entry.tanker == tanker) <= 1
     }
   } by {
-    prove is_rising(rest)
-    prove every i in 1..trips.size { trips[i - 1].tanker < trips[i].tanker }
-    prove every i in 1..idle.size { idle[i - 1].tanker < idle[i].tanker }
     none_is_listed_twice(trips, trip => trip.tanker)
     none_is_listed_twice(idle, entry => entry.tanker)
   }
