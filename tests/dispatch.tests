@@ -1,7 +1,8 @@
 // Compares whole responses with a slow model, which plans every stage of every group separately.
 
 import random
-import ./drawn { Alarm, drawn_alarm, drawn_cases, storing_cases }
+import ./drawn { Alarm, drawn_alarm, drawn_cases, drawn_grid, storing_cases }
+import ./easing { adds_a_tankers_share }
 import ./model { drive_seconds }
 import /shuttle { plan, respond }
 import /src/arrivals { Responder }
@@ -95,12 +96,16 @@ fn expect_true_response(alarm: Alarm, need: Gpm, response: Response) {
   for stage in response.stages { expect_water_to_last(alarm, stage.shuttle.trips) }
 }
 
+fn gallons_drawn(alarm: Alarm, trips: [Trip]) -> F64 {
+  trips.sum(trip => F64(trip.gallons) * F64(alarm.reserves.seconds) / F64(trip.seconds))
+}
+
 fn expect_water_to_last(alarm: Alarm, trips: [Trip]) {
   for source, gallons in alarm.reserves.gallons {
     held = gallons else continue
     visits = trips.filter(trip => trip.source == source)
-    drawn = visits.sum(trip => F64(trip.gallons) * F64(alarm.reserves.seconds) / F64(trip.seconds))
-    expect drawn <= F64(held) + 1e-4 and visits.all(trip => trip.gallons <= held)
+    expect gallons_drawn(alarm, visits) <= F64(held) + 1e-4
+    expect visits.all(trip => trip.gallons <= held)
   }
 }
 
@@ -144,6 +149,43 @@ test "with no gallons given, the bottleneck is that of an advance plan for the s
     there = tankers_there(alarm, response.called, at)
     expect response.bottleneck == plan(alarm.property, there, []).bottleneck
   }
+}
+
+test "gallons or a bridge are only blamed if they matter, and the tankers only if neither does" {
+  set_time_limit(120s)
+  var cisterns = 0, bridges = 0
+  for seed in 0..600 {
+    alarm = drawn_alarm(seed, drawn_grid(seed, 1 + seed % 3, 1 + seed % 2), 1)
+    Response { stages, called, bottleneck, .. } = response_to(alarm, max_quantity)
+    shuttle = stages.last()?.shuttle else continue
+    there = tankers_there(alarm, called, Int.max_value())
+
+    is_enough = List.filled_by(alarm.property.roads.size, road => {
+      var mended = copy alarm.property
+      mended.roads[road].bridge_limit = none
+      adds_a_tankers_share(best_shuttle(mended, there, alarm.reserves).flow, shuttle)
+    })
+
+    if is_enough.has(true) {
+      expect bottleneck is :bridge(road) and is_enough[road]
+      bridges += 1
+    }
+
+    for source, gallons in alarm.reserves.gallons {
+      held = gallons else continue
+      var endless = copy alarm.reserves
+      endless.gallons[source] = none
+      eased = best_shuttle(alarm.property, there, endless).flow
+      if bottleneck is :tankers { expect not adds_a_tankers_share(eased, shuttle) }
+      if bottleneck == :source_gallons(source) {
+        visits = shuttle.trips.filter(trip => trip.source == source)
+        expect eased > shuttle.flow or gallons_drawn(alarm, visits) > F64(held) / 2.0
+        cisterns += 1
+      }
+    }
+  }
+
+  expect cisterns >= 10 and bridges >= 10
 }
 
 test "at a source that stores water, gallons limit the flow just as a lower max_flow would" {

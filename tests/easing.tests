@@ -39,7 +39,7 @@ fn with_one_bridge(take case: Case, kept: Size?) -> Shuttle {
   best_shuttle(case.property, case.tankers)
 }
 
-fn adds_a_tankers_share(flow: Int, before: Shuttle) -> Bool {
+pub fn adds_a_tankers_share(flow: Int, before: Shuttle) -> Bool {
   working = before.trips.size
   flow > before.flow and flow * working >= before.flow * (working + 1)
 }
