@@ -63,7 +63,8 @@ In a response, rules 1 to 4 and 6 to 9 hold for each stage and the tankers that 
 - Each neighbor is planned as if it were the company's own tanker, and also starting from the company's
   plan. The better is kept, so in a large fleet its flow may be above that of planning it directly.
 - Each stage is planned afresh, so a tanker may change sources or drop out when another arrives. If
-  that plan has less flow than the stage before, the earlier trips go on and the newcomers stay out.
+  that plan has less flow than the stage before, the earlier trips go on and the newcomers stay out,
+  though one might add a little by joining them.
 - If no group brings any flow, the goal is 0 and nobody is called, even if none of ours can get there.
 - A response's bottleneck is about the tankers that are there. A bridge isn't named for delaying a
   tanker on its way in, or for keeping it away.

@@ -2,7 +2,8 @@
 
 A library for C programs. Given one property's roads, bridges and water sources, it assigns a fire
 company's tankers to sources and lists each round trip step by step. It returns the estimated steady
-flow, the bottleneck and the neighboring tanker that would add the most.
+flow, the bottleneck and the neighboring tanker that would add the most. It can also say
+[whom to call](#asking-whom-to-call) for the flow that a fire needs.
 
 ## Using it
 
@@ -44,7 +45,7 @@ out/first
 ```
 
 out/shuttle.h describes the types. [hosts/c/preplan.c](hosts/c/preplan.c) is a fuller caller, which
-builds the same way and prints [this advance plan](hosts/c/preplan.txt).
+builds the same way and prints [an advance plan and a dispatcher's sheet](hosts/c/preplan.txt).
 
 Quantities run from 1 to 2,147,483,647, and times from 0. Anything else is refused before planning
 starts, which aborts the program unless the call is inside `shuttle_TRY`.
@@ -61,13 +62,64 @@ A site stores no water unless you set its `stores_water`.
 The flow is an estimate from one short drill, and needn't be that of the worst rhythm that the tankers
 could fall into. How far off it has been is [below](#whats-only-tested). It has no safety margin for
 spills or delays, so take off your own. The drive from the station, with its bridges, and a source
-that runs dry are outside the plan for now. [NOTES.md](NOTES.md) says how the bottleneck is chosen.
+that runs dry only count in a response. [NOTES.md](NOTES.md) says how the bottleneck is chosen.
 
 Every assignment is tried if there are at most 5,000, as with six tankers and three sources. Larger
 plans get a search that may miss the best one. Ten tankers, ten neighbors, five sources and 1,740
 roads take a second or two, and twenty of each with eight sources about a minute (slow/county.sh).
 Finding the bridge to mend takes longer where hundreds are weak. With 870 bridges on those roads, it
 has taken 9 seconds for ten tankers, and two and a half minutes for twenty.
+
+## Asking whom to call
+
+The *response* also takes the flow that's needed and for how long, each tanker's station and seconds
+to turn out, and the gallons of any source that can run dry. Add this to first.c, before it frees the
+heap:
+
+```c
+  shuttle_Need need = {.flow = 400, .seconds = 7200};
+  shuttle_Responder ours = {.tanker = tanker, .station = 0, .turnout = 60};
+  shuttle_Responder theirs = {.tanker = tanker, .station = 1, .turnout = 120};
+  shuttle_IntOrNone in_pond = {true, 60000};
+  shuttle_ResponderSlice own = {&ours, 1}, others = {&theirs, 1};
+  shuttle_IntOrNoneSlice gallons = {&in_pond, 1};
+
+  shuttle_Response answer;
+  if (shuttle_TRY(&heap, answer = shuttle_respond(&farm, &need, own, others, gallons)) != shuttle_RETURNED) {
+    fprintf(stderr, "Can't respond: %s\n", shuttle_stopped());
+    return 1;
+  }
+
+  for (size_t i = 0; i < answer.called.size; i++) printf("Call %d\n", (int)answer.called.data[i]);  // Call 0
+  if (answer.verdict.kind == shuttle_Verdict_met_at) printf("Met at %d s\n", (int)answer.verdict.met_at);  // 300
+```
+
+The duration is at least a second. `gallons` is in the order of the sources, and is refused if it's
+longer. A source that has none there, or is past its end, never runs dry.
+
+- **Arrivals.** Everyone is called at second 0, turns out, and drives in full by the quickest open
+  roads. `arrivals` has each tanker's directions, called or not, and `unable` lists those with no way.
+- **Stages.** There's one for each second at which any of yours or a called neighbor arrives, with the
+  whole shuttle of those there by then. **A stage's flow is a steady estimate, and doesn't count the
+  first loads** that the tankers bring with them.
+- **Numbers.** Your tankers go by their places in your list, and the neighbors follow on. With three
+  of your own, neighbor 2 is tanker 5 in every stage. Only `called` gives it as 2.
+- **Gallons** are spread evenly over the duration, in whole gpm rounded down. That adds waiting, and
+  never slows pumping. A source isn't used if it comes to 0 gpm, or by a tanker that it couldn't fill.
+- **Whom to call.** The `goal` is the need, or if no group meets it, 98% of the most that any gives,
+  rounded up. Nobody is called if your tankers reach it alone. Otherwise it's the group that reaches it
+  soonest, and then the one with the fewest tankers, the most flow, and the earliest in your list.
+- **The verdict** is the second at which the need is first met, or else how short the last stage is.
+  The bottleneck is that stage's, and may be `source_gallons`.
+
+The choice is exact if at most six neighbors can get there. Beyond that a search may miss the best
+group, but it meets the need whenever calling everyone would. Against trying every group, it called the
+same one in 391 of 400 drawn cases with nine neighbors, and 59 of 60 with twelve. It never missed a need
+that could be met. Of the ten misses, one reached its goal four minutes later, one called a tanker more,
+and none ended with 2% less flow. These were one-off trials, and aren't bounds.
+
+Four tankers, twelve neighbors and four sources usually take under two seconds, and have taken 13
+seconds where nearly all were called. On 1,740 roads, with a need that none could meet, they took 5 to 17.
 
 ## What's proved
 
@@ -103,6 +155,24 @@ And of the neighbor and the bottleneck, by the claims in [shuttle.stet](shuttle.
   "No source" is only given if no tanker has a route. If there are tankers and none has a route, the
   bottleneck is that or a bridge.
 
+And of every response, by the claims in shuttle.stet, [src/response.stet](src/response.stet) and
+[src/calls.stet](src/calls.stet):
+
+- Each way in joins up from the station to the dump, obeys one-way roads, and crosses no bridge that
+  can't carry the full tanker. The arrival is the turnout plus those drives. A tanker is listed as
+  unable exactly when it has no such way.
+- There's one stage, in order, for each second at which any of yours or a called neighbor arrives. It
+  lists just those there by then, and all of the first list above holds of it. No stage has less flow
+  than an earlier one.
+- No stage averages more from a source than its gallons allow, to within a gallon for each tanker in
+  116 years. That nobody uses a source that comes to 0 gpm, or holds less than its load, is checked on
+  every call.
+- Those that are called reach the stated goal, and without any one of them it would be reached later or
+  never. Nobody is called if your tankers reach it alone. If calling everyone who can get there would
+  meet the need, it's met. That the goal and the group are otherwise the right ones is only tested.
+- The verdict is true of the listed stages. A road or source that's named as the bottleneck exists, and
+  a source's gallons are only named if some were given, so never in an advance plan.
+
 ## What's only tested
 
 A search that never sent anyone would pass those proofs, so how good a plan is rests on
@@ -128,7 +198,11 @@ row, shared roads and one-way loops.
 - The bottleneck is the right one, by lifting limits or adding a tanker, and planning again. If a
   bridge is named and mending any one bridge would be enough, mending the named one is, by mending
   each road in turn. The drawn cases have up to five tankers.
-- A tanker that's told it isn't needed would add no flow by joining the others at any source.
+- In a plan, a tanker that's told it isn't needed would add no flow by joining the others at any source.
+- A response has the quickest arrivals, and with up to six neighbors the right goal, group, order of
+  calls and flows, by a slow model that plans each stage of each group. Its bottleneck is that of an
+  advance plan if no gallons are given, and otherwise is checked by lifting limits. The order of your
+  tankers changes no flow, bottleneck or call.
 - A call returns at all. Overflow and indexes are checked as it runs, and are tested with the
   smallest and largest quantities. The range of the input is checked on every call.
-- The C caller prints the plan correctly.
+- The C caller prints both sheets correctly.
