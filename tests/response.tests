@@ -149,4 +149,76 @@ test "if nobody arrives, the whole need is short for want of tankers" {
 test "a tanker that arrives after the duration still counts" {
   response = Fire { need: 400, seconds: 100, neighbors: [arriving(300)] }.response()
   expect response.called == [0] and response.verdict == :met_at(300)
+
+  later = Fire { need: 400, seconds: 1800, neighbors: [arriving(2400)] }.response()
+  expect later.called == [0] and later.verdict == :met_at(2400)
+}
+
+// Our two tankers could haul far more than is needed.
+fn with_two_of_ours() -> Fire {
+  Fire { need: 250, ours: [arriving(60), arriving(60, capacity: 1800)], neighbors: [arriving(900)] }
+}
+
+test "a cistern that holds just enough meets the need, and nobody is called" {
+  var fire = Fire { ..with_two_of_ours(), gallons: [30_000] }
+  if each(false, true) { fire.neighbors.clear() }
+  response = fire.response()
+  expect response.called.is_empty() and flows(response) == [(60, 249)]
+  expect response.verdict == :met_at(60) and response.goal == 250
+  expect response.bottleneck == :source_gallons(0)
+}
+
+test "a cistern that holds a gallon less is short" {
+  response = Fire { ..with_two_of_ours(), gallons: [29_999] }.response()
+  expect response.called.is_empty() and flows(response) == [(60, 248)]
+  expect response.verdict == :short_by(2)
+}
+
+test "a source or a dump that's rated for just the need meets it" {
+  var fire = with_two_of_ours()
+  edit site = if each(true, false) { fire.property.sources[0] } else { fire.property.dump }
+  site.max_flow = 250
+  response = fire.response()
+  expect response.called.is_empty() and flows(response) == [(60, 249)]
+  expect response.verdict == :met_at(60)
+}
+
+test "a second neighbor isn't called to make up for rounding" {
+  ours = [3000, 1800, 2500].map(capacity => arriving(60, capacity))
+  var fire = Fire { need: 750, ours, neighbors: arriving_at([300, 600]), gallons: [90_000] }
+  fire.property.sources[0].places = 2
+  response = fire.response()
+  expect response.called == [0] and flows(response) == [(60, 634), (300, 749)]
+  expect response.verdict == :met_at(300)
+}
+
+test "a stage may be short by what rounding could add, and by no more" {
+  within = Fire { need: 201, neighbors: [arriving(900)] }.response()
+  expect within.called.is_empty() and flows(within) == [(60, 200)]
+  expect within.verdict == :met_at(60)
+
+  beyond = Fire { need: 202, neighbors: [arriving(900)] }.response()
+  expect beyond.called == [0] and flows(beyond) == [(60, 200), (900, 400)]
+  expect beyond.verdict == :met_at(900)
+}
+
+test "it isn't rounding if the gallons, the source or the dump don't allow the need" {
+  var fire = Fire { need: 201, neighbors: [arriving(900)] }
+  match each(0..3) {
+    0 => fire.gallons = [24_000]
+    1 => fire.property.sources[0].max_flow = 200
+    else => fire.property.dump.max_flow = 200
+  }
+
+  response = fire.response()
+  expect response.called.is_empty() and flows(response) == [(60, 200)]
+  expect response.verdict == :short_by(1)
+}
+
+test "a source that nobody uses allows nothing" {
+  var fire = Fire { need: 201, gallons: [24_000] }
+  fire.property.sources.push(Site { ..fire.property.sources[0], junction: 2 })
+  fire.property.roads.push(Road { from: 0, to: 2, seconds: 480 })
+  response = fire.response()
+  expect flows(response) == [(60, 200)] and response.verdict == :short_by(1)
 }
