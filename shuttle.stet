@@ -94,7 +94,7 @@ export fn respond(
 
   claim rules.has_each_stage(tankers.size, result.called, result.arrivals, result.stages)
   claim rules.never_loses_flow(result.stages)
-  claim rules.is_true_verdict(need.flow, result.stages, result.verdict)
+  claim rules.is_true_verdict(property, water, need.flow, result.stages, result.verdict)
   claim rules.is_on_property(property, result.bottleneck)
   claim rules.is_in_reserves(water, result.bottleneck)
 

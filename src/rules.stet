@@ -364,9 +364,46 @@ pub spec fn reaches_by(stages: [Stage], flow: Int, at: Int) -> Bool {
   any stage in stages { stage.at <= at and stage.shuttle.flow >= flow }
 }
 
-pub spec fn is_true_verdict(need: Int, stages: [Stage], verdict: Verdict) -> Bool {
+// A source that these trips use allows its `max_flow`, or the gpm that its gallons come to if that's
+// less. Any other allows nothing.
+pub spec fn allowed_by(property: Property, reserves: Reserves, trips: [Trip], source: Int) -> Int {
+  site = property.sources.get(source) else return 0
+  if every trip in trips { trip.source != source } { return 0 }
+  some(some(gallons)) = reserves.gallons.get(source) else return site.max_flow
+  min(site.max_flow, 60 * gallons / reserves.seconds)
+}
+
+// The dump allows this flow, and so do the sources that these trips use, added together.
+pub spec fn sites_allow(property: Property, reserves: Reserves, trips: [Trip], flow: Int) -> Bool {
+  sources = range_list(0, property.sources.size)
+  flow <= property.dump.max_flow
+    and flow <= sources.sum(source => allowed_by(property, reserves, trips, source))
+}
+
+// The shuttle has the flow that's needed, or its sites allow that and it's only short by rounding.
+pub spec fn meets(property: Property, reserves: Reserves, shuttle: Shuttle, need: Int) -> Bool {
+  shuttle.flow >= need
+    or (not beats_rounding(shuttle, need - shuttle.flow)
+      and sites_allow(property, reserves, shuttle.trips, need))
+}
+
+// The verdict names the first stage that meets the need, and only gives a shortfall if none does.
+pub spec fn is_true_verdict(
+  property: Property,
+  reserves: Reserves,
+  need: Int,
+  stages: [Stage],
+  verdict: Verdict,
+) -> Bool {
   match verdict {
-    :met_at(at) => reaches_by(stages, need, at) and not reaches_by(stages, need, at - 1)
-    :short_by(gpm) => gpm > 0 and gpm == need - (stages.last()?.shuttle.flow else 0)
+    :met_at(at) =>
+      (any stage in stages { stage.at == at and meets(property, reserves, stage.shuttle, need) })
+        and every stage in stages {
+          if stage.at < at { not meets(property, reserves, stage.shuttle, need) }
+        }
+    :short_by(gpm) =>
+      gpm > 0
+        and gpm == need - (stages.last()?.shuttle.flow else 0)
+        and every stage in stages { not meets(property, reserves, stage.shuttle, need) }
   }
 }

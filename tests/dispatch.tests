@@ -8,7 +8,8 @@ import /shuttle { plan, respond }
 import /src/arrivals { Responder }
 import /src/property { Gallons, Gpm, Property, Road, Site, Tanker, max_quantity }
 import /src/response { Need, Response }
-import /src/schedule { best_shuttle }
+import /src/schedule { Shuttle, best_shuttle }
+import /src/stages { Stage }
 import /src/trips { Trip }
 
 fn response_to(alarm: Alarm, flow: Gpm) -> Response {
@@ -36,23 +37,54 @@ fn tankers_there(alarm: Alarm, called: [Size], at: Int) -> List<Tanker> {
   numbers_there(alarm, called, at).map(i => everyone[i].tanker)
 }
 
-// The second and the flow of each stage.
-fn model_stages(alarm: Alarm, called: [Size]) -> List<(Int, Int)> {
+// The most that the dump and the sources in use allow.
+fn flow_allowed(alarm: Alarm, trips: [Trip]) -> Int {
+  var total = 0
+  for source in Set.of(trips.map(trip => trip.source)) {
+    var limits: List<Int> = [alarm.property.sources[source].max_flow]
+    if alarm.reserves.gallons.get(source) is some(some(gallons)) {
+      limits.push(gallons * 60 / alarm.reserves.seconds)
+    }
+
+    total += (limits.min() else panic("it has a max_flow"))
+  }
+
+  min(total, alarm.property.dump.max_flow)
+}
+
+fn model_meets(alarm: Alarm, shuttle: Shuttle, need: Gpm) -> Bool {
+  if shuttle.flow >= need { return true }
+  shortest = shuttle.trips.map(trip => trip.seconds).min() else return false
+  need - shuttle.flow <= 1 + shuttle.flow / shortest and need <= flow_allowed(alarm, shuttle.trips)
+}
+
+// Each shuttle's tankers are numbered among those that it was planned for.
+fn model_stages(alarm: Alarm, called: [Size]) -> List<Stage> {
   coming = alarm.ours + called.map(neighbor => alarm.neighbors[neighbor])
-  var stages = List<(Int, Int)>(), flow = 0
+  var stages = List<Stage>()
   for at in Set.of(coming.filter_map(responder => arrives_at(alarm, responder))).keys().sorted() {
-    there = tankers_there(alarm, called, at)
-    flow = max(flow, best_shuttle(alarm.property, there, alarm.reserves).flow)
-    stages.push((at, flow))
+    var shuttle = best_shuttle(alarm.property, tankers_there(alarm, called, at), alarm.reserves)
+    if shuttle.flow < last_flow(stages) { shuttle = stages[stages.size - 1].shuttle }
+    stages.push(Stage { at, shuttle })
   }
 
   stages
 }
 
-fn last_flow(stages: [(Int, Int)]) -> Int { stages.last().map(((_, flow)) => flow) else 0 }
+// The second and the flow of each stage.
+fn flows(stages: [Stage]) -> List<(Int, Int)> {
+  stages.map(stage => (stage.at, stage.shuttle.flow))
+}
 
-fn reached_at(stages: [(Int, Int)], goal: Int) -> Int {
-  stages.first_where(((_, flow)) => flow >= goal).map(((at, _)) => at) else Int.max_value()
+fn last_flow(stages: [Stage]) -> Int { stages.last()?.shuttle.flow else 0 }
+
+fn met_at(alarm: Alarm, stages: [Stage], need: Gpm) -> Int? {
+  stages.first_where(stage => model_meets(alarm, stage.shuttle, need))?.at
+}
+
+fn reached_at(alarm: Alarm, stages: [Stage], need: Gpm, goal: Int) -> Int {
+  if goal == need { return met_at(alarm, stages, need) else Int.max_value() }
+  stages.first_where(stage => stage.shuttle.flow >= goal)?.at else Int.max_value()
 }
 
 // The goal and the group. A higher code has the earliest neighbor that a lower one lacks.
@@ -64,11 +96,13 @@ fn model_call(alarm: Alarm, need: Gpm) -> (Int, List<Size>) {
 
   stages = groups.map(group => model_stages(alarm, group))
   most = stages.map(last_flow).max() else panic("calling nobody is a group")
-  goal = if most >= need { need } else { most - 2 * most / 100 }
-  if last_flow(stages[0]) >= goal { return (goal, []) }
+  is_met = stages.any(of_group => met_at(alarm, of_group, need) is not none)
+  goal = if is_met { need } else { most - 2 * most / 100 }
+  times = stages.map(of_group => reached_at(alarm, of_group, need, goal))
+  if goal == 0 or times[0] < Int.max_value() { return (goal, []) }
 
   best = List.filled_by(groups.size, code => code).min_by(code => {
-    (reached_at(stages[code], goal), groups[code].size, -last_flow(stages[code]), -code)
+    (times[code], groups[code].size, -last_flow(stages[code]), -code)
   })
 
   (goal, groups[best else panic("there are groups")])
@@ -83,14 +117,15 @@ fn expect_true_response(alarm: Alarm, need: Gpm, response: Response) {
     .is_sorted()
 
   stages = model_stages(alarm, response.called)
-  expect response.stages.map(stage => (stage.at, Int(stage.shuttle.flow))) == stages
+  expect flows(response.stages) == flows(stages)
   short = need - last_flow(stages)
   expect response.verdict
-    == if short > 0 { :short_by(short) } else { :met_at(reached_at(stages, need)) }
+    == if met_at(alarm, stages, need) is some(at) { :met_at(at) } else { :short_by(short) }
 
+  reached = reached_at(alarm, stages, need, response.goal)
   for neighbor in response.called {
     without = model_stages(alarm, response.called.filter(other => other != neighbor))
-    expect reached_at(without, response.goal) > reached_at(stages, response.goal)
+    expect reached_at(alarm, without, need, response.goal) > reached
   }
 
   for stage in response.stages { expect_water_to_last(alarm, stage.shuttle.trips) }
@@ -125,16 +160,56 @@ test "with up to six neighbors, the response is the model's" {
   expect met >= 2 and short >= 5 and unable >= 10
 }
 
+type Limit = gallons | source_flow | dump_flow
+
+// Sets one kind of limit to just this flow. The sources have a share each.
+fn limited_to(take alarm: Alarm, limit: Limit, flow: Gpm) -> Alarm {
+  count = alarm.property.sources.size
+  shares = List.filled_by(count, source => (flow + source) / count)
+  seconds = alarm.reserves.seconds
+  match limit {
+    :gallons => alarm.reserves.gallons = shares.map(share => (share * seconds).ceil_div(60))
+    :source_flow => {
+      for source, edit site in alarm.property.sources { site.max_flow = shares[source] }
+    }
+    :dump_flow => alarm.property.dump.max_flow = flow
+  }
+
+  alarm
+}
+
+test "with a limit at the need or a gallon a minute from it, the response is the model's" {
+  set_time_limit(120s)
+  limit = each(Limit.all)
+  var by_rounding = 0, just_short = 0
+  for seed, case in drawn_cases(40, seed => 1 + seed % 3, seed => 1 + seed % 2) {
+    flow = drawn_need(seed) / 2
+    alarm = limited_to(drawn_alarm(seed, case, seed % 5), limit, flow)
+    for need in flow - 1..=flow + 1 {
+      response = response_to(alarm, need)
+      expect (response.goal, response.called.sorted()) == model_call(alarm, need)
+      expect_true_response(alarm, need, response)
+      match response.verdict {
+        :met_at(_) => if last_flow(response.stages) < need { by_rounding += 1 }
+        :short_by(gpm) => if gpm <= 2 { just_short += 1 }
+      }
+    }
+  }
+
+  expect by_rounding >= 5 and just_short >= 5
+}
+
 test "with more, nobody is called for nothing, and the need is met if calling everyone meets it" {
   set_time_limit(120s)
   for seed, case in drawn_cases(12, seed => seed % 3, seed => 1 + seed % 2) {
     alarm = drawn_alarm(seed, case, 8 + seed % 4)
     everyone = List<Size>.filled_by(alarm.neighbors.size, neighbor => neighbor)
-    with_everyone = last_flow(model_stages(alarm, everyone))
-    for need in [drawn_need(seed), max(with_everyone, 1), with_everyone + 1] {
+    with_everyone = model_stages(alarm, everyone)
+    most = last_flow(with_everyone)
+    for need in [drawn_need(seed), max(most, 1), most + 1] {
       response = response_to(alarm, need)
       expect_true_response(alarm, need, response)
-      expect response.verdict is :met_at(_) or need > with_everyone
+      expect response.verdict is :met_at(_) or met_at(alarm, with_everyone, need) is none
     }
   }
 }
@@ -218,8 +293,7 @@ test "no order of our tankers changes a flow, the bottleneck or whom to call" {
     rng.shuffle(edit alarm.ours)
     second = response_to(alarm, drawn_need(seed))
     expect first.bottleneck == second.bottleneck and first.called == second.called
-    expect first.stages.map(stage => (stage.at, stage.shuttle.flow))
-      == second.stages.map(stage => (stage.at, stage.shuttle.flow))
+    expect flows(first.stages) == flows(second.stages)
   }
 }
 
