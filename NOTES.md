@@ -23,10 +23,11 @@ In a response, rules 1 to 4 and 6 to 9 hold for each stage and the tankers that 
 10. No tanker comes in over a bridge that can't carry it full, and its arrival is the sum of its
     listed steps.
 11. No stage, kept up for the duration, averages more from a source than its gallons allow.
-12. Nobody is called for nothing: without any one called neighbor, the goal would be reached later or
-    never.
+12. Nobody is called if our tankers meet the need alone, and without any one called neighbor, the goal
+    would be reached later or never.
 13. No stage has less flow than the one before.
 14. The need is met whenever calling everyone would meet it.
+15. The need is never said to be met when the dump or the sources in use don't allow it.
 
 ## Other rules
 - The bottleneck is the first of these that applies:
@@ -65,6 +66,9 @@ In a response, rules 1 to 4 and 6 to 9 hold for each stage and the tankers that 
 - Each stage is planned afresh, so a tanker may change sources or drop out when another arrives. If
   that plan has less flow than the stage before, the earlier trips go on and the newcomers stay out,
   though one might add a little by joining them.
+- A stage's trips are chosen for their flow, without regard to the need, and only those trips are
+  judged. So a stage can be short where other trips, with no more flow, would have met the need by the
+  allowance for rounding. That can happen after an earlier stage has met it, and the verdict stands.
 - If no group brings any flow, the goal is 0 and nobody is called, even if none of ours can get there.
 - A response's bottleneck is about the tankers that are there. A bridge isn't named for delaying a
   tanker on its way in, or for keeping it away.

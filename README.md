@@ -106,11 +106,18 @@ longer. A source that has none there, or is past its end, never runs dry.
   of your own, neighbor 2 is tanker 5 in every stage. Only `called` gives it as 2.
 - **Gallons** are spread evenly over the duration, in whole gpm rounded down. That adds waiting, and
   never slows pumping. A source isn't used if it comes to 0 gpm, or by a tanker that it couldn't fill.
+- **A stage meets the need** if its flow is at least the need, or if both of these are true. So a
+  cistern of 30,000 gallons can meet 250 gpm for two hours, though its stage is stated at 249.
+  - It's short by no more than rounding could add: 1 gpm, plus its flow over its shortest round trip's
+    seconds, rounded down.
+  - The dump's `max_flow` allows the need, and so do the sources that the stage uses, added together.
+    Each allows its `max_flow`, or the gpm that its gallons come to if that's less.
 - **Whom to call.** The `goal` is the need, or if no group meets it, 98% of the most that any gives,
   rounded up. Nobody is called if your tankers reach it alone. Otherwise it's the group that reaches it
   soonest, and then the one with the fewest tankers, the most flow, and the earliest in your list.
 - **The verdict** is the second at which the need is first met, or else how short the last stage is.
-  The bottleneck is that stage's, and may be `source_gallons`.
+  The bottleneck is that stage's, and may be `source_gallons`. A shortfall and a goal of 98% go by the
+  stated flows, with no allowance for rounding.
 
 The choice is exact if at most six neighbors can get there. Beyond that a search may miss the best
 group, but it meets the need whenever calling everyone would. Against trying every group, it called the

@@ -1,13 +1,15 @@
 // Chooses which neighbors to call.
 
+import ./goals { Goal, Supply }
 import ./property { Gpm }
 import ./stages { Group, Muster }
 
-pub data Call { goal: Int, group: Group }
+pub data Call { goal: Goal, group: Group }
 
 // Tries every group if at most `max_exact` neighbors can get there, and otherwise searches.
 pub fn whom_to_call(muster: Muster, need: Gpm, max_exact: Size = 6) -> Call {
-  claim result.goal <= need
+  claim result.goal.is_for(need)
+  claim (result.goal is :need(_)) == reaches(muster, result.group, :need(need))
   claim result.group.is_empty() or reaches(muster, result.group, result.goal)
   claim if reaches(muster, [], result.goal) { result.group.is_empty() }
 
@@ -21,12 +23,14 @@ pub fn whom_to_call(muster: Muster, need: Gpm, max_exact: Size = 6) -> Call {
   }
 
   // The need is met if calling everyone would meet it.
-  claim if reaches(muster, muster.able_neighbors(), need) { reaches(muster, result.group, need) }
+  claim if reaches(muster, muster.able_neighbors(), :need(need)) {
+    reaches(muster, result.group, :need(need))
+  }
 
   var trials = Trials { muster }
   trials.add([])
-  proof steps_match_stages(muster, trials.tried[0], need)
-  if trials.most() >= need { return Call { goal: need, group: [] } }
+  proof steps_match_stages(muster, trials.tried[0], :need(need))
+  if trials.tried[0].reaches(:need(need)) { return Call { goal: :need(need), group: [] } }
 
   able = muster.able_neighbors()
   first_groups: List<Group> = if able.size <= max_exact { groups_of(able) } else { [able] }
@@ -53,9 +57,11 @@ pub fn whom_to_call(muster: Muster, need: Gpm, max_exact: Size = 6) -> Call {
   }
 }
 
-// `most` is the most flow that any group gives.
-fn goal_for(need: Gpm, most: Int) -> Int {
-  if most >= need { need } else { (98 * most).ceil_div(100) }
+fn goal_for(need: Gpm, tried: [Trial]) -> Goal {
+  if tried.any(trial => trial.reaches(:need(need))) { return :need(need) }
+
+  most = tried.map(trial => trial.most()).max() else 0
+  :stated((98 * most).ceil_div(100))
 }
 
 fn groups_of(neighbors: Group) -> List<Group> {
@@ -77,24 +83,33 @@ fn without(group: Group, dropped: Size) -> Group {
   group.filter(neighbor => neighbor != dropped)
 }
 
-// The flow of a fresh plan for those that are there by some second.
-data Step { at: Int, flow: Int }
+// The supply of a fresh plan for those that are there by some second.
+data Step { at: Int, supply: Supply }
 
 // What calling a group would bring. Each stage has the most flow of any step up to its own.
 data Trial { group: Group, steps: List<Step> }
 
-fn Trial.most(self) -> Int { @steps.map(step => step.flow).max() else 0 }
+fn Trial.most(self) -> Int { @steps.map(step => step.supply.flow).max() else 0 }
 
-fn Trial.reaches_at(self, goal: Int) -> Int? { @steps.first_where(step => step.flow >= goal)?.at }
+fn Trial.reaches_at(self, goal: Goal) -> Int? {
+  @steps.first_where(step => step.supply.reaches(goal) and @adopts(step))?.at
+}
+
+fn Trial.reaches(self, goal: Goal) -> Bool { @reaches_at(goal) is not none }
+
+// A plan with less flow than an earlier one is never run, even if it would meet a larger need.
+fn Trial.adopts(self, step: Step) -> Bool {
+  not @steps.any(earlier => earlier.at < step.at and earlier.supply.flow > step.supply.flow)
+}
 
 // The groups that have been tried.
 type Trials {
   muster: Muster,
   tried: List<Trial> = [],
-  // The flow of each set of tankers that has been planned. Many groups share their early stages.
-  flows: Map<List<Size>, Int> = Map(),
+  // The supply of each set of tankers that's been planned. Many groups share their early stages.
+  supplies: Map<List<Size>, Supply> = Map(),
 }
-  claim every there, flow in @flows { flow == @muster.fresh_flow(there) }
+  claim every there, supply in @supplies { @muster.is_true_supply(there, supply) }
   claim every trial in @tried { is_true_trial(@muster, trial) }
 
 fn Trials.has(self, group: Group) -> Bool { @tried.any(trial => trial.group == group) }
@@ -108,34 +123,39 @@ fn Trials.add(edit self, group: Group) {
   times = @muster.stage_times(group)
   for done, at in times {
     invariant steps.size == done and every i, step in steps { step.at == times[i] }
+    invariant every step in steps {
+      @muster.is_true_supply(@muster.there_by(group, step.at), step.supply)
+    }
 
-    steps.push(Step { at, flow: @flow_at(group, at) })
+    steps.push(Step { at, supply: @supply_at(group, at) })
   }
 
   @tried.push(Trial { group, steps })
 }
 
-fn Trials.flow_at(edit self, group: Group, at: Int) -> Int {
-  claim result == @muster.fresh_flow(@muster.there_by(group, at))
+fn Trials.supply_at(edit self, group: Group, at: Int) -> Supply {
+  claim @muster.is_true_supply(@muster.there_by(group, at), result)
 
   there = @muster.there_by(group, at)
-  if @flows.get(there) is some(known) { return known }
+  if @supplies.get(there) is some(known) { return known }
 
-  flow = @muster.fresh_flow(there)
-  @flows[there] = flow
-  flow
+  supply = @muster.fresh_supply(there)
+  @supplies[there] = supply
+  supply
 }
-
-fn Trials.most(self) -> Int { @tried.map(trial => trial.most()).max() else 0 }
 
 // The first trial has to be that of calling nobody.
 fn Trials.best(self, need: Gpm) -> Call {
-  claim result.goal <= need
+  claim result.goal.is_for(need)
+  claim if @tried[0].group == [] {
+    (result.goal is :need(_)) == reaches(@muster, result.group, :need(need))
+  }
+
   claim result.group.is_empty() or reaches(@muster, result.group, result.goal)
   claim if reaches(@muster, @tried[0].group, result.goal) { result.group.is_empty() }
   claim every trial in @tried {
-    if @tried[0].group == [] and reaches(@muster, trial.group, need) {
-      reaches(@muster, result.group, need)
+    if @tried[0].group == [] and reaches(@muster, trial.group, :need(need)) {
+      reaches(@muster, result.group, :need(need))
     }
   }
 
@@ -147,19 +167,19 @@ fn Trials.best(self, need: Gpm) -> Call {
     }
   }
 
-  goal = goal_for(need, @most())
+  goal = goal_for(need, @tried)
   prove every trial in @tried {
-    tells_when(@muster, trial, goal) and tells_when(@muster, trial, need)
+    tells_when(@muster, trial, goal) and tells_when(@muster, trial, :need(need))
   } by {
     steps_match_stages(@muster, trial, goal)
-    steps_match_stages(@muster, trial, need)
+    steps_match_stages(@muster, trial, :need(need))
   }
 
   prove every trial in @tried {
-    if trial.most() >= need { goal == need }
+    if trial.reaches(:need(need)) { goal == :need(need) }
   }
 
-  if @tried[0].most() >= goal { return Call { goal, group: [] } }
+  if @tried[0].reaches(goal) or goal == :stated(0) { return Call { goal, group: [] } }
 
   ranks = @tried.filter_map(trial => {
     (try trial.reaches_at(goal), trial.group.size, -trial.most(), trial.group)
@@ -185,54 +205,68 @@ fn Trials.leaner_than(edit self, call: Call) -> Group {
   trial = @tried.first_where(trial => trial.group == call.group) else panic("it was tried")
   at = trial.reaches_at(call.goal) else panic("a group that's called reaches the goal")
   var group = copy call.group
-  while @strongest(one_fewer(group), at) is some(rest) {
-    smaller = if @flow_at(rest, at) >= call.goal { rest } else { @after_swaps(rest, at) }
-    if @flow_at(smaller, at) < call.goal { break }
+  while @strongest(one_fewer(group), call.goal, at) is some(rest) {
+    is_enough = @supply_at(rest, at).reaches(call.goal)
+    smaller = if is_enough { rest } else { @after_swaps(rest, call.goal, at) }
+    if not @supply_at(smaller, at).reaches(call.goal) { break }
     group = smaller
   }
 
-  @after_swaps(group, at)
+  @after_swaps(group, call.goal, at)
 }
 
 // Trades one neighbor for another that's there by this second, until no trade helps.
-fn Trials.after_swaps(edit self, take group: Group, at: Int) -> Group {
+fn Trials.after_swaps(edit self, take group: Group, goal: Goal, at: Int) -> Group {
   in_time = @muster.able_neighbors().filter(neighbor => @muster.neighbor_arrives_at(neighbor) <= at)
   loop {
     others = in_time.filter(neighbor => not group.has(neighbor))
     swaps = one_fewer(group).flat_map(rest => others.map(other => (rest + [other]).sorted()))
-    best = @strongest(swaps + [copy group], at) else panic("there's a group")
+    best = @strongest(swaps + [copy group], goal, at) else panic("there's a group")
     if best == group { return group }
     group = best
   }
 }
 
-// The group with the most flow at this second. A tie goes to the one with the earlier neighbors.
-fn Trials.strongest(edit self, groups: [Group], at: Int) -> Group? {
-  groups.sorted().max_by(group => @flow_at(group, at))
+// The group with the most flow at this second, of those that reach the goal if any does. A tie goes
+// to the one with the earlier neighbors.
+fn Trials.strongest(edit self, groups: [Group], goal: Goal, at: Int) -> Group? {
+  groups.sorted().max_by(group => {
+    supply = @supply_at(group, at)
+    (supply.reaches(goal), supply.flow)
+  })
 }
 
-spec fn reaches(muster: Muster, group: Group, flow: Int) -> Bool {
-  muster.reaches_by(group, flow, Int.max_value())
+spec fn reaches(muster: Muster, group: Group, goal: Goal) -> Bool {
+  muster.reaches_by(group, goal, Int.max_value())
 }
 
 spec fn is_true_trial(muster: Muster, trial: Trial) -> Bool {
   trial.steps.map(step => step.at) == muster.stage_times(trial.group)
     and every step in trial.steps {
-      step.flow == muster.fresh_flow(muster.there_by(trial.group, step.at))
+      muster.is_true_supply(muster.there_by(trial.group, step.at), step.supply)
     }
 }
 
-// The trial's methods say whether its group's stages reach this flow, and when.
-spec fn tells_when(muster: Muster, trial: Trial, flow: Int) -> Bool {
-  if trial.reaches_at(flow) is some(first) {
-    trial.most() >= flow
-      and every at: Int { muster.reaches_by(trial.group, flow, at) == (first <= at) }
+// The trial's methods say whether its group's stages reach this goal, and when.
+spec fn tells_when(muster: Muster, trial: Trial, goal: Goal) -> Bool {
+  if trial.reaches_at(goal) is some(first) {
+    reaches(muster, trial.group, goal)
+      and every at: Int { muster.reaches_by(trial.group, goal, at) == (first <= at) }
   } else {
-    (flow <= 0 or trial.most() < flow) and not reaches(muster, trial.group, flow)
+    (goal.flow() <= 0 or trial.most() < goal.flow()) and not reaches(muster, trial.group, goal)
   }
 }
 
-proof fn steps_match_stages(muster: Muster, trial: Trial, flow: Int) {
-  require is_true_trial(muster, trial), Int.min_value() <= flow <= Int.max_value()
-  claim tells_when(muster, trial, flow)
+proof fn steps_match_stages(muster: Muster, trial: Trial, goal: Goal) {
+  require is_true_trial(muster, trial)
+  claim tells_when(muster, trial, goal)
+
+  prove every step in trial.steps {
+    trial.adopts(step) == muster.is_adopted(trial.group, step.at)
+  }
+
+  // The first step that has the whole flow is always adopted.
+  if trial.steps.first_where(step => step.supply.flow >= goal.flow()) is some(first) {
+    prove trial.adopts(first) and first.supply.reaches(goal)
+  }
 }

@@ -11,7 +11,7 @@ import ./stages { Muster, Stage }
 pub data Need { flow: Gpm, seconds: PositiveSeconds }
 
 pub type Verdict =
-  // The second at which the need is first met.
+  // The second at which the need is first met. Rounding may state that stage a little below it.
   | met_at(Int)
   // The gallons a minute by which the last stage falls short.
   | short_by(Int)
@@ -37,7 +37,7 @@ pub data Response {
 pub fn response_of(muster: Muster, need: Gpm) -> Response {
   // This carries the claims of `whom_to_call` over to the response.
   claim if whom_to_call(muster, need) returns call {
-    result.goal == call.goal
+    result.goal == call.goal.flow()
       and is_permutation(result.called, call.group)
       and result.stages == muster.stages(call.group)
   }
@@ -56,18 +56,17 @@ pub fn response_of(muster: Muster, need: Gpm) -> Response {
 
   Call { goal, group } = whom_to_call(muster, need)
   stages = muster.stages(group)
-  deciding = stages.first_where(stage => stage.shuttle.flow >= need) else stages.last()
+  meeting: read Stage? =
+    stages.first_where(stage => muster.supply_of(stage.shuttle).reaches(:need(need)))
+  deciding = meeting else stages.last()
+  last_flow = stages.last()?.shuttle.flow else 0
   Response {
-    verdict: if deciding is some(stage) { verdict_at(stage, need) } else { :short_by(need) },
+    verdict: if meeting is some(stage) { :met_at(stage.at) } else { :short_by(need - last_flow) },
     bottleneck: if deciding is some(stage) { muster.bottleneck_of(group, stage) } else { :tankers },
-    goal,
+    goal: goal.flow(),
     called: group.sorted_by(neighbor => muster.neighbor_arrives_at(neighbor)),
     unable: muster.unable(),
     arrivals: muster.arrivals,
     stages,
   }
-}
-
-fn verdict_at(stage: Stage, need: Gpm) -> Verdict {
-  if stage.shuttle.flow >= need { :met_at(stage.at) } else { :short_by(need - stage.shuttle.flow) }
 }

@@ -3,6 +3,7 @@
 
 import ./arrivals { Arrival, Responder }
 import ./bottleneck { Bottleneck }
+import ./goals { Goal }
 import ./neighbors { Help }
 import ./property { Junction, Property, Road, Site, Tanker }
 import ./reserves { Reserves }
@@ -359,13 +360,8 @@ pub spec fn never_loses_flow(stages: [Stage]) -> Bool {
   }
 }
 
-// Some stage has this flow, by this second.
-pub spec fn reaches_by(stages: [Stage], flow: Int, at: Int) -> Bool {
-  any stage in stages { stage.at <= at and stage.shuttle.flow >= flow }
-}
-
-// A source that these trips use allows its `max_flow`, or the gpm that its gallons come to if that's
-// less. Any other allows nothing.
+// A source that these trips use allows its `max_flow`, or the gpm that its gallons come to if
+// that's less. Any other allows nothing.
 pub spec fn allowed_by(property: Property, reserves: Reserves, trips: [Trip], source: Int) -> Int {
   site = property.sources.get(source) else return 0
   if every trip in trips { trip.source != source } { return 0 }
@@ -373,11 +369,20 @@ pub spec fn allowed_by(property: Property, reserves: Reserves, trips: [Trip], so
   min(site.max_flow, 60 * gallons / reserves.seconds)
 }
 
+// What the first `count` sources allow, added together.
+pub spec fn allowed_by_first(
+  property: Property,
+  reserves: Reserves,
+  trips: [Trip],
+  count: Int,
+) -> Int {
+  range_list(0, count).sum(source => allowed_by(property, reserves, trips, source))
+}
+
 // The dump allows this flow, and so do the sources that these trips use, added together.
 pub spec fn sites_allow(property: Property, reserves: Reserves, trips: [Trip], flow: Int) -> Bool {
-  sources = range_list(0, property.sources.size)
   flow <= property.dump.max_flow
-    and flow <= sources.sum(source => allowed_by(property, reserves, trips, source))
+    and flow <= allowed_by_first(property, reserves, trips, property.sources.size)
 }
 
 // The shuttle has the flow that's needed, or its sites allow that and it's only short by rounding.
@@ -385,6 +390,27 @@ pub spec fn meets(property: Property, reserves: Reserves, shuttle: Shuttle, need
   shuttle.flow >= need
     or (not beats_rounding(shuttle, need - shuttle.flow)
       and sites_allow(property, reserves, shuttle.trips, need))
+}
+
+// Only the need has an allowance for rounding.
+pub spec fn reaches(property: Property, reserves: Reserves, shuttle: Shuttle, goal: Goal) -> Bool {
+  match goal {
+    :need(flow) => meets(property, reserves, shuttle, flow)
+    :stated(flow) => shuttle.flow >= flow
+  }
+}
+
+// Some stage reaches this goal, by this second.
+pub spec fn reaches_by(
+  property: Property,
+  reserves: Reserves,
+  stages: [Stage],
+  goal: Goal,
+  at: Int,
+) -> Bool {
+  any stage in stages {
+    stage.at <= at and reaches(property, reserves, stage.shuttle, goal)
+  }
 }
 
 // The verdict names the first stage that meets the need, and only gives a shortfall if none does.
@@ -396,14 +422,14 @@ pub spec fn is_true_verdict(
   verdict: Verdict,
 ) -> Bool {
   match verdict {
-    :met_at(at) =>
-      (any stage in stages { stage.at == at and meets(property, reserves, stage.shuttle, need) })
-        and every stage in stages {
-          if stage.at < at { not meets(property, reserves, stage.shuttle, need) }
-        }
-    :short_by(gpm) =>
-      gpm > 0
-        and gpm == need - (stages.last()?.shuttle.flow else 0)
-        and every stage in stages { not meets(property, reserves, stage.shuttle, need) }
+    :met_at(at) => (any stage in stages {
+      stage.at == at and meets(property, reserves, stage.shuttle, need)
+    })
+      and every stage in stages {
+        if stage.at < at { not meets(property, reserves, stage.shuttle, need) }
+      }
+    :short_by(gpm) => gpm > 0
+      and gpm == need - (stages.last()?.shuttle.flow else 0)
+      and every stage in stages { not meets(property, reserves, stage.shuttle, need) }
   }
 }

@@ -2,6 +2,7 @@
 
 import ./arrivals { Arrival, Responder, arrival_of }
 import ./bottleneck { Bottleneck, bottleneck }
+import ./goals { Goal, Supply }
 import ./lineup { Lineup }
 import ./property { Property, Tanker }
 import ./renumbering { is_rising, none_is_listed_twice, picking_is_sound, water_still_lasts }
@@ -52,8 +53,8 @@ pub fn Muster.stages(self, group: Group) -> List<Stage> {
   claim every stage in result { @is_true_stage(group, stage) }
   claim rules.never_loses_flow(result)
   claim rules.has_each_stage(@ours, group, @arrivals, result)
-  claim every flow: Int, at: Int {
-    rules.reaches_by(result, flow, at) == @reaches_by(group, flow, at)
+  claim every goal: Goal, at: Int {
+    rules.reaches_by(@property, @reserves, result, goal, at) == @reaches_by(group, goal, at)
   }
 
   var stages = List<Stage>()
@@ -61,11 +62,20 @@ pub fn Muster.stages(self, group: Group) -> List<Stage> {
   for done, at in times {
     invariant stages.size == done and every i, stage in stages { stage.at == times[i] }
     invariant every stage in stages { @is_true_stage(group, stage) }
+    invariant every stage in stages { stage.shuttle.flow >= @fresh_at(group, stage.at).flow }
+
     invariant every stage in stages {
-      stage.shuttle.flow >= @fresh_flow(@there_by(group, stage.at))
+      if @is_adopted(group, stage.at) { @runs_plan(group, stage.at, stage.shuttle) }
     }
 
-    invariant every stage in stages { @reaches_by(group, stage.shuttle.flow, stage.at) }
+    invariant every stage in stages {
+      any second in times {
+        second <= stage.at
+          and @is_adopted(group, second)
+          and @runs_plan(group, second, stage.shuttle)
+      }
+    }
+
     invariant every stage in stages {
       every trip in stage.shuttle.trips {
         rules.is_there(@ours, group, @arrivals, trip.tanker, stage.at)
@@ -127,8 +137,14 @@ fn Muster.coming(self, group: Group) -> List<Size> {
 
 fn Muster.everyone(self) -> List<Size> { List<Size>.filled_by(@tankers.size, tanker => tanker) }
 
-// The flow of a plan for these tankers that owes nothing to an earlier stage.
-pub fn Muster.fresh_flow(self, there: [Size]) -> Int { @shuttle_of(there).flow }
+pub fn Muster.supply_of(self, shuttle: Shuttle) -> Supply { Supply(@property, @reserves, shuttle) }
+
+// The supply of a plan for these tankers that owes nothing to an earlier stage.
+pub fn Muster.fresh_supply(self, there: [Size]) -> Supply {
+  claim @is_true_supply(there, result)
+
+  @supply_of(@shuttle_of(there))
+}
 
 // Plans these tankers as `best_shuttle` does, but without surveying the roads again.
 fn Muster.shuttle_of(self, there: [Size]) -> Shuttle {
@@ -210,9 +226,31 @@ pub spec fn Muster.is_true_stage(self, group: Group, stage: Stage) -> Bool {
     and rules.lists_those_there(@ours, group, @arrivals, stage)
 }
 
-// If this group is called, some stage has this flow by this second. `stages` claims as much.
-pub spec fn Muster.reaches_by(self, group: Group, flow: Int, at: Int) -> Bool {
+spec fn Muster.fresh_at(self, group: Group, at: Int) -> Shuttle {
+  @shuttle_of(@there_by(group, at))
+}
+
+// The shuttle has the trips of the fresh plan at this second, whoever else stays out.
+spec fn Muster.runs_plan(self, group: Group, at: Int, shuttle: Shuttle) -> Bool {
+  shuttle.flow == @fresh_at(group, at).flow and shuttle.trips == @fresh_at(group, at).trips
+}
+
+pub spec fn Muster.is_true_supply(self, there: [Size], supply: Supply) -> Bool {
+  supply.describes(@property, @reserves, @shuttle_of(there))
+}
+
+// The fresh plan at this second becomes a stage, since no earlier one has more flow.
+pub spec fn Muster.is_adopted(self, group: Group, at: Int) -> Bool {
+  every earlier in @stage_times(group) {
+    if earlier < at { @fresh_at(group, earlier).flow <= @fresh_at(group, at).flow }
+  }
+}
+
+// If this group is called, some stage reaches this goal by this second. `stages` claims as much.
+pub spec fn Muster.reaches_by(self, group: Group, goal: Goal, at: Int) -> Bool {
   any second in @stage_times(group) {
-    second <= at and @fresh_flow(@there_by(group, second)) >= flow
+    second <= at
+      and @is_adopted(group, second)
+      and rules.reaches(@property, @reserves, @fresh_at(group, second), goal)
   }
 }

@@ -76,7 +76,7 @@ test "of groups that are as soon and as few, the one with the most flow is calle
 
 test "of twelve neighbors, the fewest that are there soonest are called" {
   neighbors = List.filled(8, arriving(300, capacity: 1000)) + arriving_at([301, 300, 300, 300])
-  response = Fire { need: 600, neighbors }.response()
+  response = Fire { need: each(600, 602), neighbors }.response()
   expect response.called == [9, 10] and response.verdict == :met_at(300)
 }
 
@@ -129,7 +129,8 @@ test "a neighbor is called to haul from the far pond, since the near one wouldn'
 test "the bottleneck is that of the stage that meets the need, and not of a later one" {
   fire = Fire { need: 200, ours: arriving_at([60, 900, 900, 900]) }
   expect fire.response().bottleneck == :tankers
-  expect Fire { ..fire, need: 201 }.response().bottleneck == :filling_places(0)
+  expect Fire { ..fire, need: 201 }.response().bottleneck == :tankers
+  expect Fire { ..fire, need: 202 }.response().bottleneck == :filling_places(0)
 }
 
 test "if nobody arrives, the whole need is short for want of tankers" {
@@ -213,6 +214,12 @@ test "it isn't rounding if the gallons, the source or the dump don't allow the n
   response = fire.response()
   expect response.called.is_empty() and flows(response) == [(60, 200)]
   expect response.verdict == :short_by(1)
+}
+
+test "the goal of 98% has no allowance for rounding" {
+  response = Fire { need: 500, neighbors: [arriving(300, capacity: 50)] }.response()
+  expect flows(response) == [(60, 200), (300, 205)]
+  expect response.goal == 201 and response.called == [0]
 }
 
 test "a source that nobody uses allows nothing" {
