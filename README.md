@@ -177,8 +177,11 @@ And of every response, by the claims in shuttle.stet, [src/response.stet](src/re
 - Those that are called reach the stated goal, and without any one of them it would be reached later or
   never. Nobody is called if your tankers reach it alone. If calling everyone who can get there would
   meet the need, it's met. That the goal and the group are otherwise the right ones is only tested.
-- The verdict is true of the listed stages. A road or source that's named as the bottleneck exists, and
-  a source's gallons are only named if some were given, so never in an advance plan.
+- The verdict names the first listed stage that meets the need, by the rule above, and gives a shortfall
+  only if none does. The goal is the need exactly when that's met.
+- The need is never said to be met by a stage whose dump or sources in use don't allow it.
+- A road or source that's named as the bottleneck exists, and a source's gallons are only named if some
+  were given, so never in an advance plan.
 
 ## What's only tested
 

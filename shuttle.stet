@@ -5,6 +5,7 @@ import ./src/bottleneck { Bottleneck, bottleneck }
 import ./src/lineup { Lineup, lineups_agree }
 import ./src/neighbors { Help, most_useful, planned_directly }
 import ./src/property { Gallons, Property, Tanker }
+import ./src/ratings { flow_is_allowed }
 import ./src/reserves { Reserves }
 import ./src/response { Need, Response, response_of }
 import ./src/rules
@@ -97,6 +98,16 @@ export fn respond(
   claim rules.is_true_verdict(property, water, need.flow, result.stages, result.verdict)
   claim rules.is_on_property(property, result.bottleneck)
   claim rules.is_in_reserves(water, result.bottleneck)
+  claim (result.goal == need.flow) == (result.verdict is :met_at(_))
+
+  // The need is never said to be met when the dump or the sources in use don't allow it.
+  claim every stage in result.stages {
+    if result.verdict == :met_at(stage.at) {
+      rules.sites_allow(property, water, stage.shuttle.trips, need.flow)
+    }
+  } by {
+    flow_is_allowed(property, water, trucks, stage.shuttle.trips, stage.shuttle.flow)
+  }
 
   reserves = Reserves { gallons, seconds: need.seconds }
   response_of(Muster(property, reserves, tankers, neighbors), need.flow)

@@ -1,6 +1,7 @@
 // Shows that a sustainable flow is within the plain ratings of the sources, tankers and dump.
 
 import ./property { Property, Site, Tanker }
+import ./reserves { Reserves }
 import ./rules { gallons_hauled, period, rating, tanker_rating, time_in_place, times_round }
 import ./trips { Stop, Trip }
 
@@ -133,5 +134,49 @@ proof fn within_sources(sources: [Site], trips: [Trip], count: Int) {
 
     // The source that's added is bounded in the same way as the dump.
     within_rating(sources[last], hauled_from(trips, last), filling_at(trips, last))
+  }
+}
+
+// A flow that can be kept up is allowed by the dump, and by just the sources that it uses.
+pub proof fn flow_is_allowed(
+  property: Property,
+  reserves: Reserves,
+  tankers: [Tanker],
+  trips: [Trip],
+  flow: Int,
+) {
+  require rules.can_keep_up(property, reserves, tankers, trips, flow)
+  claim rules.sites_allow(property, reserves, trips, flow)
+
+  unfold rules.can_keep_up(property, reserves, tankers, trips, flow)
+  within_allowed(property, reserves, trips, property.sources.size)
+}
+
+// The first `count` sources give no more than they allow.
+proof fn within_allowed(property: Property, reserves: Reserves, trips: [Trip], count: Int) {
+  require 0 <= count <= property.sources.size, rules.water_lasts(property, reserves, trips)
+  require every source, site in property.sources { rules.source_can_handle(site, source, trips) }
+  claim 60 * hauled_below(trips, count)
+    <= period * rules.allowed_by_first(property, reserves, trips, count)
+
+  if count > 0 {
+    last = count - 1
+    within_allowed(property, reserves, trips, last)
+    one_more_source(trips, last)
+    unfold rules.water_lasts(property, reserves, trips)
+    hauled_is_drawn(trips, last)
+    prove 60 * hauled_from(trips, last)
+      <= period * rules.allowed_by(property, reserves, trips, last)
+  }
+}
+
+// Whole trips haul no more than is drawn when part of a trip counts too.
+proof fn hauled_is_drawn(trips: [Trip], source: Int) {
+  claim hauled_from(trips, source) <= trips.sum(trip => rules.drawn_at(trip, source))
+
+  if trips.last() is some(trip) {
+    hauled_is_drawn(trips[..trips.size - 1], source)
+    prove gallons_hauled(trip) * trip.seconds <= period * trip.gallons
+    prove gallons_hauled(trip) <= rules.gallons_drawn(trip.gallons, trip.seconds)
   }
 }
