@@ -117,7 +117,8 @@ longer. A source that has none there, or is past its end, never runs dry.
   soonest, and then the one with the fewest tankers, the most flow, and the earliest in your list.
 - **The verdict** is the second at which the need is first met, or else how short the last stage is.
   The bottleneck is that stage's, and may be `source_gallons`. A shortfall and a goal of 98% go by the
-  stated flows, with no allowance for rounding.
+  stated flows, with no allowance for rounding. If the stage that meets the need is stated below it,
+  the dispatcher's sheet says that the difference is only rounding.
 
 The choice is exact if at most six neighbors can get there. Beyond that a search may miss the best
 group, but it meets the need whenever calling everyone would. Against trying every group, it called the

@@ -4,8 +4,9 @@ set -eu
 
 stet build --lib c shuttle.stet -o dist/c
 
+# Takes a program's name, and any more flags as one argument.
 compile() {
-  cc -O2 -Wall -Wextra -Werror ${CFLAGS-} -iquote dist/c "hosts/c/$1.c" dist/c/shuttle_rt.c \
+  cc -O2 -Wall -Wextra -Werror ${CFLAGS-} ${2-} -iquote dist/c "hosts/c/$1.c" dist/c/shuttle_rt.c \
     dist/c/libshuttle.a -pthread -o "dist/$1"
 }
 
@@ -22,3 +23,21 @@ if dist/preplan >&- 2> dist/preplan.err; then
   exit 1
 fi
 grep -q "Can't print the plan" dist/preplan.err
+
+# Takes a need, and what the sheet should say about rounding for it.
+expect_rounding() {
+  compile preplan "-DNEED_GPM=$1"
+  dist/preplan > dist/sheet.txt
+  said=$(sed -n '/rounding/p' dist/sheet.txt)
+  if [ "$said" != "$2" ]; then
+    echo "For $1 gpm, the sheet says '$said' and not '$2'" >&2
+    exit 1
+  fi
+}
+
+# The sample's first stage has 102 gpm, and its next has 462.
+expect_rounding 102 ""
+expect_rounding 103 "That stage is stated at 102 gpm. The difference of 1 gpm is only rounding."
+expect_rounding 104 ""
+expect_rounding 774 "That stage is stated at 772 gpm. The difference of 2 gpm is only rounding."
+expect_rounding 5000 ""

@@ -65,7 +65,12 @@ static const Station neighbor_stations[COUNT(neighbors)] = {
   {WESTON, 300}, {ELK_RUN, 300}, {ASHBY, 240}, {NORTH_HILL, 180},
 };
 
-static const shuttle_Need need = {.flow = 750, .seconds = 2 * 60 * 60};
+// test/hosts.sh tries other needs too.
+#ifndef NEED_GPM
+#define NEED_GPM 750
+#endif
+
+static const shuttle_Need need = {.flow = NEED_GPM, .seconds = 2 * 60 * 60};
 static const shuttle_IntOrNone source_gallons[COUNT(sources)] = {
   {.is_some = true, .value = 90000}, {.is_some = false},
 };
@@ -171,11 +176,21 @@ static void print_plan(const shuttle_Plan *plan) {
   print_shuttle(&help->shuttle, &neighbor);
 }
 
+static void print_any_rounding(const shuttle_StageList *stages, int64_t met_at) {
+  for (size_t i = 0; i < stages->size; i++) {
+    int64_t flow = stages->data[i].shuttle.flow;
+    if (stages->data[i].at != met_at || flow >= need.flow) continue;
+    printf("That stage is stated at %" PRId64 " gpm. The difference of %" PRId64 " gpm is only rounding.\n",
+           flow, need.flow - flow);
+  }
+}
+
 static void print_verdict(const shuttle_Response *response) {
   shuttle_Verdict verdict = response->verdict;
   if (verdict.kind == shuttle_Verdict_met_at) {
     printf("The need is met %" PRId64 ":%02" PRId64 " after the call.\n", verdict.met_at / 60,
            verdict.met_at % 60);
+    print_any_rounding(&response->stages, verdict.met_at);
   } else {
     printf("The need is NOT met: %" PRId64 " gpm short.\n", verdict.short_by);
   }
