@@ -106,6 +106,8 @@ longer. A source that has none there, or is past its end, never runs dry.
   of your own, neighbor 2 is tanker 5 in every stage. Only `called` gives it as 2.
 - **Gallons** are spread evenly over the duration, in whole gpm rounded down. That adds waiting, and
   never slows pumping. A source isn't used if it comes to 0 gpm, or by a tanker that it couldn't fill.
+- **A tanker that arrives after the duration has run out still counts,** since a fire that was short of
+  water is still burning. But a source's gallons are only made to last for the duration.
 - **A stage meets the need** if its flow is at least the need, or if both of these are true. So a
   cistern of 30,000 gallons can meet 250 gpm for two hours, though its stage is stated at 249.
   - It's short by no more than rounding could add: 1 gpm, plus its flow over its shortest round trip's
@@ -211,9 +213,10 @@ row, shared roads and one-way loops.
   each road in turn. The drawn cases have up to five tankers.
 - In a plan, a tanker that's told it isn't needed would add no flow by joining the others at any source.
 - A response has the quickest arrivals, and with up to six neighbors the right goal, group, order of
-  calls and flows, by a slow model that plans each stage of each group. Its bottleneck is that of an
-  advance plan if no gallons are given, and otherwise is checked by lifting limits. The order of your
-  tankers changes no flow, bottleneck or call.
+  calls and flows, by a slow model that plans each stage of each group. The cases include gallons and
+  ratings at just the need, and 1 gpm to either side. Its bottleneck is that of an advance plan if no
+  gallons are given, and otherwise is checked by lifting limits. The order of your tankers changes no
+  flow, bottleneck or call.
 - A call returns at all. Overflow and indexes are checked as it runs, and are tested with the
   smallest and largest quantities. The range of the input is checked on every call.
 - The C caller prints both sheets correctly.
