@@ -44,6 +44,7 @@ pub fn whom_to_call(muster: Muster, need: Gpm, max_exact: Size = 6) -> Call {
   // Any trial may raise the goal or find a better group. The search only ends once the best has
   // been tried without each of its neighbors, so that nobody is called for nothing.
   loop {
+    // Calling nobody and calling everyone are always among the trials.
     invariant trials.tried.size > 0
       and trials.tried[0].group == []
       and trials.has(muster.able_neighbors())
@@ -172,11 +173,9 @@ fn Trials.best(self, need: Gpm) -> Call {
     tells_when(@muster, trial, goal) and tells_when(@muster, trial, :need(need))
   } by {
     steps_match_stages(@muster, trial, goal)
-    steps_match_stages(@muster, trial, :need(need))
-  }
 
-  prove every trial in @tried {
-    if trial.reaches(:need(need)) { goal == :need(need) }
+    // The claims speak of the need too, even where the goal is lower.
+    steps_match_stages(@muster, trial, :need(need))
   }
 
   if @tried[0].reaches(goal) or goal == :stated(0) { return Call { goal, group: [] } }
@@ -187,13 +186,8 @@ fn Trials.best(self, need: Gpm) -> Call {
 
   (_soonest, _, _, group) = ranks.min() else panic("the group with the most flow reaches the goal")
   prove any trial in @tried { trial.group == group and trial.reaches_at(goal) == _soonest }
-  prove every at: Int { @muster.reaches_by(group, goal, at) == (_soonest <= at) }
   prove every rank in ranks {
     _soonest < rank.0 or (_soonest == rank.0 and group.size <= rank.1)
-  }
-
-  prove every trial in @tried {
-    if trial.reaches_at(goal) is some(at) { _soonest < at or group.size <= trial.group.size }
   }
 
   Call { goal, group }

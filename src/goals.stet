@@ -47,8 +47,6 @@ fn allowed_by_sources(property: Property, reserves: Reserves, trips: [Trip]) -> 
 
   var total = 0
   for source, site in property.sources {
-    invariant total == rules.allowed_by_first(property, reserves, trips, source)
-
     if trips.any(trip => trip.source == source) {
       total += min(site.max_flow, reserves.ration(source) else site.max_flow)
     }

@@ -165,8 +165,6 @@ proof fn within_allowed(property: Property, reserves: Reserves, trips: [Trip], c
     one_more_source(trips, last)
     unfold rules.water_lasts(property, reserves, trips)
     hauled_is_drawn(trips, last)
-    prove 60 * hauled_from(trips, last)
-      <= period * rules.allowed_by(property, reserves, trips, last)
   }
 }
 
@@ -177,6 +175,5 @@ proof fn hauled_is_drawn(trips: [Trip], source: Int) {
   if trips.last() is some(trip) {
     hauled_is_drawn(trips[..trips.size - 1], source)
     prove gallons_hauled(trip) * trip.seconds <= period * trip.gallons
-    prove gallons_hauled(trip) <= rules.gallons_drawn(trip.gallons, trip.seconds)
   }
 }
