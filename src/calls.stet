@@ -12,6 +12,7 @@ pub fn whom_to_call(muster: Muster, need: Gpm, max_exact: Size = 6) -> Call {
   claim (result.goal is :need(_)) == reaches(muster, result.group, :need(need))
   claim result.group.is_empty() or reaches(muster, result.group, result.goal)
   claim if reaches(muster, [], result.goal) { result.group.is_empty() }
+  claim if reaches(muster, [], :need(need)) { result.group.is_empty() }
 
   // Without any one that's called, the goal would be reached later or never.
   claim every neighbor in result.group {
