@@ -1,9 +1,7 @@
 # Notes
 
 ## Open questions
-- Should the allowance for rounding be wider? Now and then a stage that's limited by a cistern of just
-  the right size is stated 2 gpm low where the allowance is 1, as with 748 of 750 on trips of 890
-  seconds. By the rule in README.md, that stage is short.
+None.
 
 ## Rules that must always hold
 1. No tanker is sent over a bridge that can't carry what it weighs on that leg, empty or full.

@@ -114,6 +114,8 @@ longer. A source that has none there, or is past its end, never runs dry.
     seconds, rounded down.
   - The dump's `max_flow` allows the need, and so do the sources that the stage uses, added together.
     Each allows its `max_flow`, or the gpm that its gallons come to if that's less.
+- **That allowance has a limit.** A cistern of just the right size can now and then still be called
+  2 gpm short, as with 748 of 750 on trips of 890 seconds, where the allowance is 1.
 - **Whom to call.** The `goal` is the need, or if no group meets it, 98% of the most that any gives,
   rounded up. Nobody is called if your tankers reach it alone. Otherwise it's the group that reaches it
   soonest, and then the one with the fewest tankers, the most flow, and the earliest in your list.
