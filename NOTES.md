@@ -1,7 +1,9 @@
 # Notes
 
 ## Open questions
-None.
+- What should a pinned tanker be told if it can't get to its source and back, but could use another?
+  For now it stays out with "no route", since it has none that it may take. If that leaves no tanker
+  with a route, the bottleneck is a bridge or "no source", as the pin itself can't be.
 
 ## Rules that must always hold
 1. No tanker is sent over a bridge that can't carry what it weighs on that leg, empty or full.
@@ -12,7 +14,7 @@ None.
 5. A neighbor is only recommended if its tanker raises the flow, and no plan that's found with another
    raises it more, even by planning it directly. One is recommended if any adds more than rounding.
 6. Each tanker is listed once, as working or as staying out, and is only told that it has no route if
-   it has none.
+   it has none. A pinned tanker's routes are those to its own source.
 7. At a site that stores no water, no listed fill or dump is quicker than its `max_flow` allows.
 8. Reordering the company's tankers never changes the flow or the bottleneck.
 9. If a bridge is named and mending any one bridge would be enough, mending the named one is.
@@ -28,6 +30,11 @@ In a response, rules 1 to 4 and 6 to 9 hold for each stage and the tankers that 
 14. The need is met whenever calling everyone would meet it.
 15. The need is never said to be met when the dump or the sources in use don't allow it.
 
+In every plan and stage:
+
+16. A pinned tanker never fills at any other source.
+17. With no pins, every answer is as it was before tankers could be pinned.
+
 ## Other rules
 - The bottleneck is the first of these that applies:
   1. A bridge, if weight limits cost at least the flow that an average working tanker brings, or any
@@ -37,12 +44,12 @@ In a response, rules 1 to 4 and 6 to 9 hold for each stage and the tankers that 
      - Failing that, of any others that are enough alone, the first of those that would add the most.
      - Failing that, one of a set of the overloaded ones that's enough and has no bridge to spare.
        Among them, it would cost the most if it were the only limit.
-  2. No source, if no tanker can get to one and back.
+  2. No source, if no tanker can get to one that it may use, and back.
   3. The site's limit that would add the most flow if it were lifted, which is its `max_flow`, the
      number and speed of its places, or in a response its gallons. This applies if that adds more than
      rounding could, and either a tanker isn't needed, it adds as much as an average working tanker
      brings, or it beats one more tanker by more than rounding. "One more" is the best twin of one of
-     the company's own, or in a response of any that's there.
+     the company's own, or in a response of any that's there. A twin has the same pin.
   4. The tankers, if one more would add more than rounding could, and at least a quarter of what an
      average working tanker brings.
   5. The fullest site, in whole percent rounded up, and the dump before a source. If none is more than
@@ -51,11 +58,12 @@ In a response, rules 1 to 4 and 6 to 9 hold for each stage and the tankers that 
 - A listed wait is that tanker's average, rounded up, when all leave the fire together and are served
   first come first served. It's lengthened if a site would otherwise be overloaded.
 - Of tankers that arrive together, the largest is served first, and then the faster filler, the faster
-  dumper and the lighter. The caller's order only settles ties between tankers that are just alike.
+  dumper, the lighter, and one that's pinned, to the earlier source if both are. The caller's order
+  only settles ties between tankers that are just alike, pins and all.
 - The flow counts only whole round trips over a very long time, so one that's exactly a whole number
   may be stated 1 gpm low.
 - Of assignments with the same flow, the one with fewer tankers wins, and then the one with shorter
-  trips.
+  trips. A pin gives a tanker no right to work, so it stays out if the others do as well without it.
 - A tanker always carries a full load, and takes the quickest roads that are open to its weight.
 - A bridge carries exactly its posted weight, one tanker at a time. Waits for a bridge aren't counted.
 - A neighbor has to add more than rounding could, which is 1 gpm plus the flow over the shortest
