@@ -10,7 +10,7 @@ import ./search { Assignment, Choices, best_from, flow_of }
 pub type Bottleneck =
   // The sites have room for one more tanker to add a useful flow, or there are no tankers.
   | tankers
-  // No tanker can get to a source and back, and stronger bridges wouldn't help.
+  // No tanker can get to a source that it may use and back, and stronger bridges wouldn't help.
   | no_source
   // The weight limit on the road at this position.
   | bridge(Size)

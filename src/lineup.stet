@@ -16,8 +16,10 @@ pub data Lineup {
 }
 
 // The largest go first. This has every field, so that only tankers that are just alike can tie.
-fn rank(tanker: Tanker) -> (Int, Int, Int, Int) {
-  (-tanker.capacity, -tanker.fill_rate, -tanker.dump_rate, tanker.empty_weight)
+fn rank(tanker: Tanker) -> (Int, Int, Int, Int, Int) {
+  // If there's work for only one of two, a pinned tanker gets it before its like that isn't pinned.
+  pin: Int = tanker.pinned_to else Int.max_value()
+  (-tanker.capacity, -tanker.fill_rate, -tanker.dump_rate, tanker.empty_weight, pin)
 }
 
 // Tankers that are just alike keep their order.

@@ -49,6 +49,9 @@ pub data Tanker {
   empty_weight: Pounds,
   fill_rate: Gpm,
   dump_rate: Gpm,
+  // The position, in the property's list, of the only source at which it may fill. If this is none,
+  // it may fill at any.
+  pinned_to: Size? = none,
 }
 
 // Fresh water weighs at most 8.346 pounds a gallon. The usual figure of 8.34 is too light for a

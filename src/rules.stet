@@ -60,15 +60,23 @@ pub spec fn has_way(roads: [Road], start: Junction, end: Junction, weight: Int) 
   any leg: Leg { is_safe_leg(roads, leg, start, end, weight) }
 }
 
-// Some safe way leads to the source, and some safe way leads back with a full load.
-pub spec fn can_use(property: Property, tanker: Tanker, source: Site) -> Bool {
+// The tanker is pinned to this source, or to none.
+pub spec fn may_fill_at(tanker: Tanker, source: Int) -> Bool {
+  if tanker.pinned_to is some(pin) { source == pin } else { true }
+}
+
+// The tanker may fill at the source, some safe way leads there, and some safe way leads back with a
+// full load.
+pub spec fn can_use(property: Property, tanker: Tanker, source: Int) -> Bool {
+  site = property.sources.get(source) else return false
   fire = property.dump.junction
-  has_way(property.roads, fire, source.junction, tanker.empty_weight)
-    and has_way(property.roads, source.junction, fire, full_weight(tanker))
+  may_fill_at(tanker, source)
+    and has_way(property.roads, fire, site.junction, tanker.empty_weight)
+    and has_way(property.roads, site.junction, fire, full_weight(tanker))
 }
 
 pub spec fn has_route(property: Property, tanker: Tanker) -> Bool {
-  any source in property.sources { can_use(property, tanker, source) }
+  any source in 0..property.sources.size { can_use(property, tanker, source) }
 }
 
 // The stop takes the site's handling time, and then the fewest whole seconds in which the tanker,
@@ -107,10 +115,11 @@ pub spec fn adds_up(trip: Trip) -> Bool {
       + trip.dumping.pumping
 }
 
-// The trip is made by one of these tankers, with a full load.
+// The trip is made by one of these tankers, with a full load from a source at which it may fill.
 pub spec fn is_true_trip(property: Property, tankers: [Tanker], trip: Trip) -> Bool {
   tanker = tankers.get(trip.tanker) else return false
   trip.gallons == tanker.capacity
+    and may_fill_at(tanker, trip.source)
     and has_safe_legs(property, tanker, trip)
     and has_true_stops(property, tanker, trip)
     and adds_up(trip)

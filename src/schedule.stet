@@ -12,7 +12,7 @@ import ./search { Assignment, Choices, best_assignment }
 import ./trips { Trip, round_trip, stop_at }
 
 pub type IdleReason =
-  // It can't get to any source empty and back full.
+  // It can't get to any source empty and back full, or if it's pinned, to that source.
   | no_route
   // It could, but it would add no flow.
   | not_needed

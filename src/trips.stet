@@ -28,16 +28,18 @@ pub data Trip {
 
 pub fn Stop.seconds_in_place(self) -> Int { @handling + @pumping }
 
-// Returns the trip of a tanker that never has to wait, or none if it can't get there empty and back
-// full.
+// Returns the trip of a tanker that never has to wait, or none if it's pinned to another source, or
+// can't get there empty and back full.
 pub fn round_trip(property: Property, tankers: [Tanker], index: Size, source: Size) -> Trip? {
   require index < tankers.size, source < property.sources.size
-  claim (result is not none) == rules.can_use(property, tankers[index], property.sources[source])
+  claim (result is not none) == rules.can_use(property, tankers[index], source)
   claim if result is some(trip) {
     trip.tanker == index and trip.source == source and rules.is_true_trip(property, tankers, trip)
   }
 
   tanker = tankers[index]
+  if tanker.pinned_to is some(pin) and pin != source { return none }
+
   site = property.sources[source]
   fire = property.dump.junction
   out = try quickest_leg(property.roads, fire, site.junction, tanker.empty_weight)

@@ -232,7 +232,7 @@ static shuttle_Property drawn_county(bool stores_water) {
 }
 
 static shuttle_Tanker drawn_tanker(void) {
-  shuttle_Tanker truck;
+  shuttle_Tanker truck = {0};
   truck.capacity = draw(1000, 3500);
   truck.empty_weight = draw(15000, 30000);
   truck.fill_rate = draw(500, 1200);
