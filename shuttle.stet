@@ -25,6 +25,9 @@ pub data Plan {
 // Plans the shuttle that a company's tankers can run at a property, and picks the one neighboring
 // tanker that's most worth calling. Any of the lists may be empty.
 export fn plan(property: Property, tankers: [Tanker], neighbors: [Tanker]) -> Plan {
+  require tankers.all(tanker => property.accepts_pin_of(tanker))
+  require neighbors.all(neighbor => property.accepts_pin_of(neighbor))
+
   claim rules.is_sound(property, tankers, result.shuttle)
   claim rules.are_true_reasons(property, tankers, result.shuttle.idle)
   claim rules.is_on_property(property, result.bottleneck)
@@ -74,6 +77,8 @@ export fn respond(
   gallons: [Gallons?],
 ) -> Response {
   require gallons.size <= property.sources.size
+  require tankers.all(ours => property.accepts_pin_of(ours.tanker))
+  require neighbors.all(neighbor => property.accepts_pin_of(neighbor.tanker))
   spec everyone = tankers + neighbors
   spec trucks = everyone.map(responder => responder.tanker)
   spec water = Reserves { gallons, seconds: need.seconds }

@@ -58,6 +58,11 @@ pub data Tanker {
 // cold pond, so this uses 8.35 and rounds up.
 pub fn Tanker.full_weight(self) -> Int { @empty_weight + (@capacity * 835).ceil_div(100) }
 
+// A pin has to name one of the property's sources.
+pub fn Property.accepts_pin_of(self, tanker: Tanker) -> Bool {
+  if tanker.pinned_to is some(source) { source < @sources.size } else { true }
+}
+
 pub fn Road.carries(self, weight: Int) -> Bool {
   if @bridge_limit is some(limit) { weight <= limit } else { true }
 }

@@ -1,7 +1,7 @@
 // Compares whole responses with a slow model, which plans every stage of every group separately.
 
 import random
-import ./drawn { Alarm, drawn_alarm, drawn_cases, drawn_grid, storing_cases }
+import ./drawn { Alarm, drawn_alarm, drawn_cases, drawn_grid, storing_cases, with_pin_below }
 import ./easing { adds_a_tankers_share }
 import ./model { drive_seconds }
 import /shuttle { plan, respond }
@@ -301,9 +301,10 @@ test "any input in range gets a response" (
   sites: [Site; 3],
   roads: List<Road>,
   need: Need,
-  everyone: [Responder; 3],
+  drawn: [Responder; 3],
   gallons: [Gallons?; 2],
 ) {
+  everyone = drawn.map(one => Responder { ..one, tanker: with_pin_below(one.tanker, 2) })
   property = Property { dump: sites[0], sources: sites[1..], roads }
   expect respond(property, need, everyone[..1], everyone[1..], gallons).arrivals.size == 3
 }

@@ -123,6 +123,12 @@ pub fn storing_cases(
   }
 }
 
+// Moves any generated pin to one of this many sources, since a pin to another is refused.
+pub fn with_pin_below(tanker: Tanker, sources: Size) -> Tanker {
+  pin = tanker.pinned_to else return tanker
+  Tanker { ..tanker, pinned_to: pin % sources }
+}
+
 pub data Alarm {
   property: Property,
   reserves: Reserves,

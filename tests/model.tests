@@ -2,7 +2,7 @@
 // It gives every tanker a place of its own, and leaves lines for places and the sharing of a site
 // that stores no water to long_drill.tests.
 
-import ./drawn { Case, drawn_case, drawn_cases, drawn_network, storing_cases }
+import ./drawn { Case, drawn_case, drawn_cases, drawn_network, storing_cases, with_pin_below }
 import /shuttle { plan }
 import /src/property { Property, Road, Site, Tanker }
 import /src/schedule { Shuttle, schedule, survey }
@@ -222,8 +222,9 @@ test "a tanker that isn't needed would add no flow at any source, even in a larg
 test "any input in range gets a plan that accounts for each tanker once" (
   sites: [Site; 3],
   roads: List<Road>,
-  tankers: [Tanker; 3],
+  drawn: [Tanker; 3],
 ) {
+  tankers = drawn.map(tanker => with_pin_below(tanker, 2))
   property = Property { dump: sites[0], sources: sites[1..], roads }
   shuttle = plan(property, tankers, tankers[..1]).shuttle
   listed = shuttle.trips.map(trip => trip.tanker) + shuttle.idle.map(idle => idle.tanker)

@@ -173,6 +173,48 @@ static void a_fire_out_of_range_is_refused(void) {
   EXPECT(is_fire_refused(&fire));
 }
 
+typedef enum { PLAN, RESPONSE } Question;
+
+static void ask_at_two_ponds(Question question, const Fire *fire) {
+  shuttle_Site ponds[] = {site_at(1), site_at(2)};
+  shuttle_Road roads[] = {{.from = 0, .to = 1, .seconds = 180}, {.from = 0, .to = 2, .seconds = 480}};
+  shuttle_Property farm = {
+    .dump = site_at(0), .sources = {.data = ponds, .size = 2}, .roads = {.data = roads, .size = 2},
+  };
+  if (question == PLAN) {
+    shuttle_TankerSlice own = {&fire->own.tanker, 1}, neighbors = {&fire->neighbor.tanker, 1};
+    shuttle_plan(&farm, own, neighbors);
+  } else {
+    shuttle_ResponderSlice own = {&fire->own, 1}, neighbors = {&fire->neighbor, 1};
+    shuttle_respond(&farm, &fire->need, own, neighbors, (shuttle_IntOrNoneSlice){0});
+  }
+}
+
+static bool is_refused_at_two_ponds(Question question, const Fire *fire) {
+  shuttle_Heap heap = {0};
+  shuttle_TryStatus status = shuttle_TRY(&heap, ask_at_two_ponds(question, fire));
+  shuttle_free_heap(&heap);
+  return status != shuttle_RETURNED;
+}
+
+static void a_pin_to_no_source_is_refused(Question question) {
+  Fire fire = barn_fire();
+  shuttle_Responder *everyone[] = {&fire.own, &fire.neighbor};
+  for (int i = 0; i < 2; i++) {
+    for (int64_t source = -1; source <= 2; source++) {
+      everyone[i]->tanker.pinned_to = (shuttle_IntOrNone){true, source};
+      EXPECT(is_refused_at_two_ponds(question, &fire) == (source == -1 || source == 2));
+      everyone[i]->tanker.pinned_to.is_some = false;
+      EXPECT(!is_refused_at_two_ponds(question, &fire));
+    }
+  }
+
+  // It's refused even on a tanker that can't get there.
+  fire.neighbor.station = 9;
+  fire.neighbor.tanker.pinned_to = (shuttle_IntOrNone){true, 2};
+  EXPECT(is_refused_at_two_ponds(question, &fire));
+}
+
 // The same numbers on every machine.
 static int64_t draw(int64_t low, int64_t high) {
   static uint64_t state = 1;
@@ -299,6 +341,8 @@ int main(void) {
   empty_lists_give_no_flow();
   a_neighbor_is_called_unless_the_source_would_run_dry();
   a_fire_out_of_range_is_refused();
+  a_pin_to_no_source_is_refused(PLAN);
+  a_pin_to_no_source_is_refused(RESPONSE);
   a_whole_county_is_planned(true);
   a_whole_county_is_planned(false);
   a_whole_county_responds();
