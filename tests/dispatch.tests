@@ -1,7 +1,9 @@
 // Compares whole responses with a slow model, which plans every stage of every group separately.
 
 import random
-import ./drawn { Alarm, drawn_alarm, drawn_cases, drawn_grid, storing_cases, with_pin_below }
+import ./drawn {
+  Alarm, drawn_alarm, drawn_cases, drawn_grid, drawn_pin, storing_cases, with_pin_below,
+}
 import ./easing { adds_a_tankers_share }
 import ./model { drive_seconds }
 import /shuttle { plan, respond }
@@ -158,6 +160,25 @@ test "with up to six neighbors, the response is the model's" {
   }
 
   expect met >= 2 and short >= 5 and unable >= 10
+}
+
+test "with about half of the tankers pinned, the response is the model's" {
+  set_time_limit(120s)
+  var rng = random.new(0), other_calls = 0
+  for seed, case in drawn_cases(60, seed => seed % 4, seed => 2 + seed % 3 / 2) {
+    var alarm = drawn_alarm(seed, case, seed % 5)
+    need = drawn_need(seed)
+    with_no_pins = response_to(alarm, need).called
+    for edit one in alarm.ours { one.tanker.pinned_to = drawn_pin(edit rng, case.property) }
+    for edit one in alarm.neighbors { one.tanker.pinned_to = drawn_pin(edit rng, case.property) }
+
+    response = response_to(alarm, need)
+    expect (response.goal, response.called.sorted()) == model_call(alarm, need)
+    expect_true_response(alarm, need, response)
+    if response.called != with_no_pins { other_calls += 1 }
+  }
+
+  expect other_calls >= 5
 }
 
 type Limit = gallons | source_flow | dump_flow

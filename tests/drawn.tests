@@ -123,6 +123,23 @@ pub fn storing_cases(
   }
 }
 
+// A test that calls this runs with no pins, and again with about half of the tankers pinned.
+pub fn with_and_without_pins(take cases: List<Case>) -> List<Case> {
+  if each(true, false) { return cases }
+
+  var rng = random.new(1)
+  for edit case in cases {
+    for edit tanker in case.tankers { tanker.pinned_to = drawn_pin(edit rng, case.property) }
+    for edit tanker in case.neighbors { tanker.pinned_to = drawn_pin(edit rng, case.property) }
+  }
+
+  cases
+}
+
+pub fn drawn_pin(edit rng: random.Rng, property: Property) -> Size? {
+  if rng.below(2) == 0 { none } else { rng.below(property.sources.size) }
+}
+
 // Moves any generated pin to one of this many sources, since a pin to another is refused.
 pub fn with_pin_below(tanker: Tanker, sources: Size) -> Tanker {
   pin = tanker.pinned_to else return tanker

@@ -1,6 +1,9 @@
 // Checks the bottleneck by changing the limits, and planning again.
 
-import ./drawn { Case, drawn_case, drawn_cases, drawn_crossings, drawn_grid, with_little_storage }
+import ./drawn {
+  Case, drawn_case, drawn_cases, drawn_crossings, drawn_grid, with_and_without_pins,
+  with_little_storage,
+}
 import ./model { margin }
 import /shuttle { Plan, plan }
 import /src/bottleneck { Bottleneck }
@@ -106,7 +109,7 @@ fn best_eased_flow(case: Case) -> Int {
 test "no other bridge or site has a better case to be the bottleneck" {
   set_time_limit(120s)
   var bridges = 0
-  for case in drawn_cases(200, seed => 2 + seed % 4, seed => 1 + seed % 3) {
+  for case in with_and_without_pins(drawn_cases(200, seed => 2 + seed % 4, seed => 1 + seed % 3)) {
     Plan { shuttle, bottleneck, .. } = plan(case.property, case.tankers, [])
     unlimited = with_one_bridge(case, none).flow
     expect (bottleneck is :bridge(_)) == adds_a_tankers_share(unlimited, shuttle)
@@ -154,7 +157,8 @@ fn is_worth_buying(flow: Int, before: Shuttle) -> Bool {
 
 test "a chief isn't sent after tankers that add less than a better site, or the reverse" {
   set_time_limit(120s)
-  for seed, drawn in drawn_cases(200, seed => 1 + seed % 4, seed => 1 + seed % 3) {
+  cases = with_and_without_pins(drawn_cases(200, seed => 1 + seed % 4, seed => 1 + seed % 3))
+  for seed, drawn in cases {
     for case in [
       drawn,
       nearly_full(drawn, seed % 7 < 2, seed % 5),
@@ -210,7 +214,7 @@ test "if mending any one bridge would be enough, mending the one that's named is
   set_time_limit(120s)
   var off_the_best_ways = 0
   cases = List.filled_by(300, seed => drawn_grid(seed, 1 + seed % 3, 1 + seed % 2))
-  for case in with_little_storage(cases) {
+  for case in with_and_without_pins(with_little_storage(cases)) {
     Plan { shuttle, bottleneck, .. } = plan(case.property, case.tankers, [])
     :bridge(named) = bottleneck else continue
     enough = bridges_enough_alone(case, shuttle)

@@ -2,7 +2,10 @@
 // It gives every tanker a place of its own, and leaves lines for places and the sharing of a site
 // that stores no water to long_drill.tests.
 
-import ./drawn { Case, drawn_case, drawn_cases, drawn_network, storing_cases, with_pin_below }
+import ./drawn {
+  Case, drawn_case, drawn_cases, drawn_network, storing_cases, with_and_without_pins,
+  with_pin_below,
+}
 import /shuttle { plan }
 import /src/property { Property, Road, Site, Tanker }
 import /src/schedule { Shuttle, schedule, survey }
@@ -33,6 +36,8 @@ fn seconds_at(site: Site, gallons: F64, rate: Int) -> F64 {
 }
 
 fn lap(property: Property, tanker: Tanker, source: Size) -> Lap? {
+  if tanker.pinned_to is not none and tanker.pinned_to != source { return none }
+
   site = try property.sources.get(source)
   gallons = F64(tanker.capacity)
   (fire, empty) = (property.dump.junction, F64(tanker.empty_weight))
@@ -122,7 +127,7 @@ fn expect_model_routes(property: Property, tankers: [Tanker], shuttle: Shuttle) 
 
 test "trips take the model's time, and a tanker has no route just when the model finds none" {
   set_time_limit(120s)
-  for case in drawn_cases(150, seed => 1 + seed % 4, seed => 1 + seed % 3) {
+  for case in with_and_without_pins(drawn_cases(150, seed => 1 + seed % 4, seed => 1 + seed % 3)) {
     result = plan(case.property, case.tankers, case.neighbors[..1])
     expect_model_routes(case.property, case.tankers, result.shuttle)
     if result.help is some(help) {
@@ -133,7 +138,7 @@ test "trips take the model's time, and a tanker has no route just when the model
 
 test "the flow is the model's best, with and without the neighbor that's named" {
   set_time_limit(120s)
-  var cases = storing_cases(60, _ => 3, _ => 2)
+  var cases = with_and_without_pins(storing_cases(60, _ => 3, _ => 2))
   for edit case in cases {
     case.property.dump.places = 4
     for edit site in case.property.sources { site.places = 4 }
@@ -202,7 +207,8 @@ test "a neighbor's plan that beats the direct one is kept" {
 test "a tanker that isn't needed would add no flow at any source, even in a large fleet" {
   set_time_limit(120s)
   var tried = 0
-  for Case { property, tankers, .. } in drawn_cases(30, seed => 4 + seed % 6, _ => 3) {
+  cases = with_and_without_pins(drawn_cases(30, seed => 4 + seed % 6, _ => 3))
+  for Case { property, tankers, .. } in cases {
     fleet = survey(property, tankers)
     assignment = best_assignment(property, fleet)
     shuttle = schedule(property, tankers, fleet, assignment)

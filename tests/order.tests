@@ -1,7 +1,7 @@
 // Lists the same tankers in different orders.
 
 import random
-import ./drawn { Case, drawn_cases }
+import ./drawn { Case, drawn_cases, drawn_pin }
 import /shuttle { Plan, plan }
 import /src/bottleneck { Bottleneck }
 import /src/property { Tanker }
@@ -63,6 +63,20 @@ test "no order of the tankers changes the answers, even in a fleet too large to 
     first = answers(case)
     case.tankers.reverse()
     expect answers(case) == first
+    rng.shuffle(edit case.tankers)
+    expect answers(case) == first
+  }
+}
+
+test "nor does any order of tankers that differ only in their pins" {
+  set_time_limit(120s)
+  var rng = random.new(0)
+  var cases = drawn_cases(40, seed => 2 + seed % 7, seed => 2 + seed % 2)
+  for edit case in cases {
+    like = case.tankers[0]
+    case.tankers =
+      case.tankers.map(_ => Tanker { ..like, pinned_to: drawn_pin(edit rng, case.property) })
+    first = answers(case)
     rng.shuffle(edit case.tankers)
     expect answers(case) == first
   }
