@@ -41,3 +41,40 @@ expect_rounding 103 "That stage is stated at 102 gpm. The difference of 1 gpm is
 expect_rounding 104 ""
 expect_rounding 774 "That stage is stated at 772 gpm. The difference of 2 gpm is only rounding."
 expect_rounding 5000 ""
+
+# Takes a flag that sets a pin. Its input has the titles of the sheets' shuttles, and under each the
+# lines that should say "pinned".
+expect_pinned() {
+  compile preplan "$1"
+  dist/preplan > dist/sheet.txt
+  grep -E '^(WATER|ONCE|TRIPS)|pinned' dist/sheet.txt > dist/pinned.txt
+  diff - dist/pinned.txt
+}
+
+expect_pinned "-DTANKER_2_PIN=PIN(0)" <<END
+WATER SHUTTLE PLAN: Hale Farm
+Tanker 2: 1800 gallons from Mill Pond (pinned)
+ONCE Elk Run Tanker 9 ARRIVES: 649 gpm
+Tanker 2: 1800 gallons from Mill Pond (pinned)
+TRIPS OF THE LAST STAGE: 772 gpm
+Tanker 2: 1800 gallons from Mill Pond (pinned)
+END
+
+# This neighbor is tanker 3 in the plan, and tanker 4 in the response.
+expect_pinned "-DELK_RUN_PIN=PIN(0)" <<END
+WATER SHUTTLE PLAN: Hale Farm
+ONCE Elk Run Tanker 9 ARRIVES: 649 gpm
+Elk Run Tanker 9: 2500 gallons from Mill Pond (pinned)
+TRIPS OF THE LAST STAGE: 772 gpm
+Elk Run Tanker 9: 2500 gallons from Mill Pond (pinned)
+END
+
+# When it's full, it's too heavy for the bridge on Creek Road.
+expect_pinned "-DTANKER_2_PIN=PIN(1)" <<END
+WATER SHUTTLE PLAN: Hale Farm
+Tanker 2: stays out, as it has no safe route to Otter Creek, where it's pinned
+ONCE Elk Run Tanker 9 ARRIVES: 515 gpm
+Tanker 2: stays out, as it has no safe route to Otter Creek, where it's pinned
+TRIPS OF THE LAST STAGE: 788 gpm
+Tanker 2: stays out, as it has no safe route to Otter Creek, where it's pinned
+END

@@ -6,6 +6,8 @@
 
 #define COUNT(array) (sizeof(array) / sizeof(array)[0])
 #define BRIDGE(pounds) {.is_some = true, .value = (pounds)}
+#define PIN(source) {.is_some = true, .value = (source)}
+#define NO_PIN {.is_some = false}
 
 enum { FARM, CORNERS, POND, CREEK, STATION, WESTON, ELK_RUN, ASHBY, NORTH_HILL };
 static const char *junction_names[] = {
@@ -42,10 +44,19 @@ static const shuttle_Property farm = {
   .roads = {.data = roads, .size = COUNT(roads)},
 };
 
+// test/hosts.sh pins these two. A pin is a position in `sources`, so PIN(0) is Mill Pond.
+#ifndef TANKER_2_PIN
+#define TANKER_2_PIN NO_PIN
+#endif
+#ifndef ELK_RUN_PIN
+#define ELK_RUN_PIN NO_PIN
+#endif
+
 static const char *tanker_names[] = {"Tanker 1", "Tanker 2", "Engine 3"};
 static const shuttle_Tanker tankers[] = {
   {.capacity = 3000, .empty_weight = 28000, .fill_rate = 1000, .dump_rate = 2000},
-  {.capacity = 1800, .empty_weight = 19000, .fill_rate = 1000, .dump_rate = 1500},
+  {.capacity = 1800, .empty_weight = 19000, .fill_rate = 1000, .dump_rate = 1500,
+   .pinned_to = TANKER_2_PIN},
   {.capacity = 1000, .empty_weight = 20000, .fill_rate = 600, .dump_rate = 750},
 };
 
@@ -54,7 +65,8 @@ static const char *neighbor_names[] = {
 };
 static const shuttle_Tanker neighbors[] = {
   {.capacity = 1250, .empty_weight = 17000, .fill_rate = 750, .dump_rate = 1200},
-  {.capacity = 2500, .empty_weight = 26000, .fill_rate = 1000, .dump_rate = 2000},
+  {.capacity = 2500, .empty_weight = 26000, .fill_rate = 1000, .dump_rate = 2000,
+   .pinned_to = ELK_RUN_PIN},
   {.capacity = 2000, .empty_weight = 22000, .fill_rate = 1000, .dump_rate = 1500},
   {.capacity = 2000, .empty_weight = 21000, .fill_rate = 750, .dump_rate = 1500},
 };
@@ -104,16 +116,35 @@ static void print_stop(const shuttle_Stop *stop, const char *pumping) {
   print_step(stop->pumping, pumping);
 }
 
-// Neighbors are numbered after the company's own tankers. `others` has their names, in that order.
-static const char *tanker_name(int64_t tanker, const char **others) {
-  return (size_t)tanker < COUNT(tankers) ? tanker_names[tanker] : others[tanker - COUNT(tankers)];
+// Neighbors are numbered after the company's own tankers, starting from `first_neighbor`.
+static const char *tanker_name(size_t tanker, size_t first_neighbor) {
+  if (tanker < COUNT(tankers)) return tanker_names[tanker];
+  return neighbor_names[first_neighbor + tanker - COUNT(tankers)];
 }
 
-static void print_shuttle(const shuttle_Shuttle *shuttle, const char **others) {
+static shuttle_IntOrNone tanker_pin(size_t tanker, size_t first_neighbor) {
+  if (tanker < COUNT(tankers)) return tankers[tanker].pinned_to;
+  return neighbors[first_neighbor + tanker - COUNT(tankers)].pinned_to;
+}
+
+static void print_idle(const shuttle_Idle *idle, size_t first_neighbor) {
+  shuttle_IntOrNone pin = tanker_pin(idle->tanker, first_neighbor);
+  printf("\n%s: stays out, as it ", tanker_name(idle->tanker, first_neighbor));
+  if (idle->reason != shuttle_IdleReason_no_route) {
+    puts("would add no flow");
+  } else if (pin.is_some) {
+    printf("has no safe route to %s, where it's pinned\n", source_name(pin.value));
+  } else {
+    puts("has no safe route to water");
+  }
+}
+
+static void print_shuttle(const shuttle_Shuttle *shuttle, size_t first_neighbor) {
   for (size_t i = 0; i < shuttle->trips.size; i++) {
     const shuttle_Trip *trip = &shuttle->trips.data[i];
-    printf("\n%s: %" PRId64 " gallons from %s\n", tanker_name(trip->tanker, others), trip->gallons,
-           source_name(trip->source));
+    bool is_pinned = tanker_pin(trip->tanker, first_neighbor).is_some;
+    printf("\n%s: %" PRId64 " gallons from %s%s\n", tanker_name(trip->tanker, first_neighbor),
+           trip->gallons, source_name(trip->source), is_pinned ? " (pinned)" : "");
     print_leg(&trip->out);
     print_stop(&trip->filling, "fill");
     print_leg(&trip->back);
@@ -121,12 +152,7 @@ static void print_shuttle(const shuttle_Shuttle *shuttle, const char **others) {
     print_step(trip->seconds, "ROUND TRIP");
   }
 
-  for (size_t i = 0; i < shuttle->idle.size; i++) {
-    const shuttle_Idle *idle = &shuttle->idle.data[i];
-    bool has_route = idle->reason != shuttle_IdleReason_no_route;
-    printf("\n%s: stays out, as it %s\n", tanker_name(idle->tanker, others),
-           has_route ? "would add no flow" : "has no safe route to water");
-  }
+  for (size_t i = 0; i < shuttle->idle.size; i++) print_idle(&shuttle->idle.data[i], first_neighbor);
 }
 
 static void print_bottleneck(shuttle_Bottleneck limit) {
@@ -164,16 +190,16 @@ static void print_plan(const shuttle_Plan *plan) {
   print_bottleneck(plan->bottleneck);
   if (!plan->help.is_some) {
     puts("Call first: nobody, as no neighbor's tanker would add flow");
-    print_shuttle(&plan->shuttle, NULL);
+    print_shuttle(&plan->shuttle, 0);
     return;
   }
 
   const shuttle_Help *help = &plan->help.value;
   const char *neighbor = neighbor_names[help->neighbor];
   printf("Call first: %s, for %" PRId64 " gpm more\n", neighbor, help->gain);
-  print_shuttle(&plan->shuttle, NULL);
+  print_shuttle(&plan->shuttle, 0);
   printf("\nONCE %s ARRIVES: %" PRId64 " gpm\n", neighbor, help->shuttle.flow);
-  print_shuttle(&help->shuttle, &neighbor);
+  print_shuttle(&help->shuttle, help->neighbor);
 }
 
 static void print_any_rounding(const shuttle_StageList *stages, int64_t met_at) {
@@ -208,7 +234,7 @@ static void print_calls(const shuttle_Response *response) {
 
   puts(response->unable.size == 0 ? "\nCAN'T GET THERE: nobody" : "\nCAN'T GET THERE:");
   for (size_t i = 0; i < response->unable.size; i++) {
-    printf("  %s\n", tanker_name(response->unable.data[i], neighbor_names));
+    printf("  %s\n", tanker_name(response->unable.data[i], 0));
   }
 }
 
@@ -238,7 +264,7 @@ static void print_directions_in(const shuttle_Response *response) {
     const shuttle_Arrival *arrival = &response->arrivals.data[i].value;
     bool is_ours = i < COUNT(tankers);
     Station station = is_ours ? tanker_stations[i] : neighbor_stations[i - COUNT(tankers)];
-    printf("\n%s: from %s%s\n", tanker_name(i, neighbor_names), junction_names[station.junction],
+    printf("\n%s: from %s%s\n", tanker_name(i, 0), junction_names[station.junction],
            is_ours || is_called(response, i - COUNT(tankers)) ? "" : " (not called)");
     print_step(arrival->turnout, "turn out");
     print_leg(&arrival->leg);
@@ -259,7 +285,7 @@ static void print_response(const shuttle_Response *response) {
 
   const shuttle_Shuttle *last = &response->stages.data[response->stages.size - 1].shuttle;
   printf("\nTRIPS OF THE LAST STAGE: %" PRId64 " gpm\n", last->flow);
-  print_shuttle(last, neighbor_names);
+  print_shuttle(last, 0);
 }
 
 static shuttle_Responder stationed(shuttle_Tanker tanker, Station station) {
