@@ -45,6 +45,16 @@ export fn plan(property: Property, tankers: [Tanker], neighbors: [Tanker]) -> Pl
     rules.is_true_help(property, tankers, neighbors, result.shuttle, help)
   }
 
+  // A pinned tanker never fills at any other source, with or without the neighbor.
+  claim rules.keeps_pins(tankers, result.shuttle.trips)
+  claim if result.help is some(help) {
+    rules.keeps_pins(tankers + [neighbors[help.neighbor]], help.shuttle.trips)
+  } by {
+    if result.help is some(help) {
+      unfold rules.is_sound(property, tankers + [neighbors[help.neighbor]], help.shuttle)
+    }
+  }
+
   // No neighbor would do better if it were planned as one of the company's own tankers.
   claim result.shuttle == best_shuttle(property, tankers)
   claim every neighbor, tanker in neighbors {
@@ -98,6 +108,10 @@ export fn respond(
       and rules.lists_those_there(tankers.size, result.called, result.arrivals, stage)
   }
 
+  claim every stage in result.stages { rules.keeps_pins(trucks, stage.shuttle.trips) } by {
+    unfold rules.can_keep_up(property, water, trucks, stage.shuttle.trips, stage.shuttle.flow)
+  }
+
   claim rules.has_each_stage(tankers.size, result.called, result.arrivals, result.stages)
   claim rules.never_loses_flow(result.stages)
   claim rules.is_true_verdict(property, water, need.flow, result.stages, result.verdict)
@@ -126,6 +140,8 @@ pub proof fn order_is_ignored(
   neighbors: [Tanker],
 ) {
   require is_permutation(reordered, tankers)
+  require tankers.all(tanker => property.accepts_pin_of(tanker))
+  require neighbors.all(neighbor => property.accepts_pin_of(neighbor))
   claim if plan(property, tankers, neighbors) returns first {
     if plan(property, reordered, neighbors) returns second {
       first.shuttle.flow == second.shuttle.flow and first.bottleneck == second.bottleneck

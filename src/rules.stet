@@ -131,6 +131,13 @@ pub spec fn are_true_trips(property: Property, tankers: [Tanker], trips: [Trip])
     and every i in 1..trips.size { trips[i - 1].tanker < trips[i].tanker }
 }
 
+// No pinned tanker has a trip to any other source.
+pub spec fn keeps_pins(tankers: [Tanker], trips: [Trip]) -> Bool {
+  every trip in trips {
+    if tankers.get(trip.tanker)?.pinned_to is some(pin) { trip.source == pin }
+  }
+}
+
 // Each of this many tankers either has a trip or stays out, just once, and no other is listed.
 pub spec fn lists_each_once(tankers: Int, trips: [Trip], idle: [Idle]) -> Bool {
   every tanker: Size {
