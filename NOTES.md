@@ -1,6 +1,9 @@
 # Notes
 
 ## Open questions
+- Does your program start each `shuttle_Tanker` from an initializer or from zeros? The pin is a new
+  field of that struct, and this takes it that it does. If it sets the fields one by one in memory that
+  was never cleared, compiling again isn't enough, since what was there could be read as a pin.
 - What should a pinned tanker be told if it can't get to its source and back, but could use another?
   For now it stays out with "no route", since it has none that it may take. If that leaves no tanker
   with a route, the bottleneck is a bridge or "no source", as the pin itself can't be.

@@ -133,6 +133,28 @@ and none ended with 2% less flow. These were one-off trials, and aren't bounds.
 Four tankers, twelve neighbors and four sources usually take under two seconds, and have taken 13
 seconds where nearly all were called. On 1,740 roads, with a need that none could meet, they took 5 to 17.
 
+## Pinning a tanker to one source
+
+A tanker is sent wherever the flow is best, unless you set its `pinned_to`. That takes a source's place
+in the property's list, counted from 0, and not its junction. It works for your tankers and your
+neighbors', in both the plan and the response. Add this to first.c, before it plans:
+
+```c
+  tanker.pinned_to = (shuttle_IntOrNone){true, 0};  // It only fills at the pond.
+```
+
+- A pinned tanker uses that source, even where another would give more flow. Like any other, it waits
+  its turn, and stays out if it would add no flow. If it can't get there and back, it has no route.
+- Tankers that aren't pinned are planned around it, and may use that source too.
+- The most useful neighbor, whom to call and the bottleneck are all worked out with the pins kept. The
+  pin itself is never the bottleneck.
+- A pin to a source that isn't in the list is refused.
+- Both of preplan.c's sheets say "pinned" in the heading of a pinned tanker's round trip.
+
+A `pinned_to` that's left out of an initializer is no pin, so a caller that was written before there
+were pins need only be compiled again. But one that fills in a `shuttle_Tanker` field by field has to
+start from zeros, as with `= {0}` or `calloc`.
+
 ## What's proved
 
 These hold for every plan that's returned, both with and without the neighbor. Their exact terms are
@@ -140,13 +162,15 @@ in [src/rules.stet](src/rules.stet).
 
 - No tanker crosses a bridge whose limit is below its weight on that leg, which is empty on the way
   out, and 8.35 pounds a gallon more on the way back.
+- A pinned tanker never fills at any other source. The search is only offered that one, and its choice
+  is checked on every call.
 - Each tanker's drives join up, from the fire to its source and back, and obey one-way roads.
 - Each round trip is the sum of its listed steps. The driving, handling and pumping times are those
   that the input gives, with pumping rounded up to a second.
 - At a site that stores no water, no listed fill or dump is quicker than its `max_flow` allows. The
   time that tankers lose by sharing it is only tested.
 - Each tanker is listed just once, as working or as staying out. One that stays out is said to have
-  no route exactly when no source has a safe way there and back.
+  no route exactly when no source that it may use has a safe way there and back.
 - The flow is what the tankers haul in whole trips over a very long time, rounded down. On average,
   that takes no more water or time in place than any one source has, or than the dump has. That the
   tankers can really take turns with just the listed waits is only tested.
@@ -192,7 +216,9 @@ And of every response, by the claims in shuttle.stet, [src/response.stet](src/re
 
 A search that never sent anyone would pass those proofs, so how good a plan is rests on
 tests. The drawn properties have either straight roads to each source, or networks with bridges in a
-row, shared roads and one-way loops.
+row, shared roads and one-way loops. The routes, the best flow, the neighbor, a plan's bottleneck and
+whom to call are also tested with about half of the tankers pinned. The figures for the drill, and for
+how close the searches come, were measured with no pins.
 
 - Routes are the quickest that are open, and small plans with stored water and a place for every
   tanker have the best flow, by slow models. On 200 drawn fleets of six, the search for larger plans
@@ -213,12 +239,15 @@ row, shared roads and one-way loops.
 - The bottleneck is the right one, by lifting limits or adding a tanker, and planning again. If a
   bridge is named and mending any one bridge would be enough, mending the named one is, by mending
   each road in turn. The drawn cases have up to five tankers.
-- In a plan, a tanker that's told it isn't needed would add no flow by joining the others at any source.
+- In a plan, a tanker that's told it isn't needed would add no flow by joining the others at any source
+  that it may use.
 - A response has the quickest arrivals, and with up to six neighbors the right goal, group, order of
   calls and flows, by a slow model that plans each stage of each group. The cases include gallons and
   ratings at just the need, and 1 gpm to either side. Its bottleneck is that of an advance plan if no
   gallons are given, and otherwise is checked by lifting limits. The order of your tankers changes no
   flow, bottleneck or call.
+- With no pins, the answers are as they were before there were any. In a one-off trial, 2,000 drawn
+  plans and responses matched those of the earlier build.
 - A call returns at all. Overflow and indexes are checked as it runs, and are tested with the
   smallest and largest quantities. The range of the input is checked on every call.
 - The C caller prints both sheets correctly.
