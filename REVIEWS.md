@@ -63,6 +63,9 @@ These follow from the rules or gaps that README.md and NOTES.md give, but could 
    for 1,800 s with one tanker of 3,000, though it can fill that tanker only once.
 7. **A pin can hide water.** If our only tanker is pinned to a source with no road, the bottleneck is
    "no source", which the sheet prints as "no source that can be reached", though the pond can be.
+8. **The order of the sources can decide a verdict,** since trips are chosen without regard to the need.
+   One tanker has two ponds that are alike, but one holds 24,000 gallons. A need of 201 is met if that
+   one is listed second, and is 1 short if it's first.
 
 ### What's called proved
 
