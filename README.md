@@ -157,13 +157,17 @@ start from zeros, as with `= {0}` or `calloc`.
 
 ## What's proved
 
+The proofs are about the plans that the search finds, with their estimated waits. They don't show that
+no better plan exists. So a tanker that "isn't needed", or a neighbor that isn't named or called, might
+still add flow, and a need that's called short might be within reach. [REVIEWS.md](REVIEWS.md) has such
+a case.
+
 These hold for every plan that's returned, both with and without the neighbor. Their exact terms are
 in [src/rules.stet](src/rules.stet).
 
 - No tanker crosses a bridge whose limit is below its weight on that leg, which is empty on the way
   out, and 8.35 pounds a gallon more on the way back.
-- A pinned tanker never fills at any other source. The search is only offered that one, and its choice
-  is checked on every call.
+- A pinned tanker never fills at any other source. That's checked on every call.
 - Each tanker's drives join up, from the fire to its source and back, and obey one-way roads.
 - Each round trip is the sum of its listed steps. The driving, handling and pumping times are those
   that the input gives, with pumping rounded up to a second.
@@ -172,21 +176,20 @@ in [src/rules.stet](src/rules.stet).
 - Each tanker is listed just once, as working or as staying out. One that stays out is said to have
   no route exactly when no source that it may use has a safe way there and back.
 - The flow is what the tankers haul in whole trips over a very long time, rounded down. On average,
-  that takes no more water or time in place than any one source has, or than the dump has. That the
-  tankers can really take turns with just the listed waits is only tested.
+  that's within the `max_flow` of each source and of the dump, and their places have time for it. That
+  the tankers can really take turns with just the listed waits is only tested.
 - So the flow is at most what the sources are rated for together, what the dump is rated for, and the
   sum of the tankers' loads over their round trips, each rounded up.
 
-And of the neighbor and the bottleneck, by the claims in [shuttle.stet](shuttle.stet) and
+And of an advance plan's neighbor and bottleneck, by the claims in [shuttle.stet](shuttle.stet) and
 [src/neighbors.stet](src/neighbors.stet):
 
 - The same tankers, listed in any order, get the same flow and the same bottleneck.
 - A named neighbor's tanker works in its plan, and the flow is higher by just the gain that's stated,
   which is more than rounding could add.
-- No plan that was found with a working neighbor has more flow, and a tie goes to the first. That
-  includes the plan that you'd get by listing any one neighbor as your own last tanker. If nobody is
-  named, none of those plans adds more than rounding could. This compares what the search finds, and
-  doesn't show that it finds the best.
+- Of the plans found in which a neighbor's tanker works, the named neighbor's has the most flow, and a
+  tie goes to the first neighbor. If nobody is named, none adds more than rounding could. That includes
+  any such plan that you'd get by listing one neighbor as your own last tanker.
 - A source that's named as the bottleneck exists, and a road that's named exists and has a bridge.
   "No source" is only given if no tanker has a route. If there are tankers and none has a route, the
   bottleneck is that or a bridge.
@@ -200,12 +203,13 @@ And of every response, by the claims in shuttle.stet, [src/response.stet](src/re
 - There's one stage, in order, for each second at which any of yours or a called neighbor arrives. It
   lists just those there by then, and all of the first list above holds of it. No stage has less flow
   than an earlier one.
-- No stage averages more from a source than its gallons allow, to within a gallon for each tanker in
-  116 years. That nobody uses a source that comes to 0 gpm, or holds less than its load, is checked on
-  every call.
+- No stage averages more from a source than its gallons allow. That doesn't count whole loads, so the
+  last tanker to fill may find less than a load. That nobody uses a source that comes to 0 gpm, or that
+  starts with less than its load, is checked on every call.
 - Those that are called reach the stated goal, and without any one of them it would be reached later or
-  never. Nobody is called if your tankers reach it alone. If calling everyone who can get there would
-  meet the need, it's met. That the goal and the group are otherwise the right ones is only tested.
+  never. Nobody is called if your tankers reach it alone.
+- If calling all the neighbors that are considered would meet the need, it's met. That everyone who can
+  get there is considered is only tested, and so is the rest of how the goal and the group are chosen.
 - The verdict names the first listed stage that meets the need, by the rule above, and gives a shortfall
   only if none does. The goal is the need exactly when that's met.
 - The need is never said to be met by a stage whose dump or sources in use don't allow it.
@@ -240,7 +244,7 @@ how close the searches come, were measured with no pins.
   bridge is named and mending any one bridge would be enough, mending the named one is, by mending
   each road in turn. The drawn cases have up to five tankers.
 - In a plan, a tanker that's told it isn't needed would add no flow by joining the others at any source
-  that it may use.
+  that it may use. That goes by the plan's own estimate of the waits, and not by the two-day drill.
 - A response has the quickest arrivals, and with up to six neighbors the right goal, group, order of
   calls and flows, by a slow model that plans each stage of each group. The cases include gallons and
   ratings at just the need, and 1 gpm to either side. Its bottleneck is that of an advance plan if no
