@@ -73,3 +73,66 @@ README.md called it proved that the need is met if calling everyone who can get 
 That claim takes its list of who can get there from the code. In a copy that always left neighbor 0 off
 that list, all 131 claims were still proved. The claims on calls also go by the plans that the search
 finds, so they hold in the bug above.
+
+## 2027-01-08, second review, of 2989988
+
+One more bug was found, and it's of speed. This looked where the first review didn't, again from C
+against the released library.
+
+- Responses with 6 to 40 neighbors that all differ, and up to 20 sources. Plans with up to 69 sources
+  took under a second.
+- 27,000 plans with pins where no site stores water, against a separate two-day drill. All but ten were
+  within 5%. Those were at 50 gpm or less, and the three that were drilled for longer then agreed.
+- 3,800 responses' bottlenecks, with bridges, pins and gallons, by lifting each limit and adding each
+  twin. None was found to break the rules in NOTES.md.
+- 11,000 responses with and without a useless seventh neighbor, which turns the search on. No need was
+  missed or met later. Five called one tanker more, and one had a goal 2.5% lower.
+- 1,800 responses with nine tankers of ours, for stages that keep earlier trips. The worst lost 3%.
+- Eight threads making 80,000 calls, some refused: the same answers, and no growth in memory. A source
+  at the dump, roads of 0 s, and the least and greatest junction numbers.
+
+Unless a case says otherwise, the sites and tankers are those of the first review.
+
+### Bug: with a county's list of neighbors, a response takes minutes, even if the nearest three will do
+
+**Input.** The dump has three places of 2,000 gpm and a `max_flow` of 2,000. There are eight sources,
+and none stores water. Source *i*, from 0, is 300 + 60*i* s away by a road of its own, and has one place
+of 1,000 gpm and a `max_flow` of 250 + 50*i*. We have four tankers. There are 30 neighbors. Neighbor *i*
+holds 1,000 + 100 × (7*i* mod 26) gallons, and arrives at 300 + 60*i* s. The need is 600 gpm.
+
+**Right.** Call 0, 1 and 2, and meet the need at 420 s with 623 gpm, after a few seconds' work. The
+other 27 all arrive after that, so they can't meet it any sooner. The dispatcher calls nobody until the
+answer comes. README.md sets no limit on the neighbors, and gives a response's times only for twelve.
+
+**What it did.** It gave that answer, but the time grows with the neighbors that it has no use for:
+
+| Neighbors listed | The first 6 | The first 12 | The first 20 | All 30 |
+|-|-|-|-|-|
+| Seconds | 2 | 3 | 37 | 126 |
+
+With the first 20 and a need of 2,500, which can't be met, it took **nine minutes**. The first neighbor
+that it calls would have been there in six. On four drawn properties with eight sources, 30 neighbors
+and a need of 750, it took 64 to 175 s to call three or fewer. With the four sources and twelve
+neighbors that README.md names, the slowest of about 40 took 28 s, with no storage anywhere.
+
+### For the owner to decide
+
+These too follow from today's rules or known gaps, but could hurt. The numbers go on from the first review.
+
+9. **Cisterns that hold just enough between them are called short,** since each is rounded down alone.
+   For 250 gpm, two of 15,000 gallons at 180 s meet the need. Two of 10,000 and 20,000 are 2 short, and
+   with a pond at 900 s, a neighbor is called to join our two tankers.
+10. **A tanker never moves on when a cistern is empty.** With two cisterns of 12,000 gallons at 180 s,
+    one tanker could haul 200 gpm from each for an hour. It's given 100 gpm, so a need of 200 is 100
+    short, or a neighbor is called.
+11. **A bridge that makes every neighbor useless isn't named.** The pond is behind a 30,000 lb bridge,
+    which only our tanker of 1,000 gallons can cross full. Three neighbors can get to the fire. For 500
+    gpm, nobody is called, we're 383 short, and the number of tankers is blamed. If the same three are
+    ours, the bridge is.
+12. **A refused call frees earlier answers.** README.md's example gives the plan and the response one
+    heap, and exits on a refusal. A caller that goes on to print the plan instead reads freed memory,
+    as AddressSanitizer confirms. README.md doesn't warn of it.
+13. **Listing sources that nobody would use can lower the flow,** by making the plan too large to try
+    in full. With two ponds an hour away, 17 of 12,000 drawn fleets of five to seven lost over 4%, and
+    the worst went from 618 gpm to 575. Reversing the lists of sources and roads changed 13 of 1,121
+    flows, by up to 3%.
