@@ -1,7 +1,7 @@
 // Round numbers for tests to start from.
 
 import ./arrivals { Responder }
-import ./property { Gallons, Junction, Property, Road, Seconds, Site, Tanker }
+import ./property { Gallons, Gpm, Junction, Property, Road, Seconds, Site, Tanker }
 
 // It takes 120 seconds to fill and 60 to dump, and weighs 36,700 pounds when it's full.
 pub const tanker = Tanker { capacity: 2000, empty_weight: 20_000, fill_rate: 1000, dump_rate: 2000 }
@@ -40,4 +40,19 @@ pub fn small_farm() -> Property {
     dump: Site { ..roomy_site(0), places: 1, place_rate: 2000, max_flow: 1500 },
     sources: [Site { ..roomy_site(1), places: 1, place_rate: 1000, max_flow: 1000 }],
   }
+}
+
+// The same with two places at the pond, which five tankers keep busy.
+pub fn pond_farm() -> Property {
+  var property = small_farm()
+  property.sources[0].places = 2
+  property
+}
+
+// Adds a source with one place, on a road of its own.
+pub fn with_creek(take property: Property, seconds: Seconds, max_flow: Gpm) -> Property {
+  junction = property.sources.size + 1
+  property.sources.push(Site { ..roomy_site(junction), places: 1, place_rate: 1000, max_flow })
+  property.roads.push(Road { from: 0, to: junction, seconds })
+  property
 }
