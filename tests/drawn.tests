@@ -93,6 +93,25 @@ pub fn drawn_grid(seed: Int, tankers: Size, sources: Size) -> Case {
   case
 }
 
+// A pond, a dump with one place, and a creek near the fire that few tankers are slow enough for. In
+// half of the cases the tankers are all alike, so that they fall into a steady rhythm.
+pub fn drawn_creek(seed: Int) -> Case {
+  var rng = random.new(-1 - seed)
+  var case = drawn_case(seed, 3 + rng.below(4), 2)
+  if seed % 2 == 0 { case.tankers = List.filled(case.tankers.size, case.tankers[0]) }
+
+  edit property = case.property
+  property.dump = Site { ..property.dump, places: 1, max_flow: 1500 }
+  property.sources[0].max_flow = 800 + rng.below(700)
+  property.sources[1].max_flow = 25 + rng.below(225)
+  property.roads = [
+    Road { from: 0, to: 1, seconds: 120 + rng.below(480) },
+    Road { from: 0, to: 2, seconds: 30 + rng.below(210) },
+  ]
+
+  case
+}
+
 // A test that calls this runs with water stored at every site, and again with it stored at few.
 pub fn drawn_cases(count: Size, tankers: fn(Int) -> Size, sources: fn(Int) -> Size) -> List<Case> {
   cases = storing_cases(count, tankers, sources)

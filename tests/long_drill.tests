@@ -1,12 +1,12 @@
 // Drives each plan's tankers round for two days, first come first served, and counts the water that
 // really arrives.
 
-import ./drawn { drawn_case, storing_cases, with_little_storage }
+import ./drawn { Case, drawn_case, drawn_creek, storing_cases, with_little_storage }
 import /shuttle { plan }
 import /src/lineup { Lineup }
 import /src/property { Property, Road, Site, Tanker }
 import /src/samples { farm, roomy_site, tanker }
-import /src/trips { Stop, Trip }
+import /src/trips { Stop, Trip, round_trip }
 
 const drill_seconds = 200_000
 
@@ -97,6 +97,11 @@ fn flow_in_drill(property: Property, trips: [Trip], start: Start, pool: Int = 2 
   gallons * 60 / drill_seconds
 }
 
+// The trips in the order in which tankers that arrive together are served.
+fn lined_up(tankers: [Tanker], trips: [Trip]) -> List<Trip> {
+  Lineup(tankers).positions.flat_map(at => trips.filter(trip => trip.tanker == at))
+}
+
 fn with_ample_flow(take property: Property) -> Property {
   property.dump.max_flow = 100_000
   for edit site in property.sources { site.max_flow = 100_000 }
@@ -152,9 +157,8 @@ test "it's close where sites store no water, even if tankers have to share one" 
   var sharing = 0
   for case in with_little_storage(storing_cases(100, seed => 2 + seed % 5, seed => 1 + seed % 3)) {
     shuttle = plan(case.property, case.tankers, []).shuttle
-    lined_up =
-      Lineup(case.tankers).positions.flat_map(at => shuttle.trips.filter(trip => trip.tanker == at))
-    delivered = flow_in_drill(case.property, lined_up, :at_the_fire)
+    trips = lined_up(case.tankers, shuttle.trips)
+    delivered = flow_in_drill(case.property, trips, :at_the_fire)
     expect shuttle.flow * 97 <= delivered * 100 <= shuttle.flow * 103
 
     // If tankers that arrive together aren't served largest first, they can fall into a worse
@@ -166,10 +170,40 @@ test "it's close where sites store no water, even if tankers have to share one" 
     var pooled = copy case.property
     pooled.dump.stores_water = true
     for edit site in pooled.sources { site.stores_water = true }
-    if delivered * 100 < flow_in_drill(pooled, lined_up, :at_the_fire) * 98 { sharing += 1 }
+    if delivered * 100 < flow_in_drill(pooled, trips, :at_the_fire) * 98 { sharing += 1 }
   }
 
   expect sharing >= 10
+}
+
+test "it's close where a source can't keep up with its tankers" {
+  set_time_limit(120s)
+  var held_back = 0
+  for seed in 0..300 {
+    Case { property, tankers, .. } = drawn_creek(seed)
+    shuttle = plan(property, tankers, []).shuttle
+    delivered = flow_in_drill(property, lined_up(tankers, shuttle.trips), :at_the_fire)
+    expect shuttle.flow * 97 <= delivered * 100 <= shuttle.flow * 103
+    if shuttle.trips.any(trip => trip.source == 1 and trip.filling.waiting > 300) { held_back += 1 }
+  }
+
+  expect held_back >= 30
+}
+
+test "no tanker could deliver much more by going to another source, or by not staying out" {
+  set_time_limit(120s)
+  for seed in 0..150 {
+    Case { property, tankers, .. } = drawn_creek(seed)
+    trips = plan(property, tankers, []).shuttle.trips
+    delivered = flow_in_drill(property, lined_up(tankers, trips), :at_the_fire)
+    for moved in 0..tankers.size {
+      for source in 0..property.sources.size {
+        trip = round_trip(property, tankers, moved, source) else panic("no road has a bridge")
+        changed = lined_up(tankers, trips.filter(other => other.tanker != moved) + [trip])
+        expect flow_in_drill(property, changed, :at_the_fire) * 100 <= delivered * 103
+      }
+    }
+  }
 }
 
 test "a creek that's slower than the tanker's pump delivers the stated flow, with a pool or none" {
