@@ -36,7 +36,6 @@ In a response, rules 1 to 4 and 6 to 9 hold for each stage and the tankers that 
 In every plan and stage:
 
 16. A pinned tanker never fills at any other source.
-17. With no pins, every answer is as it was before tankers could be pinned.
 
 ## Other rules
 - The bottleneck is the first of these that applies:
@@ -60,6 +59,8 @@ In every plan and stage:
      to fewer gpm.
 - A listed wait is that tanker's average, rounded up, when all leave the fire together and are served
   first come first served. It's lengthened if a site would otherwise be overloaded.
+- A source that can't keep up, by its `max_flow` or its gallons, holds its tankers back, which changes
+  the others' waits at the dump. Its own tankers wait just long enough to keep to its average.
 - Of tankers that arrive together, the largest is served first, and then the faster filler, the faster
   dumper, the lighter, and one that's pinned, to the earlier source if both are. The caller's order
   only settles ties between tankers that are just alike, pins and all.

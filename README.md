@@ -59,10 +59,11 @@ A site stores no water unless you set its `stores_water`.
   before it leave, and keeps its place until it's done. The listed pumping is that of a tanker alone,
   and the time lost to sharing is listed as waiting.
 
-The flow is an estimate from one short drill, and needn't be that of the worst rhythm that the tankers
-could fall into. How far off it has been is [below](#whats-only-tested). It has no safety margin for
-spills or delays, so take off your own. The drive from the station, with its bridges, and a source
-that runs dry only count in a response. [NOTES.md](NOTES.md) says how the bottleneck is chosen.
+The flow is an estimate from one short drill, in which a source that can't keep up holds its tankers
+back. It needn't be that of the worst rhythm that they could fall into, and how far off it has been
+is [below](#whats-only-tested). It has no safety margin for spills or delays, so take off your own. The
+drive from the station, with its bridges, and a source that runs dry only count in a response.
+[NOTES.md](NOTES.md) says how the bottleneck is chosen.
 
 Every assignment is tried if there are at most 5,000, as with six tankers and three sources. Larger
 plans get a search that may miss the best one. Ten tankers, ten neighbors, five sources and 1,740
@@ -159,8 +160,7 @@ start from zeros, as with `= {0}` or `calloc`.
 
 The proofs are about the plans that the search finds, with their estimated waits. They don't show that
 no better plan exists. So a tanker that "isn't needed", or a neighbor that isn't named or called, might
-still add flow, and a need that's called short might be within reach. [REVIEWS.md](REVIEWS.md) has such
-a case.
+still add flow, and a need that's called short might be within reach.
 
 These hold for every plan that's returned, both with and without the neighbor. Their exact terms are
 in [src/rules.stet](src/rules.stet).
@@ -231,9 +231,11 @@ how close the searches come, were measured with no pins.
   site's `max_flow`. These figures aren't bounds.
   - **Where every site stores water,** it delivered 97% to 102% of the stated flow in 400 drawn cases,
     with room for two loads at each. With room for one it delivered at least 92%, and when the tankers
-    started in another order, at least 90%. In a trial of 12,000 more cases, 86 fell below 97%, and one
-    to 441 gpm of 509. The worst in another 6,000 was 85%. A site that's wrongly said to store water
-    can deliver far less, such as 111 gpm of 200.
+    started in another order, at least 90%. In a trial of 3,000 more cases, it ranged from 97% to 105%.
+    A site that's wrongly said to store water can deliver far less, such as 111 gpm of 200.
+  - **With a small creek near the fire and one dumping place,** it delivered 97% to 103% in 300 drawn
+    cases, and moving any one tanker never delivered over 3% more in 150. In a trial of 6,000, it was
+    0.2% off on average and at most 103%. Eight fell below 97%, and the worst to 89%, or 505 gpm of 567.
   - **Where most store none,** it delivered 97% to 103% in 200 drawn cases, and at least 90% when the
     tankers started in another order. In a trial of 6,000, it ranged from 93% to 115%, with 3 below
     97%. In another order, the worst was 88%.
@@ -250,8 +252,6 @@ how close the searches come, were measured with no pins.
   ratings at just the need, and 1 gpm to either side. Its bottleneck is that of an advance plan if no
   gallons are given, and otherwise is checked by lifting limits. The order of your tankers changes no
   flow, bottleneck or call.
-- With no pins, the answers are as they were before there were any. In a one-off trial, 2,000 drawn
-  plans and responses matched those of the earlier build.
 - A call returns at all. Overflow and indexes are checked as it runs, and are tested with the
   smallest and largest quantities. The range of the input is checked on every call.
 - The C caller prints both sheets correctly.

@@ -3,17 +3,19 @@
 //
 // Averages alone would promise too much. Tankers wait whenever they arrive together, even at a
 // site that's often empty, and a quick one can't get past a slow one where there's a single place.
+// And one that a small creek holds back comes to the dump less often, and out of step.
 
 import ./bracket { Bracket }
 import ./property { Gallons, Property, Site }
 import ./queues { Run, Wait }
+import ./reserves { Reserves, never_dry }
 
 // The drill's length, in stops for each tanker. The first ones aren't counted, since the tankers
 // all leave the fire together and take a while to spread out.
 const warm_up_stops = 20
 const counted_stops = 80
 
-// A tanker's average seconds lost to other tankers on one round trip, rounded up.
+// A tanker's average seconds of waiting on one round trip, rounded up.
 pub data Waits { filling: Wait, dumping: Wait }
 
 data Tally { stops: Int = 0, seconds: Int = 0 }
@@ -34,10 +36,17 @@ fn Places.new(site: Site, tankers: Size) -> Places {
   Places { site, places: List.filled(min(site.places, tankers), Place {}) }
 }
 
-// Returns how long the tanker waits. Alone, it would hold its place for `seconds`.
-fn Places.serve(edit self, arrival: Int, seconds: Int, gallons: Gallons) -> Int {
+// Returns how long the tanker waits. Alone, it would hold its place for `seconds`. It keeps the
+// place until the site has had the water for it.
+fn Places.serve(
+  edit self,
+  arrival: Int,
+  seconds: Int,
+  gallons: Gallons,
+  has_water_at: Int = 0,
+) -> Int {
   first = @places.find_min_by(place => place.free_at) else panic("a site has a place")
-  start = max(@places[first].free_at, arrival)
+  start = max(max(@places[first].free_at, arrival), has_water_at - seconds)
   @places[first] = if @site.stores_water {
     Place { free_at: start + seconds }
   } else {
@@ -72,10 +81,41 @@ fn Places.finish_sharing(self, start: Int, gallons: Gallons, gpm: Int) -> Int {
   }
 }
 
-// Returns the waits of each run.
-pub fn average_waits(property: Property, runs: [Run]) -> List<Waits> {
+// The water at a source that tankers could pump faster than it can average. It starts with two of
+// their largest loads, and gains `gpm`.
+type Pool { gpm: Int, load: Gallons, drawn: Int = 0 }
+
+// It's none if nobody uses the source, or if the pumping alone keeps it within its average.
+fn pool_at(property: Property, reserves: Reserves, runs: [Run], source: Size) -> Pool? {
+  site = property.sources[source]
+  gpm = min(site.max_flow, reserves.ration(source) else site.max_flow)
+  if gpm == site.max_flow and not site.stores_water { return none }
+
+  Pool { gpm, load: try runs.filter(run => run.source == source).map(run => run.gallons).max() }
+}
+
+// When it will have had this much more than has been drawn.
+fn Pool.has_at(self, gallons: Gallons) -> Int {
+  (60 * (@drawn + gallons - 2 * @load)).ceil_div(@gpm)
+}
+
+// Returns when it will have had these gallons.
+fn Pool.draw(edit self, gallons: Gallons) -> Int {
+  at = @has_at(gallons)
+  @drawn += gallons
+  at
+}
+
+// Returns the waits of each run. At a source that can't keep up, they leave some for `settle` to
+// add.
+pub fn average_waits(
+  property: Property,
+  runs: [Run],
+  reserves: Reserves = never_dry,
+) -> List<Waits> {
   var dump = Places(property.dump, runs.size)
   var sources = property.sources.map(site => Places(site, runs.size))
+  var pools = List.filled_by(sources.size, source => pool_at(property, reserves, runs, source))
   var tankers = List.filled(runs.size, Progress {})
   var arrivals = Bracket(runs.map(run => run.out))
   for stop in 0..(warm_up_stops + counted_stops) * runs.size {
@@ -85,7 +125,8 @@ pub fn average_waits(property: Property, runs: [Run]) -> List<Waits> {
     wait = if tanker.is_full {
       dump.serve(next.at, run.dumping, run.gallons)
     } else {
-      sources[run.source].serve(next.at, run.filling, run.gallons)
+      has_water_at = if edit pools[run.source] is some(pool) { pool.draw(run.gallons) } else { 0 }
+      sources[run.source].serve(next.at, run.filling, run.gallons, has_water_at)
     }
 
     if stop >= warm_up_stops * runs.size {
@@ -100,14 +141,33 @@ pub fn average_waits(property: Property, runs: [Run]) -> List<Waits> {
     tanker.is_full = not tanker.is_full
   }
 
-  tankers.map(tanker => Waits {
+  var waits = tankers.map(tanker => Waits {
     filling: tanker.filling.average(),
     dumping: tanker.dumping.average(),
   })
+
+  for source, site in property.sources {
+    if pools[source] is some(pool) and pool.has_at(pool.load) > arrivals.earliest().at {
+      drop_wait_for_water(edit waits, runs, source, site)
+    }
+  }
+
+  waits
 }
 
-pub fn slowed_by_waits(property: Property, runs: [Run]) -> List<Run> {
-  waits = average_waits(property, runs)
+// A source that ends the drill with less than a load gives all that it can average. A rough wait
+// could state less, so this leaves `settle` to find the exact one. Its tankers keep only what they
+// lose to each other in a line for places.
+fn drop_wait_for_water(edit waits: [Waits], runs: [Run], source: Size, site: Site) {
+  visitors = List<Size>.filled_by(runs.size, i => i).filter(i => runs[i].source == source)
+  least = visitors.map(i => waits[i].filling).min() else panic("a source with a pool is in use")
+  for i in visitors {
+    waits[i].filling = if visitors.size > site.places { waits[i].filling - least } else { 0 }
+  }
+}
+
+pub fn slowed_by_waits(property: Property, runs: [Run], reserves: Reserves) -> List<Run> {
+  waits = average_waits(property, runs, reserves)
   List.filled_by(runs.size, i => Run {
     ..runs[i],
     seconds: runs[i].seconds + waits[i].filling + waits[i].dumping,

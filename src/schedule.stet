@@ -111,7 +111,7 @@ pub fn schedule(
   }
 
   // The drill's waits are an estimate, so `settle` adds whatever more it takes to overload no site.
-  waits = average_waits(property, trips.map(run_of))
+  waits = average_waits(property, trips.map(run_of), reserves)
   slowed = List.filled_by(trips.size, i => with_waits(trips[i], waits[i].filling, waits[i].dumping))
   runs = slowed.map(run_of)
   queues = settle(property, runs, reserves)

@@ -86,7 +86,7 @@ type Merit = (Int, Int, Int)
 
 fn merit(property: Property, assignment: Assignment, reserves: Reserves = never_dry) -> Merit {
   runs = assignment.filter_map(run => run)
-  slowed = slowed_by_waits(property, runs)
+  slowed = slowed_by_waits(property, runs, reserves)
   (settle(property, slowed, reserves).flow(slowed), -runs.size, -runs.sum(run => run.seconds))
 }
 

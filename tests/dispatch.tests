@@ -304,6 +304,22 @@ test "at a source that stores water, gallons limit the flow just as a lower max_
   expect limited >= 10
 }
 
+test "a cistern of just the right size meets any need that the tankers could easily haul" {
+  set_time_limit(120s)
+  var hauled = 0
+  for seed, case in drawn_cases(200, seed => 1 + seed % 5, _ => 1) {
+    flow = best_shuttle(case.property, case.tankers).flow * (40 + seed % 50) / 100
+    if flow < 30 { continue }  // Its gallons wouldn't fill the largest drawn tanker.
+
+    ours = case.tankers.map(tanker => Responder { tanker, station: 0, turnout: 60 })
+    response = respond(case.property, Need { flow, seconds: 7200 }, ours, [], [120 * flow])
+    expect response.verdict == :met_at(60)
+    hauled += 1
+  }
+
+  expect hauled >= 100
+}
+
 test "no order of our tankers changes a flow, the bottleneck or whom to call" {
   set_time_limit(120s)
   var rng = random.new(0)

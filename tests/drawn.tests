@@ -98,7 +98,9 @@ pub fn drawn_grid(seed: Int, tankers: Size, sources: Size) -> Case {
 pub fn drawn_creek(seed: Int) -> Case {
   var rng = random.new(-1 - seed)
   var case = drawn_case(seed, 3 + rng.below(4), 2)
-  if seed % 2 == 0 { case.tankers = List.filled(case.tankers.size, case.tankers[0]) }
+  if seed % 2 == 0 {
+    case.tankers = List.filled(case.tankers.size, case.tankers[0])
+  }
 
   edit property = case.property
   property.dump = Site { ..property.dump, places: 1, max_flow: 1500 }

@@ -220,8 +220,7 @@ test "a creek that's slower than the tanker's pump delivers the stated flow, wit
   expect flow_in_drill(property, without_pool.trips, :at_the_fire) == 111
 }
 
-// README.md gives this as how far off the flow has been.
-test "a creek that puts its tanker out of step at a busy dump costs flow that isn't counted" {
+test "the flow that's lost to a creek's tanker at a busy dump is counted" {
   property = Property {
     dump: Site { ..roomy_site(0), places: 1, place_rate: 750, max_flow: 1000, handling: 60 },
     sources: [
@@ -239,6 +238,25 @@ test "a creek that puts its tanker out of step at a busy dump costs flow that is
   ]
 
   shuttle = plan(property, tankers, []).shuttle
-  expect shuttle.flow == 509
-  expect flow_in_drill(property, shuttle.trips, :at_the_fire) == 441
+  expect shuttle.flow == 485
+  expect flow_in_drill(property, shuttle.trips, :at_the_fire) == 495
+}
+
+// README.md gives this as how far off the flow has been.
+test "tankers can fall into a worse rhythm than that of the plan's own drill" {
+  property = Property {
+    dump: Site { ..roomy_site(0), places: 1, place_rate: 720, max_flow: 1500, handling: 51 },
+    sources: [
+      Site { ..roomy_site(1), places: 4, place_rate: 2032, max_flow: 819, handling: 75 },
+      Site { ..roomy_site(2), places: 2, place_rate: 938, max_flow: 175, handling: 40 },
+    ],
+    roads: [Road { from: 0, to: 1, seconds: 600 }, Road { from: 0, to: 2, seconds: 210 }],
+  }
+
+  tankers = [(3500, 884), (3500, 817), (3250, 544), (2750, 727), (2750, 635)].map(
+    ((capacity, fill_rate)) => Tanker { ..tanker, capacity, fill_rate }
+  )
+  shuttle = plan(property, tankers, []).shuttle
+  expect shuttle.flow == 567
+  expect flow_in_drill(property, shuttle.trips, :at_the_fire) == 505
 }
