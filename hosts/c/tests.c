@@ -334,6 +334,66 @@ static void a_whole_county_responds(void) {
   shuttle_drop_Response(&response);
 }
 
+enum { MOST_LISTED = 40 };
+
+// A fire with eight sources that store no water, and four tankers of ours.
+typedef struct {
+  shuttle_Site sources[8];
+  shuttle_Road roads[8];
+  shuttle_Responder own[4], neighbors[MOST_LISTED];
+} LongList;
+
+// The first neighbor arrives at 300 seconds, and each of the others `gap` seconds after the last.
+static LongList long_list(int64_t gap) {
+  LongList list = {0};
+  for (int i = 0; i < 8; i++) {
+    list.sources[i] = (shuttle_Site){
+      .junction = i + 1, .places = 1, .place_rate = 1000, .max_flow = 250 + 50 * i, .handling = 30,
+    };
+    list.roads[i] = (shuttle_Road){.from = 0, .to = i + 1, .seconds = 300 + 60 * i};
+  }
+  for (int i = 0; i < 4; i++) list.own[i] = (shuttle_Responder){.tanker = tanker, .turnout = 60};
+  for (int i = 0; i < MOST_LISTED; i++) {
+    list.neighbors[i] = (shuttle_Responder){.tanker = tanker, .turnout = 300 + gap * i};
+    list.neighbors[i].tanker.capacity = 1000 + 100 * (7 * i % 26);
+  }
+  return list;
+}
+
+// Asks whom to call of the first `listed` neighbors, and fails if that takes this many seconds.
+static shuttle_Response response_within(int seconds, LongList *list, size_t listed, int64_t gpm) {
+  shuttle_Property property = {
+    .dump = {.junction = 0, .places = 3, .place_rate = 2000, .max_flow = 2000, .handling = 30,
+             .stores_water = true},
+    .sources = {.data = list->sources, .size = 8},
+    .roads = {.data = list->roads, .size = 8},
+  };
+  shuttle_Need need = {.flow = gpm, .seconds = 7200};
+  shuttle_ResponderSlice own = {list->own, 4}, neighbors = {list->neighbors, listed};
+  clock_t start = clock();
+  shuttle_Response response =
+    shuttle_respond(&property, &need, own, neighbors, (shuttle_IntOrNoneSlice){0});
+  EXPECT(clock() - start < seconds * CLOCKS_PER_SEC);
+  return response;
+}
+
+static void the_nearest_three_of_thirty_are_called_in_seconds(void) {
+  LongList list = long_list(60);
+  shuttle_Response response = response_within(5, &list, 30, 600);
+  EXPECT(response.verdict.kind == shuttle_Verdict_met_at && response.verdict.met_at == 420);
+  EXPECT(response.called.size == 3);
+  for (int i = 0; i < 3; i++) EXPECT(response.called.data[i] == i);
+  shuttle_drop_Response(&response);
+}
+
+static void a_need_that_twenty_cant_meet_is_answered_in_a_minute(void) {
+  LongList list = long_list(60);
+  shuttle_Response response = response_within(60, &list, 20, 2500);
+  EXPECT(response.verdict.kind == shuttle_Verdict_short_by);
+  EXPECT(response.stages.data[response.stages.size - 1].shuttle.flow >= 1900);
+  shuttle_drop_Response(&response);
+}
+
 int main(void) {
   a_full_tanker_avoids_a_weak_bridge();
   a_site_stores_no_water_unless_the_caller_says_so();
@@ -346,5 +406,7 @@ int main(void) {
   a_whole_county_is_planned(true);
   a_whole_county_is_planned(false);
   a_whole_county_responds();
+  the_nearest_three_of_thirty_are_called_in_seconds();
+  a_need_that_twenty_cant_meet_is_answered_in_a_minute();
   puts("The C tests passed.");
 }
