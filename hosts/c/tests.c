@@ -394,6 +394,19 @@ static void a_need_that_twenty_cant_meet_is_answered_in_a_minute(void) {
   shuttle_drop_Response(&response);
 }
 
+// Whether they arrive together, in a few waves or one by one, and in whatever order they're listed.
+static void a_need_that_a_few_can_meet_is_answered_in_seconds(int64_t arrival_times) {
+  LongList list = long_list(0);
+  for (int i = 0; i < MOST_LISTED; i++) {
+    list.neighbors[i].tanker = drawn_tanker();
+    list.neighbors[i].turnout = 300 + 60 * draw(1, arrival_times);
+  }
+
+  shuttle_Response response = response_within(15, &list, MOST_LISTED, draw(500, 800));
+  EXPECT(response.verdict.kind == shuttle_Verdict_met_at && response.called.size <= 6);
+  shuttle_drop_Response(&response);
+}
+
 int main(void) {
   a_full_tanker_avoids_a_weak_bridge();
   a_site_stores_no_water_unless_the_caller_says_so();
@@ -408,5 +421,6 @@ int main(void) {
   a_whole_county_responds();
   the_nearest_three_of_thirty_are_called_in_seconds();
   a_need_that_twenty_cant_meet_is_answered_in_a_minute();
+  for (int times = 1; times <= 81; times *= 3) a_need_that_a_few_can_meet_is_answered_in_seconds(times);
   puts("The C tests passed.");
 }
