@@ -47,7 +47,9 @@ fn Places.serve(
 ) -> Int {
   first = @places.find_min_by(place => place.free_at) else panic("a site has a place")
   start = max(max(@places[first].free_at, arrival), has_water_at - seconds)
-  @places[first] = if @site.stores_water {
+
+  // A tanker at the only place has nobody to share with.
+  @places[first] = if @site.stores_water or @places.size == 1 {
     Place { free_at: start + seconds }
   } else {
     gpm = (60 * gallons).ceil_div(seconds - @site.handling)
@@ -88,7 +90,7 @@ type Pool { gpm: Int, load: Gallons, drawn: Int = 0 }
 // It's none if nobody uses the source, or if the pumping alone keeps it within its average.
 fn pool_at(property: Property, reserves: Reserves, runs: [Run], source: Size) -> Pool? {
   site = property.sources[source]
-  gpm = min(site.max_flow, reserves.ration(source) else site.max_flow)
+  gpm = reserves.most_from(source, site)
   if gpm == site.max_flow and not site.stores_water { return none }
 
   Pool { gpm, load: try runs.filter(run => run.source == source).map(run => run.gallons).max() }

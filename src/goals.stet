@@ -47,9 +47,7 @@ fn allowed_by_sources(property: Property, reserves: Reserves, trips: [Trip]) -> 
 
   var total = 0
   for source, site in property.sources {
-    if trips.any(trip => trip.source == source) {
-      total += min(site.max_flow, reserves.ration(source) else site.max_flow)
-    }
+    if trips.any(trip => trip.source == source) { total += reserves.most_from(source, site) }
   }
 
   total

@@ -1,6 +1,7 @@
 // Decides which source each tanker uses, if any.
 
 import ./drill { slowed_by_waits }
+import ./guess { guessed_flow }
 import ./property { Property }
 import ./queues { Run, settle }
 import ./reserves { Reserves, never_dry }
@@ -14,6 +15,11 @@ pub type Assignment = List<Run?>
 // A plan with up to this many possible assignments tries them all. That covers six tankers with
 // three sources, or five with four.
 const max_assignments_tried = 5000
+
+// A climb drills every small change if the tankers have up to this many runs between them, as with
+// sixteen tankers and four sources. Beyond that there are thousands, so it drills the likeliest.
+const max_runs_climbed_in_full = 64
+const max_likely_changes = 120
 
 pub fn best_assignment(
   property: Property,
@@ -85,9 +91,12 @@ fn can_try_all(fleet: [Choices]) -> Bool {
 type Merit = (Int, Int, Int)
 
 fn merit(property: Property, assignment: Assignment, reserves: Reserves = never_dry) -> Merit {
-  runs = assignment.filter_map(run => run)
-  slowed = slowed_by_waits(property, runs, reserves)
-  (settle(property, slowed, reserves).flow(slowed), -runs.size, -runs.sum(run => run.seconds))
+  slowed = slowed_by_waits(property, assignment.filter_map(run => run), reserves)
+  merit_with(settle(property, slowed, reserves).flow(slowed), assignment)
+}
+
+fn merit_with(flow: Int, assignment: Assignment) -> Merit {
+  (flow, -assignment.count(run => run is not none), -assignment.sum(run => run?.seconds else 0))
 }
 
 // No waits could give more flow than this.
@@ -154,63 +163,101 @@ fn climb_from_both_ends(
   best.assignment
 }
 
-// Makes the best small change until none helps.
+// Makes small changes until none helps.
 fn climb(
   property: Property,
   fleet: [Choices],
   first: Assignment,
   reserves: Reserves,
+  max_runs: Size = max_runs_climbed_in_full,
 ) -> Assignment {
+  // Even a large fleet ends by trying every move, so that no tanker stays out that could add flow.
+  steps: List<Step> = if fleet.sum(choices => choices.size) <= max_runs {
+    [:best_of(:move), :best_of(:displace)]
+  } else {
+    [:likely(:move), :likely(:displace), :best_of(:move)]
+  }
+
   var best = Best(property, first, reserves)
   loop {
     start = copy best
-    for tanker, choices in fleet {
-      best.consider_moving(property, start.assignment, tanker, choices, reserves)
-    }
+    for step in steps {
+      match step {
+        :best_of(change) => each_change(
+          change,
+          start.assignment,
+          fleet,
+          trial => best.consider(property, trial, reserves),
+        )
+        :likely(change) => best.consider_likely(property, fleet, change, reserves)
+      }
 
-    if best.merit == start.merit {
-      best.consider_displacing(property, start.assignment, fleet, reserves)
+      if best.merit != start.merit { break }
     }
 
     if best.merit == start.merit { return best.assignment }
   }
 }
 
-// Tries one tanker at each of its other sources, and out of the shuttle.
-fn Best.consider_moving(
-  edit self,
-  property: Property,
-  start: Assignment,
-  tanker: Size,
-  choices: Choices,
-  reserves: Reserves,
-) {
-  var trial = copy start
-  trial[tanker] = none
-  @consider(property, trial, reserves)
-  for run in choices {
-    if start[tanker]?.source == run.source { continue }
-    trial[tanker] = run
-    @consider(property, trial, reserves)
-  }
-}
+// A step drills every change of one kind and makes the best, or just the likely ones until one
+// helps.
+type Step = best_of(Change) | likely(Change)
 
-// Tries each tanker at another's source, with that other one moved anywhere. This gets past a
-// source that's full of tankers that would do better elsewhere.
-fn Best.consider_displacing(
-  edit self,
-  property: Property,
-  start: Assignment,
-  fleet: [Choices],
-  reserves: Reserves,
-) {
-  for displaced, taken in start {
+type Change =
+  // One tanker goes to another source, or out of the shuttle.
+  | move
+  // One goes to another's source, and that other one is moved. This gets past a source that's full
+  // of tankers that would do better elsewhere.
+  | displace
+
+fn each_change(change: Change, start: Assignment, fleet: [Choices], visit: fn(Assignment)) {
+  for moved, taken in start {
+    if change is :move {
+      each_move(start, moved, fleet[moved], visit)
+      continue
+    }
+
     source = taken?.source else continue
     for tanker, choices in fleet {
       if start[tanker]?.source == source { continue }
       var trial = copy start
       trial[tanker] = choices.first_where(run => run.source == source) else continue
-      @consider_moving(property, trial, displaced, fleet[displaced], reserves)
+      each_move(trial, moved, fleet[moved], visit)
     }
+  }
+}
+
+fn each_move(start: Assignment, tanker: Size, choices: Choices, visit: fn(Assignment)) {
+  var trial = copy start
+  trial[tanker] = none
+  if start[tanker] is not none { visit(trial) }
+  for run in choices {
+    if start[tanker]?.source == run.source { continue }
+    trial[tanker] = run
+    visit(trial)
+  }
+}
+
+fn Best.consider_likely(
+  edit self,
+  property: Property,
+  fleet: [Choices],
+  change: Change,
+  reserves: Reserves,
+) {
+  before = @merit
+  var likeliest = List<(Merit, Assignment)>()
+  each_change(change, @assignment, fleet, trial => {
+    guess = merit_with(guessed_flow(property, trial, reserves), trial)
+    rank = likeliest.partition_point(((other, _)) => other >= guess)
+    if guess.0 >= before.0 and rank < max_likely_changes {
+      likeliest.insert(rank, (guess, trial))
+      likeliest.truncate(max_likely_changes)
+    }
+  })
+
+  for (_, trial) in likeliest {
+    @consider(property, trial, reserves)
+    if @merit != before { return }
   }
 }

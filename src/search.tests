@@ -122,3 +122,33 @@ test "climbing nearly always finds the best flow, and otherwise comes within 4%"
 
   expect exact >= 180
 }
+
+test "drilling only the likeliest changes does as well on the whole, and is never 4% short" {
+  set_time_limit(120s)
+  var in_full = 0, by_guess = 0
+  for seed in 0..40 {
+    (property, fleet) = drawn_case(seed, 10)
+    first = if seed % 2 == 0 { nobody(fleet) } else { fleet.map(quickest) }
+    full = flow_of(property, climb(property, fleet, first, never_dry))
+    guessed = flow_of(property, climb(property, fleet, first, never_dry, max_runs: 0))
+    expect full * 96 <= guessed * 100
+    (in_full, by_guess) = (in_full + full, by_guess + guessed)
+  }
+
+  expect in_full * 995 <= by_guess * 1000
+}
+
+test "even then, no tanker would add flow by moving or joining in" {
+  set_time_limit(120s)
+  for seed in 0..20 {
+    (property, fleet) = drawn_case(seed, 10)
+    found = climb(property, fleet, nobody(fleet), never_dry, max_runs: 0)
+    for tanker, choices in fleet {
+      for run in choices {
+        var moved = copy found
+        moved[tanker] = run
+        expect flow_of(property, moved) <= flow_of(property, found)
+      }
+    }
+  }
+}
