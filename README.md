@@ -125,14 +125,24 @@ longer. A source that has none there, or is past its end, never runs dry.
   stated flows, with no allowance for rounding. If the stage that meets the need is stated below it,
   the dispatcher's sheet says that the difference is only rounding.
 
-The choice is exact if at most six neighbors can get there. Beyond that a search may miss the best
-group, but it meets the need whenever calling everyone would. Against trying every group, it called the
-same one in 391 of 400 drawn cases with nine neighbors, and 59 of 60 with twelve. It never missed a need
-that could be met. Of the ten misses, one reached its goal four minutes later, one called a tanker more,
-and none ended with 2% less flow. These were one-off trials, and aren't bounds.
+The choice is exact if at most six neighbors can get there, or can do so by the time that calling
+everyone would meet the need. Beyond that a search may miss the best group, but it meets the need
+whenever calling everyone would. Against trying every group, it called the same one in 391 of 400 drawn
+cases with nine neighbors, and 59 of 60 with twelve. It never missed a need that could be met. Of the ten
+misses, one reached its goal four minutes later, one called a tanker more, and none ended with 2% less
+flow. These were one-off trials, and aren't bounds.
 
-Four tankers, twelve neighbors and four sources usually take under two seconds, and have taken 13
-seconds where nearly all were called. On 1,740 roads, with a need that none could meet, they took 5 to 17.
+The time goes mostly by how many have to be called, and little by how many are listed. These are for four
+tankers of your own, and eight sources that store no water:
+
+| Neighbors listed | They arrive | Need | Called | Seconds |
+|-|-|-|-|-|
+| 30 | a minute apart | 600 gpm | 3 | 0.1 |
+| 30 | a minute apart | 1,500 gpm | 13 | 1 |
+| 60 | together | 600 gpm | 2 | 1 |
+| 30 | together | 1,800 gpm | 14 | 3 |
+| 20 | a minute apart | can't be met | 18 | 7 |
+| 40 | ten seconds apart | can't be met | 18 | 11 |
 
 ## Pinning a tanker to one source
 

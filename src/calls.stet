@@ -6,7 +6,12 @@ import ./stages { Group, Muster }
 
 pub data Call { goal: Goal, group: Group }
 
-// Tries every group if at most `max_exact` neighbors can get there, and otherwise searches.
+// A search drops neighbors one at a time from a group of up to this many, and tries every trade
+// that there could be among as many. More would take minutes.
+const short_list = 12
+const max_trades = (short_list / 2) * (short_list / 2)
+
+// Tries every group if at most `max_exact` neighbors can get there in time, and otherwise searches.
 pub fn whom_to_call(muster: Muster, need: Gpm, max_exact: Size = 6) -> Call {
   claim result.goal.is_for(need)
   claim (result.goal is :need(_)) == reaches(muster, result.group, :need(need))
@@ -33,22 +38,19 @@ pub fn whom_to_call(muster: Muster, need: Gpm, max_exact: Size = 6) -> Call {
   proof steps_match_stages(muster, trials.tried[0], :need(need))
   if trials.tried[0].reaches(:need(need)) { return Call { goal: :need(need), group: [] } }
 
-  able = muster.able_neighbors()
-  first_groups: List<Group> = if able.size <= max_exact { groups_of(able) } else { [able] }
-  for done, group in first_groups {
-    invariant trials.tried.size == done + 1 and trials.tried[0].group == []
-    invariant every i in 0..done { trials.tried[i + 1].group == first_groups[i] }
+  in_time = trials.add_those_in_time(need)
+  if in_time.size <= max_exact {
+    for group in groups_of(in_time) {
+      invariant trials.tried.size > 0 and trials.tried[0].group == [] and trials.settles(need)
 
-    trials.add(group)
+      trials.add(group)
+    }
   }
 
   // Any trial may raise the goal or find a better group. The search only ends once the best has
   // been tried without each of its neighbors, so that nobody is called for nothing.
   loop {
-    // Calling nobody and calling everyone are always among the trials.
-    invariant trials.tried.size > 0
-      and trials.tried[0].group == []
-      and trials.has(muster.able_neighbors())
+    invariant trials.tried.size > 0 and trials.tried[0].group == [] and trials.settles(need)
 
     call = trials.best(need)
     if call.group.is_empty() { return call }
@@ -67,8 +69,6 @@ fn goal_for(need: Gpm, tried: [Trial]) -> Goal {
 }
 
 fn groups_of(neighbors: Group) -> List<Group> {
-  claim result.has(neighbors)
-
   var groups: List<Group> = [[]]
   for neighbor in neighbors { groups += groups.map(group => group + [neighbor]) }
 
@@ -135,6 +135,35 @@ fn Trials.add(edit self, group: Group) {
   @tried.push(Trial { group, steps })
 }
 
+// Tries those that would be there when the need is first met if everyone were called, and returns
+// them. Nobody later could help to meet it as soon. If it's never met, that's all who can get
+// there.
+fn Trials.add_those_in_time(edit self, need: Gpm) -> Group {
+  claim identical(@muster, old @muster), (old @tried).is_prefix_of(@tried), @settles(need)
+
+  able = @muster.able_neighbors()
+  for at in @muster.stage_times(able) {
+    invariant identical(@muster, old @muster) and (old @tried).is_prefix_of(@tried)
+
+    if not @supply_at(able, at).reaches(:need(need)) { continue }
+    group = @muster.neighbors_by(at)
+    @add(group)
+    trial = @tried[@tried.size - 1]
+    proof steps_match_stages(@muster, trial, :need(need))
+    if trial.reaches_at(:need(need)) is some(met_at) and met_at <= at { return group }
+  }
+
+  @add(able)
+  able
+}
+
+// Some trial meets the need, or else calling everyone has been tried.
+spec fn Trials.settles(self, need: Gpm) -> Bool {
+  any trial in @tried {
+    trial.group == @muster.able_neighbors() or reaches(@muster, trial.group, :need(need))
+  }
+}
+
 fn Trials.supply_at(edit self, group: Group, at: Int) -> Supply {
   claim @muster.is_true_supply(@muster.there_by(group, at), result)
 
@@ -199,7 +228,7 @@ fn Trials.best(self, need: Gpm) -> Call {
 fn Trials.leaner_than(edit self, call: Call) -> Group {
   trial = @tried.first_where(trial => trial.group == call.group) else panic("it was tried")
   at = trial.reaches_at(call.goal) else panic("a group that's called reaches the goal")
-  var group = copy call.group
+  var group = @most_useful_of(call.group, call.goal, at)
   while @strongest(one_fewer(group), call.goal, at) is some(rest) {
     is_enough = @supply_at(rest, at).reaches(call.goal)
     smaller = if is_enough { rest } else { @after_swaps(rest, call.goal, at) }
@@ -210,12 +239,41 @@ fn Trials.leaner_than(edit self, call: Call) -> Group {
   @after_swaps(group, call.goal, at)
 }
 
+// The flow at this second if only this neighbor were called.
+fn Trials.worth_of(edit self, neighbor: Size, at: Int) -> Int { @supply_at([neighbor], at).flow }
+
+// Cuts a long list down to as few as still reach the goal, keeping those that are worth the most.
+fn Trials.most_useful_of(edit self, group: Group, goal: Goal, at: Int) -> Group {
+  if group.size <= short_list { return group }
+
+  ranked = group.map(neighbor => (-@worth_of(neighbor, at), neighbor)).sorted().map(rank => rank.1)
+  var too_few = 0, enough = ranked.size
+  while enough - too_few > 1 {
+    count = (too_few + enough) / 2
+    if @supply_at(ranked[..count].sorted(), at).reaches(goal) {
+      enough = count
+    } else {
+      too_few = count
+    }
+  }
+
+  ranked[..enough].sorted()
+}
+
 // Trades one neighbor for another that's there by this second, until no trade helps.
 fn Trials.after_swaps(edit self, take group: Group, goal: Goal, at: Int) -> Group {
-  in_time = @muster.able_neighbors().filter(neighbor => @muster.neighbor_arrives_at(neighbor) <= at)
+  in_time = @muster.neighbors_by(at)
   loop {
     others = in_time.filter(neighbor => not group.has(neighbor))
-    swaps = one_fewer(group).flat_map(rest => others.map(other => (rest + [other]).sorted()))
+    var trades = group.flat_map(dropped => others.map(other => (dropped, other)))
+    if trades.size > max_trades {
+      losses = trades.map(
+        ((dropped, other)) => (@worth_of(dropped, at) - @worth_of(other, at), dropped, other)
+      )
+      trades = losses.sorted()[..max_trades].map(((_, dropped, other)) => (dropped, other))
+    }
+
+    swaps = trades.map(((dropped, other)) => (without(group, dropped) + [other]).sorted())
     best = @strongest(swaps + [copy group], goal, at) else panic("there's a group")
     if best == group { return group }
     group = best

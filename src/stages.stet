@@ -127,6 +127,10 @@ pub fn Muster.able_neighbors(self) -> Group {
   neighbors.filter(neighbor => @arrivals[@ours + neighbor] is not none)
 }
 
+pub fn Muster.neighbors_by(self, at: Int) -> Group {
+  @able_neighbors().filter(neighbor => @neighbor_arrives_at(neighbor) <= at)
+}
+
 pub fn Muster.neighbor_arrives_at(self, neighbor: Size) -> Int {
   @arrivals[@ours + neighbor]?.at else panic("only able neighbors are in a group")
 }

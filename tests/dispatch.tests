@@ -235,6 +235,40 @@ test "with more, nobody is called for nothing, and the need is met if calling ev
   }
 }
 
+test "that holds of a long list that arrives all at once, too" {
+  set_time_limit(120s)
+  for seed, case in drawn_cases(4, seed => seed % 3, _ => 1) {
+    var alarm = drawn_alarm(seed, case, 16 + seed)
+    for edit one in alarm.neighbors { (one.station, one.turnout) = (0, 300) }
+    with_everyone = model_stages(alarm, List<Size>.filled_by(alarm.neighbors.size, i => i))
+    most = last_flow(with_everyone)
+    for need in [most / 2 + 1, max(most, 1), most + 1] {
+      response = response_to(alarm, need)
+      expect_true_response(alarm, need, response)
+      expect response.verdict is :met_at(_) or met_at(alarm, with_everyone, need) is none
+    }
+  }
+}
+
+test "if six neighbors can meet the need, any number of later ones change nothing" {
+  set_time_limit(120s)
+  var calling = 0
+  for seed, case in drawn_cases(30, seed => seed % 3, seed => 1 + seed % 2) {
+    var alarm = drawn_alarm(seed, case, 6)
+    need = drawn_need(seed) / 2
+    first = response_to(alarm, need)
+    :met_at(at) = first.verdict else continue
+
+    later = drawn_alarm(-1 - seed, case, 40).neighbors
+    alarm.neighbors += later.map(one => Responder { ..one, turnout: at + 1 + one.turnout })
+    second = response_to(alarm, need)
+    expect second.called == first.called and second.stages == first.stages
+    if not first.called.is_empty() { calling += 1 }
+  }
+
+  expect calling >= 5
+}
+
 test "with no gallons given, the bottleneck is that of an advance plan for the same tankers" {
   set_time_limit(120s)
   for seed, case in drawn_cases(40, seed => seed % 3, seed => 1 + seed % 2) {

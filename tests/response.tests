@@ -80,6 +80,13 @@ test "of twelve neighbors, the fewest that are there soonest are called" {
   expect response.called == [9, 10] and response.verdict == :met_at(300)
 }
 
+test "of forty that arrive together, the largest are called, and of those the first in the list" {
+  neighbors =
+    List.filled_by(40, i => arriving(300, capacity: if i % 10 == 9 { 2000 } else { 1000 }))
+  response = Fire { need: 600, neighbors }.response()
+  expect response.called == [9, 19] and response.verdict == :met_at(300)
+}
+
 test "if no group meets the need, only those that add to the flow are called" {
   response = Fire { need: 1000, neighbors: arriving_at([100, 200, 300, 400, 500]) }.response()
   expect response.called == [0, 1, 2] and flows(response).last() == (300, 800)
