@@ -4,7 +4,7 @@ import /shuttle { plan, respond }
 import /src/arrivals { Responder }
 import /src/property { Gallons, Gpm, Property, Road, Site }
 import /src/response { Need, Response }
-import /src/samples { arriving, small_farm, tanker }
+import /src/samples { arriving, pond_farm, small_farm, tanker }
 import /src/schedule { Idle }
 
 data Fire {
@@ -152,6 +152,19 @@ test "if nobody arrives, the whole need is short for want of tankers" {
   response = fire.response()
   expect response.stages.is_empty() and response.called.is_empty()
   expect response.verdict == :short_by(750) and response.bottleneck == :tankers
+}
+
+test "if none of ours can get there and nobody would bring any flow, the first to arrive is called" {
+  cut_off = Responder { tanker, station: 9, turnout: 60 }
+  var fire = Fire { property: pond_farm(), need: 400, ours: [cut_off], gallons: [1500] }
+  fire.neighbors = arriving_at([300, 120, 120]) + List.filled(each(0, 20), arriving(120))
+  if each(false, true) { fire.ours.clear() }
+  response = fire.response()
+  expect response.called == [1] and flows(response) == [(120, 0)]
+  expect response.goal == 0 and response.verdict == :short_by(400)
+  expect response.bottleneck == :source_gallons(0)
+
+  expect Fire { ..fire, ours: [arriving(60)] }.response().called.is_empty()
 }
 
 test "a tanker that arrives after the duration still counts" {
