@@ -119,6 +119,9 @@ export fn respond(
   claim rules.is_in_reserves(water, result.bottleneck)
   claim (result.goal == need.flow) == (result.verdict is :met_at(_))
 
+  // If any listed tanker can get to the fire, at least one is sent.
+  claim if (any arrival in result.arrivals { arrival is not none }) { result.stages.size > 0 }
+
   // The need is never said to be met when the dump or the sources in use don't allow it.
   claim every stage in result.stages {
     if result.verdict == :met_at(stage.at) {

@@ -101,7 +101,12 @@ fn model_call(alarm: Alarm, need: Gpm) -> (Int, List<Size>) {
   is_met = stages.any(of_group => met_at(alarm, of_group, need) is not none)
   goal = if is_met { need } else { most - 2 * most / 100 }
   times = stages.map(of_group => reached_at(alarm, of_group, need, goal))
-  if goal == 0 or times[0] < Int.max_value() { return (goal, []) }
+  if times[0] < Int.max_value() { return (goal, []) }
+
+  if goal == 0 {
+    comers = groups[groups.size - 1].filter_map(i => (try arrives_at(alarm, alarm.neighbors[i]), i))
+    return (goal, if comers.min() is some((_, first)) { [first] } else { [] })
+  }
 
   best = List.filled_by(groups.size, code => code).min_by(code => {
     (times[code], groups[code].size, -last_flow(stages[code]), -code)
@@ -118,6 +123,7 @@ fn expect_true_response(alarm: Alarm, need: Gpm, response: Response) {
     .map(i => (arrivals[alarm.ours.size + i] else panic("it can come"), i))
     .is_sorted()
 
+  expect response.stages.is_empty() == arrivals.all(at => at is none)
   stages = model_stages(alarm, response.called)
   expect flows(response.stages) == flows(stages)
   short = need - last_flow(stages)
