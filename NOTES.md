@@ -30,12 +30,13 @@ In a response, rules 1 to 4 and 6 to 9 hold for each stage and the tankers that 
 12. Nobody is called if our tankers meet the need alone, and without any one called neighbor, the goal
     would be reached later or never.
 13. No stage has less flow than the one before.
-14. The need is met whenever calling everyone would meet it.
+14. The need is met whenever calling everyone who can get there would meet it, however long the list.
 15. The need is never said to be met when the dump or the sources in use don't allow it.
+16. If any listed tanker can get to the fire, at least one is sent.
 
 In every plan and stage:
 
-16. A pinned tanker never fills at any other source.
+17. A pinned tanker never fills at any other source.
 
 ## Other rules
 - The bottleneck is the first of these that applies:
@@ -80,6 +81,5 @@ In every plan and stage:
 - A stage's trips are chosen for their flow, without regard to the need, and only those trips are
   judged. So a stage can be short where other trips, with no more flow, would have met the need by the
   allowance for rounding. That can happen after an earlier stage has met it, and the verdict stands.
-- If no group brings any flow, the goal is 0 and nobody is called, even if none of ours can get there.
 - A response's bottleneck is about the tankers that are there. A bridge isn't named for delaying a
   tanker on its way in, or for keeping it away.

@@ -120,6 +120,9 @@ longer. A source that has none there, or is past its end, never runs dry.
 - **Whom to call.** The `goal` is the need, or if no group meets it, 98% of the most that any gives,
   rounded up. Nobody is called if your tankers reach it alone. Otherwise it's the group that reaches it
   soonest, and then the one with the fewest tankers, the most flow, and the earliest in your list.
+- **Someone is always sent,** if anyone can get there. If none of yours can, or you list none, and no
+  group would bring any flow, the neighbor that arrives first is called for its load, and of equals the
+  earliest in your list. The goal is then 0, and the verdict is short.
 - **The verdict** is the second at which the need is first met, or else how short the last stage is.
   The bottleneck is that stage's, and may be `source_gallons`. A shortfall and a goal of 98% go by the
   stated flows, with no allowance for rounding. If the stage that meets the need is stated below it,
@@ -218,8 +221,8 @@ And of every response, by the claims in shuttle.stet, [src/response.stet](src/re
   starts with less than its load, is checked on every call.
 - Those that are called reach the stated goal, and without any one of them it would be reached later or
   never. Nobody is called if your tankers reach it alone.
-- If calling all the neighbors that are considered would meet the need, it's met. That everyone who can
-  get there is considered is only tested, and so is the rest of how the goal and the group are chosen.
+- If calling every neighbor that can get there would meet the need, it's met. If any listed tanker can
+  get there, at least one is sent. The rest of how the goal and the group are chosen is only tested.
 - The verdict names the first listed stage that meets the need, by the rule above, and gives a shortfall
   only if none does. The goal is the need exactly when that's met.
 - The need is never said to be met by a stage whose dump or sources in use don't allow it.

@@ -2,7 +2,7 @@
 
 import ./goals { Goal, Supply }
 import ./property { Gpm }
-import ./stages { Group, Muster }
+import ./stages { Group, Muster, someone_arrives }
 
 pub data Call { goal: Goal, group: Group }
 
@@ -33,10 +33,18 @@ pub fn whom_to_call(muster: Muster, need: Gpm, max_exact: Size = 6) -> Call {
     reaches(muster, result.group, :need(need))
   }
 
+  // If any tanker can get there, at least one is sent.
+  claim if muster.can_anyone_come() { muster.stage_times(result.group).size > 0 }
+
   var trials = Trials { muster }
   trials.add([])
   proof steps_match_stages(muster, trials.tried[0], :need(need))
   if trials.tried[0].reaches(:need(need)) { return Call { goal: :need(need), group: [] } }
+
+  // Even with no flow to be had, the first to arrive would bring a load.
+  if trials.tried[0].steps.is_empty() and muster.first_neighbor() is some(first) {
+    trials.add([first])
+  }
 
   in_time = trials.add_those_in_time(need)
   if in_time.size <= max_exact {
@@ -52,6 +60,7 @@ pub fn whom_to_call(muster: Muster, need: Gpm, max_exact: Size = 6) -> Call {
   loop {
     invariant trials.tried.size > 0 and trials.tried[0].group == [] and trials.settles(need)
 
+    proof someone_arrives(muster)
     call = trials.best(need)
     if call.group.is_empty() { return call }
 
@@ -198,6 +207,12 @@ fn Trials.best(self, need: Gpm) -> Call {
     }
   }
 
+  claim every trial in @tried {
+    if @tried[0].group == [] and @muster.stage_times(trial.group).size > 0 {
+      @muster.stage_times(result.group).size > 0
+    }
+  }
+
   goal = goal_for(need, @tried)
   prove every trial in @tried {
     tells_when(@muster, trial, goal) and tells_when(@muster, trial, :need(need))
@@ -208,7 +223,8 @@ fn Trials.best(self, need: Gpm) -> Call {
     steps_match_stages(@muster, trial, :need(need))
   }
 
-  if @tried[0].reaches(goal) or goal == :stated(0) { return Call { goal, group: [] } }
+  nobody_arrives = @tried.all(trial => trial.steps.is_empty())
+  if @tried[0].reaches(goal) or nobody_arrives { return Call { goal, group: [] } }
 
   ranks = @tried.filter_map(trial => {
     (try trial.reaches_at(goal), trial.group.size, -trial.most(), trial.group)

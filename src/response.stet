@@ -49,6 +49,7 @@ pub fn response_of(muster: Muster, need: Gpm) -> Response {
 
   claim every stage in result.stages { muster.is_true_stage(result.called, stage) }
   claim rules.has_each_stage(muster.ours, result.called, muster.arrivals, result.stages)
+  claim if muster.can_anyone_come() { result.stages.size > 0 }
   claim rules.never_loses_flow(result.stages)
   claim rules.is_true_verdict(muster.property, muster.reserves, need, result.stages, result.verdict)
   claim rules.is_on_property(muster.property, result.bottleneck),

@@ -33,7 +33,7 @@ pub type Muster {
   fleet: List<Choices>,
   pub readonly arrivals: List<Arrival?>,
 }
-  claim is_surveyed(@property, @tankers, @fleet), @arrivals.size == @tankers.size
+  claim is_surveyed(@property, @tankers, @fleet), @ours <= @arrivals.size == @tankers.size
 
 pub fn Muster.new(
   property: Property,
@@ -123,8 +123,17 @@ pub fn Muster.there_by(self, group: Group, at: Int) -> List<Size> {
 pub fn Muster.unable(self) -> List<Size> { @everyone().filter(tanker => @arrivals[tanker] is none) }
 
 pub fn Muster.able_neighbors(self) -> Group {
+  claim every neighbor: Size {
+    result.has(neighbor) == (@arrivals.get(@ours + neighbor) is some(some(_)))
+  }
+
   neighbors = Group.filled_by(@tankers.size - @ours, neighbor => neighbor)
   neighbors.filter(neighbor => @arrivals[@ours + neighbor] is not none)
+}
+
+// The neighbor that would arrive first, and of equals the earliest in the list.
+pub fn Muster.first_neighbor(self) -> Size? {
+  @able_neighbors().min_by(neighbor => @neighbor_arrives_at(neighbor))
 }
 
 pub fn Muster.neighbors_by(self, at: Int) -> Group {
@@ -214,6 +223,22 @@ fn Muster.with_rest_idle(self, there: [Size], flow: Flow, take trips: List<Trip>
   }
 
   Shuttle { flow, trips, idle }
+}
+
+pub spec fn Muster.can_anyone_come(self) -> Bool {
+  any arrival in @arrivals { arrival is not none }
+}
+
+// Calling everyone gives a stage, if anyone can come.
+pub proof fn someone_arrives(muster: Muster) {
+  claim if muster.can_anyone_come() { muster.stage_times(muster.able_neighbors()).size > 0 }
+
+  able = muster.able_neighbors()
+  tanker = muster.arrivals.find_where(arrival => arrival is not none) else return
+  way = muster.arrivals[tanker] else return
+  prove tanker < muster.ours or able.has(tanker - muster.ours)
+  prove rules.is_there(muster.ours, able, muster.arrivals, tanker, way.at)
+  prove muster.stage_times(able).has(way.at)
 }
 
 spec fn Muster.is_true_shuttle(self, there: [Size], shuttle: Shuttle) -> Bool {

@@ -142,16 +142,18 @@ test "the bottleneck is that of the stage that meets the need, and not of a late
 
 test "if nobody arrives, the whole need is short for want of tankers" {
   cut_off = Responder { tanker, station: 9, turnout: 0 }
-  fire = each(
-    Fire { need: 750, ours: [] },
-    Fire { need: 750, ours: [cut_off], neighbors: [cut_off] },
-    // This neighbor could come, but would bring no flow.
-    Fire { need: 750, ours: [], neighbors: [arriving(60)], gallons: [1999] },
-  )
+  fire =
+    each(Fire { need: 750, ours: [] }, Fire { need: 750, ours: [cut_off], neighbors: [cut_off] })
 
   response = fire.response()
   expect response.stages.is_empty() and response.called.is_empty()
   expect response.verdict == :short_by(750) and response.bottleneck == :tankers
+}
+
+test "a neighbor that would bring no flow is called if we have no tankers" {
+  response = Fire { need: 750, ours: [], neighbors: [arriving(60)], gallons: [1999] }.response()
+  expect response.called == [0] and flows(response) == [(60, 0)]
+  expect response.verdict == :short_by(750)
 }
 
 test "if none of ours can get there and nobody would bring any flow, the first to arrive is called" {
