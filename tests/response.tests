@@ -2,6 +2,7 @@
 
 import /shuttle { plan, respond }
 import /src/arrivals { Responder }
+import /src/bottleneck { Bottleneck }
 import /src/property { Gallons, Gpm, Property, Road, Site }
 import /src/response { Need, Response }
 import /src/samples { arriving, pond_farm, small_farm, tanker }
@@ -167,6 +168,61 @@ test "if none of ours can get there and nobody would bring any flow, the first t
   expect response.bottleneck == :source_gallons(0)
 
   expect Fire { ..fire, ours: [arriving(60)] }.response().called.is_empty()
+}
+
+// Our three tankers turn out behind a bridge that can't carry them full.
+fn behind_a_bridge() -> Fire {
+  ours = List.filled(3, Responder { tanker, station: 2, turnout: 60 })
+  var fire = Fire { property: pond_farm(), need: 400, ours }
+  fire.property.roads.push(Road { from: 2, to: 0, seconds: 60, bridge_limit: 30_000 })
+  fire
+}
+
+test "a bridge that keeps tankers from coming in is blamed, unless they'd add too little" {
+  var fire = behind_a_bridge()
+  response = fire.response()
+  expect response.stages.is_empty() and response.unable == [0, 1, 2]
+  expect response.verdict == :short_by(400) and response.bottleneck == :bridge(1)
+
+  fire.ours.push(arriving(60))
+  (max_flow, limit) = each(
+    (200, Bottleneck.source_flow(0)),
+    (399, Bottleneck.source_flow(0)),
+    (400, Bottleneck.bridge(1)),
+  )
+  fire.property.sources[0].max_flow = max_flow
+  expect fire.response().bottleneck == limit
+}
+
+test "a bridge that keeps every neighbor from the water is blamed, unless the need is met" {
+  ours = [arriving(60, capacity: 1000)]
+  var fire = Fire { property: pond_farm(), need: 500, ours, neighbors: [arriving(300); 3] }
+  fire.property.roads[0].bridge_limit = 30_000
+  short = fire.response()
+  expect short.called.is_empty() and short.verdict == :short_by(383)
+  expect short.bottleneck == :bridge(0)
+
+  met = Fire { ..fire, need: 100 }.response()
+  expect met.verdict == :met_at(60) and met.bottleneck == :tankers
+}
+
+test "a bridge that only delays an arrival isn't blamed, even on the way to two that prevent it" {
+  var fire = behind_a_bridge()
+  fire.property.roads.push(Road { from: 2, to: 0, seconds: 9000 })
+  expect Fire { ..fire, need: 900 }.response().bottleneck == :tankers
+
+  for edit ours in fire.ours { ours.station = 4 }
+  fire.property.roads.push(Road { from: 4, to: 3, seconds: 60, bridge_limit: 30_000 })
+  fire.property.roads.push(Road { from: 3, to: 2, seconds: 60, bridge_limit: 30_000 })
+  expect fire.response().bottleneck == :bridge(3)
+}
+
+test "one bridge on a slower way in is named before either of two on the quickest" {
+  var fire = behind_a_bridge()
+  for edit ours in fire.ours { ours.station = 3 }
+  fire.property.roads.push(Road { from: 3, to: 2, seconds: 60, bridge_limit: 30_000 })
+  fire.property.roads.push(Road { from: 3, to: 0, seconds: 900, bridge_limit: 30_000 })
+  expect fire.response().bottleneck == :bridge(3)
 }
 
 test "a tanker that arrives after the duration still counts" {
