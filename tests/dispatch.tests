@@ -2,7 +2,8 @@
 
 import random
 import ./drawn {
-  Alarm, drawn_alarm, drawn_cases, drawn_grid, drawn_pin, storing_cases, with_pin_below,
+  Alarm, drawn_alarm, drawn_cases, drawn_grid, drawn_pin, storing_cases, with_little_storage,
+  with_pin_below,
 }
 import ./easing { adds_a_tankers_share }
 import ./model { drive_seconds }
@@ -275,12 +276,71 @@ test "if six neighbors can meet the need, any number of later ones change nothin
   expect calling >= 5
 }
 
-test "with no gallons given, the bottleneck is that of an advance plan for the same tankers" {
+fn with_mended(take alarm: Alarm, is_mended: fn(Size) -> Bool) -> Alarm {
+  for index, edit road in alarm.property.roads {
+    if is_mended(index) { road.bridge_limit = none }
+  }
+
+  alarm
+}
+
+// The flow of every listed tanker that can get there, called or not.
+fn flow_of_all(alarm: Alarm) -> Int {
+  everyone = List<Size>.filled_by(alarm.neighbors.size, neighbor => neighbor)
+  best_shuttle(alarm.property, tankers_there(alarm, everyone, Int.max_value()), alarm.reserves).flow
+}
+
+// Whether these repairs would add to that as much as the last stage's average working tanker
+// brings.
+fn is_enough_for_all(alarm: Alarm, response: Response, is_mended: fn(Size) -> Bool) -> Bool {
+  gain = flow_of_all(with_mended(alarm, is_mended)) - flow_of_all(alarm)
+  working = response.stages.last()?.shuttle.trips.size else 0
+  gain > 0 and (working == 0 or F64(gain) >= F64(last_flow(response.stages)) / F64(working))
+}
+
+fn is_short_for_bridges(alarm: Alarm, response: Response) -> Bool {
+  response.verdict is :short_by(_) and is_enough_for_all(alarm, response, _ => true)
+}
+
+test "if weight limits leave a response short, a bridge is named, and it's enough if any one is" {
+  set_time_limit(120s)
+  var on_the_way_in = 0, for_the_uncalled = 0, with_others = 0
+  cases = List.filled_by(300, seed => drawn_grid(seed, seed % 3, 1 + seed % 2))
+  for seed, case in with_little_storage(cases) {
+    alarm = drawn_alarm(seed, case, 2)
+    response = response_to(alarm, max_quantity)
+    if not is_short_for_bridges(alarm, response) { continue }
+
+    :bridge(named) = response.bottleneck else panic("seed {seed} blames {response.bottleneck}")
+    roads = List<Size>.filled_by(alarm.property.roads.size, road => road)
+    enough = roads.filter(road => is_enough_for_all(alarm, response, other => other == road))
+    expect enough.is_empty() or enough.has(named)
+
+    mended = response_to(with_mended(alarm, road => road == named), max_quantity)
+    if enough.is_empty() {
+      with_others += 1
+    } else if mended.unable != response.unable {
+      on_the_way_in += 1
+    } else if mended.called.size > response.called.size {
+      for_the_uncalled += 1
+    }
+
+    var reversed = copy alarm
+    reversed.ours.reverse()
+    expect response_to(reversed, max_quantity).bottleneck == response.bottleneck
+  }
+
+  expect on_the_way_in >= 10 and for_the_uncalled >= 10 and with_others >= 10
+}
+
+test "otherwise, with no gallons given, the bottleneck is that of a plan for the same tankers" {
   set_time_limit(120s)
   for seed, case in drawn_cases(40, seed => seed % 3, seed => 1 + seed % 2) {
     var alarm = drawn_alarm(seed, case, 3)
     alarm.reserves.gallons.clear()
     response = response_to(alarm, drawn_need(seed))
+    if is_short_for_bridges(alarm, response) { continue }
+
     at = if response.verdict is :met_at(second) { second } else { Int.max_value() }
     there = tankers_there(alarm, response.called, at)
     expect response.bottleneck == plan(alarm.property, there, []).bottleneck
