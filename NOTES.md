@@ -22,7 +22,8 @@
 8. Reordering the company's tankers never changes the flow or the bottleneck.
 9. If a bridge is named and mending any one bridge would be enough, mending the named one is.
 
-In a response, rules 1 to 4 and 6 to 9 hold for each stage and the tankers that are there, and also:
+In a response, rules 1 to 4 and 6 to 8 hold for each stage and the tankers that are there. Rule 9 holds
+too, by the flow that the bridges were judged by, which is below. Also:
 
 10. No tanker comes in over a bridge that can't carry it full, and its arrival is the sum of its
     listed steps.
@@ -81,5 +82,9 @@ In every plan and stage:
 - A stage's trips are chosen for their flow, without regard to the need, and only those trips are
   judged. So a stage can be short where other trips, with no more flow, would have met the need by the
   allowance for rounding. That can happen after an earlier stage has met it, and the verdict stands.
-- A response's bottleneck is about the tankers that are there. A bridge isn't named for delaying a
-  tanker on its way in, or for keeping it away.
+- When the need isn't met, the weight limits are first judged by the flow of all the listed tankers,
+  called or not, and those on the way in count too. If they cost at least what the last stage's average
+  working tanker brings, or any flow if none works, the bottleneck is a bridge. It's chosen as above, by
+  what repairs would add to that flow. The overloaded ones then include those on the quickest way in of
+  each tanker that's kept out. A bridge that only delays an arrival isn't named.
+- Otherwise, a response's bottleneck is about the tankers that are there, and is the tankers if none is.

@@ -127,6 +127,9 @@ longer. A source that has none there, or is past its end, never runs dry.
   The bottleneck is that stage's, and may be `source_gallons`. A shortfall and a goal of 98% go by the
   stated flows, with no allowance for rounding. If the stage that meets the need is stated below it,
   the dispatcher's sheet says that the difference is only rounding.
+- **If it's short, a bridge is blamed first,** even one that keeps tankers from coming in, or makes the
+  neighbors not worth calling. That's if weight limits cost all the listed tankers at least what the last
+  stage's average working tanker brings, or any flow if none works. One that only delays them isn't named.
 
 The choice is exact if at most six neighbors can get there, or can do so by the time that calling
 everyone would meet the need. Beyond that a search may miss the best group, but it meets the need
@@ -262,9 +265,11 @@ how close the searches come, were measured with no pins.
   that it may use. That goes by the plan's own estimate of the waits, and not by the two-day drill.
 - A response has the quickest arrivals, and with up to six neighbors the right goal, group, order of
   calls and flows, by a slow model that plans each stage of each group. The cases include gallons and
-  ratings at just the need, and 1 gpm to either side. Its bottleneck is that of an advance plan if no
-  gallons are given, and otherwise is checked by lifting limits. The order of your tankers changes no
-  flow, bottleneck or call.
+  ratings at just the need, and 1 gpm to either side. The order of your tankers changes no flow,
+  bottleneck or call.
+- If weight limits leave a response short, a bridge is named, and if mending any one would be enough,
+  mending that one is, by mending each road in turn. Otherwise its bottleneck is that of an advance plan
+  if no gallons are given, and is checked by lifting limits if they are.
 - A call returns at all. Overflow and indexes are checked as it runs, and are tested with the
   smallest and largest quantities. The range of the input is checked on every call.
 - The C caller prints both sheets correctly.

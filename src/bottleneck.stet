@@ -1,10 +1,11 @@
 // Names what limits a shuttle's flow.
 
+import ./bridges { bridge_for_shuttle }
 import ./property { Property, Site, Tanker, max_quantity }
 import ./queues { Run, dump_percent_used, ration_percent_used, source_percent_used }
 import ./reserves { Reserves, never_dry }
 import ./rules
-import ./schedule { Shuttle, best_shuttle, retimed, run_of, survey }
+import ./schedule { Shuttle, retimed, run_of }
 import ./search { Assignment, Choices, best_from, flow_of }
 
 pub type Bottleneck =
@@ -45,9 +46,7 @@ pub fn bottleneck(
     any choices in fleet { choices.size > 0 }
   }
 
-  if costliest_bridge(property, tankers, fleet, shuttle, reserves) is some(road) {
-    return :bridge(road)
-  }
+  if bridge_for_shuttle(property, tankers, shuttle, reserves) is some(road) { return :bridge(road) }
 
   if not fleet.is_empty() and fleet.all(choices => choices.is_empty()) { return :no_source }
 
@@ -55,7 +54,7 @@ pub fn bottleneck(
   gain = eased_flow - shuttle.flow
   margin = shuttle.rounding_margin()
   is_crowded =
-    shuttle.idle.any(idle => idle.reason is :not_needed) or is_worth_a_tanker(gain, shuttle)
+    shuttle.idle.any(idle => idle.reason is :not_needed) or shuttle.is_worth_a_tanker(gain)
   if is_crowded and gain > margin { return site }
 
   // If these two tie, both are likely just taking the last of some other site's room.
@@ -64,7 +63,7 @@ pub fn bottleneck(
 
   // A truck is only worth buying if it adds a quarter of what the average one brings.
   twin_gain = with_twin - shuttle.flow
-  if twin_gain > margin and is_worth_a_tanker(4 * twin_gain, shuttle) { return :tankers }
+  if twin_gain > margin and shuttle.is_worth_a_tanker(4 * twin_gain) { return :tankers }
 
   // Easing a full site gains nothing if it's only nearly full, or if another is full too.
   fullest_site(property, shuttle.trips.map(run_of), reserves) else :tankers
@@ -86,11 +85,6 @@ fn flow_with_twin(
   })
 
   flows.max()
-}
-
-// Whether a gain is at least what the average working tanker brings.
-fn is_worth_a_tanker(gain: Int, shuttle: Shuttle) -> Bool {
-  gain > 0 and gain * shuttle.trips.size >= shuttle.flow
 }
 
 // Lifts each limit of each site in turn. Returns the one that gives the most flow, and that flow.
@@ -172,135 +166,4 @@ fn fullest_site(property: Property, runs: [Run], reserves: Reserves) -> Bottlene
 
   (fullest, most) = used.max_by(((_, percent)) => percent) else panic("the dump has limits")
   if most > 50 { fullest } else { none }
-}
-
-// Weight limits are the bottleneck if they cost as much flow as an average tanker brings. This then
-// returns a road that would give back that much if it alone were mended, or else one of several
-// that have to be mended together. It prefers a road on the ways that would be best with no limits,
-// and of those the one whose limit would cost the most if it were the only one.
-fn costliest_bridge(
-  property: Property,
-  tankers: [Tanker],
-  fleet: [Choices],
-  shuttle: Shuttle,
-  reserves: Reserves,
-) -> Size? {
-  claim if result is some(road) { rules.is_on_property(property, :bridge(road)) }
-
-  if property.roads.all(road => road.bridge_limit is none) { return none }
-
-  unlimited = shuttle_with_one_limit(property, tankers, none, reserves)
-  if not is_worth_a_tanker(unlimited.flow - shuttle.flow, shuttle) { return none }
-
-  alone = overloaded_roads(property, unlimited).map(road => {
-    (shuttle_with_one_limit(property, tankers, road, reserves).flow, road)
-  })
-
-  suspects = alone.sorted().map(((_, road)) => road)
-
-  // Of two weak bridges side by side, neither costs much as the only limit, but mending one is
-  // enough.
-  enough =
-    suspects.first_where(road => is_enough_to_mend(property, tankers, shuttle, [road], reserves))
-  if enough is some(road) { return road }
-
-  // One bridge on a slower way may do what none of those can alone.
-  others = bridged_roads(property).filter(road => not suspects.has(road))
-  gains = useful_repairs(property, tankers, fleet, others)
-    .map(road => (road, gain_by_mending(property, tankers, shuttle, [road], reserves)))
-  if gains.max_by(((_, gain)) => gain) is some((road, gain)) and is_worth_a_tanker(gain, shuttle) {
-    return road
-  }
-
-  // Leave out each one that the others can do without, starting with the least costly.
-  var needed = copy suspects
-  for road in suspects.reversed() {
-    invariant every kept in needed { rules.is_on_property(property, :bridge(kept)) }
-
-    rest = needed.filter(other => other != road)
-    if is_enough_to_mend(property, tankers, shuttle, rest, reserves) { needed = rest }
-  }
-
-  needed.first()
-}
-
-// Whether mending these roads' bridges would add as much as an average tanker brings.
-fn is_enough_to_mend(
-  property: Property,
-  tankers: [Tanker],
-  shuttle: Shuttle,
-  roads: [Size],
-  reserves: Reserves,
-) -> Bool {
-  is_worth_a_tanker(gain_by_mending(property, tankers, shuttle, roads, reserves), shuttle)
-}
-
-fn gain_by_mending(
-  property: Property,
-  tankers: [Tanker],
-  shuttle: Shuttle,
-  roads: [Size],
-  reserves: Reserves,
-) -> Int {
-  best_shuttle(mended(copy property, roads), tankers, reserves).flow - shuttle.flow
-}
-
-fn mended(take property: Property, roads: [Size]) -> Property {
-  for road in roads { property.roads[road].bridge_limit = none }
-  property
-}
-
-fn bridged_roads(property: Property) -> List<Size> {
-  roads = List<Size>.filled_by(property.roads.size, road => road)
-  roads.filter(road => property.roads[road].bridge_limit is not none)
-}
-
-// Keeps the roads whose mending alone would give some tanker a new run or a quicker one. No other
-// could change the plan, and a county has too many bridges to plan for each.
-fn useful_repairs(
-  property: Property,
-  tankers: [Tanker],
-  fleet: [Choices],
-  roads: [Size],
-) -> List<Size> {
-  claim every road in result { roads.has(road) }
-  decreases roads.size
-
-  // Mending never slows a run, so if all of them together change nothing, none does alone.
-  if roads.is_empty() or survey(mended(copy property, roads), tankers) == fleet { return [] }
-  if roads.size == 1 { return roads }
-
-  half = roads.size / 2
-  useful_repairs(property, tankers, fleet, roads[..half])
-    + useful_repairs(property, tankers, fleet, roads[half..])
-}
-
-// Plans as if only this road had a weight limit. The result isn't safe to give to the caller.
-fn shuttle_with_one_limit(
-  property: Property,
-  tankers: [Tanker],
-  kept: Size?,
-  reserves: Reserves,
-) -> Shuttle {
-  var imagined = copy property
-  for index, edit road in imagined.roads {
-    if kept != index { road.bridge_limit = none }
-  }
-
-  best_shuttle(imagined, tankers, reserves)
-}
-
-fn overloaded_roads(property: Property, shuttle: Shuttle) -> List<Size> {
-  claim every road in result { rules.is_on_property(property, :bridge(road)) }
-
-  var roads = Set<Size>()
-  for trip in shuttle.trips {
-    for leg in [trip.out, trip.back] {
-      for drive in leg.drives {
-        if not property.roads[drive.road].carries(leg.weight) { roads.add(drive.road) }
-      }
-    }
-  }
-
-  roads.keys().sorted()
 }

@@ -1,7 +1,7 @@
 import ./lineup { Lineup }
 import ./property { Gallons, Road, Site }
 import ./samples { farm, roomy_site, small_farm, tanker }
-import ./schedule { schedule, survey }
+import ./schedule { best_shuttle, schedule, survey }
 import ./search { best_assignment }
 
 // Any gallons have to last for two hours.

@@ -20,7 +20,8 @@ pub type Verdict =
 // company's list, or for a neighbor, the size of that list plus its position in its own.
 pub data Response {
   verdict: Verdict,
-  // What limits the stage that first meets the need, or else the last one.
+  // What limits the stage that first meets the need. If none does, it's a bridge that costs all the
+  // listed tankers enough flow, or else what limits the last stage.
   bottleneck: Bottleneck,
   // The flow that neighbors are chosen for. It's the need, or else 98% of the most that was found.
   goal: Int,
@@ -59,11 +60,14 @@ pub fn response_of(muster: Muster, need: Gpm) -> Response {
   stages = muster.stages(group)
   meeting: read Stage? =
     stages.first_where(stage => muster.supply_of(stage.shuttle).reaches(:need(need)))
-  deciding = meeting else stages.last()
   last_flow = stages.last()?.shuttle.flow else 0
   Response {
     verdict: if meeting is some(stage) { :met_at(stage.at) } else { :short_by(need - last_flow) },
-    bottleneck: if deciding is some(stage) { muster.bottleneck_of(group, stage) } else { :tankers },
+    bottleneck: if meeting is some(stage) {
+      muster.bottleneck_of(group, stage)
+    } else {
+      muster.cause_of_shortfall(group, stages.last())
+    },
     goal: goal.flow(),
     called: group.sorted_by(neighbor => muster.neighbor_arrives_at(neighbor)),
     unable: muster.unable(),

@@ -39,6 +39,11 @@ pub fn Shuttle.rounding_margin(self) -> Int {
   1 + @flow / shortest
 }
 
+// Whether a gain is at least what the average working tanker brings, or is any flow if none works.
+pub fn Shuttle.is_worth_a_tanker(self, gain: Int) -> Bool {
+  gain > 0 and gain * @trips.size >= @flow
+}
+
 // Lists the runs that each tanker could make.
 pub fn survey(property: Property, tankers: [Tanker]) -> List<Choices> {
   claim is_surveyed(property, tankers, result)

@@ -2,6 +2,7 @@
 
 import ./arrivals { Arrival, Responder, arrival_of }
 import ./bottleneck { Bottleneck, bottleneck }
+import ./bridges { bridge_for_everyone }
 import ./goals { Goal, Supply }
 import ./lineup { Lineup }
 import ./property { Property, Tanker }
@@ -29,6 +30,7 @@ pub type Muster {
   pub readonly reserves: Reserves,
   // How many are the company's own.
   pub readonly ours: Size,
+  responders: List<Responder>,
   pub readonly tankers: List<Tanker>,
   fleet: List<Choices>,
   pub readonly arrivals: List<Arrival?>,
@@ -45,7 +47,7 @@ pub fn Muster.new(
   tankers = everyone.map(responder => responder.tanker)
   fleet = survey(property, tankers)
   arrivals = everyone.map(responder => arrival_of(property, responder))
-  Muster { property, reserves, ours: ours.size, tankers, fleet, arrivals }
+  Muster { property, reserves, ours: ours.size, responders: everyone, tankers, fleet, arrivals }
 }
 
 // The stages if this group is called.
@@ -184,6 +186,17 @@ pub fn Muster.bottleneck_of(self, group: Group, stage: Stage) -> Bottleneck {
   (lineup, fleet) = @line_up(@there_by(group, stage.at))
   assignment = best_assignment(@property, fleet, @reserves)
   bottleneck(@property, lineup.tankers, fleet, assignment, stage.shuttle, @reserves)
+}
+
+// What keeps the need from being met, given the last stage if anyone arrives. Weight limits come
+// first, since they may be why more tankers aren't there.
+pub fn Muster.cause_of_shortfall(self, group: Group, last: read Stage?) -> Bottleneck {
+  shuttle = last?.shuttle else Shuttle { flow: 0, trips: [], idle: [] }
+  if bridge_for_everyone(@property, @responders, shuttle, @reserves) is some(road) {
+    return :bridge(road)
+  }
+
+  if last is some(stage) { @bottleneck_of(group, stage) } else { :tankers }
 }
 
 fn Muster.line_up(self, there: [Size]) -> (Lineup, List<Choices>) {

@@ -352,7 +352,8 @@ test "gallons or a bridge are only blamed if they matter, and the tankers only i
   var cisterns = 0, bridges = 0
   for seed in 0..600 {
     alarm = drawn_alarm(seed, drawn_grid(seed, 1 + seed % 3, 1 + seed % 2), 1)
-    Response { stages, called, bottleneck, .. } = response_to(alarm, max_quantity)
+    response = response_to(alarm, max_quantity)
+    Response { stages, called, bottleneck, .. } = response
     shuttle = stages.last()?.shuttle else continue
     there = tankers_there(alarm, called, Int.max_value())
 
@@ -363,7 +364,8 @@ test "gallons or a bridge are only blamed if they matter, and the tankers only i
     })
 
     if is_enough.has(true) {
-      expect bottleneck is :bridge(road) and is_enough[road]
+      expect bottleneck is :bridge(road)
+        and (is_enough[road] or is_enough_for_all(alarm, response, other => other == road))
       bridges += 1
     }
 

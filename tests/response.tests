@@ -185,11 +185,8 @@ test "a bridge that keeps tankers from coming in is blamed, unless they'd add to
   expect response.verdict == :short_by(400) and response.bottleneck == :bridge(1)
 
   fire.ours.push(arriving(60))
-  (max_flow, limit) = each(
-    (200, Bottleneck.source_flow(0)),
-    (399, Bottleneck.source_flow(0)),
-    (400, Bottleneck.bridge(1)),
-  )
+  (max_flow, limit) =
+    each((200, Bottleneck.source_flow(0)), (399, Bottleneck.tankers), (400, Bottleneck.bridge(1)))
   fire.property.sources[0].max_flow = max_flow
   expect fire.response().bottleneck == limit
 }
