@@ -4,10 +4,10 @@ set -eu
 
 stet build --lib c shuttle.stet -o dist/c
 
-# Takes a program's name, and any more flags as one argument.
+# Takes a program's name, any more flags as one argument, and its file if that isn't in hosts/c.
 compile() {
-  cc -O2 -Wall -Wextra -Werror ${CFLAGS-} ${2-} -iquote dist/c "hosts/c/$1.c" dist/c/shuttle_rt.c \
-    dist/c/libshuttle.a -pthread -o "dist/$1"
+  cc -O2 -Wall -Wextra -Werror ${CFLAGS-} ${2-} -iquote dist/c "${3-hosts/c/$1.c}" \
+    dist/c/shuttle_rt.c dist/c/libshuttle.a -pthread -o "dist/$1"
 }
 
 compile tests
@@ -78,3 +78,22 @@ Tanker 2: stays out, as it has no safe route to Otter Creek, where it's pinned
 TRIPS OF THE LAST STAGE: 788 gpm
 Tanker 2: stays out, as it has no safe route to Otter Creek, where it's pinned
 END
+
+# Takes edits to the sample that leave no tanker a source, which both sheets have to word alike.
+expect_no_source() {
+  sed "$1" hosts/c/preplan.c > dist/edited.c
+  compile preplan -Wno-override-init dist/edited.c
+  dist/preplan > dist/sheet.txt
+  grep '^Limited by' dist/sheet.txt > dist/limits.txt
+  diff - dist/limits.txt <<END
+Limited by: no route to a source that the tankers may use
+Limited by: no route to a source that the tankers may use
+END
+}
+
+# The pond can be reached, but everyone is pinned to the creek, and no road from the farm goes there.
+cut_off_creek='s/from = FARM, .to = CREEK/from = WESTON, .to = CREEK/'
+expect_no_source "$cut_off_creek; s/{.capacity/{.pinned_to = PIN(1), .capacity/; s/ NO_PIN$/ PIN(1)/"
+
+# Nobody is pinned, and neither source can be reached.
+expect_no_source "$cut_off_creek; s/from = CORNERS, .to = POND/from = ELK_RUN, .to = POND/"

@@ -90,6 +90,11 @@ test "a tanker that's pinned where no road goes has no source, and another's bri
   property.roads[0].bridge_limit = each(36_699, 36_700)
   Plan { shuttle, bottleneck, .. } = plan(property, [pinned(1)], [])
   expect shuttle.idle == [Idle { tanker: 0, reason: :no_route }] and bottleneck == :no_source
+
+  ours = Responder { ..arriving(60), tanker: pinned(1) }
+  response = respond(property, for_two_hours(400), [ours], [], [])
+  expect response.stages.map(stage => stage.shuttle) == [shuttle]
+    and response.bottleneck == :no_source
 }
 
 test "the most useful neighbor is chosen with its pin kept" {
