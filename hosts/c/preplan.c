@@ -159,7 +159,7 @@ static void print_bottleneck(shuttle_Bottleneck limit) {
   printf("Limited by: ");
   switch (limit.kind) {
     case shuttle_Bottleneck_tankers: puts("the number of tankers"); break;
-    case shuttle_Bottleneck_no_source: puts("no source that can be reached"); break;
+    case shuttle_Bottleneck_no_source: puts("no route to a source that the tankers may use"); break;
     case shuttle_Bottleneck_bridge: printf("the bridge on %s\n", road_names[limit.bridge]); break;
     case shuttle_Bottleneck_source_flow:
       printf("the supply at %s\n", source_name(limit.source_flow));
