@@ -1,12 +1,7 @@
 # Notes
 
 ## Open questions
-- Does your program start each `shuttle_Tanker` from an initializer or from zeros? The pin is a new
-  field of that struct, and this takes it that it does. If it sets the fields one by one in memory that
-  was never cleared, compiling again isn't enough, since what was there could be read as a pin.
-- What should a pinned tanker be told if it can't get to its source and back, but could use another?
-  For now it stays out with "no route", since it has none that it may take. If that leaves no tanker
-  with a route, the bottleneck is a bridge or "no source", as the pin itself can't be.
+None.
 
 ## Rules that must always hold
 1. No tanker is sent over a bridge that can't carry what it weighs on that leg, empty or full.
@@ -17,7 +12,7 @@
 5. A neighbor is only recommended if its tanker raises the flow, and no plan that's found with another
    raises it more, even by planning it directly. One is recommended if any adds more than rounding.
 6. Each tanker is listed once, as working or as staying out, and is only told that it has no route if
-   it has none. A pinned tanker's routes are those to its own source.
+   it has none. A pinned tanker's routes are those to its own source, even if it could use another.
 7. At a site that stores no water, no listed fill or dump is quicker than its `max_flow` allows.
 8. Reordering the company's tankers never changes the flow or the bottleneck.
 9. If a bridge is named and mending any one bridge would be enough, mending the named one is.
