@@ -67,9 +67,9 @@ drive from the station, with its bridges, and a source that runs dry only count 
 
 Every assignment is tried if there are at most 5,000, as with six tankers and three sources. Larger
 plans get a search that may miss the best one. Ten tankers, ten neighbors, five sources and 1,740
-roads take a second or two, and twenty of each with eight sources about a minute (slow/county.sh).
+roads take a second or two, and twenty of each with eight sources about five (slow/county.sh).
 Finding the bridge to mend takes longer where hundreds are weak. With 870 bridges on those roads, it
-has taken 9 seconds for ten tankers, and two and a half minutes for twenty.
+has taken 15 seconds for ten tankers, and nearly a minute for twenty.
 
 ## Asking whom to call
 
@@ -149,6 +149,9 @@ tankers of your own, and eight sources that store no water:
 | 30 | together | 1,800 gpm | 14 | 3 |
 | 20 | a minute apart | can't be met | 18 | 7 |
 | 40 | ten seconds apart | can't be met | 18 | 11 |
+
+On 1,740 roads, with a need that none could meet, twelve neighbors and four sources took 11 to 14
+seconds, and twenty with eight took 13 to 22. With 870 bridges and one to blame, those took up to 44 and 83.
 
 ## Pinning a tanker to one source
 
@@ -243,6 +246,9 @@ how close the searches come, were measured with no pins.
 - Routes are the quickest that are open, and small plans with stored water and a place for every
   tanker have the best flow, by slow models. On 200 drawn fleets of six, the search for larger plans
   was never more than 4% short of trying every assignment.
+- Beyond 64 pairs of a tanker and a source that it could use, that search tries only the likeliest
+  changes, and then every move of one tanker. On 120 drawn fleets of 13 to 20, its flow was the same on
+  average as if it tried them all, and at worst 2% less.
 - The waits are usually close, by a two-day simulated drill with both lines for places and each
   site's `max_flow`. These figures aren't bounds.
   - **Where every site stores water,** it delivered 97% to 102% of the stated flow in 400 drawn cases,
@@ -270,6 +276,8 @@ how close the searches come, were measured with no pins.
 - If weight limits leave a response short, a bridge is named, and if mending any one would be enough,
   mending that one is, by mending each road in turn. Otherwise its bottleneck is that of an advance plan
   if no gallons are given, and is checked by lifting limits if they are.
+- A cistern of just the right size meets a need that's up to 89% of what the tankers could haul.
+- A need that a few of forty neighbors can meet is answered in seconds, however they arrive.
 - A call returns at all. Overflow and indexes are checked as it runs, and are tested with the
   smallest and largest quantities. The range of the input is checked on every call.
 - The C caller prints both sheets correctly.

@@ -1,5 +1,7 @@
 # Reviews
 
+Each is of the commit that it names. Both bugs, and cases 1, 3, 4, 7 and 11, have since been fixed.
+
 ## 2027-01-08, of c726f0a
 
 One bug was found. Everything was tried from C, against the released library.
