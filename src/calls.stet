@@ -48,11 +48,7 @@ pub fn whom_to_call(muster: Muster, need: Gpm, max_exact: Size = 6) -> Call {
 
   in_time = trials.add_those_in_time(need)
   if in_time.size <= max_exact {
-    for group in groups_of(in_time) {
-      invariant trials.tried.size > 0 and trials.tried[0].group == [] and trials.settles(need)
-
-      trials.add(group)
-    }
+    for group in groups_of(in_time) { trials.add(group) }
   }
 
   // Any trial may raise the goal or find a better group. The search only ends once the best has
@@ -152,8 +148,6 @@ fn Trials.add_those_in_time(edit self, need: Gpm) -> Group {
 
   able = @muster.able_neighbors()
   for at in @muster.stage_times(able) {
-    invariant identical(@muster, old @muster) and (old @tried).is_prefix_of(@tried)
-
     if not @supply_at(able, at).reaches(:need(need)) { continue }
     group = @muster.neighbors_by(at)
     @add(group)

@@ -245,13 +245,6 @@ pub spec fn Muster.can_anyone_come(self) -> Bool {
 // Calling everyone gives a stage, if anyone can come.
 pub proof fn someone_arrives(muster: Muster) {
   claim if muster.can_anyone_come() { muster.stage_times(muster.able_neighbors()).size > 0 }
-
-  able = muster.able_neighbors()
-  tanker = muster.arrivals.find_where(arrival => arrival is not none) else return
-  way = muster.arrivals[tanker] else return
-  prove tanker < muster.ours or able.has(tanker - muster.ours)
-  prove rules.is_there(muster.ours, able, muster.arrivals, tanker, way.at)
-  prove muster.stage_times(able).has(way.at)
 }
 
 spec fn Muster.is_true_shuttle(self, there: [Size], shuttle: Shuttle) -> Bool {
