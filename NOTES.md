@@ -1,27 +1,30 @@
 # Notes
 
-## Open questions
-None.
-
 ## Rules that must always hold
-1. No tanker is sent over a bridge that can't carry what it weighs on that leg, empty or full.
+These hold of every plan, and of each stage of a response and the tankers that are there by then.
+
+1. No tanker is sent over a bridge that can't carry what it weighs on that leg, empty or full. That
+   includes its way in from its station, which it drives full.
 2. The stated flow is never more than the sources, the tankers or the dumping places can each handle.
-3. Every round trip equals the sum of its listed steps, in whole seconds.
+3. Every round trip and every arrival equals the sum of its listed steps, in whole seconds.
 4. A tanker's directions can be driven: they join up, from the fire to its source and back, and never
    go the wrong way on a one-way road.
-5. A neighbor is only recommended if its tanker raises the flow, and no plan that's found with another
-   raises it more, even by planning it directly. One is recommended if any adds more than rounding.
-6. Each tanker is listed once, as working or as staying out, and is only told that it has no route if
-   it has none. A pinned tanker's routes are those to its own source, even if it could use another.
+5. Each tanker is listed once, as working or as staying out, and is only told that it has no route if
+   it has none.
+6. A pinned tanker never fills at any other source. Its routes are those to its own source, even if it
+   could use another.
 7. At a site that stores no water, no listed fill or dump is quicker than its `max_flow` allows.
 8. Reordering the company's tankers never changes the flow or the bottleneck.
 9. If a bridge is named and mending any one bridge would be enough, mending the named one is.
+   [Naming a bridge](#naming-a-bridge) says what's enough.
 
-In a response, rules 1 to 4 and 6 to 8 hold for each stage and the tankers that are there. Rule 9 holds
-too, by the flow that the bridges were judged by, which is below. Also:
+In an advance plan:
 
-10. No tanker comes in over a bridge that can't carry it full, and its arrival is the sum of its
-    listed steps.
+10. A neighbor is only recommended if its tanker raises the flow, and no plan that's found with another
+    raises it more, even by planning it directly. One is recommended if any adds more than rounding.
+
+In a response:
+
 11. No stage, kept up for the duration, averages more from a source than its gallons allow.
 12. Nobody is called if our tankers meet the need alone, and without any one called neighbor, the goal
     would be reached later or never.
@@ -30,30 +33,9 @@ too, by the flow that the bridges were judged by, which is below. Also:
 15. The need is never said to be met when the dump or the sources in use don't allow it.
 16. If any listed tanker can get to the fire, at least one is sent.
 
-In every plan and stage:
-
-17. A pinned tanker never fills at any other source.
-
 ## Other rules
-- The bottleneck is the first of these that applies:
-  1. A bridge, if weight limits cost at least the flow that an average working tanker brings, or any
-     flow if none works. Repairs are enough if they'd add that much. Just one bridge is named:
-     - Of those that a plan with no limits would overload and that are enough alone, the one that
-       would cost the most if it were the only limit.
-     - Failing that, of any others that are enough alone, the first of those that would add the most.
-     - Failing that, one of a set of the overloaded ones that's enough and has no bridge to spare.
-       Among them, it would cost the most if it were the only limit.
-  2. No source, if no tanker can get to one that it may use, and back.
-  3. The site's limit that would add the most flow if it were lifted, which is its `max_flow`, the
-     number and speed of its places, or in a response its gallons. This applies if that adds more than
-     rounding could, and either a tanker isn't needed, it adds as much as an average working tanker
-     brings, or it beats one more tanker by more than rounding. "One more" is the best twin of one of
-     the company's own, or in a response of any that's there. A twin has the same pin.
-  4. The tankers, if one more would add more than rounding could, and at least a quarter of what an
-     average working tanker brings.
-  5. The fullest site, in whole percent rounded up, and the dump before a source. If none is more than
-     half full, it's the tankers. A source's gallons are named in place of its `max_flow` if they come
-     to fewer gpm.
+
+### Trips and waits
 - A listed wait is that tanker's average, rounded up, when all leave the fire together and are served
   first come first served. It's lengthened if a site would otherwise be overloaded.
 - A source that can't keep up, by its `max_flow` or its gallons, holds its tankers back, which changes
@@ -67,19 +49,51 @@ In every plan and stage:
   trips. A pin gives a tanker no right to work, so it stays out if the others do as well without it.
 - A tanker always carries a full load, and takes the quickest roads that are open to its weight.
 - A bridge carries exactly its posted weight, one tanker at a time. Waits for a bridge aren't counted.
+
+### The most useful neighbor
 - A neighbor has to add more than rounding could, which is 1 gpm plus the flow over the shortest
   round trip's seconds (2 gpm for 700 gpm and 600 seconds). Of equally useful ones, the first is named.
 - Each neighbor is planned as if it were the company's own tanker, and also starting from the company's
   plan. The better is kept, so in a large fleet its flow may be above that of planning it directly.
+
+### Stages
 - Each stage is planned afresh, so a tanker may change sources or drop out when another arrives. If
   that plan has less flow than the stage before, the earlier trips go on and the newcomers stay out,
   though one might add a little by joining them.
 - A stage's trips are chosen for their flow, without regard to the need, and only those trips are
   judged. So a stage can be short where other trips, with no more flow, would have met the need by the
   allowance for rounding. That can happen after an earlier stage has met it, and the verdict stands.
-- When the need isn't met, the weight limits are first judged by the flow of all the listed tankers,
-  called or not, and those on the way in count too. If they cost at least what the last stage's average
-  working tanker brings, or any flow if none works, the bottleneck is a bridge. It's chosen as above, by
-  what repairs would add to that flow. The overloaded ones then include those on the quickest way in of
-  each tanker that's kept out. A bridge that only delays an arrival isn't named.
-- Otherwise, a response's bottleneck is about the tankers that are there, and is the tankers if none is.
+
+### The bottleneck
+A response's bottleneck is about the tankers that are there, and is the tankers if none is, unless a
+bridge is named. It's the first of these that applies:
+
+1. A bridge, as below.
+2. No source, if no tanker can get to one that it may use, and back.
+3. The site's limit that would add the most flow if it were lifted, which is its `max_flow`, the
+   number and speed of its places, or in a response its gallons. This applies if that adds more than
+   rounding could, and either a tanker isn't needed, it adds as much as an average working tanker
+   brings, or it beats one more tanker by more than rounding. "One more" is the best twin of one of
+   the company's own, or in a response of any that's there. A twin has the same pin.
+4. The tankers, if one more would add more than rounding could, and at least a quarter of what an
+   average working tanker brings.
+5. The fullest site, in whole percent rounded up, and the dump before a source. If none is more than
+   half full, it's the tankers. A source's gallons are named in place of its `max_flow` if they come
+   to fewer gpm.
+
+### Naming a bridge
+Repairs are *enough* if they'd add at least the flow that an average working tanker brings, or any flow
+if none works. A bridge is named if mending them all would be enough.
+
+That goes by the flow of the tankers that are there. But a response that's short first goes by the flow
+of all the listed tankers, called or not, and by its last stage's average tanker. Bridges on the way in
+then count too, though one that only delays an arrival isn't named.
+
+A bridge is *overloaded* if a plan with no limits would overload it, or a tanker that's kept out would
+on its quickest way in. Just one bridge is named:
+
+1. Of the overloaded ones that are enough alone, the one that would cost the most if it were the only
+   limit.
+2. Failing that, of any others that are enough alone, the first of those that would add the most.
+3. Failing that, one of a set of the overloaded ones that's enough and has no bridge to spare. Among
+   them, it would cost the most if it were the only limit.
