@@ -1,4 +1,4 @@
-import /tests/drawn { drawn_alarm, drawn_cases }
+import /tests/drawn { drawn_fire, drawn_cases }
 
 // The goal for a need of 500 gpm, if this is the best that any group supplies.
 fn goal_after(supply: Supply) -> Goal {
@@ -22,8 +22,8 @@ test "the search nearly always calls the best group, and its goal is within 2% o
   set_time_limit(120s)
   var exact = 0
   for seed, case in drawn_cases(25, seed => 1 + seed % 2, seed => 1 + seed % 3 / 2) {
-    alarm = drawn_alarm(seed, case, 7)
-    muster = Muster(alarm.property, alarm.reserves, alarm.ours, alarm.neighbors)
+    fire = drawn_fire(seed, case, 7)
+    muster = Muster(fire.property, fire.reserves(), fire.ours, fire.neighbors)
     need = 300 + 137 * seed % 900
     found = whom_to_call(muster, need, max_exact: 0)
     best = whom_to_call(muster, need, max_exact: 7)

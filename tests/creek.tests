@@ -1,8 +1,8 @@
 // Plans with a source near the fire that can't keep up with even one tanker.
 
-import /shuttle { plan, respond }
+import ./fires { Fire }
+import /shuttle { plan }
 import /src/property { Gallons, Site, Tanker }
-import /src/response { Need }
 import /src/samples { arriving, pond_farm, tanker, with_creek }
 import /src/schedule { Shuttle }
 
@@ -35,8 +35,8 @@ test "a neighbor is named for what it would bring from a creek" {
 test "a neighbor is called for what it would bring from a creek, or a cistern that gives as much" {
   (max_flow, held): (Int, Gallons?) = each((50, none), (1000, some(6000)))
   property = with_creek(pond_farm(), seconds: 30, max_flow)
-  need = Need { flow: 1040, seconds: 7200 }
-  response = respond(property, need, [arriving(60); 5], [arriving(600)], [none, held])
+  fire = Fire { property, need: 1040, ours: [arriving(60); 5], neighbors: [arriving(600)] }
+  response = Fire { ..fire, gallons: [none, held] }.response()
   expect response.called == [0] and response.verdict == :met_at(600)
   expect is_within(1, response.stages[1].shuttle.flow, 1050)
 }

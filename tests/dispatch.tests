@@ -2,10 +2,11 @@
 
 import random
 import ./drawn {
-  Alarm, drawn_alarm, drawn_cases, drawn_grid, drawn_pin, storing_cases, with_little_storage,
+  drawn_cases, drawn_fire, drawn_grid, drawn_pin, storing_cases, with_little_storage,
   with_pin_below,
 }
 import ./easing { adds_a_tankers_share }
+import ./fires { Fire, flows }
 import ./model { drive_seconds }
 import /shuttle { plan, respond }
 import /src/arrivals { Responder }
@@ -15,58 +16,50 @@ import /src/schedule { Shuttle, best_shuttle }
 import /src/stages { Stage }
 import /src/trips { Trip }
 
-fn response_to(alarm: Alarm, flow: Gpm) -> Response {
-  need = Need { flow, seconds: alarm.reserves.seconds }
-  respond(alarm.property, need, alarm.ours, alarm.neighbors, alarm.reserves.gallons)
-}
-
-fn drawn_need(seed: Int) -> Gpm { 150 + 137 * seed % 900 }
-
-fn arrives_at(alarm: Alarm, responder: Responder) -> Int? {
+fn arrives_at(fire: Fire, responder: Responder) -> Int? {
   weight = F64(responder.tanker.empty_weight) + F64(responder.tanker.capacity) * 835.0 / 100.0
-  driving = try drive_seconds(alarm.property.roads, [responder.station], 0, weight)
+  driving = try drive_seconds(fire.property.roads, [responder.station], 0, weight)
   responder.turnout + (driving.to_int() else panic("it's a time"))
 }
 
-fn numbers_there(alarm: Alarm, called: [Size], at: Int) -> List<Size> {
-  everyone = alarm.ours + alarm.neighbors
-  var numbers = List<Size>.filled_by(alarm.ours.size, i => i)
-  for neighbor in called.sorted() { numbers.push(alarm.ours.size + neighbor) }
-  numbers.filter(i => arrives_at(alarm, everyone[i]) is some(second) and second <= at)
+fn numbers_there(fire: Fire, called: [Size], at: Int) -> List<Size> {
+  everyone = fire.ours + fire.neighbors
+  var numbers = List<Size>.filled_by(fire.ours.size, i => i)
+  for neighbor in called.sorted() { numbers.push(fire.ours.size + neighbor) }
+  numbers.filter(i => arrives_at(fire, everyone[i]) is some(second) and second <= at)
 }
 
-fn tankers_there(alarm: Alarm, called: [Size], at: Int) -> List<Tanker> {
-  everyone = alarm.ours + alarm.neighbors
-  numbers_there(alarm, called, at).map(i => everyone[i].tanker)
+fn tankers_there(fire: Fire, called: [Size], at: Int) -> List<Tanker> {
+  everyone = fire.ours + fire.neighbors
+  numbers_there(fire, called, at).map(i => everyone[i].tanker)
 }
 
 // The most that the dump and the sources in use allow.
-fn flow_allowed(alarm: Alarm, trips: [Trip]) -> Int {
+fn flow_allowed(fire: Fire, trips: [Trip]) -> Int {
   var total = 0
   for source in Set.of(trips.map(trip => trip.source)) {
-    var limits: List<Int> = [alarm.property.sources[source].max_flow]
-    if alarm.reserves.gallons.get(source) is some(some(gallons)) {
-      limits.push(gallons * 60 / alarm.reserves.seconds)
-    }
+    var limits: List<Int> = [fire.property.sources[source].max_flow]
+    if fire.gallons.get(source) is some(some(gallons)) { limits.push(gallons * 60 / fire.seconds) }
 
     total += (limits.min() else panic("it has a max_flow"))
   }
 
-  min(total, alarm.property.dump.max_flow)
+  min(total, fire.property.dump.max_flow)
 }
 
-fn model_meets(alarm: Alarm, shuttle: Shuttle, need: Gpm) -> Bool {
+fn model_meets(fire: Fire, shuttle: Shuttle) -> Bool {
+  need = fire.need
   if shuttle.flow >= need { return true }
   shortest = shuttle.trips.map(trip => trip.seconds).min() else return false
-  need - shuttle.flow <= 1 + shuttle.flow / shortest and need <= flow_allowed(alarm, shuttle.trips)
+  need - shuttle.flow <= 1 + shuttle.flow / shortest and need <= flow_allowed(fire, shuttle.trips)
 }
 
 // Each shuttle's tankers are numbered among those that it was planned for.
-fn model_stages(alarm: Alarm, called: [Size]) -> List<Stage> {
-  coming = alarm.ours + called.map(neighbor => alarm.neighbors[neighbor])
+fn model_stages(fire: Fire, called: [Size]) -> List<Stage> {
+  coming = fire.ours + called.map(neighbor => fire.neighbors[neighbor])
   var stages = List<Stage>()
-  for at in Set.of(coming.filter_map(responder => arrives_at(alarm, responder))).keys().sorted() {
-    var shuttle = best_shuttle(alarm.property, tankers_there(alarm, called, at), alarm.reserves)
+  for at in Set.of(coming.filter_map(responder => arrives_at(fire, responder))).keys().sorted() {
+    var shuttle = best_shuttle(fire.property, tankers_there(fire, called, at), fire.reserves())
     if shuttle.flow < last_flow(stages) { shuttle = stages[stages.size - 1].shuttle }
     stages.push(Stage { at, shuttle })
   }
@@ -74,38 +67,33 @@ fn model_stages(alarm: Alarm, called: [Size]) -> List<Stage> {
   stages
 }
 
-// The second and the flow of each stage.
-fn flows(stages: [Stage]) -> List<(Int, Int)> {
-  stages.map(stage => (stage.at, stage.shuttle.flow))
-}
-
 fn last_flow(stages: [Stage]) -> Int { stages.last()?.shuttle.flow else 0 }
 
-fn met_at(alarm: Alarm, stages: [Stage], need: Gpm) -> Int? {
-  stages.first_where(stage => model_meets(alarm, stage.shuttle, need))?.at
+fn met_at(fire: Fire, stages: [Stage]) -> Int? {
+  stages.first_where(stage => model_meets(fire, stage.shuttle))?.at
 }
 
-fn reached_at(alarm: Alarm, stages: [Stage], need: Gpm, goal: Int) -> Int {
-  if goal == need { return met_at(alarm, stages, need) else Int.max_value() }
+fn reached_at(fire: Fire, stages: [Stage], goal: Int) -> Int {
+  if goal == fire.need { return met_at(fire, stages) else Int.max_value() }
   stages.first_where(stage => stage.shuttle.flow >= goal)?.at else Int.max_value()
 }
 
 // The goal and the group. A higher code has the earliest neighbor that a lower one lacks.
-fn model_call(alarm: Alarm, need: Gpm) -> (Int, List<Size>) {
-  count = alarm.neighbors.size
+fn model_call(fire: Fire) -> (Int, List<Size>) {
+  count = fire.neighbors.size
   groups = List.filled_by(1 << count, code => {
     List<Size>.filled_by(count, i => i).filter(i => ((code >> (count - 1 - i)) & 1) == 1)
   })
 
-  stages = groups.map(group => model_stages(alarm, group))
+  stages = groups.map(group => model_stages(fire, group))
   most = stages.map(last_flow).max() else panic("calling nobody is a group")
-  is_met = stages.any(of_group => met_at(alarm, of_group, need) is not none)
-  goal = if is_met { need } else { most - 2 * most / 100 }
-  times = stages.map(of_group => reached_at(alarm, of_group, need, goal))
+  is_met = stages.any(of_group => met_at(fire, of_group) is not none)
+  goal = if is_met { fire.need } else { most - 2 * most / 100 }
+  times = stages.map(of_group => reached_at(fire, of_group, goal))
   if times[0] < Int.max_value() { return (goal, []) }
 
   if goal == 0 {
-    comers = groups[groups.size - 1].filter_map(i => (try arrives_at(alarm, alarm.neighbors[i]), i))
+    comers = groups[groups.size - 1].filter_map(i => (try arrives_at(fire, fire.neighbors[i]), i))
     return (goal, if comers.min() is some((_, first)) { [first] } else { [] })
   }
 
@@ -117,38 +105,38 @@ fn model_call(alarm: Alarm, need: Gpm) -> (Int, List<Size>) {
 }
 
 // Checks everything but the choice of neighbors and the bottleneck.
-fn expect_true_response(alarm: Alarm, need: Gpm, response: Response) {
-  arrivals = (alarm.ours + alarm.neighbors).map(responder => arrives_at(alarm, responder))
+fn expect_true_response(fire: Fire, response: Response) {
+  arrivals = (fire.ours + fire.neighbors).map(responder => arrives_at(fire, responder))
   expect response.arrivals.map(arrival => arrival?.at) == arrivals
   expect response.called
-    .map(i => (arrivals[alarm.ours.size + i] else panic("it can come"), i))
+    .map(i => (arrivals[fire.ours.size + i] else panic("it can come"), i))
     .is_sorted()
 
   expect response.stages.is_empty() == arrivals.all(at => at is none)
-  stages = model_stages(alarm, response.called)
+  stages = model_stages(fire, response.called)
   expect flows(response.stages) == flows(stages)
-  short = need - last_flow(stages)
+  short = fire.need - last_flow(stages)
   expect response.verdict
-    == if met_at(alarm, stages, need) is some(at) { :met_at(at) } else { :short_by(short) }
+    == if met_at(fire, stages) is some(at) { :met_at(at) } else { :short_by(short) }
 
-  reached = reached_at(alarm, stages, need, response.goal)
+  reached = reached_at(fire, stages, response.goal)
   for neighbor in response.called {
-    without = model_stages(alarm, response.called.filter(other => other != neighbor))
-    expect reached_at(alarm, without, need, response.goal) > reached
+    without = model_stages(fire, response.called.filter(other => other != neighbor))
+    expect reached_at(fire, without, response.goal) > reached
   }
 
-  for stage in response.stages { expect_water_to_last(alarm, stage.shuttle.trips) }
+  for stage in response.stages { expect_water_to_last(fire, stage.shuttle.trips) }
 }
 
-fn gallons_drawn(alarm: Alarm, trips: [Trip]) -> F64 {
-  trips.sum(trip => F64(trip.gallons) * F64(alarm.reserves.seconds) / F64(trip.seconds))
+fn gallons_drawn(fire: Fire, trips: [Trip]) -> F64 {
+  trips.sum(trip => F64(trip.gallons) * F64(fire.seconds) / F64(trip.seconds))
 }
 
-fn expect_water_to_last(alarm: Alarm, trips: [Trip]) {
-  for source, gallons in alarm.reserves.gallons {
+fn expect_water_to_last(fire: Fire, trips: [Trip]) {
+  for source, gallons in fire.gallons {
     held = gallons else continue
     visits = trips.filter(trip => trip.source == source)
-    expect gallons_drawn(alarm, visits) <= F64(held) + 1e-4
+    expect gallons_drawn(fire, visits) <= F64(held) + 1e-4
     expect visits.all(trip => trip.gallons <= held)
   }
 }
@@ -157,10 +145,10 @@ test "with up to six neighbors, the response is the model's" {
   set_time_limit(120s)
   var met = 0, short = 0, unable = 0
   for seed, case in drawn_cases(70, seed => seed % 4, seed => 1 + seed % 3 / 2) {
-    alarm = drawn_alarm(seed, case, seed % 7)
-    response = response_to(alarm, drawn_need(seed))
-    expect (response.goal, response.called.sorted()) == model_call(alarm, drawn_need(seed))
-    expect_true_response(alarm, drawn_need(seed), response)
+    fire = drawn_fire(seed, case, seed % 7)
+    response = fire.response()
+    expect (response.goal, response.called.sorted()) == model_call(fire)
+    expect_true_response(fire, response)
     unable += response.unable.size
     if response.called.size < 2 { continue }
     if response.verdict is :met_at(_) { met += 1 } else { short += 1 }
@@ -173,15 +161,14 @@ test "with about half of the tankers pinned, the response is the model's" {
   set_time_limit(120s)
   var rng = random.new(0), other_calls = 0
   for seed, case in drawn_cases(60, seed => seed % 4, seed => 2 + seed % 3 / 2) {
-    var alarm = drawn_alarm(seed, case, seed % 5)
-    need = drawn_need(seed)
-    with_no_pins = response_to(alarm, need).called
-    for edit one in alarm.ours { one.tanker.pinned_to = drawn_pin(edit rng, case.property) }
-    for edit one in alarm.neighbors { one.tanker.pinned_to = drawn_pin(edit rng, case.property) }
+    var fire = drawn_fire(seed, case, seed % 5)
+    with_no_pins = fire.response().called
+    for edit one in fire.ours { one.tanker.pinned_to = drawn_pin(edit rng, case.property) }
+    for edit one in fire.neighbors { one.tanker.pinned_to = drawn_pin(edit rng, case.property) }
 
-    response = response_to(alarm, need)
-    expect (response.goal, response.called.sorted()) == model_call(alarm, need)
-    expect_true_response(alarm, need, response)
+    response = fire.response()
+    expect (response.goal, response.called.sorted()) == model_call(fire)
+    expect_true_response(fire, response)
     if response.called != with_no_pins { other_calls += 1 }
   }
 
@@ -191,19 +178,19 @@ test "with about half of the tankers pinned, the response is the model's" {
 type Limit = gallons | source_flow | dump_flow
 
 // Sets one kind of limit to just this flow. The sources have a share each.
-fn limited_to(take alarm: Alarm, limit: Limit, flow: Gpm) -> Alarm {
-  count = alarm.property.sources.size
+fn limited_to(take fire: Fire, limit: Limit, flow: Gpm) -> Fire {
+  count = fire.property.sources.size
   shares = List.filled_by(count, source => (flow + source) / count)
-  seconds = alarm.reserves.seconds
+  seconds = fire.seconds
   match limit {
-    :gallons => alarm.reserves.gallons = shares.map(share => (share * seconds).ceil_div(60))
+    :gallons => fire.gallons = shares.map(share => (share * seconds).ceil_div(60))
     :source_flow => {
-      for source, edit site in alarm.property.sources { site.max_flow = shares[source] }
+      for source, edit site in fire.property.sources { site.max_flow = shares[source] }
     }
-    :dump_flow => alarm.property.dump.max_flow = flow
+    :dump_flow => fire.property.dump.max_flow = flow
   }
 
-  alarm
+  fire
 }
 
 test "with a limit at the need or a gallon a minute from it, the response is the model's" {
@@ -211,12 +198,14 @@ test "with a limit at the need or a gallon a minute from it, the response is the
   limit = each(Limit.all)
   var by_rounding = 0, just_short = 0
   for seed, case in drawn_cases(40, seed => 1 + seed % 3, seed => 1 + seed % 2) {
-    flow = drawn_need(seed) / 2
-    alarm = limited_to(drawn_alarm(seed, case, seed % 5), limit, flow)
+    drawn = drawn_fire(seed, case, seed % 5)
+    flow = drawn.need / 2
+    var fire = limited_to(drawn, limit, flow)
     for need in flow - 1..=flow + 1 {
-      response = response_to(alarm, need)
-      expect (response.goal, response.called.sorted()) == model_call(alarm, need)
-      expect_true_response(alarm, need, response)
+      fire.need = need
+      response = fire.response()
+      expect (response.goal, response.called.sorted()) == model_call(fire)
+      expect_true_response(fire, response)
       match response.verdict {
         :met_at(_) => if last_flow(response.stages) < need { by_rounding += 1 }
         :short_by(gpm) => if gpm <= 2 { just_short += 1 }
@@ -230,14 +219,14 @@ test "with a limit at the need or a gallon a minute from it, the response is the
 test "with more, nobody is called for nothing, and the need is met if calling everyone meets it" {
   set_time_limit(120s)
   for seed, case in drawn_cases(12, seed => seed % 3, seed => 1 + seed % 2) {
-    alarm = drawn_alarm(seed, case, 8 + seed % 4)
-    everyone = List<Size>.filled_by(alarm.neighbors.size, neighbor => neighbor)
-    with_everyone = model_stages(alarm, everyone)
+    var fire = drawn_fire(seed, case, 8 + seed % 4)
+    with_everyone = model_stages(fire, fire.every_neighbor())
     most = last_flow(with_everyone)
-    for need in [drawn_need(seed), max(most, 1), most + 1] {
-      response = response_to(alarm, need)
-      expect_true_response(alarm, need, response)
-      expect response.verdict is :met_at(_) or met_at(alarm, with_everyone, need) is none
+    for need in [fire.need, max(most, 1), most + 1] {
+      fire.need = need
+      response = fire.response()
+      expect_true_response(fire, response)
+      expect response.verdict is :met_at(_) or met_at(fire, with_everyone) is none
     }
   }
 }
@@ -245,14 +234,15 @@ test "with more, nobody is called for nothing, and the need is met if calling ev
 test "that holds of a long list that arrives all at once, too" {
   set_time_limit(120s)
   for seed, case in drawn_cases(4, seed => seed % 3, _ => 1) {
-    var alarm = drawn_alarm(seed, case, 16 + seed)
-    for edit one in alarm.neighbors { (one.station, one.turnout) = (0, 300) }
-    with_everyone = model_stages(alarm, List<Size>.filled_by(alarm.neighbors.size, i => i))
+    var fire = drawn_fire(seed, case, 16 + seed)
+    for edit one in fire.neighbors { (one.station, one.turnout) = (0, 300) }
+    with_everyone = model_stages(fire, fire.every_neighbor())
     most = last_flow(with_everyone)
     for need in [most / 2 + 1, max(most, 1), most + 1] {
-      response = response_to(alarm, need)
-      expect_true_response(alarm, need, response)
-      expect response.verdict is :met_at(_) or met_at(alarm, with_everyone, need) is none
+      fire.need = need
+      response = fire.response()
+      expect_true_response(fire, response)
+      expect response.verdict is :met_at(_) or met_at(fire, with_everyone) is none
     }
   }
 }
@@ -261,14 +251,14 @@ test "if six neighbors can meet the need, any number of later ones change nothin
   set_time_limit(120s)
   var calling = 0
   for seed, case in drawn_cases(30, seed => seed % 3, seed => 1 + seed % 2) {
-    var alarm = drawn_alarm(seed, case, 6)
-    need = drawn_need(seed) / 2
-    first = response_to(alarm, need)
+    var fire = drawn_fire(seed, case, 6)
+    fire.need /= 2
+    first = fire.response()
     :met_at(at) = first.verdict else continue
 
-    later = drawn_alarm(-1 - seed, case, 40).neighbors
-    alarm.neighbors += later.map(one => Responder { ..one, turnout: at + 1 + one.turnout })
-    second = response_to(alarm, need)
+    later = drawn_fire(-1 - seed, case, 40).neighbors
+    fire.neighbors += later.map(one => Responder { ..one, turnout: at + 1 + one.turnout })
+    second = fire.response()
     expect second.called == first.called and second.stages == first.stages
     if not first.called.is_empty() { calling += 1 }
   }
@@ -276,30 +266,30 @@ test "if six neighbors can meet the need, any number of later ones change nothin
   expect calling >= 5
 }
 
-fn with_mended(take alarm: Alarm, is_mended: fn(Size) -> Bool) -> Alarm {
-  for index, edit road in alarm.property.roads {
+fn with_mended(take fire: Fire, is_mended: fn(Size) -> Bool) -> Fire {
+  for index, edit road in fire.property.roads {
     if is_mended(index) { road.bridge_limit = none }
   }
 
-  alarm
+  fire
 }
 
 // The flow of every listed tanker that can get there, called or not.
-fn flow_of_all(alarm: Alarm) -> Int {
-  everyone = List<Size>.filled_by(alarm.neighbors.size, neighbor => neighbor)
-  best_shuttle(alarm.property, tankers_there(alarm, everyone, Int.max_value()), alarm.reserves).flow
+fn flow_of_all(fire: Fire) -> Int {
+  tankers = tankers_there(fire, fire.every_neighbor(), Int.max_value())
+  best_shuttle(fire.property, tankers, fire.reserves()).flow
 }
 
 // Whether these repairs would add to that as much as the last stage's average working tanker
 // brings.
-fn is_enough_for_all(alarm: Alarm, response: Response, is_mended: fn(Size) -> Bool) -> Bool {
-  gain = flow_of_all(with_mended(alarm, is_mended)) - flow_of_all(alarm)
+fn is_enough_for_all(fire: Fire, response: Response, is_mended: fn(Size) -> Bool) -> Bool {
+  gain = flow_of_all(with_mended(fire, is_mended)) - flow_of_all(fire)
   working = response.stages.last()?.shuttle.trips.size else 0
   gain > 0 and (working == 0 or F64(gain) >= F64(last_flow(response.stages)) / F64(working))
 }
 
-fn is_short_for_bridges(alarm: Alarm, response: Response) -> Bool {
-  response.verdict is :short_by(_) and is_enough_for_all(alarm, response, _ => true)
+fn is_short_for_bridges(fire: Fire, response: Response) -> Bool {
+  response.verdict is :short_by(_) and is_enough_for_all(fire, response, _ => true)
 }
 
 test "if weight limits leave a response short, a bridge is named, and it's enough if any one is" {
@@ -307,16 +297,16 @@ test "if weight limits leave a response short, a bridge is named, and it's enoug
   var on_the_way_in = 0, for_the_uncalled = 0, with_others = 0
   cases = List.filled_by(300, seed => drawn_grid(seed, seed % 3, 1 + seed % 2))
   for seed, case in with_little_storage(cases) {
-    alarm = drawn_alarm(seed, case, 2)
-    response = response_to(alarm, max_quantity)
-    if not is_short_for_bridges(alarm, response) { continue }
+    fire = Fire { ..drawn_fire(seed, case, 2), need: max_quantity }
+    response = fire.response()
+    if not is_short_for_bridges(fire, response) { continue }
 
     :bridge(named) = response.bottleneck else panic("seed {seed} blames {response.bottleneck}")
-    roads = List<Size>.filled_by(alarm.property.roads.size, road => road)
-    enough = roads.filter(road => is_enough_for_all(alarm, response, other => other == road))
+    roads = List<Size>.filled_by(fire.property.roads.size, road => road)
+    enough = roads.filter(road => is_enough_for_all(fire, response, other => other == road))
     expect enough.is_empty() or enough.has(named)
 
-    mended = response_to(with_mended(alarm, road => road == named), max_quantity)
+    mended = with_mended(fire, road => road == named).response()
     if enough.is_empty() {
       with_others += 1
     } else if mended.unable != response.unable {
@@ -325,9 +315,9 @@ test "if weight limits leave a response short, a bridge is named, and it's enoug
       for_the_uncalled += 1
     }
 
-    var reversed = copy alarm
+    var reversed = copy fire
     reversed.ours.reverse()
-    expect response_to(reversed, max_quantity).bottleneck == response.bottleneck
+    expect reversed.response().bottleneck == response.bottleneck
   }
 
   expect on_the_way_in >= 10 and for_the_uncalled >= 10 and with_others >= 10
@@ -336,14 +326,14 @@ test "if weight limits leave a response short, a bridge is named, and it's enoug
 test "otherwise, with no gallons given, the bottleneck is that of a plan for the same tankers" {
   set_time_limit(120s)
   for seed, case in drawn_cases(40, seed => seed % 3, seed => 1 + seed % 2) {
-    var alarm = drawn_alarm(seed, case, 3)
-    alarm.reserves.gallons.clear()
-    response = response_to(alarm, drawn_need(seed))
-    if is_short_for_bridges(alarm, response) { continue }
+    var fire = drawn_fire(seed, case, 3)
+    fire.gallons.clear()
+    response = fire.response()
+    if is_short_for_bridges(fire, response) { continue }
 
     at = if response.verdict is :met_at(second) { second } else { Int.max_value() }
-    there = tankers_there(alarm, response.called, at)
-    expect response.bottleneck == plan(alarm.property, there, []).bottleneck
+    there = tankers_there(fire, response.called, at)
+    expect response.bottleneck == plan(fire.property, there, []).bottleneck
   }
 }
 
@@ -351,33 +341,37 @@ test "gallons or a bridge are only blamed if they matter, and the tankers only i
   set_time_limit(120s)
   var cisterns = 0, bridges = 0
   for seed in 0..600 {
-    alarm = drawn_alarm(seed, drawn_grid(seed, 1 + seed % 3, 1 + seed % 2), 1)
-    response = response_to(alarm, max_quantity)
+    fire = Fire {
+      ..drawn_fire(seed, drawn_grid(seed, 1 + seed % 3, 1 + seed % 2), 1),
+      need: max_quantity,
+    }
+
+    response = fire.response()
     Response { stages, called, bottleneck, .. } = response
     shuttle = stages.last()?.shuttle else continue
-    there = tankers_there(alarm, called, Int.max_value())
+    there = tankers_there(fire, called, Int.max_value())
 
-    is_enough = List.filled_by(alarm.property.roads.size, road => {
-      var mended = copy alarm.property
+    is_enough = List.filled_by(fire.property.roads.size, road => {
+      var mended = copy fire.property
       mended.roads[road].bridge_limit = none
-      adds_a_tankers_share(best_shuttle(mended, there, alarm.reserves).flow, shuttle)
+      adds_a_tankers_share(best_shuttle(mended, there, fire.reserves()).flow, shuttle)
     })
 
     if is_enough.has(true) {
       expect bottleneck is :bridge(road)
-        and (is_enough[road] or is_enough_for_all(alarm, response, other => other == road))
+        and (is_enough[road] or is_enough_for_all(fire, response, other => other == road))
       bridges += 1
     }
 
-    for source, gallons in alarm.reserves.gallons {
+    for source, gallons in fire.gallons {
       held = gallons else continue
-      var endless = copy alarm.reserves
+      var endless = copy fire.reserves()
       endless.gallons[source] = none
-      eased = best_shuttle(alarm.property, there, endless).flow
+      eased = best_shuttle(fire.property, there, endless).flow
       if bottleneck is :tankers { expect not adds_a_tankers_share(eased, shuttle) }
       if bottleneck == :source_gallons(source) {
         visits = shuttle.trips.filter(trip => trip.source == source)
-        expect eased > shuttle.flow or gallons_drawn(alarm, visits) > F64(held) / 2.0
+        expect eased > shuttle.flow or gallons_drawn(fire, visits) > F64(held) / 2.0
         cisterns += 1
       }
     }
@@ -390,7 +384,7 @@ test "at a source that stores water, gallons limit the flow just as a lower max_
   set_time_limit(120s)
   var limited = 0
   for seed, case in storing_cases(100, seed => 1 + seed % 4, seed => 1 + seed % 3) {
-    var reserves = drawn_alarm(seed, case, 0).reserves, lowered = copy case.property
+    var reserves = drawn_fire(seed, case, 0).reserves(), lowered = copy case.property
     for source, edit gallons in reserves.gallons {
       held = 3500 + (gallons else continue)  // That's a load for any drawn tanker.
       gallons = held
@@ -414,7 +408,7 @@ test "a cistern of just the right size meets any need that the tankers could eas
     if flow < 30 { continue }  // Its gallons wouldn't fill the largest drawn tanker.
 
     ours = case.tankers.map(tanker => Responder { tanker, station: 0, turnout: 60 })
-    response = respond(case.property, Need { flow, seconds: 7200 }, ours, [], [120 * flow])
+    response = Fire { property: case.property, need: flow, ours, gallons: [120 * flow] }.response()
     expect response.verdict == :met_at(60)
     hauled += 1
   }
@@ -426,11 +420,11 @@ test "no order of our tankers changes a flow, the bottleneck or whom to call" {
   set_time_limit(120s)
   var rng = random.new(0)
   for seed, case in drawn_cases(14, seed => 2 + seed % 7, seed => 1 + seed % 3) {
-    var alarm = drawn_alarm(seed, case, 2)
-    alarm.ours[1].tanker = alarm.ours[0].tanker
-    first = response_to(alarm, drawn_need(seed))
-    rng.shuffle(edit alarm.ours)
-    second = response_to(alarm, drawn_need(seed))
+    var fire = drawn_fire(seed, case, 2)
+    fire.ours[1].tanker = fire.ours[0].tanker
+    first = fire.response()
+    rng.shuffle(edit fire.ours)
+    second = fire.response()
     expect first.bottleneck == second.bottleneck and first.called == second.called
     expect flows(first.stages) == flows(second.stages)
   }
@@ -466,8 +460,16 @@ test "every mix of the smallest and largest quantities gets a response" {
   property = Property { dump: site, sources: [site, site], roads }
   near = Responder { tanker, station: 0, turnout: 0 }
   far = Responder { tanker, station: 1, turnout: most }
-  need = Need { flow: each(1, most), seconds: each(1, most) }
-  response = respond(property, need, [near], [far, near], [each(1, most), most])
+  fire = Fire {
+    property,
+    need: each(1, most),
+    seconds: each(1, most),
+    ours: [near],
+    neighbors: [far, near],
+    gallons: [each(1, most), most],
+  }
+
+  response = fire.response()
   expect response.arrivals[1]?.at == 2 * most
   expect response.stages.all(stage => stage.shuttle.flow <= site.max_flow)
 }

@@ -1,9 +1,9 @@
 // Lifelike properties and fleets, drawn from a seed.
 
 import random
+import ./fires { Fire }
 import /src/arrivals { Responder }
 import /src/property { Gallons, Property, Road, Site, Tanker }
-import /src/reserves { Reserves }
 
 pub data Case { property: Property, tankers: List<Tanker>, neighbors: List<Tanker> }
 
@@ -167,16 +167,9 @@ pub fn with_pin_below(tanker: Tanker, sources: Size) -> Tanker {
   Tanker { ..tanker, pinned_to: pin % sources }
 }
 
-pub data Alarm {
-  property: Property,
-  reserves: Reserves,
-  ours: List<Responder>,
-  neighbors: List<Responder>,
-}
-
 // A fire at the case's property. About half of the sources can run dry. Some tankers arrive
 // together, and some are stationed where no road goes.
-pub fn drawn_alarm(seed: Int, case: Case, neighbors: Size) -> Alarm {
+pub fn drawn_fire(seed: Int, case: Case, neighbors: Size) -> Fire {
   var rng = random.new(1_000_000 + seed)
   roads = case.property.roads
   tankers = case.tankers + List.filled_by(neighbors, _ => drawn_tanker(edit rng))
@@ -196,11 +189,13 @@ pub fn drawn_alarm(seed: Int, case: Case, neighbors: Size) -> Alarm {
     else => none
   })
 
-  Alarm {
+  Fire {
     property: case.property,
-    reserves: Reserves { gallons, seconds: 1800 + rng.below(9000) },
+    need: 150 + (137 * seed).floor_mod(900),
+    seconds: 1800 + rng.below(9000),
     ours: everyone[..case.tankers.size],
     neighbors: everyone[case.tankers.size..],
+    gallons,
   }
 }
 

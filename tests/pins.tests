@@ -1,9 +1,9 @@
 // Pins tankers to sources, in cases that can be worked out by hand.
 
-import /shuttle { Plan, plan, respond }
+import ./fires { Fire, flows }
+import /shuttle { Plan, plan }
 import /src/arrivals { Responder }
-import /src/property { Gpm, Property, Road, Site, Tanker }
-import /src/response { Need }
+import /src/property { Property, Road, Seconds, Site, Tanker }
 import /src/samples { arriving, roomy_site, tanker }
 import /src/schedule { Idle, Shuttle }
 
@@ -21,7 +21,9 @@ const small = Tanker { ..tanker, capacity: 1000 }
 
 fn pinned(source: Size?) -> Tanker { Tanker { ..tanker, pinned_to: source } }
 
-fn for_two_hours(flow: Gpm) -> Need { Need { flow, seconds: 7200 } }
+fn arriving_pinned(at: Seconds, source: Size) -> Responder {
+  Responder { ..arriving(at), tanker: pinned(source) }
+}
 
 // The source and the seconds of each trip.
 fn trips(shuttle: Shuttle) -> List<(Int, Int)> {
@@ -91,8 +93,7 @@ test "a tanker that's pinned where no road goes has no source, and another's bri
   Plan { shuttle, bottleneck, .. } = plan(property, [pinned(1)], [])
   expect shuttle.idle == [Idle { tanker: 0, reason: :no_route }] and bottleneck == :no_source
 
-  ours = Responder { ..arriving(60), tanker: pinned(1) }
-  response = respond(property, for_two_hours(400), [ours], [], [])
+  response = Fire { property, need: 400, ours: [arriving_pinned(60, 1)] }.response()
   expect response.stages.map(stage => stage.shuttle) == [shuttle]
     and response.bottleneck == :no_source
 }
@@ -106,26 +107,26 @@ test "the most useful neighbor is chosen with its pin kept" {
 }
 
 test "whom to call is chosen with the pins kept" {
-  neighbors = [Responder { ..arriving(300), tanker: pinned(1) }, arriving(600)]
+  neighbors = [arriving_pinned(300, 1), arriving(600)]
   (need, called, at) = each((400, 1, 600), (300, 0, 300))
-  response = respond(two_ponds(), for_two_hours(need), [arriving(60)], neighbors, [])
+  response = Fire { property: two_ponds(), need, neighbors }.response()
   expect response.called == [called] and response.verdict == :met_at(at)
-  expect response.stages.map(stage => (stage.at, stage.shuttle.flow)) == [(60, 200), (at, need)]
+  expect flows(response.stages) == [(60, 200), (at, need)]
 }
 
 test "a tanker that's pinned to a small cistern makes it last" {
-  ours = Responder { ..arriving(60), tanker: pinned(0) }
-  with_pin = respond(two_ponds(), for_two_hours(100), [ours], [], [6000])
+  fire = Fire { property: two_ponds(), need: 100, gallons: [6000] }
+  with_pin = Fire { ..fire, ours: [arriving_pinned(60, 0)] }.response()
   expect with_pin.stages.map(stage => stage.shuttle.flow) == [50]
   expect with_pin.verdict == :short_by(50) and with_pin.bottleneck == :source_gallons(0)
 
-  without = respond(two_ponds(), for_two_hours(100), [arriving(60)], [], [6000])
+  without = fire.response()
   expect trips(without.stages[0].shuttle) == [(1, 1200)] and without.verdict == :met_at(60)
 }
 
 test "a tanker that's pinned to a cistern that couldn't fill it stays out" {
-  ours = Responder { ..arriving(60), tanker: pinned(0) }
-  response = respond(two_ponds(), for_two_hours(100), [ours], [], [1999])
+  ours = [arriving_pinned(60, 0)]
+  response = Fire { property: two_ponds(), need: 100, ours, gallons: [1999] }.response()
   expect response.stages[0].shuttle.idle == [Idle { tanker: 0, reason: :not_needed }]
   expect response.verdict == :short_by(100) and response.bottleneck == :source_gallons(0)
 }

@@ -1,30 +1,12 @@
 // Asks whom to call, in cases that can be worked out by hand.
 
-import /shuttle { plan, respond }
+import ./fires { Fire, flows }
+import /shuttle { plan }
 import /src/arrivals { Responder }
 import /src/bottleneck { Bottleneck }
-import /src/property { Gallons, Gpm, Property, Road, Site }
-import /src/response { Need, Response }
-import /src/samples { arriving, pond_farm, small_farm, tanker }
+import /src/property { Road, Site }
+import /src/samples { arriving, pond_farm, tanker }
 import /src/schedule { Idle }
-
-data Fire {
-  property: Property = small_farm(),
-  need: Gpm,
-  seconds: Int = 7200,
-  ours: List<Responder> = [arriving(60)],
-  neighbors: List<Responder> = [],
-  gallons: List<Gallons?> = [],
-}
-
-fn Fire.response(self) -> Response {
-  respond(@property, Need { flow: @need, seconds: @seconds }, @ours, @neighbors, @gallons)
-}
-
-// The second and the flow of each stage.
-fn flows(response: Response) -> List<(Int, Int)> {
-  response.stages.map(stage => (stage.at, stage.shuttle.flow))
-}
 
 fn arriving_at(times: [Int]) -> List<Responder> { times.map(at => arriving(at)) }
 
@@ -45,7 +27,7 @@ test "nobody is called if ours are enough, even if a neighbor would be there soo
   expect response.arrivals.map(arrival => arrival?.at) == [60, at, 30]
   expect response.arrivals[1]?.leg.drives.map(drive => drive.road) == some([road])
   expect response.called.is_empty() and response.unable.is_empty()
-  expect flows(response) == [(60, 200), (at, 400)] and response.verdict == :met_at(at)
+  expect flows(response.stages) == [(60, 200), (at, 400)] and response.verdict == :met_at(at)
 }
 
 test "a neighbor stands in for a tanker of ours that can't get there" {
@@ -53,12 +35,12 @@ test "a neighbor stands in for a tanker of ours that can't get there" {
   fire.property.roads[2].is_one_way = true
   response = fire.response()
   expect response.unable == [1] and response.arrivals[1] is none and response.called == [0]
-  expect flows(response) == [(30, 200), (60, 400)] and response.verdict == :met_at(60)
+  expect flows(response.stages) == [(30, 200), (60, 400)] and response.verdict == :met_at(60)
 }
 
 test "the soonest are called and listed by arrival, and a tie goes to the first in the list" {
   response = Fire { need: 600, neighbors: arriving_at([900, 600, 300, 600]) }.response()
-  expect response.called == [2, 1] and flows(response) == [(60, 200), (300, 400), (600, 600)]
+  expect response.called == [2, 1] and flows(response.stages) == [(60, 200), (300, 400), (600, 600)]
   expect response.verdict == :met_at(600) and response.bottleneck == :tankers
   expect response.stages[2].shuttle.trips.map(trip => trip.tanker) == [0, 2, 3]
 }
@@ -66,7 +48,7 @@ test "the soonest are called and listed by arrival, and a tie goes to the first 
 test "two small tankers are called if they're sooner than a large one, but not if they tie" {
   small = [300, 400].map(at => arriving(at, capacity: 1000))
   response = Fire { need: 380, neighbors: small + [arriving(500)] }.response()
-  expect response.called == [0, 1] and flows(response) == [(60, 200), (300, 300), (400, 400)]
+  expect response.called == [0, 1] and flows(response.stages) == [(60, 200), (300, 300), (400, 400)]
   expect Fire { need: 380, neighbors: small + [arriving(400)] }.response().called == [2]
 }
 
@@ -90,7 +72,7 @@ test "of forty that arrive together, the largest are called, and of those the fi
 
 test "if no group meets the need, only those that add to the flow are called" {
   response = Fire { need: 1000, neighbors: arriving_at([100, 200, 300, 400, 500]) }.response()
-  expect response.called == [0, 1, 2] and flows(response).last() == (300, 800)
+  expect response.called == [0, 1, 2] and flows(response.stages).last() == (300, 800)
   expect response.verdict == :short_by(200) and response.bottleneck == :filling_places(0)
 }
 
@@ -98,7 +80,7 @@ test "a neighbor is only called for the last 2% if that meets the need" {
   var fire = Fire { need: 500, ours: arriving_at([60, 60]), neighbors: [arriving(300)] }
   fire.property.dump.max_flow = 404
   short = fire.response()
-  expect short.goal == 395 and short.called.is_empty() and flows(short) == [(60, 400)]
+  expect short.goal == 395 and short.called.is_empty() and flows(short.stages) == [(60, 400)]
   expect short.verdict == :short_by(100) and short.bottleneck == :dump_flow
 
   met = Fire { ..fire, need: 403 }.response()
@@ -109,14 +91,14 @@ test "a cistern is made to last by waiting, and nobody is called to share it" {
   var fire = Fire { need: 200, neighbors: [arriving(300)], gallons: [12_000] }
   fire.property.sources[0].stores_water = each(true, false)
   response = fire.response()
-  expect flows(response) == [(60, 100)] and response.called.is_empty()
+  expect flows(response.stages) == [(60, 100)] and response.called.is_empty()
   expect response.stages[0].shuttle.trips.map(trip => (trip.filling.pumping, trip.seconds))
     == [(120, 1200)]
   expect response.verdict == :short_by(100) and response.bottleneck == :source_gallons(0)
   expect Fire { ..fire, seconds: 3600 }.response().verdict == :met_at(60)
 
   dry = Fire { ..fire, gallons: [1999] }.response()
-  expect flows(dry) == [(60, 0)] and dry.called.is_empty()
+  expect flows(dry.stages) == [(60, 0)] and dry.called.is_empty()
   expect dry.stages[0].shuttle.idle == [Idle { tanker: 0, reason: :not_needed }]
   expect dry.verdict == :short_by(200) and dry.bottleneck == :source_gallons(0)
   expect plan(fire.property, [tanker], [tanker]).shuttle.flow == 200
@@ -129,7 +111,7 @@ test "a neighbor is called to haul from the far pond, since the near one wouldn'
   expect fire.response().called.is_empty() and fire.response().verdict == :met_at(60)
 
   response = Fire { ..fire, gallons: [24_000, none] }.response()
-  expect response.called == [0] and flows(response) == [(60, 300), (300, 400)]
+  expect response.called == [0] and flows(response.stages) == [(60, 300), (300, 400)]
   sources = response.stages.map(stage => stage.shuttle.trips.map(trip => trip.source).sorted())
   expect sources[0] == [0, 1] and sources[1] == [0, 1, 1]
 }
@@ -153,7 +135,7 @@ test "if nobody arrives, the whole need is short for want of tankers" {
 
 test "a neighbor that would bring no flow is called if we have no tankers" {
   response = Fire { need: 750, ours: [], neighbors: [arriving(60)], gallons: [1999] }.response()
-  expect response.called == [0] and flows(response) == [(60, 0)]
+  expect response.called == [0] and flows(response.stages) == [(60, 0)]
   expect response.verdict == :short_by(750)
 }
 
@@ -163,7 +145,7 @@ test "if none of ours can get there and nobody would bring any flow, the first t
   fire.neighbors = arriving_at([300, 120, 120]) + List.filled(each(0, 20), arriving(120))
   if each(false, true) { fire.ours.clear() }
   response = fire.response()
-  expect response.called == [1] and flows(response) == [(120, 0)]
+  expect response.called == [1] and flows(response.stages) == [(120, 0)]
   expect response.goal == 0 and response.verdict == :short_by(400)
   expect response.bottleneck == :source_gallons(0)
 
@@ -239,14 +221,14 @@ test "a cistern that holds just enough meets the need, and nobody is called" {
   var fire = Fire { ..with_two_of_ours(), gallons: [30_000] }
   if each(false, true) { fire.neighbors.clear() }
   response = fire.response()
-  expect response.called.is_empty() and flows(response) == [(60, 249)]
+  expect response.called.is_empty() and flows(response.stages) == [(60, 249)]
   expect response.verdict == :met_at(60) and response.goal == 250
   expect response.bottleneck == :source_gallons(0)
 }
 
 test "a cistern that holds a gallon less is short" {
   response = Fire { ..with_two_of_ours(), gallons: [29_999] }.response()
-  expect response.called.is_empty() and flows(response) == [(60, 248)]
+  expect response.called.is_empty() and flows(response.stages) == [(60, 248)]
   expect response.verdict == :short_by(2)
 }
 
@@ -255,7 +237,7 @@ test "a source or a dump that's rated for just the need meets it" {
   edit site = if each(true, false) { fire.property.sources[0] } else { fire.property.dump }
   site.max_flow = 250
   response = fire.response()
-  expect response.called.is_empty() and flows(response) == [(60, 249)]
+  expect response.called.is_empty() and flows(response.stages) == [(60, 249)]
   expect response.verdict == :met_at(60)
 }
 
@@ -264,17 +246,17 @@ test "a second neighbor isn't called to make up for rounding" {
   var fire = Fire { need: 750, ours, neighbors: arriving_at([300, 600]), gallons: [90_000] }
   fire.property.sources[0].places = 2
   response = fire.response()
-  expect response.called == [0] and flows(response) == [(60, 634), (300, 749)]
+  expect response.called == [0] and flows(response.stages) == [(60, 634), (300, 749)]
   expect response.verdict == :met_at(300)
 }
 
 test "a stage may be short by what rounding could add, and by no more" {
   within = Fire { need: 201, neighbors: [arriving(900)] }.response()
-  expect within.called.is_empty() and flows(within) == [(60, 200)]
+  expect within.called.is_empty() and flows(within.stages) == [(60, 200)]
   expect within.verdict == :met_at(60)
 
   beyond = Fire { need: 202, neighbors: [arriving(900)] }.response()
-  expect beyond.called == [0] and flows(beyond) == [(60, 200), (900, 400)]
+  expect beyond.called == [0] and flows(beyond.stages) == [(60, 200), (900, 400)]
   expect beyond.verdict == :met_at(900)
 }
 
@@ -287,13 +269,13 @@ test "it isn't rounding if the gallons, the source or the dump don't allow the n
   }
 
   response = fire.response()
-  expect response.called.is_empty() and flows(response) == [(60, 200)]
+  expect response.called.is_empty() and flows(response.stages) == [(60, 200)]
   expect response.verdict == :short_by(1)
 }
 
 test "the goal of 98% has no allowance for rounding" {
   response = Fire { need: 500, neighbors: [arriving(300, capacity: 50)] }.response()
-  expect flows(response) == [(60, 200), (300, 205)]
+  expect flows(response.stages) == [(60, 200), (300, 205)]
   expect response.goal == 201 and response.called == [0]
 }
 
@@ -302,5 +284,5 @@ test "a source that nobody uses allows nothing" {
   fire.property.sources.push(Site { ..fire.property.sources[0], junction: 2 })
   fire.property.roads.push(Road { from: 0, to: 2, seconds: 480 })
   response = fire.response()
-  expect flows(response) == [(60, 200)] and response.verdict == :short_by(1)
+  expect flows(response.stages) == [(60, 200)] and response.verdict == :short_by(1)
 }
