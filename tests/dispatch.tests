@@ -5,9 +5,9 @@ import ./drawn {
   drawn_cases, drawn_fire, drawn_grid, drawn_pin, storing_cases, with_little_storage,
   with_pin_below,
 }
-import ./easing { adds_a_tankers_share }
 import ./fires { Fire, flows }
 import ./model { drive_seconds }
+import ./repairs { adds_a_tankers_share, every_road, is_a_tankers_share, with_mended }
 import /shuttle { plan, respond }
 import /src/arrivals { Responder }
 import /src/property { Gallons, Gpm, Property, Road, Site, Tanker, max_quantity }
@@ -266,12 +266,8 @@ test "if six neighbors can meet the need, any number of later ones change nothin
   expect calling >= 5
 }
 
-fn with_mended(take fire: Fire, is_mended: fn(Size) -> Bool) -> Fire {
-  for index, edit road in fire.property.roads {
-    if is_mended(index) { road.bridge_limit = none }
-  }
-
-  fire
+fn Fire.mended(self, is_mended: fn(Size) -> Bool) -> Fire {
+  Fire { ..self, property: with_mended(@property, is_mended) }
 }
 
 // The flow of every listed tanker that can get there, called or not.
@@ -283,9 +279,8 @@ fn flow_of_all(fire: Fire) -> Int {
 // Whether these repairs would add to that as much as the last stage's average working tanker
 // brings.
 fn is_enough_for_all(fire: Fire, response: Response, is_mended: fn(Size) -> Bool) -> Bool {
-  gain = flow_of_all(with_mended(fire, is_mended)) - flow_of_all(fire)
-  working = response.stages.last()?.shuttle.trips.size else 0
-  gain > 0 and (working == 0 or F64(gain) >= F64(last_flow(response.stages)) / F64(working))
+  gain = flow_of_all(fire.mended(is_mended)) - flow_of_all(fire)
+  is_a_tankers_share(gain, response.stages.last()?.shuttle)
 }
 
 fn is_short_for_bridges(fire: Fire, response: Response) -> Bool {
@@ -302,11 +297,11 @@ test "if weight limits leave a response short, a bridge is named, and it's enoug
     if not is_short_for_bridges(fire, response) { continue }
 
     :bridge(named) = response.bottleneck else panic("seed {seed} blames {response.bottleneck}")
-    roads = List<Size>.filled_by(fire.property.roads.size, road => road)
+    roads = every_road(fire.property)
     enough = roads.filter(road => is_enough_for_all(fire, response, other => other == road))
     expect enough.is_empty() or enough.has(named)
 
-    mended = with_mended(fire, road => road == named).response()
+    mended = fire.mended(road => road == named).response()
     if enough.is_empty() {
       with_others += 1
     } else if mended.unable != response.unable {
@@ -351,9 +346,8 @@ test "gallons or a bridge are only blamed if they matter, and the tankers only i
     shuttle = stages.last()?.shuttle else continue
     there = tankers_there(fire, called, Int.max_value())
 
-    is_enough = List.filled_by(fire.property.roads.size, road => {
-      var mended = copy fire.property
-      mended.roads[road].bridge_limit = none
+    is_enough = every_road(fire.property).map(road => {
+      mended = with_mended(fire.property, other => other == road)
       adds_a_tankers_share(best_shuttle(mended, there, fire.reserves()).flow, shuttle)
     })
 

@@ -5,6 +5,7 @@ import ./drawn {
   with_little_storage,
 }
 import ./model { margin }
+import ./repairs { adds_a_tankers_share, every_road, with_mended }
 import /shuttle { Plan, plan }
 import /src/bottleneck { Bottleneck }
 import /src/property { Site }
@@ -24,7 +25,7 @@ fn flow_if_eased(take case: Case, limit: Bottleneck) -> Int {
     :tankers => case.tankers += case.tankers
     :no_source => panic("there's nothing to ease")
     :source_gallons(_) => panic("no source runs dry in an advance plan")
-    :bridge(road) => case.property.roads[road].bridge_limit = none
+    :bridge(road) => case.property = with_mended(case.property, other => other == road)
     :source_flow(source) => case.property.sources[source].max_flow = ample_flow
     :filling_places(source) => ease_places(edit case.property.sources[source])
     :dump_flow => case.property.dump.max_flow = ample_flow
@@ -34,17 +35,8 @@ fn flow_if_eased(take case: Case, limit: Bottleneck) -> Int {
   best_shuttle(case.property, case.tankers).flow
 }
 
-fn with_one_bridge(take case: Case, kept: Size?) -> Shuttle {
-  for index, edit road in case.property.roads {
-    if kept != index { road.bridge_limit = none }
-  }
-
-  best_shuttle(case.property, case.tankers)
-}
-
-pub fn adds_a_tankers_share(flow: Int, before: Shuttle) -> Bool {
-  working = before.trips.size
-  flow > before.flow and flow * working >= before.flow * (working + 1)
+fn shuttle_if_mended(case: Case, is_mended: fn(Size) -> Bool) -> Shuttle {
+  best_shuttle(with_mended(case.property, is_mended), case.tankers)
 }
 
 // One more tanker would add too little, and more would do better if this limit were eased.
@@ -68,13 +60,13 @@ test "easing the bottleneck raises the flow, or else makes room for more tankers
 
 // Mends each road in turn, wherever it is, and lists those that add a tanker's share.
 fn bridges_enough_alone(case: Case, before: Shuttle) -> List<Size> {
-  roads = List<Size>.filled_by(case.property.roads.size, road => road)
+  roads = every_road(case.property)
   roads.filter(road => adds_a_tankers_share(flow_if_eased(case, :bridge(road)), before))
 }
 
 fn expect_right_bridge(case: Case, before: Shuttle, named: Size) {
-  legs = with_one_bridge(case, none).trips.flat_map(trip => [trip.out, trip.back])
-  wanted = List<Size>.filled_by(case.property.roads.size, road => road).filter(road => {
+  legs = shuttle_if_mended(case, _ => true).trips.flat_map(trip => [trip.out, trip.back])
+  wanted = every_road(case.property).filter(road => {
     limit = case.property.roads[road].bridge_limit else return false
     legs.any(leg => leg.weight > limit and leg.drives.any(drive => drive.road == road))
   })
@@ -87,12 +79,13 @@ fn expect_right_bridge(case: Case, before: Shuttle, named: Size) {
   }
 
   rivals = if enough.is_empty() { wanted } else { enough }
-  as_only_limit = with_one_bridge(case, named).flow
-  expect rivals.has(named) and rivals.all(road => as_only_limit <= with_one_bridge(case, road).flow)
+  as_only_limit = shuttle_if_mended(case, other => other != named).flow
+  expect rivals.has(named)
+  expect rivals.all(road => as_only_limit <= shuttle_if_mended(case, other => other != road).flow)
 
   // Whatever the rule, mending it has to help, either now or once the others are mended.
   expect flow_if_eased(case, :bridge(named)) > before.flow
-    or with_one_bridge(case, none).flow > as_only_limit
+    or shuttle_if_mended(case, _ => true).flow > as_only_limit
 }
 
 // The most flow that easing any one limit of a site would give.
@@ -111,7 +104,7 @@ test "no other bridge or site has a better case to be the bottleneck" {
   var bridges = 0
   for case in with_and_without_pins(drawn_cases(200, seed => 2 + seed % 4, seed => 1 + seed % 3)) {
     Plan { shuttle, bottleneck, .. } = plan(case.property, case.tankers, [])
-    unlimited = with_one_bridge(case, none).flow
+    unlimited = shuttle_if_mended(case, _ => true).flow
     expect (bottleneck is :bridge(_)) == adds_a_tankers_share(unlimited, shuttle)
     match bottleneck {
       :bridge(road) => {
@@ -185,15 +178,6 @@ test "a chief isn't sent after tankers that add less than a better site, or the 
   }
 }
 
-// Mends each road whose bit is set.
-fn flow_if_mended(take case: Case, roads: Int) -> Int {
-  for index, edit road in case.property.roads {
-    if ((roads >> index) & 1) == 1 { road.bridge_limit = none }
-  }
-
-  best_shuttle(case.property, case.tankers).flow
-}
-
 test "some repairs that add a tanker's share would fall short without the bridge that's named" {
   set_time_limit(120s)
   var needing_others = 0
@@ -201,8 +185,14 @@ test "some repairs that add a tanker's share would fall short without the bridge
     case = drawn_crossings(seed, 1 + seed % 3)
     Plan { shuttle, bottleneck, .. } = plan(case.property, case.tankers, [])
     :bridge(named) = bottleneck else continue
+
+    // Each of these mends the roads whose bits are set.
     repairs = List.filled_by(1 << case.property.roads.size, roads => roads)
-    is_enough = repairs.map(roads => adds_a_tankers_share(flow_if_mended(case, roads), shuttle))
+    is_enough = repairs.map(roads => {
+      flow = shuttle_if_mended(case, road => ((roads >> road) & 1) == 1).flow
+      adds_a_tankers_share(flow, shuttle)
+    })
+
     expect repairs.any(others => is_enough[others | (1 << named)] and not is_enough[others])
     if not is_enough[1 << named] { needing_others += 1 }
   }
@@ -222,7 +212,7 @@ test "if mending any one bridge would be enough, mending the one that's named is
 
     expect enough.has(named)
     expect_right_bridge(case, shuttle, named)
-    legs = with_one_bridge(case, none).trips.flat_map(trip => [trip.out, trip.back])
+    legs = shuttle_if_mended(case, _ => true).trips.flat_map(trip => [trip.out, trip.back])
     if not legs.any(leg => leg.drives.any(drive => drive.road == named)) { off_the_best_ways += 1 }
   }
 
