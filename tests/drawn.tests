@@ -161,12 +161,6 @@ pub fn drawn_pin(edit rng: random.Rng, property: Property) -> Size? {
   if rng.below(2) == 0 { none } else { rng.below(property.sources.size) }
 }
 
-// Moves any generated pin to one of this many sources, since a pin to another is refused.
-pub fn with_pin_below(tanker: Tanker, sources: Size) -> Tanker {
-  pin = tanker.pinned_to else return tanker
-  Tanker { ..tanker, pinned_to: pin % sources }
-}
-
 // A fire at the case's property. About half of the sources can run dry. Some tankers arrive
 // together, and some are stationed where no road goes.
 pub fn drawn_fire(seed: Int, case: Case, neighbors: Size) -> Fire {

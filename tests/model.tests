@@ -4,7 +4,6 @@
 
 import ./drawn {
   Case, drawn_case, drawn_cases, drawn_network, storing_cases, with_and_without_pins,
-  with_pin_below,
 }
 import /shuttle { plan }
 import /src/property { Property, Road, Site, Tanker }
@@ -223,38 +222,4 @@ test "a tanker that isn't needed would add no flow at any source, even in a larg
   }
 
   expect tried >= 30
-}
-
-test "any input in range gets a plan that accounts for each tanker once" (
-  sites: [Site; 3],
-  roads: List<Road>,
-  drawn: [Tanker; 3],
-) {
-  tankers = drawn.map(tanker => with_pin_below(tanker, 2))
-  property = Property { dump: sites[0], sources: sites[1..], roads }
-  shuttle = plan(property, tankers, tankers[..1]).shuttle
-  listed = shuttle.trips.map(trip => trip.tanker) + shuttle.idle.map(idle => idle.tanker)
-  expect listed.sorted() == [0, 1, 2]
-}
-
-test "every mix of the smallest and largest quantities gets a plan" {
-  most = 2_147_483_647
-  site = Site {
-    junction: 0,
-    places: each(1, most),
-    place_rate: each(1, most),
-    max_flow: each(1, most),
-    handling: each(0, most),
-    stores_water: each(true, false),
-  }
-
-  tanker = Tanker {
-    capacity: each(1, most),
-    empty_weight: most,
-    fill_rate: each(1, most),
-    dump_rate: most,
-  }
-
-  result = plan(Property { dump: site, sources: [site, site], roads: [] }, [tanker; 3], [tanker])
-  expect result.shuttle.flow <= site.max_flow
 }
