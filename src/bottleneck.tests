@@ -130,7 +130,7 @@ test "a culvert with an easy detour isn't blamed when two bridges each close the
   expect limit_of(Property { ..farm(), roads }, [tanker]) == :bridge(2)
 }
 
-test "nor is it blamed when each way has two weak bridges in a row" {
+test "a culvert with an easy detour isn't blamed when each way has two weak bridges in a row" {
   roads = [
     Road { from: 0, to: 2, seconds: 50, bridge_limit: 10_000 },
     Road { from: 0, to: 2, seconds: 60 },

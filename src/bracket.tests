@@ -1,7 +1,7 @@
 // With so few times, many are tied.
 type Time = Int where 0 <= it <= 3
 
-test "the earliest is the first that a plain search finds" (
+test "a bracket's earliest time is the first that a plain search finds" (
   last: Time,
   rest: List<Time>,
   changes: List<(u8, Time)>,

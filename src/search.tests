@@ -6,7 +6,7 @@ const near = Run { source: 0, gallons: 2000, out: 180, filling: 150, dumping: 90
 const far = Run { ..near, source: 1, seconds: 1200 }
 
 // The near source has one filling place, which four tankers keep busy.
-fn two_ponds() -> Property {
+fn near_and_far() -> Property {
   Property { ..farm(), sources: [Site { ..roomy_site(1), places: 1 }, roomy_site(2)] }
 }
 
@@ -19,14 +19,14 @@ fn by_each_search(property: Property, fleet: [Choices]) -> Assignment {
 }
 
 test "tankers use the near source until it's full, and then the far one" {
-  assignment = by_each_search(two_ponds(), List<Choices>.filled(6, [near, far]))
+  assignment = by_each_search(near_and_far(), List<Choices>.filled(6, [near, far]))
   expect count_at(assignment, 0) == 4 and count_at(assignment, 1) == 2
 }
 
 test "a tanker with a choice makes room for one that has none" {
   quick = Run { ..near, seconds: 500, filling: 500 }
   only_near = Run { ..quick, gallons: 1900 }
-  expect by_each_search(two_ponds(), [[quick, far], [only_near]]) == [some(far), some(only_near)]
+  expect by_each_search(near_and_far(), [[quick, far], [only_near]]) == [some(far), some(only_near)]
 }
 
 test "a slow dumper that would hold up the rest stays out" {
@@ -38,7 +38,7 @@ test "a slow dumper that would hold up the rest stays out" {
 }
 
 test "a tanker that adds nothing stays out" {
-  assignment = by_each_search(two_ponds(), List<Choices>.filled(5, [near]) + [[]])
+  assignment = by_each_search(near_and_far(), List<Choices>.filled(5, [near]) + [[]])
   expect count_at(assignment, 0) == 4
 }
 
@@ -49,7 +49,7 @@ test "every assignment is tried for the fleets that README.md names" {
 }
 
 // A lifelike property with three sources, and a fleet in which some tankers can't reach them all.
-fn drawn_case(seed: Int, tankers: Size) -> (Property, List<Choices>) {
+fn drawn_choices(seed: Int, tankers: Size) -> (Property, List<Choices>) {
   var rng = random.new(seed)
   sites = List.filled_by(4, _ => Site {
     ..roomy_site(0),
@@ -77,21 +77,21 @@ fn drawn_case(seed: Int, tankers: Size) -> (Property, List<Choices>) {
   (Property { dump: sites[3], sources: sites[..3], roads: [] }, fleet)
 }
 
-test "trying them all is as good as any assignment" (seed: u16, picks: [u8; 4]) {
-  (property, fleet) = drawn_case(seed, 4)
+test "no assignment beats the one that's found by trying them all" (seed: u16, picks: [u8; 4]) {
+  (property, fleet) = drawn_choices(seed, 4)
   other: Assignment = List.filled_by(4, tanker => fleet[tanker].get(picks[tanker] % 4))
   expect merit(property, try_all(property, fleet)) >= merit(property, other)
 }
 
 test "no assignment's flow is above its ceiling" (seed: u16, picks: [u8; 4]) {
-  (property, fleet) = drawn_case(seed, 4)
+  (property, fleet) = drawn_choices(seed, 4)
   assignment: Assignment = List.filled_by(4, tanker => fleet[tanker].get(picks[tanker] % 4))
   reserves = each(never_dry, Reserves { gallons: [5000 + Int(seed), none, 20_000], seconds: 7200 })
   expect flow_of(property, assignment, reserves) <= flow_ceiling(property, assignment, reserves)
 }
 
 test "of assignments that both reach the ceiling, fewer tankers win, and then shorter trips" {
-  var property = two_ponds()
+  var property = near_and_far()
   property.dump.max_flow = 100
   half = Run { ..far, gallons: 1000 }
   expect by_each_search(property, [[half], [half], [far, near]]) == [none, none, some(near)]
@@ -100,7 +100,7 @@ test "of assignments that both reach the ceiling, fewer tankers win, and then sh
 test "of a fresh search and a climb from a known plan, the better comes first" {
   var differing = 0
   for seed in 0..30 {
-    (property, fleet) = drawn_case(seed, 8)
+    (property, fleet) = drawn_choices(seed, 8)
     merits = best_by_both(property, fleet, nobody(fleet)).map(found => merit(property, found))
     expect merits.max() == merits[0]
     if merits.min() != merits[0] { differing += 1 }
@@ -113,7 +113,7 @@ test "climbing nearly always finds the best flow, and otherwise comes within 4%"
   set_time_limit(120s)
   var exact = 0
   for seed in 0..200 {
-    (property, fleet) = drawn_case(seed, 6)
+    (property, fleet) = drawn_choices(seed, 6)
     best = merit(property, try_all(property, fleet)).0
     climbed = merit(property, climb_from_both_ends(property, fleet)).0
     expect best * 96 <= climbed * 100 and climbed <= best
@@ -127,7 +127,7 @@ test "drilling only the likeliest changes does as well on the whole, and is neve
   set_time_limit(120s)
   var in_full = 0, by_guess = 0
   for seed in 0..40 {
-    (property, fleet) = drawn_case(seed, 10)
+    (property, fleet) = drawn_choices(seed, 10)
     first = if seed % 2 == 0 { nobody(fleet) } else { fleet.map(quickest) }
     full = flow_of(property, climb(property, fleet, first, never_dry))
     guessed = flow_of(property, climb(property, fleet, first, never_dry, max_runs: 0))
@@ -138,10 +138,10 @@ test "drilling only the likeliest changes does as well on the whole, and is neve
   expect in_full * 995 <= by_guess * 1000
 }
 
-test "even then, no tanker would add flow by moving or joining in" {
+test "after a climb by the likeliest changes, no tanker would add flow by moving or joining in" {
   set_time_limit(120s)
   for seed in 0..20 {
-    (property, fleet) = drawn_case(seed, 10)
+    (property, fleet) = drawn_choices(seed, 10)
     found = climb(property, fleet, nobody(fleet), never_dry, max_runs: 0)
     for tanker, choices in fleet {
       for run in choices {

@@ -128,7 +128,7 @@ test "the stated flow is close to what a long drill delivers" {
   }
 }
 
-test "it's as close where lines for places and a site's max_flow both slow the tankers" {
+test "the flow is close to a long drill's where both places and a max_flow slow the tankers" {
   set_time_limit(120s)
   var slowed_by_both = 0
   for case in storing_cases(200, seed => 2 + seed % 5, seed => 1 + seed % 3) {
@@ -152,7 +152,7 @@ test "it's as close where lines for places and a site's max_flow both slow the t
   expect slowed_by_both >= 30
 }
 
-test "it's close where sites store no water, even if tankers have to share one" {
+test "the flow is close to a long drill's where sites store no water, even if tankers share one" {
   set_time_limit(120s)
   var sharing = 0
   for case in with_little_storage(storing_cases(100, seed => 2 + seed % 5, seed => 1 + seed % 3)) {
@@ -176,7 +176,7 @@ test "it's close where sites store no water, even if tankers have to share one" 
   expect sharing >= 10
 }
 
-test "it's close where a source can't keep up with its tankers" {
+test "the flow is close to a long drill's where a source can't keep up with its tankers" {
   set_time_limit(120s)
   var held_back = 0
   for seed in 0..300 {

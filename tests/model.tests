@@ -47,9 +47,9 @@ fn lap(property: Property, tanker: Tanker, source: Size) -> Lap? {
   Lap { source, gallons, seconds: out + filling + back + dumping }
 }
 
-fn flow_of(laps: [Lap]) -> F64 { laps.sum(lap => 60.0 * lap.gallons / lap.seconds) }
+fn gpm_of(laps: [Lap]) -> F64 { laps.sum(lap => 60.0 * lap.gallons / lap.seconds) }
 
-fn is_overloaded(site: Site, laps: [Lap]) -> Bool { flow_of(laps) > F64(site.max_flow) + 1e-9 }
+fn is_overloaded(site: Site, laps: [Lap]) -> Bool { gpm_of(laps) > F64(site.max_flow) + 1e-9 }
 
 // Tries each wait at the dump in turn, with the shortest line at each source that will do.
 fn steady_flow(property: Property, laps: [Lap]) -> F64 {
@@ -71,7 +71,7 @@ fn steady_flow(property: Property, laps: [Lap]) -> F64 {
     for edit line in lines { line -= 1 }
   }
 
-  flow_of(waited)
+  gpm_of(waited)
 }
 
 fn best_flow(property: Property, tankers: [Tanker]) -> F64 {
@@ -158,7 +158,7 @@ test "the flow is the model's best, with and without the neighbor that's named" 
   }
 }
 
-test "with shared places too, no other neighbor would add more" {
+test "where tankers share places, no neighbor would add more than the one that's named" {
   set_time_limit(120s)
   for case in drawn_cases(60, _ => 3, _ => 2) {
     result = plan(case.property, case.tankers, case.neighbors)

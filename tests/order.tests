@@ -68,7 +68,7 @@ test "no order of the tankers changes the answers, even in a fleet too large to 
   }
 }
 
-test "nor does any order of tankers that differ only in their pins" {
+test "no order of tankers that differ only in their pins changes the answers" {
   set_time_limit(120s)
   var rng = random.new(0)
   var cases = drawn_cases(40, seed => 2 + seed % 7, seed => 2 + seed % 2)

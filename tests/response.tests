@@ -226,7 +226,7 @@ test "a cistern that holds just enough meets the need, and nobody is called" {
   expect response.bottleneck == :source_gallons(0)
 }
 
-test "a cistern that holds a gallon less is short" {
+test "a cistern that holds a gallon less than the need takes is short" {
   response = Fire { ..with_two_of_ours(), gallons: [29_999] }.response()
   expect response.called.is_empty() and flows(response.stages) == [(60, 248)]
   expect response.verdict == :short_by(2)
@@ -260,7 +260,7 @@ test "a stage may be short by what rounding could add, and by no more" {
   expect beyond.verdict == :met_at(900)
 }
 
-test "it isn't rounding if the gallons, the source or the dump don't allow the need" {
+test "a shortfall isn't put down to rounding if the gallons or a site don't allow the need" {
   var fire = Fire { need: 201, neighbors: [arriving(900)] }
   match each(0..3) {
     0 => fire.gallons = [24_000]

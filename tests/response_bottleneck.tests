@@ -61,7 +61,7 @@ test "if weight limits leave a response short, a bridge is named, and it's enoug
   expect on_the_way_in >= 10 and for_the_uncalled >= 10 and with_others >= 10
 }
 
-test "otherwise, with no gallons given, the bottleneck is that of a plan for the same tankers" {
+test "with no gallons given, a response has a plan's bottleneck, unless bridges leave it short" {
   set_time_limit(120s)
   for seed, case in drawn_cases(40, seed => seed % 3, seed => 1 + seed % 2) {
     var fire = drawn_fire(seed, case, 3)

@@ -120,7 +120,7 @@ test "with a limit at the need or a gallon a minute from it, the response is the
   expect by_rounding >= 5 and just_short >= 5
 }
 
-test "with more, nobody is called for nothing, and the need is met if calling everyone meets it" {
+test "of over six neighbors, none is called for nothing, and the need is met if all would meet it" {
   set_time_limit(120s)
   for seed, case in drawn_cases(12, seed => seed % 3, seed => 1 + seed % 2) {
     var fire = drawn_fire(seed, case, 8 + seed % 4)
@@ -135,7 +135,7 @@ test "with more, nobody is called for nothing, and the need is met if calling ev
   }
 }
 
-test "that holds of a long list that arrives all at once, too" {
+test "of many that arrive at once, none is called for nothing, and the need is met if it can be" {
   set_time_limit(120s)
   for seed, case in drawn_cases(4, seed => seed % 3, _ => 1) {
     var fire = drawn_fire(seed, case, 16 + seed)

@@ -16,7 +16,7 @@ test "a tanker fills no faster than the source's pump" {
   expect shuttle.flow == 125
 }
 
-test "a pool lets it fill faster than that" {
+test "a pool lets a tanker fill faster than the source's pump" {
   var property = with_pump(places: 1, place_rate: 1000, max_flow: 250)
   property.sources[0].stores_water = true
   shuttle = plan(property, [tanker], []).shuttle
