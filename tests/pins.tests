@@ -4,7 +4,7 @@ import ./fires { Fire, flows }
 import /shuttle { Plan, plan }
 import /src/arrivals { Responder }
 import /src/property { Property, Road, Seconds, Site, Tanker }
-import /src/samples { arriving, roomy_site, tanker }
+import /src/samples { arriving, pond_farm, roomy_site, tanker }
 import /src/schedule { Idle, Shuttle }
 
 // The sample tanker brings 200 gallons a minute from source 0, and 100 from source 1.
@@ -112,6 +112,19 @@ test "whom to call is chosen with the pins kept" {
   response = Fire { property: two_ponds(), need, neighbors }.response()
   expect response.called == [called] and response.verdict == :met_at(at)
   expect flows(response.stages) == [(60, 200), (at, need)]
+}
+
+test "a neighbor that's pinned where no road goes is only called if nobody would bring any flow" {
+  var fire = Fire { property: pond_farm(), need: 400, ours: [] }
+  fire.property.sources.push(Site { ..fire.property.sources[0], junction: 2 })
+  fire.neighbors = [arriving(300), arriving_pinned(120, 1)]
+  one_pinned = fire.response()
+  expect one_pinned.called == [0] and one_pinned.verdict == :short_by(200)
+
+  fire.neighbors[0] = arriving_pinned(300, 1)
+  both_pinned = fire.response()
+  expect both_pinned.called == [1] and both_pinned.verdict == :short_by(400)
+  expect both_pinned.bottleneck == :no_source
 }
 
 test "a tanker that's pinned to a small cistern makes it last" {

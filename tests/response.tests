@@ -173,6 +173,18 @@ test "a bridge that keeps tankers from coming in is blamed, unless they'd add to
   expect fire.response().bottleneck == limit
 }
 
+test "a bridge that keeps a neighbor from coming in is blamed, unless the need is met" {
+  var fire = behind_a_bridge()
+  (fire.ours, fire.neighbors) = ([arriving(60)], [fire.ours[0]])
+  short = fire.response()
+  expect short.unable == [1] and short.called.is_empty()
+  expect short.verdict == :short_by(200) and short.bottleneck == :bridge(1)
+
+  met = Fire { ..fire, need: 200 }.response()
+  expect met.unable == [1] and met.called.is_empty()
+  expect met.verdict == :met_at(60) and met.bottleneck == :tankers
+}
+
 test "a bridge that keeps every neighbor from the water is blamed, unless the need is met" {
   ours = [arriving(60, capacity: 1000)]
   var fire = Fire { property: pond_farm(), need: 500, ours, neighbors: [arriving(300); 3] }
