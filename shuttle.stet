@@ -9,6 +9,7 @@ import ./src/ratings { flow_is_allowed }
 import ./src/reserves { Reserves }
 import ./src/response { Need, Response, response_of }
 import ./src/rules
+import ./src/scene { Scene }
 import ./src/schedule { Shuttle, best_shuttle, schedule, survey }
 import ./src/search { best_assignment }
 import ./src/stages { Muster }
@@ -56,23 +57,24 @@ export fn plan(property: Property, tankers: [Tanker], neighbors: [Tanker]) -> Pl
   }
 
   // No neighbor would do better if it were planned as one of the company's own tankers.
-  claim result.shuttle == best_shuttle(property, tankers)
+  claim result.shuttle == best_shuttle(Scene.never_dry(property), tankers)
   claim every neighbor, tanker in neighbors {
-    direct = planned_directly(property, tankers, tanker)
+    direct = planned_directly(Scene.never_dry(property), tankers, tanker)
     if rules.is_working(direct, tankers.size) {
       rules.is_no_better(neighbor, direct.flow, result.shuttle, result.help)
     }
   }
 
+  scene = Scene.never_dry(property)
   lineup = Lineup(tankers)
   fleet = survey(property, lineup.tankers)
-  assignment = best_assignment(property, fleet)
-  lined_up = schedule(property, lineup.tankers, fleet, assignment)
+  assignment = best_assignment(scene, fleet)
+  lined_up = schedule(scene, lineup.tankers, fleet, assignment)
   shuttle = lineup.as_listed(lined_up)
   Plan {
     shuttle,
-    bottleneck: bottleneck(property, lineup.tankers, fleet, assignment, lined_up),
-    help: most_useful(property, tankers, neighbors, assignment, shuttle),
+    bottleneck: bottleneck(scene, lineup.tankers, fleet, assignment, lined_up),
+    help: most_useful(scene, tankers, neighbors, assignment, shuttle),
   }
 }
 
@@ -131,8 +133,8 @@ export fn respond(
     flow_is_allowed(property, water, trucks, stage.shuttle.trips, stage.shuttle.flow)
   }
 
-  reserves = Reserves { gallons, seconds: need.seconds }
-  response_of(Muster(property, reserves, tankers, neighbors), need.flow)
+  scene = Scene { property, reserves: Reserves { gallons, seconds: need.seconds } }
+  response_of(Muster(scene, tankers, neighbors), need.flow)
 }
 
 // The same tankers in any order get the same flow and the same bottleneck.

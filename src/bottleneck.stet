@@ -1,10 +1,10 @@
 // Names what limits a shuttle's flow.
 
 import ./bridges { bridge_for_shuttle }
-import ./property { Property, Site, Tanker, max_quantity }
+import ./property { Site, Tanker, max_quantity }
 import ./queues { Run, dump_percent_used, ration_percent_used, source_percent_used }
-import ./reserves { Reserves, never_dry }
 import ./rules
+import ./scene { Scene }
 import ./schedule { Shuttle, retimed, run_of }
 import ./search { Assignment, Choices, best_from, flow_of }
 
@@ -30,14 +30,13 @@ pub type Bottleneck =
 // search for more flow starts from that assignment, and has to beat the shuttle, however that's
 // numbered.
 pub fn bottleneck(
-  property: Property,
+  scene: Scene,
   tankers: [Tanker],
   fleet: [Choices],
   assignment: Assignment,
   shuttle: Shuttle,
-  reserves: Reserves = never_dry,
 ) -> Bottleneck {
-  claim rules.is_on_property(property, result), rules.is_in_reserves(reserves, result)
+  claim rules.is_on_property(scene.property, result), rules.is_in_reserves(scene.reserves, result)
   claim if result is :no_source {
     every choices in fleet { choices.size == 0 }
   }
@@ -46,11 +45,11 @@ pub fn bottleneck(
     any choices in fleet { choices.size > 0 }
   }
 
-  if bridge_for_shuttle(property, tankers, shuttle, reserves) is some(road) { return :bridge(road) }
+  if bridge_for_shuttle(scene, tankers, shuttle) is some(road) { return :bridge(road) }
 
   if not fleet.is_empty() and fleet.all(choices => choices.is_empty()) { return :no_source }
 
-  (site, eased_flow) = best_easing(property, tankers, fleet, assignment, reserves)
+  (site, eased_flow) = best_easing(scene, tankers, fleet, assignment)
   gain = eased_flow - shuttle.flow
   margin = shuttle.rounding_margin()
   is_crowded =
@@ -58,7 +57,7 @@ pub fn bottleneck(
   if is_crowded and gain > margin { return site }
 
   // If these two tie, both are likely just taking the last of some other site's room.
-  with_twin = flow_with_twin(property, fleet, assignment, reserves) else return :tankers
+  with_twin = flow_with_twin(scene, fleet, assignment) else return :tankers
   if eased_flow > with_twin + margin { return site }
 
   // A truck is only worth buying if it adds a quarter of what the average one brings.
@@ -66,22 +65,17 @@ pub fn bottleneck(
   if twin_gain > margin and shuttle.is_worth_a_tanker(4 * twin_gain) { return :tankers }
 
   // Easing a full site gains nothing if it's only nearly full, or if another is full too.
-  fullest_site(property, shuttle.trips.map(run_of), reserves) else :tankers
+  fullest_site(scene, shuttle.trips.map(run_of)) else :tankers
 }
 
 // The most flow with one more tanker, just like one of the company's. It's none if they have none.
-fn flow_with_twin(
-  property: Property,
-  fleet: [Choices],
-  assignment: Assignment,
-  reserves: Reserves,
-) -> Int? {
+fn flow_with_twin(scene: Scene, fleet: [Choices], assignment: Assignment) -> Int? {
   flows = List.filled_by(fleet.size, i => {
     // It goes next to its twin, as it would in a lineup.
     var joined = copy fleet, known = copy assignment
     joined.insert(i + 1, fleet[i])
     known.insert(i + 1, none)
-    flow_of(property, best_from(property, joined, known, reserves), reserves)
+    flow_of(scene, best_from(scene, joined, known))
   })
 
   flows.max()
@@ -89,53 +83,51 @@ fn flow_with_twin(
 
 // Lifts each limit of each site in turn. Returns the one that gives the most flow, and that flow.
 fn best_easing(
-  property: Property,
+  scene: Scene,
   tankers: [Tanker],
   fleet: [Choices],
   assignment: Assignment,
-  reserves: Reserves,
 ) -> (Bottleneck, Int) {
-  claim is_site_limit(property, reserves, result.0)
+  claim is_site_limit(scene, result.0)
 
   var limits: List<Bottleneck> = [:dump_flow, :dumping_places]
-  for source in 0..property.sources.size {
-    invariant every limit in limits { is_site_limit(property, reserves, limit) }
+  for source in 0..scene.property.sources.size {
+    invariant every limit in limits { is_site_limit(scene, limit) }
 
     limits.extend([:source_flow(source), :filling_places(source)])
-    if reserves.held_by(source) is not none { limits.push(:source_gallons(source)) }
+    if scene.reserves.held_by(source) is not none { limits.push(:source_gallons(source)) }
   }
 
   eased_flows = limits.map(limit => {
-    (eased, water) = without_limit(copy property, copy reserves, limit)
-    choices = List.filled_by(fleet.size, i => fleet[i].map(run => retimed(eased, tankers[i], run)))
-    known =
-      List.filled_by(fleet.size, i => assignment[i].map(run => retimed(eased, tankers[i], run)))
-    (limit, flow_of(eased, best_from(eased, choices, known, water), water))
+    eased = without_limit(copy scene, limit)
+    choices =
+      List.filled_by(fleet.size, i => fleet[i].map(run => retimed(eased.property, tankers[i], run)))
+    known = List.filled_by(
+      fleet.size,
+      i => assignment[i].map(run => retimed(eased.property, tankers[i], run)),
+    )
+    (limit, flow_of(eased, best_from(eased, choices, known)))
   })
 
   eased_flows.max_by(((_, flow)) => flow) else panic("the dump has limits")
 }
 
-fn without_limit(
-  take property: Property,
-  take reserves: Reserves,
-  limit: Bottleneck,
-) -> (Property, Reserves) {
+fn without_limit(take scene: Scene, limit: Bottleneck) -> Scene {
   match limit {
-    :source_flow(source) => property.sources[source].max_flow = max_quantity
-    :filling_places(source) => lift_places(edit property.sources[source])
-    :source_gallons(source) => reserves.gallons[source] = none
-    :dump_flow => property.dump.max_flow = max_quantity
-    :dumping_places => lift_places(edit property.dump)
+    :source_flow(source) => scene.property.sources[source].max_flow = max_quantity
+    :filling_places(source) => lift_places(edit scene.property.sources[source])
+    :source_gallons(source) => scene.reserves.gallons[source] = none
+    :dump_flow => scene.property.dump.max_flow = max_quantity
+    :dumping_places => lift_places(edit scene.property.dump)
     :tankers | :no_source | :bridge(_) => panic("that isn't a site's limit")
   }
 
-  (property, reserves)
+  scene
 }
 
-spec fn is_site_limit(property: Property, reserves: Reserves, limit: Bottleneck) -> Bool {
-  rules.is_on_property(property, limit)
-    and rules.is_in_reserves(reserves, limit)
+spec fn is_site_limit(scene: Scene, limit: Bottleneck) -> Bool {
+  rules.is_on_property(scene.property, limit)
+    and rules.is_in_reserves(scene.reserves, limit)
     and limit is not :no_source
 }
 
@@ -146,20 +138,21 @@ fn lift_places(edit site: Site) {
 
 // Of equally full ones, this is the dump, or else the first. It's none if every site is at most
 // half full, and so has room for the whole fleet again.
-fn fullest_site(property: Property, runs: [Run], reserves: Reserves) -> Bottleneck? {
-  claim if result is some(site) { is_site_limit(property, reserves, site) }
+fn fullest_site(scene: Scene, runs: [Run]) -> Bottleneck? {
+  claim if result is some(site) { is_site_limit(scene, site) }
 
-  dump = dump_percent_used(property, runs)
+  dump = dump_percent_used(scene.property, runs)
   var used: List<(Bottleneck, Int)> = [(:dump_flow, dump.flow), (:dumping_places, dump.places)]
-  for source in 0..property.sources.size {
-    invariant every entry in used { is_site_limit(property, reserves, entry.0) }
+  for source in 0..scene.property.sources.size {
+    invariant every entry in used { is_site_limit(scene, entry.0) }
 
     // If gallons are the tighter limit they go first, since `max_flow` may round to as full.
-    if reserves.ration(source) is some(ration) and 0 < ration < property.sources[source].max_flow {
+    if scene.reserves.ration(source) is some(ration)
+        and 0 < ration < scene.property.sources[source].max_flow {
       used.push((:source_gallons(source), ration_percent_used(runs, source, ration)))
     }
 
-    site = source_percent_used(property, runs, source)
+    site = source_percent_used(scene.property, runs, source)
     used.push((:source_flow(source), site.flow))
     used.push((:filling_places(source), site.places))
   }

@@ -1,17 +1,18 @@
 import ./lineup { Lineup }
-import ./property { Gallons, Road, Site }
-import ./samples { farm, roomy_site, small_farm, tanker }
-import ./schedule { best_shuttle, schedule, survey }
+import ./property { Gallons, Property, Road, Site }
+import ./reserves { Reserves }
+import ./samples { advance_shuttle, farm, roomy_site, small_farm, tanker }
+import ./schedule { schedule, survey }
 import ./search { best_assignment }
 
 // Any gallons have to last for two hours.
 fn limit_of(property: Property, listed: [Tanker], gallons: [Gallons?] = []) -> Bottleneck {
-  reserves = Reserves { gallons, seconds: 7200 }
+  scene = Scene { property, reserves: Reserves { gallons, seconds: 7200 } }
   tankers = Lineup(listed).tankers
   fleet = survey(property, tankers)
-  assignment = best_assignment(property, fleet, reserves)
-  shuttle = schedule(property, tankers, fleet, assignment, reserves)
-  bottleneck(property, tankers, fleet, assignment, shuttle, reserves)
+  assignment = best_assignment(scene, fleet)
+  shuttle = schedule(scene, tankers, fleet, assignment)
+  bottleneck(scene, tankers, fleet, assignment, shuttle)
 }
 
 test "with room at every site, the tankers are the limit" {
@@ -191,7 +192,7 @@ test "a quiet dump isn't blamed because a faster one would get the last of a cre
 
   // The tanker brings 181 gallons a minute, or 200 with a faster dump.
   property.sources[0].max_flow = each(182..=240)
-  has_room = best_shuttle(property, [tanker; 2]).flow >= 181 + 46  // That's a quarter more.
+  has_room = advance_shuttle(property, [tanker; 2]).flow >= 181 + 46  // That's a quarter more.
   expect limit_of(property, [tanker]) == if has_room { :tankers } else { :source_flow(0) }
 }
 
@@ -204,10 +205,10 @@ test "one bridge on a slower way is named before either of two on the quickest" 
     Road { from: 0, to: 2, seconds: 180, bridge_limit: 30_000 },
   ]
 
-  expect best_shuttle(property, [tanker]).flow == 0
+  expect advance_shuttle(property, [tanker]).flow == 0
   expect limit_of(property, [tanker]) == :bridge(2)
   property.roads[2].bridge_limit = none
-  expect best_shuttle(property, [tanker]).flow == 222
+  expect advance_shuttle(property, [tanker]).flow == 222
 }
 
 test "a nearly full dump is the limit, unless a tanker would add a quarter of what one brings" {
@@ -222,8 +223,8 @@ test "a nearly full dump is the limit, unless a tanker would add a quarter of wh
   )
 
   property.dump.max_flow = max_flow
-  expect best_shuttle(property, [tanker; 2]).flow == 400
-  expect best_shuttle(property, [tanker; 3]).flow == 400 + gain
+  expect advance_shuttle(property, [tanker; 2]).flow == 400
+  expect advance_shuttle(property, [tanker; 3]).flow == 400 + gain
   expect limit_of(property, [tanker; 2]) == limit
 }
 

@@ -2,45 +2,35 @@
 
 import ./arrivals { Responder, arrival_of }
 import ./property { Property, Tanker }
-import ./reserves { Reserves }
 import ./rules
+import ./scene { Scene }
 import ./schedule { Shuttle, best_shuttle, survey }
 import ./search { Choices }
 
 // Judges the limits by the tankers of this shuttle, which are at the fire already.
-pub fn bridge_for_shuttle(
-  property: Property,
-  tankers: [Tanker],
-  shuttle: Shuttle,
-  reserves: Reserves,
-) -> Size? {
-  claim if result is some(road) { rules.is_on_property(property, :bridge(road)) }
+pub fn bridge_for_shuttle(scene: Scene, tankers: [Tanker], shuttle: Shuttle) -> Size? {
+  claim if result is some(road) { rules.is_on_property(scene.property, :bridge(road)) }
 
-  if bridged_roads(property).is_empty() { return none }
+  if bridged_roads(scene.property).is_empty() { return none }
 
-  there = tankers.map(tanker => Responder { tanker, station: property.dump.junction, turnout: 0 })
-  Inquiry { property, reserves, responders: there, flow: shuttle.flow, shuttle }.costliest_bridge()
+  there =
+    tankers.map(tanker => Responder { tanker, station: scene.property.dump.junction, turnout: 0 })
+  Inquiry { scene, responders: there, flow: shuttle.flow, shuttle }.costliest_bridge()
 }
 
 // Judges them by every tanker that's listed, and counts those on the way in too. The average tanker
 // is that of the last stage.
-pub fn bridge_for_everyone(
-  property: Property,
-  responders: [Responder],
-  last: Shuttle,
-  reserves: Reserves,
-) -> Size? {
-  claim if result is some(road) { rules.is_on_property(property, :bridge(road)) }
+pub fn bridge_for_everyone(scene: Scene, responders: [Responder], last: Shuttle) -> Size? {
+  claim if result is some(road) { rules.is_on_property(scene.property, :bridge(road)) }
 
-  if bridged_roads(property).is_empty() { return none }
+  if bridged_roads(scene.property).is_empty() { return none }
 
-  flow = best_shuttle(property, able_tankers(property, responders), reserves).flow
-  Inquiry { property, reserves, responders, flow, shuttle: last }.costliest_bridge()
+  flow = best_shuttle(scene, able_tankers(scene.property, responders)).flow
+  Inquiry { scene, responders, flow, shuttle: last }.costliest_bridge()
 }
 
 type Inquiry {
-  property: Property,
-  reserves: Reserves,
+  scene: Scene,
   responders: List<Responder>,
   // What they bring with the limits as they are.
   flow: Int,
@@ -53,9 +43,9 @@ type Inquiry {
 // the ways that would be best with no limits, and of those the one whose limit would cost the most
 // if it were the only one.
 fn Inquiry.costliest_bridge(self) -> Size? {
-  claim if result is some(road) { rules.is_on_property(@property, :bridge(road)) }
+  claim if result is some(road) { rules.is_on_property(@scene.property, :bridge(road)) }
 
-  bridged = bridged_roads(@property)
+  bridged = bridged_roads(@scene.property)
   unlimited = @shuttle_if_mended(bridged)
   if not @shuttle.is_worth_a_tanker(unlimited.flow - @flow) { return none }
 
@@ -80,7 +70,7 @@ fn Inquiry.costliest_bridge(self) -> Size? {
   // Leave out each one that the others can do without, starting with the least costly.
   var needed = copy suspects
   for road in suspects.reversed() {
-    invariant every kept in needed { rules.is_on_property(@property, :bridge(kept)) }
+    invariant every kept in needed { rules.is_on_property(@scene.property, :bridge(kept)) }
 
     rest = needed.filter(other => other != road)
     if @is_enough_to_mend(rest) { needed = rest }
@@ -97,13 +87,13 @@ fn Inquiry.gain_by_mending(self, roads: [Size]) -> Int { @shuttle_if_mended(road
 
 // The result isn't safe to give to the caller.
 fn Inquiry.shuttle_if_mended(self, roads: [Size]) -> Shuttle {
-  imagined = mended(copy @property, roads)
-  best_shuttle(imagined, able_tankers(imagined, @responders), @reserves)
+  imagined = mended(copy @scene, roads)
+  best_shuttle(imagined, able_tankers(imagined.property, @responders))
 }
 
 fn Inquiry.fleet_if_mended(self, roads: [Size]) -> List<Choices> {
-  imagined = mended(copy @property, roads)
-  survey(imagined, able_tankers(imagined, @responders))
+  imagined = mended(copy @scene, roads)
+  survey(imagined.property, able_tankers(imagined.property, @responders))
 }
 
 // Keeps the roads whose mending alone would let another tanker in, or give one a new run or a
@@ -124,15 +114,15 @@ fn Inquiry.useful_repairs(self, fleet: [Choices], roads: [Size]) -> List<Size> {
 // The bridges that would be overloaded by a shuttle that ignores the limits, or on the way in by a
 // tanker that they keep out. One that can get there anyway is at most delayed.
 fn Inquiry.overloaded_roads(self, unlimited: Shuttle) -> List<Size> {
-  claim every road in result { rules.is_on_property(@property, :bridge(road)) }
+  claim every road in result { rules.is_on_property(@scene.property, :bridge(road)) }
 
-  imagined = mended(copy @property, bridged_roads(@property))
-  kept_out = @responders.filter(responder => not can_arrive(@property, responder))
-  ways_in = kept_out.filter_map(responder => arrival_of(imagined, responder)?.leg)
+  imagined = mended(copy @scene, bridged_roads(@scene.property))
+  kept_out = @responders.filter(responder => not can_arrive(@scene.property, responder))
+  ways_in = kept_out.filter_map(responder => arrival_of(imagined.property, responder)?.leg)
   var roads = Set<Size>()
   for leg in unlimited.trips.flat_map(trip => [trip.out, trip.back]) + ways_in {
     for drive in leg.drives {
-      if not @property.roads[drive.road].carries(leg.weight) { roads.add(drive.road) }
+      if not @scene.property.roads[drive.road].carries(leg.weight) { roads.add(drive.road) }
     }
   }
 
@@ -147,9 +137,9 @@ fn able_tankers(property: Property, responders: [Responder]) -> List<Tanker> {
   responders.filter(responder => can_arrive(property, responder)).map(responder => responder.tanker)
 }
 
-fn mended(take property: Property, roads: [Size]) -> Property {
-  for road in roads { property.roads[road].bridge_limit = none }
-  property
+fn mended(take scene: Scene, roads: [Size]) -> Scene {
+  for road in roads { scene.property.roads[road].bridge_limit = none }
+  scene
 }
 
 fn bridged_roads(property: Property) -> List<Size> {

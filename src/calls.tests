@@ -23,7 +23,7 @@ test "the search nearly always calls the best group, and its goal is within 2% o
   var exact = 0
   for seed, case in drawn_cases(25, seed => 1 + seed % 2, seed => 1 + seed % 3 / 2) {
     fire = drawn_fire(seed, case, 7)
-    muster = Muster(fire.property, fire.reserves(), fire.ours, fire.neighbors)
+    muster = Muster(fire.scene(), fire.ours, fire.neighbors)
     need = 300 + 137 * seed % 900
     found = whom_to_call(muster, need, max_exact: 0)
     best = whom_to_call(muster, need, max_exact: 7)

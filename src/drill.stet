@@ -6,9 +6,9 @@
 // And one that a small creek holds back comes to the dump less often, and out of step.
 
 import ./bracket { Bracket }
-import ./property { Gallons, Property, Site }
+import ./property { Gallons, Site }
 import ./queues { Run, Wait }
-import ./reserves { Reserves, never_dry }
+import ./scene { Scene }
 
 // The drill's length, in stops for each tanker. The first ones aren't counted, since the tankers
 // all leave the fire together and take a while to spread out.
@@ -88,9 +88,9 @@ fn Places.finish_sharing(self, start: Int, gallons: Gallons, gpm: Int) -> Int {
 type Pool { gpm: Int, load: Gallons, drawn: Int = 0 }
 
 // It's none if nobody uses the source, or if the pumping alone keeps it within its average.
-fn pool_at(property: Property, reserves: Reserves, runs: [Run], source: Size) -> Pool? {
-  site = property.sources[source]
-  gpm = reserves.most_from(source, site)
+fn pool_at(scene: Scene, runs: [Run], source: Size) -> Pool? {
+  site = scene.property.sources[source]
+  gpm = scene.most_from(source)
   if gpm == site.max_flow and not site.stores_water { return none }
 
   Pool { gpm, load: try runs.filter(run => run.source == source).map(run => run.gallons).max() }
@@ -110,14 +110,10 @@ fn Pool.draw(edit self, gallons: Gallons) -> Int {
 
 // Returns the waits of each run. At a source that can't keep up, they leave some for `settle` to
 // add.
-pub fn average_waits(
-  property: Property,
-  runs: [Run],
-  reserves: Reserves = never_dry,
-) -> List<Waits> {
-  var dump = Places(property.dump, runs.size)
-  var sources = property.sources.map(site => Places(site, runs.size))
-  var pools = List.filled_by(sources.size, source => pool_at(property, reserves, runs, source))
+pub fn average_waits(scene: Scene, runs: [Run]) -> List<Waits> {
+  var dump = Places(scene.property.dump, runs.size)
+  var sources = scene.property.sources.map(site => Places(site, runs.size))
+  var pools = List.filled_by(sources.size, source => pool_at(scene, runs, source))
   var tankers = List.filled(runs.size, Progress {})
   var arrivals = Bracket(runs.map(run => run.out))
   for stop in 0..(warm_up_stops + counted_stops) * runs.size {
@@ -148,7 +144,7 @@ pub fn average_waits(
     dumping: tanker.dumping.average(),
   })
 
-  for source, site in property.sources {
+  for source, site in scene.property.sources {
     if pools[source] is some(pool) and pool.has_at(pool.load) > arrivals.earliest().at {
       drop_wait_for_water(edit waits, runs, source, site)
     }
@@ -168,8 +164,8 @@ fn drop_wait_for_water(edit waits: [Waits], runs: [Run], source: Size, site: Sit
   }
 }
 
-pub fn slowed_by_waits(property: Property, runs: [Run], reserves: Reserves) -> List<Run> {
-  waits = average_waits(property, runs, reserves)
+pub fn slowed_by_waits(scene: Scene, runs: [Run]) -> List<Run> {
+  waits = average_waits(scene, runs)
   List.filled_by(runs.size, i => Run {
     ..runs[i],
     seconds: runs[i].seconds + waits[i].filling + waits[i].dumping,

@@ -2,10 +2,10 @@ import ./samples { farm }
 
 const run = Run { source: 0, gallons: 2000, out: 180, filling: 150, dumping: 90, seconds: 600 }
 
-fn with_filling_places(places: Int) -> Property {
+fn with_filling_places(places: Int) -> Scene {
   var property = farm()
   property.sources[0].places = places
-  property
+  Scene.never_dry(property)
 }
 
 test "matching tankers spread out, and only wait once the place is full" {

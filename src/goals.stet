@@ -1,8 +1,8 @@
 // Decides whether a shuttle is enough for a fire.
 
-import ./property { Gpm, Property }
-import ./reserves { Reserves }
+import ./property { Gpm }
 import ./rules
+import ./scene { Scene }
 import ./schedule { Shuttle }
 import ./trips { Trip }
 
@@ -26,10 +26,10 @@ pub data Supply {
   most_met: Int,
 } where most_met >= flow
 
-pub fn Supply.new(property: Property, reserves: Reserves, shuttle: Shuttle) -> Supply {
-  claim result.describes(property, reserves, shuttle)
+pub fn Supply.new(scene: Scene, shuttle: Shuttle) -> Supply {
+  claim result.describes(scene, shuttle)
 
-  allowed = min(property.dump.max_flow, allowed_by_sources(property, reserves, shuttle.trips))
+  allowed = min(scene.property.dump.max_flow, allowed_by_sources(scene, shuttle.trips))
   unrounded = shuttle.flow + shuttle.rounding_margin()
   Supply { flow: shuttle.flow, most_met: max(shuttle.flow, min(unrounded, allowed)) }
 }
@@ -42,12 +42,13 @@ pub fn Supply.reaches(self, goal: Goal) -> Bool {
 }
 
 // The flow that's allowed by the sources that these trips use, added together.
-fn allowed_by_sources(property: Property, reserves: Reserves, trips: [Trip]) -> Int {
-  claim result == rules.allowed_by_first(property, reserves, trips, property.sources.size)
+fn allowed_by_sources(scene: Scene, trips: [Trip]) -> Int {
+  claim result
+    == rules.allowed_by_first(scene.property, scene.reserves, trips, scene.property.sources.size)
 
   var total = 0
-  for source, site in property.sources {
-    if trips.any(trip => trip.source == source) { total += reserves.most_from(source, site) }
+  for source in 0..scene.property.sources.size {
+    if trips.any(trip => trip.source == source) { total += scene.most_from(source) }
   }
 
   total
@@ -61,13 +62,8 @@ pub spec fn Goal.is_for(self, need: Int) -> Bool {
   }
 }
 
-pub spec fn Supply.describes(
-  self,
-  property: Property,
-  reserves: Reserves,
-  shuttle: Shuttle,
-) -> Bool {
+pub spec fn Supply.describes(self, scene: Scene, shuttle: Shuttle) -> Bool {
   @flow == shuttle.flow and every goal: Goal {
-    @reaches(goal) == rules.reaches(property, reserves, shuttle, goal)
+    @reaches(goal) == rules.reaches(scene.property, scene.reserves, shuttle, goal)
   }
 }

@@ -1,8 +1,7 @@
 // Guesses an assignment's flow from averages, which is some hundreds of times quicker than a drill.
 // The guess is usually a little high. It only picks what's worth drilling, and is never stated.
 
-import ./property { Property }
-import ./reserves { Reserves }
+import ./scene { Scene }
 import ./search { Assignment }
 
 // What one source's tankers would do if none of them waited.
@@ -17,7 +16,8 @@ data Demand {
   dumping_places: F64 = 0.0,
 }
 
-pub fn guessed_flow(property: Property, assignment: Assignment, reserves: Reserves) -> Int {
+pub fn guessed_flow(scene: Scene, assignment: Assignment) -> Int {
+  property = scene.property
   var demands = List.filled(property.sources.size, Demand {})
   for choice in assignment {
     run = choice else continue
@@ -43,7 +43,7 @@ pub fn guessed_flow(property: Property, assignment: Assignment, reserves: Reserv
       demand.gpm / max(1.0, demand.filling_places / F64(site.places))
     }
 
-    gpm = min(by_places, F64(reserves.most_from(source, site)))
+    gpm = min(by_places, F64(scene.most_from(source)))
     flow += gpm
     dumping_places += demand.dumping_places * gpm / demand.gpm
   }

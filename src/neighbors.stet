@@ -1,8 +1,9 @@
 // Finds the neighboring company's tanker that would add the most flow.
 
 import ./lineup { Lineup }
-import ./property { Property, Tanker }
+import ./property { Tanker }
 import ./rules
+import ./scene { Scene }
 import ./schedule { Shuttle, best_shuttle, schedule, survey }
 import ./search { Assignment, best_by_both }
 
@@ -18,27 +19,25 @@ pub data Help {
 
 // Returns the first of the most useful, or none if no neighbor would add more than rounding could.
 pub fn most_useful(
-  property: Property,
+  scene: Scene,
   tankers: [Tanker],
   neighbors: [Tanker],
   assignment: Assignment,
   alone: Shuttle,
 ) -> Help? {
   claim if result is some(help) {
-    rules.is_true_help(property, tankers, neighbors, alone, help)
+    rules.is_true_help(scene.property, tankers, neighbors, alone, help)
   }
 
   claim every neighbor, tanker in neighbors {
-    found = shuttles_with(property, tankers, tanker, assignment)
+    found = shuttles_with(scene, tankers, tanker, assignment)
     are_no_better(found, neighbor, alone, result)
   }
 
   // This lets a caller use the claims of `shuttles_with`.
-  claim every tanker in neighbors {
-    shuttles_with(property, tankers, tanker, assignment) returns _
-  }
+  claim every tanker in neighbors { shuttles_with(scene, tankers, tanker, assignment) returns _ }
 
-  shuttles = neighbors.map(tanker => shuttles_with(property, tankers, tanker, assignment))
+  shuttles = neighbors.map(tanker => shuttles_with(scene, tankers, tanker, assignment))
   best_help(shuttles, alone)
 }
 
@@ -65,34 +64,34 @@ fn best_help(found: [List<Shuttle>], alone: Shuttle) -> Help? {
 // Every shuttle that's found in which this neighbor works. If it stays out, any gain is just the
 // search's luck. `assignment` is the plan for the company's lineup without it.
 fn shuttles_with(
-  property: Property,
+  scene: Scene,
   tankers: [Tanker],
   neighbor: Tanker,
   assignment: Assignment,
 ) -> List<Shuttle> {
-  claim if planned_directly(property, tankers, neighbor) returns direct {
+  claim if planned_directly(scene, tankers, neighbor) returns direct {
     if rules.is_working(direct, tankers.size) { result.has(direct) }
   }
 
   claim every shuttle in result {
-    rules.is_sound(property, tankers + [neighbor], shuttle)
-      and rules.are_true_reasons(property, tankers + [neighbor], shuttle.idle)
+    rules.is_sound(scene.property, tankers + [neighbor], shuttle)
+      and rules.are_true_reasons(scene.property, tankers + [neighbor], shuttle.idle)
       and rules.is_working(shuttle, tankers.size)
   }
 
   joined = Lineup(tankers + [neighbor])
-  fleet = survey(property, joined.tankers)
+  fleet = survey(scene.property, joined.tankers)
   var known = copy assignment
   known.insert(joined.positions.find(tankers.size) else panic("the neighbor is lined up"), none)
-  assignments = best_by_both(property, fleet, known)
+  assignments = best_by_both(scene, fleet, known)
   shuttles =
-    assignments.map(found => joined.as_listed(schedule(property, joined.tankers, fleet, found)))
+    assignments.map(found => joined.as_listed(schedule(scene, joined.tankers, fleet, found)))
   shuttles.filter(shuttle => shuttle.trips.any(trip => trip.tanker == tankers.size))
 }
 
 // What a caller gets by listing the neighbor as the company's last tanker. Only claims call this.
-pub fn planned_directly(property: Property, tankers: [Tanker], neighbor: Tanker) -> Shuttle {
-  best_shuttle(property, tankers + [neighbor])
+pub fn planned_directly(scene: Scene, tankers: [Tanker], neighbor: Tanker) -> Shuttle {
+  best_shuttle(scene, tankers + [neighbor])
 }
 
 spec fn are_no_better(shuttles: [Shuttle], neighbor: Int, alone: Shuttle, help: Help?) -> Bool {

@@ -5,8 +5,9 @@
 // them enough. So each wait is the fewest whole seconds that ends the overload.
 
 import ./property { Gallons, Gpm, Property, Site }
-import ./reserves { Reserves, never_dry }
+import ./reserves { Reserves }
 import ./rules { can_give, can_handle, gallons_drawn, times_round }
+import ./scene { Scene }
 import ./trips { Span }
 
 // Tankers go round at different paces, so loads are counted in whole round trips over this many
@@ -129,30 +130,33 @@ fn shortest_wait(is_enough: pure fn(Wait) -> Bool) -> Wait {
   high
 }
 
-pub fn settle(property: Property, runs: [Run], reserves: Reserves = never_dry) -> Queues {
-  claim result.delays.size == property.sources.size
-  claim every source, site in property.sources {
+pub fn settle(scene: Scene, runs: [Run]) -> Queues {
+  claim result.delays.size == scene.property.sources.size
+  claim every source, site in scene.property.sources {
     can_fill(site, runs, source, result.delays[source])
-      and can_give(reserves, source, gallons_drawn_by(runs, source, result.delays[source]))
+      and can_give(scene.reserves, source, gallons_drawn_by(runs, source, result.delays[source]))
   }
 
-  claim can_dump(property.dump, runs, result.delays, result.dump_wait)
+  claim can_dump(scene.property.dump, runs, result.delays, result.dump_wait)
 
   var delays = List<Wait>()
-  for source, site in property.sources {
+  for source, site in scene.property.sources {
     // The proof needs a long search without these.
     invariant delays.size == source
-    invariant every done, delay in delays { can_fill(property.sources[done], runs, done, delay) }
     invariant every done, delay in delays {
-      can_give(reserves, done, gallons_drawn_by(runs, done, delay))
+      can_fill(scene.property.sources[done], runs, done, delay)
+    }
+
+    invariant every done, delay in delays {
+      can_give(scene.reserves, done, gallons_drawn_by(runs, done, delay))
     }
 
     delays.push(shortest_wait(wait => {
-      source_load(runs, source, wait).fits(site) and lasts(reserves, runs, source, wait)
+      source_load(runs, source, wait).fits(site) and lasts(scene.reserves, runs, source, wait)
     }))
   }
 
-  dump_wait = shortest_wait(wait => dump_load(runs, delays, wait).fits(property.dump))
+  dump_wait = shortest_wait(wait => dump_load(runs, delays, wait).fits(scene.property.dump))
   Queues { delays, dump_wait }
 }
 

@@ -2,6 +2,8 @@
 
 import ./arrivals { Responder }
 import ./property { Gallons, Gpm, Junction, Property, Road, Seconds, Site, Tanker }
+import ./scene { Scene }
+import ./schedule { Shuttle, best_shuttle }
 
 // It takes 120 seconds to fill and 60 to dump, and weighs 36,700 pounds when it's full.
 pub const tanker = Tanker { capacity: 2000, empty_weight: 20_000, fill_rate: 1000, dump_rate: 2000 }
@@ -55,4 +57,9 @@ pub fn with_creek(take property: Property, seconds: Seconds, max_flow: Gpm) -> P
   property.sources.push(Site { ..roomy_site(junction), places: 1, place_rate: 1000, max_flow })
   property.roads.push(Road { from: 0, to: junction, seconds })
   property
+}
+
+// The shuttle of an advance plan, without the work of finding its bottleneck.
+pub fn advance_shuttle(property: Property, tankers: [Tanker]) -> Shuttle {
+  best_shuttle(Scene.never_dry(property), tankers)
 }

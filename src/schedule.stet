@@ -6,8 +6,8 @@ import ./property { Property, Tanker }
 import ./queues { Run, Wait, settle }
 import ./lemmas { waits_end_overloads, waits_make_water_last }
 import ./ratings { flow_is_within_ratings }
-import ./reserves { Reserves, never_dry }
 import ./rules
+import ./scene { Scene }
 import ./search { Assignment, Choices, best_assignment }
 import ./trips { Trip, round_trip, stop_at }
 
@@ -69,32 +69,28 @@ pub spec fn is_surveyed(property: Property, tankers: [Tanker], fleet: [Choices])
 }
 
 // The shuttle that's planned for these tankers, when they're all the company's own.
-pub fn best_shuttle(
-  property: Property,
-  tankers: [Tanker],
-  reserves: Reserves = never_dry,
-) -> Shuttle {
+pub fn best_shuttle(scene: Scene, tankers: [Tanker]) -> Shuttle {
   lineup = Lineup(tankers)
-  fleet = survey(property, lineup.tankers)
-  assignment = best_assignment(property, fleet, reserves)
-  lineup.as_listed(schedule(property, lineup.tankers, fleet, assignment, reserves))
+  fleet = survey(scene.property, lineup.tankers)
+  assignment = best_assignment(scene, fleet)
+  lineup.as_listed(schedule(scene, lineup.tankers, fleet, assignment))
 }
 
 // Only the assignment's sources are taken on trust. The trips and waits are worked out here, so
 // that no slip in the search can make a plan unsafe.
 pub fn schedule(
-  property: Property,
+  scene: Scene,
   tankers: [Tanker],
   fleet: [Choices],
   assignment: Assignment,
-  reserves: Reserves = never_dry,
 ) -> Shuttle {
-  claim rules.is_sound(property, tankers, result)
-  claim rules.water_lasts(property, reserves, result.trips)
-  claim if is_surveyed(property, tankers, fleet) {
-    rules.are_true_reasons(property, tankers, result.idle)
+  claim rules.is_sound(scene.property, tankers, result)
+  claim rules.water_lasts(scene.property, scene.reserves, result.trips)
+  claim if is_surveyed(scene.property, tankers, fleet) {
+    rules.are_true_reasons(scene.property, tankers, result.idle)
   }
 
+  Scene { property, reserves } = scene
   var trips = List<Trip>(), idle = List<Idle>()
   for tanker in 0..tankers.size {
     invariant rules.are_true_trips(property, tankers, trips)
@@ -116,10 +112,10 @@ pub fn schedule(
   }
 
   // The drill's waits are an estimate, so `settle` adds whatever more it takes to overload no site.
-  waits = average_waits(property, trips.map(run_of), reserves)
+  waits = average_waits(scene, trips.map(run_of))
   slowed = List.filled_by(trips.size, i => with_waits(trips[i], waits[i].filling, waits[i].dumping))
   runs = slowed.map(run_of)
-  queues = settle(property, runs, reserves)
+  queues = settle(scene, runs)
   timed = slowed.map(trip => with_waits(trip, queues.fill_wait(trip.source), queues.dump_wait))
   proof waits_end_overloads(property, runs, queues, timed)
   proof waits_make_water_last(property, reserves, runs, queues, timed)

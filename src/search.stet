@@ -2,9 +2,8 @@
 
 import ./drill { slowed_by_waits }
 import ./guess { guessed_flow }
-import ./property { Property }
 import ./queues { Run, settle }
-import ./reserves { Reserves, never_dry }
+import ./scene { Scene }
 
 // The runs that one tanker could make, with at most one for each source.
 pub type Choices = List<Run>
@@ -21,56 +20,34 @@ const max_assignments_tried = 5000
 const max_runs_climbed_in_full = 64
 const max_likely_changes = 120
 
-pub fn best_assignment(
-  property: Property,
-  fleet: [Choices],
-  reserves: Reserves = never_dry,
-) -> Assignment {
-  usable = with_water(fleet, reserves)
-  if can_try_all(usable) {
-    try_all(property, usable, reserves)
-  } else {
-    climb_from_both_ends(property, usable, reserves)
-  }
+pub fn best_assignment(scene: Scene, fleet: [Choices]) -> Assignment {
+  usable = with_water(scene, fleet)
+  if can_try_all(usable) { try_all(scene, usable) } else { climb_from_both_ends(scene, usable) }
 }
 
 // The same after a small change to the property or the fleet, when `known` is likely to be close.
-pub fn best_from(
-  property: Property,
-  fleet: [Choices],
-  known: Assignment,
-  reserves: Reserves = never_dry,
-) -> Assignment {
-  usable = with_water(fleet, reserves)
-  if can_try_all(usable) {
-    try_all(property, usable, reserves)
-  } else {
-    climb(property, usable, known, reserves)
-  }
+pub fn best_from(scene: Scene, fleet: [Choices], known: Assignment) -> Assignment {
+  usable = with_water(scene, fleet)
+  if can_try_all(usable) { try_all(scene, usable) } else { climb(scene, usable, known) }
 }
 
 // What both of those searches find, with the better first. Either may miss what the other finds.
-pub fn best_by_both(property: Property, fleet: [Choices], known: Assignment) -> List<Assignment> {
-  claim result.has(best_assignment(property, fleet))
+pub fn best_by_both(scene: Scene, fleet: [Choices], known: Assignment) -> List<Assignment> {
+  claim result.has(best_assignment(scene, fleet))
 
-  fresh = best_assignment(property, fleet)
-  if can_try_all(fleet) { return [fresh] }
+  fresh = best_assignment(scene, fleet)
+  usable = with_water(scene, fleet)
+  if can_try_all(usable) { return [fresh] }
 
-  climbed = climb(property, fleet, known, never_dry)
-  if merit(property, climbed) > merit(property, fresh) {
-    [climbed, fresh]
-  } else {
-    [fresh, climbed]
-  }
+  climbed = climb(scene, usable, known)
+  if merit(scene, climbed) > merit(scene, fresh) { [climbed, fresh] } else { [fresh, climbed] }
 }
 
-pub fn flow_of(property: Property, assignment: Assignment, reserves: Reserves = never_dry) -> Int {
-  merit(property, assignment, reserves).0
-}
+pub fn flow_of(scene: Scene, assignment: Assignment) -> Int { merit(scene, assignment).0 }
 
 // Leaves out the runs to sources that have too little water for them.
-fn with_water(fleet: [Choices], reserves: Reserves) -> List<Choices> {
-  fleet.map(choices => choices.filter(run => reserves.can_supply(run.source, run.gallons)))
+fn with_water(scene: Scene, fleet: [Choices]) -> List<Choices> {
+  fleet.map(choices => choices.filter(run => scene.reserves.can_supply(run.source, run.gallons)))
 }
 
 fn quickest(choices: Choices) -> Run? { choices.min_by(run => run.seconds) }
@@ -90,9 +67,9 @@ fn can_try_all(fleet: [Choices]) -> Bool {
 // More flow is better, and then fewer tankers on the road, and then shorter trips.
 type Merit = (Int, Int, Int)
 
-fn merit(property: Property, assignment: Assignment, reserves: Reserves = never_dry) -> Merit {
-  slowed = slowed_by_waits(property, assignment.filter_map(run => run), reserves)
-  merit_with(settle(property, slowed, reserves).flow(slowed), assignment)
+fn merit(scene: Scene, assignment: Assignment) -> Merit {
+  slowed = slowed_by_waits(scene, assignment.filter_map(run => run))
+  merit_with(settle(scene, slowed).flow(slowed), assignment)
 }
 
 fn merit_with(flow: Int, assignment: Assignment) -> Merit {
@@ -100,39 +77,36 @@ fn merit_with(flow: Int, assignment: Assignment) -> Merit {
 }
 
 // No waits could give more flow than this.
-fn flow_ceiling(property: Property, assignment: Assignment, reserves: Reserves = never_dry) -> Int {
-  var hauled = List.filled(property.sources.size, 0)
+fn flow_ceiling(scene: Scene, assignment: Assignment) -> Int {
+  var hauled = List.filled(scene.property.sources.size, 0)
   for choice in assignment {
     if choice is some(run) {
       hauled[run.source] += (60 * run.gallons).ceil_div(run.seconds)
     }
   }
 
-  for source, edit flow in hauled {
-    flow = min(flow, property.sources[source].max_flow)
-    if reserves.ration(source) is some(ration) { flow = min(flow, ration) }
-  }
+  for source, edit flow in hauled { flow = min(flow, scene.most_from(source)) }
 
-  min(hauled.sum(), property.dump.max_flow)
+  min(hauled.sum(), scene.property.dump.max_flow)
 }
 
 // The best assignment so far.
 type Best { assignment: Assignment, merit: Merit }
 
-fn Best.new(property: Property, assignment: Assignment, reserves: Reserves) -> Best {
-  Best { assignment, merit: merit(property, assignment, reserves) }
+fn Best.new(scene: Scene, assignment: Assignment) -> Best {
+  Best { assignment, merit: merit(scene, assignment) }
 }
 
-fn Best.consider(edit self, property: Property, assignment: Assignment, reserves: Reserves) {
+fn Best.consider(edit self, scene: Scene, assignment: Assignment) {
   // The drill is nearly all of a plan's work, so it's skipped for an assignment that can't win.
-  if flow_ceiling(property, assignment, reserves) < @merit.0 { return }
+  if flow_ceiling(scene, assignment) < @merit.0 { return }
 
-  its_merit = merit(property, assignment, reserves)
+  its_merit = merit(scene, assignment)
   if its_merit > @merit { (@assignment, @merit) = (assignment, its_merit) }
 }
 
-fn try_all(property: Property, fleet: [Choices], reserves: Reserves = never_dry) -> Assignment {
-  var best = Best(property, nobody(fleet), reserves)
+fn try_all(scene: Scene, fleet: [Choices]) -> Assignment {
+  var best = Best(scene, nobody(fleet))
 
   // This counts like an odometer, whose wheel for a tanker shows 0 for no run and 1 for its first.
   var wheels = List.filled(fleet.size, 0)
@@ -141,7 +115,7 @@ fn try_all(property: Property, fleet: [Choices], reserves: Reserves = never_dry)
   while tanker < fleet.size {
     if fleet[tanker].get(wheels[tanker]) is some(run) {
       (wheels[tanker], trial[tanker]) = (wheels[tanker] + 1, run)
-      best.consider(property, trial, reserves)
+      best.consider(scene, trial)
       tanker = 0
     } else {
       (wheels[tanker], trial[tanker]) = (0, none)
@@ -153,22 +127,17 @@ fn try_all(property: Property, fleet: [Choices], reserves: Reserves = never_dry)
 }
 
 // A climb can stop short of the best, and two from opposite ends seldom both do.
-fn climb_from_both_ends(
-  property: Property,
-  fleet: [Choices],
-  reserves: Reserves = never_dry,
-) -> Assignment {
-  var best = Best(property, climb(property, fleet, nobody(fleet), reserves), reserves)
-  best.consider(property, climb(property, fleet, fleet.map(quickest), reserves), reserves)
+fn climb_from_both_ends(scene: Scene, fleet: [Choices]) -> Assignment {
+  var best = Best(scene, climb(scene, fleet, nobody(fleet)))
+  best.consider(scene, climb(scene, fleet, fleet.map(quickest)))
   best.assignment
 }
 
 // Makes small changes until none helps.
 fn climb(
-  property: Property,
+  scene: Scene,
   fleet: [Choices],
   first: Assignment,
-  reserves: Reserves,
   max_runs: Size = max_runs_climbed_in_full,
 ) -> Assignment {
   // Even a large fleet ends by trying every move, so that no tanker stays out that could add flow.
@@ -178,18 +147,14 @@ fn climb(
     [:likely(:move), :likely(:displace), :best_of(:move)]
   }
 
-  var best = Best(property, first, reserves)
+  var best = Best(scene, first)
   loop {
     start = copy best
     for step in steps {
       match step {
-        :best_of(change) => each_change(
-          change,
-          start.assignment,
-          fleet,
-          trial => best.consider(property, trial, reserves),
-        )
-        :likely(change) => best.consider_likely(property, fleet, change, reserves)
+        :best_of(change) =>
+          each_change(change, start.assignment, fleet, trial => best.consider(scene, trial))
+        :likely(change) => best.consider_likely(scene, fleet, change)
       }
 
       if best.merit != start.merit { break }
@@ -238,17 +203,11 @@ fn each_move(start: Assignment, tanker: Size, choices: Choices, visit: fn(Assign
   }
 }
 
-fn Best.consider_likely(
-  edit self,
-  property: Property,
-  fleet: [Choices],
-  change: Change,
-  reserves: Reserves,
-) {
+fn Best.consider_likely(edit self, scene: Scene, fleet: [Choices], change: Change) {
   before = @merit
   var likeliest = List<(Merit, Assignment)>()
   each_change(change, @assignment, fleet, trial => {
-    guess = merit_with(guessed_flow(property, trial, reserves), trial)
+    guess = merit_with(guessed_flow(scene, trial), trial)
     rank = likeliest.partition_point(((other, _)) => other >= guess)
     if guess.0 >= before.0 and rank < max_likely_changes {
       likeliest.insert(rank, (guess, trial))
@@ -257,7 +216,7 @@ fn Best.consider_likely(
   })
 
   for (_, trial) in likeliest {
-    @consider(property, trial, reserves)
+    @consider(scene, trial)
     if @merit != before { return }
   }
 }

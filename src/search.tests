@@ -1,5 +1,6 @@
 import random
-import ./property { Site }
+import ./property { Property, Site }
+import ./reserves { Reserves }
 import ./samples { farm, roomy_site }
 
 const near = Run { source: 0, gallons: 2000, out: 180, filling: 150, dumping: 90, seconds: 600 }
@@ -15,7 +16,8 @@ fn count_at(assignment: Assignment, source: Size) -> Int {
 }
 
 fn by_each_search(property: Property, fleet: [Choices]) -> Assignment {
-  if each(true, false) { try_all(property, fleet) } else { climb_from_both_ends(property, fleet) }
+  scene = Scene.never_dry(property)
+  if each(true, false) { try_all(scene, fleet) } else { climb_from_both_ends(scene, fleet) }
 }
 
 test "tankers use the near source until it's full, and then the far one" {
@@ -49,7 +51,7 @@ test "every assignment is tried for the fleets that README.md names" {
 }
 
 // A lifelike property with three sources, and a fleet in which some tankers can't reach them all.
-fn drawn_choices(seed: Int, tankers: Size) -> (Property, List<Choices>) {
+fn drawn_choices(seed: Int, tankers: Size) -> (Scene, List<Choices>) {
   var rng = random.new(seed)
   sites = List.filled_by(4, _ => Site {
     ..roomy_site(0),
@@ -74,20 +76,21 @@ fn drawn_choices(seed: Int, tankers: Size) -> (Property, List<Choices>) {
     fleet.push(choices)
   }
 
-  (Property { dump: sites[3], sources: sites[..3], roads: [] }, fleet)
+  (Scene.never_dry(Property { dump: sites[3], sources: sites[..3], roads: [] }), fleet)
 }
 
 test "no assignment beats the one that's found by trying them all" (seed: u16, picks: [u8; 4]) {
-  (property, fleet) = drawn_choices(seed, 4)
+  (scene, fleet) = drawn_choices(seed, 4)
   other: Assignment = List.filled_by(4, tanker => fleet[tanker].get(picks[tanker] % 4))
-  expect merit(property, try_all(property, fleet)) >= merit(property, other)
+  expect merit(scene, try_all(scene, fleet)) >= merit(scene, other)
 }
 
 test "no assignment's flow is above its ceiling" (seed: u16, picks: [u8; 4]) {
-  (property, fleet) = drawn_choices(seed, 4)
+  (scene, fleet) = drawn_choices(seed, 4)
   assignment: Assignment = List.filled_by(4, tanker => fleet[tanker].get(picks[tanker] % 4))
-  reserves = each(never_dry, Reserves { gallons: [5000 + Int(seed), none, 20_000], seconds: 7200 })
-  expect flow_of(property, assignment, reserves) <= flow_ceiling(property, assignment, reserves)
+  reserves = Reserves { gallons: [5000 + Int(seed), none, 20_000], seconds: 7200 }
+  tried = each(scene, Scene { ..scene, reserves })
+  expect flow_of(tried, assignment) <= flow_ceiling(tried, assignment)
 }
 
 test "of assignments that both reach the ceiling, fewer tankers win, and then shorter trips" {
@@ -100,8 +103,8 @@ test "of assignments that both reach the ceiling, fewer tankers win, and then sh
 test "of a fresh search and a climb from a known plan, the better comes first" {
   var differing = 0
   for seed in 0..30 {
-    (property, fleet) = drawn_choices(seed, 8)
-    merits = best_by_both(property, fleet, nobody(fleet)).map(found => merit(property, found))
+    (scene, fleet) = drawn_choices(seed, 8)
+    merits = best_by_both(scene, fleet, nobody(fleet)).map(found => merit(scene, found))
     expect merits.max() == merits[0]
     if merits.min() != merits[0] { differing += 1 }
   }
@@ -113,9 +116,9 @@ test "climbing nearly always finds the best flow, and otherwise comes within 4%"
   set_time_limit(120s)
   var exact = 0
   for seed in 0..200 {
-    (property, fleet) = drawn_choices(seed, 6)
-    best = merit(property, try_all(property, fleet)).0
-    climbed = merit(property, climb_from_both_ends(property, fleet)).0
+    (scene, fleet) = drawn_choices(seed, 6)
+    best = merit(scene, try_all(scene, fleet)).0
+    climbed = merit(scene, climb_from_both_ends(scene, fleet)).0
     expect best * 96 <= climbed * 100 and climbed <= best
     if climbed == best { exact += 1 }
   }
@@ -127,10 +130,10 @@ test "drilling only the likeliest changes does as well on the whole, and is neve
   set_time_limit(120s)
   var in_full = 0, by_guess = 0
   for seed in 0..40 {
-    (property, fleet) = drawn_choices(seed, 10)
+    (scene, fleet) = drawn_choices(seed, 10)
     first = if seed % 2 == 0 { nobody(fleet) } else { fleet.map(quickest) }
-    full = flow_of(property, climb(property, fleet, first, never_dry))
-    guessed = flow_of(property, climb(property, fleet, first, never_dry, max_runs: 0))
+    full = flow_of(scene, climb(scene, fleet, first))
+    guessed = flow_of(scene, climb(scene, fleet, first, max_runs: 0))
     expect full * 96 <= guessed * 100
     (in_full, by_guess) = (in_full + full, by_guess + guessed)
   }
@@ -141,13 +144,13 @@ test "drilling only the likeliest changes does as well on the whole, and is neve
 test "after a climb by the likeliest changes, no tanker would add flow by moving or joining in" {
   set_time_limit(120s)
   for seed in 0..20 {
-    (property, fleet) = drawn_choices(seed, 10)
-    found = climb(property, fleet, nobody(fleet), never_dry, max_runs: 0)
+    (scene, fleet) = drawn_choices(seed, 10)
+    found = climb(scene, fleet, nobody(fleet), max_runs: 0)
     for tanker, choices in fleet {
       for run in choices {
         var moved = copy found
         moved[tanker] = run
-        expect flow_of(property, moved) <= flow_of(property, found)
+        expect flow_of(scene, moved) <= flow_of(scene, found)
       }
     }
   }

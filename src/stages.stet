@@ -5,10 +5,10 @@ import ./bottleneck { Bottleneck, bottleneck }
 import ./bridges { bridge_for_everyone }
 import ./goals { Goal, Supply }
 import ./lineup { Lineup }
-import ./property { Property, Tanker }
+import ./property { Tanker }
 import ./renumbering { is_rising, none_is_listed_twice, picking_is_sound, water_still_lasts }
-import ./reserves { Reserves }
 import ./rules
+import ./scene { Scene }
 import ./schedule { Flow, Shuttle, is_surveyed, schedule, staying_out, survey }
 import ./search { Choices, best_assignment }
 import ./trips { Trip }
@@ -26,8 +26,7 @@ pub type Group = List<Size>
 
 // Everyone who could come to one fire. Each list has the company's tankers and then the neighbors.
 pub type Muster {
-  pub readonly property: Property,
-  pub readonly reserves: Reserves,
+  pub readonly scene: Scene,
   // How many are the company's own.
   pub readonly ours: Size,
   responders: List<Responder>,
@@ -35,19 +34,14 @@ pub type Muster {
   fleet: List<Choices>,
   pub readonly arrivals: List<Arrival?>,
 }
-  claim is_surveyed(@property, @tankers, @fleet), @ours <= @arrivals.size == @tankers.size
+  claim is_surveyed(@scene.property, @tankers, @fleet), @ours <= @arrivals.size == @tankers.size
 
-pub fn Muster.new(
-  property: Property,
-  reserves: Reserves,
-  ours: [Responder],
-  neighbors: [Responder],
-) -> Muster {
+pub fn Muster.new(scene: Scene, ours: [Responder], neighbors: [Responder]) -> Muster {
   everyone = ours + neighbors
   tankers = everyone.map(responder => responder.tanker)
-  fleet = survey(property, tankers)
-  arrivals = everyone.map(responder => arrival_of(property, responder))
-  Muster { property, reserves, ours: ours.size, responders: everyone, tankers, fleet, arrivals }
+  fleet = survey(scene.property, tankers)
+  arrivals = everyone.map(responder => arrival_of(scene.property, responder))
+  Muster { scene, ours: ours.size, responders: everyone, tankers, fleet, arrivals }
 }
 
 // The stages if this group is called.
@@ -56,7 +50,8 @@ pub fn Muster.stages(self, group: Group) -> List<Stage> {
   claim rules.never_loses_flow(result)
   claim rules.has_each_stage(@ours, group, @arrivals, result)
   claim every goal: Goal, at: Int {
-    rules.reaches_by(@property, @reserves, result, goal, at) == @reaches_by(group, goal, at)
+    rules.reaches_by(@scene.property, @scene.reserves, result, goal, at)
+      == @reaches_by(group, goal, at)
   }
 
   var stages = List<Stage>()
@@ -152,7 +147,7 @@ fn Muster.coming(self, group: Group) -> List<Size> {
 
 fn Muster.everyone(self) -> List<Size> { List<Size>.filled_by(@tankers.size, tanker => tanker) }
 
-pub fn Muster.supply_of(self, shuttle: Shuttle) -> Supply { Supply(@property, @reserves, shuttle) }
+pub fn Muster.supply_of(self, shuttle: Shuttle) -> Supply { Supply(@scene, shuttle) }
 
 // The supply of a plan for these tankers that owes nothing to an earlier stage.
 pub fn Muster.fresh_supply(self, there: [Size]) -> Supply {
@@ -167,16 +162,16 @@ fn Muster.shuttle_of(self, there: [Size]) -> Shuttle {
   claim every trip in result.trips { there.has(trip.tanker) }
 
   (lineup, fleet) = @line_up(there)
-  assignment = best_assignment(@property, fleet, @reserves)
-  lined_up = schedule(@property, lineup.tankers, fleet, assignment, @reserves)
+  assignment = best_assignment(@scene, fleet)
+  lined_up = schedule(@scene, lineup.tankers, fleet, assignment)
   shuttle = lineup.as_listed(lined_up)
   trips = shuttle.trips.map(trip => Trip { ..trip, tanker: there[trip.tanker] })
   spec picked = Lineup { tankers: there.map(tanker => @tankers[tanker]), positions: there }
-  proof water_still_lasts(@property, @reserves, lineup, lined_up.trips, shuttle.trips)
+  proof water_still_lasts(@scene.property, @scene.reserves, lineup, lined_up.trips, shuttle.trips)
   prove if is_rising(there) {
-    rules.can_keep_up(@property, @reserves, @tankers, trips, shuttle.flow)
+    rules.can_keep_up(@scene.property, @scene.reserves, @tankers, trips, shuttle.flow)
   } by {
-    picking_is_sound(@property, @reserves, @tankers, picked, shuttle, trips)
+    picking_is_sound(@scene.property, @scene.reserves, @tankers, picked, shuttle, trips)
   }
 
   @with_rest_idle(there, shuttle.flow, trips)
@@ -184,23 +179,21 @@ fn Muster.shuttle_of(self, there: [Size]) -> Shuttle {
 
 pub fn Muster.bottleneck_of(self, group: Group, stage: Stage) -> Bottleneck {
   (lineup, fleet) = @line_up(@there_by(group, stage.at))
-  assignment = best_assignment(@property, fleet, @reserves)
-  bottleneck(@property, lineup.tankers, fleet, assignment, stage.shuttle, @reserves)
+  assignment = best_assignment(@scene, fleet)
+  bottleneck(@scene, lineup.tankers, fleet, assignment, stage.shuttle)
 }
 
 // What keeps the need from being met, given the last stage if anyone arrives. Weight limits come
 // first, since they may be why more tankers aren't there.
 pub fn Muster.cause_of_shortfall(self, group: Group, last: read Stage?) -> Bottleneck {
   shuttle = last?.shuttle else Shuttle { flow: 0, trips: [], idle: [] }
-  if bridge_for_everyone(@property, @responders, shuttle, @reserves) is some(road) {
-    return :bridge(road)
-  }
+  if bridge_for_everyone(@scene, @responders, shuttle) is some(road) { return :bridge(road) }
 
   if last is some(stage) { @bottleneck_of(group, stage) } else { :tankers }
 }
 
 fn Muster.line_up(self, there: [Size]) -> (Lineup, List<Choices>) {
-  claim is_surveyed(@property, result.0.tankers, result.1)
+  claim is_surveyed(@scene.property, result.0.tankers, result.1)
 
   lineup = Lineup(there.map(tanker => @tankers[tanker]))
   fleet = lineup.positions.map(position => @fleet[there[position]])
@@ -211,13 +204,14 @@ fn Muster.with_rest_idle(self, there: [Size], flow: Flow, take trips: List<Trip>
   claim result.flow == flow and result.trips == old trips
   claim if is_rising(there)
       and (every trip in result.trips { there.has(trip.tanker) })
-      and rules.can_keep_up(@property, @reserves, @tankers, result.trips, flow) {
+      and rules.can_keep_up(@scene.property, @scene.reserves, @tankers, result.trips, flow) {
     @is_true_shuttle(there, result)
   }
 
   rest = there.filter(tanker => not trips.any(trip => trip.tanker == tanker))
   idle = rest.map(tanker => staying_out(tanker, @fleet[tanker]))
-  prove if is_rising(there) and rules.can_keep_up(@property, @reserves, @tankers, trips, flow) {
+  prove if is_rising(there)
+      and rules.can_keep_up(@scene.property, @scene.reserves, @tankers, trips, flow) {
     every tanker: Size {
       trips.count(trip => trip.tanker == tanker) <= 1
         and idle.count(entry => entry.tanker == tanker) <= 1
@@ -248,16 +242,18 @@ pub proof fn someone_arrives(muster: Muster) {
 }
 
 spec fn Muster.is_true_shuttle(self, there: [Size], shuttle: Shuttle) -> Bool {
-  rules.can_keep_up(@property, @reserves, @tankers, shuttle.trips, shuttle.flow)
-    and rules.are_true_reasons(@property, @tankers, shuttle.idle)
+  rules.can_keep_up(@scene.property, @scene.reserves, @tankers, shuttle.trips, shuttle.flow)
+    and rules.are_true_reasons(@scene.property, @tankers, shuttle.idle)
     and every tanker: Size {
       rules.times_listed(shuttle, tanker) == if there.has(tanker) { 1 } else { 0 }
     }
 }
 
 pub spec fn Muster.is_true_stage(self, group: Group, stage: Stage) -> Bool {
-  rules.can_keep_up(@property, @reserves, @tankers, stage.shuttle.trips, stage.shuttle.flow)
-    and rules.are_true_reasons(@property, @tankers, stage.shuttle.idle)
+  rules.can_keep_up(
+    @scene.property, @scene.reserves, @tankers, stage.shuttle.trips, stage.shuttle.flow,
+  )
+    and rules.are_true_reasons(@scene.property, @tankers, stage.shuttle.idle)
     and rules.lists_those_there(@ours, group, @arrivals, stage)
 }
 
@@ -271,7 +267,7 @@ spec fn Muster.runs_plan(self, group: Group, at: Int, shuttle: Shuttle) -> Bool 
 }
 
 pub spec fn Muster.is_true_supply(self, there: [Size], supply: Supply) -> Bool {
-  supply.describes(@property, @reserves, @shuttle_of(there))
+  supply.describes(@scene, @shuttle_of(there))
 }
 
 // The fresh plan at this second becomes a stage, since no earlier one has more flow.
@@ -286,6 +282,6 @@ pub spec fn Muster.reaches_by(self, group: Group, goal: Goal, at: Int) -> Bool {
   any second in @stage_times(group) {
     second <= at
       and @is_adopted(group, second)
-      and rules.reaches(@property, @reserves, @fresh_at(group, second), goal)
+      and rules.reaches(@scene.property, @scene.reserves, @fresh_at(group, second), goal)
   }
 }

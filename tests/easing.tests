@@ -9,7 +9,8 @@ import ./repairs { adds_a_tankers_share, every_road, with_mended }
 import /shuttle { Plan, plan }
 import /src/bottleneck { Bottleneck }
 import /src/property { Site }
-import /src/schedule { Shuttle, best_shuttle }
+import /src/samples { advance_shuttle }
+import /src/schedule { Shuttle }
 
 // Afterward they're neither too few nor too slow for any drawn fleet.
 fn ease_places(edit site: Site) {
@@ -32,11 +33,11 @@ fn flow_if_eased(take case: Case, limit: Bottleneck) -> Int {
     :dumping_places => ease_places(edit case.property.dump)
   }
 
-  best_shuttle(case.property, case.tankers).flow
+  advance_shuttle(case.property, case.tankers).flow
 }
 
 fn shuttle_if_mended(case: Case, is_mended: fn(Size) -> Bool) -> Shuttle {
-  best_shuttle(with_mended(case.property, is_mended), case.tankers)
+  advance_shuttle(with_mended(case.property, is_mended), case.tankers)
 }
 
 // One more tanker would add too little, and more would do better if this limit were eased.
@@ -128,13 +129,13 @@ test "no other bridge or site has a better case to be the bottleneck" {
 }
 
 fn flow_with_another_tanker(case: Case) -> Int {
-  flows = case.tankers.map(twin => best_shuttle(case.property, case.tankers + [twin]).flow)
+  flows = case.tankers.map(twin => advance_shuttle(case.property, case.tankers + [twin]).flow)
   flows.max() else panic("a drawn case has tankers")
 }
 
 // Gives the dump or a source just a little more `max_flow` than the plan uses there.
 fn nearly_full(take case: Case, is_dump: Bool, spare_gpm: Int) -> Case {
-  trips = best_shuttle(case.property, case.tankers).trips
+  trips = advance_shuttle(case.property, case.tankers).trips
   source = trips.first()?.source else return case
   visits = trips.filter(trip => is_dump or trip.source == source)
   edit site = if is_dump { case.property.dump } else { case.property.sources[source] }

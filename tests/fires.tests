@@ -6,6 +6,7 @@ import /src/property { Gallons, Gpm, PositiveSeconds, Property }
 import /src/reserves { Reserves }
 import /src/response { Need, Response }
 import /src/samples { arriving, small_farm }
+import /src/scene { Scene }
 import /src/stages { Stage }
 
 pub data Fire {
@@ -21,7 +22,9 @@ pub fn Fire.response(self) -> Response {
   respond(@property, Need { flow: @need, seconds: @seconds }, @ours, @neighbors, @gallons)
 }
 
-pub fn Fire.reserves(self) -> Reserves { Reserves { gallons: @gallons, seconds: @seconds } }
+pub fn Fire.scene(self) -> Scene {
+  Scene { property: @property, reserves: Reserves { gallons: @gallons, seconds: @seconds } }
+}
 
 pub fn Fire.every_neighbor(self) -> List<Size> {
   List<Size>.filled_by(@neighbors.size, neighbor => neighbor)

@@ -7,6 +7,7 @@ import ./drawn {
 }
 import /shuttle { plan }
 import /src/property { Property, Road, Site, Tanker }
+import /src/scene { Scene }
 import /src/schedule { Shuttle, schedule, survey }
 import /src/search { best_assignment }
 
@@ -208,14 +209,15 @@ test "a tanker that isn't needed would add no flow at any source, even in a larg
   var tried = 0
   cases = with_and_without_pins(drawn_cases(30, seed => 4 + seed % 6, _ => 3))
   for Case { property, tankers, .. } in cases {
+    scene = Scene.never_dry(property)
     fleet = survey(property, tankers)
-    assignment = best_assignment(property, fleet)
-    shuttle = schedule(property, tankers, fleet, assignment)
+    assignment = best_assignment(scene, fleet)
+    shuttle = schedule(scene, tankers, fleet, assignment)
     for idle in shuttle.idle {
       for run in fleet[idle.tanker] {
         var joined = copy assignment
         joined[idle.tanker] = run
-        expect schedule(property, tankers, fleet, joined).flow <= shuttle.flow
+        expect schedule(scene, tankers, fleet, joined).flow <= shuttle.flow
         tried += 1
       }
     }

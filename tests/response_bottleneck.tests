@@ -16,7 +16,7 @@ fn Fire.mended(self, is_mended: fn(Size) -> Bool) -> Fire {
 // The flow of every listed tanker that can get there, called or not.
 fn flow_of_all(fire: Fire) -> Int {
   tankers = tankers_there(fire, fire.every_neighbor(), Int.max_value())
-  best_shuttle(fire.property, tankers, fire.reserves()).flow
+  best_shuttle(fire.scene(), tankers).flow
 }
 
 // Whether these repairs would add to that as much as the last stage's average working tanker
@@ -90,8 +90,8 @@ test "gallons or a bridge are only blamed if they matter, and the tankers only i
     there = tankers_there(fire, called, Int.max_value())
 
     is_enough = every_road(fire.property).map(road => {
-      mended = with_mended(fire.property, other => other == road)
-      adds_a_tankers_share(best_shuttle(mended, there, fire.reserves()).flow, shuttle)
+      mended = fire.mended(other => other == road)
+      adds_a_tankers_share(best_shuttle(mended.scene(), there).flow, shuttle)
     })
 
     if is_enough.has(true) {
@@ -102,9 +102,9 @@ test "gallons or a bridge are only blamed if they matter, and the tankers only i
 
     for source, gallons in fire.gallons {
       held = gallons else continue
-      var endless = copy fire.reserves()
+      var endless = copy fire
       endless.gallons[source] = none
-      eased = best_shuttle(fire.property, there, endless).flow
+      eased = best_shuttle(endless.scene(), there).flow
       if bottleneck is :tankers { expect not adds_a_tankers_share(eased, shuttle) }
       if bottleneck == :source_gallons(source) {
         visits = shuttle.trips.filter(trip => trip.source == source)

@@ -9,6 +9,7 @@ import ./response_model {
 import /src/arrivals { Responder }
 import /src/property { Gpm }
 import /src/response { Response }
+import /src/samples { advance_shuttle }
 import /src/schedule { best_shuttle }
 import /src/trips { Trip }
 
@@ -174,17 +175,17 @@ test "at a source that stores water, gallons limit the flow just as a lower max_
   set_time_limit(120s)
   var limited = 0
   for seed, case in storing_cases(100, seed => 1 + seed % 4, seed => 1 + seed % 3) {
-    var reserves = drawn_fire(seed, case, 0).reserves(), lowered = copy case.property
-    for source, edit gallons in reserves.gallons {
+    var fire = drawn_fire(seed, case, 0), lowered = copy case.property
+    for source, edit gallons in fire.gallons {
       held = 3500 + (gallons else continue)  // That's a load for any drawn tanker.
       gallons = held
       edit site = lowered.sources[source]
-      site.max_flow = min(site.max_flow, held * 60 / reserves.seconds)
+      site.max_flow = min(site.max_flow, held * 60 / fire.seconds)
     }
 
-    flow = best_shuttle(case.property, case.tankers, reserves).flow
-    expect flow == best_shuttle(lowered, case.tankers).flow
-    if flow < best_shuttle(case.property, case.tankers).flow { limited += 1 }
+    flow = best_shuttle(fire.scene(), case.tankers).flow
+    expect flow == advance_shuttle(lowered, case.tankers).flow
+    if flow < advance_shuttle(case.property, case.tankers).flow { limited += 1 }
   }
 
   expect limited >= 10
@@ -194,7 +195,7 @@ test "a cistern of just the right size meets any need that the tankers could eas
   set_time_limit(120s)
   var hauled = 0
   for seed, case in drawn_cases(200, seed => 1 + seed % 5, _ => 1) {
-    flow = best_shuttle(case.property, case.tankers).flow * (40 + seed % 50) / 100
+    flow = advance_shuttle(case.property, case.tankers).flow * (40 + seed % 50) / 100
     if flow < 30 { continue }  // Its gallons wouldn't fill the largest drawn tanker.
 
     ours = case.tankers.map(tanker => Responder { tanker, station: 0, turnout: 60 })

@@ -51,7 +51,7 @@ pub fn model_stages(fire: Fire, called: [Size]) -> List<Stage> {
   coming = fire.ours + called.map(neighbor => fire.neighbors[neighbor])
   var stages = List<Stage>()
   for at in Set.of(coming.filter_map(responder => arrives_at(fire, responder))).keys().sorted() {
-    var shuttle = best_shuttle(fire.property, tankers_there(fire, called, at), fire.reserves())
+    var shuttle = best_shuttle(fire.scene(), tankers_there(fire, called, at))
     if shuttle.flow < last_flow(stages) { shuttle = stages[stages.size - 1].shuttle }
     stages.push(Stage { at, shuttle })
   }
