@@ -6,7 +6,7 @@ import ./queues { Run, dump_percent_used, ration_percent_used, source_percent_us
 import ./rules
 import ./scene { Scene }
 import ./schedule { Shuttle, retimed, run_of }
-import ./search { Assignment, Choices, best_from, flow_of }
+import ./search { Assignment, Choices, best_assignment, flow_of }
 
 pub type Bottleneck =
   // The sites have room for one more tanker to add a useful flow, or there are no tankers.
@@ -75,7 +75,7 @@ fn flow_with_twin(scene: Scene, fleet: [Choices], assignment: Assignment) -> Int
     var joined = copy fleet, known = copy assignment
     joined.insert(i + 1, fleet[i])
     known.insert(i + 1, none)
-    flow_of(scene, best_from(scene, joined, known))
+    flow_of(scene, best_assignment(scene, joined, known))
   })
 
   flows.max()
@@ -106,7 +106,7 @@ fn best_easing(
       fleet.size,
       i => assignment[i].map(run => retimed(eased.property, tankers[i], run)),
     )
-    (limit, flow_of(eased, best_from(eased, choices, known)))
+    (limit, flow_of(eased, best_assignment(eased, choices, known)))
   })
 
   eased_flows.max_by(((_, flow)) => flow) else panic("the dump has limits")

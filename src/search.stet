@@ -20,26 +20,32 @@ const max_assignments_tried = 5000
 const max_runs_climbed_in_full = 64
 const max_likely_changes = 120
 
-pub fn best_assignment(scene: Scene, fleet: [Choices]) -> Assignment {
+// Tries every assignment if there are few enough, and otherwise climbs. After a small change to the
+// scene or the fleet, pass the assignment from before as `known`, to climb from just that one.
+pub fn best_assignment(
+  scene: Scene,
+  fleet: [Choices],
+  known: read Assignment? = none,
+) -> Assignment {
   usable = with_water(scene, fleet)
-  if can_try_all(usable) { try_all(scene, usable) } else { climb_from_both_ends(scene, usable) }
+  if can_try_all(usable) {
+    try_all(scene, usable)
+  } else if known is some(first) {
+    climb(scene, usable, first)
+  } else {
+    climb_from_both_ends(scene, usable)
+  }
 }
 
-// The same after a small change to the property or the fleet, when `known` is likely to be close.
-pub fn best_from(scene: Scene, fleet: [Choices], known: Assignment) -> Assignment {
-  usable = with_water(scene, fleet)
-  if can_try_all(usable) { try_all(scene, usable) } else { climb(scene, usable, known) }
-}
-
-// What both of those searches find, with the better first. Either may miss what the other finds.
+// What's found with and without `known`, with the better first. Either search may miss what the
+// other finds, unless they'd both try every assignment.
 pub fn best_by_both(scene: Scene, fleet: [Choices], known: Assignment) -> List<Assignment> {
   claim result.has(best_assignment(scene, fleet))
 
   fresh = best_assignment(scene, fleet)
-  usable = with_water(scene, fleet)
-  if can_try_all(usable) { return [fresh] }
+  if can_try_all(with_water(scene, fleet)) { return [fresh] }
 
-  climbed = climb(scene, usable, known)
+  climbed = best_assignment(scene, fleet, known)
   if merit(scene, climbed) > merit(scene, fresh) { [climbed, fresh] } else { [fresh, climbed] }
 }
 
@@ -203,20 +209,33 @@ fn each_move(start: Assignment, tanker: Size, choices: Choices, visit: fn(Assign
   }
 }
 
+// Makes the first of the likely changes that a drill shows to help, if any does. Drilling them all
+// to find the best would take too long, and the climb's next round can still make a better one.
 fn Best.consider_likely(edit self, scene: Scene, fleet: [Choices], change: Change) {
   before = @merit
+  for (_, trial) in @likely_changes(scene, fleet, change) {
+    @consider(scene, trial)
+    if @merit != before { return }
+  }
+}
+
+// The changes with the best guessed flows, from the best down. A guess is usually a little high, so
+// a change that's guessed to lose flow is left out.
+fn Best.likely_changes(
+  self,
+  scene: Scene,
+  fleet: [Choices],
+  change: Change,
+) -> List<(Merit, Assignment)> {
   var likeliest = List<(Merit, Assignment)>()
   each_change(change, @assignment, fleet, trial => {
     guess = merit_with(guessed_flow(scene, trial), trial)
     rank = likeliest.partition_point(((other, _)) => other >= guess)
-    if guess.0 >= before.0 and rank < max_likely_changes {
+    if guess.0 >= @merit.0 and rank < max_likely_changes {
       likeliest.insert(rank, (guess, trial))
       likeliest.truncate(max_likely_changes)
     }
   })
 
-  for (_, trial) in likeliest {
-    @consider(scene, trial)
-    if @merit != before { return }
-  }
+  likeliest
 }
