@@ -30,15 +30,16 @@ data Progress { is_full: Bool = false, filling: Tally = Tally {}, dumping: Tally
 // until then if it were alone.
 data Place { free_at: Int = 0, gpm: Int = 0 }
 
-type Places { site: Site, places: List<Place> }
+// A site, and the tankers that are in its places.
+type SiteInUse { site: Site, places: List<Place> }
 
-fn Places.new(site: Site, tankers: Size) -> Places {
-  Places { site, places: List.filled(min(site.places, tankers), Place {}) }
+fn SiteInUse.new(site: Site, tankers: Size) -> SiteInUse {
+  SiteInUse { site, places: List.filled(min(site.places, tankers), Place {}) }
 }
 
 // Returns how long the tanker waits. Alone, it would hold its place for `seconds`. It keeps the
 // place until the site has had the water for it.
-fn Places.serve(
+fn SiteInUse.serve(
   edit self,
   arrival: Int,
   seconds: Int,
@@ -61,7 +62,7 @@ fn Places.serve(
 
 // When a tanker that starts to pump has moved its load, with what those before it leave of
 // `max_flow`. They've all started by then, so there's only more to spare as each one leaves.
-fn Places.finish_sharing(self, start: Int, gallons: Gallons, gpm: Int) -> Int {
+fn SiteInUse.finish_sharing(self, start: Int, gallons: Gallons, gpm: Int) -> Int {
   // What's left is in sixtieths of a gallon, which is what 1 gpm moves in a second.
   var now = start, left = 60 * gallons
   loop {
@@ -83,37 +84,44 @@ fn Places.finish_sharing(self, start: Int, gallons: Gallons, gpm: Int) -> Int {
   }
 }
 
-// The water at a source that tankers could pump faster than it can average. It starts with two of
-// their largest loads, and gains `gpm`.
-type Pool { gpm: Int, load: Gallons, drawn: Int = 0 }
+// Holds back the tankers of a source that they could pump faster than it can average, whether or
+// not it stores water. It lets two of their largest loads go at once, and then `gpm`.
+type Throttle { gpm: Int, load: Gallons, drawn: Int = 0 }
 
 // It's none if nobody uses the source, or if the pumping alone keeps it within its average.
-fn pool_at(scene: Scene, runs: [Run], source: Size) -> Pool? {
+fn throttle_at(scene: Scene, runs: [Run], source: Size) -> Throttle? {
   site = scene.property.sources[source]
   gpm = scene.most_from(source)
   if gpm == site.max_flow and not site.stores_water { return none }
 
-  Pool { gpm, load: try runs.filter(run => run.source == source).map(run => run.gallons).max() }
+  Throttle { gpm, load: try runs.filter(run => run.source == source).map(run => run.gallons).max() }
 }
 
-// When it will have had this much more than has been drawn.
-fn Pool.has_at(self, gallons: Gallons) -> Int {
+// The second by which it allows this much more than has been drawn.
+fn Throttle.allows_at(self, gallons: Gallons) -> Int {
   (60 * (@drawn + gallons - 2 * @load)).ceil_div(@gpm)
 }
 
-// Returns when it will have had these gallons.
-fn Pool.draw(edit self, gallons: Gallons) -> Int {
-  at = @has_at(gallons)
+// Returns the second by which it allows these gallons.
+fn Throttle.draw(edit self, gallons: Gallons) -> Int {
+  at = @allows_at(gallons)
   @drawn += gallons
   at
 }
 
-// Returns the waits of each run. At a source that can't keep up, they leave some for `settle` to
-// add.
-pub fn average_waits(scene: Scene, runs: [Run]) -> List<Waits> {
-  var dump = Places(scene.property.dump, runs.size)
-  var sources = scene.property.sources.map(site => Places(site, runs.size))
-  var pools = List.filled_by(sources.size, source => pool_at(scene, runs, source))
+// What was seen in a drill.
+data Outcome {
+  // By the run's position.
+  tankers: List<Progress>,
+  // By the source's position.
+  throttles: List<Throttle?>,
+  ends_at: Int,
+}
+
+fn drill(scene: Scene, runs: [Run]) -> Outcome {
+  var dump = SiteInUse(scene.property.dump, runs.size)
+  var sources = scene.property.sources.map(site => SiteInUse(site, runs.size))
+  var throttles = List.filled_by(sources.size, source => throttle_at(scene, runs, source))
   var tankers = List.filled(runs.size, Progress {})
   var arrivals = Bracket(runs.map(run => run.out))
   for stop in 0..(warm_up_stops + counted_stops) * runs.size {
@@ -123,7 +131,12 @@ pub fn average_waits(scene: Scene, runs: [Run]) -> List<Waits> {
     wait = if tanker.is_full {
       dump.serve(next.at, run.dumping, run.gallons)
     } else {
-      has_water_at = if edit pools[run.source] is some(pool) { pool.draw(run.gallons) } else { 0 }
+      has_water_at = if edit throttles[run.source] is some(throttle) {
+        throttle.draw(run.gallons)
+      } else {
+        0
+      }
+
       sources[run.source].serve(next.at, run.filling, run.gallons, has_water_at)
     }
 
@@ -139,29 +152,43 @@ pub fn average_waits(scene: Scene, runs: [Run]) -> List<Waits> {
     tanker.is_full = not tanker.is_full
   }
 
-  var waits = tankers.map(tanker => Waits {
-    filling: tanker.filling.average(),
-    dumping: tanker.dumping.average(),
-  })
+  Outcome { tankers, throttles, ends_at: arrivals.earliest().at }
+}
 
-  for source, site in scene.property.sources {
-    if pools[source] is some(pool) and pool.has_at(pool.load) > arrivals.earliest().at {
-      drop_wait_for_water(edit waits, runs, source, site)
+// A source that ends the drill with less than a load to spare is giving all that it can average.
+fn Outcome.is_drained(self, source: Size) -> Bool {
+  @throttles[source] is some(throttle) and throttle.allows_at(throttle.load) > @ends_at
+}
+
+// What a tanker at a drained source loses to the others there, in a line for places. The shortest
+// wait that any of them has is taken to be for water.
+fn Outcome.wait_for_a_place(self, scene: Scene, runs: [Run], tanker: Size) -> Wait {
+  source = runs[tanker].source
+  if runs.count(run => run.source == source) <= scene.property.sources[source].places { return 0 }
+
+  wait = @tankers[tanker].filling.average()
+  var for_water = wait
+  for other, run in runs {
+    if run.source == source {
+      for_water = min(for_water, @tankers[other].filling.average())
     }
   }
 
-  waits
+  wait - for_water
 }
 
-// A source that ends the drill with less than a load gives all that it can average. A rough wait
-// could state less, so this leaves `settle` to find the exact one. Its tankers keep only what they
-// lose to each other in a line for places.
-fn drop_wait_for_water(edit waits: [Waits], runs: [Run], source: Size, site: Site) {
-  visitors = List<Size>.filled_by(runs.size, i => i).filter(i => runs[i].source == source)
-  least = visitors.map(i => waits[i].filling).min() else panic("a source with a pool is in use")
-  for i in visitors {
-    waits[i].filling = if visitors.size > site.places { waits[i].filling - least } else { 0 }
-  }
+// Returns the waits of each run, apart from that for water at a drained source. `settle` finds that
+// one exactly, where the drill's rough figure could state less flow than the source gives.
+pub fn average_waits(scene: Scene, runs: [Run]) -> List<Waits> {
+  outcome = drill(scene, runs)
+  List.filled_by(runs.size, i => Waits {
+    filling: if outcome.is_drained(runs[i].source) {
+      outcome.wait_for_a_place(scene, runs, i)
+    } else {
+      outcome.tankers[i].filling.average()
+    },
+    dumping: outcome.tankers[i].dumping.average(),
+  })
 }
 
 pub fn slowed_by_waits(scene: Scene, runs: [Run]) -> List<Run> {

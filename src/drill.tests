@@ -21,7 +21,7 @@ test "a quick tanker is stuck behind a slow one unless there's a second place" {
 
 // The seconds that each tanker loses, when all arrive together with 120 seconds of pumping to do.
 fn waits_at_pump(max_flow: Int, loads: [Int]) -> List<Int> {
-  var pump = Places(Site { junction: 1, places: 3, place_rate: 1000, max_flow, handling: 30 }, 9)
+  var pump = SiteInUse(Site { junction: 1, places: 3, place_rate: 1000, max_flow, handling: 30 }, 9)
   loads.map(gallons => pump.serve(0, 150, gallons))
 }
 
