@@ -2,17 +2,18 @@
 
 import ./src/arrivals { Responder }
 import ./src/bottleneck { Bottleneck, bottleneck }
-import ./src/lineup { Lineup, lineups_agree }
+import ./src/lineup { lineups_agree }
 import ./src/neighbors { Help, most_useful, planned_directly }
+import ./src/planning { best_shuttle, plan_for }
 import ./src/property { Gallons, Property, Tanker }
 import ./src/ratings { flow_is_allowed }
 import ./src/reserves { Reserves }
 import ./src/response { Need, Response, response_of }
 import ./src/rules
 import ./src/scene { Scene }
-import ./src/schedule { Shuttle, best_shuttle, schedule, survey }
-import ./src/search { best_assignment }
+import ./src/schedule { Shuttle }
 import ./src/stages { Muster }
+import ./src/survey { Survey }
 
 pub data Plan {
   // What the company can do with its own tankers.
@@ -66,15 +67,11 @@ export fn plan(property: Property, tankers: [Tanker], neighbors: [Tanker]) -> Pl
   }
 
   scene = Scene.never_dry(property)
-  lineup = Lineup(tankers)
-  fleet = survey(property, lineup.tankers)
-  assignment = best_assignment(scene, fleet)
-  lined_up = schedule(scene, lineup.tankers, fleet, assignment)
-  shuttle = lineup.as_listed(lined_up)
+  planned = plan_for(Survey(scene, tankers))
   Plan {
-    shuttle,
-    bottleneck: bottleneck(scene, lineup.tankers, fleet, assignment, lined_up),
-    help: most_useful(scene, tankers, neighbors, assignment, shuttle),
+    shuttle: planned.shuttle,
+    bottleneck: bottleneck(planned.draft, planned.draft.shuttle),
+    help: most_useful(scene, tankers, neighbors, planned),
   }
 }
 

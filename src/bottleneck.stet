@@ -1,12 +1,14 @@
 // Names what limits a shuttle's flow.
 
 import ./bridges { bridge_for_shuttle }
-import ./property { Site, Tanker, max_quantity }
+import ./planning { Draft }
+import ./property { Site, max_quantity }
 import ./queues { Run, dump_percent_used, ration_percent_used, source_percent_used }
 import ./rules
 import ./scene { Scene }
 import ./schedule { Shuttle, retimed, run_of }
-import ./search { Assignment, Choices, best_assignment, flow_of }
+import ./search { best_assignment, flow_of }
+import ./survey { Survey }
 
 pub type Bottleneck =
   // The sites have room for one more tanker to add a useful flow, or there are no tankers.
@@ -26,30 +28,25 @@ pub type Bottleneck =
   // The gallons of the source at this position. Only a response names these.
   | source_gallons(Size)
 
-// The tankers are those of a lineup, and `fleet` and `assignment` are in the same order. Each
-// search for more flow starts from that assignment, and has to beat the shuttle, however that's
-// numbered.
-pub fn bottleneck(
-  scene: Scene,
-  tankers: [Tanker],
-  fleet: [Choices],
-  assignment: Assignment,
-  shuttle: Shuttle,
-) -> Bottleneck {
-  claim rules.is_on_property(scene.property, result), rules.is_in_reserves(scene.reserves, result)
+// Each search for more flow starts from the draft, and has to beat the shuttle that's running,
+// however that's numbered. It's the draft's own, unless a stage has kept earlier trips.
+pub fn bottleneck(draft: Draft, shuttle: Shuttle) -> Bottleneck {
+  claim rules.is_on_property(draft.survey.scene.property, result)
+  claim rules.is_in_reserves(draft.survey.scene.reserves, result)
   claim if result is :no_source {
-    every choices in fleet { choices.size == 0 }
+    every choices in draft.survey.fleet { choices.size == 0 }
   }
 
-  claim if fleet.size > 0 and result is not (:no_source | :bridge(_)) {
-    any choices in fleet { choices.size > 0 }
+  claim if draft.survey.fleet.size > 0 and result is not (:no_source | :bridge(_)) {
+    any choices in draft.survey.fleet { choices.size > 0 }
   }
 
+  Survey { scene, tankers, fleet } = draft.survey
   if bridge_for_shuttle(scene, tankers, shuttle) is some(road) { return :bridge(road) }
 
   if not fleet.is_empty() and fleet.all(choices => choices.is_empty()) { return :no_source }
 
-  (site, eased_flow) = best_easing(scene, tankers, fleet, assignment)
+  (site, eased_flow) = best_easing(draft)
   gain = eased_flow - shuttle.flow
   margin = shuttle.rounding_margin()
   is_crowded =
@@ -57,7 +54,7 @@ pub fn bottleneck(
   if is_crowded and gain > margin { return site }
 
   // If these two tie, both are likely just taking the last of some other site's room.
-  with_twin = flow_with_twin(scene, fleet, assignment) else return :tankers
+  with_twin = flow_with_twin(draft) else return :tankers
   if eased_flow > with_twin + margin { return site }
 
   // A truck is only worth buying if it adds a quarter of what the average one brings.
@@ -69,10 +66,11 @@ pub fn bottleneck(
 }
 
 // The most flow with one more tanker, just like one of the company's. It's none if they have none.
-fn flow_with_twin(scene: Scene, fleet: [Choices], assignment: Assignment) -> Int? {
+fn flow_with_twin(draft: Draft) -> Int? {
+  Survey { scene, fleet, .. } = draft.survey
   flows = List.filled_by(fleet.size, i => {
     // It goes next to its twin, as it would in a lineup.
-    var joined = copy fleet, known = copy assignment
+    var joined = copy fleet, known = copy draft.assignment
     joined.insert(i + 1, fleet[i])
     known.insert(i + 1, none)
     flow_of(scene, best_assignment(scene, joined, known))
@@ -82,14 +80,10 @@ fn flow_with_twin(scene: Scene, fleet: [Choices], assignment: Assignment) -> Int
 }
 
 // Lifts each limit of each site in turn. Returns the one that gives the most flow, and that flow.
-fn best_easing(
-  scene: Scene,
-  tankers: [Tanker],
-  fleet: [Choices],
-  assignment: Assignment,
-) -> (Bottleneck, Int) {
-  claim is_site_limit(scene, result.0)
+fn best_easing(draft: Draft) -> (Bottleneck, Int) {
+  claim is_site_limit(draft.survey.scene, result.0)
 
+  Survey { scene, tankers, fleet } = draft.survey
   var limits: List<Bottleneck> = [:dump_flow, :dumping_places]
   for source in 0..scene.property.sources.size {
     invariant every limit in limits { is_site_limit(scene, limit) }
@@ -104,7 +98,7 @@ fn best_easing(
       List.filled_by(fleet.size, i => fleet[i].map(run => retimed(eased.property, tankers[i], run)))
     known = List.filled_by(
       fleet.size,
-      i => assignment[i].map(run => retimed(eased.property, tankers[i], run)),
+      i => draft.assignment[i].map(run => retimed(eased.property, tankers[i], run)),
     )
     (limit, flow_of(eased, best_assignment(eased, choices, known)))
   })

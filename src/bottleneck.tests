@@ -1,18 +1,13 @@
-import ./lineup { Lineup }
-import ./property { Gallons, Property, Road, Site }
+import ./planning { plan_for }
+import ./property { Gallons, Property, Road, Site, Tanker }
 import ./reserves { Reserves }
 import ./samples { advance_shuttle, farm, roomy_site, small_farm, tanker }
-import ./schedule { schedule, survey }
-import ./search { best_assignment }
 
 // Any gallons have to last for two hours.
-fn limit_of(property: Property, listed: [Tanker], gallons: [Gallons?] = []) -> Bottleneck {
+fn limit_of(property: Property, tankers: [Tanker], gallons: [Gallons?] = []) -> Bottleneck {
   scene = Scene { property, reserves: Reserves { gallons, seconds: 7200 } }
-  tankers = Lineup(listed).tankers
-  fleet = survey(property, tankers)
-  assignment = best_assignment(scene, fleet)
-  shuttle = schedule(scene, tankers, fleet, assignment)
-  bottleneck(scene, tankers, fleet, assignment, shuttle)
+  draft = plan_for(Survey(scene, tankers)).draft
+  bottleneck(draft, draft.shuttle)
 }
 
 test "with room at every site, the tankers are the limit" {

@@ -1,11 +1,13 @@
 // Finds the bridge to mend, if weight limits cost as much flow as an average tanker brings.
 
 import ./arrivals { Responder, arrival_of }
+import ./planning { best_shuttle }
 import ./property { Property, Tanker }
 import ./rules
 import ./scene { Scene }
-import ./schedule { Shuttle, best_shuttle, survey }
+import ./schedule { Shuttle }
 import ./search { Choices }
+import ./survey { Survey }
 
 // Judges the limits by the tankers of this shuttle, which are at the fire already.
 pub fn bridge_for_shuttle(scene: Scene, tankers: [Tanker], shuttle: Shuttle) -> Size? {
@@ -93,7 +95,7 @@ fn Inquiry.shuttle_if_mended(self, roads: [Size]) -> Shuttle {
 
 fn Inquiry.fleet_if_mended(self, roads: [Size]) -> List<Choices> {
   imagined = mended(copy @scene, roads)
-  survey(imagined.property, able_tankers(imagined.property, @responders))
+  Survey(imagined, able_tankers(imagined.property, @responders)).fleet
 }
 
 // Keeps the roads whose mending alone would let another tanker in, or give one a new run or a

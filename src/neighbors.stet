@@ -1,11 +1,11 @@
 // Finds the neighboring company's tanker that would add the most flow.
 
-import ./lineup { Lineup }
+import ./planning { Draft, Planned, best_shuttle, shuttles_with_newcomer }
 import ./property { Tanker }
 import ./rules
 import ./scene { Scene }
-import ./schedule { Shuttle, best_shuttle, schedule, survey }
-import ./search { Assignment, best_by_both }
+import ./schedule { Shuttle }
+import ./survey { Survey }
 
 pub data Help {
   // The tanker's position in the caller's list of neighbors.
@@ -18,27 +18,26 @@ pub data Help {
 }
 
 // Returns the first of the most useful, or none if no neighbor would add more than rounding could.
-pub fn most_useful(
-  scene: Scene,
-  tankers: [Tanker],
-  neighbors: [Tanker],
-  assignment: Assignment,
-  alone: Shuttle,
-) -> Help? {
+pub fn most_useful(scene: Scene, tankers: [Tanker], neighbors: [Tanker], alone: Planned) -> Help? {
   claim if result is some(help) {
-    rules.is_true_help(scene.property, tankers, neighbors, alone, help)
+    rules.is_true_help(scene.property, tankers, neighbors, alone.shuttle, help)
   }
 
   claim every neighbor, tanker in neighbors {
-    found = shuttles_with(scene, tankers, tanker, assignment)
-    are_no_better(found, neighbor, alone, result)
+    found = shuttles_with(scene, tankers, tanker, alone.draft)
+    are_no_better(found, neighbor, alone.shuttle, result)
   }
 
-  // This lets a caller use the claims of `shuttles_with`.
-  claim every tanker in neighbors { shuttles_with(scene, tankers, tanker, assignment) returns _ }
+  // One of those is the plan that a caller could have asked for directly.
+  claim every neighbor, tanker in neighbors {
+    direct = planned_directly(scene, tankers, tanker)
+    if rules.is_working(direct, tankers.size) {
+      rules.is_no_better(neighbor, direct.flow, alone.shuttle, result)
+    }
+  }
 
-  shuttles = neighbors.map(tanker => shuttles_with(scene, tankers, tanker, assignment))
-  best_help(shuttles, alone)
+  shuttles = neighbors.map(tanker => shuttles_with(scene, tankers, tanker, alone.draft))
+  best_help(shuttles, alone.shuttle)
 }
 
 // Chooses among the shuttles that were found with each neighbor.
@@ -62,13 +61,8 @@ fn best_help(found: [List<Shuttle>], alone: Shuttle) -> Help? {
 }
 
 // Every shuttle that's found in which this neighbor works. If it stays out, any gain is just the
-// search's luck. `assignment` is the plan for the company's lineup without it.
-fn shuttles_with(
-  scene: Scene,
-  tankers: [Tanker],
-  neighbor: Tanker,
-  assignment: Assignment,
-) -> List<Shuttle> {
+// search's luck. `alone` is the company's plan without it.
+fn shuttles_with(scene: Scene, tankers: [Tanker], neighbor: Tanker, alone: Draft) -> List<Shuttle> {
   claim if planned_directly(scene, tankers, neighbor) returns direct {
     if rules.is_working(direct, tankers.size) { result.has(direct) }
   }
@@ -79,13 +73,7 @@ fn shuttles_with(
       and rules.is_working(shuttle, tankers.size)
   }
 
-  joined = Lineup(tankers + [neighbor])
-  fleet = survey(scene.property, joined.tankers)
-  var known = copy assignment
-  known.insert(joined.positions.find(tankers.size) else panic("the neighbor is lined up"), none)
-  assignments = best_by_both(scene, fleet, known)
-  shuttles =
-    assignments.map(found => joined.as_listed(schedule(scene, joined.tankers, fleet, found)))
+  shuttles = shuttles_with_newcomer(Survey(scene, tankers + [neighbor]), alone)
   shuttles.filter(shuttle => shuttle.trips.any(trip => trip.tanker == tankers.size))
 }
 

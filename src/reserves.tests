@@ -1,7 +1,8 @@
+import ./planning { best_shuttle }
 import ./property { Property, Road, Site, Tanker, max_quantity }
 import ./samples { small_farm, tanker }
 import ./scene { Scene }
-import ./schedule { Idle, best_shuttle }
+import ./schedule { Idle }
 
 // The first source holds these gallons, which have to last for this long.
 fn with_cistern(property: Property, gallons: Gallons, seconds: PositiveSeconds = 7200) -> Scene {

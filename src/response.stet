@@ -53,10 +53,10 @@ pub fn response_of(muster: Muster, need: Gpm) -> Response {
   claim if muster.can_anyone_come() { result.stages.size > 0 }
   claim rules.never_loses_flow(result.stages)
   claim rules.is_true_verdict(
-    muster.scene.property, muster.scene.reserves, need, result.stages, result.verdict,
+    muster.survey.scene.property, muster.survey.scene.reserves, need, result.stages, result.verdict,
   )
-  claim rules.is_on_property(muster.scene.property, result.bottleneck),
-    rules.is_in_reserves(muster.scene.reserves, result.bottleneck)
+  claim rules.is_on_property(muster.survey.scene.property, result.bottleneck),
+    rules.is_in_reserves(muster.survey.scene.reserves, result.bottleneck)
 
   Call { goal, group } = whom_to_call(muster, need)
   stages = muster.stages(group)

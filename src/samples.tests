@@ -1,9 +1,10 @@
 // Round numbers for tests to start from.
 
 import ./arrivals { Responder }
+import ./planning { best_shuttle }
 import ./property { Gallons, Gpm, Junction, Property, Road, Seconds, Site, Tanker }
 import ./scene { Scene }
-import ./schedule { Shuttle, best_shuttle }
+import ./schedule { Shuttle }
 
 // It takes 120 seconds to fill and 60 to dump, and weighs 36,700 pounds when it's full.
 pub const tanker = Tanker { capacity: 2000, empty_weight: 20_000, fill_rate: 1000, dump_rate: 2000 }

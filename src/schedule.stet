@@ -1,14 +1,14 @@
 // Builds the shuttle that the caller sees, with every trip and its waits.
 
 import ./drill { average_waits }
-import ./lineup { Lineup }
 import ./property { Property, Tanker }
 import ./queues { Run, Wait, settle }
 import ./lemmas { waits_end_overloads, waits_make_water_last }
 import ./ratings { flow_is_within_ratings }
 import ./rules
 import ./scene { Scene }
-import ./search { Assignment, Choices, best_assignment }
+import ./search { Assignment, Choices }
+import ./survey { Survey }
 import ./trips { Trip, round_trip, stop_at }
 
 pub type IdleReason =
@@ -44,52 +44,14 @@ pub fn Shuttle.is_worth_a_tanker(self, gain: Int) -> Bool {
   gain > 0 and gain * @trips.size >= @flow
 }
 
-// Lists the runs that each tanker could make.
-pub fn survey(property: Property, tankers: [Tanker]) -> List<Choices> {
-  claim is_surveyed(property, tankers, result)
-
-  List.filled_by(tankers.size, tanker => choices_of(property, tankers, tanker))
-}
-
-fn choices_of(property: Property, tankers: [Tanker], tanker: Size) -> Choices {
-  require tanker < tankers.size
-  claim result.is_empty() == not rules.has_route(property, tankers[tanker])
-
-  var choices = Choices()
-  for source in 0..property.sources.size {
-    if round_trip(property, tankers, tanker, source) is some(trip) { choices.push(run_of(trip)) }
-  }
-
-  choices
-}
-
-pub spec fn is_surveyed(property: Property, tankers: [Tanker], fleet: [Choices]) -> Bool {
-  fleet.size == tankers.size
-    and every i, tanker in tankers { (fleet[i].size > 0) == rules.has_route(property, tanker) }
-}
-
-// The shuttle that's planned for these tankers, when they're all the company's own.
-pub fn best_shuttle(scene: Scene, tankers: [Tanker]) -> Shuttle {
-  lineup = Lineup(tankers)
-  fleet = survey(scene.property, lineup.tankers)
-  assignment = best_assignment(scene, fleet)
-  lineup.as_listed(schedule(scene, lineup.tankers, fleet, assignment))
-}
-
 // Only the assignment's sources are taken on trust. The trips and waits are worked out here, so
 // that no slip in the search can make a plan unsafe.
-pub fn schedule(
-  scene: Scene,
-  tankers: [Tanker],
-  fleet: [Choices],
-  assignment: Assignment,
-) -> Shuttle {
-  claim rules.is_sound(scene.property, tankers, result)
-  claim rules.water_lasts(scene.property, scene.reserves, result.trips)
-  claim if is_surveyed(scene.property, tankers, fleet) {
-    rules.are_true_reasons(scene.property, tankers, result.idle)
-  }
+pub fn schedule(survey: Survey, assignment: Assignment) -> Shuttle {
+  claim rules.is_sound(survey.scene.property, survey.tankers, result)
+  claim rules.water_lasts(survey.scene.property, survey.scene.reserves, result.trips)
+  claim rules.are_true_reasons(survey.scene.property, survey.tankers, result.idle)
 
+  Survey { scene, tankers, fleet } = survey
   Scene { property, reserves } = scene
   var trips = List<Trip>(), idle = List<Idle>()
   for tanker in 0..tankers.size {

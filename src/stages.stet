@@ -5,12 +5,12 @@ import ./bottleneck { Bottleneck, bottleneck }
 import ./bridges { bridge_for_everyone }
 import ./goals { Goal, Supply }
 import ./lineup { Lineup }
-import ./property { Tanker }
-import ./renumbering { is_rising, none_is_listed_twice, picking_is_sound, water_still_lasts }
+import ./planning { plan_for }
+import ./renumbering { is_rising, none_is_listed_twice, picking_is_sound }
 import ./rules
 import ./scene { Scene }
-import ./schedule { Flow, Shuttle, is_surveyed, schedule, staying_out, survey }
-import ./search { Choices, best_assignment }
+import ./schedule { Flow, Shuttle, staying_out }
+import ./survey { Survey }
 import ./trips { Trip }
 
 pub data Stage {
@@ -26,22 +26,21 @@ pub type Group = List<Size>
 
 // Everyone who could come to one fire. Each list has the company's tankers and then the neighbors.
 pub type Muster {
-  pub readonly scene: Scene,
+  pub readonly survey: Survey,
   // How many are the company's own.
   pub readonly ours: Size,
   responders: List<Responder>,
-  pub readonly tankers: List<Tanker>,
-  fleet: List<Choices>,
   pub readonly arrivals: List<Arrival?>,
 }
-  claim is_surveyed(@scene.property, @tankers, @fleet), @ours <= @arrivals.size == @tankers.size
+  claim @ours <= @arrivals.size == @survey.tankers.size
 
 pub fn Muster.new(scene: Scene, ours: [Responder], neighbors: [Responder]) -> Muster {
+  from scene
+
   everyone = ours + neighbors
-  tankers = everyone.map(responder => responder.tanker)
-  fleet = survey(scene.property, tankers)
+  survey = Survey(scene, everyone.map(responder => responder.tanker))
   arrivals = everyone.map(responder => arrival_of(scene.property, responder))
-  Muster { scene, ours: ours.size, responders: everyone, tankers, fleet, arrivals }
+  Muster { survey, ours: ours.size, responders: everyone, arrivals }
 }
 
 // The stages if this group is called.
@@ -50,7 +49,7 @@ pub fn Muster.stages(self, group: Group) -> List<Stage> {
   claim rules.never_loses_flow(result)
   claim rules.has_each_stage(@ours, group, @arrivals, result)
   claim every goal: Goal, at: Int {
-    rules.reaches_by(@scene.property, @scene.reserves, result, goal, at)
+    rules.reaches_by(@survey.scene.property, @survey.scene.reserves, result, goal, at)
       == @reaches_by(group, goal, at)
   }
 
@@ -124,7 +123,7 @@ pub fn Muster.able_neighbors(self) -> Group {
     result.has(neighbor) == (@arrivals.get(@ours + neighbor) is some(some(_)))
   }
 
-  neighbors = Group.filled_by(@tankers.size - @ours, neighbor => neighbor)
+  neighbors = Group.filled_by(@arrivals.size - @ours, neighbor => neighbor)
   neighbors.filter(neighbor => @arrivals[@ours + neighbor] is not none)
 }
 
@@ -145,9 +144,9 @@ fn Muster.coming(self, group: Group) -> List<Size> {
   @everyone().filter(tanker => tanker < @ours or group.has(tanker - @ours))
 }
 
-fn Muster.everyone(self) -> List<Size> { List<Size>.filled_by(@tankers.size, tanker => tanker) }
+fn Muster.everyone(self) -> List<Size> { List<Size>.filled_by(@arrivals.size, tanker => tanker) }
 
-pub fn Muster.supply_of(self, shuttle: Shuttle) -> Supply { Supply(@scene, shuttle) }
+pub fn Muster.supply_of(self, shuttle: Shuttle) -> Supply { Supply(@survey.scene, shuttle) }
 
 // The supply of a plan for these tankers that owes nothing to an earlier stage.
 pub fn Muster.fresh_supply(self, there: [Size]) -> Supply {
@@ -156,62 +155,56 @@ pub fn Muster.fresh_supply(self, there: [Size]) -> Supply {
   @supply_of(@shuttle_of(there))
 }
 
-// Plans these tankers as `best_shuttle` does, but without surveying the roads again.
+// Plans just these tankers, which keep their numbers in the muster.
 fn Muster.shuttle_of(self, there: [Size]) -> Shuttle {
   claim if is_rising(there) { @is_true_shuttle(there, result) }
   claim every trip in result.trips { there.has(trip.tanker) }
 
-  (lineup, fleet) = @line_up(there)
-  assignment = best_assignment(@scene, fleet)
-  lined_up = schedule(@scene, lineup.tankers, fleet, assignment)
-  shuttle = lineup.as_listed(lined_up)
+  shuttle = plan_for(@survey.pick(there)).shuttle
   trips = shuttle.trips.map(trip => Trip { ..trip, tanker: there[trip.tanker] })
-  spec picked = Lineup { tankers: there.map(tanker => @tankers[tanker]), positions: there }
-  proof water_still_lasts(@scene.property, @scene.reserves, lineup, lined_up.trips, shuttle.trips)
+  spec picked = Lineup { tankers: there.map(tanker => @survey.tankers[tanker]), positions: there }
   prove if is_rising(there) {
-    rules.can_keep_up(@scene.property, @scene.reserves, @tankers, trips, shuttle.flow)
+    rules.can_keep_up(
+      @survey.scene.property, @survey.scene.reserves, @survey.tankers, trips, shuttle.flow,
+    )
   } by {
-    picking_is_sound(@scene.property, @scene.reserves, @tankers, picked, shuttle, trips)
+    picking_is_sound(
+      @survey.scene.property, @survey.scene.reserves, @survey.tankers, picked, shuttle, trips,
+    )
   }
 
   @with_rest_idle(there, shuttle.flow, trips)
 }
 
 pub fn Muster.bottleneck_of(self, group: Group, stage: Stage) -> Bottleneck {
-  (lineup, fleet) = @line_up(@there_by(group, stage.at))
-  assignment = best_assignment(@scene, fleet)
-  bottleneck(@scene, lineup.tankers, fleet, assignment, stage.shuttle)
+  bottleneck(plan_for(@survey.pick(@there_by(group, stage.at))).draft, stage.shuttle)
 }
 
 // What keeps the need from being met, given the last stage if anyone arrives. Weight limits come
 // first, since they may be why more tankers aren't there.
 pub fn Muster.cause_of_shortfall(self, group: Group, last: read Stage?) -> Bottleneck {
   shuttle = last?.shuttle else Shuttle { flow: 0, trips: [], idle: [] }
-  if bridge_for_everyone(@scene, @responders, shuttle) is some(road) { return :bridge(road) }
+  if bridge_for_everyone(@survey.scene, @responders, shuttle) is some(road) { return :bridge(road) }
 
   if last is some(stage) { @bottleneck_of(group, stage) } else { :tankers }
-}
-
-fn Muster.line_up(self, there: [Size]) -> (Lineup, List<Choices>) {
-  claim is_surveyed(@scene.property, result.0.tankers, result.1)
-
-  lineup = Lineup(there.map(tanker => @tankers[tanker]))
-  fleet = lineup.positions.map(position => @fleet[there[position]])
-  (lineup, fleet)
 }
 
 fn Muster.with_rest_idle(self, there: [Size], flow: Flow, take trips: List<Trip>) -> Shuttle {
   claim result.flow == flow and result.trips == old trips
   claim if is_rising(there)
       and (every trip in result.trips { there.has(trip.tanker) })
-      and rules.can_keep_up(@scene.property, @scene.reserves, @tankers, result.trips, flow) {
+      and rules.can_keep_up(
+        @survey.scene.property, @survey.scene.reserves, @survey.tankers, result.trips, flow,
+      ) {
     @is_true_shuttle(there, result)
   }
 
   rest = there.filter(tanker => not trips.any(trip => trip.tanker == tanker))
-  idle = rest.map(tanker => staying_out(tanker, @fleet[tanker]))
+  idle = rest.map(tanker => staying_out(tanker, @survey.fleet[tanker]))
   prove if is_rising(there)
-      and rules.can_keep_up(@scene.property, @scene.reserves, @tankers, trips, flow) {
+      and rules.can_keep_up(
+        @survey.scene.property, @survey.scene.reserves, @survey.tankers, trips, flow,
+      ) {
     every tanker: Size {
       trips.count(trip => trip.tanker == tanker) <= 1
         and idle.count(entry => entry.tanker == tanker) <= 1
@@ -242,8 +235,10 @@ pub proof fn someone_arrives(muster: Muster) {
 }
 
 spec fn Muster.is_true_shuttle(self, there: [Size], shuttle: Shuttle) -> Bool {
-  rules.can_keep_up(@scene.property, @scene.reserves, @tankers, shuttle.trips, shuttle.flow)
-    and rules.are_true_reasons(@scene.property, @tankers, shuttle.idle)
+  rules.can_keep_up(
+    @survey.scene.property, @survey.scene.reserves, @survey.tankers, shuttle.trips, shuttle.flow,
+  )
+    and rules.are_true_reasons(@survey.scene.property, @survey.tankers, shuttle.idle)
     and every tanker: Size {
       rules.times_listed(shuttle, tanker) == if there.has(tanker) { 1 } else { 0 }
     }
@@ -251,9 +246,10 @@ spec fn Muster.is_true_shuttle(self, there: [Size], shuttle: Shuttle) -> Bool {
 
 pub spec fn Muster.is_true_stage(self, group: Group, stage: Stage) -> Bool {
   rules.can_keep_up(
-    @scene.property, @scene.reserves, @tankers, stage.shuttle.trips, stage.shuttle.flow,
+    @survey.scene.property, @survey.scene.reserves, @survey.tankers, stage.shuttle.trips,
+    stage.shuttle.flow,
   )
-    and rules.are_true_reasons(@scene.property, @tankers, stage.shuttle.idle)
+    and rules.are_true_reasons(@survey.scene.property, @survey.tankers, stage.shuttle.idle)
     and rules.lists_those_there(@ours, group, @arrivals, stage)
 }
 
@@ -267,7 +263,7 @@ spec fn Muster.runs_plan(self, group: Group, at: Int, shuttle: Shuttle) -> Bool 
 }
 
 pub spec fn Muster.is_true_supply(self, there: [Size], supply: Supply) -> Bool {
-  supply.describes(@scene, @shuttle_of(there))
+  supply.describes(@survey.scene, @shuttle_of(there))
 }
 
 // The fresh plan at this second becomes a stage, since no earlier one has more flow.
@@ -282,6 +278,11 @@ pub spec fn Muster.reaches_by(self, group: Group, goal: Goal, at: Int) -> Bool {
   any second in @stage_times(group) {
     second <= at
       and @is_adopted(group, second)
-      and rules.reaches(@scene.property, @scene.reserves, @fresh_at(group, second), goal)
+      and rules.reaches(
+        @survey.scene.property,
+        @survey.scene.reserves,
+        @fresh_at(group, second),
+        goal,
+      )
   }
 }

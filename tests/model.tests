@@ -8,8 +8,9 @@ import ./drawn {
 import /shuttle { plan }
 import /src/property { Property, Road, Site, Tanker }
 import /src/scene { Scene }
-import /src/schedule { Shuttle, schedule, survey }
+import /src/schedule { Shuttle, schedule }
 import /src/search { best_assignment }
+import /src/survey { Survey }
 
 data Lap { source: Size, gallons: F64, seconds: F64 }
 
@@ -210,14 +211,14 @@ test "a tanker that isn't needed would add no flow at any source, even in a larg
   cases = with_and_without_pins(drawn_cases(30, seed => 4 + seed % 6, _ => 3))
   for Case { property, tankers, .. } in cases {
     scene = Scene.never_dry(property)
-    fleet = survey(property, tankers)
-    assignment = best_assignment(scene, fleet)
-    shuttle = schedule(scene, tankers, fleet, assignment)
+    survey = Survey(scene, tankers)
+    assignment = best_assignment(scene, survey.fleet)
+    shuttle = schedule(survey, assignment)
     for idle in shuttle.idle {
-      for run in fleet[idle.tanker] {
+      for run in survey.fleet[idle.tanker] {
         var joined = copy assignment
         joined[idle.tanker] = run
-        expect schedule(scene, tankers, fleet, joined).flow <= shuttle.flow
+        expect schedule(survey, joined).flow <= shuttle.flow
         tried += 1
       }
     }

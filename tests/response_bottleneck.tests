@@ -5,9 +5,9 @@ import ./fires { Fire }
 import ./repairs { adds_a_tankers_share, every_road, is_a_tankers_share, with_mended }
 import ./response_model { gallons_drawn, tankers_there }
 import /shuttle { plan }
+import /src/planning { best_shuttle }
 import /src/property { max_quantity }
 import /src/response { Response }
-import /src/schedule { best_shuttle }
 
 fn Fire.mended(self, is_mended: fn(Size) -> Bool) -> Fire {
   Fire { ..self, property: with_mended(@property, is_mended) }

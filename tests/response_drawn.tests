@@ -7,10 +7,10 @@ import ./response_model {
   arrives_at, gallons_drawn, last_flow, met_at, model_call, model_stages, reached_at,
 }
 import /src/arrivals { Responder }
+import /src/planning { best_shuttle }
 import /src/property { Gpm }
 import /src/response { Response }
 import /src/samples { advance_shuttle }
-import /src/schedule { best_shuttle }
 import /src/trips { Trip }
 
 // Checks everything but the choice of neighbors and the bottleneck.

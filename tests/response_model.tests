@@ -3,8 +3,9 @@
 import ./fires { Fire }
 import ./model { drive_seconds }
 import /src/arrivals { Responder }
+import /src/planning { best_shuttle }
 import /src/property { Tanker }
-import /src/schedule { Shuttle, best_shuttle }
+import /src/schedule { Shuttle }
 import /src/stages { Stage }
 import /src/trips { Trip }
 
