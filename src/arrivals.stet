@@ -25,7 +25,12 @@ pub fn arrival_of(property: Property, responder: Responder) -> Arrival? {
   claim rules.is_true_arrival(property, responder, result)
 
   Responder { tanker, station, turnout } = responder
-  leg = try quickest_leg(property.roads, station, property.dump.junction, tanker.full_weight())
+  leg = try way_in(property, tanker, station)
   at = turnout + leg.seconds()
   Arrival { turnout, leg, at }
+}
+
+// The quickest drive to the dump that's open to the full tanker.
+pub fn way_in(property: Property, tanker: Tanker, station: Junction) -> Leg? {
+  quickest_leg(property.roads, station, property.dump.junction, tanker.full_weight())
 }

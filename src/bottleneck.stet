@@ -41,8 +41,8 @@ pub fn bottleneck(draft: Draft, shuttle: Shuttle) -> Bottleneck {
     any choices in draft.survey.fleet { choices.size > 0 }
   }
 
-  Survey { scene, tankers, fleet } = draft.survey
-  if bridge_for_shuttle(scene, tankers, shuttle) is some(road) { return :bridge(road) }
+  Survey { scene, fleet, .. } = draft.survey
+  if bridge_for_shuttle(draft.survey, shuttle) is some(road) { return :bridge(road) }
 
   if not fleet.is_empty() and fleet.all(choices => choices.is_empty()) { return :no_source }
 
@@ -50,7 +50,7 @@ pub fn bottleneck(draft: Draft, shuttle: Shuttle) -> Bottleneck {
   gain = eased_flow - shuttle.flow
   margin = shuttle.rounding_margin()
   is_crowded =
-    shuttle.idle.any(idle => idle.reason is :not_needed) or shuttle.is_worth_a_tanker(gain)
+    shuttle.idle.any(idle => idle.reason is :not_needed) or gain >= shuttle.tankers_share()
   if is_crowded and gain > margin { return site }
 
   // If these two tie, both are likely just taking the last of some other site's room.
@@ -59,7 +59,7 @@ pub fn bottleneck(draft: Draft, shuttle: Shuttle) -> Bottleneck {
 
   // A truck is only worth buying if it adds a quarter of what the average one brings.
   twin_gain = with_twin - shuttle.flow
-  if twin_gain > margin and shuttle.is_worth_a_tanker(4 * twin_gain) { return :tankers }
+  if twin_gain > margin and 4 * twin_gain >= shuttle.tankers_share() { return :tankers }
 
   // Easing a full site gains nothing if it's only nearly full, or if another is full too.
   fullest_site(scene, shuttle.trips.map(run_of)) else :tankers

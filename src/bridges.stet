@@ -1,8 +1,9 @@
 // Finds the bridge to mend, if weight limits cost as much flow as an average tanker brings.
 
-import ./arrivals { Responder, arrival_of }
+import ./arrivals { way_in }
 import ./planning { best_shuttle }
-import ./property { Property, Tanker }
+import ./property { Junction, Property, Tanker }
+import ./routes { Leg }
 import ./rules
 import ./scene { Scene }
 import ./schedule { Shuttle }
@@ -10,69 +11,94 @@ import ./search { Choices }
 import ./survey { Survey }
 
 // Judges the limits by the tankers of this shuttle, which are at the fire already.
-pub fn bridge_for_shuttle(scene: Scene, tankers: [Tanker], shuttle: Shuttle) -> Size? {
-  claim if result is some(road) { rules.is_on_property(scene.property, :bridge(road)) }
+pub fn bridge_for_shuttle(survey: Survey, shuttle: Shuttle) -> Size? {
+  claim if result is some(road) { rules.is_on_property(survey.scene.property, :bridge(road)) }
 
+  scene = survey.scene
   if bridged_roads(scene.property).is_empty() { return none }
 
-  there =
-    tankers.map(tanker => Responder { tanker, station: scene.property.dump.junction, turnout: 0 })
-  Inquiry { scene, responders: there, flow: shuttle.flow, shuttle }.costliest_bridge()
+  trucks = survey.tankers.map(tanker => Truck { tanker, station: none })
+  inquiry = Inquiry { scene, trucks, flow_as_is: shuttle.flow, enough: shuttle.tankers_share() }
+  inquiry.bridge_to_mend()
 }
 
-// Judges them by every tanker that's listed, and counts those on the way in too. The average tanker
-// is that of the last stage.
-pub fn bridge_for_everyone(scene: Scene, responders: [Responder], last: Shuttle) -> Size? {
-  claim if result is some(road) { rules.is_on_property(scene.property, :bridge(road)) }
+// Judges them by tankers that are still at these stations, so bridges on the way in count too.
+// Repairs have to add `enough` gallons a minute.
+pub fn bridge_for_everyone(survey: Survey, stations: [Junction], enough: Int) -> Size? {
+  claim if result is some(road) { rules.is_on_property(survey.scene.property, :bridge(road)) }
 
+  scene = survey.scene
   if bridged_roads(scene.property).is_empty() { return none }
 
-  flow = best_shuttle(scene, able_tankers(scene.property, responders)).flow
-  Inquiry { scene, responders, flow, shuttle: last }.costliest_bridge()
+  trucks =
+    List.filled_by(stations.size, i => Truck { tanker: survey.tankers[i], station: stations[i] })
+  flow_as_is = best_shuttle(scene, able_tankers(scene.property, trucks)).flow
+  Inquiry { scene, trucks, flow_as_is, enough }.bridge_to_mend()
+}
+
+// A tanker, and where it has to come in from. It has no station if it's at the fire already.
+data Truck { tanker: Tanker, station: Junction? }
+
+fn Truck.is_kept_out(self, property: Property) -> Bool {
+  @station is some(station) and way_in(property, @tanker, station) is none
+}
+
+fn able_tankers(property: Property, trucks: [Truck]) -> List<Tanker> {
+  trucks.filter(truck => not truck.is_kept_out(property)).map(truck => truck.tanker)
 }
 
 type Inquiry {
-  scene: Scene,
-  responders: List<Responder>,
-  // What they bring with the limits as they are.
-  flow: Int,
-  // Repairs are enough if they'd add as much as its average working tanker brings.
-  shuttle: Shuttle,
+  scene: read Scene,
+  trucks: List<Truck>,
+  // What those bring with the limits as they are.
+  flow_as_is: Int,
+  // Repairs are enough if they'd add this many gallons a minute.
+  enough: Int,
 }
 
-// Returns none if all repairs together wouldn't be enough. Otherwise it's a road that's enough if
-// it alone is mended, or else one of several that have to be mended together. It prefers a road on
-// the ways that would be best with no limits, and of those the one whose limit would cost the most
-// if it were the only one.
-fn Inquiry.costliest_bridge(self) -> Size? {
+// Returns none if all repairs together wouldn't be enough. Otherwise it makes the three choices of
+// "Naming a bridge" in NOTES.md, in turn.
+fn Inquiry.bridge_to_mend(self) -> Size? {
   claim if result is some(road) { rules.is_on_property(@scene.property, :bridge(road)) }
 
+  unlimited = @shuttle_if_mended(bridged_roads(@scene.property))
+  if unlimited.flow - @flow_as_is < @enough { return none }
+
+  suspects = @costliest_first(@overloaded_roads(unlimited))
+  @first_enough_alone(suspects) else @best_other_than(suspects) else @one_of_several(suspects)
+}
+
+// Orders roads by the flow that each would cost if it had the only limit.
+fn Inquiry.costliest_first(self, roads: [Size]) -> List<Size> {
   bridged = bridged_roads(@scene.property)
-  unlimited = @shuttle_if_mended(bridged)
-  if not @shuttle.is_worth_a_tanker(unlimited.flow - @flow) { return none }
+  flows = roads.map(road => (@shuttle_if_mended(bridged.filter(other => other != road)).flow, road))
+  flows.sorted().map(((_, road)) => road)
+}
 
-  alone = @overloaded_roads(unlimited).map(road => {
-    (@shuttle_if_mended(bridged.filter(other => other != road)).flow, road)
-  })
+// This needn't be the costliest. Of two weak bridges side by side, neither costs much as the only
+// limit, but mending one is enough.
+fn Inquiry.first_enough_alone(self, suspects: [Size]) -> Size? {
+  suspects.first_where(road => @is_enough_to_mend([road]))
+}
 
-  suspects = alone.sorted().map(((_, road)) => road)
-
-  // Of two weak bridges side by side, neither costs much as the only limit, but mending one is
-  // enough.
-  if suspects.first_where(road => @is_enough_to_mend([road])) is some(road) { return road }
-
-  // One bridge on a slower way may do what none of those can alone.
-  others = bridged.filter(road => not suspects.has(road))
+// One bridge on a slower way may be enough alone, where no suspect is. Returns the one that would
+// add the most.
+fn Inquiry.best_other_than(self, suspects: [Size]) -> Size? {
+  others = bridged_roads(@scene.property).filter(road => not suspects.has(road))
   useful = @useful_repairs(@fleet_if_mended([]), others)
   gains = useful.map(road => (road, @gain_by_mending([road])))
-  if gains.max_by(((_, gain)) => gain) is some((road, gain)) and @shuttle.is_worth_a_tanker(gain) {
-    return road
-  }
+  (best, most) = try gains.max_by(((_, gain)) => gain)
+  if most >= @enough { best } else { none }
+}
 
-  // Leave out each one that the others can do without, starting with the least costly.
+// The costliest of some suspects that have to be mended together. It leaves out each one that the
+// others can do without, starting with the least costly.
+fn Inquiry.one_of_several(self, suspects: [Size]) -> Size? {
+  claim if result is some(road) { suspects.has(road) }
+
   var needed = copy suspects
   for road in suspects.reversed() {
-    invariant every kept in needed { rules.is_on_property(@scene.property, :bridge(kept)) }
+    invariant every kept in needed { suspects.has(kept) }
 
     rest = needed.filter(other => other != road)
     if @is_enough_to_mend(rest) { needed = rest }
@@ -81,21 +107,21 @@ fn Inquiry.costliest_bridge(self) -> Size? {
   needed.first()
 }
 
-fn Inquiry.is_enough_to_mend(self, roads: [Size]) -> Bool {
-  @shuttle.is_worth_a_tanker(@gain_by_mending(roads))
-}
+fn Inquiry.is_enough_to_mend(self, roads: [Size]) -> Bool { @gain_by_mending(roads) >= @enough }
 
-fn Inquiry.gain_by_mending(self, roads: [Size]) -> Int { @shuttle_if_mended(roads).flow - @flow }
+fn Inquiry.gain_by_mending(self, roads: [Size]) -> Int {
+  @shuttle_if_mended(roads).flow - @flow_as_is
+}
 
 // The result isn't safe to give to the caller.
 fn Inquiry.shuttle_if_mended(self, roads: [Size]) -> Shuttle {
   imagined = mended(copy @scene, roads)
-  best_shuttle(imagined, able_tankers(imagined.property, @responders))
+  best_shuttle(imagined, able_tankers(imagined.property, @trucks))
 }
 
 fn Inquiry.fleet_if_mended(self, roads: [Size]) -> List<Choices> {
   imagined = mended(copy @scene, roads)
-  Survey(imagined, able_tankers(imagined.property, @responders)).fleet
+  Survey(imagined, able_tankers(imagined.property, @trucks)).fleet
 }
 
 // Keeps the roads whose mending alone would let another tanker in, or give one a new run or a
@@ -114,15 +140,12 @@ fn Inquiry.useful_repairs(self, fleet: [Choices], roads: [Size]) -> List<Size> {
 }
 
 // The bridges that would be overloaded by a shuttle that ignores the limits, or on the way in by a
-// tanker that they keep out. One that can get there anyway is at most delayed.
+// tanker that they keep out.
 fn Inquiry.overloaded_roads(self, unlimited: Shuttle) -> List<Size> {
   claim every road in result { rules.is_on_property(@scene.property, :bridge(road)) }
 
-  imagined = mended(copy @scene, bridged_roads(@scene.property))
-  kept_out = @responders.filter(responder => not can_arrive(@scene.property, responder))
-  ways_in = kept_out.filter_map(responder => arrival_of(imagined.property, responder)?.leg)
   var roads = Set<Size>()
-  for leg in unlimited.trips.flat_map(trip => [trip.out, trip.back]) + ways_in {
+  for leg in unlimited.trips.flat_map(trip => [trip.out, trip.back]) + @closed_ways_in() {
     for drive in leg.drives {
       if not @scene.property.roads[drive.road].carries(leg.weight) { roads.add(drive.road) }
     }
@@ -131,12 +154,12 @@ fn Inquiry.overloaded_roads(self, unlimited: Shuttle) -> List<Size> {
   roads.keys().sorted()
 }
 
-fn can_arrive(property: Property, responder: Responder) -> Bool {
-  responder.station == property.dump.junction or arrival_of(property, responder) is not none
-}
-
-fn able_tankers(property: Property, responders: [Responder]) -> List<Tanker> {
-  responders.filter(responder => can_arrive(property, responder)).map(responder => responder.tanker)
+// The quickest way in, if there were no limits, of each tanker that they keep out. One that can get
+// there anyway is at most delayed.
+fn Inquiry.closed_ways_in(self) -> List<Leg> {
+  imagined = mended(copy @scene, bridged_roads(@scene.property))
+  kept_out = @trucks.filter(truck => truck.is_kept_out(@scene.property))
+  kept_out.filter_map(truck => way_in(imagined.property, truck.tanker, try truck.station))
 }
 
 fn mended(take scene: Scene, roads: [Size]) -> Scene {

@@ -16,6 +16,8 @@ pub fn quickest_leg(roads: [Road], start: Junction, end: Junction, weight: Int) 
   claim if result is some(leg) { rules.is_safe_leg(roads, leg, start, end, weight) }
   claim if result is none { not rules.has_way(roads, start, end, weight) }
 
+  if start == end { return Leg { weight, drives: [] } }
+
   open = open_drives(roads, weight)
   next_drive = try search_back(open, start, end)
   var drives = List<Drive>(), at = start

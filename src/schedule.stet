@@ -39,9 +39,13 @@ pub fn Shuttle.rounding_margin(self) -> Int {
   1 + @flow / shortest
 }
 
-// Whether a gain is at least what the average working tanker brings, or is any flow if none works.
-pub fn Shuttle.is_worth_a_tanker(self, gain: Int) -> Bool {
-  gain > 0 and gain * @trips.size >= @flow
+// If no tanker brings any water, the least gain is worth a tanker.
+pub const any_flow = 1
+
+// The gallons a minute that the average working tanker brings, rounded up. A gain that's as large
+// is worth a tanker.
+pub fn Shuttle.tankers_share(self) -> Int {
+  if @flow == 0 { any_flow } else { @flow.ceil_div(@trips.size) }
 }
 
 // Only the assignment's sources are taken on trust. The trips and waits are worked out here, so

@@ -6,10 +6,11 @@ import ./bridges { bridge_for_everyone }
 import ./goals { Goal, Supply }
 import ./lineup { Lineup }
 import ./planning { plan_for }
+import ./property { Junction }
 import ./renumbering { is_rising, none_is_listed_twice, picking_is_sound }
 import ./rules
 import ./scene { Scene }
-import ./schedule { Flow, Shuttle, staying_out }
+import ./schedule { Flow, Shuttle, any_flow, staying_out }
 import ./survey { Survey }
 import ./trips { Trip }
 
@@ -29,7 +30,7 @@ pub type Muster {
   pub readonly survey: Survey,
   // How many are the company's own.
   pub readonly ours: Size,
-  responders: List<Responder>,
+  stations: List<Junction>,
   pub readonly arrivals: List<Arrival?>,
 }
   claim @ours <= @arrivals.size == @survey.tankers.size
@@ -39,8 +40,9 @@ pub fn Muster.new(scene: Scene, ours: [Responder], neighbors: [Responder]) -> Mu
 
   everyone = ours + neighbors
   survey = Survey(scene, everyone.map(responder => responder.tanker))
+  stations = everyone.map(responder => responder.station)
   arrivals = everyone.map(responder => arrival_of(scene.property, responder))
-  Muster { survey, ours: ours.size, responders: everyone, arrivals }
+  Muster { survey, ours: ours.size, stations, arrivals }
 }
 
 // The stages if this group is called.
@@ -183,8 +185,8 @@ pub fn Muster.bottleneck_of(self, group: Group, stage: Stage) -> Bottleneck {
 // What keeps the need from being met, given the last stage if anyone arrives. Weight limits come
 // first, since they may be why more tankers aren't there.
 pub fn Muster.cause_of_shortfall(self, group: Group, last: read Stage?) -> Bottleneck {
-  shuttle = last?.shuttle else Shuttle { flow: 0, trips: [], idle: [] }
-  if bridge_for_everyone(@survey.scene, @responders, shuttle) is some(road) { return :bridge(road) }
+  enough = if last is some(stage) { stage.shuttle.tankers_share() } else { any_flow }
+  if bridge_for_everyone(@survey, @stations, enough) is some(road) { return :bridge(road) }
 
   if last is some(stage) { @bottleneck_of(group, stage) } else { :tankers }
 }
