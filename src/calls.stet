@@ -3,13 +3,10 @@
 import ./goals { Goal, Supply }
 import ./property { Gpm }
 import ./stages { Group, Muster, someone_arrives }
+import ./supplies { Supplies }
+import ./trimming { one_fewer, trimmed, without }
 
 pub data Call { goal: Goal, group: Group }
-
-// A search drops neighbors one at a time from a group of up to this many, and tries every trade
-// that there could be among as many. More would take minutes.
-const short_list = 12
-const max_trades = (short_list / 2) * (short_list / 2)
 
 // Tries every group if at most `max_exact` neighbors can get there in time, and otherwise searches.
 pub fn whom_to_call(muster: Muster, need: Gpm, max_exact: Size = 6) -> Call {
@@ -36,19 +33,19 @@ pub fn whom_to_call(muster: Muster, need: Gpm, max_exact: Size = 6) -> Call {
   // If any tanker can get there, at least one is sent.
   claim if muster.can_anyone_come() { muster.stage_times(result.group).size > 0 }
 
-  var trials = Trials { muster }
-  trials.add([])
+  var supplies = Supplies(muster), trials = Trials { muster }
+  trials.add(edit supplies, [])
   proof steps_match_stages(muster, trials.tried[0], :need(need))
   if trials.tried[0].reaches(:need(need)) { return Call { goal: :need(need), group: [] } }
 
   // Even with no flow to be had, the first to arrive would bring a load.
   if trials.tried[0].steps.is_empty() and muster.first_neighbor() is some(first) {
-    trials.add([first])
+    trials.add(edit supplies, [first])
   }
 
-  in_time = trials.add_those_in_time(need)
+  in_time = trials.add_those_in_time(edit supplies, need)
   if in_time.size <= max_exact {
-    for group in groups_of(in_time) { trials.add(group) }
+    for group in groups_of(in_time) { trials.add(edit supplies, group) }
   }
 
   // Any trial may raise the goal or find a better group. The search only ends once the best has
@@ -60,9 +57,11 @@ pub fn whom_to_call(muster: Muster, need: Gpm, max_exact: Size = 6) -> Call {
     call = trials.best(need)
     if call.group.is_empty() { return call }
 
-    rivals = [trials.leaner_than(call)] + one_fewer(call.group)
+    trial = trials.tried.first_where(trial => trial.group == call.group) else panic("it was tried")
+    at = trial.reaches_at(call.goal) else panic("a group that's called reaches the goal")
+    rivals = [trimmed(edit supplies, call.group, call.goal, at)] + one_fewer(call.group)
     untried = rivals.first_where(group => not trials.has(group)) else return call
-    trials.add(untried)
+    trials.add(edit supplies, untried)
   }
 }
 
@@ -78,16 +77,6 @@ fn groups_of(neighbors: Group) -> List<Group> {
   for neighbor in neighbors { groups += groups.map(group => group + [neighbor]) }
 
   groups
-}
-
-fn one_fewer(group: Group) -> List<Group> { group.map(neighbor => without(group, neighbor)) }
-
-fn without(group: Group, dropped: Size) -> Group {
-  claim every neighbor: Size {
-    result.has(neighbor) == (group.has(neighbor) and neighbor != dropped)
-  }
-
-  group.filter(neighbor => neighbor != dropped)
 }
 
 // The supply of a fresh plan for those that are there by some second.
@@ -110,18 +99,14 @@ fn Trial.adopts(self, step: Step) -> Bool {
 }
 
 // The groups that have been tried.
-type Trials {
-  muster: Muster,
-  tried: List<Trial> = [],
-  // The supply of each set of tankers that's been planned. Many groups share their early stages.
-  supplies: Map<List<Size>, Supply> = Map(),
-}
-  claim every there, supply in @supplies { @muster.is_true_supply(there, supply) }
+type Trials { muster: read Muster, tried: List<Trial> = [] }
   claim every trial in @tried { is_true_trial(@muster, trial) }
 
 fn Trials.has(self, group: Group) -> Bool { @tried.any(trial => trial.group == group) }
 
-fn Trials.add(edit self, group: Group) {
+fn Trials.add(edit self, edit supplies: Supplies, group: Group) {
+  proved require identical(supplies.muster, @muster)
+  claim identical(supplies.muster, @muster)
   claim identical(@muster, old @muster)
   claim @tried.size == (old @tried).size + 1 and (old @tried).is_prefix_of(@tried)
   claim @tried[@tried.size - 1].group == group
@@ -134,7 +119,7 @@ fn Trials.add(edit self, group: Group) {
       @muster.is_true_supply(@muster.there_by(group, step.at), step.supply)
     }
 
-    steps.push(Step { at, supply: @supply_at(group, at) })
+    steps.push(Step { at, supply: supplies.at(group, at) })
   }
 
   @tried.push(Trial { group, steps })
@@ -143,20 +128,22 @@ fn Trials.add(edit self, group: Group) {
 // Tries those that would be there when the need is first met if everyone were called, and returns
 // them. Nobody later could help to meet it as soon. If it's never met, that's all who can get
 // there.
-fn Trials.add_those_in_time(edit self, need: Gpm) -> Group {
+fn Trials.add_those_in_time(edit self, edit supplies: Supplies, need: Gpm) -> Group {
+  proved require identical(supplies.muster, @muster)
+  claim identical(supplies.muster, @muster)
   claim identical(@muster, old @muster), (old @tried).is_prefix_of(@tried), @settles(need)
 
   able = @muster.able_neighbors()
   for at in @muster.stage_times(able) {
-    if not @supply_at(able, at).reaches(:need(need)) { continue }
+    if not supplies.at(able, at).reaches(:need(need)) { continue }
     group = @muster.neighbors_by(at)
-    @add(group)
+    @add(edit supplies, group)
     trial = @tried[@tried.size - 1]
     proof steps_match_stages(@muster, trial, :need(need))
     if trial.reaches_at(:need(need)) is some(met_at) and met_at <= at { return group }
   }
 
-  @add(able)
+  @add(edit supplies, able)
   able
 }
 
@@ -165,17 +152,6 @@ spec fn Trials.settles(self, need: Gpm) -> Bool {
   any trial in @tried {
     trial.group == @muster.able_neighbors() or reaches(@muster, trial.group, :need(need))
   }
-}
-
-fn Trials.supply_at(edit self, group: Group, at: Int) -> Supply {
-  claim @muster.is_true_supply(@muster.there_by(group, at), result)
-
-  there = @muster.there_by(group, at)
-  if @supplies.get(there) is some(known) { return known }
-
-  supply = @muster.fresh_supply(there)
-  @supplies[there] = supply
-  supply
 }
 
 // The first trial has to be that of calling nobody.
@@ -231,72 +207,6 @@ fn Trials.best(self, need: Gpm) -> Call {
   }
 
   Call { goal, group }
-}
-
-// Looks for a smaller or stronger group that reaches the goal as soon as this call does. It only
-// plans the stage at that second, which costs far less than a trial of each group that it passes.
-fn Trials.leaner_than(edit self, call: Call) -> Group {
-  trial = @tried.first_where(trial => trial.group == call.group) else panic("it was tried")
-  at = trial.reaches_at(call.goal) else panic("a group that's called reaches the goal")
-  var group = @most_useful_of(call.group, call.goal, at)
-  while @strongest(one_fewer(group), call.goal, at) is some(rest) {
-    is_enough = @supply_at(rest, at).reaches(call.goal)
-    smaller = if is_enough { rest } else { @after_swaps(rest, call.goal, at) }
-    if not @supply_at(smaller, at).reaches(call.goal) { break }
-    group = smaller
-  }
-
-  @after_swaps(group, call.goal, at)
-}
-
-// The flow at this second if only this neighbor were called.
-fn Trials.worth_of(edit self, neighbor: Size, at: Int) -> Int { @supply_at([neighbor], at).flow }
-
-// Cuts a long list down to as few as still reach the goal, keeping those that are worth the most.
-fn Trials.most_useful_of(edit self, group: Group, goal: Goal, at: Int) -> Group {
-  if group.size <= short_list { return group }
-
-  ranked = group.map(neighbor => (-@worth_of(neighbor, at), neighbor)).sorted().map(rank => rank.1)
-  var too_few = 0, enough = ranked.size
-  while enough - too_few > 1 {
-    count = (too_few + enough) / 2
-    if @supply_at(ranked[..count].sorted(), at).reaches(goal) {
-      enough = count
-    } else {
-      too_few = count
-    }
-  }
-
-  ranked[..enough].sorted()
-}
-
-// Trades one neighbor for another that's there by this second, until no trade helps.
-fn Trials.after_swaps(edit self, take group: Group, goal: Goal, at: Int) -> Group {
-  in_time = @muster.neighbors_by(at)
-  loop {
-    others = in_time.filter(neighbor => not group.has(neighbor))
-    var trades = group.flat_map(dropped => others.map(other => (dropped, other)))
-    if trades.size > max_trades {
-      losses = trades.map(
-        ((dropped, other)) => (@worth_of(dropped, at) - @worth_of(other, at), dropped, other)
-      )
-      trades = losses.sorted()[..max_trades].map(((_, dropped, other)) => (dropped, other))
-    }
-
-    swaps = trades.map(((dropped, other)) => (without(group, dropped) + [other]).sorted())
-    best = @strongest(swaps + [copy group], goal, at) else panic("there's a group")
-    if best == group { return group }
-    group = best
-  }
-}
-
-// The group with the most flow at this second, of those that reach the goal if any does. A tie goes
-// to the one with the earlier neighbors.
-fn Trials.strongest(edit self, groups: [Group], goal: Goal, at: Int) -> Group? {
-  groups.sorted().max_by(group => {
-    supply = @supply_at(group, at)
-    (supply.reaches(goal), supply.flow)
-  })
 }
 
 spec fn reaches(muster: Muster, group: Group, goal: Goal) -> Bool {
