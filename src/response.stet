@@ -2,10 +2,11 @@
 
 import ./arrivals { Arrival }
 import ./bottleneck { Bottleneck }
-import ./calls { Call, whom_to_call }
+import ./calls { whom_to_call }
 import ./property { Gpm, PositiveSeconds }
 import ./rules
 import ./stages { Muster, Stage }
+import ./trials { Call }
 
 // The flow that a fire needs, and for how long from the first tanker's arrival.
 pub data Need { flow: Gpm, seconds: PositiveSeconds }
