@@ -65,7 +65,7 @@ pub fn bottleneck(draft: Draft, shuttle: Shuttle) -> Bottleneck {
   fullest_site(scene, shuttle.trips.map(run_of)) else :tankers
 }
 
-// The most flow with one more tanker, just like one of the company's. It's none if they have none.
+// The most flow with one more tanker, just like one of the draft's. It's none if that has none.
 fn flow_with_twin(draft: Draft) -> Int? {
   Survey { scene, fleet, .. } = draft.survey
   flows = List.filled_by(fleet.size, i => {

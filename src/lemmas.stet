@@ -1,9 +1,9 @@
 // Carries the facts that are proved of queues over to the trips that the caller sees.
 
-import ./property { Property, Site }
+import ./property { Property }
 import ./queues {
   Queues, Run, can_dump, can_fill, gallons_drawn_by, gallons_dumped, gallons_filled,
-  seconds_with_waits, time_dumping, time_filling,
+  seconds_with_waits, time_filling,
 }
 import ./reserves { Reserves }
 import ./rules {

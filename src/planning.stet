@@ -26,7 +26,7 @@ pub data Planned {
 }
 
 pub fn plan_for(listed: Survey) -> Planned {
-  claim is_true_shuttle(listed, result.shuttle)
+  claim is_sound_for(listed, result.shuttle)
   claim rules.water_lasts(listed.scene.property, listed.scene.reserves, result.shuttle.trips)
 
   (lineup, survey) = line_up(listed)
@@ -41,7 +41,7 @@ pub fn best_shuttle(scene: Scene, tankers: [Tanker]) -> Shuttle {
 // Plans afresh, and also starting from a draft for all but the last of these tankers. The better
 // shuttle comes first.
 pub fn shuttles_with_newcomer(listed: Survey, without: Draft) -> List<Shuttle> {
-  claim every shuttle in result { is_true_shuttle(listed, shuttle) }
+  claim every shuttle in result { is_sound_for(listed, shuttle) }
   claim if plan_for(listed) returns fresh { result.has(fresh.shuttle) }
 
   (lineup, survey) = line_up(listed)
@@ -70,7 +70,7 @@ fn planned_as(lineup: Lineup, take survey: Survey, take assignment: Assignment) 
   Planned { shuttle, draft: Draft { survey, assignment, shuttle: lined_up } }
 }
 
-pub spec fn is_true_shuttle(listed: Survey, shuttle: Shuttle) -> Bool {
+pub spec fn is_sound_for(listed: Survey, shuttle: Shuttle) -> Bool {
   rules.is_sound(listed.scene.property, listed.tankers, shuttle)
     and rules.are_true_reasons(listed.scene.property, listed.tankers, shuttle.idle)
 }

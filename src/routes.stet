@@ -6,7 +6,8 @@ import ./rules { is_safe_drive }
 // One step of a leg, along the road at this position in the property's list.
 pub data Drive { road: Size, from: Junction, to: Junction, seconds: Seconds }
 
-// One direction of a round trip. It has no drives if it starts where it ends.
+// The way from one junction to another at one weight: out to a source, back from it, or in from a
+// station. It has no drives if it starts where it ends.
 pub data Leg { weight: Int, drives: List<Drive> }
 
 pub fn Leg.seconds(self) -> Int { @drives.sum(drive => drive.seconds) }

@@ -7,7 +7,7 @@ import ./goals { Goal }
 import ./neighbors { Help }
 import ./property { Junction, Property, Road, Site, Tanker }
 import ./reserves { Reserves }
-import ./response { Response, Verdict }
+import ./response { Verdict }
 import ./routes { Drive, Leg }
 import ./schedule { Idle, Shuttle }
 import ./stages { Stage }

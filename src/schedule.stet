@@ -1,9 +1,9 @@
 // Builds the shuttle that the caller sees, with every trip and its waits.
 
 import ./drill { average_waits }
+import ./lemmas { waits_end_overloads, waits_make_water_last }
 import ./property { Property, Tanker }
 import ./queues { Run, Wait, settle }
-import ./lemmas { waits_end_overloads, waits_make_water_last }
 import ./ratings { flow_is_within_ratings }
 import ./rules
 import ./scene { Scene }

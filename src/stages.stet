@@ -164,15 +164,10 @@ fn Muster.shuttle_of(self, there: [Size]) -> Shuttle {
 
   shuttle = plan_for(@survey.pick(there)).shuttle
   trips = shuttle.trips.map(trip => Trip { ..trip, tanker: there[trip.tanker] })
+  spec scene = @survey.scene
   spec picked = Lineup { tankers: there.map(tanker => @survey.tankers[tanker]), positions: there }
-  prove if is_rising(there) {
-    rules.can_keep_up(
-      @survey.scene.property, @survey.scene.reserves, @survey.tankers, trips, shuttle.flow,
-    )
-  } by {
-    picking_is_sound(
-      @survey.scene.property, @survey.scene.reserves, @survey.tankers, picked, shuttle, trips,
-    )
+  prove if is_rising(there) { @can_keep_up(trips, shuttle.flow) } by {
+    picking_is_sound(scene.property, scene.reserves, @survey.tankers, picked, shuttle, trips)
   }
 
   @with_rest_idle(there, shuttle.flow, trips)
@@ -195,18 +190,13 @@ fn Muster.with_rest_idle(self, there: [Size], flow: Flow, take trips: List<Trip>
   claim result.flow == flow and result.trips == old trips
   claim if is_rising(there)
       and (every trip in result.trips { there.has(trip.tanker) })
-      and rules.can_keep_up(
-        @survey.scene.property, @survey.scene.reserves, @survey.tankers, result.trips, flow,
-      ) {
+      and @can_keep_up(result.trips, flow) {
     @is_true_shuttle(there, result)
   }
 
   rest = there.filter(tanker => not trips.any(trip => trip.tanker == tanker))
   idle = rest.map(tanker => staying_out(tanker, @survey.fleet[tanker]))
-  prove if is_rising(there)
-      and rules.can_keep_up(
-        @survey.scene.property, @survey.scene.reserves, @survey.tankers, trips, flow,
-      ) {
+  prove if is_rising(there) and @can_keep_up(trips, flow) {
     every tanker: Size {
       trips.count(trip => trip.tanker == tanker) <= 1
         and idle.count(entry => entry.tanker == tanker) <= 1
@@ -236,10 +226,12 @@ pub proof fn someone_arrives(muster: Muster) {
   claim if muster.can_anyone_come() { muster.stage_times(muster.able_neighbors()).size > 0 }
 }
 
+spec fn Muster.can_keep_up(self, trips: [Trip], flow: Int) -> Bool {
+  rules.can_keep_up(@survey.scene.property, @survey.scene.reserves, @survey.tankers, trips, flow)
+}
+
 spec fn Muster.is_true_shuttle(self, there: [Size], shuttle: Shuttle) -> Bool {
-  rules.can_keep_up(
-    @survey.scene.property, @survey.scene.reserves, @survey.tankers, shuttle.trips, shuttle.flow,
-  )
+  @can_keep_up(shuttle.trips, shuttle.flow)
     and rules.are_true_reasons(@survey.scene.property, @survey.tankers, shuttle.idle)
     and every tanker: Size {
       rules.times_listed(shuttle, tanker) == if there.has(tanker) { 1 } else { 0 }
@@ -247,10 +239,7 @@ spec fn Muster.is_true_shuttle(self, there: [Size], shuttle: Shuttle) -> Bool {
 }
 
 pub spec fn Muster.is_true_stage(self, group: Group, stage: Stage) -> Bool {
-  rules.can_keep_up(
-    @survey.scene.property, @survey.scene.reserves, @survey.tankers, stage.shuttle.trips,
-    stage.shuttle.flow,
-  )
+  @can_keep_up(stage.shuttle.trips, stage.shuttle.flow)
     and rules.are_true_reasons(@survey.scene.property, @survey.tankers, stage.shuttle.idle)
     and rules.lists_those_there(@ours, group, @arrivals, stage)
 }
