@@ -17,25 +17,73 @@ static const shuttle_Tanker tanker = {
   .capacity = 2000, .empty_weight = 20000, .fill_rate = 1000, .dump_rate = 2000,
 };
 
-static const shuttle_TankerSlice one_tanker = {&tanker, 1};
-
 static shuttle_Site site_at(int64_t junction) {
   return (shuttle_Site){
     .junction = junction, .places = 1, .place_rate = 5000, .max_flow = 5000, .handling = 30,
   };
 }
 
-static void a_full_tanker_avoids_a_weak_bridge(void) {
-  shuttle_Site pond = site_at(1);
-  shuttle_Road roads[] = {
-    {.from = 0, .to = 1, .seconds = 60, .bridge_limit = {.is_some = true, .value = 30000}},
-    {.from = 0, .to = 1, .seconds = 180},
-  };
-  shuttle_Property farm = {
-    .dump = site_at(0), .sources = {.data = &pond, .size = 1}, .roads = {.data = roads, .size = 2},
-  };
+// A fire to which one tanker of ours and one neighbor's could come.
+typedef struct {
+  shuttle_Site dump, sources[2];
+  shuttle_Road roads[2];
+  shuttle_IntOrNone gallons[2];
+  size_t sources_given, roads_given, gallons_given;
+  shuttle_Need need;
+  shuttle_Responder own, neighbor;
+} Fire;
 
-  shuttle_Plan plan = shuttle_plan(&farm, one_tanker, one_tanker);
+// There's one pond, and a round trip to it takes 600 seconds.
+static Fire barn_fire(void) {
+  return (Fire){
+    .dump = site_at(0),
+    .sources = {site_at(1)}, .sources_given = 1,
+    .roads = {{.from = 0, .to = 1, .seconds = 180}}, .roads_given = 1,
+    .gallons_given = 1,
+    .need = {.flow = 400, .seconds = 7200},
+    .own = {.tanker = tanker, .station = 0, .turnout = 60},
+    .neighbor = {.tanker = tanker, .station = 1, .turnout = 120},
+  };
+}
+
+static shuttle_Property property_of(Fire *fire) {
+  return (shuttle_Property){
+    .dump = fire->dump,
+    .sources = {.data = fire->sources, .size = fire->sources_given},
+    .roads = {.data = fire->roads, .size = fire->roads_given},
+  };
+}
+
+static shuttle_Plan plan_for(Fire *fire) {
+  shuttle_Property farm = property_of(fire);
+  shuttle_TankerSlice own = {&fire->own.tanker, 1}, neighbors = {&fire->neighbor.tanker, 1};
+  return shuttle_plan(&farm, own, neighbors);
+}
+
+static shuttle_Response response_to(Fire *fire) {
+  shuttle_Property farm = property_of(fire);
+  shuttle_ResponderSlice own = {&fire->own, 1}, neighbors = {&fire->neighbor, 1};
+  shuttle_IntOrNoneSlice gallons = {fire->gallons, fire->gallons_given};
+  return shuttle_respond(&farm, &fire->need, own, neighbors, gallons);
+}
+
+typedef enum { PLAN, RESPONSE } Question;
+
+// It asks on a heap of its own, which it then frees.
+static bool is_refused(Question question, Fire *fire) {
+  shuttle_Heap heap = {0};
+  shuttle_TryStatus status =
+    question == PLAN ? shuttle_TRY(&heap, plan_for(fire)) : shuttle_TRY(&heap, response_to(fire));
+  shuttle_free_heap(&heap);
+  return status != shuttle_RETURNED;
+}
+
+static void a_full_tanker_avoids_a_weak_bridge(void) {
+  Fire fire = barn_fire();
+  fire.roads[fire.roads_given++] = fire.roads[0];
+  fire.roads[0] = (shuttle_Road){.from = 0, .to = 1, .seconds = 60, .bridge_limit = {true, 30000}};
+
+  shuttle_Plan plan = plan_for(&fire);
   EXPECT(plan.shuttle.flow == 250 && plan.shuttle.trips.size == 1);
   const shuttle_Trip *trip = &plan.shuttle.trips.data[0];
   EXPECT(trip->out.drives.size == 1 && trip->out.drives.data[0].road == 0);
@@ -47,12 +95,9 @@ static void a_full_tanker_avoids_a_weak_bridge(void) {
 }
 
 static int64_t flow_from(shuttle_Site pump) {
-  shuttle_Road road = {.from = 0, .to = 1, .seconds = 180};
-  shuttle_Property farm = {
-    .dump = site_at(0), .sources = {.data = &pump, .size = 1}, .roads = {.data = &road, .size = 1},
-  };
-
-  shuttle_Plan plan = shuttle_plan(&farm, one_tanker, (shuttle_TankerSlice){0});
+  Fire fire = barn_fire();
+  fire.sources[0] = pump;
+  shuttle_Plan plan = plan_for(&fire);
   int64_t flow = plan.shuttle.flow;
   shuttle_drop_Plan(&plan);
   return flow;
@@ -65,68 +110,36 @@ static void a_site_stores_no_water_unless_the_caller_says_so(void) {
   EXPECT(flow_from(pump) == 200);
 }
 
-static bool is_refused(shuttle_Road road, shuttle_Site pond, shuttle_Tanker truck) {
-  shuttle_Property farm = {
-    .dump = site_at(0), .sources = {.data = &pond, .size = 1}, .roads = {.data = &road, .size = 1},
-  };
-  shuttle_TankerSlice tankers = {&truck, 1};
-  shuttle_Heap heap = {0};
-  shuttle_TryStatus status = shuttle_TRY(&heap, shuttle_plan(&farm, tankers, one_tanker));
-  shuttle_free_heap(&heap);
-  return status != shuttle_RETURNED;
-}
-
 static void a_quantity_out_of_range_is_refused(void) {
-  shuttle_Road road = {.to = 1, .seconds = 60};
-  EXPECT(!is_refused(road, site_at(1), tanker));
-  EXPECT(is_refused((shuttle_Road){.to = 1, .seconds = -1}, site_at(1), tanker));
-  EXPECT(is_refused((shuttle_Road){.to = 1, .bridge_limit = {true, 0}}, site_at(1), tanker));
-  EXPECT(is_refused(road, (shuttle_Site){.junction = 1}, tanker));
+  Fire fire = barn_fire();
+  EXPECT(!is_refused(PLAN, &fire));
+  fire.roads[0].seconds = -1;
+  EXPECT(is_refused(PLAN, &fire));
+
+  fire = barn_fire();
+  fire.roads[0].bridge_limit = (shuttle_IntOrNone){true, 0};
+  EXPECT(is_refused(PLAN, &fire));
+
+  fire = barn_fire();
+  fire.sources[0] = (shuttle_Site){.junction = 1};
+  EXPECT(is_refused(PLAN, &fire));
 
   // A weight that was left out mustn't pass for a light tanker.
-  shuttle_Tanker changed = tanker;
-  changed.empty_weight = 0;
-  EXPECT(is_refused(road, site_at(1), changed));
-  changed.empty_weight = shuttle_max_quantity;
-  EXPECT(!is_refused(road, site_at(1), changed));
-  changed.empty_weight++;
-  EXPECT(is_refused(road, site_at(1), changed));
+  fire = barn_fire();
+  fire.own.tanker.empty_weight = 0;
+  EXPECT(is_refused(PLAN, &fire));
+  fire.own.tanker.empty_weight = shuttle_max_quantity;
+  EXPECT(!is_refused(PLAN, &fire));
+  fire.own.tanker.empty_weight++;
+  EXPECT(is_refused(PLAN, &fire));
 }
 
 static void empty_lists_give_no_flow(void) {
   shuttle_Property nowhere = {.dump = site_at(0)};
-  shuttle_Plan plan = shuttle_plan(&nowhere, one_tanker, (shuttle_TankerSlice){0});
+  shuttle_Plan plan = shuttle_plan(&nowhere, (shuttle_TankerSlice){&tanker, 1}, (shuttle_TankerSlice){0});
   EXPECT(plan.shuttle.flow == 0 && plan.shuttle.idle.size == 1 && !plan.help.is_some);
   EXPECT(plan.bottleneck.kind == shuttle_Bottleneck_no_source);
   shuttle_drop_Plan(&plan);
-}
-
-// A fire with one source, to which one tanker of ours and one neighbor's could come.
-typedef struct {
-  shuttle_Need need;
-  shuttle_Responder own, neighbor;
-  shuttle_IntOrNone gallons[2];
-  size_t gallons_given;
-} Fire;
-
-static Fire barn_fire(void) {
-  return (Fire){
-    .need = {.flow = 400, .seconds = 7200},
-    .own = {.tanker = tanker, .station = 0, .turnout = 60},
-    .neighbor = {.tanker = tanker, .station = 1, .turnout = 120},
-    .gallons_given = 1,
-  };
-}
-
-static shuttle_Response response_to(const Fire *fire) {
-  shuttle_Site pond = site_at(1);
-  shuttle_Road road = {.from = 0, .to = 1, .seconds = 180};
-  shuttle_Property farm = {
-    .dump = site_at(0), .sources = {.data = &pond, .size = 1}, .roads = {.data = &road, .size = 1},
-  };
-  shuttle_ResponderSlice own = {&fire->own, 1}, neighbors = {&fire->neighbor, 1};
-  shuttle_IntOrNoneSlice gallons = {fire->gallons, fire->gallons_given};
-  return shuttle_respond(&farm, &fire->need, own, neighbors, gallons);
 }
 
 static void a_neighbor_is_called_unless_the_source_would_run_dry(void) {
@@ -143,13 +156,6 @@ static void a_neighbor_is_called_unless_the_source_would_run_dry(void) {
   shuttle_drop_Response(&response);
 }
 
-static bool is_fire_refused(const Fire *fire) {
-  shuttle_Heap heap = {0};
-  shuttle_TryStatus status = shuttle_TRY(&heap, response_to(fire));
-  shuttle_free_heap(&heap);
-  return status != shuttle_RETURNED;
-}
-
 static void a_fire_out_of_range_is_refused(void) {
   Fire fire = barn_fire();
   fire.gallons[0] = (shuttle_IntOrNone){true, 12000};
@@ -163,56 +169,51 @@ static void a_fire_out_of_range_is_refused(void) {
     int64_t values[] = {least - 1, most + 1, least, most};
     for (int k = 0; k < 4; k++) {
       *fields[i].value = values[k];
-      EXPECT(is_fire_refused(&fire) == (k < 2));
+      EXPECT(is_refused(RESPONSE, &fire) == (k < 2));
     }
   }
 
   // There's no second source for these gallons to be in.
-  fire.gallons[1] = fire.gallons[0];
-  fire.gallons_given = 2;
-  EXPECT(is_fire_refused(&fire));
-}
-
-typedef enum { PLAN, RESPONSE } Question;
-
-static void ask_at_two_ponds(Question question, const Fire *fire) {
-  shuttle_Site ponds[] = {site_at(1), site_at(2)};
-  shuttle_Road roads[] = {{.from = 0, .to = 1, .seconds = 180}, {.from = 0, .to = 2, .seconds = 480}};
-  shuttle_Property farm = {
-    .dump = site_at(0), .sources = {.data = ponds, .size = 2}, .roads = {.data = roads, .size = 2},
-  };
-  if (question == PLAN) {
-    shuttle_TankerSlice own = {&fire->own.tanker, 1}, neighbors = {&fire->neighbor.tanker, 1};
-    shuttle_plan(&farm, own, neighbors);
-  } else {
-    shuttle_ResponderSlice own = {&fire->own, 1}, neighbors = {&fire->neighbor, 1};
-    shuttle_respond(&farm, &fire->need, own, neighbors, (shuttle_IntOrNoneSlice){0});
-  }
-}
-
-static bool is_refused_at_two_ponds(Question question, const Fire *fire) {
-  shuttle_Heap heap = {0};
-  shuttle_TryStatus status = shuttle_TRY(&heap, ask_at_two_ponds(question, fire));
-  shuttle_free_heap(&heap);
-  return status != shuttle_RETURNED;
+  fire.gallons[fire.gallons_given++] = fire.gallons[0];
+  EXPECT(is_refused(RESPONSE, &fire));
 }
 
 static void a_pin_to_no_source_is_refused(Question question) {
   Fire fire = barn_fire();
+  fire.sources[fire.sources_given++] = site_at(2);
+  fire.roads[fire.roads_given++] = (shuttle_Road){.from = 0, .to = 2, .seconds = 480};
   shuttle_Responder *everyone[] = {&fire.own, &fire.neighbor};
   for (int i = 0; i < 2; i++) {
     for (int64_t source = -1; source <= 2; source++) {
       everyone[i]->tanker.pinned_to = (shuttle_IntOrNone){true, source};
-      EXPECT(is_refused_at_two_ponds(question, &fire) == (source == -1 || source == 2));
+      EXPECT(is_refused(question, &fire) == (source == -1 || source == 2));
       everyone[i]->tanker.pinned_to.is_some = false;
-      EXPECT(!is_refused_at_two_ponds(question, &fire));
+      EXPECT(!is_refused(question, &fire));
     }
   }
 
   // It's refused even on a tanker that can't get there.
   fire.neighbor.station = 9;
   fire.neighbor.tanker.pinned_to = (shuttle_IntOrNone){true, 2};
-  EXPECT(is_refused_at_two_ponds(question, &fire));
+  EXPECT(is_refused(question, &fire));
+}
+
+static void a_plan_outlives_a_refusal_on_another_heap(void) {
+  Fire fire = barn_fire();
+  fire.dump.place_rate = 2000;
+  fire.dump.max_flow = 1500;
+  fire.sources[0].places = 2;
+  fire.sources[0].place_rate = fire.sources[0].max_flow = 1000;
+  fire.dump.stores_water = fire.sources[0].stores_water = true;
+  shuttle_Heap heap = {0};
+  shuttle_Plan plan;
+  EXPECT(shuttle_TRY(&heap, plan = plan_for(&fire)) == shuttle_RETURNED);
+
+  fire.need.flow = 0;
+  EXPECT(is_refused(RESPONSE, &fire));
+  EXPECT(plan.shuttle.flow == 200 && plan.shuttle.trips.size == 1);
+  EXPECT(plan.shuttle.trips.data[0].seconds == 600);
+  shuttle_free_heap(&heap);
 }
 
 // The same numbers on every machine.
@@ -416,6 +417,7 @@ int main(void) {
   a_fire_out_of_range_is_refused();
   a_pin_to_no_source_is_refused(PLAN);
   a_pin_to_no_source_is_refused(RESPONSE);
+  a_plan_outlives_a_refusal_on_another_heap();
   a_whole_county_is_planned(true);
   a_whole_county_is_planned(false);
   a_whole_county_responds();
