@@ -4,16 +4,16 @@ set -eu
 
 stet build --lib c shuttle.stet -o dist/c
 
-# Takes a program's name, any more flags as one argument, and its file if that isn't in hosts/c.
+# Takes a C file, and builds it in dist/ under the same name.
 compile() {
-  cc -O2 -Wall -Wextra -Werror ${CFLAGS-} ${2-} -iquote dist/c "${3-hosts/c/$1.c}" \
-    dist/c/shuttle_rt.c dist/c/libshuttle.a -pthread -o "dist/$1"
+  cc -O2 -Wall -Wextra -Werror ${CFLAGS-} -iquote dist/c "$1" \
+    dist/c/shuttle_rt.c dist/c/libshuttle.a -pthread -o "dist/$(basename "$1" .c)"
 }
 
-compile tests
+compile hosts/c/tests.c
 dist/tests
 
-compile preplan
+compile hosts/c/preplan.c
 dist/preplan > dist/preplan.txt
 diff hosts/c/preplan.txt dist/preplan.txt
 
@@ -24,10 +24,11 @@ if dist/preplan >&- 2> dist/preplan.err; then
 fi
 grep -q "Can't print the plan" dist/preplan.err
 
+compile hosts/c/variants.c
+
 # Takes a need, and what the sheet should say about rounding for it.
 expect_rounding() {
-  compile preplan "-DNEED_GPM=$1"
-  dist/preplan > dist/sheet.txt
+  dist/variants need "$1" > dist/sheet.txt
   said=$(sed -n '/rounding/p' dist/sheet.txt)
   if [ "$said" != "$2" ]; then
     echo "For $1 gpm, the sheet says '$said' and not '$2'" >&2
@@ -42,16 +43,15 @@ expect_rounding 104 ""
 expect_rounding 774 "That stage is stated at 772 gpm. The difference of 2 gpm is only rounding."
 expect_rounding 5000 ""
 
-# Takes a flag that sets a pin. Its input has the titles of the sheets' shuttles, and under each the
+# Takes a change that sets a pin. Its input has the titles of the sheets' shuttles, and under each the
 # lines that should say "pinned".
 expect_pinned() {
-  compile preplan "$1"
-  dist/preplan > dist/sheet.txt
+  dist/variants "$@" > dist/sheet.txt
   grep -E '^(WATER|ONCE|TRIPS)|pinned' dist/sheet.txt > dist/pinned.txt
   diff - dist/pinned.txt
 }
 
-expect_pinned "-DTANKER_2_PIN=PIN(0)" <<END
+expect_pinned pin-tanker-2 0 <<END
 WATER SHUTTLE PLAN: Hale Farm
 Tanker 2: 1800 gallons from Mill Pond (pinned)
 ONCE Elk Run Tanker 9 ARRIVES: 649 gpm
@@ -61,7 +61,7 @@ Tanker 2: 1800 gallons from Mill Pond (pinned)
 END
 
 # This neighbor is tanker 3 in the plan, and tanker 4 in the response.
-expect_pinned "-DELK_RUN_PIN=PIN(0)" <<END
+expect_pinned pin-elk-run 0 <<END
 WATER SHUTTLE PLAN: Hale Farm
 ONCE Elk Run Tanker 9 ARRIVES: 649 gpm
 Elk Run Tanker 9: 2500 gallons from Mill Pond (pinned)
@@ -70,7 +70,7 @@ Elk Run Tanker 9: 2500 gallons from Mill Pond (pinned)
 END
 
 # When it's full, it's too heavy for the bridge on Creek Road.
-expect_pinned "-DTANKER_2_PIN=PIN(1)" <<END
+expect_pinned pin-tanker-2 1 <<END
 WATER SHUTTLE PLAN: Hale Farm
 Tanker 2: stays out, as it has no safe route to Otter Creek, where it's pinned
 ONCE Elk Run Tanker 9 ARRIVES: 515 gpm
@@ -79,11 +79,9 @@ TRIPS OF THE LAST STAGE: 788 gpm
 Tanker 2: stays out, as it has no safe route to Otter Creek, where it's pinned
 END
 
-# Takes edits to the sample that leave no tanker a source, which both sheets have to word alike.
+# Takes changes to the sample that leave no tanker a source, which both sheets have to word alike.
 expect_no_source() {
-  sed "$1" hosts/c/preplan.c > dist/edited.c
-  compile preplan -Wno-override-init dist/edited.c
-  dist/preplan > dist/sheet.txt
+  dist/variants "$@" > dist/sheet.txt
   grep '^Limited by' dist/sheet.txt > dist/limits.txt
   diff - dist/limits.txt <<END
 Limited by: no route to a source that the tankers may use
@@ -92,8 +90,7 @@ END
 }
 
 # The pond can be reached, but everyone is pinned to the creek, and no road from the farm goes there.
-cut_off_creek='s/from = FARM, .to = CREEK/from = WESTON, .to = CREEK/'
-expect_no_source "$cut_off_creek; s/{.capacity/{.pinned_to = PIN(1), .capacity/; s/ NO_PIN$/ PIN(1)/"
+expect_no_source cut-off-creek pin-everyone 1
 
 # Nobody is pinned, and neither source can be reached.
-expect_no_source "$cut_off_creek; s/from = CORNERS, .to = POND/from = ELK_RUN, .to = POND/"
+expect_no_source cut-off-creek cut-off-pond

@@ -6,8 +6,6 @@
 
 #define COUNT(array) (sizeof(array) / sizeof(array)[0])
 #define BRIDGE(pounds) {.is_some = true, .value = (pounds)}
-#define PIN(source) {.is_some = true, .value = (source)}
-#define NO_PIN {.is_some = false}
 
 enum { FARM, CORNERS, POND, CREEK, STATION, WESTON, ELK_RUN, ASHBY, NORTH_HILL };
 static const char *junction_names[] = {
@@ -44,45 +42,34 @@ static const shuttle_Property farm = {
   .roads = {.data = roads, .size = COUNT(roads)},
 };
 
-// test/hosts.sh pins these two. A pin is a position in `sources`, so PIN(0) is Mill Pond.
-#ifndef TANKER_2_PIN
-#define TANKER_2_PIN NO_PIN
-#endif
-#ifndef ELK_RUN_PIN
-#define ELK_RUN_PIN NO_PIN
-#endif
+typedef struct {
+  const char *name;
+  int64_t station, turnout;
+  // To keep one to Mill Pond, which is first in `sources`, give it `.pinned_to = {true, 0}`.
+  shuttle_Tanker tanker;
+} Truck;
 
-static const char *tanker_names[] = {"Tanker 1", "Tanker 2", "Engine 3"};
-static const shuttle_Tanker tankers[] = {
-  {.capacity = 3000, .empty_weight = 28000, .fill_rate = 1000, .dump_rate = 2000},
-  {.capacity = 1800, .empty_weight = 19000, .fill_rate = 1000, .dump_rate = 1500,
-   .pinned_to = TANKER_2_PIN},
-  {.capacity = 1000, .empty_weight = 20000, .fill_rate = 600, .dump_rate = 750},
+static Truck own[] = {
+  {.name = "Tanker 1", .station = STATION, .turnout = 240,
+   .tanker = {.capacity = 3000, .empty_weight = 28000, .fill_rate = 1000, .dump_rate = 2000}},
+  {.name = "Tanker 2", .station = STATION, .turnout = 240,
+   .tanker = {.capacity = 1800, .empty_weight = 19000, .fill_rate = 1000, .dump_rate = 1500}},
+  {.name = "Engine 3", .station = STATION, .turnout = 120,
+   .tanker = {.capacity = 1000, .empty_weight = 20000, .fill_rate = 600, .dump_rate = 750}},
 };
 
-static const char *neighbor_names[] = {
-  "Weston Tanker 5", "Elk Run Tanker 9", "Ashby Tanker 4", "North Hill Tanker 7",
-};
-static const shuttle_Tanker neighbors[] = {
-  {.capacity = 1250, .empty_weight = 17000, .fill_rate = 750, .dump_rate = 1200},
-  {.capacity = 2500, .empty_weight = 26000, .fill_rate = 1000, .dump_rate = 2000,
-   .pinned_to = ELK_RUN_PIN},
-  {.capacity = 2000, .empty_weight = 22000, .fill_rate = 1000, .dump_rate = 1500},
-  {.capacity = 2000, .empty_weight = 21000, .fill_rate = 750, .dump_rate = 1500},
-};
-
-typedef struct { int64_t junction, turnout; } Station;
-static const Station tanker_stations[COUNT(tankers)] = {{STATION, 240}, {STATION, 240}, {STATION, 120}};
-static const Station neighbor_stations[COUNT(neighbors)] = {
-  {WESTON, 300}, {ELK_RUN, 300}, {ASHBY, 240}, {NORTH_HILL, 180},
+static Truck neighbors[] = {
+  {.name = "Weston Tanker 5", .station = WESTON, .turnout = 300,
+   .tanker = {.capacity = 1250, .empty_weight = 17000, .fill_rate = 750, .dump_rate = 1200}},
+  {.name = "Elk Run Tanker 9", .station = ELK_RUN, .turnout = 300,
+   .tanker = {.capacity = 2500, .empty_weight = 26000, .fill_rate = 1000, .dump_rate = 2000}},
+  {.name = "Ashby Tanker 4", .station = ASHBY, .turnout = 240,
+   .tanker = {.capacity = 2000, .empty_weight = 22000, .fill_rate = 1000, .dump_rate = 1500}},
+  {.name = "North Hill Tanker 7", .station = NORTH_HILL, .turnout = 180,
+   .tanker = {.capacity = 2000, .empty_weight = 21000, .fill_rate = 750, .dump_rate = 1500}},
 };
 
-// test/hosts.sh tries other needs too.
-#ifndef NEED_GPM
-#define NEED_GPM 750
-#endif
-
-static const shuttle_Need need = {.flow = NEED_GPM, .seconds = 2 * 60 * 60};
+static shuttle_Need need = {.flow = 750, .seconds = 2 * 60 * 60};
 static const shuttle_IntOrNone source_gallons[COUNT(sources)] = {
   {.is_some = true, .value = 90000}, {.is_some = false},
 };
@@ -116,20 +103,15 @@ static void print_stop(const shuttle_Stop *stop, const char *pumping) {
   print_step(stop->pumping, pumping);
 }
 
-// Neighbors are numbered after the company's own tankers, starting from `first_neighbor`.
-static const char *tanker_name(size_t tanker, size_t first_neighbor) {
-  if (tanker < COUNT(tankers)) return tanker_names[tanker];
-  return neighbor_names[first_neighbor + tanker - COUNT(tankers)];
+// An answer numbers the company's own trucks first, and then its `guests`. Those are all of the
+// neighbors in a response, and just the one that's named in a plan.
+static const Truck *numbered(size_t number, const Truck *guests) {
+  return number < COUNT(own) ? &own[number] : &guests[number - COUNT(own)];
 }
 
-static shuttle_IntOrNone tanker_pin(size_t tanker, size_t first_neighbor) {
-  if (tanker < COUNT(tankers)) return tankers[tanker].pinned_to;
-  return neighbors[first_neighbor + tanker - COUNT(tankers)].pinned_to;
-}
-
-static void print_idle(const shuttle_Idle *idle, size_t first_neighbor) {
-  shuttle_IntOrNone pin = tanker_pin(idle->tanker, first_neighbor);
-  printf("\n%s: stays out, as it ", tanker_name(idle->tanker, first_neighbor));
+static void print_idle(const shuttle_Idle *idle, const Truck *truck) {
+  shuttle_IntOrNone pin = truck->tanker.pinned_to;
+  printf("\n%s: stays out, as it ", truck->name);
   if (idle->reason != shuttle_IdleReason_no_route) {
     puts("would add no flow");
   } else if (pin.is_some) {
@@ -139,12 +121,12 @@ static void print_idle(const shuttle_Idle *idle, size_t first_neighbor) {
   }
 }
 
-static void print_shuttle(const shuttle_Shuttle *shuttle, size_t first_neighbor) {
+static void print_shuttle(const shuttle_Shuttle *shuttle, const Truck *guests) {
   for (size_t i = 0; i < shuttle->trips.size; i++) {
     const shuttle_Trip *trip = &shuttle->trips.data[i];
-    bool is_pinned = tanker_pin(trip->tanker, first_neighbor).is_some;
-    printf("\n%s: %" PRId64 " gallons from %s%s\n", tanker_name(trip->tanker, first_neighbor),
-           trip->gallons, source_name(trip->source), is_pinned ? " (pinned)" : "");
+    const Truck *truck = numbered(trip->tanker, guests);
+    printf("\n%s: %" PRId64 " gallons from %s%s\n", truck->name, trip->gallons,
+           source_name(trip->source), truck->tanker.pinned_to.is_some ? " (pinned)" : "");
     print_leg(&trip->out);
     print_stop(&trip->filling, "fill");
     print_leg(&trip->back);
@@ -152,7 +134,10 @@ static void print_shuttle(const shuttle_Shuttle *shuttle, size_t first_neighbor)
     print_step(trip->seconds, "ROUND TRIP");
   }
 
-  for (size_t i = 0; i < shuttle->idle.size; i++) print_idle(&shuttle->idle.data[i], first_neighbor);
+  for (size_t i = 0; i < shuttle->idle.size; i++) {
+    const shuttle_Idle *idle = &shuttle->idle.data[i];
+    print_idle(idle, numbered(idle->tanker, guests));
+  }
 }
 
 static void print_bottleneck(shuttle_Bottleneck limit) {
@@ -190,16 +175,16 @@ static void print_plan(const shuttle_Plan *plan) {
   print_bottleneck(plan->bottleneck);
   if (!plan->help.is_some) {
     puts("Call first: nobody, as no neighbor's tanker would add flow");
-    print_shuttle(&plan->shuttle, 0);
+    print_shuttle(&plan->shuttle, neighbors);
     return;
   }
 
   const shuttle_Help *help = &plan->help.value;
-  const char *neighbor = neighbor_names[help->neighbor];
-  printf("Call first: %s, for %" PRId64 " gpm more\n", neighbor, help->gain);
-  print_shuttle(&plan->shuttle, 0);
-  printf("\nONCE %s ARRIVES: %" PRId64 " gpm\n", neighbor, help->shuttle.flow);
-  print_shuttle(&help->shuttle, help->neighbor);
+  const Truck *neighbor = &neighbors[help->neighbor];
+  printf("Call first: %s, for %" PRId64 " gpm more\n", neighbor->name, help->gain);
+  print_shuttle(&plan->shuttle, neighbors);
+  printf("\nONCE %s ARRIVES: %" PRId64 " gpm\n", neighbor->name, help->shuttle.flow);
+  print_shuttle(&help->shuttle, neighbor);
 }
 
 static void print_any_rounding(const shuttle_StageList *stages, int64_t met_at) {
@@ -228,13 +213,13 @@ static void print_calls(const shuttle_Response *response) {
   puts(response->called.size == 0 ? "\nCALL: nobody" : "\nCALL NOW, to arrive at:");
   for (size_t i = 0; i < response->called.size; i++) {
     int64_t neighbor = response->called.data[i];
-    print_time(response->arrivals.data[COUNT(tankers) + neighbor].value.at);
-    puts(neighbor_names[neighbor]);
+    print_time(response->arrivals.data[COUNT(own) + neighbor].value.at);
+    puts(neighbors[neighbor].name);
   }
 
   puts(response->unable.size == 0 ? "\nCAN'T GET THERE: nobody" : "\nCAN'T GET THERE:");
   for (size_t i = 0; i < response->unable.size; i++) {
-    printf("  %s\n", tanker_name(response->unable.data[i], 0));
+    printf("  %s\n", numbered(response->unable.data[i], neighbors)->name);
   }
 }
 
@@ -262,10 +247,10 @@ static void print_directions_in(const shuttle_Response *response) {
   for (size_t i = 0; i < response->arrivals.size; i++) {
     if (!response->arrivals.data[i].is_some) continue;
     const shuttle_Arrival *arrival = &response->arrivals.data[i].value;
-    bool is_ours = i < COUNT(tankers);
-    Station station = is_ours ? tanker_stations[i] : neighbor_stations[i - COUNT(tankers)];
-    printf("\n%s: from %s%s\n", tanker_name(i, 0), junction_names[station.junction],
-           is_ours || is_called(response, i - COUNT(tankers)) ? "" : " (not called)");
+    const Truck *truck = numbered(i, neighbors);
+    bool is_coming = i < COUNT(own) || is_called(response, i - COUNT(own));
+    printf("\n%s: from %s%s\n", truck->name, junction_names[truck->station],
+           is_coming ? "" : " (not called)");
     print_step(arrival->turnout, "turn out");
     print_leg(&arrival->leg);
     print_time(arrival->at);
@@ -285,40 +270,50 @@ static void print_response(const shuttle_Response *response) {
 
   const shuttle_Shuttle *last = &response->stages.data[response->stages.size - 1].shuttle;
   printf("\nTRIPS OF THE LAST STAGE: %" PRId64 " gpm\n", last->flow);
-  print_shuttle(last, 0);
+  print_shuttle(last, neighbors);
 }
 
-static shuttle_Responder stationed(shuttle_Tanker tanker, Station station) {
-  return (shuttle_Responder){.tanker = tanker, .station = station.junction, .turnout = station.turnout};
+static shuttle_Plan ask_for_plan(void) {
+  shuttle_Tanker ours[COUNT(own)], theirs[COUNT(neighbors)];
+  for (size_t i = 0; i < COUNT(ours); i++) ours[i] = own[i].tanker;
+  for (size_t i = 0; i < COUNT(theirs); i++) theirs[i] = neighbors[i].tanker;
+  return shuttle_plan(&farm, (shuttle_TankerSlice){ours, COUNT(ours)},
+                      (shuttle_TankerSlice){theirs, COUNT(theirs)});
+}
+
+static shuttle_Responder responder(const Truck *truck) {
+  return (shuttle_Responder){.tanker = truck->tanker, .station = truck->station, .turnout = truck->turnout};
 }
 
 static shuttle_Response ask_whom_to_call(void) {
-  shuttle_Responder own[COUNT(tankers)], others[COUNT(neighbors)];
-  for (size_t i = 0; i < COUNT(own); i++) own[i] = stationed(tankers[i], tanker_stations[i]);
-  for (size_t i = 0; i < COUNT(others); i++) others[i] = stationed(neighbors[i], neighbor_stations[i]);
-  return shuttle_respond(&farm, &need, (shuttle_ResponderSlice){own, COUNT(own)},
-                         (shuttle_ResponderSlice){others, COUNT(others)},
+  shuttle_Responder ours[COUNT(own)], theirs[COUNT(neighbors)];
+  for (size_t i = 0; i < COUNT(ours); i++) ours[i] = responder(&own[i]);
+  for (size_t i = 0; i < COUNT(theirs); i++) theirs[i] = responder(&neighbors[i]);
+  return shuttle_respond(&farm, &need, (shuttle_ResponderSlice){ours, COUNT(ours)},
+                         (shuttle_ResponderSlice){theirs, COUNT(theirs)},
                          (shuttle_IntOrNoneSlice){source_gallons, COUNT(source_gallons)});
 }
 
 int main(void) {
-  shuttle_TankerSlice own = {tankers, COUNT(tankers)}, others = {neighbors, COUNT(neighbors)};
-  shuttle_Heap heap = {0};
+  // A refused call frees every earlier answer on its heap, so each answer has its own.
+  shuttle_Heap plan_heap = {0}, response_heap = {0};
   shuttle_Plan plan;
-  if (shuttle_TRY(&heap, plan = shuttle_plan(&farm, own, others)) != shuttle_RETURNED) {
+  if (shuttle_TRY(&plan_heap, plan = ask_for_plan()) != shuttle_RETURNED) {
     fprintf(stderr, "Can't plan: %s\n", shuttle_stopped());
     return 1;
   }
 
   shuttle_Response response;
-  if (shuttle_TRY(&heap, response = ask_whom_to_call()) != shuttle_RETURNED) {
+  if (shuttle_TRY(&response_heap, response = ask_whom_to_call()) != shuttle_RETURNED) {
     fprintf(stderr, "Can't work out the response: %s\n", shuttle_stopped());
+    shuttle_free_heap(&plan_heap);
     return 1;
   }
 
   print_plan(&plan);
   print_response(&response);
-  shuttle_free_heap(&heap);  // This frees both answers too.
+  shuttle_free_heap(&plan_heap);  // This frees its answer too.
+  shuttle_free_heap(&response_heap);
   if (fflush(stdout) != 0 || ferror(stdout)) {
     perror("Can't print the plan");
     return 1;
