@@ -36,6 +36,10 @@ In a response:
 ## Other rules
 
 ### Trips and waits
+- A tanker is empty on its way out and full on its way back. Pumping is rounded up to a second.
+- At a site that stores no water, tankers that pump at the same time share its `max_flow`. The first
+  pumps as if it were alone, and each later one has what those before it leave, and keeps its place until
+  it's done. The listed pumping is that of a tanker alone, and the time lost to sharing is waiting.
 - A listed wait is that tanker's average, rounded up, when all leave the fire together and are served
   first come first served. It's lengthened if a site would otherwise be overloaded.
 - A source that can't keep up, by its `max_flow` or its gallons, holds its tankers back, which changes
@@ -45,28 +49,65 @@ In a response:
   only settles ties between tankers that are just alike, pins and all.
 - The flow counts only whole round trips over a very long time, so one that's exactly a whole number
   may be stated 1 gpm low.
+- Rounding could add 1 gpm, plus the flow over the shortest round trip's seconds, rounded down. That's
+  2 gpm for 700 gpm and 600 seconds.
+- Beyond 64 pairs of a tanker and a source that it could use, the search tries only the likeliest changes,
+  and then every move of one tanker. A tanker that's told it isn't needed would add no flow by joining in.
 - Of assignments with the same flow, the one with fewer tankers wins, and then the one with shorter
   trips. A pin gives a tanker no right to work, so it stays out if the others do as well without it.
 - A tanker always carries a full load, and takes the quickest roads that are open to its weight.
 - A bridge carries exactly its posted weight, one tanker at a time. Waits for a bridge aren't counted.
 
+### Pins
+- A pinned tanker uses its source even where another would give more flow. Others are planned around it,
+  and may use that source too.
+- The most useful neighbor, whom to call and the bottleneck are all worked out with the pins kept, for
+  neighbors too. A pin is never itself the bottleneck.
+- A pin to a source that isn't in the list is refused.
+- Both sheets say "pinned" in the heading of a pinned tanker's round trip.
+
 ### The most useful neighbor
-- A neighbor has to add more than rounding could, which is 1 gpm plus the flow over the shortest
-  round trip's seconds (2 gpm for 700 gpm and 600 seconds). Of equally useful ones, the first is named.
+- A neighbor has to add more than rounding could. Of equally useful ones, the first is named.
 - Each neighbor is planned as if it were the company's own tanker, and also starting from the company's
   plan. The better is kept, so in a large fleet its flow may be above that of planning it directly.
 
-### Stages
+### Arrivals and stages
+- Only a response counts the drive from the station, with its bridges, or a source that runs dry.
+- Everyone is called at second 0, turns out, and drives in by the quickest open roads. Each tanker gets
+  directions, called or not, or is listed as unable.
+- A tanker that arrives after the duration has run out still counts, since a fire that was short of
+  water is still burning.
+- A source's gallons are spread evenly over just the duration, in whole gpm rounded down. That adds
+  waiting, and never slows pumping. A source isn't used if it comes to 0 gpm, or by a tanker that it
+  couldn't fill.
+- A list of gallons that's longer than that of the sources is refused. A source that's past its end
+  never runs dry.
 - Each stage is planned afresh, so a tanker may change sources or drop out when another arrives. If
   that plan has less flow than the stage before, the earlier trips go on and the newcomers stay out,
   though one might add a little by joining them.
+
+### The verdict, and whom to call
+- A stage meets the need if its flow is at least the need, or if both of these are true:
+  - It's short by no more than rounding could add.
+  - The dump's `max_flow` allows the need, and so do the sources that the stage uses, added together.
+    Each allows its `max_flow`, or the gpm that its gallons come to if that's less.
 - A stage's trips are chosen for their flow, without regard to the need, and only those trips are
   judged. So a stage can be short where other trips, with no more flow, would have met the need by the
   allowance for rounding. That can happen after an earlier stage has met it, and the verdict stands.
+- The verdict is the second at which the need is first met, or else how short the last stage is. If the
+  stage that meets it is stated lower, the dispatcher's sheet says that the difference is only rounding.
+- The goal is the need, or if no group meets it, 98% of the most that any gives, rounded up. That and a
+  shortfall go by the stated flows, with no allowance for rounding.
+- Nobody is called if our tankers reach the goal alone. Otherwise it's the group that reaches it soonest,
+  and then the one with the fewest tankers, the most flow, and the earliest in the list.
+- That choice is exact if at most six neighbors can get there, or can do so by the time that calling
+  everyone would meet the need.
+- If none of ours can get there and no group would bring any flow, the neighbor that arrives first is
+  called for its load, and of equals the earliest in the list. The goal is then 0, and the verdict is short.
 
 ### The bottleneck
-A response's bottleneck is about the tankers that are there, and is the tankers if none is, unless a
-bridge is named. It's the first of these that applies:
+A response's bottleneck is that of the stage that its verdict is about, and of the tankers that are there
+by then. If nobody arrives, it's a bridge or else the tankers. Otherwise it's the first of these that applies:
 
 1. A bridge, as below.
 2. No source, if no tanker can get to one that it may use, and back.

@@ -1,5 +1,6 @@
 #!/bin/sh
-# Builds the library for C, and runs the programs in hosts/c. It runs in the package's folder.
+# Builds the library for C, and runs the programs in hosts/c and README.md. It runs in the package's
+# folder.
 set -eu
 
 stet build --lib c shuttle.stet -o dist/c
@@ -12,6 +13,16 @@ compile() {
 
 compile hosts/c/tests.c
 dist/tests
+
+# Prints README.md's code block in this language.
+readme_block() {
+  sed -n "/^\`\`\`$1\$/,/^\`\`\`\$/p" README.md | grep -v '^```'
+}
+
+readme_block c > dist/first.c
+compile dist/first.c
+dist/first > dist/first.txt
+readme_block text | diff - dist/first.txt
 
 compile hosts/c/preplan.c
 dist/preplan > dist/preplan.txt
