@@ -41,6 +41,7 @@ fn open_drives(roads: [Road], weight: Int) -> List<Drive> {
   }
 
   var open = List<Drive>()
+  open.reserve(2 * roads.size)
   for index, road in roads {
     if not road.carries(weight) { continue }
     drive = Drive { road: index, from: road.from, to: road.to, seconds: road.seconds }
