@@ -107,7 +107,8 @@ In a response:
 
 ### The bottleneck
 A response's bottleneck is that of the stage that its verdict is about, and of the tankers that are there
-by then. If nobody arrives, it's a bridge or else the tankers. Otherwise it's the first of these that applies:
+by then. If nobody arrives, it's a bridge or else the tankers. That of a plan or a stage is the first of
+these that applies:
 
 1. A bridge, as below.
 2. No source, if no tanker can get to one that it may use, and back.

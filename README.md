@@ -148,9 +148,9 @@ In every plan and every stage:
 - No tanker crosses a bridge that can't carry its weight on that leg, counting 8.35 pounds a gallon.
   Its directions join up and obey one-way roads. Both are true of its way in from its station too.
 - Each round trip and each arrival is the sum of its listed steps. The driving, handling and pumping
-  times are those that the input gives.
+  times are those that the input gives, and no tanker outpumps a site that stores no water.
 - The flow is what the tankers haul on their listed trips. On average it's never more than the sources,
-  the tankers or the dump can each handle, or than a source's gallons allow.
+  the tankers or the dump can each handle, and no source averages more than its gallons allow.
 - Each tanker is listed once, as working or as staying out. It's said to have no route, or no way in,
   only if that's so.
 - A road or source that's named as the bottleneck exists.
@@ -180,8 +180,8 @@ these rest on tests, which mostly compare drawn properties with slow models:
 
 - The routes are the quickest that are open.
 - The tankers can really take turns with the listed waits, as closely as [Limits](#limits) says.
-- A small plan has the best flow. On 200 drawn fleets of six, the search for larger plans is never
-  more than 4% short.
+- A small plan has the best estimated flow. On 200 drawn fleets of six, the search for larger plans is
+  never more than 4% short.
 - The bottleneck is the right one. If mending any one bridge would be enough, mending the named one is.
 - With up to six neighbors, the best group is called, and a goal below the need is the right one. The
   order of your tankers changes no response's flows, bottleneck or calls.
