@@ -51,10 +51,6 @@ export fn plan(property: Property, tankers: [Tanker], neighbors: [Tanker]) -> Pl
   claim rules.keeps_pins(tankers, result.shuttle.trips)
   claim if result.help is some(help) {
     rules.keeps_pins(tankers + [neighbors[help.neighbor]], help.shuttle.trips)
-  } by {
-    if result.help is some(help) {
-      unfold rules.is_sound(property, tankers + [neighbors[help.neighbor]], help.shuttle)
-    }
   }
 
   // No neighbor would do better if it were planned as one of the company's own tankers.

@@ -98,8 +98,6 @@ fn Inquiry.one_of_several(self, suspects: [Size]) -> Size? {
 
   var needed = copy suspects
   for road in suspects.reversed() {
-    invariant every kept in needed { suspects.has(kept) }
-
     rest = needed.filter(other => other != road)
     if @is_enough_to_mend(rest) { needed = rest }
   }

@@ -42,7 +42,6 @@ pub fn whom_to_call(muster: Muster, need: Gpm, max_exact: Size = 6) -> Call {
   // had, since it brings a load. Trying it is enough for that. The goal is then 0, which any stage
   // reaches, and no other group has a stage sooner, is smaller, or comes first among equals.
   if alone.forecasts.is_empty() {
-    proof someone_arrives(muster)
     first = muster.first_neighbor() else return Call { goal: :stated(0), group: [] }
     trials.add(Trial(edit supplies, [first]))
   }
@@ -59,6 +58,7 @@ pub fn whom_to_call(muster: Muster, need: Gpm, max_exact: Size = 6) -> Call {
   loop {
     invariant trials.has(in_time)
 
+    // If anyone can come, the trial of those in time has a stage, and so the best call has one too.
     proof someone_arrives(muster)
     call = trials.best(need)
     if call.group.is_empty() { return call }

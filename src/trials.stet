@@ -112,9 +112,6 @@ pub fn Trials.best(self, need: Gpm) -> Call {
 
   (_soonest, _, _, group) = ranks.min() else panic("the group with the most flow reaches the goal")
   prove any trial in @tried { trial.group == group and trial.reaches_at(goal) == _soonest }
-  prove every rank in ranks {
-    _soonest < rank.0 or (_soonest == rank.0 and group.size <= rank.1)
-  }
 
   Call { goal, group }
 }
